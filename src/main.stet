@@ -1,0 +1,48 @@
+// A backup drop box that learns what each sender's uploads normally look like, and stops suspicious
+// ones from pushing good copies out. NOTES.md lists the rules that must always hold.
+
+import cores
+import settings
+import system
+import server/auth
+import server/config
+import server/http
+import server/members
+import server/saved_state
+import ./accounts
+import ./senders
+import ./state { database, technician_role }
+
+fn add_routes(edit router: http.Router<Text>) {
+  accounts.add_routes(edit router)
+  senders.add_routes(edit router)
+  router.health("/healthz", () => true)
+}
+
+fn sign_in(request: http.SignInRequest) -> auth.SignIn<Text> {
+  members.identify_caller(request, database.members())
+}
+
+fn main() {
+  system.private_file_modes()  // so that this machine's other users can't read the backups
+  host = settings.host("HOST") else "127.0.0.1"
+  port = settings.port("PORT") else 8080
+  http_config = http.Config { max_body: 65_536, staff_role: technician_role, logged_params: ["id"] }
+
+  // Check the settings first, since opening the data may upgrade it, and that can't be undone.
+  http_config.validate(host)
+  with saved_state.Store = database.open() {
+    members.add_admin_from_env("TECHNICIAN_NAME", "TECHNICIAN_PASSWORD", database, technician_role)
+    cores.each(config.core_count(port), _ => {
+      http.serve(
+        host,
+        port,
+        http_config,
+        sign_in,
+        http.coded_errors,
+        add_routes,
+        store: database.upkeep(),
+      )
+    })
+  }
+}

@@ -1,0 +1,53 @@
+// These tests run the real server on a simulated network, disk and clock. Each begins on Monday
+// 2027-03-01, just after 09:00 UTC.
+import json
+import server/access_test { Customer }
+import server/request_search
+import server/scenarios { Reply, TestClient, anonymous, as_user }
+
+fn with_server(scene: fn()) {
+  scenarios.run(
+    main,
+    settings: ["TECHNICIAN_NAME=tess", "TECHNICIAN_PASSWORD=tess password"],
+    scene,
+  )
+}
+
+fn sign_up(name: Str) -> TestClient {
+  as_user(name).with_login(anonymous().post("/join", "name={name}&password={name}+password", :form))
+}
+
+fn log_in(name: Str) -> TestClient {
+  as_user(name)
+    .with_login(anonymous().post("/login", "name={name}&password={name}+password", :form))
+}
+
+fn add_sender(client: TestClient, owner: Str) -> Reply {
+  client.post("/senders", json.object().put("owner", owner).put("name", "{owner}'s salon").finish())
+}
+
+test "only a technician adds a sender, and only for a member" with scenarios {
+  with_server(() => {
+    (ann, tess) = (sign_up("ann"), log_in("tess"))
+    expect add_sender(anonymous(), "ann").status() == 401
+    expect add_sender(ann, "ann").status() == 403
+    expect add_sender(tess, "nobody").status() == 400
+    expect add_sender(tess, "ann").status() == 201
+  })
+}
+
+// The next tests find each route by themselves.
+fn set_up_customer(name: Str) -> Customer {
+  (owner, tess) = (sign_up(name), log_in("tess"))
+  _ = add_sender(tess, name)
+  Customer { people: [owner], staff: [tess], staff_only: ["POST /senders"] }
+}
+
+test "each route keeps customers apart" with scenarios {
+  set_time_limit(5m)
+  access_test.run(with_server, set_up_customer)
+}
+
+test "no sequence of requests breaks a rule" (seed: request_search.Seed) with scenarios {
+  request_search.run(with_server, seed, set_up_customer)
+}
