@@ -8,10 +8,15 @@ import server/auth
 import server/config
 import server/http
 import server/members
+import server/private_rows
 import server/saved_state
+import ./access
 import ./accounts
 import ./senders
 import ./state { database, technician_role }
+
+// Nothing else can look inside a sender's row, and that function's claim says whom it lets in.
+claim never uses private_rows.read_as except [access.read_sender]
 
 fn add_routes(edit router: http.Router<Text>) {
   accounts.add_routes(edit router)

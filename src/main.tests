@@ -36,11 +36,32 @@ test "only a technician adds a sender, and only for a member" with scenarios {
   })
 }
 
+test "an owner sees their own senders, and a technician sees everyone's" with scenarios {
+  with_server(() => {
+    (ann, bo, tess) = (sign_up("ann"), sign_up("bo"), log_in("tess"))
+    ids = ["ann", "bo", "ann"].map(owner => add_sender(tess, owner).text_at("id"))
+    expect ann.get("/senders/{ids[0]}").text_at("name") == "ann's salon"
+    expect tess.get("/senders/{ids[0]}").status() == 200
+    expect bo.get("/senders/{ids[0]}").status() == 404
+    expect tess.get("/senders").int_at("senders.size") == 3
+
+    first = ann.get("/senders?limit=1")
+    second = ann.get("/senders?limit=1&after={first.text_at("next")}")
+    expect first.int_at("senders.size") == 1 and first.text_at("senders.0.id") == ids[0]
+    expect second.text_at("senders.0.id") == ids[2] and second.json_at("next") == "null"
+  })
+}
+
 // The next tests find each route by themselves.
 fn set_up_customer(name: Str) -> Customer {
-  (owner, tess) = (sign_up(name), log_in("tess"))
+  (owner, spare, tess) = (sign_up(name), log_in(name), log_in("tess"))
   _ = add_sender(tess, name)
-  Customer { people: [owner], staff: [tess], staff_only: ["POST /senders"] }
+  Customer {
+    people: [owner],
+    staff: [tess],
+    staff_only: ["POST /senders"],
+    leavers: [(spare, spare.new_request("POST", "/logout", ""))],
+  }
 }
 
 test "each route keeps customers apart" with scenarios {

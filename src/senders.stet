@@ -1,22 +1,51 @@
-// The routes that set senders up.
+// The routes that set senders up, and show how they are doing.
 import error
 import json { Json }
-import server/http { Created, Reply, Request, Response, Staff }
+import server/http { Created, Reply, Request, Response, SignedIn, Staff }
 import server/private_rows { Private }
 import server/verbs { Verbs }
+import ./access
 import ./state { database, Sender, SenderName }
 
-pub fn add_routes(edit router: http.Router<Text>) { router.write("POST /senders", create) }
+pub fn add_routes(edit router: http.Router<Text>) {
+  router.write("POST /senders", create)
+  router.read("GET /senders", list)
+  router.read("GET /senders/:id", show)
+}
+
+data SenderView is Json { id: Text, name: Text }
+
+fn view(id: Str, sender: Sender) -> SenderView { SenderView { id, name: sender.name } }
 
 // `owner` is the name that the owner logs in with.
 data NewSender is Json { owner: Text, name: SenderName }
-data SenderView is Json { id: Text, name: Text }
 
 fn create(technician: Staff<Text>, request: Request, new: NewSender) -> Response {
   database.write(request, technician, (state, tx) => {
     owner = error.check_field("owner", tx.members.by_name(new.owner), "isn't a member's name")
-    id = tx.new_id()
-    state.senders.insert(id, Private(owner.id, Sender { name: new.name }))
-    Created(SenderView { id, name: new.name }).respond()
+    (id, sender) = (tx.new_id(), Sender { name: new.name })
+    state.senders.insert(id, Private(owner.id, sender))
+    Created(view(id, sender)).respond()
   })
+}
+
+type PageSize = Int where 1 <= it <= 200
+data Wanted is http.Query { after: Text = "", limit: PageSize = 50 }
+
+// `next` is the `after` that gets the following page.
+data SenderPage { senders: List<SenderView>, next: Text? }
+SenderPage is Json { writes_null = true }
+
+fn list(caller: SignedIn<Text>, request: Request, wanted: Wanted) -> SenderPage {
+  database.read(request, state => {
+    ids = access.sender_ids(state, caller, wanted.after, wanted.limit + 1)
+    SenderPage {
+      senders: ids.first_items(wanted.limit).map(id => view(id, access.sender(state, caller, id))),
+      next: if ids.size > wanted.limit { ids[wanted.limit - 1] } else { none },
+    }
+  })
+}
+
+fn show(caller: SignedIn<Text>, request: Request, id: Str) -> SenderView {
+  database.read(request, state => view(id, access.sender(state, caller, id)))
 }
