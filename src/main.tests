@@ -23,7 +23,9 @@ fn log_in(name: Str) -> TestClient {
 }
 
 fn add_sender(client: TestClient, owner: Str) -> Reply {
-  client.post("/senders", json.object().put("owner", owner).put("name", "{owner}'s salon").finish())
+  calendar = json.object().put("time_zone", "UTC").put("closed_weekdays", ["sunday"])
+  sender = json.object().put("owner", owner).put("name", "{owner}'s salon")
+  client.post("/senders", sender.object("calendar", calendar).finish())
 }
 
 test "only a technician adds a sender, and only for a member" with scenarios {
@@ -52,10 +54,25 @@ test "an owner sees their own senders, and a technician sees everyone's" with sc
   })
 }
 
+test "an owner says when their salon is closed" with scenarios {
+  with_server(() => {
+    (ann, bo) = (sign_up("ann"), sign_up("bo"))
+    path = "/senders/{add_sender(log_in("tess"), "ann").text_at("id")}"
+    calendar =
+      `{"time_zone":"Europe/Paris","closed_weekdays":["monday"],"closed_dates":["2027-12-25"]}`
+    expect ann.put("{path}/calendar", calendar).status() == 200
+    expect bo.put("{path}/calendar", `{"time_zone":"UTC"}`).status() == 404
+    expect ann.put("{path}/calendar", calendar.replace("Paris", "Atlantis")).status() == 400
+    expect ann.put("{path}/calendar", calendar.replace("12-25", "02-30")).status() == 400
+    expect ann.get(path).json_at("calendar") == calendar
+  })
+}
+
 // The next tests find each route by themselves.
 fn set_up_customer(name: Str) -> Customer {
   (owner, spare, tess) = (sign_up(name), log_in(name), log_in("tess"))
-  _ = add_sender(tess, name)
+  path = "/senders/{add_sender(tess, name).text_at("id")}"
+  _ = owner.put("{path}/calendar", `{"time_zone":"UTC","closed_dates":["2027-12-25"]}`)
   Customer {
     people: [owner],
     staff: [tess],

@@ -5,25 +5,29 @@ import server/http { Created, Reply, Request, Response, SignedIn, Staff }
 import server/private_rows { Private }
 import server/verbs { Verbs }
 import ./access
+import ./calendar { Calendar }
 import ./state { database, Sender, SenderName }
 
 pub fn add_routes(edit router: http.Router<Text>) {
   router.write("POST /senders", create)
   router.read("GET /senders", list)
   router.read("GET /senders/:id", show)
+  router.write("PUT /senders/:id/calendar", set_calendar)
 }
 
-data SenderView is Json { id: Text, name: Text }
+data SenderView is Json { id: Text, name: Text, calendar: Calendar }
 
-fn view(id: Str, sender: Sender) -> SenderView { SenderView { id, name: sender.name } }
+fn view(id: Str, sender: Sender) -> SenderView {
+  SenderView { id, name: sender.name, calendar: sender.calendar }
+}
 
 // `owner` is the name that the owner logs in with.
-data NewSender is Json { owner: Text, name: SenderName }
+data NewSender is Json { owner: Text, name: SenderName, calendar: Calendar }
 
 fn create(technician: Staff<Text>, request: Request, new: NewSender) -> Response {
   database.write(request, technician, (state, tx) => {
     owner = error.check_field("owner", tx.members.by_name(new.owner), "isn't a member's name")
-    (id, sender) = (tx.new_id(), Sender { name: new.name })
+    (id, sender) = (tx.new_id(), Sender { name: new.name, calendar: new.calendar })
     state.senders.insert(id, Private(owner.id, sender))
     Created(view(id, sender)).respond()
   })
@@ -48,4 +52,12 @@ fn list(caller: SignedIn<Text>, request: Request, wanted: Wanted) -> SenderPage 
 
 fn show(caller: SignedIn<Text>, request: Request, id: Str) -> SenderView {
   database.read(request, state => view(id, access.sender(state, caller, id)))
+}
+
+fn set_calendar(caller: SignedIn<Text>, request: Request, id: Str, calendar: Calendar) -> Response {
+  database.write(request, caller, (state, _) => {
+    sender = Sender { ..access.sender(state, caller, id), calendar }
+    state.replace_sender(id, sender)
+    http.json_of(200, view(id, sender))
+  })
 }

@@ -2,13 +2,14 @@
 import server/private_rows { Private }
 import server/saved_state { Tx }
 import server/store
+import ./calendar { Calendar }
 
 pub const technician_role = 1
 
 pub type SenderName = Text where 1 <= it.char_count() <= 200
 
 // A program that uploads backups, such as one salon's appointment book.
-pub data Sender { name: SenderName }
+pub data Sender { name: SenderName, calendar: Calendar }
 
 pub data SenderIndexes { pub owner: store.Index<Text> }
 
@@ -22,6 +23,12 @@ pub type State {
 }
 
 pub State is store.Tables
+
+// Saves a sender that was read through access.stet and then edited.
+pub fn State.replace_sender(edit self, id: Str, take sender: Sender) {
+  stored = @senders.get(id) else panic("the sender was read in this change")
+  @senders.put(id, Private(stored.owner, sender))
+}
 
 pub const database = saved_state.Database<State>.new()
 

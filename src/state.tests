@@ -5,7 +5,9 @@ const owner_role = 0
 
 fn anns(take sender: Sender) -> Private<Sender> { Private("ann", sender) }
 
-fn new_sender() -> Sender { Sender { name: "salon" } }
+fn new_sender() -> Sender {
+  Sender { name: "salon", calendar: Calendar { time_zone: "UTC" } }
+}
 
 // Returns whether the rules let someone in this role replace one row with another.
 fn is_allowed(role: Int, old_row: Private<Sender>?, new_row: Private<Sender>?) -> Bool {
