@@ -1,0 +1,33 @@
+// Made-up backups, for the other tests.
+import random
+import ./profile { Meter, Profile }
+
+const services = ["cut", "color", "blow-dry", "perm", "beard trim"]
+
+// The salon's export after this many open days, each of which adds 20 bookings at the end.
+pub fn bookings(days: Int, seed: u64 = 1) -> List<u8> {
+  var rng = random.new(seed), text = "id,client,phone,service,cents\n"
+  for id in 0..days * 20 {
+    client = "client {rng.below(100_000)},555-{rng.below(10_000_000)}"
+    text.add("{id},{client},{services[rng.below(services.size)]},{rng.below(20_000)}\n")
+  }
+
+  text.into_bytes()
+}
+
+// What a file looks like once it's compressed or encrypted.
+pub fn noise(size: Size, seed: u64 = 1) -> List<u8> {
+  var rng = random.new(seed)
+  rng.bytes(size)
+}
+
+// Many programs write the time into a backup, even if its data is frozen.
+pub fn stamped(night: Int, contents: [u8]) -> List<u8> {
+  concat(["-- exported on night {night}\n", contents])
+}
+
+pub fn profile_of(contents: [u8]) -> Profile {
+  var meter = Meter.new()
+  meter.add(contents)
+  meter.finish()
+}
