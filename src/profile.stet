@@ -57,7 +57,7 @@ const byte_codes: List<u64> = List.filled_by(256, byte => scramble(u64(byte + 1)
 const fnv_start: u64 = 0xCBF2_9CE4_8422_2325
 const fnv_prime: u64 = 0x100_0000_01B3
 
-pub type Meter {
+pub unique type Meter {
   byte_counts: [Int; 256] = [0; 256],
   window_hash: u64 = 0,  // of the last 16 bytes
   block_hash: u64 = fnv_start,
