@@ -1,5 +1,9 @@
 // Made-up backups, for the other tests.
 import random
+import time
+import server/attachments
+import ./backup { Upload }
+import ./calendar { Calendar }
 import ./profile { Meter, Profile }
 
 const services = ["cut", "color", "blow-dry", "perm", "beard trim"]
@@ -30,4 +34,18 @@ pub fn profile_of(contents: [u8]) -> Profile {
   var meter = Meter.new()
   meter.add(contents)
   meter.finish()
+}
+
+// The upload on a night at a salon that's closed on Sundays. Night 1 is a Monday's, so night 7 is
+// the first after a closed day.
+pub fn upload_of(night: Int, contents: [u8], minutes_late: Int = 0) -> Upload {
+  night_0 = time.parse("2027-02-28T23:00:00Z") else panic("not a time")
+  received_at = night_0 + 24h * night + 1m * minutes_late
+  Upload {
+    id: "{received_at}",
+    received_at,
+    day: Calendar { time_zone: "UTC", closed_weekdays: [:sunday] }.day_before(received_at),
+    file: attachments.fake_file(),
+    profile: profile_of(contents),
+  }
 }

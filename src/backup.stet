@@ -1,0 +1,20 @@
+// What's kept about each upload.
+import server/attachments
+import ./calendar { BusinessDay }
+import ./profile { GroupCount, Percent, Profile }
+
+// A later upload has a greater id. `day` is the day that it follows, by the calendar as it was
+// then.
+pub data Upload {
+  id: Text,
+  received_at: Moment,
+  day: BusinessDay,
+  file: attachments.File,
+  profile: Profile,
+}
+
+// How an upload differs from the trusted backups that came before it.
+pub data Change { shared_blocks: Percent, changed_groups: GroupCount }
+
+// `day_of_work` is none unless the upload shows what an open day normally does to the file.
+pub data Trusted { upload: Upload, day_of_work: Change? = none }

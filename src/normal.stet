@@ -1,0 +1,63 @@
+// Learns a sender's limits. It's given only trusted backups, so nothing else can move them.
+import json { Json }
+import ./backup { Trusted }
+
+// Two weeks of nights, so that one odd day doesn't move a median.
+const backups_learned_from = 14
+
+const min_size_percent = 70
+const variety_tolerance = 12  // about one bit in each byte
+
+// A compressed or encrypted file shares next to nothing with the one before, and what it does share
+// is chance.
+const least_telling_share = 20
+
+// A quiet day may do as little as a fifth of the usual work.
+const quiet_day_divisor = 5
+
+// The defaults are all that's expected of a sender about which nothing is known yet.
+pub data Limits {
+  min_size: Int = 1,
+  min_variety: Int = 0,
+  max_variety: Int = 100,
+  min_shared_blocks: Int = 0,
+  min_changed_groups: Int = 1,
+}
+
+pub Limits is Json
+
+// `trusted` is in order, oldest first.
+pub fn learn(trusted: [Trusted]) -> Limits {
+  // However odd the history is, an empty file, a steep drop and an exact repeat are out of bounds.
+  claim result.min_size >= 1 and result.min_changed_groups >= 1
+  claim if trusted.last() is some(last) { result.min_size * 100 >= last.upload.profile.size * 70 }
+
+  latest = trusted.last() else return Limits {}
+  recent = trusted.last_items(backups_learned_from)
+
+  // The median alone would lag behind a growing file, and the latest alone would follow a slide.
+  usual_size = max(median(recent.map(it => it.upload.profile.size)), latest.upload.profile.size)
+  usual_variety = median(recent.map(it => it.upload.profile.variety))
+  var limits = Limits {
+    min_size: max((usual_size * min_size_percent).ceil_div(100), 1),
+    min_variety: max(usual_variety - variety_tolerance, 0),
+    max_variety: min(usual_variety + variety_tolerance, 100),
+  }
+
+  days_of_work = recent.filter_map(it => it.day_of_work)
+  if not days_of_work.is_empty() {
+    usual_shared = median(days_of_work.map(day => day.shared_blocks))
+    usual_changed = median(days_of_work.map(day => day.changed_groups))
+    if usual_shared >= least_telling_share { limits.min_shared_blocks = usual_shared / 2 }
+    limits.min_changed_groups = max(usual_changed / quiet_day_divisor, 1)
+  }
+
+  limits
+}
+
+// Of two middle values, this returns the lower.
+fn median(values: [Int]) -> Int {
+  require not values.is_empty()
+
+  values.sorted()[(values.size - 1) / 2]
+}
