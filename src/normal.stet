@@ -12,8 +12,8 @@ const variety_tolerance = 12  // about one bit in each byte
 // is chance.
 const least_telling_share = 20
 
-// A quiet day may do as little as a fifth of the usual work.
-const quiet_day_divisor = 5
+// A quiet day may do as little as a quarter of the usual work.
+const quiet_day_divisor = 4
 
 // The defaults are all that's expected of a sender about which nothing is known yet.
 pub data Limits {

@@ -20,7 +20,7 @@ test "one backup gives limits on size and variety, and a day's work gives the ot
   expect learn([]) == Limits {}
   expect learn([trusted()]) == first
   expect learn([trusted(), worked(96, 40)])
-    == Limits { ..first, min_shared_blocks: 48, min_changed_groups: 8 }
+    == Limits { ..first, min_shared_blocks: 48, min_changed_groups: 10 }
 }
 
 test "the size limit keeps up with a growing file, and doesn't follow a sliding one" {

@@ -1,6 +1,6 @@
 // Measures a file as it streams past: its size, its byte variety and a sketch of its blocks.
 //
-// The contents decide where a block ends, about every 64 bytes, so an insertion changes only the
+// The contents decide where a block ends, about every 32 bytes, so an insertion changes only the
 // blocks around it. Each block's hash puts it in one of 512 groups, and the sketch keeps two
 // numbers for each group. So it takes 4 KB for a file of any size.
 //
@@ -71,7 +71,7 @@ pub fn Meter.add(edit self, chunk: [u8]) {
     @byte_counts[byte] += 1
     @block_hash = (@block_hash ^ u64(byte)) *% fnv_prime
     @window_hash = (@window_hash <<% 4) +% byte_codes[byte]
-    if @window_hash >> 58 == 0 { @end_block() }
+    if @window_hash >> 59 == 0 { @end_block() }
   }
 }
 

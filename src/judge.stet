@@ -1,0 +1,107 @@
+// Decides whether an upload is believable, by comparing it with the trusted backups.
+import ./backup { Change, Trusted, Upload }
+import ./normal { Limits }
+import ./profile { Profile }
+import ./warning { Warning }
+
+// `unchanged` is a file with nothing new in it, on a night when nothing new was due. That isn't
+// suspicious, but a frozen program sends the same, so it isn't a reason for trust either.
+pub type Verdict = believable(day_of_work: Change?) | unchanged | suspicious(List<Warning>)
+
+// `trusted` is in order, oldest first.
+pub fn judge(trusted: [Trusted], upload: Upload) -> Verdict {
+  // An unchanged file after a closed day isn't suspicious, whatever the limits have become.
+  claim if trusted.last() is some(last) and upload.profile == last.upload.profile {
+    if upload.day.is_closed { result is :unchanged }
+  }
+
+  // A suspicious upload has a warning, and each is about this file and the limits that were
+  // learned.
+  claim if result is :suspicious(found) {
+    not found.is_empty() and every it in found {
+      states(it, normal.learn(trusted), upload.profile, compare(trusted, upload.profile))
+    }
+  }
+
+  // What would hurt the owner: trust in an empty file, a fraction of one, or one they already have.
+  claim if result is :believable(_) {
+    upload.profile.size > 0 and every it in trusted { it.upload.profile != upload.profile }
+  }
+
+  claim if result is :believable(_) and trusted.last() is some(last) {
+    upload.profile.size * 100 >= last.upload.profile.size * 70
+  }
+
+  is_change_due = is_after_work(trusted, upload)
+  if not is_change_due and trusted.last()?.upload.profile == upload.profile { return :unchanged }
+
+  change = compare(trusted, upload.profile)
+  warnings = limits_crossed(normal.learn(trusted), upload.profile, change)
+  if warnings.is_empty() {
+    return :believable(if is_change_due { change } else { none })
+  }
+
+  if is_change_due { return :suspicious(warnings) }
+
+  others = warnings.filter(it => it.kind is not :sameness)
+  if others.is_empty() { :unchanged } else { :suspicious(others) }
+}
+
+// A second upload in one night, such as a retry, has no new day's work to show.
+fn is_after_work(trusted: [Trusted], upload: Upload) -> Bool {
+  not upload.day.is_closed and trusted.last()?.upload.day.date != upload.day.date
+}
+
+// Sameness is measured against the closest backup, and not just the latest, to catch a sender that
+// goes round a set of stale files.
+fn compare(trusted: [Trusted], profile: Profile) -> Change? {
+  claim (result is none) == trusted.is_empty()
+  claim if result is some(change) {
+    every it in trusted {
+      change.changed_groups <= profile.changed_groups(it.upload.profile)
+    }
+  }
+
+  latest = try trusted.last()
+  closest = try trusted.map(it => profile.changed_groups(it.upload.profile)).min()
+  Change { shared_blocks: profile.shared_blocks(latest.upload.profile), changed_groups: closest }
+}
+
+fn limits_crossed(limits: Limits, profile: Profile, change: Change?) -> List<Warning> {
+  // No limit is crossed in silence, and a file that's within them all gets no warning.
+  claim result.is_empty()
+    == (profile.size >= limits.min_size
+      and limits.min_variety <= profile.variety <= limits.max_variety
+      and if change is some(it) {
+        it.shared_blocks >= limits.min_shared_blocks
+          and it.changed_groups >= limits.min_changed_groups
+      })
+
+  var warnings = List<Warning>()
+  check(edit warnings, :shrinkage, profile.size, limits.min_size)
+  check(edit warnings, :low_variety, profile.variety, limits.min_variety)
+  check(edit warnings, :high_variety, profile.variety, limits.max_variety)
+  if change is some(it) {
+    check(edit warnings, :few_shared, it.shared_blocks, limits.min_shared_blocks)
+    check(edit warnings, :sameness, it.changed_groups, limits.min_changed_groups)
+  }
+
+  warnings
+}
+
+fn check(edit warnings: List<Warning>, kind: warning.Kind, measured: Int, limit: Int) {
+  if Warning.if_crossed(kind, measured, limit) is some(found) { warnings.push(found) }
+}
+
+spec fn states(it: Warning, limits: Limits, profile: Profile, change: Change?) -> Bool {
+  match it.kind {
+    :shrinkage => it.measured == profile.size and it.limit == limits.min_size
+    :low_variety => it.measured == profile.variety and it.limit == limits.min_variety
+    :high_variety => it.measured == profile.variety and it.limit == limits.max_variety
+    :few_shared =>
+      change is some(c) and it.measured == c.shared_blocks and it.limit == limits.min_shared_blocks
+    :sameness => change is some(c)
+      and it.measured == c.changed_groups
+      and it.limit == limits.min_changed_groups
+  }
+}

@@ -1,0 +1,70 @@
+import ./samples { bookings, noise, stamped, upload_of }
+import ./warning { Kind }
+
+// Nights 1 to 4, Monday to Thursday, all of which have to be believable.
+fn week_of(contents: fn(Int) -> List<u8>) -> List<Trusted> {
+  var trusted = List<Trusted>()
+  for night in 1..=4 {
+    upload = upload_of(night, contents(night))
+    :believable(day_of_work) = judge(trusted, upload) else panic("night {night} isn't believable")
+    trusted.push(Trusted { upload, day_of_work })
+  }
+
+  trusted
+}
+
+fn export(night: Int) -> List<u8> { stamped(night, bookings(30 + night)) }
+
+const friday = 5
+const sunday = 7
+
+fn after_week(night: Int, contents: [u8]) -> Verdict {
+  judge(week_of(export), upload_of(night, contents))
+}
+
+fn kinds(verdict: Verdict) -> List<Kind> {
+  if verdict is :suspicious(warnings) { warnings.map(it => it.kind) } else { [] }
+}
+
+test "a day's work is believable, and is learned from only if the salon was open" {
+  expect after_week(friday, export(friday)) is :believable(some(_))
+  expect after_week(sunday, export(friday)) == :believable(none)
+}
+
+test "a first upload is believable unless it's empty" {
+  expect judge([], upload_of(1, "x")) == :believable(none)
+  expect kinds(judge([], upload_of(1, ""))) == [:shrinkage]
+}
+
+test "sudden shrinkage is suspicious, even after a closed day" {
+  (night, whole) = (each(friday, sunday), export(4))
+  least = (whole.size * 7).ceil_div(10)
+  expect after_week(night, whole[..least]) is :believable(_)
+  :suspicious([found]) = after_week(night, whole[..least - 1]) else panic("not one warning")
+  expect found.kind is :shrinkage and found.measured == least - 1 and found.limit == least
+  expect kinds(after_week(night, "")) == [:shrinkage, :low_variety, :few_shared]
+}
+
+test "wholesale change is suspicious, even after a closed day" {
+  (night, size) = (each(friday, sunday), export(friday).size)
+  expect kinds(after_week(night, noise(size))) == [:high_variety, :few_shared]
+  expect kinds(after_week(night, List.filled(size, u8(0)))) == [:low_variety, :few_shared]
+  expect kinds(after_week(night, bookings(35, seed: 2))) == [:few_shared]
+}
+
+test "a frozen, restamped or stale file is suspicious only after an open day" {
+  contents = each(export(4), stamped(7, bookings(34)), stamped(9, bookings(34)), export(2))
+  expect kinds(after_week(friday, contents)) == [:sameness]
+  expect after_week(sunday, contents) is :unchanged
+}
+
+test "a retry in the same night isn't suspicious, but a clock that's set back is no excuse" {
+  expect judge(week_of(export), upload_of(4, export(4), minutes_late: 180)) is :unchanged
+  expect kinds(after_week(2, export(4))) == [:sameness]
+}
+
+test "wholesale change is normal for a compressed backup, and freezing still isn't" {
+  trusted = week_of(night => stamped(night, noise(30_000, u64(night))))
+  expect judge(trusted, upload_of(friday, noise(29_000, 5))) is :believable(_)
+  expect kinds(judge(trusted, upload_of(friday, stamped(5, noise(30_000, 4))))) == [:sameness]
+}
