@@ -2,6 +2,7 @@
 import server/attachments
 import ./calendar { BusinessDay }
 import ./profile { GroupCount, Percent, Profile }
+import ./warning { Warning }
 
 // A later upload has a greater id. `day` is the day that it follows, by the calendar as it was
 // then.
@@ -18,3 +19,5 @@ pub data Change { shared_blocks: Percent, changed_groups: GroupCount }
 
 // `day_of_work` is none unless the upload shows what an open day normally does to the file.
 pub data Trusted { upload: Upload, day_of_work: Change? = none }
+
+pub data Suspect { upload: Upload, warnings: List<Warning> }

@@ -15,6 +15,11 @@ pub fn judge(trusted: [Trusted], upload: Upload) -> Verdict {
     if upload.day.is_closed { result is :unchanged }
   }
 
+  // A file that's already trusted is suspicious when it comes again after another open day.
+  claim if not upload.day.is_closed and trusted.last()?.upload.day.date != upload.day.date {
+    if trusted.any(it => it.upload.profile == upload.profile) { result is :suspicious(_) }
+  }
+
   // A suspicious upload has a warning, and each is about this file and the limits that were
   // learned.
   claim if result is :suspicious(found) {

@@ -1,0 +1,76 @@
+// The uploads that are kept for one sender. Each verdict has its own room, so an upload can only
+// push out one that had the same verdict. A file is deleted when its upload leaves the history.
+import server/store
+import ./backup { Suspect, Trusted, Upload }
+import ./judge { judge, Verdict }
+import ./normal { Limits }
+import ./warning { Warning }
+
+pub const trusted_kept = 30
+pub const suspects_kept = 14
+
+// Both lists are in order, oldest first.
+pub type History {
+  pub readonly trusted: List<Trusted> = [],
+  pub readonly suspects: List<Suspect> = [],
+  pub readonly last_unchanged: Upload? = none,
+}
+  claim every it in @trusted { it.upload.profile.size > 0 }
+  claim every it in @suspects { not it.warnings.is_empty() }
+
+pub History is store.Row
+pub History is Equal
+
+pub fn History.new() -> History { History {} }
+
+pub fn History.receive(edit self, upload: Upload) -> Verdict {
+  claim result == judge(old @trusted, upload)
+
+  // A suspicious or unchanged upload removes no trusted backup, and teaches nothing.
+  claim if result is not :believable(_) {
+    @trusted == old @trusted and @limits() == (old self).limits()
+  }
+
+  // A believable one becomes the latest, and only those beyond the newest 30 make room for it.
+  claim if result is :believable(_) {
+    @last_believable()?.upload == upload
+      and @trusted[..@trusted.size - 1] == (old @trusted).last_items(29)
+  }
+
+  // The others are kept too, in case they turn out to be right.
+  claim if result is :suspicious(warnings) { @suspects.last() == Suspect { upload, warnings } }
+  claim if result is :unchanged { @last_unchanged == upload }
+
+  verdict = judge(@trusted, upload)
+  match verdict {
+    :believable(day_of_work) =>
+      push_within(edit @trusted, Trusted { upload, day_of_work }, trusted_kept)
+    :suspicious(warnings) =>
+      push_within(edit @suspects, Suspect { upload, warnings }, suspects_kept)
+    :unchanged => @last_unchanged = upload
+  }
+
+  verdict
+}
+
+// Drops the oldest items to make room.
+fn push_within<T>(edit items: List<T>, take item: T, room: Size) {
+  require room >= 1
+
+  if items.size >= room { items.remove_range(0, items.size - room + 1) }
+  items.push(item)
+}
+
+pub fn History.limits(self) -> Limits { normal.learn(@trusted) }
+
+pub fn History.last_believable(self) -> read Trusted? { @trusted.last() }
+
+// What's wrong with the sender now. Only a later trusted backup clears it.
+pub fn History.open_warnings(self) -> List<Warning> {
+  suspect = @suspects.last() else return []
+  if @has_trusted_after(suspect.upload) { [] } else { suspect.warnings }
+}
+
+fn History.has_trusted_after(self, upload: Upload) -> Bool {
+  @last_believable() is some(latest) and latest.upload.id > upload.id
+}
