@@ -1,7 +1,10 @@
 // Who may see and change which sender. Handlers look inside rows only through these functions.
 import error
+import server/api_keys
 import server/http { SignedIn }
+import server/members
 import server/private_rows { Private }
+import server/saved_state { Tx }
 import ./state { Sender, State, technician_role }
 
 // Returns none if the caller may not see this sender.
@@ -26,4 +29,14 @@ pub fn sender_ids(state: State, caller: SignedIn<Text>, last_seen: Str, limit: S
   }
 
   state.senders.all_with_key(it => it.owner, caller.id).after(last_seen).limit(limit).keys()
+}
+
+// The sender that an upload key belongs to.
+pub fn sender_id_of_key(all: members.Members, key: SignedIn<Text>) -> Text {
+  api_keys.team_of(all, key) else fail error.new(401, code: "key_revoked")
+}
+
+pub fn sender_of_key(state: State, tx: Tx, key: SignedIn<Text>) -> Sender {
+  stored = state.senders.get(sender_id_of_key(tx.members, key)) else panic("a key has a sender")
+  stored.read(private_rows.read_as(stored.owner)) else panic("a row's owner can read it")
 }

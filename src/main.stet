@@ -14,13 +14,15 @@ import ./access
 import ./accounts
 import ./senders
 import ./state { database, technician_role }
+import ./uploads
 
-// Nothing else can look inside a sender's row, and that function's claim says whom it lets in.
-claim never uses private_rows.read_as except [access.read_sender]
+// A sender's row is opened only for its owner or a technician, or to add an upload by its own key.
+claim never uses private_rows.read_as except [access.read_sender, access.sender_of_key]
 
 fn add_routes(edit router: http.Router<Text>) {
   accounts.add_routes(edit router)
   senders.add_routes(edit router)
+  uploads.add_routes(edit router)
   router.health("/healthz", () => true)
 }
 
@@ -36,7 +38,7 @@ fn main() {
 
   // Check the settings first, since opening the data may upgrade it, and that can't be undone.
   http_config.validate(host)
-  with saved_state.Store = database.open() {
+  with saved_state.Store = database.open(saved_state.Options { files: uploads.quota_per_sender }) {
     members.add_admin_from_env("TECHNICIAN_NAME", "TECHNICIAN_PASSWORD", database, technician_role)
     cores.each(config.core_count(port), _ => {
       http.serve(

@@ -3,7 +3,8 @@
 import json
 import server/access_test { Customer }
 import server/request_search
-import server/scenarios { Reply, TestClient, anonymous, as_user }
+import server/scenarios { Reply, TestClient, anonymous, as_user, day, move_clock }
+import ./samples { bookings }
 
 fn with_server(scene: fn()) {
   scenarios.run(
@@ -26,6 +27,35 @@ fn add_sender(client: TestClient, owner: Str) -> Reply {
   calendar = json.object().put("time_zone", "UTC").put("closed_weekdays", ["sunday"])
   sender = json.object().put("owner", owner).put("name", "{owner}'s salon")
   client.post("/senders", sender.object("calendar", calendar).finish())
+}
+
+// Gives the sender at this path a new key, and returns the program that has it.
+fn program_with_key(technician: TestClient, path: Str, name: Str = "program") -> TestClient {
+  key = technician.post("{path}/key", `{"password":"tess password"}`).text_at("key")
+  as_user(name).with_header("authorization", "Bearer {key}")
+}
+
+// Ann's salon, which is closed on Sundays.
+data Salon { ann: TestClient, tess: TestClient, program: TestClient, path: Text }
+
+// It's 23:00 on Monday when this returns.
+fn open_salon() -> Salon {
+  (ann, tess) = (sign_up("ann"), log_in("tess"))
+  path = "/senders/{add_sender(tess, "ann").text_at("id")}"
+  move_clock(14h)
+  Salon { ann, tess, program: program_with_key(tess, path), path }
+}
+
+fn upload(program: TestClient, contents: [u8]) -> Reply {
+  program.call_with_bytes("POST", "/uploads", contents)
+}
+
+// Uploads tonight's backup, and moves on to the next night.
+fn Salon.night(self, contents: [u8]) -> Reply {
+  reply = upload(@program, contents)
+  expect reply.status() == 201
+  move_clock(day)
+  reply
 }
 
 test "only a technician adds a sender, and only for a member" with scenarios {
@@ -68,15 +98,64 @@ test "an owner says when their salon is closed" with scenarios {
   })
 }
 
+test "an unchanged file is suspicious after an open day, and not after a closed one"
+    with scenarios {
+  with_server(() => {
+    salon = open_salon()
+    for days in 30..36 {
+      expect salon.night(bookings(days)).text_at("verdict") == "trusted"
+    }
+
+    sunday = salon.night(bookings(35))
+    expect sunday.text_at("verdict") == "unchanged" and sunday.int_at("warnings.size") == 0
+    expect sunday.text_at("follows_day") == "2027-03-07"
+
+    monday = salon.night(bookings(35))
+    expect monday.text_at("verdict") == "suspicious"
+    expect monday.text_at("warnings.0.kind") == "sameness"
+      and monday.int_at("warnings.0.measured") == 0
+
+    _ = salon.ann.put("{salon.path}/calendar", `{"time_zone":"UTC","closed_dates":["2027-03-09"]}`)
+    expect salon.night(bookings(35)).text_at("verdict") == "unchanged"
+  })
+}
+
+test "a warning states the measurement and the limit" with scenarios {
+  with_server(() => {
+    salon = open_salon()
+    _ = salon.night(bookings(30)[..1_000])
+    reply = salon.night("")
+    expect reply.int_at("warnings.0.measured") == 0 and reply.int_at("warnings.0.limit") == 700
+    expect reply.text_at("warnings.0.message")
+      == "Sudden shrinkage: measured 0 bytes, below the limit of 700."
+  })
+}
+
+test "only a sender's newest key can upload, and it can do nothing else" with scenarios {
+  with_server(() => {
+    salon = open_salon()
+    expect salon.program.get(salon.path).status() == 401
+    expect upload(salon.ann, "backup").status() == 401
+    expect salon.ann.post("{salon.path}/key", `{"password":"ann password"}`).status() == 403
+    expect salon.tess.post("/senders/nobody/key", `{"password":"tess password"}`).status() == 404
+
+    replacement = program_with_key(salon.tess, salon.path)
+    expect upload(salon.program, "backup").status() == 401
+    expect upload(replacement, "backup").status() == 201
+  })
+}
+
 // The next tests find each route by themselves.
 fn set_up_customer(name: Str) -> Customer {
   (owner, spare, tess) = (sign_up(name), log_in(name), log_in("tess"))
   path = "/senders/{add_sender(tess, name).text_at("id")}"
   _ = owner.put("{path}/calendar", `{"time_zone":"UTC","closed_dates":["2027-12-25"]}`)
+  program = program_with_key(tess, path, "{name}'s program")
+  _ = upload(program, "{name}'s bookings")
   Customer {
-    people: [owner],
+    people: [owner, program],
     staff: [tess],
-    staff_only: ["POST /senders"],
+    staff_only: ["POST /senders", "POST /senders/:id/key"],
     leavers: [(spare, spare.new_request("POST", "/logout", ""))],
   }
 }

@@ -1,24 +1,23 @@
 // The routes that set senders up, and show how they are doing.
 import error
 import json { Json }
+import server/account
+import server/api_keys
 import server/http { Created, Reply, Request, Response, SignedIn, Staff }
+import server/members
 import server/private_rows { Private }
 import server/verbs { Verbs }
 import ./access
 import ./calendar { Calendar }
 import ./state { database, Sender, SenderName }
+import ./views { SenderView, sender_view }
 
 pub fn add_routes(edit router: http.Router<Text>) {
   router.write("POST /senders", create)
   router.read("GET /senders", list)
   router.read("GET /senders/:id", show)
   router.write("PUT /senders/:id/calendar", set_calendar)
-}
-
-data SenderView is Json { id: Text, name: Text, calendar: Calendar }
-
-fn view(id: Str, sender: Sender) -> SenderView {
-  SenderView { id, name: sender.name, calendar: sender.calendar }
+  router.with(members.slow, group => group.write("POST /senders/:id/key", replace_key))
 }
 
 // `owner` is the name that the owner logs in with.
@@ -29,7 +28,7 @@ fn create(technician: Staff<Text>, request: Request, new: NewSender) -> Response
     owner = error.check_field("owner", tx.members.by_name(new.owner), "isn't a member's name")
     (id, sender) = (tx.new_id(), Sender { name: new.name, calendar: new.calendar })
     state.senders.insert(id, Private(owner.id, sender))
-    Created(view(id, sender)).respond()
+    Created(sender_view(id, sender)).respond()
   })
 }
 
@@ -44,20 +43,43 @@ fn list(caller: SignedIn<Text>, request: Request, wanted: Wanted) -> SenderPage 
   database.read(request, state => {
     ids = access.sender_ids(state, caller, wanted.after, wanted.limit + 1)
     SenderPage {
-      senders: ids.first_items(wanted.limit).map(id => view(id, access.sender(state, caller, id))),
+      senders: ids.first_items(wanted.limit)
+        .map(id => sender_view(id, access.sender(state, caller, id))),
       next: if ids.size > wanted.limit { ids[wanted.limit - 1] } else { none },
     }
   })
 }
 
 fn show(caller: SignedIn<Text>, request: Request, id: Str) -> SenderView {
-  database.read(request, state => view(id, access.sender(state, caller, id)))
+  database.read(request, state => sender_view(id, access.sender(state, caller, id)))
 }
 
 fn set_calendar(caller: SignedIn<Text>, request: Request, id: Str, calendar: Calendar) -> Response {
   database.write(request, caller, (state, _) => {
     sender = Sender { ..access.sender(state, caller, id), calendar }
     state.replace_sender(id, sender)
-    http.json_of(200, view(id, sender))
+    http.json_of(200, sender_view(id, sender))
   })
+}
+
+// A sender has one key, so this ends the one before. A key outlasts the session that made it, so
+// ten minutes after logging in, the technician has to send their password too.
+fn replace_key(technician: Staff<Text>, request: Request, id: Str) -> Response {
+  api_keys.create(
+    request,
+    http.caller_of_staff(technician),
+    account.password_if_sent(request),
+    "uploads",
+    database,
+    password_grace: 10m,
+    (state, tx, key) => {
+      if not state.senders.has(id) { fail error.not_found() }
+      for other in api_keys.list(tx.members, :team(id)) {
+        if other.id != key.id { api_keys.revoke(edit tx, :team(id), other.id) }
+      }
+
+      http.json(201, json.object().put("sender", id).finish())
+    },
+    rights: :team(id),
+  )
 }

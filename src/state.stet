@@ -3,13 +3,14 @@ import server/private_rows { Private }
 import server/saved_state { Tx }
 import server/store
 import ./calendar { Calendar }
+import ./history { History }
 
 pub const technician_role = 1
 
 pub type SenderName = Text where 1 <= it.char_count() <= 200
 
 // A program that uploads backups, such as one salon's appointment book.
-pub data Sender { name: SenderName, calendar: Calendar }
+pub data Sender { name: SenderName, calendar: Calendar, history: History = History.new() }
 
 pub data SenderIndexes { pub owner: store.Index<Text> }
 
@@ -34,6 +35,7 @@ pub const database = saved_state.Database<State>.new()
 
 pub State is saved_state.Stored {
   keeps_members = true
+  keeps_files = true
 
   // This runs after every change, whichever route made it. If a rule is broken, nothing is saved.
   fn rules(before: State, after: State, edit tx: Tx) {

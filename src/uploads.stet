@@ -1,0 +1,68 @@
+// The routes that take backups in.
+import file_changes
+import server/attachments
+import server/http { Request, SignedIn }
+import server/verbs { Verbs }
+import ./access
+import ./backup { Upload }
+import ./profile { Meter }
+import ./state { database }
+import ./views
+
+const max_upload_bytes = 1 << 30
+
+// The history bounds what a sender stores, at well under this. So suspicious uploads can't use up
+// the room that a good one needs.
+pub const quota_per_sender = attachments.Options { max_bytes_per_owner: 100 * max_upload_bytes }
+
+pub fn add_routes(edit router: http.Router<Text>) {
+  for_senders = http.Options {
+    caller_kinds: ["team_key"],
+    max_body: max_upload_bytes,
+    stream_body: true,
+    time_limit: 6h,
+    cpu: 60s,
+  }
+
+  router.with(for_senders, group => group.write_stream("POST /uploads", receive))
+}
+
+// A suspicious upload is stored too, and gets 201 like any other, so the sender doesn't retry it.
+fn receive(key: SignedIn<Text>, edit out: http.Stream, request: Request) {
+  sender_id = access.sender_id_of_key(database.members(), key)
+
+  // A slow upload belongs to the night on which it began.
+  began_at = Clock.now()
+
+  // The change that saves a file can't read it. So it's measured first, on its way to a temporary
+  // file that vanishes when it's closed.
+  folder = database.upload_folder()
+  spool = file_changes.create_unnamed(folder.path)
+  var meter = Meter.new()
+  out.each_chunk(request, chunk => {
+    meter.add(chunk)
+    spool.add(chunk)
+  })
+
+  profile = meter.finish()
+
+  var copied: Size = 0
+  receipt = attachments.create(
+    key,
+    sender_id,
+    folder,
+    max_upload_bytes,
+    () => spool.next_at(edit copied) catch e { fail e.no_effect_error() },
+    database,
+    (state, tx, file) => {
+      var sender = access.sender_of_key(state, tx, key)
+      day = sender.calendar.day_before(began_at)
+      upload = Upload { id: tx.new_id(), received_at: tx.now, day, file, profile }
+      verdict = sender.history.receive(upload)
+      state.replace_sender(sender_id, sender)
+      views.receipt(upload, verdict)
+    },
+  )
+
+  out.send(http.json_of(201, receipt))
+}
