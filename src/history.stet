@@ -65,6 +65,12 @@ pub fn History.limits(self) -> Limits { normal.learn(@trusted) }
 
 pub fn History.last_believable(self) -> read Trusted? { @trusted.last() }
 
+pub fn History.find(self, id: Str) -> Upload? {
+  if @trusted.first_where(it => it.upload.id == id) is some(it) { return it.upload }
+  if @suspects.first_where(it => it.upload.id == id) is some(it) { return it.upload }
+  if @last_unchanged?.id == id { @last_unchanged } else { none }
+}
+
 // What's wrong with the sender now. Only a later trusted backup clears it.
 pub fn History.open_warnings(self) -> List<Warning> {
   suspect = @suspects.last() else return []

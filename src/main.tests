@@ -3,8 +3,10 @@
 import json
 import server/access_test { Customer }
 import server/request_search
-import server/scenarios { Reply, TestClient, anonymous, as_user, day, move_clock }
-import ./samples { bookings }
+import server/scenarios {
+  Reply, TestClient, anonymous, as_user, becomes_true, count_files_containing, day, move_clock,
+}
+import ./samples { bookings, stamped }
 
 fn with_server(scene: fn()) {
   scenarios.run(
@@ -57,6 +59,8 @@ fn Salon.night(self, contents: [u8]) -> Reply {
   move_clock(day)
   reply
 }
+
+fn Salon.file(self, id: Str) -> Reply { @ann.get("{@path}/uploads/{id}/file") }
 
 test "only a technician adds a sender, and only for a member" with scenarios {
   with_server(() => {
@@ -142,6 +146,67 @@ test "only a sender's newest key can upload, and it can do nothing else" with sc
     replacement = program_with_key(salon.tess, salon.path)
     expect upload(salon.program, "backup").status() == 401
     expect upload(replacement, "backup").status() == 201
+  })
+}
+
+test "the owner sees the last believable backup, and can download any that's kept" with scenarios {
+  with_server(() => {
+    salon = open_salon()
+    expect salon.ann.get(salon.path).text_at("status") == "no_backup_yet"
+
+    files = [bookings(30), bookings(31), bookings(2)]
+    older = salon.night(files[0]).text_at("id")
+    good = upload(salon.program, files[1]).text_at("id")
+    retried = salon.night(files[1]).text_at("id")
+    before = salon.ann.get(salon.path)
+    expect before.text_at("status") == "ok" and before.int_at("warnings.size") == 0
+
+    bad = salon.night(files[2])
+    after = salon.ann.get(salon.path)
+    expect after.text_at("status") == "suspicious"
+    expect after.json_at("warnings") == bad.json_at("warnings")
+    expect after.json_at("limits") == before.json_at("limits")
+    expect after.text_at("last_believable.id") == good
+
+    listed = salon.ann.get("{salon.path}/uploads")
+    kept = [
+      (bad.text_at("id"), "suspicious", 2),
+      (retried, "unchanged", 1),
+      (good, "trusted", 1),
+      (older, "trusted", 0),
+    ]
+    expect listed.int_at("uploads.size") == kept.size
+    for at, (id, verdict, file) in kept {
+      expect listed.text_at("uploads.{at}.id") == id
+      expect listed.text_at("uploads.{at}.verdict") == verdict
+      expect salon.file(id).bytes() == files[file]
+    }
+
+    expect salon.file("nothing").status() == 404
+    expect sign_up("bo").get("{salon.path}/uploads/{good}/file").status() == 404
+    expect salon.program.get("{salon.path}/uploads/{good}/file").status() == 401
+  })
+}
+
+test "a believable upload deletes the oldest file, and suspicious ones never do" with scenarios {
+  with_server(() => {
+    salon = open_salon()
+    oldest = upload(salon.program, stamped(-1, bookings(10))).text_at("id")
+    for days in 11..40 {
+      expect upload(salon.program, bookings(days)).text_at("verdict") == "trusted"
+    }
+
+    for _ in 0..20 {
+      expect upload(salon.program, "broken").text_at("verdict") == "suspicious"
+    }
+
+    expect salon.file(oldest).bytes() == stamped(-1, bookings(10))
+    expect salon.ann.get("{salon.path}/uploads").int_at("uploads.size") == 30 + 14
+    expect count_files_containing("night -1") == 1
+
+    expect upload(salon.program, bookings(40)).text_at("verdict") == "trusted"
+    expect salon.file(oldest).status() == 404
+    expect becomes_true(1m, () => count_files_containing("night -1") == 0)
   })
 }
 

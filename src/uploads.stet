@@ -1,5 +1,7 @@
-// The routes that take backups in.
+// The routes that take backups in and give them back.
+import error
 import file_changes
+import json { Json }
 import server/attachments
 import server/http { Request, SignedIn }
 import server/verbs { Verbs }
@@ -7,7 +9,7 @@ import ./access
 import ./backup { Upload }
 import ./profile { Meter }
 import ./state { database }
-import ./views
+import ./views { UploadView }
 
 const max_upload_bytes = 1 << 30
 
@@ -25,6 +27,8 @@ pub fn add_routes(edit router: http.Router<Text>) {
   }
 
   router.with(for_senders, group => group.write_stream("POST /uploads", receive))
+  router.read("GET /senders/:id/uploads", list)
+  router.stream("GET /senders/:id/uploads/:upload_id/file", download)
 }
 
 // A suspicious upload is stored too, and gets 201 like any other, so the sender doesn't retry it.
@@ -65,4 +69,34 @@ fn receive(key: SignedIn<Text>, edit out: http.Stream, request: Request) {
   )
 
   out.send(http.json_of(201, receipt))
+}
+
+data UploadList is Json { uploads: List<UploadView> }
+
+fn list(caller: SignedIn<Text>, request: Request, id: Str) -> UploadList {
+  database.read(request, state => {
+    UploadList { uploads: views.upload_views(access.sender(state, caller, id).history) }
+  })
+}
+
+fn download(
+  caller: SignedIn<Text>,
+  edit out: http.Stream,
+  request: Request,
+  id: Str,
+  upload_id: Str,
+) {
+  upload = database.read(request, state => {
+    error.found(access.sender(state, caller, id).history.find(upload_id))
+  })
+
+  name = "backup-{upload.day.date}"
+  attachments.send(
+    request,
+    database.upload_folder(),
+    upload.file,
+    "application/octet-stream",
+    name,
+    edit out,
+  )
 }

@@ -2,9 +2,11 @@
 // isn't sent by accident.
 import json { Json }
 import time { Date }
-import ./backup { Upload }
+import ./backup { Trusted, Upload }
 import ./calendar { Calendar }
+import ./history { History }
 import ./judge { Verdict }
+import ./normal { Limits }
 import ./state { Sender }
 import ./warning { Kind, Warning }
 
@@ -46,6 +48,8 @@ fn upload_view(upload: Upload, verdict: Standing, warnings: [Warning] = []) -> U
   }
 }
 
+fn trusted_view(trusted: Trusted) -> UploadView { upload_view(trusted.upload, :trusted) }
+
 // The reply to the program that sent an upload.
 pub fn receipt(upload: Upload, verdict: Verdict) -> UploadView {
   match verdict {
@@ -55,8 +59,47 @@ pub fn receipt(upload: Upload, verdict: Verdict) -> UploadView {
   }
 }
 
-pub data SenderView is Json { id: Text, name: Text, calendar: Calendar }
+// Every upload that's kept, newest first.
+pub fn upload_views(history: History) -> List<UploadView> {
+  var views = history.trusted.map(it => trusted_view(it))
+  for it in history.suspects { views.push(upload_view(it.upload, :suspicious, it.warnings)) }
+  if history.last_unchanged is some(it) { views.push(upload_view(it, :unchanged)) }
+  views.sorted_by(it => it.id[..]).reversed()
+}
+
+pub type Status = no_backup_yet | ok | suspicious
+
+pub data SenderView {
+  id: Text,
+  name: Text,
+  status: Status,
+  warnings: List<WarningView>,
+  last_believable: UploadView?,
+  limits: Limits,
+  calendar: Calendar,
+}
+
+pub SenderView is Json { writes_null = true }
 
 pub fn sender_view(id: Str, sender: Sender) -> SenderView {
-  SenderView { id, name: sender.name, calendar: sender.calendar }
+  // The owner is shown the newest trusted backup, and never any other upload in its place.
+  claim result.last_believable?.id == sender.history.trusted.last()?.upload.id
+
+  warnings = sender.history.open_warnings().map(it => warning_view(it))
+  last_believable = sender.history.last_believable().map(it => trusted_view(it))
+  SenderView {
+    id,
+    name: sender.name,
+    status: if not warnings.is_empty() {
+      :suspicious
+    } else if last_believable is none {
+      :no_backup_yet
+    } else {
+      :ok
+    },
+    warnings,
+    last_believable,
+    limits: sender.history.limits(),
+    calendar: sender.calendar,
+  }
 }
