@@ -17,7 +17,10 @@ pub data Upload {
 // How an upload differs from the trusted backups that came before it.
 pub data Change { shared_blocks: Percent, changed_groups: GroupCount }
 
+// A technician's decision that a suspicious upload was a real change, and what they overruled.
+pub data Acceptance { by: Text, at: Moment, warnings: List<Warning> }
+
 // `day_of_work` is none unless the upload shows what an open day normally does to the file.
-pub data Trusted { upload: Upload, day_of_work: Change? = none }
+pub data Trusted { upload: Upload, day_of_work: Change? = none, acceptance: Acceptance? = none }
 
 pub data Suspect { upload: Upload, warnings: List<Warning> }

@@ -1,7 +1,7 @@
 // The uploads that are kept for one sender. Each verdict has its own room, so an upload can only
 // push out one that had the same verdict. A file is deleted when its upload leaves the history.
 import server/store
-import ./backup { Suspect, Trusted, Upload }
+import ./backup { Acceptance, Suspect, Trusted, Upload }
 import ./judge { judge, Verdict }
 import ./normal { Limits }
 import ./warning { Warning }
@@ -59,6 +59,33 @@ fn push_within<T>(edit items: List<T>, take item: T, room: Size) {
 
   if items.size >= room { items.remove_range(0, items.size - room + 1) }
   items.push(item)
+}
+
+pub type Refusal = not_suspicious | empty | superseded
+
+// Makes a suspicious upload the last believable backup, and the start of a new normal.
+pub fn History.accept(edit self, id: Str, technician: Str, now: Moment) {
+  claim if fails { self == old self }
+
+  // Even this removes no trusted backup. The next believable upload makes room.
+  claim if succeeds {
+    @trusted.size == (old @trusted).size + 1 and @trusted[..@trusted.size - 1] == old @trusted
+  }
+
+  claim if succeeds {
+    @trusted.last() is some(latest)
+      and latest.upload.id == id
+      and latest.acceptance?.by == technician
+  }
+
+  at = @suspects.find_where(it => it.upload.id == id) else fail Refusal.not_suspicious
+  if @suspects[at].upload.profile.size == 0 { fail Refusal.empty }
+
+  // Otherwise the last believable backup would go back in time.
+  if @has_trusted_after(@suspects[at].upload) { fail Refusal.superseded }
+
+  Suspect { upload, warnings } = @suspects.remove(at)
+  @trusted.push(Trusted { upload, acceptance: Acceptance { by: technician, at: now, warnings } })
 }
 
 pub fn History.limits(self) -> Limits { normal.learn(@trusted) }

@@ -62,3 +62,32 @@ test "suspicious uploads make no difference to the ones that follow" (faults: [F
 
   expect history.trusted == undisturbed.trusted
 }
+
+fn History.receive_suspect(edit self, night: Int, contents: [u8]) -> Text {
+  upload = upload_of(night, contents)
+  expect @receive(upload) is :suspicious(_)
+  upload.id
+}
+
+test "an accepted change is the new normal, and the old normal is then suspicious" {
+  before = sound_history(36)
+  var history = copy before
+  history.accept(history.receive_suspect(37, noise(5_000, 37)), "tess", Moment.epoch())
+  expect history.trusted[..30] == before.trusted and history.open_warnings().is_empty()
+  expect history.limits() == Limits { min_size: 3_500, min_variety: 87, max_variety: 100 }
+
+  _ = history.receive_suspect(38, export(38))
+  expect history.receive(upload_of(39, noise(5_000, 39))) is :believable(_)
+  expect history.trusted.size == 30
+}
+
+test "an empty, outdated or trusted upload can't be accepted" {
+  var history = sound_history(2)
+  outdated = history.receive_suspect(3, bookings(5))
+  good = upload_of(4, export(4))
+  _ = history.receive(good)
+  empty = history.receive_suspect(5, "")
+  expect history.accept(outdated, "tess", Moment.epoch()) fails :superseded
+  expect history.accept(empty, "tess", Moment.epoch()) fails :empty
+  expect history.accept(good.id, "tess", Moment.epoch()) fails :not_suspicious
+}

@@ -34,7 +34,11 @@ fn main() {
   system.private_file_modes()  // so that this machine's other users can't read the backups
   host = settings.host("HOST") else "127.0.0.1"
   port = settings.port("PORT") else 8080
-  http_config = http.Config { max_body: 65_536, staff_role: technician_role, logged_params: ["id"] }
+  http_config = http.Config {
+    max_body: 65_536,
+    staff_role: technician_role,
+    logged_params: ["id", "upload_id"],
+  }
 
   // Check the settings first, since opening the data may upgrade it, and that can't be undone.
   http_config.validate(host)

@@ -62,6 +62,10 @@ fn Salon.night(self, contents: [u8]) -> Reply {
 
 fn Salon.file(self, id: Str) -> Reply { @ann.get("{@path}/uploads/{id}/file") }
 
+fn Salon.accept(self, client: TestClient, id: Str) -> Reply {
+  client.post("{@path}/uploads/{id}/accept", "")
+}
+
 test "only a technician adds a sender, and only for a member" with scenarios {
   with_server(() => {
     (ann, tess) = (sign_up("ann"), log_in("tess"))
@@ -210,6 +214,30 @@ test "a believable upload deletes the oldest file, and suspicious ones never do"
   })
 }
 
+test "a technician accepts a real change as the new normal" with scenarios {
+  with_server(() => {
+    salon = open_salon()
+    old_program = salon.night(bookings(100)).text_at("id")
+    _ = salon.night(bookings(20, seed: 2))
+    changed = salon.night(bookings(21, seed: 2))
+    id = changed.text_at("id")
+    expect changed.text_at("verdict") == "suspicious"
+    expect salon.accept(salon.ann, id).status() == 403
+    expect salon.accept(salon.program, id).status() == 401
+    expect salon.accept(salon.tess, "nothing").status() == 404
+    expect salon.accept(salon.tess, id).status() == 200
+    expect salon.accept(salon.tess, id).status() == 409
+
+    shown = salon.ann.get(salon.path)
+    expect shown.text_at("status") == "ok" and shown.text_at("last_believable.id") == id
+    expect shown.text_at("last_believable.accepted.by") == "tess"
+    expect shown.json_at("last_believable.accepted.overruled") == changed.json_at("warnings")
+    expect salon.night(bookings(22, seed: 2)).text_at("verdict") == "trusted"
+    expect salon.file(id).bytes() == bookings(21, seed: 2)
+    expect salon.file(old_program).bytes() == bookings(100)
+  })
+}
+
 // The next tests find each route by themselves.
 fn set_up_customer(name: Str) -> Customer {
   (owner, spare, tess) = (sign_up(name), log_in(name), log_in("tess"))
@@ -217,10 +245,16 @@ fn set_up_customer(name: Str) -> Customer {
   _ = owner.put("{path}/calendar", `{"time_zone":"UTC","closed_dates":["2027-12-25"]}`)
   program = program_with_key(tess, path, "{name}'s program")
   _ = upload(program, "{name}'s bookings")
+  _ = tess.post("{path}/uploads/{upload(program, name).text_at("id")}/accept", "")
+  _ = upload(program, "x")
   Customer {
     people: [owner, program],
     staff: [tess],
-    staff_only: ["POST /senders", "POST /senders/:id/key"],
+    staff_only: [
+      "POST /senders",
+      "POST /senders/:id/key",
+      "POST /senders/:id/uploads/:upload_id/accept",
+    ],
     leavers: [(spare, spare.new_request("POST", "/logout", ""))],
   }
 }

@@ -33,7 +33,7 @@ pub fn learn(trusted: [Trusted]) -> Limits {
   claim if trusted.last() is some(last) { result.min_size * 100 >= last.upload.profile.size * 70 }
 
   latest = trusted.last() else return Limits {}
-  recent = trusted.last_items(backups_learned_from)
+  recent = since_last_acceptance(trusted.last_items(backups_learned_from))
 
   // The median alone would lag behind a growing file, and the latest alone would follow a slide.
   usual_size = max(median(recent.map(it => it.upload.profile.size)), latest.upload.profile.size)
@@ -53,6 +53,12 @@ pub fn learn(trusted: [Trusted]) -> Limits {
   }
 
   limits
+}
+
+// An accepted change is the new normal, so what came before it no longer counts.
+fn since_last_acceptance(trusted: [Trusted]) -> [Trusted] {
+  start = trusted.find_last_where(it => it.acceptance is not none) else return trusted
+  trusted[start..]
 }
 
 // Of two middle values, this returns the lower.

@@ -1,12 +1,13 @@
-// The routes that take backups in and give them back.
+// The routes that take backups in, give them back, and accept a suspicious one.
 import error
 import file_changes
 import json { Json }
 import server/attachments
-import server/http { Request, SignedIn }
+import server/http { Request, Response, SignedIn, Staff }
 import server/verbs { Verbs }
 import ./access
 import ./backup { Upload }
+import ./history { Refusal }
 import ./profile { Meter }
 import ./state { database }
 import ./views { UploadView }
@@ -29,6 +30,7 @@ pub fn add_routes(edit router: http.Router<Text>) {
   router.with(for_senders, group => group.write_stream("POST /uploads", receive))
   router.read("GET /senders/:id/uploads", list)
   router.stream("GET /senders/:id/uploads/:upload_id/file", download)
+  router.write("POST /senders/:id/uploads/:upload_id/accept", accept)
 }
 
 // A suspicious upload is stored too, and gets 201 like any other, so the sender doesn't retry it.
@@ -99,4 +101,24 @@ fn download(
     name,
     edit out,
   )
+}
+
+fn accept(technician: Staff<Text>, request: Request, id: Str, upload_id: Str) -> Response {
+  caller = http.caller_of_staff(technician)
+  database.write(request, technician, (state, tx) => {
+    var sender = access.sender(state, caller, id)
+    _ = error.found(sender.history.find(upload_id))
+    member = tx.members.get(tx.user_id) else panic("the caller was checked in this change")
+    sender.history.accept(upload_id, member.name, tx.now) catch why { fail explain(why) }
+    state.replace_sender(id, sender)
+    http.json_of(200, views.sender_view(id, sender))
+  })
+}
+
+fn explain(refusal: Refusal) -> error.Error {
+  match refusal {
+    :not_suspicious => error.conflict("This upload isn't suspicious.", code: "not_suspicious")
+    :empty => error.conflict("An empty file can't be a backup.", code: "empty")
+    :superseded => error.conflict("A later backup is already trusted.", code: "superseded")
+  }
 }

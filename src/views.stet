@@ -20,6 +20,8 @@ fn warning_view(warning: Warning) -> WarningView {
   WarningView { kind, measured, limit, message: warning.message() }
 }
 
+pub data AcceptanceView is Json { by: Text, at: Moment, overruled: List<WarningView> }
+
 pub type Standing = trusted | unchanged | suspicious
 
 pub data UploadView is Json {
@@ -32,6 +34,7 @@ pub data UploadView is Json {
   size: Int,
   variety: Int,
   sha256: Text,
+  accepted: AcceptanceView? = none,
 }
 
 fn upload_view(upload: Upload, verdict: Standing, warnings: [Warning] = []) -> UploadView {
@@ -48,7 +51,17 @@ fn upload_view(upload: Upload, verdict: Standing, warnings: [Warning] = []) -> U
   }
 }
 
-fn trusted_view(trusted: Trusted) -> UploadView { upload_view(trusted.upload, :trusted) }
+fn trusted_view(trusted: Trusted) -> UploadView {
+  accepted = trusted.acceptance.map(it => {
+    AcceptanceView {
+      by: it.by,
+      at: it.at,
+      overruled: it.warnings.map(warning => warning_view(warning)),
+    }
+  })
+
+  UploadView { ..upload_view(trusted.upload, :trusted), accepted }
+}
 
 // The reply to the program that sent an upload.
 pub fn receipt(upload: Upload, verdict: Verdict) -> UploadView {
