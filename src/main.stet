@@ -17,7 +17,12 @@ import ./state { database, technician_role }
 import ./uploads
 
 // A sender's row is opened only for its owner or a technician, or to add an upload by its own key.
-claim never uses private_rows.read_as except [access.read_sender, access.sender_of_key]
+// The rules look inside too, but show nobody what they see.
+claim never uses private_rows.read_as except [
+  access.read_sender,
+  access.sender_of_key,
+  state.State.rules,
+]
 
 fn add_routes(edit router: http.Router<Text>) {
   accounts.add_routes(edit router)

@@ -2,8 +2,9 @@
 import server/private_rows { Private }
 import server/saved_state { Tx }
 import server/store
+import ./backup { Trusted }
 import ./calendar { Calendar }
-import ./history { History }
+import ./history { History, trusted_kept }
 
 pub const technician_role = 1
 
@@ -49,5 +50,34 @@ pub State is saved_state.Stored {
 
     added_by_technician = senders.size() <= before.senders.size() or tx.role >= technician_role
     tx.guard_rule("only a technician adds a sender", added_by_technician)
+
+    // History's own claims say what its methods do. These also stop a route that replaces a whole
+    // history, or that accepts an upload for the wrong caller.
+    keeps_trusted = senders.all_changes(before.senders, (_, old_row, new_row) => {
+      earlier = old_row else return true
+      later = new_row else return false
+      (old_sender, new_sender) = (
+        earlier.read(private_rows.read_as(earlier.owner)) else return false,
+        later.read(private_rows.read_as(later.owner)) else return false,
+      )
+      may_follow(old_sender.history.trusted, new_sender.history.trusted, tx.role)
+    })
+
+    tx.guard_rule(
+      "a trusted backup leaves only to make room, and only a technician accepts one",
+      keeps_trusted,
+    )
+  }
+}
+
+// Whether one change, by someone in this role, may turn one list of trusted backups into the other.
+fn may_follow(before: [Trusted], after: [Trusted], role: Int) -> Bool {
+  if after == before { return true }
+  added = after.last() else return false
+  kept = after[..after.size - 1]
+  if added.acceptance is none {
+    kept == before.last_items(trusted_kept - 1)
+  } else {
+    role >= technician_role and kept == before
   }
 }

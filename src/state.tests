@@ -1,6 +1,8 @@
 // These tests break each rule in `State.rules` on purpose. The routes never do, so nothing else
 // would notice if a rule were weakened or removed.
 
+import ./samples { bookings, upload_of }
+
 const owner_role = 0
 
 fn anns(take sender: Sender) -> Private<Sender> { Private("ann", sender) }
@@ -29,4 +31,28 @@ test "a sender is never removed or given to another owner" {
 test "only a technician adds a sender" {
   expect is_allowed(technician_role, none, anns(new_sender()))
   expect not is_allowed(owner_role, none, anns(new_sender()))
+}
+
+fn row_with(take history: History) -> Private<Sender> { anns(Sender { ..new_sender(), history }) }
+
+fn history_of(nights: Int) -> History {
+  var history = History.new()
+  for night in 1..=nights { _ = history.receive(upload_of(night, bookings(10 + night))) }
+  history
+}
+
+test "a trusted backup is removed only to make room for the next" {
+  full = row_with(history_of(30))
+  expect is_allowed(owner_role, full, row_with(history_of(31)))
+  expect not is_allowed(technician_role, full, row_with(history_of(each(0, 1, 29, 32))))
+}
+
+test "only a technician accepts a suspicious upload" {
+  var history = history_of(2)
+  suspect = upload_of(3, "broken")
+  _ = history.receive(suspect)
+  waiting = row_with(history)
+  history.accept(suspect.id, "tess", Moment.epoch())
+  expect is_allowed(technician_role, waiting, row_with(history))
+  expect not is_allowed(owner_role, waiting, row_with(history))
 }
