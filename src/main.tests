@@ -1,12 +1,14 @@
 // These tests run the real server on a simulated network, disk and clock. Each begins on Monday
 // 2027-03-01, just after 09:00 UTC.
 import json
+import tasks
 import server/access_test { Customer }
 import server/request_search
 import server/scenarios {
   Reply, TestClient, anonymous, as_user, becomes_true, count_files_containing, day, move_clock,
+  power_loss, set_disk_fault, start, wait,
 }
-import ./samples { bookings, stamped }
+import ./samples { bookings, noise, stamped }
 
 fn with_server(scene: fn()) {
   scenarios.run(
@@ -235,6 +237,79 @@ test "a technician accepts a real change as the new normal" with scenarios {
     expect salon.night(bookings(22, seed: 2)).text_at("verdict") == "trusted"
     expect salon.file(id).bytes() == bookings(21, seed: 2)
     expect salon.file(old_program).bytes() == bookings(100)
+  })
+}
+
+test "of two copies that arrive together, one is trusted and the other is unchanged"
+    with scenarios {
+  with_server(() => {
+    salon = open_salon()
+    verdicts = simulate(only: [], () => {
+      tasks.map_index(2, _ => upload(salon.program, bookings(5)).text_at("verdict"))
+    })
+
+    expect verdicts.sorted() == ["trusted", "unchanged"]
+  })
+}
+
+test "when a good upload races an acceptance, the later one decides what's normal" with scenarios {
+  with_server(() => {
+    salon = open_salon()
+    _ = salon.night(bookings(10))
+    suspect = salon.night(noise(9_000)).text_at("id")
+    (accepted, uploaded) = simulate(only: [], () => {
+      tasks.all(() => salon.accept(salon.tess, suspect), () => upload(salon.program, bookings(11)))
+    })
+
+    believed = salon.ann.get(salon.path).text_at("last_believable.id")
+    if accepted.status() == 200 {
+      expect uploaded.text_at("verdict") == "suspicious" and believed == suspect
+    } else {
+      expect accepted.status() == 409 and believed == uploaded.text_at("id")
+    }
+  })
+}
+
+// This runs many times, each with a crash, a power loss, a full disk or a failed sync at another
+// point.
+test "whatever fails, an acknowledged upload is kept, and so is every good copy" with scenarios {
+  set_time_limit(5m)
+  with_server(() => {
+    salon = open_salon()
+    first = salon.night(bookings(5)).text_at("id")
+    files = [bookings(6), bookings(1)]
+    replies = simulate(() => tasks.map(files, file => upload(salon.program, file)))
+
+    expect salon.file(first).bytes() == bookings(5)
+    for at, reply in replies {
+      if reply.end is :status(201) { expect salon.file(reply.text_at("id")).bytes() == files[at] }
+    }
+
+    // A sender that got no reply tries again, and ends up with one trusted copy of its file.
+    expect upload(salon.program, files[0]).status() == 201
+    believed = salon.ann.get(salon.path).text_at("last_believable.id")
+    expect salon.file(believed).bytes() == files[0]
+    expect salon.ann.get("{salon.path}/uploads").body.count(`"trusted"`) == 2
+  })
+}
+
+test "an upload that's cut off, or meets a full disk, changes nothing" with scenarios {
+  with_server(() => {
+    salon = open_salon()
+    _ = salon.night(bookings(5))
+    before = salon.ann.get("{salon.path}/uploads").body
+
+    set_disk_fault(:full)
+    expect upload(salon.program, bookings(6)).status() == 507
+    set_disk_fault(:ok)
+
+    impatient = salon.program.with_slow_body(10s).with_timeout(9s)
+    expect upload(impatient, bookings(6)).end is :gave_up
+    wait(1m)
+
+    power_loss()
+    start([])
+    expect salon.ann.get("{salon.path}/uploads").body == before
   })
 }
 
