@@ -15,6 +15,10 @@ const least_telling_share = 20
 // A quiet day may do as little as a quarter of the usual work.
 const quiet_day_divisor = 4
 
+// This many changed groups are more than a few time stamps explain, however busy the usual day is.
+// Without this ceiling, quiet days would be flagged and not learned from, so the limit would climb.
+const surely_changed = 10
+
 // The defaults are all that's expected of a sender about which nothing is known yet.
 pub data Limits {
   min_size: Int = 1,
@@ -49,7 +53,7 @@ pub fn learn(trusted: [Trusted]) -> Limits {
     usual_shared = median(days_of_work.map(day => day.shared_blocks))
     usual_changed = median(days_of_work.map(day => day.changed_groups))
     if usual_shared >= least_telling_share { limits.min_shared_blocks = usual_shared / 2 }
-    limits.min_changed_groups = max(usual_changed / quiet_day_divisor, 1)
+    limits.min_changed_groups = (usual_changed / quiet_day_divisor).clamp(1, surely_changed)
   }
 
   limits

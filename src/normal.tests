@@ -19,8 +19,8 @@ test "one backup gives limits on size and variety, and a day's work gives the ot
   first = Limits { min_size: 700, min_variety: 48, max_variety: 72 }
   expect learn([]) == Limits {}
   expect learn([trusted()]) == first
-  expect learn([trusted(), worked(96, 40)])
-    == Limits { ..first, min_shared_blocks: 48, min_changed_groups: 10 }
+  expect learn([trusted(), worked(96, 32)])
+    == Limits { ..first, min_shared_blocks: 48, min_changed_groups: 8 }
 }
 
 test "the size limit keeps up with a growing file, and doesn't follow a sliding one" {
@@ -35,7 +35,7 @@ test "only the last 14 backups count" {
 }
 
 test "one odd day doesn't move the limits" {
-  usual = [worked(96, 40), worked(96, 40), worked(96, 40)]
+  usual = [worked(96, 32), worked(96, 32), worked(96, 32)]
   odd = each(worked(50, 512), worked(100, 9), trusted(variety: 70))
   expect learn(usual + [odd]) == learn(usual)
 }
@@ -43,4 +43,8 @@ test "one odd day doesn't move the limits" {
 test "a compressed file isn't expected to share blocks" {
   expect learn([worked(19, 512)]).min_shared_blocks == 0
   expect learn([worked(20, 512)]).min_shared_blocks == 10
+}
+
+test "a run of busy days doesn't make an ordinary one look frozen" {
+  expect learn(List.filled(14, worked(96, 512))).min_changed_groups == 10
 }
