@@ -37,7 +37,8 @@ pub fn learn(trusted: [Trusted]) -> Limits {
   claim if trusted.last() is some(last) { result.min_size * 100 >= last.upload.profile.size * 70 }
 
   latest = trusted.last() else return Limits {}
-  recent = since_last_acceptance(trusted.last_items(backups_learned_from))
+  current = since_last_acceptance(trusted)
+  recent = current.last_items(backups_learned_from)
 
   // The median alone would lag behind a growing file, and the latest alone would follow a slide.
   usual_size = max(median(recent.map(it => it.upload.profile.size)), latest.upload.profile.size)
@@ -48,7 +49,9 @@ pub fn learn(trusted: [Trusted]) -> Limits {
     max_variety: min(usual_variety + variety_tolerance, 100),
   }
 
-  days_of_work = recent.filter_map(it => it.day_of_work)
+  // These may go further back, since a holiday's backups show no work.
+  all_days = current.filter_map(it => it.day_of_work)
+  days_of_work = all_days.last_items(backups_learned_from)
   if not days_of_work.is_empty() {
     usual_shared = median(days_of_work.map(day => day.shared_blocks))
     usual_changed = median(days_of_work.map(day => day.changed_groups))

@@ -48,3 +48,7 @@ test "a compressed file isn't expected to share blocks" {
 test "a run of busy days doesn't make an ordinary one look frozen" {
   expect learn(List.filled(14, worked(96, 512))).min_changed_groups == 10
 }
+
+test "a day's work is remembered through a long holiday" {
+  expect learn([worked(96, 32)] + List.filled(20, trusted())) == learn([worked(96, 32)])
+}
