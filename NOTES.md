@@ -5,6 +5,8 @@
   closed day isn't suspicious. But a program that froze on Tuesday also sends an unchanged file on
   Sunday, and trusting that would push out one good copy a week and hide the warning. So such an
   upload gets a third verdict, `unchanged`: it has no warning, but it isn't trusted either.
+- **Unchanged from what?** From the trusted backups. A repeat of a file that's still suspicious, such
+  as an empty one, stays suspicious after a closed day, since rule 2 means it can't be a baseline.
 - **Which day does a night's upload follow?** One that arrives from noon on, in the salon's time
   zone, follows that day. One that arrives before noon follows the day before.
 - **Who is a technician?** The spec doesn't say. Here technicians run the service, and look after
@@ -21,3 +23,21 @@
    technician can accept a suspicious upload.
 6. A backup that the service said it stored comes back byte for byte, for as long as it's listed.
 7. Only I and the technicians can see my backups. The key on my computer can only upload.
+
+## Other rules
+- An upload's day is fixed by when it began and by the calendar at that time. Marking a day closed
+  afterward doesn't lift a warning.
+- A sender's status stays `suspicious` until a later upload is trusted, or the newest suspicious one
+  is accepted. An `unchanged` upload doesn't clear it.
+- A sender that stops uploading gets no warning. Its last believable backup just grows old.
+- An empty file can't be accepted, and nor can an upload that's older than the last believable one.
+- Accepting an upload doesn't judge the other suspicious ones again, and doesn't make an exact repeat
+  normal. For days on which nothing changes, use the calendar.
+- Accepting can leave more than 30 trusted backups, until the next believable upload.
+- Until a sender has shown a day's work, at first or after an acceptance, its blocks are checked only
+  for an exact repeat.
+- Trusted backups are counted by upload and not by night, so a sender that uploads hourly has 30 hours.
+- Uploads ignore `idempotency-key`. A retry of a trusted upload in the same night is `unchanged`.
+- Anyone may join, but can store nothing until a technician gives them a sender.
+- No route deletes a backup, a sender or an account, resets a password or removes a technician.
+- A calendar has at most 2,000 closed dates, and a sender's name at most 200 characters.

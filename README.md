@@ -2,3 +2,83 @@
 
 An HTTP drop box for nightly backups. It learns what each sender's uploads normally look like, and
 stops suspicious ones from pushing good copies out.
+
+## Running it
+    stet build
+    TECHNICIAN_NAME=tess TECHNICIAN_PASSWORD='a long password' tmp/main
+
+It listens on 127.0.0.1:8080 and keeps its data in data/, which `HOST`, `PORT` and `DATA` change.
+Start it once with another technician's name and password to add them too.
+
+The owner joins, the technician sets up their sender, and the salon's computer uploads with its key:
+
+    URL=http://127.0.0.1:8080
+    field() { grep -o "\"$1\":\"[^\"]*\"" | head -n 1 | cut -d '"' -f 4; }
+
+    ANN=$(curl -s $URL/join --json '{"name":"ann","password":"another long password"}' | field token)
+    TESS=$(curl -s $URL/login --json '{"name":"tess","password":"a long password"}' | field token)
+    SENDER=$(curl -s $URL/senders --oauth2-bearer $TESS --json '{"owner":"ann","name":"Appointments",
+      "calendar":{"time_zone":"Europe/Paris","closed_weekdays":["sunday"],"closed_dates":["2027-12-25"]}}' | field id)
+    KEY=$(curl -s $URL/senders/$SENDER/key --oauth2-bearer $TESS --json '{"password":"a long password"}' | field key)
+
+    seq 10000 > backup; curl -s $URL/uploads --oauth2-bearer $KEY -X POST -T backup
+    seq 1000 > backup; UPLOAD=$(curl -s $URL/uploads --oauth2-bearer $KEY -X POST -T backup | field id)
+    curl -s $URL/senders/$SENDER --oauth2-bearer $ANN
+
+The owner sees the first upload as `last_believable`, and warnings such as "Sudden shrinkage:
+measured 3893 bytes, below the limit of 34226." If the change was real, the technician accepts it:
+
+    curl -s $URL/senders/$SENDER/uploads/$UPLOAD/accept --oauth2-bearer $TESS -X POST
+
+| Route | Who | What it does |
+|-|-|-|
+| `POST /join`, `/login`, `/logout` | anyone | Accounts and sessions |
+| `POST /senders` | technician | Adds a sender for an owner |
+| `POST /senders/:id/key` | technician | Issues the sender's key, and ends the one before |
+| `POST /uploads` | sender's key | Stores the body, of up to 1 GiB, and replies 201 with its verdict |
+| `GET /senders?after=&limit=` | owner, technician | Lists senders, a page at a time |
+| `GET /senders/:id` | owner, technician | Status, warnings, last believable backup and learned limits |
+| `PUT /senders/:id/calendar` | owner, technician | Replaces the time zone and the closed days |
+| `GET /senders/:id/uploads` | owner, technician | Lists the uploads that are kept, newest first |
+| `GET /senders/:id/uploads/:upload_id/file` | owner, technician | Downloads one |
+| `POST /senders/:id/uploads/:upload_id/accept` | technician | Makes a suspicious upload the new normal |
+
+## How an upload is judged
+"Usual" is the median of the last 14 trusted backups, going back no further than the last one that a
+technician accepted. For blocks, it counts only those that followed a day's work.
+
+| Warning | Measurement | Limit |
+|-|-|-|
+| `shrinkage` | Size | 70% of the usual size or of the latest, whichever is larger, and at least 1 byte |
+| `low_variety`, `high_variety` | Byte variety: entropy, from 0 to 100% | 12 points either side of the usual |
+| `few_shared` | Blocks shared with the latest trusted backup, estimated | Half the usual share, if that share is 20% or more |
+| `sameness` | How many of 512 groups of blocks differ from the closest trusted backup. One edit changes about 2 | A quarter of the usual number, but from 1 to 10 |
+
+- **`trusted`**: it crossed no limit. The newest 30 are kept.
+- **`suspicious`**: it has a warning. The newest 14 are kept, apart from the trusted ones.
+- **`unchanged`**: it has nothing new, but it follows a closed day, or the same day as the latest
+  trusted backup. It has no warning and pushes out no trusted backup. The newest one is kept.
+
+It can't see inside a file. So it trusts any first upload that isn't empty, and misses slow decay, a
+frozen file that's encrypted afresh each night, and ransomware in a file that already looks random.
+
+## What's proved and what's tested
+Proved, of the measurements that a file was given and of whether its day was found to be closed:
+- Recording a suspicious or unchanged upload leaves the trusted backups and the learned limits
+  exactly as they were. A believable one removes only those beyond the newest 30, and accepting one
+  removes none.
+- After a closed day, a file that measures the same as the last believable backup isn't suspicious.
+  After another open day, one that measures the same as any trusted backup is.
+- A suspicious upload has a warning. Each has the upload's measurement and the learned limit, which
+  it really crossed, and its message contains both numbers.
+- No trusted backup is empty. Unless it's accepted, none is a repeat of one that's kept, or under
+  70% of the size of the one before.
+- What the owner is shown as the last believable backup is the newest trusted one.
+- The function that opens a sender for a logged-in person does so only for its owner or a technician.
+
+Checked at every change to the data: a trusted backup leaves only to make room for another, only a
+technician accepts an upload or adds a sender, and a sender stays with its owner.
+
+Only tested: measuring and comparing files, finding the closed days, the exact limits, what a key may
+do, keeping customers apart on every route, and getting files back byte for byte after races,
+crashes and a full disk.
