@@ -65,14 +65,14 @@ frozen file that's encrypted afresh each night, and ransomware in a file that al
 ## What's proved and what's tested
 Proved, of the measurements that a file was given and of whether its day was found to be closed:
 - Recording a suspicious or unchanged upload leaves the trusted backups and the learned limits
-  exactly as they were. A believable one removes only those beyond the newest 30, and accepting one
-  removes none.
+  exactly as they were. A believable one removes only those beyond the newest 30, and accepting a
+  suspicious one removes none.
 - After a closed day, a file that measures the same as the last believable backup isn't suspicious.
   After another open day, one that measures the same as any trusted backup is.
 - A suspicious upload has a warning. Each has the upload's measurement and the learned limit, which
   it really crossed, and its message contains both numbers.
-- No trusted backup is empty. Unless it's accepted, none is a repeat of one that's kept, or under
-  70% of the size of the one before.
+- No trusted backup is empty. Unless it's accepted, none repeats an earlier one that's kept, or is
+  under 70% of the size of the one before.
 - What the owner is shown as the last believable backup is the newest trusted one.
 - The function that opens a sender for a logged-in person does so only for its owner or a technician.
 
