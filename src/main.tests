@@ -8,7 +8,7 @@ import server/scenarios {
   Reply, TestClient, anonymous, as_user, becomes_true, count_files_containing, day, move_clock,
   power_loss, set_disk_fault, start, wait,
 }
-import ./samples { bookings, noise, stamped }
+import ./samples { book, bookings, dump, noise, stamped }
 
 fn with_server(scene: fn()) {
   scenarios.run(
@@ -66,6 +66,17 @@ fn Salon.file(self, id: Str) -> Reply { @ann.get("{@path}/uploads/{id}/file") }
 
 fn Salon.accept(self, client: TestClient, id: Str) -> Reply {
   client.post("{@path}/uploads/{id}/accept", "")
+}
+
+// Replaces the calendar with one that's closed on just these dates.
+fn Salon.close_only(self, dates: [Str]) {
+  calendar = json.object().put("time_zone", "UTC").put("closed_dates", dates).finish()
+  expect @ann.put("{@path}/calendar", calendar).status() == 200
+}
+
+fn expect_exact_repeat(reply: Reply) {
+  expect reply.text_at("verdict") == "suspicious" and reply.int_at("warnings.size") == 1
+  expect reply.text_at("warnings.0.kind") == "sameness" and reply.int_at("warnings.0.measured") == 0
 }
 
 test "only a technician adds a sender, and only for a member" with scenarios {
@@ -127,6 +138,50 @@ test "an unchanged file is suspicious after an open day, and not after a closed 
 
     _ = salon.ann.put("{salon.path}/calendar", `{"time_zone":"UTC","closed_dates":["2027-03-09"]}`)
     expect salon.night(bookings(35)).text_at("verdict") == "unchanged"
+  })
+}
+
+test "a frozen backup with a fresh date pushes out no good copy" with scenarios {
+  with_server(() => {
+    salon = open_salon()
+    salon.close_only([])
+    files = List.filled_by(5, at => dump(at + 1, book(at + 1)))
+    good = files.map(file => salon.night(file))
+    expect good.all(reply => reply.text_at("verdict") == "trusted")
+
+    frozen = book(5)
+    for night in 6..=40 { expect_exact_repeat(salon.night(dump(night, frozen))) }
+
+    expect salon.ann.get(salon.path).text_at("last_believable.id") == good[4].text_at("id")
+    for at, reply in good { expect salon.file(reply.text_at("id")).bytes() == files[at] }
+  })
+}
+
+test "a fresh date is no change from the second upload on, and is excused by a closed day"
+    with scenarios {
+  with_server(() => {
+    salon = open_salon()
+    salon.close_only(["2027-03-02"])
+    replies = [1, 2, 3].map(night => salon.night(dump(night, book(1))))
+    expect replies.map(it => it.text_at("verdict")) == ["trusted", "unchanged", "suspicious"]
+    expect_exact_repeat(replies[2])
+    expect replies[2].int_at("warnings.0.limit") == 1
+  })
+}
+
+test "a change counts from the 257th byte from either end" with scenarios {
+  (nth, is_from_start) = (each(256, 257), each(true, false))
+  with_server(() => {
+    salon = open_salon()
+    var file = dump(1, book(1))
+    _ = salon.night(file)
+    file[if is_from_start { nth - 1 } else { file.size - nth }] ^= 1
+    reply = salon.night(file)
+    if nth == 256 {
+      expect_exact_repeat(reply)
+    } else {
+      expect reply.text_at("verdict") == "trusted"
+    }
   })
 }
 

@@ -30,6 +30,28 @@ pub fn stamped(night: Int, contents: [u8]) -> List<u8> {
   concat(["-- exported on night {night}\n", contents])
 }
 
+// The numbers from `first` to `last`, one on each line.
+pub fn numbers(first: Int, last: Int) -> List<u8> {
+  var text = ""
+  for number in first..=last { text.add("{number}\n") }
+  text.into_bytes()
+}
+
+// A plainer export than `bookings`, to which each day adds 100 lines.
+pub fn book(day: Int) -> List<u8> { numbers(1, 5_000 + 100 * day) }
+
+// When a nightly job ran, which is never at quite the same second.
+pub fn time_of(night: Int) -> Moment {
+  night_1 = time.parse("2027-03-01T23:00:00Z") else panic("not a time")
+  night_1 + 24h * (night - 1) + 1s * (37 * night % 60)
+}
+
+// An export whose first and last lines have the night's time.
+pub fn dump(night: Int, contents: [u8]) -> List<u8> {
+  stamp = "{time_of(night)}".first_bytes(19).replace("T", " ")
+  concat(["-- dumped {stamp}\n", contents, "-- done {stamp}\n"])
+}
+
 pub fn profile_of(contents: [u8]) -> Profile {
   var meter = Meter.new()
   meter.add(contents)
