@@ -69,6 +69,46 @@ fn History.receive_suspect(edit self, night: Int, contents: [u8]) -> Text {
   upload.id
 }
 
+// New bytes for some of a file's first 256 and last 256, by their distance from that end.
+data Ends { first: List<(u8, u8)>, last: List<(u8, u8)> }
+
+fn Ends.written_on(self, take contents: List<u8>) -> List<u8> {
+  for (distance, byte) in @first { contents[distance] = byte }
+  for (distance, byte) in @last { contents[contents.size - 1 - distance] = byte }
+  contents
+}
+
+type Nights = Int where 1 <= it <= 4
+type FileSize = Int where 2_048 <= it <= 5_000
+
+test "whatever is written at its ends, a backup that's already trusted isn't believed again" (
+  nights: Nights,
+  size: FileSize,
+  is_accepted: Bool,
+  which: Size,
+  ends: Ends,
+) {
+  var history = History.new(), files = List<List<u8>>()
+  for at in 0..nights {
+    files.push(bookings(10)[..size + 400 * at])
+    expect history.receive(upload_of(at + 1, files[at])) is :believable(_)
+  }
+
+  if is_accepted {
+    files.push(noise(size))
+    history.accept(history.receive_suspect(5, files[nights]), "tess", Moment.epoch())
+  }
+
+  (before, repeated) = (copy history.trusted, which % files.size)
+  repeat = ends.written_on(files[repeated])
+  :suspicious(warnings) = history.receive(upload_of(6, repeat)) else panic("it isn't suspicious")
+  expect warnings.any(it => it.kind is :sameness and it.measured == 0)
+
+  after_closed_day = history.receive(upload_of(7, repeat))
+  if repeated == files.size - 1 { expect after_closed_day is :unchanged }
+  expect history.trusted == before
+}
+
 test "an accepted change is the new normal, and the old normal is then suspicious" {
   before = sound_history(36)
   var history = copy before
