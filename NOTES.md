@@ -1,18 +1,7 @@
 # Notes
 
 ## Open questions about the spec
-- **Is a frozen file believable on a closed day?** The spec says that an unchanged file after a
-  closed day isn't suspicious. But a program that froze on Tuesday also sends an unchanged file on
-  Sunday, and trusting that would push out one good copy a week and hide the warning. So such an
-  upload gets a third verdict, `unchanged`: it has no warning, but it isn't trusted either.
-- **Unchanged from what?** From the trusted backups. A repeat of a file that's still suspicious, such
-  as an empty one, stays suspicious after a closed day, since rule 2 means it can't be a baseline.
-- **Which day does a night's upload follow?** One that arrives from noon on, in the salon's time
-  zone, follows that day. One that arrives before noon follows the day before.
-- **Who is a technician?** The spec doesn't say. Here technicians run the service, and look after
-  every sender on it.
-- **What are the limits, and how many copies are kept?** The spec gives no numbers. Those in
-  README.md are our own, and haven't been tuned on a real salon's files.
+None.
 
 ## Rules that must always hold
 1. A suspicious upload never causes a trusted backup to be removed.
@@ -23,8 +12,18 @@
    technician can accept a suspicious upload.
 6. A backup that the service said it stored comes back byte for byte, for as long as it's listed.
 7. Only I and the technicians can see my backups. The key on my computer can only upload.
+8. A backup whose contents repeat a trusted one's never becomes my last believable backup by itself,
+   however it's dated at its ends.
 
 ## Other rules
+- An unchanged file after a closed day gets the verdict `unchanged`. It has no warning, but it isn't
+  trusted, since a frozen program would then push out one good copy a week and hide its warning.
+- "Unchanged" means from the trusted backups. A repeat of a file that's still suspicious, such as an
+  empty one, stays suspicious after a closed day.
+- An upload that arrives from noon on, in the salon's time zone, follows that day. One that arrives
+  before noon follows the day before.
+- Technicians run the service, and look after every sender on it.
+- The limits, and how many copies are kept, are those in README.md.
 - An upload's day is fixed by when it began and by the calendar at that time. Marking a day closed
   afterward doesn't lift a warning.
 - A sender's status stays `suspicious` until a later upload is trusted, or the newest suspicious one

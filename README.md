@@ -52,7 +52,16 @@ technician accepted. For blocks, it counts only those that followed a day's work
 | `shrinkage` | Size | 70% of the usual size or of the latest, whichever is larger, and at least 1 byte |
 | `low_variety`, `high_variety` | Byte variety: entropy, from 0 to 100% | 12 points either side of the usual |
 | `few_shared` | Blocks shared with the latest trusted backup, estimated | Half the usual share, if that share is 20% or more |
-| `sameness` | How many of 512 groups of blocks differ from the closest trusted backup. One edit changes about 2 | A quarter of the usual number, but from 1 to 10 |
+| `sameness` | How many of 512 groups of blocks differ from the closest trusted backup | A quarter of the usual number, but from 1 to 10 |
+
+**A new date at either end isn't a change.** Contents of the same length, 2,048 bytes or more, that
+differ only within their first 256 and last 256 bytes are an exact repeat, with 0 changed groups.
+
+A date elsewhere, a date of another length or one in smaller contents is left to the `sameness` limit.
+That's a quarter of the groups that a day's work usually changes, rounded down, but from 1 to 10. It's
+1 until a sender has shown a day's work, at first or after an acceptance. One new time stamp mostly
+changes 3 to 5 groups, so a frozen file with such a date is usually caught only if a day's work
+changes 24 or more. One with several such dates may never be.
 
 - **`trusted`**: it crossed no limit. The newest 30 are kept.
 - **`suspicious`**: it has a warning. The newest 14 are kept, apart from the trusted ones.

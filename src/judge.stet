@@ -11,13 +11,13 @@ pub type Verdict = believable(day_of_work: Change?) | unchanged | suspicious(Lis
 // `trusted` is in order, oldest first.
 pub fn judge(trusted: [Trusted], upload: Upload) -> Verdict {
   // An unchanged file after a closed day isn't suspicious, whatever the limits have become.
-  claim if trusted.last() is some(last) and upload.profile == last.upload.profile {
+  claim if trusted.last() is some(last) and upload.profile.repeats(last.upload.profile) {
     if upload.day.is_closed { result is :unchanged }
   }
 
   // A file that's already trusted is suspicious when it comes again after another open day.
   claim if not upload.day.is_closed and trusted.last()?.upload.day.date != upload.day.date {
-    if trusted.any(it => it.upload.profile == upload.profile) { result is :suspicious(_) }
+    if trusted.any(it => upload.profile.repeats(it.upload.profile)) { result is :suspicious(_) }
   }
 
   // A suspicious upload has a warning, and each is about this file and the limits that were
@@ -30,7 +30,8 @@ pub fn judge(trusted: [Trusted], upload: Upload) -> Verdict {
 
   // What would hurt the owner: trust in an empty file, a fraction of one, or one they already have.
   claim if result is :believable(_) {
-    upload.profile.size > 0 and every it in trusted { it.upload.profile != upload.profile }
+    upload.profile.size > 0
+      and every it in trusted { not upload.profile.repeats(it.upload.profile) }
   }
 
   claim if result is :believable(_) and trusted.last() is some(last) {
@@ -38,7 +39,8 @@ pub fn judge(trusted: [Trusted], upload: Upload) -> Verdict {
   }
 
   is_change_due = is_after_work(trusted, upload)
-  if not is_change_due and trusted.last()?.upload.profile == upload.profile { return :unchanged }
+  repeats_latest = trusted.last() is some(latest) and upload.profile.repeats(latest.upload.profile)
+  if repeats_latest and not is_change_due { return :unchanged }
 
   change = compare(trusted, upload.profile)
   warnings = limits_crossed(normal.learn(trusted), upload.profile, change)

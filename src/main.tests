@@ -143,7 +143,7 @@ test "an unchanged file is suspicious after an open day, and not after a closed 
 
 test "a frozen backup with a fresh date pushes out no good copy" with scenarios {
   with_server(() => {
-    salon = open_salon()
+    var salon = open_salon()
     salon.close_only([])
     files = List.filled_by(5, at => dump(at + 1, book(at + 1)))
     good = files.map(file => salon.night(file))
@@ -152,6 +152,7 @@ test "a frozen backup with a fresh date pushes out no good copy" with scenarios 
     frozen = book(5)
     for night in 6..=40 { expect_exact_repeat(salon.night(dump(night, frozen))) }
 
+    salon.ann = log_in("ann")  // Her session has ended by now.
     expect salon.ann.get(salon.path).text_at("last_believable.id") == good[4].text_at("id")
     for at, reply in good { expect salon.file(reply.text_at("id")).bytes() == files[at] }
   })

@@ -15,7 +15,7 @@ const least_telling_share = 20
 // A quiet day may do as little as a quarter of the usual work.
 const quiet_day_divisor = 4
 
-// This many changed groups are more than a few time stamps explain, however busy the usual day is.
+// This many changed groups are more than one time stamp explains, however busy the usual day is.
 // Without this ceiling, quiet days would be flagged and not learned from, so the limit would climb.
 const surely_changed = 10
 

@@ -1,12 +1,20 @@
-// Measures a file as it streams past: its size, its byte variety and a sketch of its blocks.
+// Measures a file as it streams past: its size, its byte variety, a sketch of its blocks and a hash
+// of its middle.
 //
 // The contents decide where a block ends, about every 32 bytes, so an insertion changes only the
 // blocks around it. Each block's hash puts it in one of 512 groups, and the sketch keeps two
 // numbers for each group. So it takes 4 KB for a file of any size.
 //
 // Profiles are saved. If the cutting or the hashes change, no new file will match a saved one.
+import xxh { Xxh64 }
 
 pub const group_count = 512
+
+// Programs write the date in this many bytes at either end of a file. What's between is its middle.
+const end_size = 256
+
+// In a smaller file, the ends are too much of it to leave out.
+const least_size_with_middle = 2_048
 
 pub type Percent = Int where 0 <= it <= 100
 pub type GroupCount = Int where 0 <= it <= group_count
@@ -16,10 +24,24 @@ pub type GroupCount = Int where 0 <= it <= group_count
 pub data Group { smallest: u32, sum: u32 }
 
 // `variety` is the entropy of the bytes: 0 if they're all alike, about 60 for text, and 100 for a
-// compressed or encrypted file.
-pub data Profile { size: Size, variety: Percent, groups: [Group; group_count] }
+// compressed or encrypted file. `middle_hash` is none for a small file, and for one that was
+// measured before there was such a field.
+pub data Profile {
+  size: Size,
+  variety: Percent,
+  groups: [Group; group_count],
+  middle_hash: u64? = none,
+}
 
 const empty_group = Group { smallest: 0xFFFF_FFFF, sum: 0 }
+
+// Whether the two files are the same, but for what's at their ends.
+pub fn Profile.repeats(self, other: Profile) -> Bool {
+  claim if self == other { result }
+
+  has_same_middle = @middle_hash is not none and @middle_hash == other.middle_hash
+  @size == other.size and (has_same_middle or @groups == other.groups)
+}
 
 // Estimates how many of the distinct blocks in either file are in both.
 pub fn Profile.shared_blocks(self, other: Profile) -> Percent {
@@ -33,9 +55,11 @@ pub fn Profile.shared_blocks(self, other: Profile) -> Percent {
   if used == 0 { 100 } else { shared * 100 / used }
 }
 
-// An edit in one place changes about two groups, however large the file is.
+// A new time stamp in the middle mostly changes 3 to 5 groups, however large the file is.
 pub fn Profile.changed_groups(self, other: Profile) -> GroupCount {
-  claim if self == other { result == 0 }
+  claim if @repeats(other) { result == 0 }
+
+  if @repeats(other) { return 0 }
 
   var changed = 0
   for at, group in @groups {
@@ -58,10 +82,13 @@ const fnv_start: u64 = 0xCBF2_9CE4_8422_2325
 const fnv_prime: u64 = 0x100_0000_01B3
 
 pub unique type Meter {
+  size: Size = 0,
   byte_counts: [Int; 256] = [0; 256],
   window_hash: u64 = 0,  // of the last 16 bytes
   block_hash: u64 = fnv_start,
   groups: [Group; group_count] = [empty_group; group_count],
+  middle: Xxh64 = Xxh64.new(),
+  held_back: List<u8> = [],  // from `middle`, since the file may end with them
 }
 
 pub fn Meter.new() -> Meter { Meter {} }
@@ -73,6 +100,12 @@ pub fn Meter.add(edit self, chunk: [u8]) {
     @window_hash = (@window_hash <<% 4) +% byte_codes[byte]
     if @window_hash >> 59 == 0 { @end_block() }
   }
+
+  @held_back.extend(chunk.last_items(max(@size + chunk.size - end_size, 0)))
+  ready = max(@held_back.size - end_size, 0)
+  @middle.add(@held_back[..ready])
+  @held_back.remove_range(0, ready)
+  @size += chunk.size
 }
 
 fn Meter.end_block(edit self) {
@@ -85,8 +118,12 @@ fn Meter.end_block(edit self) {
 
 pub fn Meter.finish(take self) -> Profile {
   if @block_hash != fnv_start { @end_block() }
-  size = @byte_counts.sum()
-  Profile { size, variety: variety(@byte_counts, size), groups: @groups }
+  Profile {
+    size: @size,
+    variety: variety(@byte_counts, @size),
+    groups: @groups,
+    middle_hash: if @size >= least_size_with_middle { @middle.digest() } else { none },
+  }
 }
 
 fn variety(byte_counts: [Int], size: Int) -> Percent {

@@ -12,6 +12,34 @@ test "a profile doesn't depend on how the file was split up" (chunks: List<List<
   expect profile.shared_blocks(profile) == 100
 }
 
+type LongFile = Int where 2_048 <= it <= 3_000
+type ChunkSize = Int where 1 <= it <= 600
+
+test "a long file's profile doesn't depend on its chunks either" (size: LongFile, step: ChunkSize) {
+  var meter = Meter.new()
+  for chunk in noise(size).chunks(step) { meter.add(chunk) }
+  expect meter.finish() == profile_of(noise(size))
+}
+
+test "a change is overlooked only at the ends of a file of 2,048 bytes or more" {
+  size = each(2_047, 2_048)
+  at = each(0, 255, 256, 1_000, size - 257, size - 256, size - 1)
+  var edited = noise(size)
+  edited[at] ^= 1
+  is_overlooked = size == 2_048 and (at < 256 or at >= size - 256)
+  expect (profile_of(edited).changed_groups(profile_of(noise(size))) == 0) == is_overlooked
+}
+
+test "a date of another length is a change" {
+  expect not profile_of(stamped(9, bookings(9))).repeats(profile_of(stamped(10, bookings(9))))
+}
+
+test "a file repeats one that was measured without its middle" {
+  today = profile_of(bookings(9))
+  earlier = Profile { ..today, middle_hash: none }
+  expect today.repeats(earlier) and not profile_of(bookings(9).reversed()).repeats(earlier)
+}
+
 test "variety is the entropy of the bytes, out of 8 bits" {
   expect profile_of("").variety == 0
   expect profile_of("aaaa").variety == 0
@@ -31,10 +59,10 @@ test "files of the same format but other contents share few blocks" {
   expect profile_of(bookings(100, 1)).shared_blocks(profile_of(bookings(100, 2))) <= 5
 }
 
-test "one changed byte is noticed, wherever it is in a large file" {
+test "one changed byte is noticed, wherever it is between a large file's ends" {
   original = noise(1_000_000)
   var edited = copy original
-  edited[each(0, 499_999, 999_999)] ^= 1
+  edited[each(256, 499_999, 999_743)] ^= 1
   expect 1 <= profile_of(edited).changed_groups(profile_of(original)) <= 4
 }
 
