@@ -8,7 +8,7 @@ import server/scenarios {
   Reply, TestClient, anonymous, as_user, becomes_true, count_files_containing, day, move_clock,
   power_loss, set_disk_fault, start, wait,
 }
-import ./samples { book, bookings, dump, noise, stamped }
+import ./samples { Style, book, bookings, dump, gzipped, noise, stamped }
 
 fn with_server(scene: fn()) {
   scenarios.run(
@@ -142,15 +142,16 @@ test "an unchanged file is suspicious after an open day, and not after a closed 
 }
 
 test "a frozen backup with a fresh date pushes out no good copy" with scenarios {
+  style = each(Style.all)
   with_server(() => {
     var salon = open_salon()
     salon.close_only([])
-    files = List.filled_by(5, at => dump(at + 1, book(at + 1)))
+    files = List.filled_by(5, at => style.file(at + 1, book(at + 1)))
     good = files.map(file => salon.night(file))
     expect good.all(reply => reply.text_at("verdict") == "trusted")
 
     frozen = book(5)
-    for night in 6..=40 { expect_exact_repeat(salon.night(dump(night, frozen))) }
+    for night in 6..=40 { expect_exact_repeat(salon.night(style.file(night, frozen))) }
 
     salon.ann = log_in("ann")  // Her session has ended by now.
     expect salon.ann.get(salon.path).text_at("last_believable.id") == good[4].text_at("id")
@@ -160,10 +161,11 @@ test "a frozen backup with a fresh date pushes out no good copy" with scenarios 
 
 test "a fresh date is no change from the second upload on, and is excused by a closed day"
     with scenarios {
+  style = each(Style.all)
   with_server(() => {
     salon = open_salon()
     salon.close_only(["2027-03-02"])
-    replies = [1, 2, 3].map(night => salon.night(dump(night, book(1))))
+    replies = [1, 2, 3].map(night => salon.night(style.file(night, book(1))))
     expect replies.map(it => it.text_at("verdict")) == ["trusted", "unchanged", "suspicious"]
     expect_exact_repeat(replies[2])
     expect replies[2].int_at("warnings.0.limit") == 1
@@ -183,6 +185,49 @@ test "a change counts from the 257th byte from either end" with scenarios {
     } else {
       expect reply.text_at("verdict") == "trusted"
     }
+  })
+}
+
+test "sound backups are trusted every night, however they're written" with scenarios {
+  style = each(Style.all)
+  with_server(() => {
+    salon = open_salon()
+    salon.close_only([])
+    for night in 1..=40 {
+      expect salon.night(style.file(night, book(night))).text_at("verdict") == "trusted"
+    }
+  })
+}
+
+test "an archive of nothing is an empty file" with scenarios {
+  file = gzipped(1, "")
+  with_server(() => {
+    salon = open_salon()
+    reply = salon.night(file)
+    expect reply.text_at("verdict") == "suspicious" and reply.int_at("size") == file.size
+    expect reply.text_at("warnings.0.kind") == "shrinkage"
+    expect reply.int_at("warnings.0.measured") == 0 and reply.int_at("warnings.0.limit") == 1
+
+    refusal = salon.accept(salon.tess, reply.text_at("id"))
+    expect refusal.status() == 409 and refusal.text_at("error") == "empty"
+  })
+}
+
+test "a gzip that's cut short has shrunk to its own size" with scenarios {
+  with_server(() => {
+    salon = open_salon()
+    salon.close_only([])
+    for night in 1..=5 { _ = salon.night(gzipped(night, book(night))) }
+    expect salon.ann.get(salon.path).int_at("limits.min_size") == 18_476
+
+    whole = gzipped(6, book(6))
+    cut = whole[..whole.size - 100]
+    reply = salon.night(cut)
+    expect reply.text_at("verdict") == "suspicious"
+    expect reply.text_at("warnings.0.kind") == "shrinkage"
+    expect reply.int_at("warnings.0.measured") == cut.size
+    expect reply.int_at("warnings.0.limit") == 18_476
+    expect salon.file(reply.text_at("id")).bytes() == cut
   })
 }
 

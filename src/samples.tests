@@ -1,4 +1,5 @@
 // Made-up backups, for the other tests.
+import gzip
 import random
 import time
 import server/attachments
@@ -50,6 +51,22 @@ pub fn time_of(night: Int) -> Moment {
 pub fn dump(night: Int, contents: [u8]) -> List<u8> {
   stamp = "{time_of(night)}".first_bytes(19).replace("T", " ")
   concat(["-- dumped {stamp}\n", contents, "-- done {stamp}\n"])
+}
+
+// A gzip file, with the night's time in its header.
+pub fn gzipped(night: Int, contents: [u8]) -> List<u8> {
+  gzip.compress(contents, header: gzip.Header { modified: time_of(night) })
+}
+
+// The ways in which appointment programs write a night's book.
+pub type Style = dump | gzipped_dump | gzip
+
+pub fn Style.file(self, night: Int, book: [u8]) -> List<u8> {
+  match self {
+    :dump => dump(night, book)
+    :gzipped_dump => gzipped(night, dump(night, book))
+    :gzip => gzipped(night, book)
+  }
 }
 
 pub fn profile_of(contents: [u8]) -> Profile {
