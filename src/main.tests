@@ -1,6 +1,8 @@
 // These tests run the real server on a simulated network, disk and clock. Each begins on Monday
 // 2027-03-01, just after 09:00 UTC.
+import codec
 import json
+import sha256
 import tasks
 import server/access_test { Customer }
 import server/request_search
@@ -8,7 +10,7 @@ import server/scenarios {
   Reply, TestClient, anonymous, as_user, becomes_true, count_files_containing, day, move_clock,
   power_loss, set_disk_fault, start, wait,
 }
-import ./samples { Style, book, bookings, dump, gzipped, noise, stamped }
+import ./samples { Packing, Style, book, bookings, dump, gzipped, noise, stamped }
 
 fn with_server(scene: fn()) {
   scenarios.run(
@@ -228,6 +230,44 @@ test "a gzip that's cut short has shrunk to its own size" with scenarios {
     expect reply.int_at("warnings.0.measured") == cut.size
     expect reply.int_at("warnings.0.limit") == 18_476
     expect salon.file(reply.text_at("id")).bytes() == cut
+  })
+}
+
+type Export = worked | frozen | empty | halved | encrypted
+
+fn Export.contents(self, night: Int) -> List<u8> {
+  match self {
+    :worked => dump(night, bookings(10 + night))
+    :frozen => dump(night, bookings(10))
+    :empty => []
+    :halved => bookings(5)
+    :encrypted => noise(9_000, u64(night))
+  }
+}
+
+type PackedNights = List<(Export, Packing)> where it.size <= 7
+
+test "a sender that packs its backups is told just what one that doesn't is" (nights: PackedNights)
+    with scenarios {
+  with_server(() => {
+    salon = open_salon()
+    plain_path = "/senders/{add_sender(salon.tess, "ann").text_at("id")}"
+    plain_program = program_with_key(salon.tess, plain_path, "plain program")
+    for at, (export, packing) in nights {
+      file = packing.pack(at + 1, export.contents(at + 1))
+      plain = upload(plain_program, export.contents(at + 1))
+      packed = salon.night(file)
+      for field in ["verdict", "warnings", "variety"] {
+        expect packed.json_at(field) == plain.json_at(field)
+      }
+
+      expect salon.ann.get(salon.path).json_at("limits")
+        == salon.ann.get(plain_path).json_at("limits")
+
+      expect packed.int_at("size") == file.size
+      expect packed.text_at("sha256") == codec.hex(sha256.sha256(file))
+      expect salon.file(packed.text_at("id")).bytes() == file
+    }
   })
 }
 

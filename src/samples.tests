@@ -54,8 +54,24 @@ pub fn dump(night: Int, contents: [u8]) -> List<u8> {
 }
 
 // A gzip file, with the night's time in its header.
-pub fn gzipped(night: Int, contents: [u8]) -> List<u8> {
-  gzip.compress(contents, header: gzip.Header { modified: time_of(night) })
+pub fn gzipped(night: Int, contents: [u8], level: gzip.Level = :default) -> List<u8> {
+  gzip.compress(contents, level: level, header: gzip.Header { modified: time_of(night) })
+}
+
+pub type PartCount = Int where 1 <= it <= 4
+
+// The ways to pack the same contents.
+pub type Packing = gzip(gzip.Level, members: PartCount)
+
+pub fn Packing.pack(self, night: Int, contents: [u8]) -> List<u8> {
+  match self {
+    :gzip(level, members) => parts(contents, members).flat_map(it => gzipped(night, it, level))
+  }
+}
+
+fn parts(contents: [u8], count: PartCount) -> List<List<u8>> {
+  size = contents.size
+  List.filled_by(count, at => copy contents[size * at / count..size * (at + 1) / count])
 }
 
 // The ways in which appointment programs write a night's book.
