@@ -13,7 +13,9 @@ None.
 6. A backup that the service said it stored comes back byte for byte, for as long as it's listed.
 7. Only I and the technicians can see my backups. The key on my computer can only upload.
 8. A backup whose contents repeat a trusted one's never becomes my last believable backup by itself,
-   however it's dated at its ends.
+   however it's packed, or dated at its ends.
+9. Whatever an archive holds or claims to hold, it's stored, gets a verdict, and comes back byte for
+   byte.
 
 ## Other rules
 - An unchanged file after a closed day gets the verdict `unchanged`. It has no warning, but it isn't
@@ -29,7 +31,8 @@ None.
 - A sender's status stays `suspicious` until a later upload is trusted, or the newest suspicious one
   is accepted. An `unchanged` upload doesn't clear it.
 - A sender that stops uploading gets no warning. Its last believable backup just grows old.
-- An empty file can't be accepted, and nor can an upload that's older than the last believable one.
+- An empty file can't be accepted, and nor can an archive whose contents are empty, or an upload
+  that's older than the last believable one.
 - Accepting an upload doesn't judge the other suspicious ones again, and doesn't make an exact repeat
   normal. For days on which nothing changes, use the calendar.
 - Accepting can leave more than 30 trusted backups, until the next believable upload.

@@ -44,6 +44,17 @@ measured 3893 bytes, below the limit of 34226." If the change was real, the tech
 | `POST /senders/:id/uploads/:upload_id/accept` | technician | Makes a suspicious upload the new normal |
 
 ## How an upload is judged
+An upload is judged by its contents. A gzip file's contents are its unpacked bytes, from all of its
+members. Any other file's contents are its own bytes. Warnings, learned limits and an upload's
+`variety` speak of the contents. Its `size`, `sha256` and download are those of the file as sent.
+
+These aren't unpacked, so they're judged by their own bytes, and still stored:
+- an archive that's cut short or damaged, fails its checksum or holds more than 1 GiB
+- an archive with anything but zeros after its end
+- any other format, such as bzip2, xz, zstd or 7z
+
+An archive inside an archive stays packed.
+
 "Usual" is the median of the last 14 trusted backups, going back no further than the last one that a
 technician accepted. For blocks, it counts only those that followed a day's work.
 

@@ -5,7 +5,7 @@ import ./profile { GroupCount, Percent, Profile }
 import ./warning { Warning }
 
 // A later upload has a greater id. `day` is the day that it follows, by the calendar as it was
-// then.
+// then. `file` is what was sent, and `profile` measures its contents, unpacked if they could be.
 pub data Upload {
   id: Text,
   received_at: Moment,

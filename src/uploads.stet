@@ -6,6 +6,7 @@ import server/attachments
 import server/http { Request, Response, SignedIn, Staff }
 import server/verbs { Verbs }
 import ./access
+import ./archive
 import ./backup { Upload }
 import ./history { Refusal }
 import ./profile { Meter }
@@ -50,7 +51,7 @@ fn receive(key: SignedIn<Text>, edit out: http.Stream, request: Request) {
     spool.add(chunk)
   })
 
-  profile = meter.finish()
+  profile = archive.measure_contents(spool) else meter.finish()
 
   var copied: Size = 0
   receipt = attachments.create(

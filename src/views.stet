@@ -45,7 +45,7 @@ fn upload_view(upload: Upload, verdict: Standing, warnings: [Warning] = []) -> U
     received_at: upload.received_at,
     follows_day: upload.day.date,
     day_was_closed: upload.day.is_closed,
-    size: upload.profile.size,
+    size: upload.file.blob.size,
     variety: upload.profile.variety,
     sha256: upload.file.sha256,
   }
