@@ -6,6 +6,7 @@ import server/attachments
 import ./backup { Upload }
 import ./calendar { Calendar }
 import ./profile { Meter, Profile }
+import ./zip_writer { zipped }
 
 const services = ["cut", "color", "blow-dry", "perm", "beard trim"]
 
@@ -75,15 +76,20 @@ fn parts(contents: [u8], count: PartCount) -> List<List<u8>> {
 }
 
 // The ways in which appointment programs write a night's book.
-pub type Style = dump | gzipped_dump | gzip
+pub type Style = dump | gzipped_dump | gzip | zip
 
 pub fn Style.file(self, night: Int, book: [u8]) -> List<u8> {
   match self {
     :dump => dump(night, book)
     :gzipped_dump => gzipped(night, dump(night, book))
     :gzip => gzipped(night, book)
+    :zip => zipped(time_of(night), [("bookings.csv", copy book)] + other_tables)
   }
 }
+
+const other_tables: List<(Text, List<u8>)> = List.filled_by(11, at => {
+  ("table{at + 1}.csv", numbers(1_000 * (at + 1), 1_000 * (at + 1) + 999))
+})
 
 pub fn profile_of(contents: [u8]) -> Profile {
   var meter = Meter.new()
