@@ -10,7 +10,8 @@ import server/scenarios {
   Reply, TestClient, anonymous, as_user, becomes_true, count_files_containing, day, move_clock,
   power_loss, set_disk_fault, start, wait,
 }
-import ./samples { Packing, Style, book, bookings, dump, gzipped, noise, stamped }
+import ./samples { Packing, Style, book, bookings, dump, gzipped, noise, stamped, time_of }
+import ./zip_writer { zipped }
 
 fn with_server(scene: fn()) {
   scenarios.run(
@@ -202,7 +203,7 @@ test "sound backups are trusted every night, however they're written" with scena
 }
 
 test "an archive of nothing is an empty file" with scenarios {
-  file = gzipped(1, "")
+  file = each(gzipped(1, ""), zipped(time_of(1), []), zipped(time_of(1), [("bookings.csv", [])]))
   with_server(() => {
     salon = open_salon()
     reply = salon.night(file)

@@ -6,7 +6,7 @@ import server/attachments
 import ./backup { Upload }
 import ./calendar { Calendar }
 import ./profile { Meter, Profile }
-import ./zip_writer { zipped }
+import ./zip_writer { Layout, zipped }
 
 const services = ["cut", "color", "blow-dry", "perm", "beard trim"]
 
@@ -62,11 +62,15 @@ pub fn gzipped(night: Int, contents: [u8], level: gzip.Level = :default) -> List
 pub type PartCount = Int where 1 <= it <= 4
 
 // The ways to pack the same contents.
-pub type Packing = gzip(gzip.Level, members: PartCount)
+pub type Packing = gzip(gzip.Level, members: PartCount) | zip(Layout, entries: PartCount)
 
 pub fn Packing.pack(self, night: Int, contents: [u8]) -> List<u8> {
   match self {
     :gzip(level, members) => parts(contents, members).flat_map(it => gzipped(night, it, level))
+    :zip(layout, count) => {
+      entries = parts(contents, count).map(it => ("{night}-{it.size}.csv", copy it))
+      zipped(time_of(night), entries, layout)
+    }
   }
 }
 
