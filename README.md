@@ -45,12 +45,16 @@ measured 3893 bytes, below the limit of 34226." If the change was real, the tech
 
 ## How an upload is judged
 An upload is judged by its contents. A gzip file's contents are its unpacked bytes, from all of its
-members. Any other file's contents are its own bytes. Warnings, learned limits and an upload's
-`variety` speak of the contents. Its `size`, `sha256` and download are those of the file as sent.
+members. A zip's are its entries' unpacked bytes, stored or deflated, one after another in the order
+of its directory. Names and dates don't count. Any other file's contents are its own bytes. Warnings,
+learned limits and an upload's `variety` speak of the contents. Its `size`, `sha256` and download are
+those of the file as sent.
 
 These aren't unpacked, so they're judged by their own bytes, and still stored:
 - an archive that's cut short or damaged, fails its checksum or holds more than 1 GiB
-- an archive with anything but zeros after its end
+- a zip with a password, an entry that's packed by another method, or entries that overlap
+- a zip inside a self-extracting program, or an archive with anything after its end but a padding of
+  zeros (up to 64 KB of them, for a zip)
 - any other format, such as bzip2, xz, zstd or 7z
 
 An archive inside an archive stays packed.

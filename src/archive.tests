@@ -1,6 +1,7 @@
 import file_changes
 import system { FakeDisk }
-import ./samples { Packing, bookings, gzipped, profile_of }
+import ./samples { Packing, bookings, gzipped, noise, numbers, profile_of, time_of }
+import ./zip_writer { Layout, le, mark, zipped }
 
 with Fs, Disk, FileInfo, FileControl = FakeDisk.new()
 
@@ -8,6 +9,10 @@ fn measured(bytes: [u8], max_bytes: Size = max_contents_bytes) -> Profile? {
   file = file_changes.create_unnamed(".")
   file.add(bytes)
   measure_contents(file, max_bytes)
+}
+
+fn zip_of(contents: [u8], layout: Layout = Layout {}) -> List<u8> {
+  zipped(time_of(1), [("bookings.csv", copy contents)], layout)
 }
 
 test "an archive measures as its contents do" (packing: Packing, contents: List<u8>) {
@@ -30,7 +35,11 @@ test "the limit is on all of the contents together" (packing: Packing) {
 }
 
 test "an archive that's cut short isn't unpacked" {
-  file = gzipped(1, bookings(1))
+  file = each(
+    gzipped(1, bookings(1)),
+    zip_of(bookings(1)),
+    zip_of(zip_of("inner"), Layout { is_stored: true }),
+  )
   for size in 0..file.size { expect measured(file[..size]) is none }
 }
 
@@ -52,4 +61,59 @@ test "only zeros may follow an archive" (packing: Packing) {
   file = packing.pack(1, "bookings")
   expect measured(file + List.filled(10_240, u8(0))) == profile_of("bookings")
   expect measured(concat([file, "more bookings"])) is none
+}
+
+// Info-ZIP and Python made these, from the numbers 1 to 200.
+const with_folder: [u8] = embed "sample_zips/info_zip.zip"
+const forced_zip64: [u8] = embed "sample_zips/zip64.zip"
+const piped: [u8] = embed "sample_zips/piped.zip"
+const with_password: [u8] = embed "sample_zips/password.zip"
+const with_bzip2_entry: [u8] = embed "sample_zips/bzip2.zip"
+
+test "other programs' zips are unpacked, unless they have a password or another method" {
+  expect measured(each(with_folder, forced_zip64, piped)) == profile_of(numbers(1, 200))
+  expect measured(each(with_password, with_bzip2_entry)) is none
+}
+
+test "an entry may be many chunks long" {
+  contents = noise(200_000)
+  expect measured(zip_of(contents, Layout { is_stored: each(true, false) })) == profile_of(contents)
+}
+
+test "a zip's comment can't pass for its end" {
+  comment = each(zipped(time_of(1), []), List.filled(65_535, u8('x')))
+  expect measured(zip_of("bookings", Layout { comment })) == profile_of("bookings")
+}
+
+test "a file that only ends with a zip isn't one" {
+  file = zip_of("bookings", Layout { is_zip64: each(true, false) })
+  expect measured(each(copy "notes".bytes, copy file) + file) is none
+}
+
+test "whatever a zip's numbers claim, it gives its own contents or none" {
+  layout = Layout { is_stored: each(true, false), is_zip64: each(true, false) }
+  (file, sound) = (zip_of("bookings", layout), profile_of("bookings"))
+  lie = each(le(2, [0]), le(2, [-1]), le(4, [1 << 30]), le(4, [-1]), le(8, [1 << 56]), le(8, [-1]))
+  for at in 0..=file.size - lie.size {
+    var lying = copy file
+    lying[at..at + lie.size].copy_from(lie)
+    if measured(lying) is some(profile) { expect profile == sound }
+  }
+}
+
+test "a zip whose checksum or size is wrong isn't unpacked" {
+  var file = zip_of("bookings", Layout { is_stored: each(true, false) })
+  record_at = file.find_bytes(mark(1)) else panic("it has a directory")
+  file[record_at + each(16, 24)] ^= each(1, 8)
+  expect measured(file) is none
+}
+
+test "entries that share their bytes aren't unpacked" {
+  file = zip_of(noise(100))
+  record_at = file.find_bytes(mark(1)) else panic("it has a directory")
+  record = file[record_at..file.size - 22]
+  copies = each(1, 2)
+  directory = List.filled(copies, copy record).flat_map(it => copy it)
+  ending = mark(5) + le(2, [0, 0, copies, copies]) + le(4, [directory.size, record_at]) + le(2, [0])
+  expect (measured(concat([file[..record_at], directory, ending])) is none) == (copies == 2)
 }

@@ -1,0 +1,152 @@
+// Lists a zip archive's entries, from the directory at its end. The offsets of the fields are those
+// of PKWARE's APPNOTE.TXT, section 4.3. Every number comes from the sender, so none is trusted.
+must only panic explicitly
+
+import cursor
+import io
+
+// The file isn't a zip, is damaged, or needs a password or another method.
+pub data Unreadable {}
+
+// A run of a file's bytes.
+pub data Span { at: Size, size: Size }
+
+fn Span.end(self) -> Int { @at + @size }
+
+// `size` and `checksum` are what the directory says of the unpacked bytes.
+pub data Entry { packed: Span, is_deflated: Bool, size: Size, checksum: u32 }
+
+const header_mark = 0x0403_4B50
+const record_mark = 0x0201_4B50
+const end_mark = 0x0605_4B50
+const zip64_end_mark = 0x0606_4B50
+const zip64_locator_mark = 0x0706_4B50
+
+const header_size = 30
+const record_size = 46
+const end_size = 22
+const zip64_end_size = 56
+const zip64_locator_size = 20
+const max_comment_size = 65_535
+
+const stored = 0
+const deflated = 8
+const encrypted_flag = 1
+const zip64_field = 1
+const see_zip64 = 0xFFFF_FFFF
+
+// Calls `visit` with each entry, in the directory's order.
+pub fn each_entry<E>(file: io.File, visit: fn(Entry) fails E | Unreadable | io.Error)
+    fails E | Unreadable | io.Error {
+  directory = find_directory(file)
+  var at: Int = directory.span.at, count = 0, packed_bytes = 0
+  while at < directory.span.end() {
+    entry = read_entry(file, edit at)
+
+    // Entries that share their bytes could have a small file read millions of times over.
+    packed_bytes += header_size + entry.packed.size
+    if packed_bytes > directory.span.at { fail Unreadable {} }
+
+    visit(entry)
+    count += 1
+  }
+
+  // Some programs let the count wrap around.
+  if at != directory.span.end() or u16.wrap(count) != directory.count { fail Unreadable {} }
+}
+
+data Directory { span: Span, count: u16 }
+
+// A comment or a stored zip may hold an end record too, but its directory isn't just before it.
+fn find_directory(file: io.File) -> Directory {
+  tail_at = max(file.size() - end_size - max_comment_size, 0)
+  tail = read(file, tail_at, file.size() - tail_at)
+  last_nonzero = tail.find_last_where(byte => byte != 0) else fail Unreadable {}
+  for at in reverse 0..tail.size - end_size + 1 {
+    end = tail[at..at + end_size]
+    if end.load_le32(0) != end_mark { continue }
+    if not (last_nonzero < at + end_size + end.load_le16(20) <= tail.size) { continue }
+
+    span = Span { at: end.load_le32(16), size: end.load_le32(12) }
+    if span.end() == tail_at + at { return Directory { span, count: end.load_le16(10) } }
+    if zip64_directory(file, tail_at + at) is some(directory) { return directory }
+  }
+
+  fail Unreadable {}
+}
+
+fn zip64_directory(file: io.File, end_at: Size) -> Directory? {
+  locator_at = try Size.of(end_at - zip64_locator_size)
+  locator = read(file, locator_at, zip64_locator_size)
+  if locator.load_le32(0) != zip64_locator_mark { return none }
+
+  at = try Size.of(locator.load_le64(8))
+  end = try file.read_exact(at, zip64_end_size)
+  span = Span { at: try Size.of(end.load_le64(48)), size: try Size.of(end.load_le64(40)) }
+  stated_size = 12 + try Size.of(end.load_le64(4))
+  if end.load_le32(0) != zip64_end_mark { return none }
+  if span.end() != at or at + stated_size != locator_at { return none }
+  Directory { span, count: u16.wrap(end.load_le64(32)) }
+}
+
+// Reads the directory's record at `at`, and moves on to the next.
+fn read_entry(file: io.File, edit at: Int) -> Entry {
+  record = read(file, at, record_size)
+  (flags, method) = (record.load_le16(8), record.load_le16(10))
+  if record.load_le32(0) != record_mark { fail Unreadable {} }
+  if (flags & encrypted_flag) != 0 or (method != stored and method != deflated) {
+    fail Unreadable {}
+  }
+
+  extra_at = at + record_size + record.load_le16(28)
+  extra = read(file, extra_at, record.load_le16(30))
+  at = extra_at + extra.size + record.load_le16(32)
+
+  (size, packed_size, header_at) = sizes_and_offset(record, extra) catch cursor.Error(_) {
+    fail Unreadable {}
+  }
+
+  header = read(file, header_at, header_size)
+  if header.load_le32(0) != header_mark { fail Unreadable {} }
+  packed_at = Size.of(header_at + header_size + header.load_le16(26) + header.load_le16(28))
+    else fail Unreadable {}
+  Entry {
+    packed: Span { at: packed_at, size: packed_size },
+    // An empty folder may have no data at all.
+    is_deflated: method == deflated and packed_size > 0,
+    size,
+    checksum: record.load_le32(16),
+  }
+}
+
+// Each of these that's too large for the record is in its zip64 field, in this order.
+fn sizes_and_offset(record: [u8], extra: [u8]) -> (Size, Size, Size) {
+  require record.size == record_size
+
+  var wide = cursor.new(zip64_numbers(extra))
+  size = widened(record.load_le32(24), edit wide)
+  packed_size = widened(record.load_le32(20), edit wide)
+  (size, packed_size, widened(record.load_le32(42), edit wide))
+}
+
+fn widened(number: u32, edit wide: cursor.Cursor) -> Size {
+  if number != see_zip64 { return number }
+  Size.of(wide.le64()) else fail Unreadable {}
+}
+
+// Returns nothing if there's no such field. Some programs pad the fields with a few bytes.
+fn zip64_numbers(extra: [u8]) -> [u8] {
+  var rest = extra[..]
+  while rest.le16(2) is some(size) and rest.slice(4, 4 + Int(size)) is some(field) {
+    if rest.le16(0) == zip64_field { return field }
+    rest = rest[4 + field.size..]
+  }
+
+  []
+}
+
+pub fn read(file: io.File, at: Int, size: Int) -> List<u8> {
+  claim if succeeds { result.size == size }
+
+  file.read_exact(at, size) else fail Unreadable {}
+}
