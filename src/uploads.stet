@@ -25,10 +25,14 @@ pub fn add_routes(edit router: http.Router<Text>) {
     max_body: max_upload_bytes,
     stream_body: true,
     time_limit: 6h,
-    cpu: 60s,
   }
 
-  router.with(for_senders, group => group.write_stream("POST /uploads", receive))
+  // A limit on CPU time would lose an archive that's slow to unpack. That work takes turns with
+  // other requests, and is bounded by the file's size and the 1 GiB that it may hold.
+  router.any_cpu(unlimited => {
+    unlimited.with(for_senders, group => group.write_stream("POST /uploads", receive))
+  })
+
   router.read("GET /senders/:id/uploads", list)
   router.stream("GET /senders/:id/uploads/:upload_id/file", download)
   router.write("POST /senders/:id/uploads/:upload_id/accept", accept)
