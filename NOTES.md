@@ -1,7 +1,9 @@
 # Notes
 
 ## Open questions about the spec
-None.
+- **Does rule 8 reach back to backups that an earlier release stored?** They needn't be measured
+  again, and they aren't. So only the very same file is sure to be seen as a repeat of one of them.
+  Measuring them again would close that gap, and spare the technician an acceptance.
 
 ## Rules that must always hold
 1. A suspicious upload never causes a trusted backup to be removed.

@@ -86,6 +86,14 @@ changes 24 or more. One with several such dates may never be.
 It can't see inside a file. So it trusts any first upload that isn't empty, and misses slow decay, a
 frozen file that's encrypted afresh each night, and ransomware in a file that already looks random.
 
+## Backups from an earlier release
+Those that were stored before archives were unpacked stay listed and downloadable, but they aren't
+measured again. The earlier release can't open the data once this one has stored an upload.
+- **A sender of gzips or zips will usually get warnings until a technician accepts one upload** that
+  arrived after the upgrade, since its limits were learned from packed bytes.
+- The very same file is still an exact repeat of such a backup. One that's dated or packed afresh is
+  left to the limits, so a program that's frozen during the upgrade may be trusted once more.
+
 ## What's proved and what's tested
 Proved, of the measurements that a file was given and of whether its day was found to be closed:
 - Recording a suspicious or unchanged upload leaves the trusted backups and the learned limits

@@ -14,6 +14,17 @@ pub data Upload {
   profile: Profile,
 }
 
+// The profiles alone won't do, since an archive that an earlier release stored wasn't unpacked.
+pub fn Upload.repeats(self, other: Upload) -> Bool {
+  claim if @file.sha256 == other.file.sha256 or @profile.repeats(other.profile) { result }
+
+  @file.sha256 == other.file.sha256 or @profile.repeats(other.profile)
+}
+
+pub fn Upload.changed_groups(self, other: Upload) -> GroupCount {
+  if @repeats(other) { 0 } else { @profile.changed_groups(other.profile) }
+}
+
 // How an upload differs from the trusted backups that came before it.
 pub data Change { shared_blocks: Percent, changed_groups: GroupCount }
 

@@ -11,27 +11,26 @@ pub type Verdict = believable(day_of_work: Change?) | unchanged | suspicious(Lis
 // `trusted` is in order, oldest first.
 pub fn judge(trusted: [Trusted], upload: Upload) -> Verdict {
   // An unchanged file after a closed day isn't suspicious, whatever the limits have become.
-  claim if trusted.last() is some(last) and upload.profile.repeats(last.upload.profile) {
+  claim if trusted.last() is some(last) and upload.repeats(last.upload) {
     if upload.day.is_closed { result is :unchanged }
   }
 
   // A file that's already trusted is suspicious when it comes again after another open day.
   claim if not upload.day.is_closed and trusted.last()?.upload.day.date != upload.day.date {
-    if trusted.any(it => upload.profile.repeats(it.upload.profile)) { result is :suspicious(_) }
+    if trusted.any(it => upload.repeats(it.upload)) { result is :suspicious(_) }
   }
 
   // A suspicious upload has a warning, and each is about this file and the limits that were
   // learned.
   claim if result is :suspicious(found) {
     not found.is_empty() and every it in found {
-      states(it, normal.learn(trusted), upload.profile, compare(trusted, upload.profile))
+      states(it, normal.learn(trusted), upload.profile, compare(trusted, upload))
     }
   }
 
   // What would hurt the owner: trust in an empty file, a fraction of one, or one they already have.
   claim if result is :believable(_) {
-    upload.profile.size > 0
-      and every it in trusted { not upload.profile.repeats(it.upload.profile) }
+    upload.profile.size > 0 and every it in trusted { not upload.repeats(it.upload) }
   }
 
   claim if result is :believable(_) and trusted.last() is some(last) {
@@ -39,10 +38,10 @@ pub fn judge(trusted: [Trusted], upload: Upload) -> Verdict {
   }
 
   is_change_due = is_after_work(trusted, upload)
-  repeats_latest = trusted.last() is some(latest) and upload.profile.repeats(latest.upload.profile)
+  repeats_latest = trusted.last() is some(latest) and upload.repeats(latest.upload)
   if repeats_latest and not is_change_due { return :unchanged }
 
-  change = compare(trusted, upload.profile)
+  change = compare(trusted, upload)
   warnings = limits_crossed(normal.learn(trusted), upload.profile, change)
   if warnings.is_empty() {
     return :believable(if is_change_due { change } else { none })
@@ -61,17 +60,18 @@ fn is_after_work(trusted: [Trusted], upload: Upload) -> Bool {
 
 // Sameness is measured against the closest backup, and not just the latest, to catch a sender that
 // goes round a set of stale files.
-fn compare(trusted: [Trusted], profile: Profile) -> Change? {
+fn compare(trusted: [Trusted], upload: Upload) -> Change? {
   claim (result is none) == trusted.is_empty()
   claim if result is some(change) {
-    every it in trusted {
-      change.changed_groups <= profile.changed_groups(it.upload.profile)
-    }
+    every it in trusted { change.changed_groups <= upload.changed_groups(it.upload) }
   }
 
   latest = try trusted.last()
-  closest = try trusted.map(it => profile.changed_groups(it.upload.profile)).min()
-  Change { shared_blocks: profile.shared_blocks(latest.upload.profile), changed_groups: closest }
+  closest = try trusted.map(it => upload.changed_groups(it.upload)).min()
+  Change {
+    shared_blocks: upload.profile.shared_blocks(latest.upload.profile),
+    changed_groups: closest,
+  }
 }
 
 fn limits_crossed(limits: Limits, profile: Profile, change: Change?) -> List<Warning> {

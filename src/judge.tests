@@ -1,4 +1,4 @@
-import ./samples { bookings, noise, stamped, upload_of }
+import ./samples { bookings, gzipped, noise, profile_of, stamped, upload_of }
 import ./warning { Kind }
 
 // Nights 1 to 4, Monday to Thursday, all of which have to be believable.
@@ -67,4 +67,15 @@ test "wholesale change is normal for a compressed backup, and freezing still isn
   trusted = week_of(night => stamped(night, noise(30_000, u64(night))))
   expect judge(trusted, upload_of(friday, noise(29_000, 5))) is :believable(_)
   expect kinds(judge(trusted, upload_of(friday, stamped(5, noise(30_000, 4))))) == [:sameness]
+}
+
+test "an archive that was stored without being unpacked is known when it comes again" {
+  contents = each(export(1), noise(30_000))
+  file = gzipped(1, contents)
+  trusted = [Trusted { upload: upload_of(1, file) }]
+  [on_friday, on_sunday] = [friday, sunday].map(night => {
+    judge(trusted, Upload { ..upload_of(night, file), profile: profile_of(contents) })
+  }) else panic("two nights were judged")
+
+  expect kinds(on_friday).has(:sameness) and on_sunday is :unchanged
 }

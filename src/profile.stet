@@ -38,6 +38,7 @@ const empty_group = Group { smallest: 0xFFFF_FFFF, sum: 0 }
 // Whether the two files are the same, but for what's at their ends.
 pub fn Profile.repeats(self, other: Profile) -> Bool {
   claim if self == other { result }
+  claim if @size == other.size and @middle_hash is some(it) and other.middle_hash == it { result }
 
   has_same_middle = @middle_hash is not none and @middle_hash == other.middle_hash
   @size == other.size and (has_same_middle or @groups == other.groups)

@@ -1,4 +1,5 @@
 // Made-up backups, for the other tests.
+import codec
 import gzip
 import random
 import time
@@ -110,7 +111,7 @@ pub fn upload_of(night: Int, contents: [u8], minutes_late: Int = 0) -> Upload {
     id: "{received_at}",
     received_at,
     day: Calendar { time_zone: "UTC", closed_weekdays: [:sunday] }.day_before(received_at),
-    file: attachments.fake_file(),
+    file: attachments.fake_file(codec.hex(contents)),
     profile: profile_of(contents),
   }
 }
