@@ -64,7 +64,7 @@ technician accepted. For blocks, it counts only those that followed a day's work
 
 | Warning | Measurement | Limit |
 |-|-|-|
-| `shrinkage` | Size | 70% of the usual size or of the latest, whichever is larger, and at least 1 byte |
+| `shrinkage` | Size of the contents | 70% of the usual size or of the latest, whichever is larger, and at least 1 byte |
 | `low_variety`, `high_variety` | Byte variety: entropy, from 0 to 100% | 12 points either side of the usual |
 | `few_shared` | Blocks shared with the latest trusted backup, estimated | Half the usual share, if that share is 20% or more |
 | `sameness` | How many of 512 groups of blocks differ from the closest trusted backup | A quarter of the usual number, but from 1 to 10 |
@@ -83,8 +83,9 @@ changes 24 or more. One with several such dates may never be.
 - **`unchanged`**: it has nothing new, but it follows a closed day, or the same day as the latest
   trusted backup. It has no warning and pushes out no trusted backup. The newest one is kept.
 
-It can't see inside a file. So it trusts any first upload that isn't empty, and misses slow decay, a
-frozen file that's encrypted afresh each night, and ransomware in a file that already looks random.
+It doesn't know what the contents mean. So it trusts any first upload that isn't empty, even a damaged
+archive, and misses slow decay, a frozen file that's encrypted afresh each night, and ransomware in
+contents that already look random.
 
 ## Backups from an earlier release
 Those that were stored before archives were unpacked stay listed and downloadable, but they aren't
@@ -95,22 +96,26 @@ measured again. The earlier release can't open the data once this one has stored
   left to the limits, so a program that's frozen during the upgrade may be trusted once more.
 
 ## What's proved and what's tested
-Proved, of the measurements that a file was given and of whether its day was found to be closed:
+Proved, of the measurements that a file was given and of whether its day was found to be closed. A
+repeat is the same file, or contents with the same measurements, or with the same size and the same hash
+of all but their ends.
 - Recording a suspicious or unchanged upload leaves the trusted backups and the learned limits
   exactly as they were. A believable one removes only those beyond the newest 30, and accepting a
   suspicious one removes none.
-- After a closed day, a file that measures the same as the last believable backup isn't suspicious.
-  After another open day, one that measures the same as any trusted backup is.
+- After a closed day, a repeat of the last believable backup isn't suspicious. After another open
+  day, a repeat of any trusted backup is.
 - A suspicious upload has a warning. Each has the upload's measurement and the learned limit, which
   it really crossed, and its message contains both numbers.
-- No trusted backup is empty. Unless it's accepted, none repeats an earlier one that's kept, or is
-  under 70% of the size of the one before.
+- No trusted backup is empty. Unless it's accepted, none repeats an earlier one that's kept, or has
+  contents under 70% of the size of the one before's.
 - What the owner is shown as the last believable backup is the newest trusted one.
 - The function that opens a sender for a logged-in person does so only for its owner or a technician.
+- No number in a zip can make this program's own unpacking code overflow or read outside a list. That
+  leaves out the gzip library, and assumes that no file is over 2^56 bytes.
 
 Checked at every change to the data: a trusted backup leaves only to make room for another, only a
 technician accepts an upload or adds a sender, and a sender stays with its owner.
 
-Only tested: measuring and comparing files, finding the closed days, the exact limits, what a key may
-do, keeping customers apart on every route, and getting files back byte for byte after races,
-crashes and a full disk.
+Only tested: unpacking archives, measuring and comparing their contents, leaving out just the ends,
+finding the closed days, the exact limits, what a key may do, keeping customers apart on every route,
+storing any archive, and getting files back byte for byte after races, crashes and a full disk.

@@ -435,6 +435,19 @@ test "whatever fails, an acknowledged upload is kept, and so is every good copy"
   })
 }
 
+test "a disk that fails while an archive is unpacked doesn't get a frozen one trusted"
+    with scenarios {
+  set_time_limit(5m)
+  with_server(() => {
+    salon = open_salon()
+    first = salon.night(bookings(5)).text_at("id")
+    frozen = zipped(time_of(2), [("bookings.csv", bookings(5))])
+    reply = simulate(() => upload(salon.program, frozen))
+    if reply.end is :status(201) { expect_exact_repeat(reply) }
+    expect salon.ann.get(salon.path).text_at("last_believable.id") == first
+  })
+}
+
 test "an upload that's cut off, or meets a full disk, changes nothing" with scenarios {
   with_server(() => {
     salon = open_salon()
