@@ -10,7 +10,10 @@ import server/scenarios {
   Reply, TestClient, anonymous, as_user, becomes_true, count_files_containing, day, move_clock,
   power_loss, set_disk_fault, start, wait,
 }
-import ./samples { Packing, Style, book, bookings, dump, gzipped, noise, stamped, time_of }
+import ./samples {
+  Packing, Style, book, bookings, dump, gzipped, noise, stamped, three_files, time_of,
+}
+import ./tar_writer { TarLayout, tarred }
 import ./zip_writer { zipped }
 
 fn with_server(scene: fn()) {
@@ -158,6 +161,10 @@ test "a frozen backup with a fresh date pushes out no good copy" with scenarios 
 
     salon.ann = log_in("ann")  // Her session has ended by now.
     expect salon.ann.get(salon.path).text_at("last_believable.id") == good[4].text_at("id")
+    if style.is_tar() {
+      expect salon.ann.get(salon.path).int_at("limits.min_size") == 25_476
+    }
+
     for at, reply in good { expect salon.file(reply.text_at("id")).bytes() == files[at] }
   })
 }
@@ -199,16 +206,49 @@ test "sound backups are trusted every night, however they're written" with scena
     for night in 1..=40 {
       expect salon.night(style.file(night, book(night))).text_at("verdict") == "trusted"
     }
+
+    if style.is_tar() {
+      expect log_in("ann").get(salon.path).int_at("limits.min_size") == 37_726
+    }
+  })
+}
+
+test "the same files are a repeat in a tar or a zip, whatever their names, folders and links"
+    with scenarios {
+  layout = TarLayout { format: each(tar_writer.Format.all) }
+  files = three_files(book(1))
+  rearranged: List<tar_writer.Entry> = [
+    :folder("salon"),
+    :symbolic_link("salon/latest"),
+    :file("bookings.csv", files[0].1),
+    :file("{"d".repeat(120)}/{"t".repeat(79)}", files[1].1),
+    :file("table2.csv", files[2].1),
+  ]
+
+  with_server(() => {
+    salon = open_salon()
+    salon.close_only(["2027-03-02"])
+    expect salon.night(Style.gzipped_tar.file(1, book(1))).text_at("verdict") == "trusted"
+    expect salon.night(zipped(time_of(2), files)).text_at("verdict") == "unchanged"
+
+    reply = salon.night(tarred(time_of(3), rearranged, layout))
+    expect_exact_repeat(reply)
+    expect reply.int_at("warnings.0.limit") == 1
   })
 }
 
 test "an archive of nothing is an empty file" with scenarios {
-  file = each(gzipped(1, ""), zipped(time_of(1), []), zipped(time_of(1), [("bookings.csv", [])]))
+  file = each(
+    gzipped(1, ""),
+    zipped(time_of(1), []),
+    zipped(time_of(1), [("bookings.csv", [])]),
+    gzipped(1, tarred(time_of(1), [:folder("salon"), :file("salon/bookings.csv", [])])),
+  )
   with_server(() => {
     salon = open_salon()
     reply = salon.night(file)
     expect reply.text_at("verdict") == "suspicious" and reply.int_at("size") == file.size
-    expect reply.text_at("warnings.0.kind") == "shrinkage"
+    expect reply.int_at("warnings.size") == 1 and reply.text_at("warnings.0.kind") == "shrinkage"
     expect reply.int_at("warnings.0.measured") == 0 and reply.int_at("warnings.0.limit") == 1
 
     refusal = salon.accept(salon.tess, reply.text_at("id"))

@@ -7,6 +7,7 @@ import server/attachments
 import ./backup { Upload }
 import ./calendar { Calendar }
 import ./profile { Meter, Profile }
+import ./tar_writer { Format, TarLayout, tarred }
 import ./zip_writer { Layout, zipped }
 
 const services = ["cut", "color", "blow-dry", "perm", "beard trim"]
@@ -81,7 +82,9 @@ fn parts(contents: [u8], count: PartCount) -> List<List<u8>> {
 }
 
 // The ways in which appointment programs write a night's book.
-pub type Style = dump | gzipped_dump | gzip | zip
+pub type Style = dump | gzipped_dump | gzip | zip | ustar | gnu_tar | pax_tar | gzipped_tar
+
+pub fn Style.is_tar(self) -> Bool { self is :ustar | :gnu_tar | :pax_tar | :gzipped_tar }
 
 pub fn Style.file(self, night: Int, book: [u8]) -> List<u8> {
   match self {
@@ -89,7 +92,20 @@ pub fn Style.file(self, night: Int, book: [u8]) -> List<u8> {
     :gzipped_dump => gzipped(night, dump(night, book))
     :gzip => gzipped(night, book)
     :zip => zipped(time_of(night), [("bookings.csv", copy book)] + other_tables)
+    :ustar => tar_of(night, book, :ustar)
+    :gnu_tar => tar_of(night, book, :gnu)
+    :pax_tar => tar_of(night, book, :pax)
+    :gzipped_tar => gzipped(night, tar_of(night, book, :gnu))
   }
+}
+
+pub fn three_files(book: [u8]) -> List<(Text, List<u8>)> {
+  [("bookings.csv", copy book)] + other_tables[..2]
+}
+
+fn tar_of(night: Int, book: [u8], format: Format) -> List<u8> {
+  files = three_files(book).map(((name, contents)) => tar_writer.Entry.file(name, contents))
+  tarred(time_of(night), files, TarLayout { format })
 }
 
 const other_tables: List<(Text, List<u8>)> = List.filled_by(11, at => {
