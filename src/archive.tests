@@ -19,9 +19,13 @@ test "an archive measures as its contents do" (packing: Packing, contents: List<
   expect measured(packing.pack(1, contents)) == profile_of(contents)
 }
 
-test "an archive inside an archive isn't unpacked" (outer: Packing, inner: Packing) {
-  contents = inner.pack(1, bookings(1))
-  expect measured(outer.pack(1, contents)) == profile_of(contents)
+test "an archive inside an archive isn't unpacked, but for a gzip's tar" (
+  outer: Packing,
+  inner: Packing,
+) {
+  packed = inner.pack(1, bookings(1))
+  contents = if outer is :gzip(_, _) and inner is :tar(_) { bookings(1) } else { copy packed }
+  expect measured(outer.pack(1, packed)) == profile_of(contents)
 }
 
 test "other files aren't unpacked" {
@@ -30,8 +34,16 @@ test "other files aren't unpacked" {
 
 test "the limit is on all of the contents together" (packing: Packing) {
   (contents, file) = (bookings(1), packing.pack(1, bookings(1)))
-  expect measured(file, contents.size) == profile_of(contents)
-  expect measured(file, contents.size - 1) is none
+
+  // A gzip's limit is on all that it unpacks to, even if that's a tar.
+  size = if packing is :gzipped_tar(tarring, _) {
+    tarring.pack(1, contents).size
+  } else {
+    contents.size
+  }
+
+  expect measured(file, size) == profile_of(contents)
+  expect measured(file, size - 1) is none
 }
 
 test "an archive that's cut short isn't unpacked" {
@@ -44,6 +56,8 @@ test "an archive that's cut short isn't unpacked" {
 }
 
 test "damage never passes for other contents" (packing: Packing, damage: List<(Size, u8)>) {
+  if packing is :tar(_) { return }  // It has no checksum of its files' bytes.
+
   var file = packing.pack(1, "some bookings, and some more bookings")
   for (at, byte) in damage { file[at % file.size] = byte }
   if measured(file) is some(profile) {

@@ -64,7 +64,11 @@ pub fn gzipped(night: Int, contents: [u8], level: gzip.Level = :default) -> List
 pub type PartCount = Int where 1 <= it <= 4
 
 // The ways to pack the same contents.
-pub type Packing = gzip(gzip.Level, members: PartCount) | zip(Layout, entries: PartCount)
+pub type Packing =
+  | gzip(gzip.Level, members: PartCount)
+  | zip(Layout, entries: PartCount)
+  | tar(Tarring)
+  | gzipped_tar(Tarring, members: PartCount)
 
 pub fn Packing.pack(self, night: Int, contents: [u8]) -> List<u8> {
   match self {
@@ -73,7 +77,27 @@ pub fn Packing.pack(self, night: Int, contents: [u8]) -> List<u8> {
       entries = parts(contents, count).map(it => ("{night}-{it.size}.csv", copy it))
       zipped(time_of(night), entries, layout)
     }
+    :tar(tarring) => tarring.pack(night, contents)
+    :gzipped_tar(tarring, members) =>
+      Packing.gzip(:fast, members).pack(night, tarring.pack(night, contents))
   }
+}
+
+// With `has_others`, each file comes after a folder and two links.
+pub data Tarring { layout: TarLayout, files: PartCount, has_long_names: Bool, has_others: Bool }
+
+pub fn Tarring.pack(self, night: Int, contents: [u8]) -> List<u8> {
+  var entries = List<tar_writer.Entry>()
+  for at, part in parts(contents, @files) {
+    name = "{"salon".repeat(if @has_long_names { 30 } else { 1 })}/{night}-{at}"
+    if @has_others {
+      entries += [:folder(name.first_bytes(5)), :symbolic_link(name), :hard_link(name)]
+    }
+
+    entries.push(:file("{name}.csv", part))
+  }
+
+  tarred(time_of(night), entries, @layout)
 }
 
 fn parts(contents: [u8], count: PartCount) -> List<List<u8>> {
