@@ -1,10 +1,5 @@
 # Notes
 
-## Open questions about the spec
-- **Does rule 8 reach back to backups that an earlier release stored?** They needn't be measured
-  again, and they aren't. So only the very same file is sure to be seen as a repeat of one of them.
-  Measuring them again would close that gap, and spare the technician an acceptance.
-
 ## Rules that must always hold
 1. A suspicious upload never causes a trusted backup to be removed.
 2. A suspicious upload never influences what counts as normal.
@@ -15,7 +10,8 @@
 6. A backup that the service said it stored comes back byte for byte, for as long as it's listed.
 7. Only I and the technicians can see my backups. The key on my computer can only upload.
 8. A backup whose contents repeat a trusted one's never becomes my last believable backup by itself,
-   however it's packed, or dated at its ends.
+   however it's packed, in a tar as in any other packing, or dated at its ends. This reaches a backup
+   that an earlier release stored only where the very same file comes again.
 9. Whatever an archive holds or claims to hold, it's stored, gets a verdict, and comes back byte for
    byte.
 

@@ -46,9 +46,11 @@ measured 3893 bytes, below the limit of 34226." If the change was real, the tech
 ## How an upload is judged
 An upload is judged by its contents. A gzip file's contents are its unpacked bytes, from all of its
 members. A zip's are its entries' unpacked bytes, stored or deflated, one after another in the order
-of its directory. Names and dates don't count. Any other file's contents are its own bytes. Warnings,
-learned limits and an upload's `variety` speak of the contents. Its `size`, `sha256` and download are
-those of the file as sent.
+of its directory. A tar's are its regular files' bytes, one after another in the archive's order,
+whether it's plain or gzipped, and in the ustar, GNU or pax format. Names, dates, owners, folders,
+links and padding don't count. Any other file's contents are its own bytes. Warnings, learned limits
+and an upload's `variety` speak of the contents. Its `size`, `sha256` and download are those of the
+file as sent.
 
 These aren't unpacked, so they're judged by their own bytes, and still stored:
 - an archive that's cut short or damaged, fails its checksum or holds more than 1 GiB
@@ -57,7 +59,7 @@ These aren't unpacked, so they're judged by their own bytes, and still stored:
   zeros (up to 64 KB of them, for a zip)
 - any other format, such as bzip2, xz, zstd or 7z
 
-An archive inside an archive stays packed.
+A tar that's all of a gzip's contents is unpacked. Any other archive inside an archive stays packed.
 
 "Usual" is the median of the last 14 trusted backups, going back no further than the last one that a
 technician accepted. For blocks, it counts only those that followed a day's work.

@@ -1,6 +1,7 @@
 import file_changes
 import system { FakeDisk }
 import ./samples { Packing, bookings, gzipped, noise, numbers, profile_of, time_of }
+import ./tar_writer { tarred }
 import ./zip_writer { Layout, le, mark, zipped }
 
 with Fs, Disk, FileInfo, FileControl = FakeDisk.new()
@@ -30,6 +31,14 @@ test "an archive inside an archive isn't unpacked, but for a gzip's tar" (
 
 test "other files aren't unpacked" {
   expect measured(each("", "P", "PK", "PKG,name\n", "id,client\n")) is none
+}
+
+test "a tar's first name can't make it pass for a zip, nor a zip's for a tar" {
+  name = each("PKG/bookings.csv", "PK\u{3}\u{4}")
+  expect measured(tarred(time_of(1), [:file(name, bookings(1))])) == profile_of(bookings(1))
+
+  zip = zipped(time_of(1), [("{"x".repeat(226)}mustard.csv", bookings(1))])
+  expect tar.has_mark(zip) and measured(zip) == profile_of(bookings(1))
 }
 
 test "the limit is on all of the contents together" (packing: Packing) {

@@ -4,14 +4,7 @@ must only panic explicitly
 
 import cursor
 import io
-
-// The file isn't a zip, is damaged, or needs a password or another method.
-pub data Unreadable {}
-
-// A run of a file's bytes.
-pub data Span { at: Size, size: Size }
-
-fn Span.end(self) -> Int { @at + @size }
+import ./input { Span, Unreadable, read }
 
 // `size` and `checksum` are what the directory says of the unpacked bytes.
 pub data Entry { packed: Span, is_deflated: Bool, size: Size, checksum: u32 }
@@ -143,10 +136,4 @@ fn zip64_numbers(extra: [u8]) -> [u8] {
   }
 
   []
-}
-
-pub fn read(file: io.File, at: Int, size: Int) -> List<u8> {
-  claim if succeeds { result.size == size }
-
-  file.read_exact(at, size) else fail Unreadable {}
 }

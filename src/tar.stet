@@ -1,0 +1,116 @@
+// Reads the regular files of a tar in the ustar, GNU or pax format. The fields are those that POSIX
+// gives under `pax`. Every number comes from the sender, so none is trusted.
+must only panic explicitly
+
+import ./input { Input, Sink, Unreadable }
+
+pub const block_size = 512
+const mark_at = 257
+const kind_at = 156
+
+pub fn has_mark(start: [u8]) -> Bool { start.slice(mark_at, mark_at + 5) == "ustar".bytes }
+
+// Whether a file's first block is a sound header. GNU's `--label` writes one that has no mark.
+pub fn is_header(start: [u8]) -> Bool {
+  start.size == block_size
+    and (has_mark(start) or start[kind_at] == 'V')
+    and has_right_checksum(start)
+}
+
+// Gives `add` the regular files' bytes, in order. Fails unless the tar is whole, and is all of the
+// input but for a padding of zeros.
+pub fn unpack(edit input: Input, add: Sink) {
+  var extended = Extended {}
+  loop {
+    header = input.take_bytes(block_size)
+    if is_zeros(header) { break }
+    if not has_right_checksum(header) { fail Unreadable {} }
+
+    own_size = number(header[124..136]) else fail Unreadable {}
+    match header[kind_at] {
+      // These describe the next entry or the whole archive, as with a long name or a label.
+      'x' | 'X' => extended.read_records(edit input, own_size)
+      'g' | 'K' | 'L' | 'V' => input.skip(own_size)
+      kind => {
+        size = extended.size else own_size
+        match kind {
+          '1'..='6' => {}  // Links, devices, folders and pipes have no data, whatever their size.
+          'D' => input.skip(size)  // GNU's list of what's in a folder
+          else => input.pass(size, add)
+        }
+
+        extended = Extended {}
+      }
+    }
+
+    skip_padding(edit input)
+  }
+
+  if not is_zeros(input.take_bytes(block_size)) { fail Unreadable {} }
+  input.pass_rest(chunk => if not is_zeros(chunk) { fail Unreadable {} })
+}
+
+// What a pax header says of the next entry, in place of that entry's own header.
+data Extended { size: Size? = none }
+
+// Each record is like "11 size=42\n", and begins with its own length. Any of them may be huge, so
+// none is held whole.
+fn Extended.read_records(edit self, edit input: Input, size: Size) {
+  end = input.position() + size
+  while input.position() < end {
+    record_at = input.position()
+    record_end = record_at + decimal(edit input, ' ')
+    if input.skip_prefix("size=") {
+      @size = decimal(edit input, '\n')
+    } else {
+      input.skip(Size.of(record_end - 1 - input.position()) else fail Unreadable {})
+      if input.take_byte() != '\n' { fail Unreadable {} }
+    }
+
+    if input.position() != record_end or record_end > end { fail Unreadable {} }
+  }
+}
+
+// Reads a number, and the byte that ends it.
+fn decimal(edit input: Input, ending: u8) -> Size {
+  var value: Size = 0
+  loop {
+    byte = input.take_byte()
+    if byte == ending { return value }
+    digit = byte.to_digit(10) else fail Unreadable {}
+    value = Size.of(value * 10 + digit) else fail Unreadable {}
+  }
+}
+
+// A header's number is in octal, unless its top bit is set, which is how GNU writes a large one.
+fn number(field: [u8]) -> Size? {
+  if field.first() == 0x80 {
+    var value: Size = 0
+    for byte in field[1..] {
+      value = try Size.of(try value.checked_mul(256)?.checked_add(byte))
+    }
+
+    return value
+  }
+
+  digits = field.cut(0).0.trim()
+  if digits.is_empty() { 0 } else { Size.of(try digits.parse_digits(8)) }
+}
+
+// The sum counts its own field as spaces. Some old programs took the bytes for signed ones.
+fn has_right_checksum(header: [u8]) -> Bool {
+  require header.size == block_size
+
+  var unsigned = 0, signed = 0
+  for at, byte in header {
+    value = if 148 <= at < 156 { u8(' ') } else { byte }
+    unsigned += value
+    signed += i8.wrap(value)
+  }
+
+  number(header[148..156]) is some(stated) and (stated == unsigned or stated == signed)
+}
+
+fn skip_padding(edit input: Input) { input.skip((-input.position()).floor_mod(block_size)) }
+
+fn is_zeros(bytes: [u8]) -> Bool { bytes.all(byte => byte == 0) }
