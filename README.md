@@ -48,7 +48,7 @@ An upload is judged by its contents. A gzip file's contents are its unpacked byt
 members. A zip's are its entries' unpacked bytes, stored or deflated, one after another in the order
 of its directory. A tar's are its regular files' bytes, one after another in the archive's order,
 whether it's plain or gzipped, and in the ustar, GNU or pax format. Names, dates, owners, folders,
-links and padding don't count. Any other file's contents are its own bytes. Warnings, learned limits
+links and padding don't count, and a sparse file's holes count as zeros. Any other file's contents are its own bytes. Warnings, learned limits
 and an upload's `variety` speak of the contents. Its `size`, `sha256` and download are those of the
 file as sent.
 

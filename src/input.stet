@@ -64,11 +64,9 @@ pub fn Input.take_bytes(edit self, size: Size) -> List<u8> {
   copy @buffer.read(size)
 }
 
-pub fn Input.take_byte(edit self) -> u8 {
+pub fn Input.peek_byte(edit self) -> u8 {
   @fill(1)
-  byte = @buffer.buffered().first() else fail Unreadable {}
-  @buffer.skip(1)
-  byte
+  @buffer.buffered().first() else fail Unreadable {}
 }
 
 pub fn Input.skip(edit self, size: Size) {

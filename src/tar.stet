@@ -3,6 +3,7 @@
 must only panic explicitly
 
 import ./input { Input, Sink, Unreadable }
+import ./sparse { SparseMap }
 
 pub const block_size = 512
 const mark_at = 257
@@ -36,7 +37,8 @@ pub fn unpack(edit input: Input, add: Sink) {
         match kind {
           '1'..='6' => {}  // Links, devices, folders and pipes have no data, whatever their size.
           'D' => input.skip(size)  // GNU's list of what's in a folder
-          else => input.pass(size, add)
+          'S' => pass_gnu_sparse(edit input, header, size, add)
+          else => pass_file(edit input, take extended, size, add)
         }
 
         extended = Extended {}
@@ -50,8 +52,14 @@ pub fn unpack(edit input: Input, add: Sink) {
   input.pass_rest(chunk => if not is_zeros(chunk) { fail Unreadable {} })
 }
 
-// What a pax header says of the next entry, in place of that entry's own header.
-data Extended { size: Size? = none }
+// What a pax header says of the next entry, in place of that entry's own header. Only a sparse file
+// has a `real_size`, which includes its holes.
+data Extended {
+  size: Size? = none,
+  real_size: Size? = none,
+  map: SparseMap = SparseMap.new(),
+  has_map_in_data: Bool = false,
+}
 
 // Each record is like "11 size=42\n", and begins with its own length. Any of them may be huge, so
 // none is held whole.
@@ -60,26 +68,82 @@ fn Extended.read_records(edit self, edit input: Input, size: Size) {
   while input.position() < end {
     record_at = input.position()
     record_end = record_at + decimal(edit input, ' ')
-    if input.skip_prefix("size=") {
-      @size = decimal(edit input, '\n')
-    } else {
-      input.skip(Size.of(record_end - 1 - input.position()) else fail Unreadable {})
-      if input.take_byte() != '\n' { fail Unreadable {} }
-    }
-
+    @read_value(edit input, record_end)
     if input.position() != record_end or record_end > end { fail Unreadable {} }
   }
 }
 
-// Reads a number, and the byte that ends it.
-fn decimal(edit input: Input, ending: u8) -> Size {
-  var value: Size = 0
-  loop {
-    byte = input.take_byte()
-    if byte == ending { return value }
-    digit = byte.to_digit(10) else fail Unreadable {}
-    value = Size.of(value * 10 + digit) else fail Unreadable {}
+// The three versions of GNU's sparse files have a record for each number of the map, one record for
+// all of it, or the map at the start of the data.
+fn Extended.read_value(edit self, edit input: Input, record_end: Int) {
+  if input.skip_prefix("size=") {
+    @size = decimal(edit input)
+  } else if input.skip_prefix("GNU.sparse.size=") {
+    @real_size = decimal(edit input)
+  } else if input.skip_prefix("GNU.sparse.offset=") or input.skip_prefix("GNU.sparse.numbytes=") {
+    @map.push(decimal(edit input))
+  } else if input.skip_prefix("GNU.sparse.map=") {
+    loop {
+      @map.push(digits(edit input))
+      if not input.skip_prefix(",") { break }
+    }
+
+    if not input.skip_prefix("\n") { fail Unreadable {} }
+  } else if input.skip_prefix("GNU.sparse.realsize=") {
+    @real_size = decimal(edit input)
+    @has_map_in_data = true
+  } else {
+    input.skip(Size.of(record_end - 1 - input.position()) else fail Unreadable {})
+    if not input.skip_prefix("\n") { fail Unreadable {} }
   }
+}
+
+fn pass_file(edit input: Input, take extended: Extended, size: Size, add: Sink) {
+  real_size = extended.real_size else return input.pass(size, add)
+  end = input.position() + size
+  if extended.has_map_in_data {
+    for _ in 0..2 * decimal(edit input) { extended.map.push(decimal(edit input)) }
+    skip_padding(edit input)
+  }
+
+  stored_size = Size.of(end - input.position()) else fail Unreadable {}
+  extended.map.expand(edit input, stored_size, real_size, add)
+}
+
+// The header has room for four runs of the map, and each block that follows it for 21. The byte
+// after them says whether there's another block.
+fn pass_gnu_sparse(edit input: Input, header: [u8], size: Size, add: Sink) {
+  require header.size == block_size
+
+  var map = SparseMap.new(), runs = copy header[386..483]
+  loop {
+    for field in runs.chunks(12) {
+      if field.size < 12 or field[0] == 0 { break }
+      map.push(number(field) else fail Unreadable {})
+    }
+
+    if runs.last() == 0 { break }
+    runs = copy input.take_bytes(block_size)[..505]
+  }
+
+  map.expand(edit input, size, number(header[483..495]) else fail Unreadable {}, add)
+}
+
+// Reads a number, and the byte that ends it.
+fn decimal(edit input: Input, ending: u8 = '\n') -> Size {
+  value = digits(edit input)
+  if not input.skip_prefix([ending]) { fail Unreadable {} }
+  value
+}
+
+fn digits(edit input: Input) -> Size {
+  var value: Size = 0
+  while input.peek_byte().to_digit(10) is some(digit) {
+    value = Size.of(value * 10 + digit) else fail Unreadable {}
+    input.skip(1)
+  }
+
+  value
 }
 
 // A header's number is in octal, unless its top bit is set, which is how GNU writes a large one.
@@ -93,8 +157,8 @@ fn number(field: [u8]) -> Size? {
     return value
   }
 
-  digits = field.cut(0).0.trim()
-  if digits.is_empty() { 0 } else { Size.of(try digits.parse_digits(8)) }
+  octal = field.cut(0).0.trim()
+  if octal.is_empty() { 0 } else { Size.of(try octal.parse_digits(8)) }
 }
 
 // The sum counts its own field as spaces. Some old programs took the bytes for signed ones.

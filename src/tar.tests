@@ -106,3 +106,36 @@ test "a pax record that makes no sense is damage" {
     each("0 ", "1 a=b\n", "7 a=b\n", "6 a=bc", "a=b\n", "9 size=x\n", "{"9".repeat(30)} a=b\n")
   expect after_records(records) is none
 }
+
+// GNU tar made these in each of its four ways, from this database and then the numbers 1 to 200.
+const gzipped_sparse_tars = embed "sample_sparse_tars/"
+
+fn sparse_database() -> List<u8> {
+  var bytes = zeros(400_000)
+  for row in 0..30 {
+    (at, text) = (8_192 * row + 4_096, "row {row}\n")
+    bytes[at..at + text.size].copy_from(text)
+  }
+
+  bytes
+}
+
+test "a sparse file has its holes" {
+  gzipped = gzipped_sparse_tars[each(0..gzipped_sparse_tars.size)].1
+  tar = gzip.decompress(gzipped, max_output: 1 << 20)
+  expect tar.size < 200_000 and unpacked(tar) == sparse_database() + numbers(1, 200)
+}
+
+fn with_map(real_size: Size, map: Str) -> List<u8>? {
+  after_records(pax_record("GNU.sparse.size", "{real_size}") + pax_record("GNU.sparse.map", map))
+}
+
+test "a sparse file's map has to place each stored byte once, inside the file" {
+  expect with_map(12, "1,4,7,4") == concat([zeros(1), "book", zeros(2), "ings", zeros(1)])
+  expect with_map(12, each("1,4", "1,4,7", "1,4,7,5", "1,4,4,4", "7,4,1,4", "1,4,9,4")) is none
+}
+
+test "a map that's longer than any sound one isn't held in memory" {
+  runs = each(1 << 21, (1 << 21) + 1)
+  expect (with_map(8, "0,0,".repeat(runs - 1) + "0,8") is none) == (runs > 1 << 21)
+}
