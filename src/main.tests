@@ -11,7 +11,8 @@ import server/scenarios {
   power_loss, set_disk_fault, start, wait,
 }
 import ./samples {
-  Packing, Style, book, bookings, dump, gzipped, noise, stamped, three_files, time_of,
+  Packing, Style, book, bookings, cut_short, dump, gzipped, noise, photo_zip, stamped, three_files,
+  time_of, zip_by_bzip2, zip_with_password,
 }
 import ./tar_writer { TarLayout, tarred }
 import ./zip_writer { zipped }
@@ -83,6 +84,11 @@ fn Salon.close_only(self, dates: [Str]) {
 fn expect_exact_repeat(reply: Reply) {
   expect reply.text_at("verdict") == "suspicious" and reply.int_at("warnings.size") == 1
   expect reply.text_at("warnings.0.kind") == "sameness" and reply.int_at("warnings.0.measured") == 0
+}
+
+fn expect_damaged(reply: Reply) {
+  expect reply.text_at("verdict") == "suspicious" and reply.text_at("warnings.0.kind") == "damaged"
+  expect reply.int_at("warnings.0.measured") == 1 and reply.int_at("warnings.0.limit") == 0
 }
 
 test "only a technician adds a sender, and only for a member" with scenarios {
@@ -256,7 +262,7 @@ test "an archive of nothing is an empty file" with scenarios {
   })
 }
 
-test "a gzip that's cut short has shrunk to its own size" with scenarios {
+test "a gzip that's cut short is damaged, and has shrunk to its own size" with scenarios {
   with_server(() => {
     salon = open_salon()
     salon.close_only([])
@@ -266,11 +272,76 @@ test "a gzip that's cut short has shrunk to its own size" with scenarios {
     whole = gzipped(6, book(6))
     cut = whole[..whole.size - 100]
     reply = salon.night(cut)
-    expect reply.text_at("verdict") == "suspicious"
-    expect reply.text_at("warnings.0.kind") == "shrinkage"
-    expect reply.int_at("warnings.0.measured") == cut.size
-    expect reply.int_at("warnings.0.limit") == 18_476
+    expect_damaged(reply)
+    expect reply.text_at("warnings.1.kind") == "shrinkage"
+    expect reply.int_at("warnings.1.measured") == cut.size
+    expect reply.int_at("warnings.1.limit") == 18_476
     expect salon.file(reply.text_at("id")).bytes() == cut
+  })
+}
+
+test "zips that are cut short push out no good copy" with scenarios {
+  with_server(() => {
+    var salon = open_salon()
+    salon.close_only([])
+    files = List.filled_by(5, at => photo_zip(at + 1))
+    good = files.map(file => salon.night(file))
+    expect good.all(reply => reply.text_at("verdict") == "trusted")
+
+    for night in 6..=40 { expect_damaged(salon.night(cut_short(photo_zip(night)))) }
+
+    salon.ann = log_in("ann")
+    shown = salon.ann.get(salon.path)
+    expect shown.text_at("last_believable.id") == good[4].text_at("id")
+    expect shown.int_at("limits.min_size") == 368_476
+    for at, reply in good { expect salon.file(reply.text_at("id")).bytes() == files[at] }
+  })
+}
+
+test "a damaged archive is suspicious even as a first upload" with scenarios {
+  var bad_photo = photo_zip(1)
+  bad_photo[200_000] ^= 1
+  first_entry = copy Style.gnu_tar.file(1, book(1))[..25_088]
+  file = each(
+    cut_short(gzipped(1, book(1)), 1),
+    bad_photo,
+    copy first_entry,
+    gzipped(1, first_entry),
+    cut_short(zip_with_password),
+  )
+
+  with_server(() => {
+    reply = open_salon().night(file)
+    expect_damaged(reply)
+    expect reply.int_at("warnings.size") == 1
+  })
+}
+
+// test/archives.sh sends the gzip that holds more than 1 GiB.
+test "a password, another method or a likeness to a zip isn't damage" with scenarios {
+  file = each(copy zip_with_password, copy zip_by_bzip2, concat(["PK,name\n", book(1)]))
+  with_server(() => {
+    expect open_salon().night(file).text_at("verdict") == "trusted"
+  })
+}
+
+test "once a technician accepts a damaged archive, damage is normal until a whole one comes"
+    with scenarios {
+  with_server(() => {
+    salon = open_salon()
+    expect salon.night(photo_zip(1)).text_at("verdict") == "trusted"
+    cut = salon.night(cut_short(photo_zip(2)))
+    expect_damaged(cut)
+    expect salon.ann.get(salon.path).int_at("limits.max_damaged") == 0
+
+    accepted = salon.accept(salon.tess, cut.text_at("id"))
+    expect accepted.status() == 200 and accepted.int_at("limits.max_damaged") == 1
+    expect salon.night(cut_short(photo_zip(3))).text_at("verdict") == "trusted"
+    expect salon.ann.get(salon.path).int_at("limits.max_damaged") == 1
+
+    expect salon.night(photo_zip(4)).text_at("verdict") == "trusted"
+    expect salon.ann.get(salon.path).int_at("limits.max_damaged") == 0
+    expect_damaged(salon.night(cut_short(photo_zip(5))))
   })
 }
 

@@ -136,6 +136,19 @@ const other_tables: List<(Text, List<u8>)> = List.filled_by(11, at => {
   ("table{at + 1}.csv", numbers(1_000 * (at + 1), 1_000 * (at + 1) + 999))
 })
 
+// A zip that's mostly pictures, so that its own bytes look much like its contents.
+pub fn photo_zip(night: Int) -> List<u8> {
+  photos = List.filled_by(10, at => ("photo{at}.jpg", noise(50_000, u64(at))))
+  zipped(time_of(night), [("bookings.csv", book(night))] + photos)
+}
+
+// What a full disk leaves of a file.
+pub fn cut_short(file: [u8], lost: Size = 100) -> List<u8> { copy file[..file.size - lost] }
+
+// Info-ZIP and Python made these, from the three files of book 1.
+pub const zip_with_password: [u8] = embed "sample_zips/book_password.zip"
+pub const zip_by_bzip2: [u8] = embed "sample_zips/book_bzip2.zip"
+
 pub fn profile_of(contents: [u8]) -> Profile {
   var meter = Meter.new()
   meter.add(contents)
