@@ -11,8 +11,8 @@ import server/scenarios {
   power_loss, set_disk_fault, start, wait,
 }
 import ./samples {
-  Packing, Style, book, bookings, cut_short, dump, gzipped, noise, photo_zip, stamped, three_files,
-  time_of, zip_by_bzip2, zip_with_password,
+  Harm, Packing, Style, book, bookings, cut_short, dump, gzipped, noise, photo_zip, stamped,
+  three_files, time_of, zip_by_bzip2, zip_with_password,
 }
 import ./tar_writer { TarLayout, tarred }
 import ./zip_writer { zipped }
@@ -379,6 +379,40 @@ test "a sender that packs its backups is told just what one that doesn't is" (ni
       expect packed.int_at("size") == file.size
       expect packed.text_at("sha256") == codec.hex(sha256.sha256(file))
       expect salon.file(packed.text_at("id")).bytes() == file
+    }
+  })
+}
+
+data Night { export: Export, packing: Packing, harm: Harm?, is_closed: Bool, is_accepted: Bool }
+
+type Nights = List<Night> where it.size <= 7
+
+test "just the damaged archives are warned of, unless the last believable backup is one" (
+  nights: Nights,
+) with scenarios {
+  with_server(() => {
+    salon = open_salon()
+    var is_believed_damaged = false
+    for at, night in nights {
+      salon.close_only(if night.is_closed { ["2027-03-0{at + 1}"] } else { [] })
+      whole = night.packing.pack(at + 1, night.export.contents(at + 1))
+      file = if night.harm is some(harm) { night.packing.harm(whole, harm) } else { whole }
+      reply = salon.night(file)
+      if night.harm is not none and not is_believed_damaged {
+        expect_damaged(reply)
+      } else {
+        expect not reply.json_at("warnings").contains("damaged")
+      }
+
+      id = reply.text_at("id")
+      if reply.text_at("verdict") == "trusted"
+          or (night.is_accepted and salon.accept(salon.tess, id).status() == 200) {
+        is_believed_damaged = night.harm is not none
+      }
+
+      expect salon.ann.get(salon.path).int_at("limits.max_damaged")
+        == if is_believed_damaged { 1 } else { 0 }
+      expect salon.file(id).bytes() == file
     }
   })
 }

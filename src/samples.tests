@@ -8,7 +8,7 @@ import ./backup { Upload }
 import ./calendar { Calendar }
 import ./profile { Meter, Profile }
 import ./tar_writer { Format, TarLayout, tarred }
-import ./zip_writer { Layout, zipped }
+import ./zip_writer { Layout, mark, zipped }
 
 const services = ["cut", "color", "blow-dry", "perm", "beard trim"]
 
@@ -98,6 +98,35 @@ pub fn Tarring.pack(self, night: Int, contents: [u8]) -> List<u8> {
   }
 
   tarred(time_of(night), entries, @layout)
+}
+
+// What can happen to an archive. Each number says where.
+pub type Harm = cut(Size) | changed(Size) | followed_by_junk
+
+// Only harms what the format can notice: not a name, a padding or a gzip's whole last member.
+pub fn Packing.harm(self, take file: List<u8>, harm: Harm) -> List<u8> {
+  match harm {
+    :cut(n) => file.truncate(match self {
+      :gzip(_, _) | :gzipped_tar(_, _) => file.size - 1 - n % 18
+      :zip(_, _) => 4 + n % (file.size - 4)
+      :tar(_) => {
+        last_nonzero = file.find_last_where(byte => byte != 0) else panic("it has a header")
+        262 + n % ((last_nonzero + 1).round_up(512) + 1_024 - 262)
+      }
+    })
+    :changed(n) => {
+      at = match self {
+        :gzip(_, _) | :gzipped_tar(_, _) => file.size - 1 - n % 8
+        :zip(_, _) => (file.find_bytes(mark(1)) else panic("it has a directory")) + 16 + n % 4
+        :tar(_) => n % 148
+      }
+
+      file[at] ^= 1
+    }
+    :followed_by_junk => file.extend("junk")
+  }
+
+  file
 }
 
 fn parts(contents: [u8], count: PartCount) -> List<List<u8>> {
