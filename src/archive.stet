@@ -1,43 +1,54 @@
-// Measures what's inside a gzip file, a zip or a tar. It's unpacked a chunk at a time, and never
-// held in memory.
+// Measures what's inside a gzip file, a zip or a tar, or finds that it's damaged. It's unpacked a
+// chunk at a time, and never held in memory.
 must only panic explicitly
 
 import crc
 import io
-import ./input { Input, Sink, Span, Unreadable }
+import ./input { Input, Sink, Span, Unreadable, Unsupported, take_turns }
 import ./profile { Meter, Profile }
 import ./tar
 import ./zip
 
 const max_contents_bytes = 1 << 30
 
-const gzip_mark: [u8] = [0x1F, 0x8B]
+const gzip_mark: [u8] = [0x1F, 0x8B, 8]
+const zip_mark: [u8] = ['P', 'K', 3, 4]
 
-// Returns none if the file isn't an archive, or can't be unpacked whole. A disk that fails says
-// nothing about the file, so that's still a failure.
-pub fn measure_contents(file: io.File, max_bytes: Size = max_contents_bytes) -> Profile? {
+// A file is `opaque` if it isn't an archive, or has a password, another method or too much in it.
+pub type Contents = unpacked(Profile) | opaque | damaged
+
+// A disk that fails says nothing about the file, so that's still a failure.
+pub fn measure_contents(file: io.File, max_bytes: Size = max_contents_bytes) -> Contents {
+  start = file.read_exact(0, min(file.size(), tar.block_size)) else panic("the file is that long")
   var meter = Meter.new(), room: Int = max_bytes
-  unpack(file, max_bytes, chunk => {
-    room = Size.of(room - chunk.size) else fail Unreadable {}
+  unpack(file, start, max_bytes, chunk => {
+    room = Size.of(room - chunk.size) else fail Unsupported {}
     meter.add(chunk)
-  }) catch Unreadable(_) {
-    return none
+  }) catch e {
+    match e {
+      Unreadable(_) if is_archive(start) => return :damaged
+      Unreadable(_) | Unsupported(_) => return :opaque
+      else => fail e
+    }
   }
 
-  meter.finish()
+  :unpacked(meter.finish())
 }
 
-fn unpack(file: io.File, max_bytes: Size, add: Sink) {
+fn is_archive(start: [u8]) -> Bool {
+  start.starts_with(gzip_mark) or start.starts_with(zip_mark) or tar.is_start(start)
+}
+
+fn unpack(file: io.File, start: [u8], max_bytes: Size, add: Sink) {
   whole = Span { at: 0, size: file.size() }
-  var input = Input.plain(file, whole)
-  start = input.peek(tar.block_size)
 
   // A tar begins with a name, which may look like the mark of another format.
   if tar.is_header(start) {
+    var input = Input.plain(file, whole)
     tar.unpack(edit input, add)
   } else if start.starts_with(gzip_mark) {
     gunzip(Input.inflated(file, whole, :gzip, max_bytes), add)
-  } else if start.starts_with("PK") {
+  } else if start.starts_with("PK") {  // A zip with no entries doesn't have all of `zip_mark`.
     unzip(file, max_bytes, add)
   } else {
     fail Unreadable {}
@@ -45,33 +56,48 @@ fn unpack(file: io.File, max_bytes: Size, add: Sink) {
 }
 
 fn gunzip(take input: Input, add: Sink) {
-  start = input.peek(tar.block_size)
-  if tar.has_mark(start) or tar.is_header(start) {
-    tar.unpack(edit input, add)
-  } else {
-    input.pass_rest(add)
+  if not tar.is_start(input.peek(tar.block_size)) { return input.pass_rest(add) }
+  tar.unpack(edit input, add) catch Unreadable(damage) {
+    input.pass_rest(_ => {})  // A gzip that holds too much is opaque, whatever is in it.
+    fail damage
   }
 }
 
+// One unsupported entry makes a zip opaque, whatever the others are like, so long as all of its
+// directory can be read. Its size is what really comes out, since a damaged zip may claim any.
 fn unzip(file: io.File, max_bytes: Size, add: Sink) {
-  var room: Int = max_bytes
+  var is_supported = true, is_whole = true
   zip.each_entry(file, entry => {
-    room -= entry.size
-    if room < 0 { fail Unreadable {} }
-
-    var input = if entry.is_deflated {
-      Input.inflated(file, entry.packed, :raw, entry.size)
-    } else {
-      Input.plain(file, entry.packed)
+    take_turns()
+    if not entry.is_supported { is_supported = false }
+    if not is_supported { return }
+    unpack_entry(file, entry, max_bytes, add) catch e {
+      match e {
+        Unreadable(_) => is_whole = false
+        Unsupported(_) => is_supported = false
+        else => fail e
+      }
     }
-
-    var left = entry.size, checksum: u32 = 0
-    input.pass_rest(chunk => {
-      left = Size.of(left - chunk.size) else fail Unreadable {}
-      checksum = crc.crc32(checksum, chunk)
-      add(chunk)
-    })
-
-    if left > 0 or checksum != entry.checksum { fail Unreadable {} }
   })
+
+  if not is_supported { fail Unsupported {} }
+  if not is_whole { fail Unreadable {} }
+}
+
+fn unpack_entry(file: io.File, entry: zip.Entry, max_bytes: Size, add: Sink) {
+  packed = zip.find_packed(file, entry)
+  var input = if entry.is_deflated {
+    Input.inflated(file, packed, :raw, max_bytes)
+  } else {
+    Input.plain(file, packed)
+  }
+
+  var left = entry.size, checksum: u32 = 0
+  input.pass_rest(chunk => {
+    add(chunk)  // This comes first, so that a damaged entry's bytes count toward the limit too.
+    left = Size.of(left - chunk.size) else fail Unreadable {}
+    checksum = crc.crc32(checksum, chunk)
+  })
+
+  if left > 0 or checksum != entry.checksum { fail Unreadable {} }
 }

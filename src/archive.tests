@@ -1,23 +1,27 @@
 import file_changes
 import system { FakeDisk }
-import ./samples { Packing, bookings, gzipped, noise, numbers, profile_of, time_of }
+import ./samples {
+  Harm, Packing, Tarring, cut_short, bookings, gzipped, noise, numbers, profile_of, time_of,
+}
 import ./tar_writer { tarred }
 import ./zip_writer { Layout, le, mark, zipped }
 
 with Fs, Disk, FileInfo, FileControl = FakeDisk.new()
 
-fn measured(bytes: [u8], max_bytes: Size = max_contents_bytes) -> Profile? {
+fn measured(bytes: [u8], max_bytes: Size = max_contents_bytes) -> Contents {
   file = file_changes.create_unnamed(".")
   file.add(bytes)
   measure_contents(file, max_bytes)
 }
+
+fn unpacked(contents: [u8]) -> Contents { :unpacked(profile_of(contents)) }
 
 fn zip_of(contents: [u8], layout: Layout = Layout {}) -> List<u8> {
   zipped(time_of(1), [("bookings.csv", copy contents)], layout)
 }
 
 test "an archive measures as its contents do" (packing: Packing, contents: List<u8>) {
-  expect measured(packing.pack(1, contents)) == profile_of(contents)
+  expect measured(packing.pack(1, contents)) == unpacked(contents)
 }
 
 test "an archive inside an archive isn't unpacked, but for a gzip's tar" (
@@ -26,19 +30,28 @@ test "an archive inside an archive isn't unpacked, but for a gzip's tar" (
 ) {
   packed = inner.pack(1, bookings(1))
   contents = if outer is :gzip(_, _) and inner is :tar(_) { bookings(1) } else { copy packed }
-  expect measured(outer.pack(1, packed)) == profile_of(contents)
+  expect measured(outer.pack(1, packed)) == unpacked(contents)
 }
 
 test "other files aren't unpacked" {
-  expect measured(each("", "P", "PK", "PKG,name\n", "id,client\n")) is none
+  expect measured(each("", "P", "PK", "PKG,name\n", "id,client\n")) is :opaque
+}
+
+test "it takes all of a mark to make a file an archive" {
+  (mark, at) = each((copy gzip_mark, 0), (copy zip_mark, 0), (copy "ustar".bytes, 257))
+  before = List.filled(at, u8('x'))
+  after = each([], bookings(1))
+  expect measured(before + mark + after) is :damaged
+  expect measured(before + cut_short(mark, 1) + after) is :opaque
+  expect measured(concat(["x", before, mark, after])) is :opaque
 }
 
 test "a tar's first name can't make it pass for a zip, nor a zip's for a tar" {
   name = each("PKG/bookings.csv", "PK\u{3}\u{4}")
-  expect measured(tarred(time_of(1), [:file(name, bookings(1))])) == profile_of(bookings(1))
+  expect measured(tarred(time_of(1), [:file(name, bookings(1))])) == unpacked(bookings(1))
 
   zip = zipped(time_of(1), [("{"x".repeat(226)}mustard.csv", bookings(1))])
-  expect tar.has_mark(zip) and measured(zip) == profile_of(bookings(1))
+  expect tar.is_start(zip) and measured(zip) == unpacked(bookings(1))
 }
 
 test "the limit is on all of the contents together" (packing: Packing) {
@@ -51,17 +64,33 @@ test "the limit is on all of the contents together" (packing: Packing) {
     contents.size
   }
 
-  expect measured(file, size) == profile_of(contents)
-  expect measured(file, size - 1) is none
+  expect measured(file, size) == unpacked(contents)
+  expect measured(file, size - 1) is :opaque
 }
 
-test "an archive that's cut short isn't unpacked" {
+test "an archive that's cut short is damaged" {
   file = each(
     gzipped(1, bookings(1)),
     zip_of(bookings(1)),
     zip_of(zip_of("inner"), Layout { is_stored: true }),
   )
-  for size in 0..file.size { expect measured(file[..size]) is none }
+  mark_size = if file.starts_with("PK") { 4 } else { 3 }
+  for size in 0..file.size {
+    expect measured(file[..size]) == if size < mark_size { :opaque } else { :damaged }
+  }
+}
+
+test "a harmed archive is damaged" (packing: Packing, harm: Harm) {
+  expect measured(packing.harm(packing.pack(1, bookings(1)), harm)) is :damaged
+}
+
+test "a harmed tar is damaged inside a sound gzip, unless that holds too much" (
+  tarring: Tarring,
+  harm: Harm,
+) {
+  harmed = Packing.tar(tarring).harm(tarring.pack(1, bookings(1)), harm)
+  expect measured(gzipped(1, harmed), harmed.size) is :damaged
+  expect measured(gzipped(1, harmed), harmed.size - 1) is :opaque
 }
 
 test "damage never passes for other contents" (packing: Packing, damage: List<(Size, u8)>) {
@@ -69,21 +98,21 @@ test "damage never passes for other contents" (packing: Packing, damage: List<(S
 
   var file = packing.pack(1, "some bookings, and some more bookings")
   for (at, byte) in damage { file[at % file.size] = byte }
-  if measured(file) is some(profile) {
+  if measured(file) is :unpacked(profile) {
     expect profile == profile_of("some bookings, and some more bookings")
   }
 }
 
-test "a gzip that fails its checksum isn't unpacked" {
+test "a gzip that fails its checksum is damaged" {
   var file = gzipped(1, bookings(1))
   file[file.size - each(8, 4)] ^= 1
-  expect measured(file) is none
+  expect measured(file) is :damaged
 }
 
 test "only zeros may follow an archive" (packing: Packing) {
   file = packing.pack(1, "bookings")
-  expect measured(file + List.filled(10_240, u8(0))) == profile_of("bookings")
-  expect measured(concat([file, "more bookings"])) is none
+  expect measured(file + List.filled(10_240, u8(0))) == unpacked("bookings")
+  expect measured(concat([file, "more bookings"])) is :damaged
 }
 
 // Info-ZIP and Python made these, from the numbers 1 to 200.
@@ -94,23 +123,53 @@ const with_password: [u8] = embed "sample_zips/password.zip"
 const with_bzip2_entry: [u8] = embed "sample_zips/bzip2.zip"
 
 test "other programs' zips are unpacked, unless they have a password or another method" {
-  expect measured(each(with_folder, forced_zip64, piped)) == profile_of(numbers(1, 200))
-  expect measured(each(with_password, with_bzip2_entry)) is none
+  expect measured(each(with_folder, forced_zip64, piped)) == unpacked(numbers(1, 200))
+  expect measured(each(with_password, with_bzip2_entry)) is :opaque
+}
+
+fn record_positions(zip: [u8]) -> List<Int> {
+  List.filled_by(zip.size, at => at).filter(at => zip[at..].starts_with(mark(1)))
+}
+
+test "a zip that's opaque for one entry is damaged only if its directory can't be read" {
+  (odd, other) = each((0, 1), (1, 0))
+  entries = List.filled_by(2, at => ("{at}.csv", if at == odd { bookings(9) } else { bookings(1) }))
+  var file = zipped(time_of(1), entries), max_bytes = max_contents_bytes
+  records = record_positions(file)
+  file[records[other] + each(16, 42)] ^= 1  // its checksum, or where its header is
+  expect measured(file) is :damaged
+
+  match each("password", "method", "size") {
+    "password" => file[records[odd] + 8] = 1
+    "method" => file[records[odd] + 10] = 12
+    else => max_bytes = bookings(9).size - 1
+  }
+
+  expect measured(file, max_bytes) is :opaque
+  file[records[other]] ^= 1
+  expect measured(file, max_bytes) is :damaged
+}
+
+test "a zip that only claims to hold too much is damaged" {
+  var file = zip_of("bookings", Layout { is_stored: each(true, false) })
+  file[record_positions(file)[0] + 27] = 0x80
+  expect measured(file) is :damaged
 }
 
 test "an entry may be many chunks long" {
   contents = noise(200_000)
-  expect measured(zip_of(contents, Layout { is_stored: each(true, false) })) == profile_of(contents)
+  expect measured(zip_of(contents, Layout { is_stored: each(true, false) })) == unpacked(contents)
 }
 
 test "a zip's comment can't pass for its end" {
   comment = each(zipped(time_of(1), []), List.filled(65_535, u8('x')))
-  expect measured(zip_of("bookings", Layout { comment })) == profile_of("bookings")
+  expect measured(zip_of("bookings", Layout { comment })) == unpacked("bookings")
 }
 
 test "a file that only ends with a zip isn't one" {
   file = zip_of("bookings", Layout { is_zip64: each(true, false) })
-  expect measured(each(copy "notes".bytes, copy file) + file) is none
+  expect measured(concat(["notes", file])) is :opaque
+  expect measured(file + file) is :damaged
 }
 
 test "whatever a zip's numbers claim, it gives its own contents or none" {
@@ -120,23 +179,24 @@ test "whatever a zip's numbers claim, it gives its own contents or none" {
   for at in 0..=file.size - lie.size {
     var lying = copy file
     lying[at..at + lie.size].copy_from(lie)
-    if measured(lying) is some(profile) { expect profile == sound }
+    if measured(lying) is :unpacked(profile) { expect profile == sound }
   }
 }
 
-test "a zip whose checksum or size is wrong isn't unpacked" {
+test "a zip whose checksum or size is wrong is damaged" {
   var file = zip_of("bookings", Layout { is_stored: each(true, false) })
   record_at = file.find_bytes(mark(1)) else panic("it has a directory")
   file[record_at + each(16, 24)] ^= each(1, 8)
-  expect measured(file) is none
+  expect measured(file) is :damaged
 }
 
-test "entries that share their bytes aren't unpacked" {
+test "entries that share their bytes are damage" {
   file = zip_of(noise(100))
   record_at = file.find_bytes(mark(1)) else panic("it has a directory")
   record = file[record_at..file.size - 22]
   copies = each(1, 2)
   directory = List.filled(copies, copy record).flat_map(it => copy it)
   ending = mark(5) + le(2, [0, 0, copies, copies]) + le(4, [directory.size, record_at]) + le(2, [0])
-  expect (measured(concat([file[..record_at], directory, ending])) is none) == (copies == 2)
+  expect measured(concat([file[..record_at], directory, ending]))
+    == if copies == 2 { :damaged } else { unpacked(noise(100)) }
 }

@@ -10,10 +10,13 @@ import tasks
 
 const chunk_size = 65_536
 
-// The archive is damaged, or needs a password or another method.
+// The file isn't an archive, or is a damaged one.
 pub data Unreadable {}
 
-pub type Sink = fn([u8]) fails Unreadable
+// The archive has a password, another method or too much in it, none of which is damage.
+pub data Unsupported {}
+
+pub type Sink = fn([u8]) fails Unreadable | Unsupported
 
 // A run of a file's bytes.
 pub data Span { at: Size, size: Size }
@@ -91,7 +94,10 @@ fn Input.fill(edit self, size: Size) {
 fn Input.fetch(edit self) -> List<u8>? {
   take_turns()
   edit inflater = @inflater else return next_chunk(@file, edit @unread)
-  inflater.next(() => next_chunk(@file, edit @unread)) catch gzip.Error(_) { fail Unreadable {} }
+  inflater.next(() => next_chunk(@file, edit @unread)) catch gzip.Error(why) {
+    if why is :too_big { fail Unsupported {} }
+    fail Unreadable {}
+  }
 }
 
 fn next_chunk(file: io.File, edit unread: Span) -> List<u8>? {

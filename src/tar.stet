@@ -9,7 +9,10 @@ pub const block_size = 512
 const mark_at = 257
 const kind_at = 156
 
-pub fn has_mark(start: [u8]) -> Bool { start.slice(mark_at, mark_at + 5) == "ustar".bytes }
+// Whether a file that begins like this is meant to be a tar, sound or not.
+pub fn is_start(start: [u8]) -> Bool { has_mark(start) or is_header(start) }
+
+fn has_mark(start: [u8]) -> Bool { start.slice(mark_at, mark_at + 5) == "ustar".bytes }
 
 // Whether a file's first block is a sound header. GNU's `--label` writes one that has no mark.
 pub fn is_header(start: [u8]) -> Bool {

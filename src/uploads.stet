@@ -55,7 +55,8 @@ fn receive(key: SignedIn<Text>, edit out: http.Stream, request: Request) {
     spool.add(chunk)
   })
 
-  profile = archive.measure_contents(spool) else meter.finish()
+  contents = archive.measure_contents(spool)
+  profile = if contents is :unpacked(unpacked) { unpacked } else { meter.finish() }
 
   var copied: Size = 0
   receipt = attachments.create(

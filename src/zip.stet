@@ -6,8 +6,16 @@ import cursor
 import io
 import ./input { Span, Unreadable, read }
 
-// `size` and `checksum` are what the directory says of the unpacked bytes.
-pub data Entry { packed: Span, is_deflated: Bool, size: Size, checksum: u32 }
+// What the directory says of an entry. `size` and `checksum` are those of the unpacked bytes. It
+// `is_supported` if it has no password, and is stored or deflated.
+pub data Entry {
+  header_at: Size,
+  packed_size: Size,
+  is_supported: Bool,
+  is_deflated: Bool,
+  size: Size,
+  checksum: u32,
+}
 
 const header_mark = 0x0403_4B50
 const record_mark = 0x0201_4B50
@@ -37,7 +45,7 @@ pub fn each_entry<E>(file: io.File, visit: fn(Entry) fails E | Unreadable | io.E
     entry = read_entry(file, edit at)
 
     // Entries that share their bytes could have a small file read millions of times over.
-    packed_bytes += header_size + entry.packed.size
+    packed_bytes += header_size + entry.packed_size
     if packed_bytes > directory.span.at { fail Unreadable {} }
 
     visit(entry)
@@ -87,9 +95,6 @@ fn read_entry(file: io.File, edit at: Int) -> Entry {
   record = read(file, at, record_size)
   (flags, method) = (record.load_le16(8), record.load_le16(10))
   if record.load_le32(0) != record_mark { fail Unreadable {} }
-  if (flags & encrypted_flag) != 0 or (method != stored and method != deflated) {
-    fail Unreadable {}
-  }
 
   extra_at = at + record_size + record.load_le16(28)
   extra = read(file, extra_at, record.load_le16(30))
@@ -99,17 +104,24 @@ fn read_entry(file: io.File, edit at: Int) -> Entry {
     fail Unreadable {}
   }
 
-  header = read(file, header_at, header_size)
-  if header.load_le32(0) != header_mark { fail Unreadable {} }
-  packed_at = Size.of(header_at + header_size + header.load_le16(26) + header.load_le16(28))
-    else fail Unreadable {}
   Entry {
-    packed: Span { at: packed_at, size: packed_size },
+    header_at,
+    packed_size,
+    is_supported: (flags & encrypted_flag) == 0 and (method == stored or method == deflated),
     // An empty folder may have no data at all.
     is_deflated: method == deflated and packed_size > 0,
     size,
     checksum: record.load_le32(16),
   }
+}
+
+// An entry's packed bytes come after a header of its own.
+pub fn find_packed(file: io.File, entry: Entry) -> Span {
+  header = read(file, entry.header_at, header_size)
+  if header.load_le32(0) != header_mark { fail Unreadable {} }
+  at = Size.of(entry.header_at + header_size + header.load_le16(26) + header.load_le16(28))
+    else fail Unreadable {}
+  Span { at, size: entry.packed_size }
 }
 
 // Each of these that's too large for the record is in its zip64 field, in this order.
