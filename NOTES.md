@@ -1,5 +1,11 @@
 # Notes
 
+## Open questions about the spec
+- **Should a closed day excuse a damaged archive that an earlier release trusted?** That backup counts
+  as undamaged, so when the very same file comes again, rule 3 says it isn't suspicious, and the
+  ticket says that damage is warned of after a closed day too. Rule 3 is kept: it's `unchanged`. On
+  any other day it draws `damaged`.
+
 ## Rules that must always hold
 1. A suspicious upload never causes a trusted backup to be removed.
 2. A suspicious upload never influences what counts as normal.
@@ -14,12 +20,15 @@
    that an earlier release stored only where the very same file comes again.
 9. Whatever an archive holds or claims to hold, it's stored, gets a verdict, and comes back byte for
    byte.
+10. A damaged archive never becomes my last believable backup by itself, unless the last believable
+    one is already damaged.
 
 ## Other rules
 - An unchanged file after a closed day gets the verdict `unchanged`. It has no warning, but it isn't
   trusted, since a frozen program would then push out one good copy a week and hide its warning.
 - "Unchanged" means from the trusted backups. A repeat of a file that's still suspicious, such as an
   empty one, stays suspicious after a closed day.
+- A file that has become damaged isn't unchanged, even if it differs only at its ends.
 - An upload that arrives from noon on, in the salon's time zone, follows that day. One that arrives
   before noon follows the day before.
 - Technicians run the service, and look after every sender on it.

@@ -52,24 +52,39 @@ links and padding don't count, and a sparse file's holes count as zeros. Any oth
 and an upload's `variety` speak of the contents. Its `size`, `sha256` and download are those of the
 file as sent.
 
-These aren't unpacked, so they're judged by their own bytes, and still stored:
-- an archive that's cut short or damaged, fails its checksum or holds more than 1 GiB
-- a zip with a password, an entry that's packed by another method, or entries that overlap
-- a zip inside a self-extracting program, or an archive with anything after its end but a padding of
-  zeros (up to 64 KB of them, for a zip)
-- any other format, such as bzip2, xz, zstd or 7z
-
 A tar that's all of a gzip's contents is unpacked. Any other archive inside an archive stays packed.
+
+A file is an archive if it begins with a gzip's bytes `1F 8B 08` or a zip's `50 4B 03 04`, or has
+`ustar` after its first 257 bytes. So is a tar that begins with a label, from GNU's `--label`.
+
+**An archive is damaged if it can't be unpacked whole.** It's still stored, and is judged by its own
+bytes for the other warnings. These are damaged:
+- one that's cut short or fails a checksum, or has anything after its end but a padding of zeros (up to
+  64 KB of them, for a zip)
+- a zip whose directory can't be read, or has entries that overlap or whose sizes are wrong
+- a tar that has a wrong header checksum or ends before its two closing blocks of zeros, even inside a
+  sound gzip
+
+These aren't damaged, whatever else is wrong with them, unless they're zips whose directory can't be
+read. They aren't unpacked either, so they're judged by their own bytes:
+- a zip with a password, or an entry that's packed by another method
+- an archive that really holds more than 1 GiB, which for a gzipped tar includes its headers
+- a zip inside a self-extracting program, or any other format, such as bzip2, xz, zstd or 7z
 
 "Usual" is the median of the last 14 trusted backups, going back no further than the last one that a
 technician accepted. For blocks, it counts only those that followed a day's work.
 
 | Warning | Measurement | Limit |
 |-|-|-|
+| `damaged` | 1 if the archive can't be opened | `max_damaged`, which is 0, or 1 while the last believable backup is itself damaged |
 | `shrinkage` | Size of the contents | 70% of the usual size or of the latest, whichever is larger, and at least 1 byte |
 | `low_variety`, `high_variety` | Byte variety: entropy, from 0 to 100% | 12 points either side of the usual |
 | `few_shared` | Blocks shared with the latest trusted backup, estimated | Half the usual share, if that share is 20% or more |
 | `sameness` | How many of 512 groups of blocks differ from the closest trusted backup | A quarter of the usual number, but from 1 to 10 |
+
+`damaged` comes first, and applies from a sender's first upload, and after a closed day too. If a
+program always writes archives that can't be unpacked here, a technician can accept one. Damage then
+draws no warning until a file that isn't damaged is trusted or accepted.
 
 **A new date at either end isn't a change.** Contents of the same length, 2,048 bytes or more, that
 differ only within their first 256 and last 256 bytes are an exact repeat, with 0 changed groups.
@@ -85,39 +100,46 @@ changes 24 or more. One with several such dates may never be.
 - **`unchanged`**: it has nothing new, but it follows a closed day, or the same day as the latest
   trusted backup. It has no warning and pushes out no trusted backup. The newest one is kept.
 
-It doesn't know what the contents mean. So it trusts any first upload that isn't empty, even a damaged
-archive, and misses slow decay, a frozen file that's encrypted afresh each night, and ransomware in
-contents that already look random.
+It doesn't know what the contents mean. So it trusts any first upload that isn't empty or damaged,
+and misses slow decay, a frozen file that's encrypted afresh each night, and ransomware in contents
+that already look random. It may miss a frozen archive that it doesn't unpack, since the dates inside
+then count. A plain tar has no checksum of its files' bytes, so damage to those isn't seen, and a tar
+with no entries at all is just a file of zeros.
 
 ## Backups from an earlier release
-Those that were stored before archives were unpacked stay listed and downloadable, but they aren't
-measured again. The earlier release can't open the data once this one has stored an upload.
-- **A sender of gzips or zips will usually get warnings until a technician accepts one upload** that
-  arrived after the upgrade, since its limits were learned from packed bytes.
+They stay listed and downloadable, but they aren't measured again, and they count as undamaged. The
+earlier release can't open the data once this one has stored an upload.
+- **A sender of archives that the earlier release didn't unpack, such as tars, may get warnings until a
+  technician accepts one upload** that arrived after the upgrade, since its limits were learned from
+  packed bytes. A sender whose archives are always damaged will.
 - The very same file is still an exact repeat of such a backup. One that's dated or packed afresh is
   left to the limits, so a program that's frozen during the upgrade may be trusted once more.
 
 ## What's proved and what's tested
-Proved, of the measurements that a file was given and of whether its day was found to be closed. A
-repeat is the same file, or contents with the same measurements, or with the same size and the same hash
-of all but their ends.
+Proved, of the measurements that a file was given, of whether it was found to be damaged, and of
+whether its day was found to be closed. A repeat is the same file, or contents with the same
+measurements, or with the same size and the same hash of all but their ends.
 - Recording a suspicious or unchanged upload leaves the trusted backups and the learned limits
   exactly as they were. A believable one removes only those beyond the newest 30, and accepting a
   suspicious one removes none.
-- After a closed day, a repeat of the last believable backup isn't suspicious. After another open
-  day, a repeat of any trusted backup is.
+- After a closed day, a repeat of the last believable backup isn't suspicious, unless it's another
+  file and has become damaged. After another open day, a repeat of any trusted backup is.
+- A damaged archive isn't believed unless the last believable backup is damaged, which is just when
+  `max_damaged` is 1. Otherwise its first warning is `damaged`, unless it's the very same file as that
+  backup and follows a closed day.
 - A suspicious upload has a warning. Each has the upload's measurement and the learned limit, which
   it really crossed, and its message contains both numbers.
 - No trusted backup is empty. Unless it's accepted, none repeats an earlier one that's kept, or has
   contents under 70% of the size of the one before's.
 - What the owner is shown as the last believable backup is the newest trusted one.
 - The function that opens a sender for a logged-in person does so only for its owner or a technician.
-- No number in a zip can make this program's own unpacking code overflow or read outside a list. That
+- No number in a zip or a tar can make this program's own unpacking code overflow or read outside a list. That
   leaves out the gzip library, and assumes that no file is over 2^56 bytes.
 
 Checked at every change to the data: a trusted backup leaves only to make room for another, only a
 technician accepts an upload or adds a sender, and a sender stays with its owner.
 
-Only tested: unpacking archives, measuring and comparing their contents, leaving out just the ends,
-finding the closed days, the exact limits, what a key may do, keeping customers apart on every route,
-storing any archive, and getting files back byte for byte after races, crashes and a full disk.
+Only tested: unpacking archives and finding their damage, measuring and comparing their contents,
+leaving out just the ends, finding the closed days, the exact limits, what a key may do, keeping
+customers apart on every route, storing any archive, and getting files back byte for byte after races,
+crashes and a full disk.

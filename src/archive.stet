@@ -20,7 +20,7 @@ pub type Contents = unpacked(Profile) | opaque | damaged
 // A disk that fails says nothing about the file, so that's still a failure.
 pub fn measure_contents(file: io.File, max_bytes: Size = max_contents_bytes) -> Contents {
   start = file.read_exact(0, min(file.size(), tar.block_size)) else panic("the file is that long")
-  var meter = Meter.new(), room: Int = max_bytes
+  var meter = Meter.new(), room = max_bytes
   unpack(file, start, max_bytes, chunk => {
     room = Size.of(room - chunk.size) else fail Unsupported {}
     meter.add(chunk)

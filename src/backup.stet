@@ -6,12 +6,19 @@ import ./warning { Warning }
 
 // A later upload has a greater id. `day` is the day that it follows, by the calendar as it was
 // then. `file` is what was sent, and `profile` measures its contents, unpacked if they could be.
+// One that an earlier release stored counts as undamaged.
 pub data Upload {
   id: Text,
   received_at: Moment,
   day: BusinessDay,
   file: attachments.File,
   profile: Profile,
+  is_damaged: Bool = false,
+}
+
+// What a `damaged` warning measures.
+pub fn Upload.damaged_count(self) -> Int {
+  if @is_damaged { 1 } else { 0 }
 }
 
 // The profiles alone won't do, since an archive that an earlier release stored wasn't unpacked.

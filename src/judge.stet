@@ -1,7 +1,6 @@
 // Decides whether an upload is believable, by comparing it with the trusted backups.
 import ./backup { Change, Trusted, Upload }
 import ./normal { Limits }
-import ./profile { Profile }
 import ./warning { Warning }
 
 // `unchanged` is a file with nothing new in it, on a night when nothing new was due. That isn't
@@ -10,9 +9,20 @@ pub type Verdict = believable(day_of_work: Change?) | unchanged | suspicious(Lis
 
 // `trusted` is in order, oldest first.
 pub fn judge(trusted: [Trusted], upload: Upload) -> Verdict {
-  // An unchanged file after a closed day isn't suspicious, whatever the limits have become.
-  claim if trusted.last() is some(last) and upload.repeats(last.upload) {
-    if upload.day.is_closed { result is :unchanged }
+  // An unchanged file after a closed day isn't suspicious, whatever the limits have become. One
+  // that has become damaged has changed, even if that's only at its ends.
+  claim if upload.day.is_closed and trusted.last() is some(last) and upload.repeats(last.upload) {
+    if upload.file.sha256 == last.upload.file.sha256
+        or not upload.is_damaged
+        or last.upload.is_damaged {
+      result is :unchanged
+    }
+  }
+
+  // Otherwise a damaged archive is warned of first, unless the last believable backup is damaged.
+  claim if upload.is_damaged and trusted.last()?.upload.is_damaged != true {
+    (upload.day.is_closed and trusted.last()?.upload.file.sha256 == upload.file.sha256)
+      or (result is :suspicious(found) and found.first()?.kind == :damaged)
   }
 
   // A file that's already trusted is suspicious when it comes again after another open day.
@@ -24,7 +34,7 @@ pub fn judge(trusted: [Trusted], upload: Upload) -> Verdict {
   // learned.
   claim if result is :suspicious(found) {
     not found.is_empty() and every it in found {
-      states(it, normal.learn(trusted), upload.profile, compare(trusted, upload))
+      states(it, normal.learn(trusted), upload, compare(trusted, upload))
     }
   }
 
@@ -37,12 +47,18 @@ pub fn judge(trusted: [Trusted], upload: Upload) -> Verdict {
     upload.profile.size * 100 >= last.upload.profile.size * 70
   }
 
+  // Or trust in one that doesn't open, in place of one that does.
+  claim if result is :believable(_) and upload.is_damaged {
+    trusted.last() is some(last) and last.upload.is_damaged
+  }
+
   is_change_due = is_after_work(trusted, upload)
-  repeats_latest = trusted.last() is some(latest) and upload.repeats(latest.upload)
-  if repeats_latest and not is_change_due { return :unchanged }
+  if not is_change_due and trusted.last() is some(latest) and is_unchanged(upload, latest.upload) {
+    return :unchanged
+  }
 
   change = compare(trusted, upload)
-  warnings = limits_crossed(normal.learn(trusted), upload.profile, change)
+  warnings = limits_crossed(normal.learn(trusted), upload, change)
   if warnings.is_empty() {
     return :believable(if is_change_due { change } else { none })
   }
@@ -56,6 +72,16 @@ pub fn judge(trusted: [Trusted], upload: Upload) -> Verdict {
 // A second upload in one night, such as a retry, has no new day's work to show.
 fn is_after_work(trusted: [Trusted], upload: Upload) -> Bool {
   not upload.day.is_closed and trusted.last()?.upload.day.date != upload.day.date
+}
+
+// A repeat may have new damage at its ends, which is where a zip has its directory. The very same
+// file only seems to if an earlier release stored it, and a closed day has to excuse that.
+fn is_unchanged(upload: Upload, latest: Upload) -> Bool {
+  if upload.is_damaged and not latest.is_damaged {
+    upload.day.is_closed and upload.file.sha256 == latest.file.sha256
+  } else {
+    upload.repeats(latest)
+  }
 }
 
 // Sameness is measured against the closest backup, and not just the latest, to catch a sender that
@@ -74,20 +100,22 @@ fn compare(trusted: [Trusted], upload: Upload) -> Change? {
   }
 }
 
-fn limits_crossed(limits: Limits, profile: Profile, change: Change?) -> List<Warning> {
+fn limits_crossed(limits: Limits, upload: Upload, change: Change?) -> List<Warning> {
   // No limit is crossed in silence, and a file that's within them all gets no warning.
   claim result.is_empty()
-    == (profile.size >= limits.min_size
-      and limits.min_variety <= profile.variety <= limits.max_variety
+    == (upload.damaged_count() <= limits.max_damaged
+      and upload.profile.size >= limits.min_size
+      and limits.min_variety <= upload.profile.variety <= limits.max_variety
       and if change is some(it) {
         it.shared_blocks >= limits.min_shared_blocks
           and it.changed_groups >= limits.min_changed_groups
       })
 
   var warnings = List<Warning>()
-  check(edit warnings, :shrinkage, profile.size, limits.min_size)
-  check(edit warnings, :low_variety, profile.variety, limits.min_variety)
-  check(edit warnings, :high_variety, profile.variety, limits.max_variety)
+  check(edit warnings, :damaged, upload.damaged_count(), limits.max_damaged)
+  check(edit warnings, :shrinkage, upload.profile.size, limits.min_size)
+  check(edit warnings, :low_variety, upload.profile.variety, limits.min_variety)
+  check(edit warnings, :high_variety, upload.profile.variety, limits.max_variety)
   if change is some(it) {
     check(edit warnings, :few_shared, it.shared_blocks, limits.min_shared_blocks)
     check(edit warnings, :sameness, it.changed_groups, limits.min_changed_groups)
@@ -100,11 +128,12 @@ fn check(edit warnings: List<Warning>, kind: warning.Kind, measured: Int, limit:
   if Warning.if_crossed(kind, measured, limit) is some(found) { warnings.push(found) }
 }
 
-spec fn states(it: Warning, limits: Limits, profile: Profile, change: Change?) -> Bool {
+spec fn states(it: Warning, limits: Limits, upload: Upload, change: Change?) -> Bool {
   match it.kind {
-    :shrinkage => it.measured == profile.size and it.limit == limits.min_size
-    :low_variety => it.measured == profile.variety and it.limit == limits.min_variety
-    :high_variety => it.measured == profile.variety and it.limit == limits.max_variety
+    :damaged => upload.is_damaged and it.measured == 1 and it.limit == limits.max_damaged
+    :shrinkage => it.measured == upload.profile.size and it.limit == limits.min_size
+    :low_variety => it.measured == upload.profile.variety and it.limit == limits.min_variety
+    :high_variety => it.measured == upload.profile.variety and it.limit == limits.max_variety
     :few_shared =>
       change is some(c) and it.measured == c.shared_blocks and it.limit == limits.min_shared_blocks
     :sameness => change is some(c)

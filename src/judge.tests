@@ -79,3 +79,28 @@ test "an archive that was stored without being unpacked is known when it comes a
 
   expect kinds(on_friday).has(:sameness) and on_sunday is :unchanged
 }
+
+fn damaged(night: Int, file: [u8]) -> Upload {
+  Upload { ..upload_of(night, file), is_damaged: true }
+}
+
+test "damage is the first warning, on any day, and the others follow as they would have" {
+  (night, trusted) = (each(4, friday, sunday), week_of(export))
+  file = each(export(friday), export(2), noise(100), stamped(9, bookings(34)))
+  others = kinds(judge(trusted, upload_of(night, file)))
+  expect kinds(judge(trusted, damaged(night, file))) == [Kind.damaged] + others
+}
+
+test "a damaged archive that's normal is still judged by its own bytes" {
+  trusted = [Trusted { upload: damaged(1, export(1)) }]
+  expect judge(trusted, damaged(friday, export(2))) is :believable(_)
+  expect kinds(judge(trusted, damaged(friday, stamped(5, bookings(31))))) == [:sameness]
+  expect judge(trusted, damaged(sunday, stamped(7, bookings(31)))) is :unchanged
+}
+
+test "only a closed day excuses a damaged archive that an earlier release trusted" {
+  trusted = [Trusted { upload: upload_of(1, export(1)) }]
+  expect judge(trusted, damaged(sunday, export(1))) is :unchanged
+  expect kinds(judge(trusted, damaged(friday, export(1)))) == [:damaged, :sameness]
+  expect kinds(judge(trusted, damaged(1, export(1)))) == [:damaged]
+}

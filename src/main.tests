@@ -325,6 +325,19 @@ test "a password, another method or a likeness to a zip isn't damage" with scena
   })
 }
 
+test "a closed day doesn't excuse a zip that's the same but for a ruined directory" with scenarios {
+  var ruined = copy zip_with_password
+  ruined[ruined.size - 22] = 0
+  with_server(() => {
+    salon = open_salon()
+    salon.close_only(["2027-03-02"])
+    expect salon.night(zip_with_password).text_at("verdict") == "trusted"
+    reply = salon.night(ruined)
+    expect_damaged(reply)
+    expect reply.int_at("warnings.size") == 1
+  })
+}
+
 test "once a technician accepts a damaged archive, damage is normal until a whole one comes"
     with scenarios {
   with_server(() => {

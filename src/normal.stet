@@ -26,6 +26,7 @@ pub data Limits {
   max_variety: Int = 100,
   min_shared_blocks: Int = 0,
   min_changed_groups: Int = 1,
+  max_damaged: Int = 0,
 }
 
 pub Limits is Json
@@ -35,6 +36,9 @@ pub fn learn(trusted: [Trusted]) -> Limits {
   // However odd the history is, an empty file, a steep drop and an exact repeat are out of bounds.
   claim result.min_size >= 1 and result.min_changed_groups >= 1
   claim if trusted.last() is some(last) { result.min_size * 100 >= last.upload.profile.size * 70 }
+
+  // Damage is within bounds just while the last believable backup is itself damaged.
+  claim result.max_damaged == if trusted.last()?.upload.is_damaged == true { 1 } else { 0 }
 
   latest = trusted.last() else return Limits {}
   current = since_last_acceptance(trusted)
@@ -47,6 +51,7 @@ pub fn learn(trusted: [Trusted]) -> Limits {
     min_size: max((usual_size * min_size_percent).ceil_div(100), 1),
     min_variety: max(usual_variety - variety_tolerance, 0),
     max_variety: min(usual_variety + variety_tolerance, 100),
+    max_damaged: latest.upload.damaged_count(),
   }
 
   // These may go further back, since a holiday's backups show no work.

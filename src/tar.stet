@@ -70,7 +70,7 @@ fn Extended.read_records(edit self, edit input: Input, size: Size) {
   end = input.position() + size
   while input.position() < end {
     record_at = input.position()
-    record_end = record_at + decimal(edit input, ' ')
+    record_end = Size.of(record_at + decimal(edit input, ' ')) else fail Unreadable {}
     @read_value(edit input, record_end)
     if input.position() != record_end or record_end > end { fail Unreadable {} }
   }
@@ -78,7 +78,7 @@ fn Extended.read_records(edit self, edit input: Input, size: Size) {
 
 // The three versions of GNU's sparse files have a record for each number of the map, one record for
 // all of it, or the map at the start of the data.
-fn Extended.read_value(edit self, edit input: Input, record_end: Int) {
+fn Extended.read_value(edit self, edit input: Input, record_end: Size) {
   if input.skip_prefix("size=") {
     @size = decimal(edit input)
   } else if input.skip_prefix("GNU.sparse.size=") {

@@ -69,7 +69,15 @@ fn receive(key: SignedIn<Text>, edit out: http.Stream, request: Request) {
     (state, tx, file) => {
       var sender = access.sender_of_key(state, tx, key)
       day = sender.calendar.day_before(began_at)
-      upload = Upload { id: tx.new_id(), received_at: tx.now, day, file, profile }
+      upload = Upload {
+        id: tx.new_id(),
+        received_at: tx.now,
+        day,
+        file,
+        profile,
+        is_damaged: contents is :damaged,
+      }
+
       verdict = sender.history.receive(upload)
       state.replace_sender(sender_id, sender)
       views.receipt(upload, verdict)

@@ -2,26 +2,27 @@
 import json { Json }
 import server/store
 
-pub table Kind | is_minimum: Bool | title: Str            | unit: Str {
-  shrinkage    | true             | "Sudden shrinkage"    | " bytes"
-  low_variety  | true             | "Wholesale change"    | "% byte variety"
-  high_variety | false            | "Wholesale change"    | "% byte variety"
-  few_shared   | true             | "Wholesale change"    | "% shared blocks"
-  sameness     | true             | "Unexpected sameness" | " changed block groups"
+pub table Kind | is_minimum: Bool | title: Str                    | unit: Str {
+  shrinkage    | true             | "Sudden shrinkage"            | " bytes"
+  low_variety  | true             | "Wholesale change"            | "% byte variety"
+  high_variety | false            | "Wholesale change"            | "% byte variety"
+  few_shared   | true             | "Wholesale change"            | "% shared blocks"
+  sameness     | true             | "Unexpected sameness"         | " changed block groups"
+  damaged      | false            | "The archive can't be opened" | " damaged archive"
 }
 
 pub Kind is Json
 
 pub type Warning { pub readonly kind: Kind, pub readonly measured: Int, pub readonly limit: Int }
   // There's no warning about a measurement that's within its limit, or just on it.
-  claim if @kind is :high_variety { @measured > @limit } else { @measured < @limit }
+  claim if @kind is :high_variety | :damaged { @measured > @limit } else { @measured < @limit }
 
 pub Warning is store.Row
 pub Warning is Equal
 
 pub fn Warning.if_crossed(kind: Kind, measured: Int, limit: Int) -> Warning? {
   claim (result is not none)
-    == if kind is :high_variety { measured > limit } else { measured < limit }
+    == if kind is :high_variety | :damaged { measured > limit } else { measured < limit }
   claim if result is some(it) {
     it.kind == kind and it.measured == measured and it.limit == limit
   }

@@ -13,6 +13,8 @@ test "each kind of warning states its measurement and its limit" {
     == "Wholesale change: measured 2% shared blocks, below the limit of 49."
   expect message(:sameness, 0, 4)
     == "Unexpected sameness: measured 0 changed block groups, below the limit of 4."
+  expect message(:damaged, 1, 0)
+    == "The archive can't be opened: measured 1 damaged archive, above the limit of 0."
 }
 
 test "a measurement that's just on its limit is fine" {
