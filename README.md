@@ -48,9 +48,9 @@ An upload is judged by its contents. A gzip file's contents are its unpacked byt
 members. A zip's are its entries' unpacked bytes, stored or deflated, one after another in the order
 of its directory. A tar's are its regular files' bytes, one after another in the archive's order,
 whether it's plain or gzipped, and in the ustar, GNU or pax format. Names, dates, owners, folders,
-links and padding don't count, and a sparse file's holes count as zeros. Any other file's contents are its own bytes. Warnings, learned limits
-and an upload's `variety` speak of the contents. Its `size`, `sha256` and download are those of the
-file as sent.
+links and padding don't count, and a sparse file's holes count as zeros. Any other file's contents are
+its own bytes. Warnings, learned limits and an upload's `variety` speak of the contents. Its `size`,
+`sha256` and download are those of the file as sent.
 
 A tar that's all of a gzip's contents is unpacked. Any other archive inside an archive stays packed.
 
@@ -124,9 +124,9 @@ measurements, or with the same size and the same hash of all but their ends.
   suspicious one removes none.
 - After a closed day, a repeat of the last believable backup isn't suspicious, unless it's another
   file and has become damaged. After another open day, a repeat of any trusted backup is.
-- A damaged archive isn't believed unless the last believable backup is damaged, which is just when
-  `max_damaged` is 1. Otherwise its first warning is `damaged`, unless it's the very same file as that
-  backup and follows a closed day.
+- `max_damaged` is 1 just when the last believable backup is damaged. While it's 0, a damaged archive
+  isn't trusted unless it's accepted, and its first warning is `damaged`. Only the very same file as
+  that backup is spared the warning, after a closed day.
 - A suspicious upload has a warning. Each has the upload's measurement and the learned limit, which
   it really crossed, and its message contains both numbers.
 - No trusted backup is empty. Unless it's accepted, none repeats an earlier one that's kept, or has
