@@ -17,14 +17,38 @@ pub Calendar is Json
 pub data BusinessDay { date: Date, is_closed: Bool }
 
 pub fn Calendar.is_closed(self, date: Date) -> Bool {
-  claim if @closed_dates.has(date) { result }
+  claim result
+    == (@closed_dates.has(date) or any weekday in @closed_weekdays { falls_on(date, weekday) })
 
   @closed_dates.has(date) or @closed_weekdays.has(Weekday.all[date.weekday() - 1])
+}
+
+// Day 0 is January 1, 1970, which was a Thursday.
+spec fn falls_on(date: Date, weekday: Weekday) -> Bool {
+  date.day_number().floor_mod(7) == match weekday {
+    :thursday => 0
+    :friday => 1
+    :saturday => 2
+    :sunday => 3
+    :monday => 4
+    :tuesday => 5
+    :wednesday => 6
+  }
 }
 
 // The day that an upload at this moment follows. A nightly job may run before or after midnight, so
 // a night lasts from one noon to the next.
 pub fn Calendar.day_before(self, arrival: Moment) -> BusinessDay {
+  claim result.is_closed == @is_closed(result.date)
+
+  // On the salon's own clock, it arrived from noon on that day, and before noon on the next.
+  claim if tzdata.load(@time_zone) is some(salon) {
+    wall_clock = salon.to_local(arrival)
+    hours_since_day_began =
+      (wall_clock.date.day_number() - result.date.day_number()) * 24 + wall_clock.time.hour
+    12 <= hours_since_day_began < 36
+  }
+
   zone = tzdata.load(@time_zone) else panic("a ZoneName names a zone")
   local = zone.to_local(arrival)
   date = local.date.plus_days(if local.time.hour < 12 { -1 } else { 0 })
