@@ -40,6 +40,41 @@ pub fn learn(trusted: [Trusted]) -> Limits {
   // Damage is within bounds just while the last believable backup is itself damaged.
   claim result.max_damaged == if trusted.last()?.upload.is_damaged == true { 1 } else { 0 }
 
+  // The other limits are just those in README.md, so none is stricter or looser than it says.
+  claim if trusted.is_empty() { result == Limits {} }
+  claim if trusted.last() is some(last) {
+    sizes = since_last_acceptance(trusted).last_items(14).map(it => it.upload.profile.size)
+    result.min_size == max((max(median(sizes), last.upload.profile.size) * 70).ceil_div(100), 1)
+  }
+
+  claim if not trusted.is_empty() {
+    usual =
+      median(since_last_acceptance(trusted).last_items(14).map(it => it.upload.profile.variety))
+    result.min_variety == max(usual - 12, 0) and result.max_variety == min(usual + 12, 100)
+  }
+
+  spec days = since_last_acceptance(trusted).filter_map(it => it.day_of_work).last_items(14)
+  claim if days.is_empty() {
+    result.min_shared_blocks == 0 and result.min_changed_groups == 1
+  } else {
+    share = median(days.map(day => day.shared_blocks))
+    result.min_shared_blocks == (if share >= 20 { share / 2 } else { 0 })
+      and result.min_changed_groups
+        == (median(days.map(day => day.changed_groups)) / 4).clamp(1, 10)
+  }
+
+  // What would hurt the owner: limits that shut out a file like all of those that are trusted.
+  claim result.min_shared_blocks <= 50 and result.min_changed_groups <= 10
+  claim if not trusted.is_empty() {
+    any it in trusted { result.min_size <= max(it.upload.profile.size, 1) }
+  }
+
+  claim if not trusted.is_empty() {
+    any it in trusted {
+      result.min_variety <= it.upload.profile.variety <= result.max_variety
+    }
+  }
+
   latest = trusted.last() else return Limits {}
   current = since_last_acceptance(trusted)
   recent = current.last_items(backups_learned_from)
@@ -69,6 +104,10 @@ pub fn learn(trusted: [Trusted]) -> Limits {
 
 // An accepted change is the new normal, so what came before it no longer counts.
 fn since_last_acceptance(trusted: [Trusted]) -> [Trusted] {
+  claim result.size <= trusted.size and result == trusted[trusted.size - result.size..]
+  claim result.size == trusted.size or result.first()?.acceptance is not none
+  claim every at in 1..result.size { result[at].acceptance is none }
+
   start = trusted.find_last_where(it => it.acceptance is not none) else return trusted
   trusted[start..]
 }
@@ -76,6 +115,15 @@ fn since_last_acceptance(trusted: [Trusted]) -> [Trusted] {
 // Of two middle values, this returns the lower.
 fn median(values: [Int]) -> Int {
   require not values.is_empty()
+  claim values.has(result)
+  claim 2 * values.count(it => it < result) < values.size
+  claim 2 * values.count(it => it > result) <= values.size
 
   values.sorted()[(values.size - 1) / 2]
+}
+
+// Nothing that came before an accepted backup has any say in the limits.
+pub proof fn acceptance_starts_afresh(trusted: [Trusted], accepted: Size) {
+  require accepted < trusted.size and trusted[accepted].acceptance is not none
+  claim learn(trusted) == learn(trusted[accepted..])
 }
