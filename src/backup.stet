@@ -29,6 +29,8 @@ pub fn Upload.repeats(self, other: Upload) -> Bool {
 }
 
 pub fn Upload.changed_groups(self, other: Upload) -> GroupCount {
+  claim if @file.sha256 != other.file.sha256 { result == @profile.changed_groups(other.profile) }
+
   if @repeats(other) { 0 } else { @profile.changed_groups(other.profile) }
 }
 

@@ -1,7 +1,7 @@
 // Decides whether an upload is believable, by comparing it with the trusted backups.
 import ./backup { Change, Trusted, Upload }
 import ./normal { Limits }
-import ./warning { Warning }
+import ./warning { Kind, Warning }
 
 // `unchanged` is a file with nothing new in it, on a night when nothing new was due. That isn't
 // suspicious, but a frozen program sends the same, so it isn't a reason for trust either.
@@ -52,6 +52,41 @@ pub fn judge(trusted: [Trusted], upload: Upload) -> Verdict {
     trusted.last() is some(last) and last.upload.is_damaged
   }
 
+  spec limits = normal.learn(trusted)
+  spec measured = compare(trusted, upload)
+
+  // A file is believed just if it's within every limit, so nothing else can keep a sound one out.
+  claim (result is :believable(_))
+    == every kind in Kind.all { not crosses(kind, limits, upload, measured) }
+
+  // Each limit that's crossed has its warning. Only sameness is excused, when no work was due.
+  spec was_work_due =
+    not upload.day.is_closed and trusted.last()?.upload.day.date != upload.day.date
+  claim if result is :suspicious(found) {
+    every kind in Kind.all {
+      found.any(it => it.kind == kind)
+        == (crosses(kind, limits, upload, measured) and (was_work_due or kind is not :sameness))
+    }
+  }
+
+  // What passes without a warning and without trust has nothing new, on a night when none was due.
+  claim if result is :unchanged {
+    not was_work_due and crosses(:sameness, limits, upload, measured)
+  }
+
+  claim if result is :unchanged
+      and trusted.last() is some(last)
+      and not upload.repeats(last.upload) {
+    every kind in Kind.all {
+      kind is :sameness or not crosses(kind, limits, upload, measured)
+    }
+  }
+
+  // A day's work is learned just from an open day's first backup, and is what really changed.
+  claim if result is :believable(day_of_work) {
+    day_of_work == if was_work_due { measured } else { none }
+  }
+
   is_change_due = is_after_work(trusted, upload)
   if not is_change_due and trusted.last() is some(latest) and is_unchanged(upload, latest.upload) {
     return :unchanged
@@ -92,6 +127,14 @@ fn compare(trusted: [Trusted], upload: Upload) -> Change? {
     every it in trusted { change.changed_groups <= upload.changed_groups(it.upload) }
   }
 
+  claim if result is some(change) {
+    any it in trusted { change.changed_groups == upload.changed_groups(it.upload) }
+  }
+
+  claim if trusted.last() is some(last) {
+    result?.shared_blocks == upload.profile.shared_blocks(last.upload.profile)
+  }
+
   latest = try trusted.last()
   closest = try trusted.map(it => upload.changed_groups(it.upload)).min()
   Change {
@@ -101,6 +144,8 @@ fn compare(trusted: [Trusted], upload: Upload) -> Change? {
 }
 
 fn limits_crossed(limits: Limits, upload: Upload, change: Change?) -> List<Warning> {
+  proved require limits.max_damaged >= 0
+
   // No limit is crossed in silence, and a file that's within them all gets no warning.
   claim result.is_empty()
     == (upload.damaged_count() <= limits.max_damaged
@@ -110,6 +155,13 @@ fn limits_crossed(limits: Limits, upload: Upload, change: Change?) -> List<Warni
         it.shared_blocks >= limits.min_shared_blocks
           and it.changed_groups >= limits.min_changed_groups
       })
+
+  claim every kind in Kind.all {
+    result.any(it => it.kind == kind) == crosses(kind, limits, upload, change)
+  }
+
+  claim every it in result { states(it, limits, upload, change) }
+  claim if crosses(:damaged, limits, upload, change) { result.first()?.kind == :damaged }
 
   var warnings = List<Warning>()
   check(edit warnings, :damaged, upload.damaged_count(), limits.max_damaged)
@@ -124,7 +176,7 @@ fn limits_crossed(limits: Limits, upload: Upload, change: Change?) -> List<Warni
   warnings
 }
 
-fn check(edit warnings: List<Warning>, kind: warning.Kind, measured: Int, limit: Int) {
+fn check(edit warnings: List<Warning>, kind: Kind, measured: Int, limit: Int) {
   if Warning.if_crossed(kind, measured, limit) is some(found) { warnings.push(found) }
 }
 
@@ -140,4 +192,32 @@ spec fn states(it: Warning, limits: Limits, upload: Upload, change: Change?) -> 
       and it.measured == c.changed_groups
       and it.limit == limits.min_changed_groups
   }
+}
+
+spec fn crosses(kind: Kind, limits: Limits, upload: Upload, change: Change?) -> Bool {
+  match kind {
+    :damaged => upload.damaged_count() > limits.max_damaged
+    :shrinkage => upload.profile.size < limits.min_size
+    :low_variety => upload.profile.variety < limits.min_variety
+    :high_variety => upload.profile.variety > limits.max_variety
+    :few_shared => change is some(it) and it.shared_blocks < limits.min_shared_blocks
+    :sameness => change is some(it) and it.changed_groups < limits.min_changed_groups
+  }
+}
+
+// However the limits were learned, a file that's like the trusted backups but has new work in it
+// is believed.
+pub proof fn sound_upload_is_believed(trusted: [Trusted], upload: Upload) {
+  require not upload.is_damaged and upload.profile.size > 0
+  require every it in trusted {
+    upload.profile.size * 100 >= it.upload.profile.size * 70
+      and (upload.profile.variety - it.upload.profile.variety).abs() <= 12
+      and upload.changed_groups(it.upload) >= 10
+  }
+
+  require if trusted.last() is some(last) {
+    upload.profile.shared_blocks(last.upload.profile) >= 50
+  }
+
+  claim judge(trusted, upload) is :believable(_)
 }

@@ -40,14 +40,27 @@ pub fn Profile.repeats(self, other: Profile) -> Bool {
   claim if self == other { result }
   claim if @size == other.size and @middle_hash is some(it) and other.middle_hash == it { result }
 
+  // Nothing else is a repeat, or sound backups would be taken for frozen ones.
+  claim if result {
+    @size == other.size
+      and (@groups == other.groups or (@middle_hash is some(it) and other.middle_hash == it))
+  }
+
   has_same_middle = @middle_hash is not none and @middle_hash == other.middle_hash
   @size == other.size and (has_same_middle or @groups == other.groups)
 }
 
 // Estimates how many of the distinct blocks in either file are in both.
 pub fn Profile.shared_blocks(self, other: Profile) -> Percent {
+  spec in_either = range_list(0, group_count).count(at => is_in_either(self, other, at))
+  spec in_both = range_list(0, group_count).count(at => is_in_both(self, other, at))
+  claim result == if in_either == 0 { 100 } else { in_both * 100 / in_either }
+
   var used = 0, shared = 0
   for at, group in @groups {
+    invariant used == range_list(0, at).count(done => is_in_either(self, other, done))
+    invariant shared == range_list(0, at).count(done => is_in_both(self, other, done))
+
     if group == empty_group and other.groups[at] == empty_group { continue }
     used += 1
     if group.smallest == other.groups[at].smallest { shared += 1 }
@@ -56,9 +69,20 @@ pub fn Profile.shared_blocks(self, other: Profile) -> Percent {
   if used == 0 { 100 } else { shared * 100 / used }
 }
 
+spec fn is_in_either(a: Profile, b: Profile, at: Int) -> Bool {
+  a.groups.get(at) != empty_group or b.groups.get(at) != empty_group
+}
+
+spec fn is_in_both(a: Profile, b: Profile, at: Int) -> Bool {
+  is_in_either(a, b, at) and a.groups.get(at)?.smallest == b.groups.get(at)?.smallest
+}
+
 // A new time stamp in the middle mostly changes 3 to 5 groups, however large the file is.
 pub fn Profile.changed_groups(self, other: Profile) -> GroupCount {
   claim if @repeats(other) { result == 0 }
+  claim if not @repeats(other) {
+    result == range_list(0, group_count).count(at => @groups[at] != other.groups[at])
+  }
 
   if @repeats(other) { return 0 }
 
