@@ -37,9 +37,22 @@ pub fn History.receive(edit self, upload: Upload) -> Verdict {
       and @trusted[..@trusted.size - 1] == (old @trusted).last_items(29)
   }
 
+  claim if result is :believable(day_of_work) {
+    @trusted.last() == Trusted { upload, day_of_work, acceptance: none }
+  }
+
   // The others are kept too, in case they turn out to be right.
   claim if result is :suspicious(warnings) { @suspects.last() == Suspect { upload, warnings } }
   claim if result is :unchanged { @last_unchanged == upload }
+
+  // Each pushes out only its own kind.
+  claim if result is :suspicious(_) {
+    @suspects[..@suspects.size - 1] == (old @suspects).last_items(13)
+  } else {
+    @suspects == old @suspects
+  }
+
+  claim result is :unchanged or @last_unchanged == old @last_unchanged
 
   verdict = judge(@trusted, upload)
   match verdict {
@@ -78,6 +91,38 @@ pub fn History.accept(edit self, id: Str, technician: Str, now: Moment) {
       and latest.acceptance?.by == technician
   }
 
+  // It's refused for just these reasons.
+  spec chosen = (old @suspects).first_where(it => it.upload.id == id)
+  claim if chosen is some(suspect) {
+    if suspect.upload.profile.size == 0 {
+      fails Refusal.empty
+    } else if (old @trusted).last() is some(believed) and believed.upload.id > id {
+      fails Refusal.superseded
+    } else {
+      succeeds
+    }
+  } else {
+    fails Refusal.not_suspicious
+  }
+
+  // That very upload moves to the trusted ones, with what was overruled, and no other is touched.
+  claim if succeeds and chosen is some(suspect) {
+    acceptance = Acceptance { by: technician, at: now, warnings: suspect.warnings }
+    @trusted.last() == Trusted { upload: suspect.upload, day_of_work: none, acceptance }
+  }
+
+  claim if succeeds and (old @suspects).find_where(it => it.upload.id == id) is some(moved) {
+    @suspects == (old @suspects).without(moved) and @last_unchanged == old @last_unchanged
+  }
+
+  // It alone now says what's normal.
+  claim if succeeds { @limits() == normal.learn(@trusted.last_items(1)) }
+
+  // What would hurt the owner: a last believable backup that's older than the one they had.
+  claim if (old @trusted).last() is some(was) {
+    @trusted.last() is some(latest) and latest.upload.id >= was.upload.id
+  }
+
   at = @suspects.find_where(it => it.upload.id == id) else fail Refusal.not_suspicious
   if @suspects[at].upload.profile.size == 0 { fail Refusal.empty }
 
@@ -93,9 +138,20 @@ pub fn History.limits(self) -> Limits { normal.learn(@trusted) }
 pub fn History.last_believable(self) -> read Trusted? { @trusted.last() }
 
 pub fn History.find(self, id: Str) -> Upload? {
+  claim if result is some(found) { found.id == id and @keeps(found) }
+  claim if result is none {
+    every upload: Upload { upload.id != id or not @keeps(upload) }
+  }
+
   if @trusted.first_where(it => it.upload.id == id) is some(it) { return it.upload }
   if @suspects.first_where(it => it.upload.id == id) is some(it) { return it.upload }
   if @last_unchanged?.id == id { @last_unchanged } else { none }
+}
+
+pub spec fn History.keeps(self, upload: Upload) -> Bool {
+  @trusted.any(it => it.upload == upload)
+    or @suspects.any(it => it.upload == upload)
+    or @last_unchanged == upload
 }
 
 // What's wrong with the sender now. Only a later trusted backup clears it.
