@@ -54,6 +54,15 @@ pub fn History.receive(edit self, upload: Upload) -> Verdict {
 
   claim result is :unchanged or @last_unchanged == old @last_unchanged
 
+  // The newest upload's warnings are the open ones, except that an unchanged upload clears none.
+  claim if (old self).is_all_before(upload.id) {
+    @open_warnings() == match result {
+      :believable(_) => []
+      :unchanged => (old self).open_warnings()
+      :suspicious(warnings) => warnings
+    }
+  }
+
   verdict = judge(@trusted, upload)
   match verdict {
     :believable(day_of_work) =>
@@ -115,6 +124,13 @@ pub fn History.accept(edit self, id: Str, technician: Str, now: Moment) {
     @suspects == (old @suspects).without(moved) and @last_unchanged == old @last_unchanged
   }
 
+  // Accepting the newest suspicious upload clears the warnings. An older one leaves them open.
+  claim if succeeds and (old @suspects).last() is some(newest) and newest.upload.id > id {
+    @open_warnings() == newest.warnings
+  }
+
+  claim if succeeds and (old self).is_newest_suspect(id) { @open_warnings().is_empty() }
+
   // It alone now says what's normal.
   claim if succeeds { @limits() == normal.learn(@trusted.last_items(1)) }
 
@@ -156,10 +172,26 @@ pub spec fn History.keeps(self, upload: Upload) -> Bool {
 
 // What's wrong with the sender now. Only a later trusted backup clears it.
 pub fn History.open_warnings(self) -> List<Warning> {
+  claim if @suspects.last() is some(newest) {
+    is_outdone = @trusted.last() is some(believed) and believed.upload.id > newest.upload.id
+    result == if is_outdone { [] } else { newest.warnings }
+  } else {
+    result.is_empty()
+  }
+
   suspect = @suspects.last() else return []
   if @has_trusted_after(suspect.upload) { [] } else { suspect.warnings }
 }
 
 fn History.has_trusted_after(self, upload: Upload) -> Bool {
   @last_believable() is some(latest) and latest.upload.id > upload.id
+}
+
+spec fn History.is_all_before(self, id: Str) -> Bool {
+  @trusted.all(it => it.upload.id < id) and @suspects.all(it => it.upload.id < id)
+}
+
+spec fn History.is_newest_suspect(self, id: Str) -> Bool {
+  @suspects.last()?.upload.id == id
+    and every at in 0..@suspects.size - 1 { @suspects[at].upload.id < id }
 }
