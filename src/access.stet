@@ -16,6 +16,14 @@ pub fn read_sender(caller: SignedIn<Text>, stored: Private<Sender>) -> read Send
 
 fn is_technician(caller: SignedIn<Text>) -> Bool { caller.role >= technician_role }
 
+// A route's `Staff` is tested before its change begins, where a proof of `State.rules` can't see
+// it.
+pub fn permit_technician(tx: Tx) {
+  claim succeeds == (tx.role >= technician_role)
+
+  if tx.role < technician_role { fail error.forbidden() }
+}
+
 // Someone else's sender gets 404, as if it didn't exist.
 pub fn sender(state: State, caller: SignedIn<Text>, id: Str) -> Sender {
   stored = error.found(state.senders.get(id))
@@ -36,7 +44,9 @@ pub fn sender_id_of_key(all: members.Members, key: SignedIn<Text>) -> Text {
   api_keys.team_of(all, key) else fail error.new(401, code: "key_revoked")
 }
 
-pub fn sender_of_key(state: State, tx: Tx, key: SignedIn<Text>) -> Sender {
-  stored = state.senders.get(sender_id_of_key(tx.members, key)) else panic("a key has a sender")
-  stored.read(private_rows.read_as(stored.owner)) else panic("a row's owner can read it")
+// Returns the sender with its id, so that it's saved where it was read.
+pub fn sender_of_key(state: State, tx: Tx, key: SignedIn<Text>) -> (Text, Sender) {
+  id = sender_id_of_key(tx.members, key)
+  stored = state.senders.get(id) else panic("a key has a sender")
+  (id, stored.read(private_rows.read_as(stored.owner)) else panic("a row's owner can read it"))
 }

@@ -25,6 +25,7 @@ data NewSender is Json { owner: Text, name: SenderName, calendar: Calendar }
 
 fn create(technician: Staff<Text>, request: Request, new: NewSender) -> Response {
   database.write(request, technician, (state, tx) => {
+    access.permit_technician(tx)
     owner = error.check_field("owner", tx.members.by_name(new.owner), "isn't a member's name")
     (id, sender) = (tx.new_id(), Sender { name: new.name, calendar: new.calendar })
     state.senders.insert(id, Private(owner.id, sender))

@@ -5,6 +5,7 @@ import server/store
 import ./backup { Trusted }
 import ./calendar { Calendar }
 import ./history { History, trusted_kept }
+import ./judge { judge }
 
 pub const technician_role = 1
 
@@ -26,8 +27,17 @@ pub type State {
 
 pub State is store.Tables
 
+pub spec fn State.sender_at(self, id: Str) -> Sender? {
+  stored = try @senders.row(id)
+  stored.read(private_rows.read_as(stored.owner))
+}
+
 // Saves a sender that was read through access.stet and then edited.
 pub fn State.replace_sender(edit self, id: Str, take sender: Sender) {
+  claim @senders.differs_only_at((old self).senders, id)
+  claim @senders.row(id)?.owner == (old self).senders.row(id)?.owner
+  claim identical(@sender_at(id), some(old sender))
+
   stored = @senders.get(id) else panic("the sender was read in this change")
   @senders.put(id, Private(stored.owner, sender))
 }
@@ -46,28 +56,54 @@ pub State is saved_state.Stored {
       old_row is none or new_row?.owner == old_row?.owner
     })
 
-    tx.guard_rule("a sender is never removed or given to another owner", stays_with_owner)
+    kept_stays_with_owner =
+      tx.keeps_rule("a sender is never removed or given to another owner", stays_with_owner)
+    proved require kept_stays_with_owner
 
     added_by_technician = senders.size() <= before.senders.size() or tx.role >= technician_role
-    tx.guard_rule("only a technician adds a sender", added_by_technician)
+    kept_added_by_technician = tx.keeps_rule("only a technician adds a sender", added_by_technician)
+    proved require kept_added_by_technician
 
     // History's own claims say what its methods do. These also stop a route that replaces a whole
     // history, or that accepts an upload for the wrong caller.
-    keeps_trusted = senders.all_changes(before.senders, (_, old_row, new_row) => {
-      earlier = old_row else return true
-      later = new_row else return false
-      (old_sender, new_sender) = (
-        earlier.read(private_rows.read_as(earlier.owner)) else return false,
-        later.read(private_rows.read_as(later.owner)) else return false,
-      )
-      may_follow(old_sender.history.trusted, new_sender.history.trusted, tx.role)
+    trusted_stay = all_sender_changes(before, after, (_, was, now) => {
+      may_follow(trusted_of(was), now.history.trusted, tx.role)
     })
 
-    tx.guard_rule(
+    kept_trusted_stay = tx.keeps_rule(
       "a trusted backup leaves only to make room, and only a technician accepts one",
-      keeps_trusted,
+      trusted_stay,
     )
+    proved require kept_trusted_stay
+
+    trust_is_earned = all_sender_changes(before, after, (_, was, now) => {
+      is_trust_earned(trusted_of(was), now.history.trusted)
+    })
+
+    kept_trust_is_earned =
+      tx.keeps_rule("an upload is trusted only if it's believable or accepted", trust_is_earned)
+    proved require kept_trust_is_earned
   }
+}
+
+// `rule` is given the owner of each sender that was added or edited, and that sender before and
+// after. This opens anyone's row, so it's only for the rules.
+inline fn all_sender_changes(
+  before: State,
+  after: State,
+  rule: fn(Str, read Sender?, Sender) -> Bool,
+) -> Bool {
+  after.senders.all_changes(before.senders, (_, old_row, new_row) => {
+    later = new_row else return false
+    reader = private_rows.read_as(later.owner)
+    now = later.read(reader) else return false
+    earlier = old_row else return rule(later.owner, none, now)
+    rule(later.owner, earlier.read(reader) else return false, now)
+  })
+}
+
+fn trusted_of(sender: read Sender?) -> [Trusted] {
+  if sender is some(it) { it.history.trusted } else { [] }
 }
 
 // Whether one change, by someone in this role, may turn one list of trusted backups into the other.
@@ -80,4 +116,10 @@ fn may_follow(before: [Trusted], after: [Trusted], role: Int) -> Bool {
   } else {
     role >= technician_role and kept == before
   }
+}
+
+fn is_trust_earned(before: [Trusted], after: [Trusted]) -> Bool {
+  if after == before { return true }
+  added = after.last() else return true
+  added.acceptance is not none or judge(before, added.upload) == :believable(added.day_of_work)
 }

@@ -56,3 +56,15 @@ test "only a technician accepts a suspicious upload" {
   expect is_allowed(technician_role, waiting, row_with(history))
   expect not is_allowed(owner_role, waiting, row_with(history))
 }
+
+test "a new sender can't come with a history" {
+  expect not is_allowed(technician_role, none, row_with(history_of(2)))
+}
+
+test "a suspicious upload can't just be added to the trusted ones" {
+  first = upload_of(1, bookings(11))
+  expect is_trust_earned([], [Trusted { upload: first }])
+
+  halved = Trusted { upload: upload_of(2, bookings(5)) }
+  expect not is_trust_earned([Trusted { upload: first }], [Trusted { upload: first }, halved])
+}

@@ -67,7 +67,8 @@ fn receive(key: SignedIn<Text>, edit out: http.Stream, request: Request) {
     () => spool.next_at(edit copied) catch e { fail e.no_effect_error() },
     database,
     (state, tx, file) => {
-      var sender = access.sender_of_key(state, tx, key)
+      (id, found) = access.sender_of_key(state, tx, key)
+      var sender = found
       day = sender.calendar.day_before(began_at)
       upload = Upload {
         id: tx.new_id(),
@@ -79,7 +80,7 @@ fn receive(key: SignedIn<Text>, edit out: http.Stream, request: Request) {
       }
 
       verdict = sender.history.receive(upload)
-      state.replace_sender(sender_id, sender)
+      state.replace_sender(id, sender)
       views.receipt(upload, verdict)
     },
   )
@@ -120,6 +121,7 @@ fn download(
 fn accept(technician: Staff<Text>, request: Request, id: Str, upload_id: Str) -> Response {
   caller = http.caller_of_staff(technician)
   database.write(request, technician, (state, tx) => {
+    access.permit_technician(tx)
     var sender = access.sender(state, caller, id)
     _ = error.found(sender.history.find(upload_id))
     member = tx.members.get(tx.user_id) else panic("the caller was checked in this change")
