@@ -7,14 +7,13 @@ import server/private_rows { Private }
 import server/saved_state { Tx }
 import ./state { Sender, State, technician_role }
 
-// Returns none if the caller may not see this sender.
-pub fn read_sender(caller: SignedIn<Text>, stored: Private<Sender>) -> read Sender? {
-  claim if result is not none { caller.id == stored.owner or caller.role >= technician_role }
+// Returns none if this user may not see this sender. It's private, so that nobody can make up a
+// user.
+fn read_sender(user_id: Str, role: Int, stored: Private<Sender>) -> read Sender? {
+  claim (result is not none) == (user_id == stored.owner or role >= technician_role)
 
-  stored.read(private_rows.read_as(if is_technician(caller) { stored.owner } else { caller.id }))
+  stored.read(private_rows.read_as(if role >= technician_role { stored.owner } else { user_id }))
 }
-
-fn is_technician(caller: SignedIn<Text>) -> Bool { caller.role >= technician_role }
 
 // A route's `Staff` is tested before its change begins, where a proof of `State.rules` can't see
 // it.
@@ -27,12 +26,18 @@ pub fn permit_technician(tx: Tx) {
 // Someone else's sender gets 404, as if it didn't exist.
 pub fn sender(state: State, caller: SignedIn<Text>, id: Str) -> Sender {
   stored = error.found(state.senders.get(id))
-  error.found(read_sender(caller, stored))
+  error.found(read_sender(caller.id, caller.role, stored))
+}
+
+// The same, for whoever a change is made for, which is who `State.rules` is about.
+pub fn sender_to_change(state: State, tx: Tx, id: Str) -> Sender {
+  stored = error.found(state.senders.get(id))
+  error.found(read_sender(tx.user_id, tx.role, stored))
 }
 
 // The ids of the senders that the caller may see, oldest first, beginning after `last_seen`.
 pub fn sender_ids(state: State, caller: SignedIn<Text>, last_seen: Str, limit: Size) -> List<Text> {
-  if is_technician(caller) {
+  if caller.role >= technician_role {
     return state.senders.all().after(last_seen).limit(limit).keys()
   }
 
@@ -46,6 +51,11 @@ pub fn sender_id_of_key(all: members.Members, key: SignedIn<Text>) -> Text {
 
 // Returns the sender with its id, so that it's saved where it was read.
 pub fn sender_of_key(state: State, tx: Tx, key: SignedIn<Text>) -> (Text, Sender) {
+  claim if succeeds {
+    api_keys.team_of(tx.members, key) == result.0
+      and identical(state.sender_at(result.0), some(result.1))
+  }
+
   id = sender_id_of_key(tx.members, key)
   stored = state.senders.get(id) else panic("a key has a sender")
   (id, stored.read(private_rows.read_as(stored.owner)) else panic("a row's owner can read it"))

@@ -25,6 +25,30 @@ claim never uses private_rows.read_as except [
 ]
 
 fn add_routes(edit router: http.Router<Text>) {
+  claim never uses http.Router.adds except [add_other_routes, uploads.add_key_routes]
+
+  add_other_routes(edit router)
+  uploads.add_key_routes(edit router)
+}
+
+const open_to_anyone: List<Text> = ["POST /join", "POST /login", "GET /healthz"]
+
+const for_technicians: List<Text> = [
+  "POST /senders",
+  "POST /senders/:id/key",
+  "POST /senders/:id/uploads/:upload_id/accept",
+]
+
+fn add_other_routes(edit router: http.Router<Text>) {
+  // The library turns a key away from a route that doesn't list its kind.
+  claim before http.Router.with(_, options, _) { options.caller_kinds.is_empty() }
+
+  claim before http.Router.adds(_, route, _) {
+    route.entry is :staff
+      or (route.entry is :credential and not for_technicians.has(route.text))
+      or open_to_anyone.has(route.text)
+  }
+
   accounts.add_routes(edit router)
   senders.add_routes(edit router)
   uploads.add_routes(edit router)

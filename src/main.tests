@@ -455,6 +455,39 @@ test "only a sender's newest key can upload, and it can do nothing else" with sc
   })
 }
 
+test "a key that's replaced during its upload stores nothing" with scenarios {
+  with_server(() => {
+    salon = open_salon()
+    (reply, _) = tasks.all(
+      () => upload(salon.program.with_slow_body(10s), bookings(5)),
+      () => {
+        wait(5s)
+        program_with_key(salon.tess, salon.path)
+      },
+    )
+
+    expect reply.status() == 401
+    expect salon.ann.get("{salon.path}/uploads").int_at("uploads.size") == 0
+  })
+}
+
+test "a slow upload follows the day on which it began, and a later calendar lifts no warning"
+    with scenarios {
+  with_server(() => {
+    salon = open_salon()
+    _ = salon.night(bookings(5))
+
+    move_clock(13h - 30s)  // to just before noon on Wednesday
+    frozen = upload(salon.program.with_slow_body(50s), bookings(5))
+    expect frozen.text_at("received_at") > "2027-03-03T12:00"
+    expect frozen.text_at("follows_day") == "2027-03-02"
+    expect_exact_repeat(frozen)
+
+    salon.close_only(["2027-03-02"])
+    expect salon.ann.get(salon.path).json_at("warnings") == frozen.json_at("warnings")
+  })
+}
+
 test "the owner sees the last believable backup, and can download any that's kept" with scenarios {
   with_server(() => {
     salon = open_salon()
@@ -643,6 +676,7 @@ fn set_up_customer(name: Str) -> Customer {
       "POST /senders/:id/key",
       "POST /senders/:id/uploads/:upload_id/accept",
     ],
+    refused: [(program, "/* except /uploads /join /login /healthz")],
     leavers: [(spare, spare.new_request("POST", "/logout", ""))],
   }
 }

@@ -56,8 +56,8 @@ fn show(caller: SignedIn<Text>, request: Request, id: Str) -> SenderView {
 }
 
 fn set_calendar(caller: SignedIn<Text>, request: Request, id: Str, calendar: Calendar) -> Response {
-  database.write(request, caller, (state, _) => {
-    sender = Sender { ..access.sender(state, caller, id), calendar }
+  database.write(request, caller, (state, tx) => {
+    sender = Sender { ..access.sender_to_change(state, tx, id), calendar }
     state.replace_sender(id, sender)
     http.json_of(200, sender_view(id, sender))
   })

@@ -64,6 +64,20 @@ pub State is saved_state.Stored {
     kept_added_by_technician = tx.keeps_rule("only a technician adds a sender", added_by_technician)
     proved require kept_added_by_technician
 
+    // A key that could close every day would never be warned of a frozen file.
+    settings_stay = all_sender_changes(before, after, (owner, was, now) => {
+      earlier = was else return true
+      tx.user_id == owner
+        or tx.role >= technician_role
+        or (now.name == earlier.name and now.calendar == earlier.calendar)
+    })
+
+    kept_settings_stay = tx.keeps_rule(
+      "only its owner or a technician changes a sender's name or calendar",
+      settings_stay,
+    )
+    proved require kept_settings_stay
+
     // History's own claims say what its methods do. These also stop a route that replaces a whole
     // history, or that accepts an upload for the wrong caller.
     trusted_stay = all_sender_changes(before, after, (_, was, now) => {

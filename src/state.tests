@@ -12,8 +12,13 @@ fn new_sender() -> Sender {
 }
 
 // Returns whether the rules let someone in this role replace one row with another.
-fn is_allowed(role: Int, old_row: Private<Sender>?, new_row: Private<Sender>?) -> Bool {
-  var before = State {}, tx = saved_state.fake_tx("someone", Moment.epoch(), role)
+fn is_allowed(
+  role: Int,
+  old_row: Private<Sender>?,
+  new_row: Private<Sender>?,
+  user: Str = "ann",
+) -> Bool {
+  var before = State {}, tx = saved_state.fake_tx(user, Moment.epoch(), role)
   if old_row is some(row) { before.senders.put("id", row) }
   var after = copy before
   if new_row is some(row) { after.senders.put("id", row) } else { after.senders.remove("id") }
@@ -31,6 +36,23 @@ test "a sender is never removed or given to another owner" {
 test "only a technician adds a sender" {
   expect is_allowed(technician_role, none, anns(new_sender()))
   expect not is_allowed(owner_role, none, anns(new_sender()))
+}
+
+test "a key or another owner can't change a sender's name or calendar" {
+  row = anns(new_sender())
+  changed = anns(
+    each(
+      Sender { ..new_sender(), name: "renamed" },
+      Sender {
+        ..new_sender(),
+        calendar: Calendar { time_zone: "UTC", closed_weekdays: [:monday] },
+      },
+    )
+  )
+
+  expect is_allowed(owner_role, row, changed, "ann")
+  expect is_allowed(technician_role, row, changed, "tess")
+  expect not is_allowed(owner_role, row, changed, each("bo", "key:1"))
 }
 
 fn row_with(take history: History) -> Private<Sender> { anns(Sender { ..new_sender(), history }) }

@@ -2,15 +2,18 @@
 import error
 import file_changes
 import json { Json }
+import server/api_keys
 import server/attachments
 import server/http { Request, Response, SignedIn, Staff }
+import server/saved_state { Tx }
 import server/verbs { Verbs }
 import ./access
 import ./archive
 import ./backup { Upload }
-import ./history { Refusal }
-import ./profile { Meter }
-import ./state { database }
+import ./history { History, Refusal }
+import ./judge { judge }
+import ./profile { Meter, Profile }
+import ./state { database, Sender, State }
 import ./views { UploadView }
 
 const max_upload_bytes = 1 << 30
@@ -20,6 +23,17 @@ const max_upload_bytes = 1 << 30
 pub const quota_per_sender = attachments.Options { max_bytes_per_owner: 100 * max_upload_bytes }
 
 pub fn add_routes(edit router: http.Router<Text>) {
+  router.read("GET /senders/:id/uploads", list)
+  router.stream("GET /senders/:id/uploads/:upload_id/file", download)
+  router.write("POST /senders/:id/uploads/:upload_id/accept", accept)
+}
+
+pub fn add_key_routes(edit router: http.Router<Text>) {
+  // A key can only upload. It's never sent a file, and reads no sender as a person does.
+  claim before http.Router.adds(_, route, _) { route.text == "POST /uploads" }
+  claim never uses attachments.send
+  claim never uses access.read_sender
+
   for_senders = http.Options {
     caller_kinds: ["team_key"],
     max_body: max_upload_bytes,
@@ -32,10 +46,6 @@ pub fn add_routes(edit router: http.Router<Text>) {
   router.any_cpu(unlimited => {
     unlimited.with(for_senders, group => group.write_stream("POST /uploads", receive))
   })
-
-  router.read("GET /senders/:id/uploads", list)
-  router.stream("GET /senders/:id/uploads/:upload_id/file", download)
-  router.write("POST /senders/:id/uploads/:upload_id/accept", accept)
 }
 
 // A suspicious upload is stored too, and gets 201 like any other, so the sender doesn't retry it.
@@ -67,25 +77,59 @@ fn receive(key: SignedIn<Text>, edit out: http.Stream, request: Request) {
     () => spool.next_at(edit copied) catch e { fail e.no_effect_error() },
     database,
     (state, tx, file) => {
-      (id, found) = access.sender_of_key(state, tx, key)
-      var sender = found
-      day = sender.calendar.day_before(began_at)
-      upload = Upload {
-        id: tx.new_id(),
-        received_at: tx.now,
-        day,
-        file,
-        profile,
-        is_damaged: contents is :damaged,
-      }
-
-      verdict = sender.history.receive(upload)
-      state.replace_sender(id, sender)
-      views.receipt(upload, verdict)
+      arrival = Arrival { began_at, file, profile, is_damaged: contents is :damaged }
+      record(edit state, edit tx, key, arrival)
     },
   )
 
   out.send(http.json_of(201, receipt))
+}
+
+// What's known of an upload before its sender is read.
+data Arrival { began_at: Moment, file: attachments.File, profile: Profile, is_damaged: Bool }
+
+// This is all that a key does to the tables.
+fn record(edit state: State, edit tx: Tx, key: SignedIn<Text>, arrival: Arrival) -> UploadView {
+  // A key that's in force is never refused, and touches no sender but its own.
+  spec own = api_keys.team_of((old tx).members, key)
+  claim if own is some(own_id) {
+    succeeds and state.senders.differs_only_at((old state).senders, own_id)
+  } else {
+    fails and identical(state, old state)
+  }
+
+  // The upload joins that sender's history, on a day that's found by that sender's calendar. The
+  // receipt has its verdict, and so depends on no other sender.
+  claim if succeeds and own is some(own_id) {
+    (old state).sender_at(own_id) is some(was) and {
+      sent = Upload {
+        id: result.id,
+        received_at: (old tx).now,
+        day: was.calendar.day_before(arrival.began_at),
+        file: arrival.file,
+        profile: arrival.profile,
+        is_damaged: arrival.is_damaged,
+      }
+
+      state.sender_at(own_id) == Sender { ..was, history: after_receiving(was.history, sent) }
+        and identical(result, views.receipt(sent, judge(was.history.trusted, sent)))
+    }
+  }
+
+  var (id, sender) = access.sender_of_key(state, tx, key)
+  Arrival { began_at, file, profile, is_damaged } = arrival
+  day = sender.calendar.day_before(began_at)
+  upload = Upload { id: tx.new_id(), received_at: tx.now, day, file, profile, is_damaged }
+  verdict = sender.history.receive(upload)
+  state.replace_sender(id, sender)
+  views.receipt(upload, verdict)
+}
+
+// `receive`, in a form that a claim can call.
+fn after_receiving(history: History, upload: Upload) -> History {
+  var later = copy history
+  _ = later.receive(upload)
+  later
 }
 
 data UploadList is Json { uploads: List<UploadView> }
@@ -119,10 +163,9 @@ fn download(
 }
 
 fn accept(technician: Staff<Text>, request: Request, id: Str, upload_id: Str) -> Response {
-  caller = http.caller_of_staff(technician)
   database.write(request, technician, (state, tx) => {
     access.permit_technician(tx)
-    var sender = access.sender(state, caller, id)
+    var sender = access.sender_to_change(state, tx, id)
     _ = error.found(sender.history.find(upload_id))
     member = tx.members.get(tx.user_id) else panic("the caller was checked in this change")
     sender.history.accept(upload_id, member.name, tx.now) catch why { fail explain(why) }
