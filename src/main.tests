@@ -10,6 +10,7 @@ import server/scenarios {
   Reply, TestClient, anonymous, as_user, becomes_true, count_files_containing, day, move_clock,
   power_loss, set_disk_fault, start, wait,
 }
+import server/two_worlds
 import ./samples {
   Harm, Packing, Style, book, bookings, cut_short, dump, gzipped, noise, photo_zip, stamped,
   three_files, time_of, zip_by_bzip2, zip_with_password,
@@ -684,6 +685,35 @@ fn set_up_customer(name: Str) -> Customer {
 test "each route keeps customers apart" with scenarios {
   set_time_limit(5m)
   access_test.run(with_server, set_up_customer)
+}
+
+type Secret = another_sender | good_upload | bad_upload | acceptance
+
+test "no reply to another customer or their key depends on Ann's backups" with scenarios {
+  set_time_limit(5m)
+  secret = each(Secret.all)
+  two_worlds.run(with_server, worlds => {
+    (salon, bo) = (open_salon(), sign_up("bo"))
+    bos_path = "/senders/{add_sender(salon.tess, "bo").text_at("id")}"
+    bos_program = program_with_key(salon.tess, bos_path, "bo's program")
+    _ = upload(bos_program, bookings(4))
+    _ = salon.night(bookings(4))
+    suspect = salon.night(bookings(1)).text_at("id")
+    _ = worlds.secretly(
+      owner: salon.ann,
+      outsiders: [bo, bos_program, anonymous()],
+      () => match secret {
+        :another_sender => add_sender(salon.tess, "ann")
+        :good_upload => upload(salon.program, bookings(5))
+        :bad_upload => upload(salon.program, "broken")
+        :acceptance => salon.accept(salon.tess, suspect)
+      },
+    )
+
+    // The very file that Ann may have sent.
+    _ = upload(bos_program, bookings(5))
+    worlds.also_get(["/senders?limit=1"])
+  })
 }
 
 test "no sequence of requests breaks a rule" (seed: request_search.Seed) with scenarios {
