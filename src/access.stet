@@ -25,6 +25,11 @@ pub fn permit_technician(tx: Tx) {
 
 // Someone else's sender gets 404, as if it didn't exist.
 pub fn sender(state: State, caller: SignedIn<Text>, id: Str) -> Sender {
+  claim succeeds
+    == (state.senders.row(id) is some(row)
+      and (row.owner == caller.id or caller.role >= technician_role))
+  claim if succeeds { identical(state.sender_at(id), some(result)) }
+
   stored = error.found(state.senders.get(id))
   error.found(read_sender(caller.id, caller.role, stored))
 }
@@ -41,7 +46,18 @@ pub fn sender_ids(state: State, caller: SignedIn<Text>, last_seen: Str, limit: S
     return state.senders.all().after(last_seen).limit(limit).keys()
   }
 
-  state.senders.all_with_key(it => it.owner, caller.id).after(last_seen).limit(limit).keys()
+  // A proof can't follow `after`. Only a technician adds senders, so an owner has few.
+  own_sender_ids(state, caller).filter(id => id > last_seen).first_items(limit)
+}
+
+pub fn own_sender_ids(state: State, caller: SignedIn<Text>) -> List<Text> {
+  claim every id: Text {
+    result.has(id) == (state.senders.row(id)?.owner == caller.id)
+  }
+
+  claim result.strictly_sorted((a, b) => a < b)
+
+  state.senders.all_with_key(it => it.owner, caller.id).keys()
 }
 
 // The sender that an upload key belongs to.

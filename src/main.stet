@@ -12,6 +12,7 @@ import server/private_rows
 import server/saved_state
 import ./access
 import ./accounts
+import ./privacy
 import ./senders
 import ./state { database, technician_role }
 import ./uploads

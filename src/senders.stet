@@ -6,10 +6,11 @@ import server/api_keys
 import server/http { Created, Reply, Request, Response, SignedIn, Staff }
 import server/members
 import server/private_rows { Private }
+import server/saved_state { Tx }
 import server/verbs { Verbs }
 import ./access
 import ./calendar { Calendar }
-import ./state { database, Sender, SenderName }
+import ./state { database, Sender, SenderName, State, technician_role }
 import ./views { SenderView, sender_view }
 
 pub fn add_routes(edit router: http.Router<Text>) {
@@ -33,34 +34,56 @@ fn create(technician: Staff<Text>, request: Request, new: NewSender) -> Response
   })
 }
 
-type PageSize = Int where 1 <= it <= 200
-data Wanted is http.Query { after: Text = "", limit: PageSize = 50 }
+pub type PageSize = Int where 1 <= it <= 200
+pub data Wanted is http.Query { after: Text = "", limit: PageSize = 50 }
 
 // `next` is the `after` that gets the following page.
-data SenderPage { senders: List<SenderView>, next: Text? }
+pub data SenderPage { senders: List<SenderView>, next: Text? }
 SenderPage is Json { writes_null = true }
 
+// privacy.stet proves that the next three replies give nothing away, so keep logic out of their
+// handlers.
 fn list(caller: SignedIn<Text>, request: Request, wanted: Wanted) -> SenderPage {
-  database.read(request, state => {
-    ids = access.sender_ids(state, caller, wanted.after, wanted.limit + 1)
-    SenderPage {
-      senders: ids.first_items(wanted.limit)
-        .map(id => sender_view(id, access.sender(state, caller, id))),
-      next: if ids.size > wanted.limit { ids[wanted.limit - 1] } else { none },
-    }
-  })
+  database.read(request, state => page_for(state, caller, wanted))
+}
+
+pub fn page_for(state: State, caller: SignedIn<Text>, wanted: Wanted) -> SenderPage {
+  // An owner gets the next of their own senders, with none left out.
+  spec due = access.own_sender_ids(state, caller).filter(id => id > wanted.after)
+  claim if caller.role < technician_role {
+    succeeds
+      and result.senders.size == min(due.size, wanted.limit)
+      and result.next == (if due.size > wanted.limit { due.get(wanted.limit - 1) } else { none })
+      and every at, shown in result.senders {
+        state.sender_at(due[at]) is some(sender) and identical(shown, sender_view(due[at], sender))
+      }
+  }
+
+  ids = access.sender_ids(state, caller, wanted.after, wanted.limit + 1)
+  SenderPage {
+    senders: ids.first_items(wanted.limit).map(id => view_for(state, caller, id)),
+    next: if ids.size > wanted.limit { ids[wanted.limit - 1] } else { none },
+  }
 }
 
 fn show(caller: SignedIn<Text>, request: Request, id: Str) -> SenderView {
-  database.read(request, state => sender_view(id, access.sender(state, caller, id)))
+  database.read(request, state => view_for(state, caller, id))
+}
+
+pub fn view_for(state: State, caller: SignedIn<Text>, id: Str) -> SenderView {
+  sender_view(id, access.sender(state, caller, id))
 }
 
 fn set_calendar(caller: SignedIn<Text>, request: Request, id: Str, calendar: Calendar) -> Response {
   database.write(request, caller, (state, tx) => {
-    sender = Sender { ..access.sender_to_change(state, tx, id), calendar }
-    state.replace_sender(id, sender)
-    http.json_of(200, sender_view(id, sender))
+    http.json_of(200, change_calendar(edit state, tx, id, calendar))
   })
+}
+
+pub fn change_calendar(edit state: State, tx: Tx, id: Str, calendar: Calendar) -> SenderView {
+  sender = Sender { ..access.sender_to_change(state, tx, id), calendar }
+  state.replace_sender(id, sender)
+  sender_view(id, sender)
 }
 
 // A sender has one key, so this ends the one before. A key outlasts the session that made it, so

@@ -134,10 +134,14 @@ fn after_receiving(history: History, upload: Upload) -> History {
 
 data UploadList is Json { uploads: List<UploadView> }
 
+// privacy.stet proves that `views_for` and `find_for` give nothing away, so keep logic out of their
+// handlers.
 fn list(caller: SignedIn<Text>, request: Request, id: Str) -> UploadList {
-  database.read(request, state => {
-    UploadList { uploads: views.upload_views(access.sender(state, caller, id).history) }
-  })
+  UploadList { uploads: database.read(request, state => views_for(state, caller, id)) }
+}
+
+pub fn views_for(state: State, caller: SignedIn<Text>, id: Str) -> List<UploadView> {
+  views.upload_views(access.sender(state, caller, id).history)
 }
 
 fn download(
@@ -147,10 +151,7 @@ fn download(
   id: Str,
   upload_id: Str,
 ) {
-  upload = database.read(request, state => {
-    error.found(access.sender(state, caller, id).history.find(upload_id))
-  })
-
+  upload = database.read(request, state => find_for(state, caller, id, upload_id))
   name = "backup-{upload.day.date}"
   attachments.send(
     request,
@@ -160,6 +161,10 @@ fn download(
     name,
     edit out,
   )
+}
+
+pub fn find_for(state: State, caller: SignedIn<Text>, id: Str, upload_id: Str) -> Upload {
+  error.found(access.sender(state, caller, id).history.find(upload_id))
 }
 
 fn accept(technician: Staff<Text>, request: Request, id: Str, upload_id: Str) -> Response {
