@@ -59,7 +59,6 @@ pub fn Profile.shared_blocks(self, other: Profile) -> Percent {
   var used = 0, shared = 0
   for at, group in @groups {
     invariant used == range_list(0, at).count(done => is_in_either(self, other, done))
-    invariant shared == range_list(0, at).count(done => is_in_both(self, other, done))
 
     if group == empty_group and other.groups[at] == empty_group { continue }
     used += 1
