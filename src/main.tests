@@ -11,6 +11,7 @@ import server/scenarios {
   power_loss, set_disk_fault, start, wait,
 }
 import server/two_worlds
+import ./calendar { Weekday }
 import ./samples {
   Harm, Packing, Style, book, bookings, cut_short, dump, gzipped, noise, photo_zip, stamped,
   three_files, time_of, zip_by_bzip2, zip_with_password,
@@ -129,6 +130,20 @@ test "an owner says when their salon is closed" with scenarios {
     expect ann.put("{path}/calendar", calendar.replace("Paris", "Atlantis")).status() == 400
     expect ann.put("{path}/calendar", calendar.replace("12-25", "02-30")).status() == 400
     expect ann.get(path).json_at("calendar") == calendar
+  })
+}
+
+test "a calendar has at most 2,000 dates, and a name at most 200 characters" with scenarios {
+  extra = each(0, 1)
+  with_server(() => {
+    salon = open_salon()
+    calendar = json.object().put("time_zone", "UTC")
+    dates = calendar.put("closed_dates", List.filled(2_000 + extra, "2027-12-25")).finish()
+    expect salon.ann.put("{salon.path}/calendar", dates).status() == [200, 400][extra]
+
+    sender = json.object().put("owner", "ann").put("name", "é".repeat(200 + extra))
+    named = sender.object("calendar", json.object().put("time_zone", "UTC")).finish()
+    expect salon.tess.post("/senders", named).status() == [201, 400][extra]
   })
 }
 
@@ -431,6 +446,92 @@ test "just the damaged archives are warned of, unless the last believable backup
   })
 }
 
+type Recent = Int where 1 <= it <= 3
+
+type Event =
+  | sends(Export, is_closed: Bool)
+  | accepts(nth_newest: Recent)
+  | clock_goes_back
+  | power_fails
+
+type Events = List<Event> where it.size <= 10
+
+// What its receipt said of an upload.
+data Told { id: Text, verdict: Text, warnings: Text, is_empty: Bool }
+
+// The proofs take a greater id to mean a later upload. This goes by the order of sending.
+test "the status, the list and each acceptance follow from the receipts" (events: Events)
+    with scenarios {
+  with_server(() => {
+    salon = open_salon()
+    var told = List<Told>()
+    for at, event in events {
+      match event {
+        :sends(export, is_closed) => {
+          closed = if is_closed { Weekday.all.map(it => it.name) } else { [] }
+          calendar = json.object().put("time_zone", "UTC").put("closed_weekdays", closed)
+          expect salon.ann.put("{salon.path}/calendar", calendar.finish()).status() == 200
+          reply = salon.night(export.contents(at + 1))
+          (id, verdict) = (reply.text_at("id"), reply.text_at("verdict"))
+          if verdict == "unchanged" { told.retain(it => it.verdict != "unchanged") }
+          told.push(Told {
+            id,
+            verdict,
+            warnings: reply.json_at("warnings"),
+            is_empty: export is :empty,
+          })
+        }
+        :accepts(nth_newest) => if Size.of(told.size - nth_newest) is some(chosen) {
+          reply = salon.accept(salon.tess, told[chosen].id)
+          if why_refused(told, chosen) is some(code) {
+            expect reply.status() == 409 and reply.text_at("error") == code
+          } else {
+            expect reply.status() == 200
+            told[chosen] = Told { ..told[chosen], verdict: "trusted", warnings: "[]" }
+          }
+        }
+        :clock_goes_back => move_clock(-36h)
+        :power_fails => {
+          power_loss()
+          start([])
+        }
+      }
+
+      expect_shown(salon, told)
+    }
+  })
+}
+
+fn why_refused(told: [Told], chosen: Size) -> Text? {
+  if told[chosen].verdict != "suspicious" { return "not_suspicious" }
+  if told[chosen].is_empty { return "empty" }
+  if told[chosen..].any(it => it.verdict == "trusted") { "superseded" } else { none }
+}
+
+fn expect_shown(salon: Salon, told: [Told]) {
+  shown = salon.ann.get(salon.path)
+  decisive = told.last_where(it => it.verdict != "unchanged")
+  expect shown.json_at("warnings") == (decisive?.warnings else "[]")
+  expect shown.text_at("status") == match decisive {
+    none => "no_backup_yet"
+    some(it) => if it.verdict == "trusted" { "ok" } else { "suspicious" }
+  }
+
+  if told.last_where(it => it.verdict == "trusted") is some(believed) {
+    expect shown.text_at("last_believable.id") == believed.id
+  } else {
+    expect shown.json_at("last_believable") == "null"
+  }
+
+  listed = salon.ann.get("{salon.path}/uploads")
+  expect listed.int_at("uploads.size") == told.size
+  for at, it in told.reversed() {
+    expect listed.text_at("uploads.{at}.id") == it.id
+    expect listed.text_at("uploads.{at}.verdict") == it.verdict
+    expect listed.json_at("uploads.{at}.warnings") == it.warnings
+  }
+}
+
 test "a warning states the measurement and the limit" with scenarios {
   with_server(() => {
     salon = open_salon()
@@ -571,6 +672,15 @@ test "a technician accepts a real change as the new normal" with scenarios {
     expect salon.night(bookings(22, seed: 2)).text_at("verdict") == "trusted"
     expect salon.file(id).bytes() == bookings(21, seed: 2)
     expect salon.file(old_program).bytes() == bookings(100)
+  })
+}
+
+test "an idempotency key doesn't hide a later upload" with scenarios {
+  with_server(() => {
+    salon = open_salon()
+    program = salon.program.with_header("idempotency-key", "the same every night")
+    verdicts = [bookings(5), bookings(5), []].map(it => upload(program, it).text_at("verdict"))
+    expect verdicts == ["trusted", "unchanged", "suspicious"]
   })
 }
 
