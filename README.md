@@ -116,30 +116,68 @@ earlier release can't open the data once this one has stored an upload.
   left to the limits, so a program that's frozen during the upgrade may be trusted once more.
 
 ## What's proved and what's tested
-Proved, of the measurements that a file was given, of whether it was found to be damaged, and of
-whether its day was found to be closed. A repeat is the same file, or contents with the same
-measurements, or with the same size and the same hash of all but their ends.
+### Judging an upload
+This is proved of the measurements that a file was given, and of whether it was found to be damaged.
+A repeat is the same file, or contents with the same measurements, or with the same size and the same
+hash of all but their ends.
+- An upload follows the day of the latest noon on the salon's clock. That day is closed just if the
+  sender's calendar lists its date or its weekday. The time zone library is taken on trust.
+- Each learned limit is exactly as in the table above. Nothing from before an accepted backup has a say
+  in them, and a day's work is learned only from a trusted backup that follows an open day, on another
+  day than the one before it.
+- An upload is trusted just if it's within every limit. So one is always trusted if it isn't empty or
+  damaged, shares half of its blocks with the latest trusted backup, and against each trusted one has
+  70% of the size, a variety within 12 points and 10 changed groups.
 - Recording a suspicious or unchanged upload leaves the trusted backups and the learned limits
-  exactly as they were. A believable one removes only those beyond the newest 30, and accepting a
-  suspicious one removes none.
+  exactly as they were. A believable one removes only those beyond the newest 30.
 - After a closed day, a repeat of the last believable backup isn't suspicious, unless it's another
   file and has become damaged. After another open day, a repeat of any trusted backup is.
 - `max_damaged` is 1 just when the last believable backup is damaged. While it's 0, a damaged archive
   isn't trusted unless it's accepted, and its first warning is `damaged`. Only the very same file as
   that backup is spared the warning, after a closed day.
-- A suspicious upload has a warning. Each has the upload's measurement and the learned limit, which
-  it really crossed, and its message contains both numbers.
+- A suspicious upload has a warning for each limit that it crossed, except for `sameness` when no work
+  was due. Each has the upload's measurement and the learned limit, and its message contains both
+  numbers.
 - No trusted backup is empty. Unless it's accepted, none repeats an earlier one that's kept, or has
   contents under 70% of the size of the one before's.
-- What the owner is shown as the last believable backup is the newest trusted one.
-- The function that opens a sender for a logged-in person does so only for its owner or a technician.
 - No number in a zip or a tar can make this program's own unpacking code overflow or read outside a list. That
   leaves out the gzip library, and assumes that no file is over 2^56 bytes.
 
-Checked at every change to the data: a trusted backup leaves only to make room for another, only a
-technician accepts an upload or adds a sender, and a sender stays with its owner.
+### What the owner is told
+This is proved of the replies before they're written as JSON. "Newer" means with a greater id. That
+later uploads get greater ids is only tested, with the clock set back and the power cut.
+- A receipt has the verdict and the warnings that were recorded. The list has each upload that's kept,
+  newest first, with its own verdict and warnings, and nothing else. A download looks up the upload with
+  the id that was asked for, and finds it if it's kept.
+- The last believable backup that's shown is the newest trusted one. The status is `suspicious`, with
+  the newest suspicious upload's warnings, unless a newer upload is trusted. It's `ok` just if there's
+  a trusted backup and no such warnings. An `unchanged` upload clears none.
+- A suspicious upload can be accepted unless it's empty or older than the last believable backup, and
+  no other can be. Accepting removes no backup. It clears the warnings if it's the newest suspicious
+  upload, and otherwise leaves them.
 
-Only tested: unpacking archives and finding their damage, measuring and comparing their contents,
-leaving out just the ends, finding the closed days, the exact limits, what a key may do, keeping
-customers apart on every route, storing any archive, and getting files back byte for byte after races,
-crashes and a full disk.
+### Every route
+These are proved for every route, and are also checked at every change to the data. They take the
+store's word for what it saves, and the sign-in library's for who is calling.
+- A trusted backup leaves only to make room for a believable one. An upload becomes trusted only if it's
+  believable or a technician accepts it.
+- Only a technician adds a sender, which is never removed or given to another owner. Only its owner or
+  a technician changes its name or its calendar.
+
+### Keys and customers
+- `POST /uploads` is the only route that asks for a key, and every other needs a login, apart from
+  joining, logging in and `/healthz`. That the library turns away the other callers is only tested.
+- Recording an upload adds it to the key's own sender, and changes nothing else in any sender. Its
+  verdict depends on no other sender. A receipt's warnings do tell the key its own sender's limits.
+- A sender is opened for a logged-in person just if they're its owner or a technician.
+- Adding or changing another customer's sender or backups makes no difference to an owner's list of
+  senders, a sender's status, its list of uploads, which upload a download finds, or the reply to a
+  change of calendar. That includes refusals, but not timing. It covers the functions in
+  src/privacy.stet, and trusts each handler to send what they return. The other routes, and any new
+  one, are only tested for such leaks.
+
+### Only tested
+Unpacking archives and finding their damage, measuring their contents, leaving out just the ends, how
+well the groups of blocks estimate a change, a technician's list of senders, issuing and ending keys,
+that the handlers pass on the right upload and time, storing any archive, and getting files back byte
+for byte after races, crashes and a full disk.

@@ -125,7 +125,7 @@ fn record(edit state: State, edit tx: Tx, key: SignedIn<Text>, arrival: Arrival)
   views.receipt(upload, verdict)
 }
 
-// `receive`, in a form that a claim can call.
+// `History.receive`, in a form that a claim can call.
 fn after_receiving(history: History, upload: Upload) -> History {
   var later = copy history
   _ = later.receive(upload)
