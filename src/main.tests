@@ -265,6 +265,9 @@ test "an archive of nothing is an empty file" with scenarios {
     zipped(time_of(1), []),
     zipped(time_of(1), [("bookings.csv", [])]),
     gzipped(1, tarred(time_of(1), [:folder("salon"), :file("salon/bookings.csv", [])])),
+    // This is what `tar czf` leaves if the folder that it's given is missing.
+    gzipped(1, tarred(time_of(1), [])),
+    tarred(time_of(1), []),
   )
   with_server(() => {
     salon = open_salon()
