@@ -3,7 +3,7 @@ import system { FakeDisk }
 import ./samples {
   Harm, Packing, Tarring, cut_short, bookings, gzipped, noise, numbers, profile_of, time_of,
 }
-import ./tar_writer { tarred }
+import ./tar_writer { TarLayout, tarred }
 import ./zip_writer { Layout, le, mark, zipped }
 
 with Fs, Disk, FileInfo, FileControl = FakeDisk.new()
@@ -22,6 +22,24 @@ fn zip_of(contents: [u8], layout: Layout = Layout {}) -> List<u8> {
 
 test "an archive measures as its contents do" (packing: Packing, contents: List<u8>) {
   expect measured(packing.pack(1, contents)) == unpacked(contents)
+}
+
+type TarEntry = file(List<u8>) | folder | link
+
+test "a tar measures as its files do, however few it has" (
+  entries: List<TarEntry>,
+  layout: TarLayout,
+  is_gzipped: Bool,
+) {
+  written = entries.map(entry => match entry {
+    :file(contents) => tar_writer.Entry.file("bookings.csv", contents)
+    :folder => :folder("salon")
+    :link => :symbolic_link("latest")
+  })
+
+  tar = tarred(time_of(1), written, layout)
+  contents = entries.flat_map(entry => if entry is :file(bytes) { copy bytes } else { [] })
+  expect measured(if is_gzipped { gzipped(1, tar) } else { tar }) == unpacked(contents)
 }
 
 test "an archive inside an archive isn't unpacked, but for a gzip's tar" (
