@@ -55,7 +55,9 @@ its own bytes. Warnings, learned limits and an upload's `variety` speak of the c
 A tar that's all of a gzip's contents is unpacked. Any other archive inside an archive stays packed.
 
 A file is an archive if it begins with a gzip's bytes `1F 8B 08` or a zip's `50 4B 03 04`, or has
-`ustar` after its first 257 bytes. So is a tar that begins with a label, from GNU's `--label`.
+`ustar` after its first 257 bytes. So is a tar that begins with a label, from GNU's `--label`. A
+tar with no entries has no mark, so a file of exactly 1,024 or 10,240 zeros is taken for one, plain or
+gzipped, and is empty. Those are the sizes that tar programs write by default.
 
 **An archive is damaged if it can't be unpacked whole.** It's still stored, and is judged by its own
 bytes for the other warnings. These are damaged:
@@ -103,8 +105,7 @@ changes 24 or more. One with several such dates may never be.
 It doesn't know what the contents mean. So it trusts any first upload that isn't empty or damaged,
 and misses slow decay, a frozen file that's encrypted afresh each night, and ransomware in contents
 that already look random. It may miss a frozen archive that it doesn't unpack, since the dates inside
-then count. A plain tar has no checksum of its files' bytes, so damage to those isn't seen, and a tar
-with no entries at all is just a file of zeros.
+then count. A plain tar has no checksum of its files' bytes, so damage to those isn't seen.
 
 ## Backups from an earlier release
 They stay listed and downloadable, but they aren't measured again, and they count as undamaged. The

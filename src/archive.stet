@@ -41,10 +41,10 @@ fn is_archive(start: [u8]) -> Bool {
 
 fn unpack(file: io.File, start: [u8], max_bytes: Size, add: Sink) {
   whole = Span { at: 0, size: file.size() }
+  var input = Input.plain(file, whole)
 
   // A tar begins with a name, which may look like the mark of another format.
-  if tar.is_header(start) {
-    var input = Input.plain(file, whole)
+  if tar.is_header(start) or tar.has_no_entries(edit input) {
     tar.unpack(edit input, add)
   } else if start.starts_with(gzip_mark) {
     gunzip(Input.inflated(file, whole, :gzip, max_bytes), add)
@@ -56,7 +56,8 @@ fn unpack(file: io.File, start: [u8], max_bytes: Size, add: Sink) {
 }
 
 fn gunzip(take input: Input, add: Sink) {
-  if not tar.is_start(input.peek(tar.block_size)) { return input.pass_rest(add) }
+  is_tar = tar.is_start(input.peek(tar.block_size)) or tar.has_no_entries(edit input)
+  if not is_tar { return input.pass_rest(add) }
   tar.unpack(edit input, add) catch Unreadable(damage) {
     input.pass_rest(_ => {})  // A gzip that holds too much is opaque, whatever is in it.
     fail damage

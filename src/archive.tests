@@ -3,7 +3,7 @@ import system { FakeDisk }
 import ./samples {
   Harm, Packing, Tarring, cut_short, bookings, gzipped, noise, numbers, profile_of, time_of,
 }
-import ./tar_writer { TarLayout, tarred }
+import ./tar_writer { TarLayout, tarred, zeros }
 import ./zip_writer { Layout, le, mark, zipped }
 
 with Fs, Disk, FileInfo, FileControl = FakeDisk.new()
@@ -40,6 +40,12 @@ test "a tar measures as its files do, however few it has" (
   tar = tarred(time_of(1), written, layout)
   contents = entries.flat_map(entry => if entry is :file(bytes) { copy bytes } else { [] })
   expect measured(if is_gzipped { gzipped(1, tar) } else { tar }) == unpacked(contents)
+}
+
+test "other files of zeros aren't taken for a tar with no entries" {
+  size = each(1_024, 10_240)
+  file = each(zeros(size - 1), zeros(size + 1), zeros(size + 512), zeros(size - 1) + [1])
+  expect measured(file) is :opaque and measured(gzipped(1, file)) == unpacked(file)
 }
 
 test "an archive inside an archive isn't unpacked, but for a gzip's tar" (

@@ -9,6 +9,9 @@ pub const block_size = 512
 const mark_at = 257
 const kind_at = 156
 
+// Most programs pad a tar to a multiple of this.
+const record_size = 20 * block_size
+
 // Whether a file that begins like this is meant to be a tar, sound or not.
 pub fn is_start(start: [u8]) -> Bool { has_mark(start) or is_header(start) }
 
@@ -19,6 +22,12 @@ pub fn is_header(start: [u8]) -> Bool {
   start.size == block_size
     and (has_mark(start) or start[kind_at] == 'V')
     and has_right_checksum(start)
+}
+
+// A tar with no entries has no header either. It's just its two closing blocks, padded or not.
+pub fn has_no_entries(edit input: Input) -> Bool {
+  whole = input.peek(record_size + 1)
+  (whole.size == 2 * block_size or whole.size == record_size) and is_zeros(whole)
 }
 
 // Gives `add` the regular files' bytes, in order. Fails unless the tar is whole, and is all of the
