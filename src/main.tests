@@ -699,6 +699,32 @@ test "of two copies that arrive together, one is trusted and the other is unchan
   })
 }
 
+type Flood = Int where 1 <= it <= 100
+
+test "a key has at most 64 uploads open, and takes no room from another key" (
+  flood: Flood,
+  packing: Packing,
+) with scenarios {
+  file = packing.pack(1, bookings(1))
+  with_server(() => {
+    salon = open_salon()
+    neighbor_path = "/senders/{add_sender(salon.tess, "ann").text_at("id")}"
+    neighbor = program_with_key(salon.tess, neighbor_path, "neighbor")
+    (statuses, neighbors_reply) = tasks.all(
+      () => tasks.map_index(flood, _ => upload(salon.program.with_slow_body(10s), file).status()),
+      () => {
+        wait(5s)
+        upload(neighbor, file)
+      },
+    )
+
+    expect statuses.count(it => it == 201) == min(flood, 64)
+    expect statuses.count(it => it == 429) == max(flood - 64, 0)
+    expect neighbors_reply.text_at("verdict") == "trusted"
+    expect upload(salon.program, file).status() == 201
+  })
+}
+
 test "when a good upload races an acceptance, the later one decides what's normal" with scenarios {
   with_server(() => {
     salon = open_salon()
