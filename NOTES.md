@@ -47,6 +47,8 @@
   for an exact repeat.
 - Trusted backups are counted by upload and not by night, so a sender that uploads hourly has 30 hours.
 - Uploads ignore `idempotency-key`. A retry of a trusted upload in the same night is `unchanged`.
+- A key may have 64 uploads open at once, and a further one gets 429 and isn't stored. They're unpacked
+  one at a time, so one may wait for the others.
 - Anyone may join, but can store nothing until a technician gives them a sender.
 - No route deletes a backup, a sender or an account, resets a password or removes a technician.
 - A calendar has at most 2,000 closed dates, and a sender's name at most 200 characters.

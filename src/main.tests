@@ -725,6 +725,22 @@ test "a key has at most 64 uploads open, and takes no room from another key" (
   })
 }
 
+test "a replaced key's open uploads don't shut out the new key" with scenarios {
+  with_server(() => {
+    salon = open_salon()
+    stolen = salon.program.with_slow_body(10s)
+    (statuses, reply) = tasks.all(
+      () => tasks.map_index(64, _ => upload(stolen, "junk").status()),
+      () => {
+        wait(5s)
+        upload(program_with_key(salon.tess, salon.path, "mended program"), bookings(5))
+      },
+    )
+
+    expect reply.text_at("verdict") == "trusted" and statuses.all(it => it == 401)
+  })
+}
+
 test "when a good upload races an acceptance, the later one decides what's normal" with scenarios {
   with_server(() => {
     salon = open_salon()

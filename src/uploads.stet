@@ -1,14 +1,16 @@
 // The routes that take backups in, give them back, and accept a suspicious one.
 import error
 import file_changes
+import io
 import json { Json }
 import server/api_keys
 import server/attachments
 import server/http { Request, Response, SignedIn, Staff }
 import server/saved_state { Tx }
+import server/slots
 import server/verbs { Verbs }
 import ./access
-import ./archive
+import ./archive { Contents }
 import ./backup { Upload }
 import ./history { History, Refusal }
 import ./judge { judge }
@@ -21,6 +23,10 @@ const max_upload_bytes = 1 << 30
 // The history bounds what a sender stores, at well under this. So suspicious uploads can't use up
 // the room that a good one needs.
 pub const quota_per_sender = attachments.Options { max_bytes_per_owner: 100 * max_upload_bytes }
+
+// Each open upload holds a temporary file, which the quota doesn't count. This is by key and not by
+// sender, so that a stolen key's uploads can't shut out the key that replaces it.
+const open_uploads = slots.Limit { name: "open uploads", max_per_key: 64 }
 
 pub fn add_routes(edit router: http.Router<Text>) {
   router.read("GET /senders/:id/uploads", list)
@@ -50,6 +56,12 @@ pub fn add_key_routes(edit router: http.Router<Text>) {
 
 // A suspicious upload is stored too, and gets 201 like any other, so the sender doesn't retry it.
 fn receive(key: SignedIn<Text>, edit out: http.Stream, request: Request) {
+  receipt = slots.try_run(open_uploads, key.id, () => store_body(key, edit out, request))
+    else fail error.new(429, "This key has too many uploads open.", code: "too_many_uploads")
+  out.send(http.json_of(201, receipt))
+}
+
+fn store_body(key: SignedIn<Text>, edit out: http.Stream, request: Request) -> UploadView {
   sender_id = access.sender_id_of_key(database.members(), key)
 
   // A slow upload belongs to the night on which it began.
@@ -65,11 +77,11 @@ fn receive(key: SignedIn<Text>, edit out: http.Stream, request: Request) {
     spool.add(chunk)
   })
 
-  contents = archive.measure_contents(spool)
+  contents = unpack_in_turn(key, spool)
   profile = if contents is :unpacked(unpacked) { unpacked } else { meter.finish() }
 
   var copied: Size = 0
-  receipt = attachments.create(
+  attachments.create(
     key,
     sender_id,
     folder,
@@ -81,8 +93,12 @@ fn receive(key: SignedIn<Text>, edit out: http.Stream, request: Request) {
       record(edit state, edit tx, key, arrival)
     },
   )
+}
 
-  out.send(http.json_of(201, receipt))
+// A few KB can take seconds and tens of MB to unpack, so a key has one file unpacked at a time.
+fn unpack_in_turn(key: SignedIn<Text>, file: io.File) -> Contents {
+  slots.run_when_free("unpacking {key.id}", () => 1, forever, () => archive.measure_contents(file))
+    else fail error.unavailable("the upload was canceled")
 }
 
 // What's known of an upload before its sender is read.
