@@ -137,8 +137,8 @@ hash of all but their ends.
   isn't trusted unless it's accepted, and its first warning is `damaged`. Only the very same file as
   that backup is spared the warning, after a closed day.
 - A suspicious upload has a warning for each limit that it crossed, except for `sameness` when no work
-  was due. Each has the upload's measurement and the learned limit, and its message contains both
-  numbers.
+  was due. Each has the upload's measurement and the learned limit, and its message says which
+  number is which.
 - No trusted backup is empty. Unless it's accepted, none repeats an earlier one that's kept, or has
   contents under 70% of the size of the one before's.
 - No number in a zip or a tar can make this program's own unpacking code overflow or read outside a list. That
@@ -170,7 +170,8 @@ store's word for what it saves, and the sign-in library's for who is calling.
   joining, logging in and `/healthz`. That the library turns away the other callers is only tested.
 - Recording an upload adds it to the key's own sender, and changes nothing else in any sender. Its
   verdict depends on no other sender. A receipt's warnings do tell the key its own sender's limits.
-- A sender is opened for a logged-in person just if they're its owner or a technician.
+- A sender is opened for a logged-in person just if they're its owner or a technician. Either can
+  replace its calendar, which changes nothing else in any sender.
 - Adding or changing another customer's sender or backups makes no difference to an owner's list of
   senders, a sender's status, its list of uploads, which upload a download finds, or the reply to a
   change of calendar. That includes refusals, but not timing. It covers the functions in

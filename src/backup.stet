@@ -25,6 +25,9 @@ pub fn Upload.damaged_count(self) -> Int {
 pub fn Upload.repeats(self, other: Upload) -> Bool {
   claim if @file.sha256 == other.file.sha256 or @profile.repeats(other.profile) { result }
 
+  // Another file is never a repeat unless its contents are, or a day's work would pass for none.
+  claim if result and @file.sha256 != other.file.sha256 { @profile.repeats(other.profile) }
+
   @file.sha256 == other.file.sha256 or @profile.repeats(other.profile)
 }
 

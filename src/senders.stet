@@ -81,6 +81,16 @@ fn set_calendar(caller: SignedIn<Text>, request: Request, id: Str, calendar: Cal
 }
 
 pub fn change_calendar(edit state: State, tx: Tx, id: Str, calendar: Calendar) -> SenderView {
+  // A closed day excuses nothing unless it's saved. Nothing else changes, so no warning is lifted.
+  claim succeeds
+    == ((old state).senders.row(id) is some(row)
+      and (row.owner == tx.user_id or tx.role >= technician_role))
+  claim if succeeds {
+    (old state).sender_at(id) is some(was)
+      and state.sender_at(id) == Sender { ..was, calendar }
+      and state.senders.differs_only_at((old state).senders, id)
+  }
+
   sender = Sender { ..access.sender_to_change(state, tx, id), calendar }
   state.replace_sender(id, sender)
   sender_view(id, sender)

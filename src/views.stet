@@ -23,6 +23,7 @@ spec fn WarningView.states(self, warning: Warning) -> Bool {
   @kind == warning.kind
     and @measured == warning.measured
     and @limit == warning.limit
+    and @message == warning.message()
     and @message.contains("{warning.measured}")
     and @message.contains("{warning.limit}")
 }

@@ -34,6 +34,9 @@ pub fn Warning.if_crossed(kind: Kind, measured: Int, limit: Int) -> Warning? {
 pub fn Warning.message(self) -> Text {
   claim result.contains("{@measured}") and result.contains("{@limit}")
 
+  // Neither number can be taken for the other.
+  claim result.contains("measured {@measured}") and result.contains("the limit of {@limit}")
+
   side = if @kind.is_minimum { "below" } else { "above" }
   "{@kind.title}: measured {@measured}{@kind.unit}, {side} the limit of {@limit}."
 }
