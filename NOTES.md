@@ -5,6 +5,21 @@
   as undamaged, so when the very same file comes again, rule 3 says it isn't suspicious, and the
   ticket says that damage is warned of after a closed day too. Rule 3 is kept: it's `unchanged`. On
   any other day it draws `damaged`.
+- **Should one night's uploads be able to push out all 30 good copies?** They can, since copies are
+  counted by upload. Whoever has the key can do it in seconds, with files shaped to fit the limits that
+  its receipts state. Counting by night would make that take a month, but would drop a night's earlier
+  backups.
+- **Does rule 8 reach a backup that's no longer kept?** It doesn't now. So a program that goes round 31
+  stale files, one for each day of the month, can be trusted night after night. Catching that means
+  remembering the hashes of backups that have been removed.
+- **Should xz, bzip2, zstd and 7z be unpacked?** They aren't, so a frozen or cut-short tar.xz or
+  tar.bz2 can push out every good copy, despite rules 8 and 10. Nor is a zip damaged if its first bytes
+  are overwritten. The alternative is to unpack more formats, or to warn that a file can't be checked.
+- **Should a slow slide be warned of?** The spec names only sudden shrinkage, so a file that loses 4%
+  a night stays trusted. It could also be compared with the oldest copy that's kept.
+- **If two uploads overlap, which is the later?** Now it's the one that's stored last. So a stalled
+  upload of older data can become the last believable backup, though the newer one is kept too. It could
+  be the one that began last.
 
 ## Rules that must always hold
 1. A suspicious upload never causes a trusted backup to be removed.

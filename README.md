@@ -8,7 +8,8 @@ stops suspicious ones from pushing good copies out.
     TECHNICIAN_NAME=tess TECHNICIAN_PASSWORD='a long password' tmp/main
 
 It listens on 127.0.0.1:8080 and keeps its data in data/, which `HOST`, `PORT` and `DATA` change.
-Start it once with another technician's name and password to add them too.
+Start it once with another technician's name and password to add them too. An upload needs twice
+its size on the disk while it's being stored.
 
 The owner joins, the technician sets up their sender, and the salon's computer uploads with its key:
 
@@ -63,7 +64,9 @@ gzipped, and is empty. Those are the sizes that tar programs write by default.
 bytes for the other warnings. These are damaged:
 - one that's cut short or fails a checksum, or has anything after its end but a padding of zeros (up to
   64 KB of them, for a zip)
-- a zip whose directory can't be read, or has entries that overlap or whose sizes are wrong
+- a zip whose directory can't be read, gives an entry the wrong size, or lists more packed bytes than
+  the file has room for. Entries that overlap in other ways aren't noticed, and nor is a wrong name,
+  size or checksum in an entry's own header
 - a tar that has a wrong header checksum or ends before its two closing blocks of zeros, even inside a
   sound gzip
 
@@ -104,8 +107,10 @@ changes 24 or more. One with several such dates may never be.
 
 It doesn't know what the contents mean. So it trusts any first upload that isn't empty or damaged,
 and misses slow decay, a frozen file that's encrypted afresh each night, and ransomware in contents
-that already look random. It may miss a frozen archive that it doesn't unpack, since the dates inside
-then count. A plain tar has no checksum of its files' bytes, so damage to those isn't seen.
+that already look random. It may miss an archive that it doesn't unpack when that's cut short, or
+frozen, since the dates inside then count. An archive whose mark is overwritten is just another file.
+A plain tar has no checksum of its files' bytes, so damage to those isn't seen. It guards against a
+program that goes wrong, and not against someone who has the key and shapes files to fit the limits.
 
 ## Backups from an earlier release
 They stay listed and downloadable, but they aren't measured again, and they count as undamaged. The
@@ -181,5 +186,6 @@ store's word for what it saves, and the sign-in library's for who is calling.
 ### Only tested
 Unpacking archives and finding their damage, measuring their contents, leaving out just the ends, how
 well the groups of blocks estimate a change, a technician's list of senders, issuing and ending keys,
-that the handlers pass on the right upload and time, storing any archive, and getting files back byte
-for byte after races, crashes and a full disk.
+that the handlers pass on the right upload, damage and time, that an acceptance is saved, the limits
+on a key's open uploads, storing any archive, and getting files back byte for byte after races,
+crashes and a full disk.
