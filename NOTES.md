@@ -1,10 +1,6 @@
 # Notes
 
 ## Open questions about the spec
-- **Should a closed day excuse a damaged archive that an earlier release trusted?** That backup counts
-  as undamaged, so when the very same file comes again, rule 3 says it isn't suspicious, and the
-  ticket says that damage is warned of after a closed day too. Rule 3 is kept: it's `unchanged`. On
-  any other day it draws `damaged`.
 - **Should one night's uploads be able to push out all 30 good copies?** They can, since copies are
   counted by upload. Whoever has the key can do it in seconds, with files shaped to fit the limits that
   its receipts state. Counting by night would make that take a month, but would drop a night's earlier
@@ -12,14 +8,8 @@
 - **Does rule 8 reach a backup that's no longer kept?** It doesn't now. So a program that goes round 31
   stale files, one for each day of the month, can be trusted night after night. Catching that means
   remembering the hashes of backups that have been removed.
-- **Should xz, bzip2, zstd and 7z be unpacked?** They aren't, so a frozen or cut-short tar.xz or
-  tar.bz2 can push out every good copy, despite rules 8 and 10. Nor is a zip damaged if its first bytes
-  are overwritten. The alternative is to unpack more formats, or to warn that a file can't be checked.
 - **Should a slow slide be warned of?** The spec names only sudden shrinkage, so a file that loses 4%
   a night stays trusted. It could also be compared with the oldest copy that's kept.
-- **If two uploads overlap, which is the later?** Now it's the one that's stored last. So a stalled
-  upload of older data can become the last believable backup, though the newer one is kept too. It could
-  be the one that began last.
 
 ## Rules that must always hold
 1. A suspicious upload never causes a trusted backup to be removed.
@@ -31,12 +21,14 @@
 6. A backup that the service said it stored comes back byte for byte, for as long as it's listed.
 7. Only I and the technicians can see my backups. The key on my computer can only upload.
 8. A backup whose contents repeat a trusted one's never becomes my last believable backup by itself,
-   however it's packed, in a tar as in any other packing, or dated at its ends. This reaches a backup
-   that an earlier release stored only where the very same file comes again.
+   whether it's plain, in a gzip, a zip, a tar or a gzipped tar, or dated at its ends. This doesn't
+   reach inside xz, bzip2, zstd, 7z or the other files that README.md says stay packed. It reaches a
+   backup that an earlier release stored only where the very same file comes again.
 9. Whatever an archive holds or claims to hold, it's stored, gets a verdict, and comes back byte for
    byte.
-10. A damaged archive never becomes my last believable backup by itself, unless the last believable
-    one is already damaged.
+10. A damaged gzip, zip, tar or gzipped tar never becomes my last believable backup by itself, unless
+    the last believable one is already damaged. This doesn't reach xz, bzip2, zstd, 7z or the other
+    files that README.md says stay packed. A file whose mark is overwritten is just another file.
 
 ## Other rules
 - An unchanged file after a closed day gets the verdict `unchanged`. It has no warning, but it isn't
@@ -44,6 +36,10 @@
 - "Unchanged" means from the trusted backups. A repeat of a file that's still suspicious, such as an
   empty one, stays suspicious after a closed day.
 - A file that has become damaged isn't unchanged, even if it differs only at its ends.
+- A damaged archive that an earlier release trusted counts as undamaged. While it's the last believable
+  backup, the very same file is `unchanged` after a closed day, and draws `damaged` on any other.
+- Of two uploads that overlap, the later is the one that's stored last, even if it began first.
+- A file of exactly 1,024 or 10,240 zeros is empty.
 - An upload that arrives from noon on, in the salon's time zone, follows that day. One that arrives
   before noon follows the day before.
 - Technicians run the service, and look after every sender on it.
