@@ -654,6 +654,66 @@ test "a believable upload deletes the oldest file, and suspicious ones never do"
   })
 }
 
+// Ann's salon, if it were open every day.
+fn open_daily_salon() -> Salon {
+  salon = open_salon()
+  salon.close_only([])
+  salon
+}
+
+// Returns the upload's id.
+fn expect_trusted(reply: Reply) -> Text {
+  expect reply.text_at("verdict") == "trusted"
+  reply.text_at("id")
+}
+
+// Oldest first.
+fn Salon.trusted_ids(self) -> List<Text> {
+  listed = @ann.get("{@path}/uploads")
+  List
+    .filled_by(listed.int_at("uploads.size"), at => "uploads.{at}")
+    .filter(it => listed.text_at("{it}.verdict") == "trusted")
+    .map(it => listed.text_at("{it}.id"))
+    .reversed()
+}
+
+test "one night's uploads don't push out the earlier nights" with scenarios {
+  with_server(() => {
+    salon = open_daily_salon()
+    nightly = List.filled_by(5, at => expect_trusted(salon.night(book(at))))
+    flood = List.filled_by(40, at => expect_trusted(upload(salon.program, book(5 + at))))
+    kept = nightly + [flood[0]] + flood[10..]
+    expect salon.trusted_ids() == kept
+    expect salon.file(flood[1]).status() == 404 and salon.file(flood[9]).status() == 404
+
+    power_loss()
+    start([])
+    expect salon.trusted_ids() == kept
+    for at, id in nightly + flood {
+      if kept.has(id) { expect salon.file(id).bytes() == book(at) }
+    }
+  })
+}
+
+test "35 nights are kept, and nights without a trusted backup use up none of them" with scenarios {
+  with_server(() => {
+    var salon = open_daily_salon()
+    ids = List.filled_by(40, at => expect_trusted(salon.night(book(at))))
+    salon.ann = log_in("ann")
+    expect salon.trusted_ids() == ids[5..]
+
+    for _ in 0..30 {
+      _ = salon.night("")
+      move_clock(day)
+    }
+
+    salon.ann = log_in("ann")
+    expect salon.trusted_ids() == ids[5..]
+    next = expect_trusted(salon.night(book(40)))
+    expect salon.trusted_ids() == ids[6..] + [next]
+  })
+}
+
 test "a technician accepts a real change as the new normal" with scenarios {
   with_server(() => {
     salon = open_salon()
