@@ -131,3 +131,96 @@ test "an empty, outdated or trusted upload can't be accepted" {
   expect history.accept(empty, "tess", Moment.epoch()) fails :empty
   expect history.accept(good.id, "tess", Moment.epoch()) fails :not_suspicious
 }
+
+// What the model knows of a trusted backup.
+data Kept { id: Text, night: Int }
+
+// What's left when a believable upload has been stored, from the requirements alone.
+fn still_kept(backups: [Kept]) -> List<Kept> {
+  var nights = backups.map(it => it.night).sorted()
+  nights.dedup()
+  firsts = nights.last_items(35).map(night => backups.find_where(it => it.night == night))
+  backups.filter(it => backups.last_items(30).has(it) or firsts.has(backups.find(it)))
+}
+
+// A sender that's open every day, with a model of its history.
+type Program {
+  history: History = History.new(),
+  kept: List<Kept> = [],
+  last_accepted: Text = "",
+  night: Int = 0,
+  size: Size = 1_000_000,
+  sent: Size = 0,
+}
+
+// Each file is all new, and a later upload has a greater id whatever the clock says.
+fn Program.next_upload(edit self) -> Upload {
+  @sent += 1
+  var upload = Upload { ..upload_of(@night, noise(1_000, u64(@sent))), id: @sent.zero_pad(6) }
+  upload.day.is_closed = false
+  upload.profile.size = @size
+  upload
+}
+
+fn Program.send(edit self) {
+  upload = @next_upload()
+  expect @history.receive(upload) is :believable(_)
+  @kept = still_kept(@kept + [Kept { id: upload.id, night: @night }])
+  @expect_as_modeled()
+}
+
+fn Program.expect_as_modeled(self) {
+  expect @history.trusted.map(it => it.upload.id) == @kept.map(it => it.id)
+  expect @history.limits()
+    == normal.learn(@history.trusted.filter(it => it.upload.id >= @last_accepted))
+}
+
+type Count = Int where 1 <= it <= 45
+type Shift = Int where -50 <= it <= 50
+
+type Step =
+  | nights(Count)  // with one upload on each
+  | flood(Count)   // of uploads tonight
+  | clock_moves(days: Shift)
+  | sends_empty_file
+  | has_change_accepted
+
+type Steps = List<Step> where it.size <= 6
+
+fn program_after(steps: [Step]) -> Program {
+  var program = Program {}
+  program.send()
+  for step in steps {
+    match step {
+      :nights(count) => for _ in 0..count {
+        program.night += 1
+        program.send()
+      }
+      :flood(count) => for _ in 0..count { program.send() }
+      :clock_moves(days) => program.night += days
+      :sends_empty_file => {
+        var empty = program.next_upload()
+        empty.profile.size = 0
+        expect program.history.receive(empty) is :suspicious(_)
+      }
+      :has_change_accepted => {
+        program.size /= 3
+        upload = program.next_upload()
+        expect program.history.receive(upload) is :suspicious(_)
+        program.history.accept(upload.id, "tess", Moment.epoch())
+        program.kept.push(Kept { id: upload.id, night: program.night })
+        program.last_accepted = upload.id
+      }
+    }
+
+    program.expect_as_modeled()
+  }
+
+  program
+}
+
+test "just the newest 30 backups are kept, and the first of each of the latest 35 nights" (
+  steps: Steps,
+) {
+  _ = program_after(steps)
+}
