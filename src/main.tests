@@ -714,6 +714,16 @@ test "35 nights are kept, and nights without a trusted backup use up none of the
   })
 }
 
+test "a round of 31 stale files isn't trusted again" with scenarios {
+  month = List.filled_by(31, at => bookings(100 + at))
+  with_server(() => {
+    salon = open_daily_salon()
+    ids = month.map(file => expect_trusted(salon.night(file)))
+    for file in month { expect_exact_repeat(salon.night(file)) }
+    expect log_in("ann").get(salon.path).text_at("last_believable.id") == ids[30]
+  })
+}
+
 test "a technician accepts a real change as the new normal" with scenarios {
   with_server(() => {
     salon = open_salon()
