@@ -224,3 +224,25 @@ test "just the newest 30 backups are kept, and the first of each of the latest 3
 ) {
   _ = program_after(steps)
 }
+
+type Round = Int where 1 <= it <= 35
+type PerNight = Int where 1 <= it <= 3
+
+test "a round of up to 35 nights' files is never trusted again, whatever else those nights brought" (
+  round: Round,
+  per_night: PerNight,
+) {
+  var program = Program {}, stale = List<Upload>()
+  for _ in 0..round {
+    program.night += 1
+    uploads = List.filled_by(per_night, _ => program.next_upload())
+    for upload in uploads { expect program.history.receive(upload) is :believable(_) }
+    stale.push(uploads[0])
+  }
+
+  for Upload { file, profile, .. } in stale + stale {
+    program.night += 1
+    verdict = program.history.receive(Upload { ..program.next_upload(), file, profile })
+    expect verdict is :suspicious([found]) and found.kind is :sameness and found.measured == 0
+  }
+}
