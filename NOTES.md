@@ -1,13 +1,6 @@
 # Notes
 
 ## Open questions about the spec
-- **Should one night's uploads be able to push out all 30 good copies?** They can, since copies are
-  counted by upload. Whoever has the key can do it in seconds, with files shaped to fit the limits that
-  its receipts state. Counting by night would make that take a month, but would drop a night's earlier
-  backups.
-- **Does rule 8 reach a backup that's no longer kept?** It doesn't now. So a program that goes round 31
-  stale files, one for each day of the month, can be trusted night after night. Catching that means
-  remembering the hashes of backups that have been removed.
 - **Should a slow slide be warned of?** The spec names only sudden shrinkage, so a file that loses 4%
   a night stays trusted. It could also be compared with the oldest copy that's kept.
 
@@ -20,15 +13,18 @@
    technician can accept a suspicious upload.
 6. A backup that the service said it stored comes back byte for byte, for as long as it's listed.
 7. Only I and the technicians can see my backups. The key on my computer can only upload.
-8. A backup whose contents repeat a trusted one's never becomes my last believable backup by itself,
-   whether it's plain, in a gzip, a zip, a tar or a gzipped tar, or dated at its ends. This doesn't
-   reach inside xz, bzip2, zstd, 7z or the other files that README.md says stay packed. It reaches a
-   backup that an earlier release stored only where the very same file comes again.
+8. A backup whose contents repeat those of a trusted one that's kept never becomes my last believable
+   backup by itself, whether it's plain, in a gzip, a zip, a tar or a gzipped tar, or dated at its
+   ends. This doesn't reach inside xz, bzip2, zstd, 7z or the other files that README.md says stay
+   packed. It reaches a backup that an earlier release stored only where the very same file comes
+   again.
 9. Whatever an archive holds or claims to hold, it's stored, gets a verdict, and comes back byte for
    byte.
 10. A damaged gzip, zip, tar or gzipped tar never becomes my last believable backup by itself, unless
     the last believable one is already damaged. This doesn't reach xz, bzip2, zstd, 7z or the other
     files that README.md says stay packed. A file whose mark is overwritten is just another file.
+11. However many uploads come in one night, each of the 34 latest earlier nights that had a trusted
+    backup still has one.
 
 ## Other rules
 - An unchanged file after a closed day gets the verdict `unchanged`. It has no warning, but it isn't
@@ -53,10 +49,11 @@
   that's older than the last believable one.
 - Accepting an upload doesn't judge the other suspicious ones again, and doesn't make an exact repeat
   normal. For days on which nothing changes, use the calendar.
-- Accepting can leave more than 30 trusted backups, until the next believable upload.
+- Accepting can leave more trusted backups than README.md says are kept, until the next believable
+  upload.
 - Until a sender has shown a day's work, at first or after an acceptance, its blocks are checked only
   for an exact repeat.
-- Trusted backups are counted by upload and not by night, so a sender that uploads hourly has 30 hours.
+- A night whose date is in the future, because the clock was wrong, counts among the 35 latest.
 - Uploads ignore `idempotency-key`. A retry of a trusted upload in the same night is `unchanged`.
 - A key may have 64 uploads open at once, and a further one gets 429 and isn't stored. They're unpacked
   one at a time, so one may wait for the others.

@@ -77,7 +77,8 @@ read. They aren't unpacked either, so they're judged by their own bytes:
 - a zip inside a self-extracting program, or any other format, such as bzip2, xz, zstd or 7z
 
 "Usual" is the median of the last 14 trusted backups, going back no further than the last one that a
-technician accepted. For blocks, it counts only those that followed a day's work.
+technician accepted, even if that one is no longer kept. For blocks, it counts only those that
+followed a day's work.
 
 | Warning | Measurement | Limit |
 |-|-|-|
@@ -100,7 +101,7 @@ That's a quarter of the groups that a day's work usually changes, rounded down, 
 changes 3 to 5 groups, so a frozen file with such a date is usually caught only if a day's work
 changes 24 or more. One with several such dates may never be.
 
-- **`trusted`**: it crossed no limit. The newest 30 are kept.
+- **`trusted`**: it crossed no limit. The next section says which are kept.
 - **`suspicious`**: it has a warning. The newest 14 are kept, apart from the trusted ones.
 - **`unchanged`**: it has nothing new, but it follows a closed day, or the same day as the latest
   trusted backup. It has no warning and pushes out no trusted backup. The newest one is kept.
@@ -112,9 +113,23 @@ frozen, since the dates inside then count. An archive whose mark is overwritten 
 A plain tar has no checksum of its files' bytes, so damage to those isn't seen. It guards against a
 program that goes wrong, and not against someone who has the key and shapes files to fit the limits.
 
+## Which trusted backups are kept
+A trusted backup is kept while either of these holds:
+- It's among the newest 30.
+- It's the first of its night, and that night is among the 35 latest, by date, that have a trusted
+  backup. Its night is its `follows_day`, and the first is the oldest one that's kept.
+
+So up to 65 are kept, and an accepted backup counts like any other. They leave only when a believable
+upload is stored, never by time passing or by an acceptance.
+
+**A repeat is noticed only of a trusted backup that's kept.** With one upload a night, a round of up to
+35 stale files draws `sameness`, and a round of 36 or more can be trusted again and again. A file that
+wasn't its night's first is forgotten once 30 later ones are trusted.
+
 ## Backups from an earlier release
-They stay listed and downloadable, but they aren't measured again, and they count as undamaged. The
-earlier release can't open the data once this one has stored an upload.
+They stay listed and downloadable, and come under the rules above. But they aren't measured again, and
+those from before damage was looked for count as undamaged. The earlier release can't open the data
+once this one has stored an upload.
 - **A sender of archives that the earlier release didn't unpack, such as tars, may get warnings until a
   technician accepts one upload** that arrived after the upgrade, since its limits were learned from
   packed bytes. A sender whose archives are always damaged will.
@@ -135,7 +150,7 @@ hash of all but their ends.
   damaged, shares half of its blocks with the latest trusted backup, and against each trusted one has
   70% of the size, a variety within 12 points and 10 changed groups.
 - Recording a suspicious or unchanged upload leaves the trusted backups and the learned limits
-  exactly as they were. A believable one removes only those beyond the newest 30.
+  exactly as they were. A believable one removes just those that are no longer to be kept.
 - After a closed day, a repeat of the last believable backup isn't suspicious, unless it's another
   file and has become damaged. After another open day, a repeat of any trusted backup is.
 - `max_damaged` is 1 just when the last believable backup is damaged. While it's 0, a damaged archive

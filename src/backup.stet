@@ -1,4 +1,5 @@
 // What's kept about each upload.
+import time { Date }
 import server/attachments
 import ./calendar { BusinessDay }
 import ./profile { GroupCount, Percent, Profile }
@@ -44,6 +45,24 @@ pub data Change { shared_blocks: Percent, changed_groups: GroupCount }
 pub data Acceptance { by: Text, at: Moment, warnings: List<Warning> }
 
 // `day_of_work` is none unless the upload shows what an open day normally does to the file.
-pub data Trusted { upload: Upload, day_of_work: Change? = none, acceptance: Acceptance? = none }
+// An accepted backup may be removed before older ones are. So once a backup is the oldest that's
+// left from an acceptance on, `is_first_since_acceptance` marks the place.
+pub data Trusted {
+  upload: Upload,
+  day_of_work: Change? = none,
+  acceptance: Acceptance? = none,
+  is_first_since_acceptance: Bool = false,
+}
+
+pub fn Trusted.night(self) -> Date { @upload.day.date }
+
+pub fn Trusted.starts_new_normal(self) -> Bool {
+  @acceptance is not none or @is_first_since_acceptance
+}
+
+// Whether it's the same backup, with or without that mark.
+pub spec fn Trusted.is_same_as(self, other: Trusted) -> Bool {
+  @upload == other.upload and @day_of_work == other.day_of_work and @acceptance == other.acceptance
+}
 
 pub data Suspect { upload: Upload, warnings: List<Warning> }

@@ -4,9 +4,9 @@ import server/store
 import ./backup { Acceptance, Suspect, Trusted, Upload }
 import ./judge { judge, Verdict }
 import ./normal { Limits }
+import ./retention
 import ./warning { Warning }
 
-pub const trusted_kept = 30
 pub const suspects_kept = 14
 
 // Both lists are in order, oldest first.
@@ -31,14 +31,10 @@ pub fn History.receive(edit self, upload: Upload) -> Verdict {
     @trusted == old @trusted and @limits() == (old self).limits()
   }
 
-  // A believable one becomes the latest, and only those beyond the newest 30 make room for it.
-  claim if result is :believable(_) {
-    @last_believable()?.upload == upload
-      and @trusted[..@trusted.size - 1] == (old @trusted).last_items(29)
-  }
-
+  // A believable one becomes the latest, and only those that are due to leave make room for it.
   claim if result is :believable(day_of_work) {
-    @trusted.last() == Trusted { upload, day_of_work, acceptance: none }
+    @last_believable()?.upload == upload
+      and @trusted == retention.after_adding(old @trusted, upload, day_of_work)
   }
 
   // The others are kept too, in case they turn out to be right.
@@ -65,8 +61,7 @@ pub fn History.receive(edit self, upload: Upload) -> Verdict {
 
   verdict = judge(@trusted, upload)
   match verdict {
-    :believable(day_of_work) =>
-      push_within(edit @trusted, Trusted { upload, day_of_work }, trusted_kept)
+    :believable(day_of_work) => @trusted = retention.after_adding(@trusted, upload, day_of_work)
     :suspicious(warnings) =>
       push_within(edit @suspects, Suspect { upload, warnings }, suspects_kept)
     :unchanged => @last_unchanged = upload

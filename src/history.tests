@@ -13,9 +13,9 @@ fn sound_history(nights: Int) -> History {
   history
 }
 
-test "a sound sender is never warned about, and keeps its newest 30 backups" {
+test "a sound sender is never warned about, and keeps a backup from each of 35 nights" {
   history = sound_history(49)
-  kept = List.filled_by(34, at => at + 15).filter(night => night % 7 != 0)
+  kept = List.filled_by(40, at => at + 9).filter(night => night % 7 != 0)
   expect history.trusted.map(it => it.upload) == kept.map(night => upload_of(night, export(night)))
   expect history.suspects.is_empty() and history.open_warnings().is_empty()
 }
@@ -40,7 +40,7 @@ test "months of bad uploads push out no good copy, and the warning lasts through
     expect not history.open_warnings().is_empty()
   }
 
-  expect history.trusted == before.trusted and history.trusted.size == 30
+  expect history.trusted == before.trusted and history.trusted.size == 31
   expect history.suspects.size == 14
 
   expect history.receive(upload_of(100, export(37))) is :believable(_)
@@ -113,12 +113,12 @@ test "an accepted change is the new normal, and the old normal is then suspiciou
   before = sound_history(36)
   var history = copy before
   history.accept(history.receive_suspect(37, noise(5_000, 37)), "tess", Moment.epoch())
-  expect history.trusted[..30] == before.trusted and history.open_warnings().is_empty()
+  expect history.trusted[..31] == before.trusted and history.open_warnings().is_empty()
   expect history.limits() == Limits { min_size: 3_500, min_variety: 87, max_variety: 100 }
 
   _ = history.receive_suspect(38, export(38))
   expect history.receive(upload_of(39, noise(5_000, 39))) is :believable(_)
-  expect history.trusted.size == 30
+  expect history.trusted.size == 33
 }
 
 test "an empty, outdated or trusted upload can't be accepted" {

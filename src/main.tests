@@ -635,6 +635,7 @@ test "the owner sees the last believable backup, and can download any that's kep
 test "a believable upload deletes the oldest file, and suspicious ones never do" with scenarios {
   with_server(() => {
     salon = open_salon()
+    _ = upload(salon.program, bookings(9))  // The night's first stays.
     oldest = upload(salon.program, stamped(-1, bookings(10))).text_at("id")
     for days in 11..40 {
       expect upload(salon.program, bookings(days)).text_at("verdict") == "trusted"
@@ -645,7 +646,7 @@ test "a believable upload deletes the oldest file, and suspicious ones never do"
     }
 
     expect salon.file(oldest).bytes() == stamped(-1, bookings(10))
-    expect salon.ann.get("{salon.path}/uploads").int_at("uploads.size") == 30 + 14
+    expect salon.ann.get("{salon.path}/uploads").int_at("uploads.size") == 1 + 30 + 14
     expect count_files_containing("night -1") == 1
 
     expect upload(salon.program, bookings(40)).text_at("verdict") == "trusted"
@@ -721,6 +722,26 @@ test "a round of 31 stale files isn't trusted again" with scenarios {
     ids = month.map(file => expect_trusted(salon.night(file)))
     for file in month { expect_exact_repeat(salon.night(file)) }
     expect log_in("ann").get(salon.path).text_at("last_believable.id") == ids[30]
+  })
+}
+
+test "an older backup has no say in the limits, even once the accepted one is removed"
+    with scenarios {
+  with_server(() => {
+    salon = open_daily_salon()
+    first = expect_trusted(upload(salon.program, bookings(200)[..100_000]))
+    changed = upload(salon.program, bookings(40, seed: 2)[..20_000])
+    expect changed.text_at("verdict") == "suspicious"
+    expect salon.accept(salon.tess, changed.text_at("id")).status() == 200
+
+    ids = List.filled_by(32, at => {
+      expect_trusted(upload(salon.program, bookings(40, seed: u64(3 + at))[..20_000]))
+    })
+
+    power_loss()
+    start([])
+    expect salon.trusted_ids() == [first] + ids[2..]
+    expect salon.ann.get(salon.path).int_at("limits.min_size") == 14_000
   })
 }
 

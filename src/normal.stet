@@ -103,12 +103,12 @@ pub fn learn(trusted: [Trusted]) -> Limits {
 }
 
 // An accepted change is the new normal, so what came before it no longer counts.
-fn since_last_acceptance(trusted: [Trusted]) -> [Trusted] {
+pub fn since_last_acceptance(trusted: [Trusted]) -> [Trusted] {
   claim result.size <= trusted.size and result == trusted[trusted.size - result.size..]
-  claim result.size == trusted.size or result.first()?.acceptance is not none
-  claim every at in 1..result.size { result[at].acceptance is none }
+  claim result.size == trusted.size or result.first()?.starts_new_normal() == true
+  claim every at in 1..result.size { not result[at].starts_new_normal() }
 
-  start = trusted.find_last_where(it => it.acceptance is not none) else return trusted
+  start = trusted.find_last_where(it => it.starts_new_normal()) else return trusted
   trusted[start..]
 }
 
@@ -124,6 +124,6 @@ fn median(values: [Int]) -> Int {
 
 // Nothing that came before an accepted backup has any say in the limits.
 pub proof fn acceptance_starts_afresh(trusted: [Trusted], accepted: Size) {
-  require accepted < trusted.size and trusted[accepted].acceptance is not none
+  require accepted < trusted.size and trusted[accepted].starts_new_normal()
   claim learn(trusted) == learn(trusted[accepted..])
 }

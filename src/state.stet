@@ -4,8 +4,9 @@ import server/saved_state { Tx }
 import server/store
 import ./backup { Trusted }
 import ./calendar { Calendar }
-import ./history { History, trusted_kept }
+import ./history { History }
 import ./judge { judge }
+import ./retention
 
 pub const technician_role = 1
 
@@ -124,11 +125,10 @@ fn trusted_of(sender: read Sender?) -> [Trusted] {
 fn may_follow(before: [Trusted], after: [Trusted], role: Int) -> Bool {
   if after == before { return true }
   added = after.last() else return false
-  kept = after[..after.size - 1]
   if added.acceptance is none {
-    kept == before.last_items(trusted_kept - 1)
+    after == retention.after_adding(before, added.upload, added.day_of_work)
   } else {
-    role >= technician_role and kept == before
+    role >= technician_role and after[..after.size - 1] == before
   }
 }
 

@@ -64,9 +64,19 @@ fn history_of(nights: Int) -> History {
 }
 
 test "a trusted backup is removed only to make room for the next" {
-  full = row_with(history_of(30))
-  expect is_allowed(owner_role, full, row_with(history_of(31)))
-  expect not is_allowed(technician_role, full, row_with(history_of(each(0, 1, 29, 32))))
+  full = row_with(history_of(35))
+  expect is_allowed(owner_role, full, row_with(history_of(36)))
+  expect not is_allowed(technician_role, full, row_with(history_of(each(0, 1, 34, 37))))
+}
+
+test "making room can't drop a night, or start a new normal" {
+  (before, after) = (history_of(35).trusted, history_of(36).trusted)
+  expect may_follow(before, after, owner_role)
+  expect not may_follow(before, after[1..], technician_role)
+
+  var restarted = copy after
+  restarted[each(1, 34)].is_first_since_acceptance = true
+  expect not may_follow(before, restarted, technician_role)
 }
 
 test "only a technician accepts a suspicious upload" {

@@ -20,9 +20,9 @@ import ./views { UploadView }
 
 const max_upload_bytes = 1 << 30
 
-// The history bounds what a sender stores, at well under this. So suspicious uploads can't use up
-// the room that a good one needs.
-pub const quota_per_sender = attachments.Options { max_bytes_per_owner: 100 * max_upload_bytes }
+// The history bounds what a sender stores, at 80 files and those just accepted, which is well under
+// this. So suspicious uploads can't use up the room that a good one needs.
+pub const quota_per_sender = attachments.Options { max_bytes_per_owner: 135 * max_upload_bytes }
 
 // Each open upload holds a temporary file, which the quota doesn't count. This is by key and not by
 // sender, so that a stolen key's uploads can't shut out the key that replaces it.
