@@ -150,7 +150,10 @@ hash of all but their ends.
   damaged, shares half of its blocks with the latest trusted backup, and against each trusted one has
   70% of the size, a variety within 12 points and 10 changed groups.
 - Recording a suspicious or unchanged upload leaves the trusted backups and the learned limits
-  exactly as they were. A believable one removes just those that are no longer to be kept.
+  exactly as they were. A believable one removes just those that are neither among the newest 30 nor
+  the first of one of the 35 latest nights. However many come in one night, each of the 34 latest other
+  nights that had a trusted backup still has one.
+- Removing an accepted backup, or any other, doesn't change which of the rest have a say in the limits.
 - After a closed day, a repeat of the last believable backup isn't suspicious, unless it's another
   file and has become damaged. After another open day, a repeat of any trusted backup is.
 - `max_damaged` is 1 just when the last believable backup is damaged. While it's 0, a damaged archive

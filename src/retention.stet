@@ -63,12 +63,79 @@ spec fn places_kept(all: [Trusted], from: Int, to: Int) -> List<Int> {
 fn stays(all: [Trusted], at: Size) -> Bool {
   require at < all.size
 
-  night = all[at].night()
-  is_first_of_night = all[..at].all(it => it.night() != night)
-  at >= all.size - newest_kept or (is_first_of_night and nights_after(all, night) < nights_kept)
+  // This is the rule in README.md.
+  claim result
+    == (all.size - at <= 30
+      or (is_first_of_night(all, at) and nights_after(all, all[at].night()) + 1 <= 35))
+
+  at >= all.size - newest_kept
+    or (is_first_of_night(all, at) and nights_after(all, all[at].night()) < nights_kept)
+}
+
+fn is_first_of_night(all: [Trusted], at: Size) -> Bool {
+  require at < all.size
+  claim result == every earlier in 0..at { all[earlier].night() != all[at].night() }
+
+  all[..at].all(it => it.night() != all[at].night())
 }
 
 // Nights go by date, since a clock or a time zone may be set back.
 fn nights_after(all: [Trusted], night: Date) -> Int {
-  Set.of(all.map(it => it.night()).filter(it => it > night)).size
+  claim result == firsts_after(all, all.size, night).size
+
+  var nights = 0
+  for at, it in all {
+    invariant nights == firsts_after(all, at, night).size
+
+    if it.night() > night and is_first_of_night(all, at) { nights += 1 }
+  }
+
+  nights
+}
+
+spec fn firsts_after(all: [Trusted], to: Int, night: Date) -> List<Int> {
+  require to <= all.size
+
+  range_list(0, to).filter(at => all[at].night() > night and is_first_of_night(all, at))
+}
+
+// What would hurt the owner: one of the 34 latest other nights left with no backup. What this
+// requires is still so afterward, so it holds however many uploads come in the same night.
+pub proof fn earlier_night_keeps_a_backup(
+  trusted: [Trusted],
+  upload: Upload,
+  day_of_work: Change?,
+  night: Date,
+  later: [Date],
+) {
+  require later.size <= 33 and trusted.size < Size.max_items()
+  require trusted.any(it => it.night() == night)
+  require lists_nights_after(later + [upload.day.date], trusted, night)
+
+  spec after = after_adding(trusted, upload, day_of_work)
+  claim after.any(it => it.night() == night)
+  claim lists_nights_after(later + [upload.day.date], after, night)
+
+  spec all = trusted + [Trusted { upload, day_of_work }]
+  spec places = places_kept(all, 0, all.size)
+  prove lists_nights_after(later + [upload.day.date], all, night)
+  few_nights_after(all, night, later + [upload.day.date])
+  first = all.find_where(it => it.night() == night) else return
+  prove stays(all, first)
+  prove range_list(0, all.size)[first] == first
+  prove range_list(0, all.size).has(first)
+  prove places.has(first)
+  at = places.find(first) else return
+  prove after[at].night() == night
+}
+
+proof fn few_nights_after(all: [Trusted], night: Date, dates: [Date]) {
+  require lists_nights_after(dates, all, night)
+  claim nights_after(all, night) <= dates.size
+
+  pigeonhole(firsts_after(all, all.size, night), at => all[at].night(), dates)
+}
+
+spec fn lists_nights_after(dates: [Date], all: [Trusted], night: Date) -> Bool {
+  every it in all { it.night() <= night or dates.has(it.night()) }
 }
