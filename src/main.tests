@@ -725,6 +725,49 @@ test "a round of 31 stale files isn't trusted again" with scenarios {
   })
 }
 
+// Sends a file of 100,000 bytes, and cuts it by 4% on each of the next 16 nights. Returns the first
+// upload's id, and what's left of the file.
+fn Salon.waste_away(self) -> (Text, List<u8>) {
+  var file = copy bookings(200)[..100_000]
+  first = expect_trusted(@night(file))
+  for _ in 0..16 {
+    file.truncate(file.size * 96 / 100)
+    _ = expect_trusted(@night(file))
+  }
+
+  expect file.size == 52_035 and @ann.get(@path).int_at("limits.min_size") == 50_001
+  (first, file)
+}
+
+fn expect_shrinkage(reply: Reply, measured: Int, limit: Int) {
+  expect reply.text_at("verdict") == "suspicious" and reply.int_at("warnings.size") == 1
+  expect reply.text_at("warnings.0.kind") == "shrinkage"
+  expect reply.int_at("warnings.0.measured") == measured
+  expect reply.int_at("warnings.0.limit") == limit
+}
+
+test "a file that wastes away is warned of while a full copy is still kept" with scenarios {
+  with_server(() => {
+    salon = open_daily_salon()
+    (first, file) = salon.waste_away()
+    reply = salon.night(file[..file.size * 96 / 100])
+    expect_shrinkage(reply, 49_953, 50_001)
+    expect salon.file(first).bytes() == bookings(200)[..100_000]
+
+    accepted = salon.accept(salon.tess, reply.text_at("id"))
+    expect accepted.int_at("limits.min_size") == 34_968
+  })
+}
+
+test "half of the largest backup is too little, and one byte more is enough" with scenarios {
+  with_server(() => {
+    salon = open_daily_salon()
+    (_, file) = salon.waste_away()
+    expect_shrinkage(salon.night(file[..50_000]), 50_000, 50_001)
+    _ = expect_trusted(salon.night(file[..50_001]))
+  })
+}
+
 test "an older backup has no say in the limits, even once the accepted one is removed"
     with scenarios {
   with_server(() => {
