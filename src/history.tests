@@ -246,3 +246,24 @@ test "a round of up to 35 nights' files is never trusted again, whatever else th
     expect verdict is :suspicious([found]) and found.kind is :sameness and found.measured == 0
   }
 }
+
+type LostPerMille = Int where 20 <= it <= 290
+
+test "whatever came before, a file that loses 2% a night or more is stopped before half is gone" (
+  steps: Steps,
+  lost: LostPerMille,
+) {
+  var program = program_after(steps)
+  program.night += 300  // past any night that the steps reached
+  program.send()
+  (full_size, full_id) = (program.size, program.history.last_believable()?.upload.id)
+  for _ in 0..50 {
+    program.night += 1
+    program.size = program.size * (1_000 - lost) / 1_000
+    if program.history.receive(program.next_upload()) is :believable(_) {
+      expect program.size * 2 > full_size
+    }
+  }
+
+  expect program.history.trusted.any(it => it.upload.id == full_id)
+}

@@ -47,6 +47,13 @@ pub fn judge(trusted: [Trusted], upload: Upload) -> Verdict {
     upload.profile.size * 100 >= last.upload.profile.size * 70
   }
 
+  // Or in one that has come down to half of any backup since the last acceptance, however slowly.
+  claim if result is :believable(_) {
+    every it in normal.since_last_acceptance(trusted) {
+      upload.profile.size * 2 > it.upload.profile.size
+    }
+  }
+
   // Or trust in one that doesn't open, in place of one that does.
   claim if result is :believable(_) and upload.is_damaged {
     trusted.last() is some(last) and last.upload.is_damaged
