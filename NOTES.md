@@ -1,8 +1,7 @@
 # Notes
 
 ## Open questions about the spec
-- **Should a slow slide be warned of?** The spec names only sudden shrinkage, so a file that loses 4%
-  a night stays trusted. It could also be compared with the oldest copy that's kept.
+None.
 
 ## Rules that must always hold
 1. A suspicious upload never causes a trusted backup to be removed.
@@ -25,6 +24,8 @@
     files that README.md says stay packed. A file whose mark is overwritten is just another file.
 11. However many uploads come in one night, each of the 34 latest earlier nights that had a trusted
     backup still has one.
+12. A file with half the contents, or less, of a trusted backup that's kept never becomes my last
+    believable backup by itself, unless a technician has accepted an upload later than that backup.
 
 ## Other rules
 - An unchanged file after a closed day gets the verdict `unchanged`. It has no warning, but it isn't

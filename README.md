@@ -26,7 +26,7 @@ The owner joins, the technician sets up their sender, and the salon's computer u
     seq 1000 > backup; UPLOAD=$(curl -s $URL/uploads --oauth2-bearer $KEY -X POST -T backup | field id)
     curl -s $URL/senders/$SENDER --oauth2-bearer $ANN
 
-The owner sees the first upload as `last_believable`, and warnings such as "Sudden shrinkage:
+The owner sees the first upload as `last_believable`, and warnings such as "Shrinkage:
 measured 3893 bytes, below the limit of 34226." If the change was real, the technician accepts it:
 
     curl -s $URL/senders/$SENDER/uploads/$UPLOAD/accept --oauth2-bearer $TESS -X POST
@@ -76,14 +76,14 @@ read. They aren't unpacked either, so they're judged by their own bytes:
 - an archive that really holds more than 1 GiB, which for a gzipped tar includes its headers
 - a zip inside a self-extracting program, or any other format, such as bzip2, xz, zstd or 7z
 
-"Usual" is the median of the last 14 trusted backups, going back no further than the last one that a
-technician accepted, even if that one is no longer kept. For blocks, it counts only those that
-followed a day's work.
+"Usual" is the median of the last 14 trusted backups, and for blocks it counts only those that followed
+a day's work. "Largest" is of all the trusted backups that are kept. Neither goes back further than the
+last one that a technician accepted, even if that one is no longer kept.
 
 | Warning | Measurement | Limit |
 |-|-|-|
 | `damaged` | 1 if the archive can't be opened | `max_damaged`, which is 0, or 1 while the last believable backup is itself damaged |
-| `shrinkage` | Size of the contents | 70% of the usual size or of the latest, whichever is larger, and at least 1 byte |
+| `shrinkage` | Size of the contents | The greatest of 70% of the usual size, 70% of the latest, and 1 byte more than half of the largest, with the half rounded down. It's at least 1 byte |
 | `low_variety`, `high_variety` | Byte variety: entropy, from 0 to 100% | 12 points either side of the usual |
 | `few_shared` | Blocks shared with the latest trusted backup, estimated | Half the usual share, if that share is 20% or more |
 | `sameness` | How many of 512 groups of blocks differ from the closest trusted backup | A quarter of the usual number, but from 1 to 10 |
@@ -107,7 +107,7 @@ changes 24 or more. One with several such dates may never be.
   trusted backup. It has no warning and pushes out no trusted backup. The newest one is kept.
 
 It doesn't know what the contents mean. So it trusts any first upload that isn't empty or damaged,
-and misses slow decay, a frozen file that's encrypted afresh each night, and ransomware in contents
+and misses very slow decay, a frozen file that's encrypted afresh each night, and ransomware in contents
 that already look random. It may miss an archive that it doesn't unpack when that's cut short, or
 frozen, since the dates inside then count. An archive whose mark is overwritten is just another file.
 A plain tar has no checksum of its files' bytes, so damage to those isn't seen. It guards against a
@@ -125,6 +125,10 @@ upload is stored, never by time passing or by an acceptance.
 **A repeat is noticed only of a trusted backup that's kept.** With one upload a night, a round of up to
 35 stale files draws `sameness`, and a round of 36 or more can be trusted again and again. A file that
 wasn't its night's first is forgotten once 30 later ones are trusted.
+
+**A slide is noticed only if it halves the file while the larger copy is kept.** One that takes more
+than 35 nights with a trusted backup to do that is missed. With a backup every night, that's a loss of
+just under 2% a night, or less.
 
 ## Backups from an earlier release
 They stay listed and downloadable, and come under the rules above. But they aren't measured again, and
@@ -163,7 +167,8 @@ hash of all but their ends.
   was due. Each has the upload's measurement and the learned limit, and its message says which
   number is which.
 - No trusted backup is empty. Unless it's accepted, none repeats an earlier one that's kept, or has
-  contents under 70% of the size of the one before's.
+  contents under 70% of the size of the one before's, or had half or less of the contents of any that
+  was kept, from the last accepted one on.
 - No number in a zip or a tar can make this program's own unpacking code overflow or read outside a list. That
   leaves out the gzip library, and assumes that no file is over 2^56 bytes.
 

@@ -267,3 +267,12 @@ test "whatever came before, a file that loses 2% a night or more is stopped befo
 
   expect program.history.trusted.any(it => it.upload.id == full_id)
 }
+
+test "a file that loses under 2% a night is missed, as README.md says" {
+  var program = Program {}
+  for _ in 0..80 {
+    program.night += 1
+    program.size = program.size * 981 / 1_000
+    program.send()
+  }
+}

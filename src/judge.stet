@@ -227,4 +227,9 @@ pub proof fn sound_upload_is_believed(trusted: [Trusted], upload: Upload) {
   }
 
   claim judge(trusted, upload) is :believable(_)
+
+  spec (limits, measured) = (normal.learn(trusted), compare(trusted, upload))
+  prove upload.profile.size >= limits.min_size
+  prove limits.min_variety <= upload.profile.variety <= limits.max_variety
+  prove every kind in Kind.all { not crosses(kind, limits, upload, measured) }
 }

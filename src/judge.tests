@@ -104,3 +104,12 @@ test "only a closed day excuses a damaged archive that an earlier release truste
   expect kinds(judge(trusted, damaged(friday, export(1)))) == [:damaged, :sameness]
   expect kinds(judge(trusted, damaged(1, export(1)))) == [:damaged]
 }
+
+test "a wasted file that an earlier release trusted is still unchanged after a closed day" {
+  trusted = [
+    Trusted { upload: upload_of(1, bookings(30)) },
+    Trusted { upload: upload_of(2, bookings(10)) },
+  ]
+  expect judge(trusted, upload_of(sunday, bookings(10))) is :unchanged
+  expect kinds(judge(trusted, upload_of(friday, bookings(11)))) == [:shrinkage]
+}

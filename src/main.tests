@@ -542,7 +542,7 @@ test "a warning states the measurement and the limit" with scenarios {
     reply = salon.night("")
     expect reply.int_at("warnings.0.measured") == 0 and reply.int_at("warnings.0.limit") == 700
     expect reply.text_at("warnings.0.message")
-      == "Sudden shrinkage: measured 0 bytes, below the limit of 700."
+      == "Shrinkage: measured 0 bytes, below the limit of 700."
   })
 }
 

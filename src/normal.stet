@@ -37,6 +37,9 @@ pub fn learn(trusted: [Trusted]) -> Limits {
   claim result.min_size >= 1 and result.min_changed_groups >= 1
   claim if trusted.last() is some(last) { result.min_size * 100 >= last.upload.profile.size * 70 }
 
+  // So is half of any backup since the last acceptance.
+  claim every it in since_last_acceptance(trusted) { result.min_size * 2 > it.upload.profile.size }
+
   // Damage is within bounds just while the last believable backup is itself damaged.
   claim result.max_damaged == if trusted.last()?.upload.is_damaged == true { 1 } else { 0 }
 
@@ -44,7 +47,9 @@ pub fn learn(trusted: [Trusted]) -> Limits {
   claim if trusted.is_empty() { result == Limits {} }
   claim if trusted.last() is some(last) {
     sizes = since_last_acceptance(trusted).last_items(14).map(it => it.upload.profile.size)
-    result.min_size == max((max(median(sizes), last.upload.profile.size) * 70).ceil_div(100), 1)
+    since_last_acceptance(trusted).map(it => it.upload.profile.size).max() is some(largest)
+      and result.min_size
+        == max((max(median(sizes), last.upload.profile.size) * 70).ceil_div(100), largest / 2 + 1)
   }
 
   claim if not trusted.is_empty() {
@@ -81,9 +86,12 @@ pub fn learn(trusted: [Trusted]) -> Limits {
 
   // The median alone would lag behind a growing file, and the latest alone would follow a slide.
   usual_size = max(median(recent.map(it => it.upload.profile.size)), latest.upload.profile.size)
+
+  // The median follows a slide too, if it's slow enough, but the largest stays while it's kept.
+  largest_size = current.map(it => it.upload.profile.size).max() else panic("the latest is current")
   usual_variety = median(recent.map(it => it.upload.profile.variety))
   var limits = Limits {
-    min_size: max((usual_size * min_size_percent).ceil_div(100), 1),
+    min_size: max((usual_size * min_size_percent).ceil_div(100), largest_size / 2 + 1),
     min_variety: max(usual_variety - variety_tolerance, 0),
     max_variety: min(usual_variety + variety_tolerance, 100),
     max_damaged: latest.upload.damaged_count(),

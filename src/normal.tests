@@ -29,7 +29,13 @@ test "the size limit keeps up with a growing file, and doesn't follow a sliding 
   expect min_size([1_000, 1_000, 1_000, 800, 750]) == 700
 }
 
-test "only the last 14 backups count" {
+test "the size limit stays above half of the largest backup, however old that is" {
+  expect min_size([600, 1_000] + List.filled(40, 600)) == 501
+  expect min_size([1_001] + List.filled(40, 600)) == 501
+  expect min_size([1_002] + List.filled(40, 600)) == 502
+}
+
+test "only the last 14 backups count toward the usual size" {
   expect min_size(List.filled(20, 1_000) + List.filled(6, 800)) == 700
   expect min_size(List.filled(20, 1_000) + List.filled(7, 800)) == 560
 }

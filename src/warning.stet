@@ -3,7 +3,7 @@ import json { Json }
 import server/store
 
 pub table Kind | is_minimum: Bool | title: Str                    | unit: Str {
-  shrinkage    | true             | "Sudden shrinkage"            | " bytes"
+  shrinkage    | true             | "Shrinkage"                   | " bytes"
   low_variety  | true             | "Wholesale change"            | "% byte variety"
   high_variety | false            | "Wholesale change"            | "% byte variety"
   few_shared   | true             | "Wholesale change"            | "% shared blocks"

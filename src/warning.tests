@@ -3,8 +3,7 @@ fn message(kind: Kind, measured: Int, limit: Int) -> Text? {
 }
 
 test "each kind of warning states its measurement and its limit" {
-  expect message(:shrinkage, 0, 700)
-    == "Sudden shrinkage: measured 0 bytes, below the limit of 700."
+  expect message(:shrinkage, 0, 700) == "Shrinkage: measured 0 bytes, below the limit of 700."
   expect message(:low_variety, 3, 45)
     == "Wholesale change: measured 3% byte variety, below the limit of 45."
   expect message(:high_variety, 100, 69)
