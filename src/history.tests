@@ -121,6 +121,19 @@ test "an accepted change is the new normal, and the old normal is then suspiciou
   expect history.trusted.size == 33
 }
 
+test "a day's work after an acceptance isn't measured against what came before it" {
+  [after_like, after_unlike] = [1, 3].map(seed => {
+    var history = History.new()
+    _ = history.receive(upload_of(1, bookings(60, u64(seed))))
+    history.accept(history.receive_suspect(2, bookings(30, seed: 2)), "tess", Moment.epoch())
+    expect history.receive(upload_of(3, concat([bookings(60), "1,one more booking\n"])))
+      is :believable(_)
+    history.limits()
+  }) else panic("there were two histories")
+
+  expect after_like == after_unlike
+}
+
 test "an empty, outdated or trusted upload can't be accepted" {
   var history = sound_history(2)
   outdated = history.receive_suspect(3, bookings(5))
