@@ -233,3 +233,12 @@ pub proof fn sound_upload_is_believed(trusted: [Trusted], upload: Upload) {
   prove limits.min_variety <= upload.profile.variety <= limits.max_variety
   prove every kind in Kind.all { not crosses(kind, limits, upload, measured) }
 }
+
+// What's learned from an upload doesn't depend on anything from before the last acceptance.
+pub proof fn learning_starts_afresh(trusted: [Trusted], other: [Trusted], upload: Upload) {
+  require normal.since_last_acceptance(trusted) == normal.since_last_acceptance(other)
+  claim if judge(trusted, upload) is :believable(learned)
+      and judge(other, upload) is :believable(other_learned) {
+    learned == other_learned
+  }
+}
