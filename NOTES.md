@@ -52,6 +52,8 @@ None.
   normal. For days on which nothing changes, use the calendar.
 - Accepting can leave more trusted backups than README.md says are kept, until the next believable
   upload.
+- A backup from before the last accepted one has no say in any limit, but a repeat of it still draws
+  `sameness` while it's kept.
 - Until a sender has shown a day's work, at first or after an acceptance, its blocks are checked only
   for an exact repeat.
 - A night whose date is in the future, because the clock was wrong, counts among the 35 latest.

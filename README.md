@@ -148,8 +148,8 @@ hash of all but their ends.
 - An upload follows the day of the latest noon on the salon's clock. That day is closed just if the
   sender's calendar lists its date or its weekday. The time zone library is taken on trust.
 - Each learned limit is exactly as in the table above. Nothing from before an accepted backup has a say
-  in them, and a day's work is learned only from a trusted backup that follows an open day, on another
-  day than the one before it.
+  in them, or in how a day's work is measured. That's learned only from a trusted backup that follows an
+  open day, on another day than the one before it.
 - An upload is trusted just if it's within every limit. So one is always trusted if it isn't empty or
   damaged, shares half of its blocks with the latest trusted backup, and against each trusted one has
   70% of the size, a variety within 12 points and 10 changed groups.

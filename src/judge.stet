@@ -89,9 +89,11 @@ pub fn judge(trusted: [Trusted], upload: Upload) -> Verdict {
     }
   }
 
-  // A day's work is learned just from an open day's first backup, and is what really changed.
+  // A day's work is learned just from an open day's first backup, and is what really changed from
+  // the backups that have a say in the limits.
   claim if result is :believable(day_of_work) {
-    day_of_work == if was_work_due { measured } else { none }
+    day_of_work
+      == if was_work_due { compare(normal.since_last_acceptance(trusted), upload) } else { none }
   }
 
   is_change_due = is_after_work(trusted, upload)
@@ -99,10 +101,11 @@ pub fn judge(trusted: [Trusted], upload: Upload) -> Verdict {
     return :unchanged
   }
 
-  change = compare(trusted, upload)
-  warnings = limits_crossed(normal.learn(trusted), upload, change)
+  warnings = limits_crossed(normal.learn(trusted), upload, compare(trusted, upload))
   if warnings.is_empty() {
-    return :believable(if is_change_due { change } else { none })
+    // This goes into the limits, so nothing from before an acceptance may affect it.
+    current = normal.since_last_acceptance(trusted)
+    return :believable(if is_change_due { compare(current, upload) } else { none })
   }
 
   if is_change_due { return :suspicious(warnings) }
