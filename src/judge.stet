@@ -231,10 +231,14 @@ pub proof fn sound_upload_is_believed(trusted: [Trusted], upload: Upload) {
 
   claim judge(trusted, upload) is :believable(_)
 
-  spec (limits, measured) = (normal.learn(trusted), compare(trusted, upload))
-  prove upload.profile.size >= limits.min_size
+  // The usual variety is that of one of these.
+  spec recent = normal.since_last_acceptance(trusted).last_items(14)
+  prove every it in recent {
+    (upload.profile.variety - it.upload.profile.variety).abs() <= 12
+  }
+
+  spec limits = normal.learn(trusted)
   prove limits.min_variety <= upload.profile.variety <= limits.max_variety
-  prove every kind in Kind.all { not crosses(kind, limits, upload, measured) }
 }
 
 // What's learned from an upload doesn't depend on anything from before the last acceptance.

@@ -23,20 +23,14 @@ pub fn after_adding(trusted: [Trusted], upload: Upload, day_of_work: Change?) ->
 
   all = trusted + [Trusted { upload, day_of_work }]
   normal_start = all.size - since_last_acceptance(all).size
-  prove all == trusted + [added]
-  prove normal_start == start
-  spec early = places_kept(all, 0, start)
-  spec late = places_kept(all, start, all.size)
-  prove range_list(0, all.size) == range_list(0, start) + range_list(start, all.size)
-  prove places == early + late
-  prove late.last() == trusted.size
-  prove every place in early { 0 <= place < start }
-  prove every place in late { start <= place < all.size }
-  prove places.count(place => place >= start) == late.size
-  prove every at in 1..late.size { late[at] > start }
+  prove all == trusted + [added] and normal_start == start
+  proof places_split(all, start)
+
   outdated = kept_between(all, 0, normal_start)
   var current = kept_between(all, normal_start, all.size)
   if not outdated.is_empty() { current[0].is_first_since_acceptance = true }
+
+  spec late = places_kept(all, start, all.size)
   prove every at in 1..current.size { not current[at].starts_new_normal() }
   prove every at, place in late { current[at].is_same_as(all[place]) }
   outdated + current
@@ -58,6 +52,20 @@ spec fn places_kept(all: [Trusted], from: Int, to: Int) -> List<Int> {
   require 0 <= from and to <= all.size
 
   range_list(from, to).filter(at => stays(all, at))
+}
+
+proof fn places_split(all: [Trusted], start: Int) {
+  require 0 <= start < all.size <= Size.max_items()
+
+  spec (early, late) = (places_kept(all, 0, start), places_kept(all, start, all.size))
+  claim places_kept(all, 0, all.size) == early + late
+  claim late.last() == all.size - 1
+  claim (early + late).count(place => place >= start) == late.size
+  claim every at in 1..late.size { late[at] > start }
+
+  prove range_list(0, all.size) == range_list(0, start) + range_list(start, all.size)
+  prove every place in early { 0 <= place < start }
+  prove every place in late { start <= place < all.size }
 }
 
 fn stays(all: [Trusted], at: Size) -> Bool {
@@ -85,8 +93,6 @@ fn nights_after(all: [Trusted], night: Date) -> Int {
 
   var nights = 0
   for at, it in all {
-    invariant nights == firsts_after(all, at, night).size
-
     if it.night() > night and is_first_of_night(all, at) { nights += 1 }
   }
 
@@ -118,13 +124,10 @@ pub proof fn earlier_night_keeps_a_backup(
 
   spec all = trusted + [Trusted { upload, day_of_work }]
   spec places = places_kept(all, 0, all.size)
-  prove lists_nights_after(later + [upload.day.date], all, night)
   few_nights_after(all, night, later + [upload.day.date])
   first = all.find_where(it => it.night() == night) else return
-  prove stays(all, first)
   prove range_list(0, all.size)[first] == first
   prove range_list(0, all.size).has(first)
-  prove places.has(first)
   at = places.find(first) else return
   prove after[at].night() == night
 }
