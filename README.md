@@ -83,7 +83,7 @@ last one that a technician accepted, even if that one is no longer kept.
 | Warning | Measurement | Limit |
 |-|-|-|
 | `damaged` | 1 if the archive can't be opened | `max_damaged`, which is 0, or 1 while the last believable backup is itself damaged |
-| `shrinkage` | Size of the contents | The greatest of 70% of the usual size, 70% of the latest, and 1 byte more than half of the largest, with the half rounded down. It's at least 1 byte |
+| `shrinkage` | Size of the contents | The greatest of these: 70% of the usual size; 70% of the latest; and half of the largest, rounded down, plus 1 byte. With no backup yet, it's 1 byte |
 | `low_variety`, `high_variety` | Byte variety: entropy, from 0 to 100% | 12 points either side of the usual |
 | `few_shared` | Blocks shared with the latest trusted backup, estimated | Half the usual share, if that share is 20% or more |
 | `sameness` | How many of 512 groups of blocks differ from the closest trusted backup | A quarter of the usual number, but from 1 to 10 |
@@ -126,9 +126,9 @@ upload is stored, never by time passing or by an acceptance.
 35 stale files draws `sameness`, and a round of 36 or more can be trusted again and again. A file that
 wasn't its night's first is forgotten once 30 later ones are trusted.
 
-**A slide is noticed only if it halves the file while the larger copy is kept.** One that takes more
-than 35 nights with a trusted backup to do that is missed. With a backup every night, that's a loss of
-just under 2% a night, or less.
+**A slow slide is noticed only if it halves the file while the larger copy is kept.** One that takes
+more than 35 nights with a trusted backup to do that is missed. With a backup every night, a loss of 2%
+a night is caught, and one of 1.9% isn't.
 
 ## Backups from an earlier release
 They stay listed and downloadable, and come under the rules above. But they aren't measured again, and
@@ -137,6 +137,8 @@ once this one has stored an upload.
 - **A sender of archives that the earlier release didn't unpack, such as tars, may get warnings until a
   technician accepts one upload** that arrived after the upgrade, since its limits were learned from
   packed bytes. A sender whose archives are always damaged will.
+- A file that had already wasted to half of a backup that's kept draws `shrinkage` from its next change
+  on, until it's restored or a technician accepts it.
 - The very same file is still an exact repeat of such a backup. One that's dated or packed afresh is
   left to the limits, so a program that's frozen during the upgrade may be trusted once more.
 
@@ -159,16 +161,16 @@ hash of all but their ends.
   nights that had a trusted backup still has one.
 - Removing an accepted backup, or any other, doesn't change which of the rest have a say in the limits.
 - After a closed day, a repeat of the last believable backup isn't suspicious, unless it's another
-  file and has become damaged. After another open day, a repeat of any trusted backup is.
+  file and has become damaged. After another open day, a repeat of any that's kept is.
 - `max_damaged` is 1 just when the last believable backup is damaged. While it's 0, a damaged archive
   isn't trusted unless it's accepted, and its first warning is `damaged`. Only the very same file as
   that backup is spared the warning, after a closed day.
 - A suspicious upload has a warning for each limit that it crossed, except for `sameness` when no work
   was due. Each has the upload's measurement and the learned limit, and its message says which
   number is which.
-- No trusted backup is empty. Unless it's accepted, none repeats an earlier one that's kept, or has
-  contents under 70% of the size of the one before's, or had half or less of the contents of any that
-  was kept, from the last accepted one on.
+- No trusted backup is empty. Unless it's accepted, an upload isn't trusted if it repeats one that's
+  kept, or its contents are under 70% of the size of the latest's, or they're half or less of those of
+  any that's kept, from the last accepted one on.
 - No number in a zip or a tar can make this program's own unpacking code overflow or read outside a list. That
   leaves out the gzip library, and assumes that no file is over 2^56 bytes.
 
@@ -208,7 +210,7 @@ store's word for what it saves, and the sign-in library's for who is calling.
 
 ### Only tested
 Unpacking archives and finding their damage, measuring their contents, leaving out just the ends, how
-well the groups of blocks estimate a change, a technician's list of senders, issuing and ending keys,
-that the handlers pass on the right upload, damage and time, that an acceptance is saved, the limits
-on a key's open uploads, storing any archive, and getting files back byte for byte after races,
-crashes and a full disk.
+well the groups of blocks estimate a change, how long a round of stale files or how slow a slide is
+caught, a technician's list of senders, issuing and ending keys, that the handlers pass on the right
+upload, damage and time, that an acceptance is saved, the limits on a key's open uploads, storing any
+archive, and getting files back byte for byte after races, crashes and a full disk.
