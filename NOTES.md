@@ -1,7 +1,9 @@
 # Notes
 
 ## Open questions about the spec
-None.
+- A sender's last alert says `no_backup_yet`, and then its first backup comes, which makes no alert.
+  Should the next restart make one, since `ok` isn't the status of its last alert? It doesn't, since
+  the status has stayed the same. If that backup came while `ALERT_URL` wasn't set, it does get one.
 
 ## Rules that must always hold
 1. A suspicious upload never causes a trusted backup to be removed.
@@ -26,6 +28,12 @@ None.
     backup still has one.
 12. A file with half the contents, or less, of a trusted backup that's kept never becomes my last
     believable backup by itself, unless a technician has accepted an upload later than that backup.
+13. A sender is never `ok` or `no_backup_yet` while it has missed more nights than its calendar allows.
+    Missed nights remove no backup and change no learned limit or verdict.
+14. With `ALERT_URL` set, a sender's newest alert is never dropped undelivered, and an address that's
+    down or slow never delays or fails an upload.
+15. An alert holds no key, token or bytes of a backup. The service calls no address but `ALERT_URL`,
+    follows no redirect, and calls nothing without that setting.
 
 ## Other rules
 - An unchanged file after a closed day gets the verdict `unchanged`. It has no warning, but it isn't
@@ -42,10 +50,16 @@ None.
 - Technicians run the service, and look after every sender on it.
 - The limits, and how many copies are kept, are those in README.md.
 - An upload's day is fixed by when it began and by the calendar at that time. Marking a day closed
-  afterward doesn't lift a warning.
+  afterward doesn't lift that upload's warning, though it can lower `missed_nights`.
 - A sender's status stays `suspicious` until a later upload is trusted, or the newest suspicious one
   is accepted. An `unchanged` upload doesn't clear it.
-- A sender that stops uploading gets no warning. Its last believable backup just grows old.
+- A sender that has missed more nights than its calendar allows is `overdue`, unless it's `suspicious`.
+  README.md says how they're counted, and when a change of status makes an alert.
+- The night in which a sender was added is found by its time zone as it is now.
+- A last believable backup that's dated in the future, because the clock was wrong, leaves
+  `missed_nights` at 0 until that night has passed or another upload is trusted.
+- Setting the clock back can end `overdue`, which makes an alert like any other change.
+- Alerts that are waiting when `ALERT_URL` is unset or changed are kept, and go to the next address.
 - An empty file can't be accepted, and nor can an archive whose contents are empty, or an upload
   that's older than the last believable one.
 - Accepting an upload doesn't judge the other suspicious ones again, and doesn't make an exact repeat
