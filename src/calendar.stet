@@ -10,8 +10,15 @@ pub type ZoneName = Text
 
 pub type Weekdays = List<Weekday> where it.size <= 7
 pub type Dates = List<Date> where it.size <= 2_000
+pub type AllowedNights = Int where 0 <= it <= 31
 
-pub data Calendar { time_zone: ZoneName, closed_weekdays: Weekdays = [], closed_dates: Dates = [] }
+pub data Calendar {
+  time_zone: ZoneName,
+  closed_weekdays: Weekdays = [],
+  closed_dates: Dates = [],
+  max_missed_nights: AllowedNights = 0,
+}
+
 pub Calendar is Json
 
 pub data BusinessDay { date: Date, is_closed: Bool }

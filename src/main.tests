@@ -129,7 +129,25 @@ test "an owner says when their salon is closed" with scenarios {
     expect bo.put("{path}/calendar", `{"time_zone":"UTC"}`).status() == 404
     expect ann.put("{path}/calendar", calendar.replace("Paris", "Atlantis")).status() == 400
     expect ann.put("{path}/calendar", calendar.replace("12-25", "02-30")).status() == 400
-    expect ann.get(path).json_at("calendar") == calendar
+    expect ann.get(path).json_at("calendar") == calendar.replace("]}", `],"max_missed_nights":0}`)
+  })
+}
+
+test "a calendar allows from 0 to 31 missed nights" with scenarios {
+  with_server(() => {
+    salon = open_salon()
+    calendar = `{"time_zone":"UTC","max_missed_nights":N}`
+    for allowed in ["0", "31"] {
+      reply = salon.ann.put("{salon.path}/calendar", calendar.replace("N", allowed))
+      expect reply.json_at("calendar.max_missed_nights") == allowed
+    }
+
+    before = salon.ann.get(salon.path).body
+    for bad in ["32", "-1", "1.5", "null", `"1"`] {
+      expect salon.ann.put("{salon.path}/calendar", calendar.replace("N", bad)).status() == 400
+    }
+
+    expect salon.ann.get(salon.path).body == before
   })
 }
 
