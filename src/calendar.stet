@@ -27,8 +27,21 @@ pub fn Calendar.is_closed(self, date: Date) -> Bool {
   claim result
     == (@closed_dates.has(date) or any weekday in @closed_weekdays { falls_on(date, weekday) })
 
-  @closed_dates.has(date) or @closed_weekdays.has(Weekday.all[date.weekday() - 1])
+  @closed_dates.has(date) or @closed_weekdays.has(weekday_of(date))
 }
+
+// How many open days come after `start` and before `end`.
+pub fn Calendar.open_days_between(self, start: Date, end: Date) -> Int {
+  claim result == start.through(end).count(day => start < day < end and not @is_closed(day))
+
+  // A sender may be silent for years, and have 2,000 dates.
+  closed_dates = Set.of(@closed_dates)
+  start.through(end).count(day => {
+    start < day < end and not closed_dates.has(day) and not @closed_weekdays.has(weekday_of(day))
+  })
+}
+
+fn weekday_of(date: Date) -> Weekday { Weekday.all[date.weekday() - 1] }
 
 // Day 0 is January 1, 1970, which was a Thursday.
 spec fn falls_on(date: Date, weekday: Weekday) -> Bool {

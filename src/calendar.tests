@@ -31,3 +31,15 @@ test "a salon is closed on its weekdays and its dates, in any order, and on no o
   closed = march(1).through(march(14)).filter(date => calendar.is_closed(date))
   expect closed == [march(1), march(3), march(7), march(8), march(11), march(14)]
 }
+
+test "the open days between two dates leave out both, and each closed day once" {
+  calendar = Calendar {
+    time_zone: "UTC",
+    closed_weekdays: [:sunday, :sunday],
+    closed_dates: [march(11), march(7), march(3), march(3), march(20)],
+  }
+
+  expect calendar.open_days_between(march(1), march(15)) == 9
+  expect calendar.open_days_between(march(4), march(6)) == 1
+  expect calendar.open_days_between(march(5), march(each(1, 4, 5, 6))) == 0
+}

@@ -4,11 +4,12 @@ import codec
 import json
 import sha256
 import tasks
+import time
 import server/access_test { Customer }
 import server/request_search
 import server/scenarios {
-  Reply, TestClient, anonymous, as_user, becomes_true, count_files_containing, day, move_clock,
-  power_loss, set_disk_fault, start, wait,
+  Reply, TestClient, anonymous, as_user, becomes_true, checkpoint, count_files_containing, day,
+  move_clock, power_loss, set_disk_fault, start, wait,
 }
 import server/two_worlds
 import ./calendar { Weekday }
@@ -1025,4 +1026,52 @@ test "no reply to another customer or their key depends on Ann's backups" with s
 
 test "no sequence of requests breaks a rule" (seed: request_search.Seed) with scenarios {
   request_search.run(with_server, seed, set_up_customer)
+}
+
+// Moves the clock to a time in March 2027, on the clock that Paris keeps until the 28th.
+fn move_to(day_of_march: Int, wall_clock: Str) {
+  moment =
+    time.parse("2027-03-{day_of_march.zero_pad(2)}T{wall_clock}:00+01:00") else panic("not a time")
+  move_clock(moment - Moment.from_ms(checkpoint().at))
+}
+
+// It's closed on Sundays, and has any other members that are given.
+fn paris_calendar(more: Str = "") -> Text {
+  `{"time_zone":"Europe/Paris","closed_weekdays":["sunday"]` + more + "}"
+}
+
+fn add_paris_salon(owner: TestClient, tess: TestClient, name: Str = "ann") -> Salon {
+  sender = `{"owner":"OWNER","name":"Appointments","calendar":` + paris_calendar() + "}"
+  path = "/senders/{tess.post("/senders", sender.replace("OWNER", name)).text_at("id")}"
+  Salon { ann: owner, tess, program: program_with_key(tess, path, "program of {path}"), path }
+}
+
+// Its only backup is from 22:00 on a Friday in March.
+fn paris_salon_with_backup(friday: Int = 5) -> Salon {
+  move_to(friday, "22:00")
+  salon = add_paris_salon(sign_up("ann"), log_in("tess"))
+  _ = expect_trusted(upload(salon.program, bookings(30)))
+  salon
+}
+
+fn Salon.missed_nights(self) -> Int { @ann.get(@path).int_at("missed_nights") }
+
+test "a night is missed at noon on the next day, unless it follows a closed day" with scenarios {
+  with_server(() => {
+    salon = paris_salon_with_backup()
+    for (date, wall_clock, missed) in [
+      (7, "11:59", 0),
+      (7, "12:00", 1),
+      (8, "12:00", 1),
+      (9, "11:59", 1),
+      (9, "12:00", 2),
+    ] {
+      move_to(date, wall_clock)
+      expect salon.missed_nights() == missed
+    }
+
+    move_to(9, "22:00")
+    _ = expect_trusted(upload(salon.program, bookings(31)))
+    expect salon.missed_nights() == 0
+  })
 }

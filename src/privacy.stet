@@ -42,17 +42,18 @@ pub fn page_keeps_secret(
   caller: SignedIn<Text>,
   secret: Secret,
   wanted: Wanted,
+  now: Moment,
 ) -> ProofOnly<Bool> fails nothing {
   claim result
 
   // The caller has the same senders both times, in the same order, and a page shows only those.
   if not secret.is_hidden_from(state, caller.id, caller.role) { return proof_only(true) }
-  before = outcome(() => senders.page_for(state, caller, wanted))
+  before = outcome(() => senders.page_for(state, caller, wanted, now))
   own_before = access.own_sender_ids(state, caller)
   state.senders.put(secret.id, secret.row)
   own_after = access.own_sender_ids(state, caller)
   proof same_members_sorted(own_before, own_after, (a, b) => a < b)
-  after = outcome(() => senders.page_for(state, caller, wanted))
+  after = outcome(() => senders.page_for(state, caller, wanted, now))
   prove if before is :replied(a) and after is :replied(b) {
     every at in 0..a.senders.size { identical(a.senders[at], b.senders[at]) }
   }
@@ -65,10 +66,11 @@ pub fn sender_keeps_secret(
   caller: SignedIn<Text>,
   secret: Secret,
   id: Str,
+  now: Moment,
 ) -> ProofOnly<Bool> fails nothing {
   claim result
 
-  keeps_secret(edit state, caller, secret, it => senders.view_for(it, caller, id))
+  keeps_secret(edit state, caller, secret, it => senders.view_for(it, caller, id, now))
 }
 
 pub fn upload_list_keeps_secret(

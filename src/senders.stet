@@ -28,9 +28,10 @@ fn create(technician: Staff<Text>, request: Request, new: NewSender) -> Response
   database.write(request, technician, (state, tx) => {
     access.permit_technician(tx)
     owner = error.check_field("owner", tx.members.by_name(new.owner), "isn't a member's name")
-    (id, sender) = (tx.new_id(), Sender { name: new.name, calendar: new.calendar })
+    id = tx.new_id()
+    sender = Sender { name: new.name, calendar: new.calendar, added_at: tx.now }
     state.senders.insert(id, Private(owner.id, sender))
-    Created(sender_view(id, sender)).respond()
+    Created(sender_view(id, sender, tx.now)).respond()
   })
 }
 
@@ -44,10 +45,11 @@ SenderPage is Json { writes_null = true }
 // privacy.stet proves that the next three replies give nothing away, so keep logic out of their
 // handlers.
 fn list(caller: SignedIn<Text>, request: Request, wanted: Wanted) -> SenderPage {
-  database.read(request, state => page_for(state, caller, wanted))
+  now = Clock.now()
+  database.read(request, state => page_for(state, caller, wanted, now))
 }
 
-pub fn page_for(state: State, caller: SignedIn<Text>, wanted: Wanted) -> SenderPage {
+pub fn page_for(state: State, caller: SignedIn<Text>, wanted: Wanted, now: Moment) -> SenderPage {
   // An owner gets the next of their own senders, with none left out.
   spec due = access.own_sender_ids(state, caller).filter(id => id > wanted.after)
   claim if caller.role < technician_role {
@@ -55,23 +57,25 @@ pub fn page_for(state: State, caller: SignedIn<Text>, wanted: Wanted) -> SenderP
       and result.senders.size == min(due.size, wanted.limit)
       and result.next == (if due.size > wanted.limit { due.get(wanted.limit - 1) } else { none })
       and every at, shown in result.senders {
-        state.sender_at(due[at]) is some(sender) and identical(shown, sender_view(due[at], sender))
+        state.sender_at(due[at]) is some(sender)
+          and identical(shown, sender_view(due[at], sender, now))
       }
   }
 
   ids = access.sender_ids(state, caller, wanted.after, wanted.limit + 1)
   SenderPage {
-    senders: ids.first_items(wanted.limit).map(id => view_for(state, caller, id)),
+    senders: ids.first_items(wanted.limit).map(id => view_for(state, caller, id, now)),
     next: if ids.size > wanted.limit { ids[wanted.limit - 1] } else { none },
   }
 }
 
 fn show(caller: SignedIn<Text>, request: Request, id: Str) -> SenderView {
-  database.read(request, state => view_for(state, caller, id))
+  now = Clock.now()
+  database.read(request, state => view_for(state, caller, id, now))
 }
 
-pub fn view_for(state: State, caller: SignedIn<Text>, id: Str) -> SenderView {
-  sender_view(id, access.sender(state, caller, id))
+pub fn view_for(state: State, caller: SignedIn<Text>, id: Str, now: Moment) -> SenderView {
+  sender_view(id, access.sender(state, caller, id), now)
 }
 
 fn set_calendar(caller: SignedIn<Text>, request: Request, id: Str, calendar: Calendar) -> Response {
@@ -93,7 +97,7 @@ pub fn change_calendar(edit state: State, tx: Tx, id: Str, calendar: Calendar) -
 
   sender = Sender { ..access.sender_to_change(state, tx, id), calendar }
   state.replace_sender(id, sender)
-  sender_view(id, sender)
+  sender_view(id, sender, tx.now)
 }
 
 // A sender has one key, so this ends the one before. A key outlasts the session that made it, so

@@ -13,7 +13,13 @@ pub const technician_role = 1
 pub type SenderName = Text where 1 <= it.char_count() <= 200
 
 // A program that uploads backups, such as one salon's appointment book.
-pub data Sender { name: SenderName, calendar: Calendar, history: History = History.new() }
+// An earlier release didn't record `added_at`.
+pub data Sender {
+  name: SenderName,
+  calendar: Calendar,
+  history: History = History.new(),
+  added_at: Moment? = none,
+}
 
 pub data SenderIndexes { pub owner: store.Index<Text> }
 

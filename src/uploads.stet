@@ -191,7 +191,7 @@ fn accept(technician: Staff<Text>, request: Request, id: Str, upload_id: Str) ->
     member = tx.members.get(tx.user_id) else panic("the caller was checked in this change")
     sender.history.accept(upload_id, member.name, tx.now) catch why { fail explain(why) }
     state.replace_sender(id, sender)
-    http.json_of(200, views.sender_view(id, sender))
+    http.json_of(200, views.sender_view(id, sender, tx.now))
   })
 }
 

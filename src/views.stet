@@ -8,6 +8,7 @@ import ./history { History }
 import ./judge { Verdict }
 import ./normal { Limits }
 import ./state { Sender }
+import ./status
 import ./warning { Kind, Warning }
 
 pub data WarningView is Json { kind: Kind, measured: Int, limit: Int, message: Text }
@@ -155,6 +156,7 @@ pub data SenderView {
   name: Text,
   status: Status,
   warnings: List<WarningView>,
+  missed_nights: Int,
   last_believable: UploadView?,
   limits: Limits,
   calendar: Calendar,
@@ -162,7 +164,7 @@ pub data SenderView {
 
 pub SenderView is Json { writes_null = true }
 
-pub fn sender_view(id: Str, sender: Sender) -> SenderView {
+pub fn sender_view(id: Str, sender: Sender, now: Moment) -> SenderView {
   // The owner is shown the newest trusted backup, and never any other upload in its place.
   claim result.last_believable?.id == sender.history.trusted.last()?.upload.id
   claim if sender.history.trusted.last() is some(newest) {
@@ -171,6 +173,7 @@ pub fn sender_view(id: Str, sender: Sender) -> SenderView {
 
   claim state_all(result.warnings, sender.history.open_warnings())
   claim (result.status is :suspicious) == not sender.history.open_warnings().is_empty()
+  claim result.missed_nights == status.missed_nights(sender, now)
   claim result.limits == normal.learn(sender.history.trusted)
   claim result.id == id and result.name == sender.name and result.calendar == sender.calendar
 
@@ -195,6 +198,7 @@ pub fn sender_view(id: Str, sender: Sender) -> SenderView {
       :ok
     },
     warnings,
+    missed_nights: status.missed_nights(sender, now),
     last_believable,
     limits: sender.history.limits(),
     calendar: sender.calendar,
