@@ -201,6 +201,7 @@ spec fn states(it: Warning, limits: Limits, upload: Upload, change: Change?) -> 
     :sameness => change is some(c)
       and it.measured == c.changed_groups
       and it.limit == limits.min_changed_groups
+    :missed => false  // Only a sender has this warning.
   }
 }
 
@@ -212,6 +213,7 @@ spec fn crosses(kind: Kind, limits: Limits, upload: Upload, change: Change?) -> 
     :high_variety => upload.profile.variety > limits.max_variety
     :few_shared => change is some(it) and it.shared_blocks < limits.min_shared_blocks
     :sameness => change is some(it) and it.changed_groups < limits.min_changed_groups
+    :missed => false
   }
 }
 

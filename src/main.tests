@@ -479,20 +479,22 @@ type Event =
 type Events = List<Event> where it.size <= 10
 
 // What its receipt said of an upload.
-data Told { id: Text, verdict: Text, warnings: Text, is_empty: Bool }
+data Told { id: Text, verdict: Text, warnings: Text, is_empty: Bool, sent_at: Int }
 
 // The proofs take a greater id to mean a later upload. This goes by the order of sending.
 test "the status, the list and each acceptance follow from the receipts" (events: Events)
     with scenarios {
   with_server(() => {
     salon = open_salon()
-    var told = List<Told>()
+    var told = List<Told>(), closed_weekdays: List<Weekday> = [:sunday]
     for at, event in events {
       match event {
         :sends(export, is_closed) => {
-          closed = if is_closed { Weekday.all.map(it => it.name) } else { [] }
+          closed_weekdays = Weekday.all.filter(_ => is_closed)
+          closed = closed_weekdays.map(it => it.name)
           calendar = json.object().put("time_zone", "UTC").put("closed_weekdays", closed)
           expect salon.ann.put("{salon.path}/calendar", calendar.finish()).status() == 200
+          sent_at = checkpoint().at
           reply = salon.night(export.contents(at + 1))
           (id, verdict) = (reply.text_at("id"), reply.text_at("verdict"))
           if verdict == "unchanged" { told.retain(it => it.verdict != "unchanged") }
@@ -501,6 +503,7 @@ test "the status, the list and each acceptance follow from the receipts" (events
             verdict,
             warnings: reply.json_at("warnings"),
             is_empty: export is :empty,
+            sent_at,
           })
         }
         :accepts(nth_newest) => if Size.of(told.size - nth_newest) is some(chosen) {
@@ -519,7 +522,7 @@ test "the status, the list and each acceptance follow from the receipts" (events
         }
       }
 
-      expect_shown(salon, told)
+      expect_shown(salon, told, closed_weekdays)
     }
   })
 }
@@ -530,13 +533,28 @@ fn why_refused(told: [Told], chosen: Size) -> Text? {
   if told[chosen..].any(it => it.verdict == "trusted") { "superseded" } else { none }
 }
 
-fn expect_shown(salon: Salon, told: [Told]) {
+// The night that a time in milliseconds is in, by UTC. Night 0 follows Monday 2027-03-01.
+fn night_at(ms: Int) -> Int { (ms - 1_803_902_400_000).floor_div(day.ms()) }
+
+fn expect_shown(salon: Salon, told: [Told], closed_weekdays: [Weekday]) {
+  // The sender was added on Monday morning, which is in night -1.
+  since = told.last_where(it => it.verdict == "trusted").map(it => night_at(it.sent_at)) else -1
+  var count = 0
+  for night in since + 1..night_at(checkpoint().at) {
+    if not closed_weekdays.has(Weekday.all[night.floor_mod(7)]) { count += 1 }
+  }
+
   shown = salon.ann.get(salon.path)
   decisive = told.last_where(it => it.verdict != "unchanged")
-  expect shown.json_at("warnings") == (decisive?.warnings else "[]")
-  expect shown.text_at("status") == match decisive {
+  warnings = decisive?.warnings else "[]"
+  expect shown.int_at("missed_nights") == count
+  expect shown.json_at("warnings")
+    == if count > 0 { followed_by(warnings, missed(count)) } else { warnings }
+  expect shown.text_at("status") == match decisive?.verdict {
+    some("suspicious") => "suspicious"
+    _ if count > 0 => "overdue"
     none => "no_backup_yet"
-    some(it) => if it.verdict == "trusted" { "ok" } else { "suspicious" }
+    some(_) => "ok"
   }
 
   if told.last_where(it => it.verdict == "trusted") is some(believed) {
@@ -627,7 +645,7 @@ test "the owner sees the last believable backup, and can download any that's kep
     bad = salon.night(files[2])
     after = salon.ann.get(salon.path)
     expect after.text_at("status") == "suspicious"
-    expect after.json_at("warnings") == bad.json_at("warnings")
+    expect after.json_at("warnings") == followed_by(bad.json_at("warnings"), missed(1))
     expect after.json_at("limits") == before.json_at("limits")
     expect after.text_at("last_believable.id") == good
 
@@ -1054,24 +1072,111 @@ fn paris_salon_with_backup(friday: Int = 5) -> Salon {
   salon
 }
 
-fn Salon.missed_nights(self) -> Int { @ann.get(@path).int_at("missed_nights") }
+fn Salon.expect_status(self, status: Str, missed_nights: Int) {
+  shown = @ann.get(@path)
+  expect shown.text_at("status") == status and shown.int_at("missed_nights") == missed_nights
+}
+
+// The JSON of a `missed` warning.
+fn missed(count: Int, limit: Int = 0) -> Text {
+  json.object()
+    .put("kind", "missed")
+    .put("measured", count)
+    .put("limit", limit)
+    .put("message", "Missed nights: measured {count}, above the limit of {limit}.")
+    .finish()
+}
+
+// The JSON of a list of warnings, with one more at its end.
+fn followed_by(warnings: Str, last: Str) -> Text {
+  if warnings == "[]" { "[{last}]" } else { "{warnings.trim_suffix("]")},{last}]" }
+}
 
 test "a night is missed at noon on the next day, unless it follows a closed day" with scenarios {
   with_server(() => {
     salon = paris_salon_with_backup()
-    for (date, wall_clock, missed) in [
-      (7, "11:59", 0),
-      (7, "12:00", 1),
-      (8, "12:00", 1),
-      (9, "11:59", 1),
-      (9, "12:00", 2),
-    ] {
+    limits = salon.ann.get(salon.path).json_at("limits")
+    listed = salon.ann.get("{salon.path}/uploads").body
+
+    move_to(7, "11:59")
+    salon.expect_status("ok", 0)
+    for (date, wall_clock, count) in [(7, "12:00", 1), (8, "12:00", 1), (9, "12:00", 2)] {
       move_to(date, wall_clock)
-      expect salon.missed_nights() == missed
+      salon.expect_status("overdue", count)
+      expect salon.ann.get(salon.path).json_at("warnings") == "[{missed(count)}]"
     }
+
+    expect salon.ann.get(salon.path).json_at("limits") == limits
+    expect salon.ann.get("{salon.path}/uploads").body == listed
 
     move_to(9, "22:00")
     _ = expect_trusted(upload(salon.program, bookings(31)))
-    expect salon.missed_nights() == 0
+    salon.expect_status("ok", 0)
+  })
+}
+
+test "only a believable backup makes up for missed nights, and only up to its own" with scenarios {
+  with_server(() => {
+    salon = paris_salon_with_backup()
+    move_to(7, "22:00")
+    expect upload(salon.program, bookings(30)).text_at("verdict") == "unchanged"
+    salon.expect_status("overdue", 1)
+
+    move_to(8, "22:00")
+    tenth = upload(salon.program, bookings(30)[..bookings(30).size / 10])
+    expect tenth.text_at("warnings.0.kind") == "shrinkage" and not tenth.contains("missed")
+    salon.expect_status("suspicious", 1)
+    expect salon.ann.get(salon.path).json_at("warnings")
+      == followed_by(tenth.json_at("warnings"), missed(1))
+
+    move_to(10, "13:00")
+    accepted = salon.accept(salon.tess, tenth.text_at("id"))
+    expect accepted.body == salon.ann.get(salon.path).body
+    salon.expect_status("overdue", 1)
+    expect not salon.ann.get("{salon.path}/uploads").contains("missed")
+  })
+}
+
+test "missed nights go by the calendar as it is now" with scenarios {
+  with_server(() => {
+    salon = paris_salon_with_backup()
+    move_to(9, "13:00")
+    salon.expect_status("overdue", 2)
+
+    holiday = `,"closed_dates":["2027-03-06"]`
+    _ = salon.ann.put("{salon.path}/calendar", paris_calendar(holiday))
+    salon.expect_status("overdue", 1)
+
+    reply =
+      salon.ann.put("{salon.path}/calendar", paris_calendar(holiday + `,"max_missed_nights":1`))
+    expect reply.json_at("warnings") == "[]" and reply.body == salon.ann.get(salon.path).body
+    salon.expect_status("ok", 1)
+
+    move_to(10, "12:00")
+    expect salon.ann.get(salon.path).json_at("warnings") == "[{missed(2, limit: 1)}]"
+  })
+}
+
+test "a sender that never uploads misses the nights after the one when it was added"
+    with scenarios {
+  (date, wall_clock) = each((1, "15:00"), (2, "11:59"))
+  with_server(() => {
+    move_to(date, wall_clock)
+    salon = add_paris_salon(sign_up("ann"), log_in("tess"))
+    move_to(3, "11:59")
+    salon.expect_status("no_backup_yet", 0)
+    move_to(3, "12:00")
+    salon.expect_status("overdue", 1)
+    expect salon.ann.get(salon.path).json_at("last_believable") == "null"
+  })
+}
+
+test "a night ends at the salon's noon, even when its clocks go forward" with scenarios {
+  with_server(() => {
+    salon = paris_salon_with_backup(friday: 26)
+    move_to(28, "10:59")  // which is 09:59 UTC
+    salon.expect_status("ok", 0)
+    move_to(28, "11:00")
+    salon.expect_status("overdue", 1)
   })
 }

@@ -8,7 +8,7 @@ import ./history { History }
 import ./judge { Verdict }
 import ./normal { Limits }
 import ./state { Sender }
-import ./status
+import ./status { Status }
 import ./warning { Kind, Warning }
 
 pub data WarningView is Json { kind: Kind, measured: Int, limit: Int, message: Text }
@@ -149,8 +149,6 @@ pub fn upload_views(history: History) -> List<UploadView> {
   views.sorted_by(it => it.id[..]).reversed()
 }
 
-pub type Status = no_backup_yet | ok | suspicious
-
 pub data SenderView {
   id: Text,
   name: Text,
@@ -171,35 +169,31 @@ pub fn sender_view(id: Str, sender: Sender, now: Moment) -> SenderView {
     result.last_believable is some(shown) and shown.shows_trusted(newest)
   }
 
-  claim state_all(result.warnings, sender.history.open_warnings())
+  claim state_all(result.warnings, status.warnings(sender, now))
   claim (result.status is :suspicious) == not sender.history.open_warnings().is_empty()
+  spec is_late = result.missed_nights > sender.calendar.max_missed_nights
+  claim (result.status is :overdue) == (is_late and sender.history.open_warnings().is_empty())
   claim result.missed_nights == status.missed_nights(sender, now)
   claim result.limits == normal.learn(sender.history.trusted)
   claim result.id == id and result.name == sender.name and result.calendar == sender.calendar
 
-  // What would hurt the owner: being told that all is well when the newest upload wasn't, or when
-  // there's no backup.
+  // What would hurt the owner: being told that all is well when the newest upload wasn't, when
+  // there's no backup, or when too many nights have gone by without one.
+  claim if is_late { result.status is not :ok | :no_backup_yet }
   claim (result.status is :ok)
-    == (sender.history.trusted.last() is some(believed)
+    == (not is_late
+      and sender.history.trusted.last() is some(believed)
       and if sender.history.suspects.last() is some(suspect) {
         believed.upload.id > suspect.upload.id
       })
 
-  warnings = sender.history.open_warnings().map(it => warning_view(it))
-  last_believable = sender.history.last_believable().map(it => trusted_view(it))
   SenderView {
     id,
     name: sender.name,
-    status: if not warnings.is_empty() {
-      :suspicious
-    } else if last_believable is none {
-      :no_backup_yet
-    } else {
-      :ok
-    },
-    warnings,
+    status: status.of(sender, now),
+    warnings: status.warnings(sender, now).map(it => warning_view(it)),
     missed_nights: status.missed_nights(sender, now),
-    last_believable,
+    last_believable: sender.history.last_believable().map(it => trusted_view(it)),
     limits: sender.history.limits(),
     calendar: sender.calendar,
   }

@@ -9,20 +9,25 @@ pub table Kind | is_minimum: Bool | title: Str                    | unit: Str {
   few_shared   | true             | "Wholesale change"            | "% shared blocks"
   sameness     | true             | "Unexpected sameness"         | " changed block groups"
   damaged      | false            | "The archive can't be opened" | " damaged archive"
+  missed       | false            | "Missed nights"               | ""
 }
 
 pub Kind is Json
 
 pub type Warning { pub readonly kind: Kind, pub readonly measured: Int, pub readonly limit: Int }
   // There's no warning about a measurement that's within its limit, or just on it.
-  claim if @kind is :high_variety | :damaged { @measured > @limit } else { @measured < @limit }
+  claim if @kind is :high_variety | :damaged | :missed {
+    @measured > @limit
+  } else {
+    @measured < @limit
+  }
 
 pub Warning is store.Row
 pub Warning is Equal
 
 pub fn Warning.if_crossed(kind: Kind, measured: Int, limit: Int) -> Warning? {
   claim (result is not none)
-    == if kind is :high_variety | :damaged { measured > limit } else { measured < limit }
+    == if kind is :high_variety | :damaged | :missed { measured > limit } else { measured < limit }
   claim if result is some(it) {
     it.kind == kind and it.measured == measured and it.limit == limit
   }
