@@ -76,3 +76,8 @@ pub fn sender_of_key(state: State, tx: Tx, key: SignedIn<Text>) -> (Text, Sender
   stored = state.senders.get(id) else panic("a key has a sender")
   (id, stored.read(private_rows.read_as(stored.owner)) else panic("a row's owner can read it"))
 }
+
+// For work that the service does by itself, with no caller. package.stet says which modules may.
+pub fn read_for_service<T>(stored: Private<T>) -> read T {
+  stored.read(private_rows.read_as(stored.owner)) else panic("a row's owner can read it")
+}

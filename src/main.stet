@@ -15,13 +15,15 @@ import ./accounts
 import ./privacy
 import ./senders
 import ./state { database, technician_role }
+import ./upgrade
 import ./uploads
 
 // A sender's row is opened only for its owner or a technician, or to add an upload by its own key.
-// The rules look inside too, but show nobody what they see.
+// The rules and the upgrade look inside too, but show nobody what they see.
 claim never uses private_rows.read_as except [
   access.read_sender,
   access.sender_of_key,
+  access.read_for_service,
   state.State.rules,
 ]
 
@@ -74,6 +76,7 @@ fn main() {
   http_config.validate(host)
   with saved_state.Store = database.open(saved_state.Options { files: uploads.quota_per_sender }) {
     members.add_admin_from_env("TECHNICIAN_NAME", "TECHNICIAN_PASSWORD", database, technician_role)
+    upgrade.date_earlier_senders()
     cores.each(config.core_count(port), _ => {
       http.serve(
         host,

@@ -7,6 +7,7 @@ import tasks
 import time
 import server/access_test { Customer }
 import server/request_search
+import server/rules
 import server/scenarios {
   Reply, TestClient, anonymous, as_user, becomes_true, checkpoint, count_files_containing, day,
   move_clock, power_loss, set_disk_fault, start, wait,
@@ -17,16 +18,13 @@ import ./samples {
   Harm, Packing, Style, book, bookings, cut_short, dump, gzipped, noise, photo_zip, stamped,
   three_files, time_of, zip_by_bzip2, zip_with_password,
 }
+import ./state { Sender }
 import ./tar_writer { TarLayout, tarred }
 import ./zip_writer { zipped }
 
-fn with_server(scene: fn()) {
-  scenarios.run(
-    main,
-    settings: ["TECHNICIAN_NAME=tess", "TECHNICIAN_PASSWORD=tess password"],
-    scene,
-  )
-}
+const technician_login: [Str] = ["TECHNICIAN_NAME=tess", "TECHNICIAN_PASSWORD=tess password"]
+
+fn with_server(scene: fn()) { scenarios.run(main, settings: technician_login, scene) }
 
 fn sign_up(name: Str) -> TestClient {
   as_user(name).with_login(anonymous().post("/join", "name={name}&password={name}+password", :form))
@@ -1178,5 +1176,43 @@ test "a night ends at the salon's noon, even when its clocks go forward" with sc
     salon.expect_status("ok", 0)
     move_to(28, "11:00")
     salon.expect_status("overdue", 1)
+  })
+}
+
+// With FORGET=yes, this first leaves each sender as an earlier release would have stored it.
+fn main_on_earlier_data() -> u8 {
+  if Env.get("FORGET") == "yes" {
+    forget_when_added() catch _ { return 1 }
+  }
+
+  main()
+}
+
+fn forget_when_added() {
+  with saved_state.Store = database.open() {
+    database.change(rules.no_caller(), (state, _) => {
+      for (id, stored) in state.senders.all().to_list() {
+        state.replace_sender(id, Sender { ..access.read_for_service(stored), added_at: none })
+      }
+    })
+
+    database.close()
+  }
+}
+
+test "an earlier release's sender counts from its backup, or else from the night of the upgrade"
+    with scenarios {
+  scenarios.run(main_on_earlier_data, settings: technician_login, () => {
+    salon = paris_salon_with_backup()
+    silent = add_paris_salon(salon.ann, salon.tess)
+    move_to(9, "13:00")
+    start(["FORGET=yes"])
+    salon.expect_status("overdue", 2)
+    silent.expect_status("no_backup_yet", 0)
+
+    power_loss()
+    move_to(11, "12:00")
+    start(["FORGET=no"])
+    silent.expect_status("overdue", 1)
   })
 }
