@@ -40,14 +40,34 @@ pub fn sender_to_change(state: State, tx: Tx, id: Str) -> Sender {
   error.found(read_sender(tx.user_id, tx.role, stored))
 }
 
-// The ids of the senders that the caller may see, oldest first, beginning after `last_seen`.
-pub fn sender_ids(state: State, caller: SignedIn<Text>, last_seen: Str, limit: Size) -> List<Text> {
+// The ids of the wanted senders that the caller may see, oldest first, beginning after `last_seen`.
+pub fn sender_ids(
+  state: State,
+  caller: SignedIn<Text>,
+  last_seen: Str,
+  limit: Size,
+  is_wanted: fn(Sender) -> Bool,
+) -> List<Text> {
   if caller.role >= technician_role {
-    return state.senders.all().after(last_seen).limit(limit).keys()
+    var ids = List<Text>()
+    for row in state.senders.all().after(last_seen) {
+      if ids.size == limit { break }
+      if passes(state, caller, row.key(), is_wanted) { ids.push(row.key()) }
+    }
+
+    return ids
   }
 
   // A proof can't follow `after`. Only a technician adds senders, so an owner has few.
-  own_sender_ids(state, caller).filter(id => id > last_seen).first_items(limit)
+  own_sender_ids(state, caller)
+    .filter(id => id > last_seen and passes(state, caller, id, is_wanted))
+    .first_items(limit)
+}
+
+// This doesn't copy the sender, which may have 80 uploads.
+fn passes(state: State, caller: SignedIn<Text>, id: Str, test: fn(Sender) -> Bool) -> Bool {
+  state.senders.read(id, row => read_sender(caller.id, caller.role, row) is some(it) and test(it))
+    == true
 }
 
 pub fn own_sender_ids(state: State, caller: SignedIn<Text>) -> List<Text> {

@@ -1036,7 +1036,7 @@ test "no reply to another customer or their key depends on Ann's backups" with s
 
     // The very file that Ann may have sent.
     _ = upload(bos_program, bookings(5))
-    worlds.also_get(["/senders?limit=1"])
+    worlds.also_get(["/senders?limit=1", "/senders?needs_attention=true"])
   })
 }
 
@@ -1214,5 +1214,44 @@ test "an earlier release's sender counts from its backup, or else from the night
     move_to(11, "12:00")
     start(["FORGET=no"])
     silent.expect_status("overdue", 1)
+  })
+}
+
+fn listed_paths(page: Reply) -> List<Text> {
+  List.filled_by(page.int_at("senders.size"), at => "/senders/{page.text_at("senders.{at}.id")}")
+}
+
+test "the short list has just the senders that need attention, in full pages" with scenarios {
+  with_server(() => {
+    (ann, bob, tess) = (sign_up("ann"), sign_up("bob"), log_in("tess"))
+    var anns = List.filled_by(2, _ => add_paris_salon(ann, tess))
+    move_to(5, "22:00")
+    for _ in 0..3 { anns.push(add_paris_salon(ann, tess)) }
+    bobs = add_paris_salon(bob, tess, "bob")
+    _ = ann.put("{anns[2].path}/calendar", paris_calendar(`,"max_missed_nights":1`))
+
+    move_to(7, "22:00")
+    for at in [0, 4] { _ = upload(anns[at].program, bookings(5)) }
+    _ = upload(anns[3].program, "")
+    all = ann.get("/senders")
+    expect List.filled_by(5, at => all.text_at("senders.{at}.status"))
+      == ["ok", "overdue", "no_backup_yet", "suspicious", "ok"]
+
+    first = ann.get("/senders?needs_attention=true&limit=1")
+    second = ann.get("/senders?needs_attention=true&limit=1&after={first.text_at("next")}")
+    expect listed_paths(first) == [anns[1].path]
+    expect listed_paths(second) == [anns[3].path] and second.json_at("next") == "null"
+
+    expect listed_paths(tess.get("/senders?needs_attention=true"))
+      == [anns[1].path, anns[3].path, bobs.path]
+    two = tess.get("/senders?needs_attention=true&limit=2")
+    rest = tess.get("/senders?needs_attention=true&limit=1&after={two.text_at("next")}")
+    expect listed_paths(two) == [anns[1].path, anns[3].path]
+    expect listed_paths(rest) == [bobs.path] and rest.json_at("next") == "null"
+
+    expect ann.get("/senders?needs_attention=false").body == all.body
+    for bad in ["maybe", "", "1", "on", "TRUE"] {
+      expect ann.get("/senders?needs_attention={bad}").status() == 400
+    }
   })
 }

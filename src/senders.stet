@@ -11,6 +11,7 @@ import server/verbs { Verbs }
 import ./access
 import ./calendar { Calendar }
 import ./state { database, Sender, SenderName, State, technician_role }
+import ./status
 import ./views { SenderView, sender_view }
 
 pub fn add_routes(edit router: http.Router<Text>) {
@@ -36,7 +37,21 @@ fn create(technician: Staff<Text>, request: Request, new: NewSender) -> Response
 }
 
 pub type PageSize = Int where 1 <= it <= 200
-pub data Wanted is http.Query { after: Text = "", limit: PageSize = 50 }
+
+// A Bool would also take words such as "on".
+pub type TrueOrFalse = Text where it == "true" or it == "false", "must be true or false"
+
+pub data Wanted is http.Query {
+  after: Text = "",
+  limit: PageSize = 50,
+  needs_attention: TrueOrFalse = "false",
+}
+
+fn Wanted.includes(self, sender: Sender, now: Moment) -> Bool {
+  claim result == (@needs_attention == "false" or status.of(sender, now) is :overdue | :suspicious)
+
+  @needs_attention == "false" or status.of(sender, now).needs_attention()
+}
 
 // `next` is the `after` that gets the following page.
 pub data SenderPage { senders: List<SenderView>, next: Text? }
@@ -50,8 +65,11 @@ fn list(caller: SignedIn<Text>, request: Request, wanted: Wanted) -> SenderPage 
 }
 
 pub fn page_for(state: State, caller: SignedIn<Text>, wanted: Wanted, now: Moment) -> SenderPage {
-  // An owner gets the next of their own senders, with none left out.
-  spec due = access.own_sender_ids(state, caller).filter(id => id > wanted.after)
+  // An owner gets the next of their own senders that they asked for, with none left out.
+  spec due = access.own_sender_ids(state, caller).filter(id => {
+    id > wanted.after and state.sender_at(id) is some(sender) and wanted.includes(sender, now)
+  })
+
   claim if caller.role < technician_role {
     succeeds
       and result.senders.size == min(due.size, wanted.limit)
@@ -62,7 +80,13 @@ pub fn page_for(state: State, caller: SignedIn<Text>, wanted: Wanted, now: Momen
       }
   }
 
-  ids = access.sender_ids(state, caller, wanted.after, wanted.limit + 1)
+  ids = access.sender_ids(
+    state,
+    caller,
+    wanted.after,
+    wanted.limit + 1,
+    it => wanted.includes(it, now),
+  )
   SenderPage {
     senders: ids.first_items(wanted.limit).map(id => view_for(state, caller, id, now)),
     next: if ids.size > wanted.limit { ids[wanted.limit - 1] } else { none },

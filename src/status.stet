@@ -6,6 +6,8 @@ import ./warning { Warning }
 
 pub type Status = no_backup_yet | ok | overdue | suspicious
 
+pub fn Status.needs_attention(self) -> Bool { self is :overdue | :suspicious }
+
 pub fn of(sender: Sender, now: Moment) -> Status {
   if not sender.history.open_warnings().is_empty() {
     :suspicious
