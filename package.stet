@@ -2,9 +2,10 @@ stet 55 sha384:26ddffcae810c9e652173bd82c143449b901fbec22662ef3d37be99e9c436ea6b
 
 // All that this program may access. If its code needs more, stet check says what to add.
 limits src/main.stet
+  may connect to $ALERT_URL
   may listen on ($HOST or 127.0.0.1):($PORT or 8080)
   may read $BACKUP_SENT
   // `including` lets an operator link a subfolder to another disk, which they name in MORE_DATA.
   may edit ($DATA or data) including $MORE_DATA
   nobody may use saved_state.Tx.skip_proof
-  only src/upgrade may use src/access.read_for_service
+  only src/alerts, src/delivery, src/upgrade may use src/access.read_for_service

@@ -1,6 +1,7 @@
 // A backup drop box that learns what each sender's uploads normally look like, and stops suspicious
 // ones from pushing good copies out. NOTES.md lists the rules that must always hold.
 
+import client
 import cores
 import settings
 import system
@@ -12,6 +13,7 @@ import server/private_rows
 import server/saved_state
 import ./access
 import ./accounts
+import ./delivery { Address }
 import ./privacy
 import ./senders
 import ./state { database, technician_role }
@@ -19,7 +21,8 @@ import ./upgrade
 import ./uploads
 
 // A sender's row is opened only for its owner or a technician, or to add an upload by its own key.
-// The rules and the upgrade look inside too, but show nobody what they see.
+// The rules and the upgrade look inside too, but show nobody what they see. Alerts show it to
+// ALERT_URL alone.
 claim never uses private_rows.read_as except [
   access.read_sender,
   access.sender_of_key,
@@ -32,6 +35,9 @@ fn add_routes(edit router: http.Router<Text>) {
 
   add_other_routes(edit router)
   uploads.add_key_routes(edit router)
+  if settings.Given<Address>.get().url is some(url) {
+    router.background(() => delivery.post_forever(url))
+  }
 }
 
 const open_to_anyone: List<Text> = ["POST /join", "POST /login", "GET /healthz"]
@@ -74,19 +80,23 @@ fn main() {
 
   // Check the settings first, since opening the data may upgrade it, and that can't be undone.
   http_config.validate(host)
-  with saved_state.Store = database.open(saved_state.Options { files: uploads.quota_per_sender }) {
+  alert_address = Address.from_settings()
+  with settings.Given = settings.give(alert_address),
+      saved_state.Store = database.open(saved_state.Options { files: uploads.quota_per_sender }) {
     members.add_admin_from_env("TECHNICIAN_NAME", "TECHNICIAN_PASSWORD", database, technician_role)
     upgrade.date_earlier_senders()
     cores.each(config.core_count(port), _ => {
-      http.serve(
-        host,
-        port,
-        http_config,
-        sign_in,
-        http.coded_errors,
-        add_routes,
-        store: database.upkeep(),
-      )
+      with Http = client.new_pool() {
+        http.serve(
+          host,
+          port,
+          http_config,
+          sign_in,
+          http.coded_errors,
+          add_routes,
+          store: database.upkeep(),
+        )
+      }
     })
   }
 }

@@ -9,8 +9,9 @@ import server/access_test { Customer }
 import server/request_search
 import server/rules
 import server/scenarios {
-  Reply, TestClient, anonymous, as_user, becomes_true, checkpoint, count_files_containing, day,
-  move_clock, power_loss, set_disk_fault, start, wait,
+  FakeResponse, PeerRequest, Peers, Reply, TestClient, anonymous, as_user, becomes_true, checkpoint,
+  count_files_containing, day, kill, move_clock, peer_address, power_loss, run_command,
+  set_disk_fault, start, wait,
 }
 import server/two_worlds
 import ./calendar { Weekday }
@@ -1189,7 +1190,7 @@ fn main_on_earlier_data() -> u8 {
 }
 
 fn forget_when_added() {
-  with saved_state.Store = database.open() {
+  with settings.Given = settings.give(Address { url: none }), saved_state.Store = database.open() {
     database.change(rules.no_caller(), (state, _) => {
       for (id, stored) in state.senders.all().to_list() {
         state.replace_sender(id, Sender { ..access.read_for_service(stored), added_at: none })
@@ -1253,5 +1254,115 @@ test "the short list has just the senders that need attention, in full pages" wi
     for bad in ["maybe", "", "1", "on", "TRUE"] {
       expect ann.get("/senders?needs_attention={bad}").status() == 400
     }
+  })
+}
+
+// The address that alerts go to. It refuses those that mention `refuses`.
+shared type Pager {
+  tries: List<PeerRequest> = [],
+  taken: List<PeerRequest> = [],
+  refuses: Text? = none,
+}
+
+Pager is Peers {
+  fn respond(edit self, request: PeerRequest) -> FakeResponse {
+    expect request.peer == "pager" and request.route == ["POST", "hooks", "backups"]
+    expect request.query.get("for") == "tess"
+    expect request.header("content-type") == "application/json"
+
+    // An id is one alert's alone.
+    expect @tries.all(
+      it => (it.text_at("id") == request.text_at("id")) == (it.body == request.body)
+    )
+    @tries.push(request)
+    if @refuses is some(word) and request.body.contains(word) {
+      return FakeResponse { status: 500 }
+    }
+
+    @taken.push(request)
+    FakeResponse { status: 204 }
+  }
+}
+
+with Peers = Pager {}
+
+fn alert_url() -> Text { "ALERT_URL={peer_address("pager")}/hooks/backups?for=tess" }
+
+fn with_alerts(scene: fn()) {
+  scenarios.run(main, settings: technician_login + [alert_url()[..]], scene)
+}
+
+fn statuses_of(alerts: [PeerRequest]) -> List<Text> {
+  alerts.map(it => it.text_at("sender.status"))
+}
+
+// The address gets one more alert within a minute, which shows the sender as it is now.
+fn Salon.expect_alert(self, status: Str, cause: fn()) -> PeerRequest {
+  earlier = Peers.taken.size
+  cause()
+  expect becomes_true(1m, () => Peers.taken.size > earlier)
+  wait(1s)
+  expect statuses_of(Peers.taken[earlier..]) == [status]
+
+  alert = Peers.taken[earlier]
+  expect json.parse(alert.body).at("sender").json() == @ann.get(@path).body
+  alert
+}
+
+test "an upload, an acceptance or a calendar that changes the status makes one alert"
+    with scenarios {
+  with_alerts(() => {
+    salon = paris_salon_with_backup()
+    move_to(6, "22:00")
+    cut = cut_short(gzipped(6, bookings(2)))
+    alert = salon.expect_alert("suspicious", () => _ = upload(salon.program, cut))
+    shown = salon.ann.get(salon.path)
+    expect alert.text_at("owner") == "ann"
+    messages =
+      List.filled_by(shown.int_at("warnings.size"), at => shown.text_at("warnings.{at}.message"))
+    expect messages.size > 1 and alert.text_at("text") == """
+      The status of ann's sender "Appointments" is suspicious.
+      {messages.join("\n")}
+      The last believable backup is from the night of 2027-03-05.
+      """
+
+    second = upload(salon.program, bookings(2)).text_at("id")
+    _ = salon.expect_alert("ok", () => _ = salon.accept(salon.tess, second))
+
+    _ = salon.ann.put("{salon.path}/calendar", paris_calendar(`,"max_missed_nights":1`))
+    move_to(9, "13:00")
+    _ = salon.expect_alert(
+      "overdue",
+      () => _ = salon.ann.put("{salon.path}/calendar", paris_calendar()),
+    )
+    expect statuses_of(Peers.tries) == ["suspicious", "ok", "overdue"]
+  })
+}
+
+test "alerts that are refused outlast a kill, and then arrive in order" with scenarios {
+  with_alerts(() => {
+    salon = paris_salon_with_backup()
+    Peers.refuses = ""
+    move_to(6, "22:00")
+    empty = upload(salon.program, "")
+    wait(5m)
+    expect empty.status() == 201 and upload(salon.program, bookings(31)).status() == 201
+
+    kill()
+    start([])
+    expect Peers.tries.size > 1 and statuses_of(Peers.tries).all(it => it == "suspicious")
+    Peers.refuses = none
+    wait(15m)
+    expect statuses_of(Peers.taken) == ["suspicious", "ok"]
+    expect Peers.taken[0].body == Peers.tries[0].body
+    expect json.parse(Peers.taken[0].body).at("sender").at("warnings").json()
+      == empty.json_at("warnings")
+  })
+}
+
+test "the server doesn't start with a malformed address" with scenarios {
+  bad = each("pager", "http://", "ftp://pager.example", "ws://pager.example", "http://a b/")
+  scenarios.run(main, autostart: false, settings: ["ALERT_URL={bad}"], () => {
+    expect run_command("").exit_code == 2
   })
 }

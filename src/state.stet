@@ -2,10 +2,12 @@
 import server/private_rows { Private }
 import server/saved_state { Tx }
 import server/store
+import ./alerts
 import ./backup { Trusted }
 import ./calendar { Calendar }
 import ./history { History }
 import ./judge { judge }
+import ./outbox { Outbox }
 import ./retention
 
 pub const technician_role = 1
@@ -30,6 +32,7 @@ SenderIndexes is store.Indexes<Text, Private<Sender>> {
 // A row's owner is the member whose backups these are. Only access.stet can look inside one.
 pub type State {
   pub senders: store.Table<Text, Private<Sender>, store.InMemory, SenderIndexes> = store.Table(),
+  pub outboxes: store.Table<Text, Private<Outbox>> = store.Table(),  // by the sender's id
 }
 
 pub State is store.Tables
@@ -54,10 +57,15 @@ pub const database = saved_state.Database<State>.new()
 pub State is saved_state.Stored {
   keeps_members = true
   keeps_files = true
+  keeps_jobs = true
+
+  fn add_to_change(before: State, edit after: State, edit tx: Tx) {
+    alerts.report_edits(before, edit after, edit tx)
+  }
 
   // This runs after every change, whichever route made it. If a rule is broken, nothing is saved.
   fn rules(before: State, after: State, edit tx: Tx) {
-    State { senders } = after  // A new table won't compile until it's listed here.
+    State { senders, outboxes: _ } = after  // A new table won't compile until it's listed here.
 
     stays_with_owner = senders.all_changes(before.senders, (_, old_row, new_row) => {
       old_row is none or new_row?.owner == old_row?.owner

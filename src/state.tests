@@ -1,7 +1,11 @@
 // These tests break each rule in `State.rules` on purpose. The routes never do, so nothing else
 // would notice if a rule were weakened or removed.
 
+import settings
+import ./delivery { Address }
 import ./samples { bookings, upload_of }
+
+with settings.Given = settings.give(Address { url: none })
 
 const owner_role = 0
 

@@ -1,0 +1,68 @@
+// Makes an alert for each change of a sender's status. It's saved in the change that causes it, and
+// delivery.stet posts it afterward.
+import json { Json }
+import settings
+import server/saved_state { Tx }
+import ./access
+import ./delivery { Address }
+import ./outbox { Alert, Outbox }
+import ./state { Sender, State }
+import ./status
+import ./views { SenderView }
+
+data Body is Json { id: Text, owner: Text, sender: SenderView, text: Text }
+
+// This runs at the end of every change, so no route has to remember it.
+pub fn report_edits(before: State, edit after: State, edit tx: Tx) {
+  if settings.Given<Address>.get().url is none { return }
+
+  var edited = List<Text>()
+  _ = after.senders.all_changes(before.senders, (id, _, _) => {
+    edited.push(id)
+    true
+  })
+
+  for id in edited {
+    // A new sender has nothing to report.
+    (some(earlier), some(later)) = (before.senders.get(id), after.senders.get(id)) else continue
+    (was, now) = (access.read_for_service(earlier), access.read_for_service(later))
+
+    // Time may have changed the status before this edit did.
+    report(edit after, edit tx, id, later.owner, was)
+    if status.of(was, tx.now) is :no_backup_yet and status.of(now, tx.now) is :ok {
+      delivery.edit_outbox(edit after, id, later.owner, outbox => outbox.forget_status())
+    }
+
+    report(edit after, edit tx, id, later.owner, now)
+  }
+}
+
+fn report(edit state: State, edit tx: Tx, id: Str, owner_id: Str, sender: Sender) {
+  if not is_news(state, id, sender, tx.now) { return }
+
+  owner = (tx.members.get(owner_id) else panic("an account is never removed")).name
+  shown = views.sender_view(id, sender, tx.now)
+  body = Body { id: tx.new_id(), owner, sender: shown, text: describe(owner, shown) }
+  alert = Alert { id: body.id, body: json.encode(body) }
+  delivery.edit_outbox(edit state, id, owner_id, outbox => outbox.add(shown.status, alert))
+  delivery.post_soon(state, edit tx, id)
+}
+
+fn is_news(state: State, id: Str, sender: Sender, now: Moment) -> Bool {
+  current = status.of(sender, now)
+  state.outboxes.read(id, row => access.read_for_service(row).is_news(current))
+    else Outbox.new().is_news(current)
+}
+
+fn describe(owner: Str, sender: SenderView) -> Text {
+  var lines: List<Text> = [
+    "The status of {owner}'s sender \"{sender.name}\" is {sender.status.name}.",
+  ]
+  for warning in sender.warnings { lines.push(warning.message) }
+  lines.push(match sender.last_believable {
+    some(backup) => "The last believable backup is from the night of {backup.follows_day}."
+    none => "There is no believable backup."
+  })
+
+  lines.join("\n")
+}
