@@ -2,11 +2,13 @@
 // delivery.stet posts it afterward.
 import json { Json }
 import settings
+import tasks
+import server/rules
 import server/saved_state { Tx }
 import ./access
 import ./delivery { Address }
 import ./outbox { Alert, Outbox }
-import ./state { Sender, State }
+import ./state { database, Sender, State }
 import ./status
 import ./views { SenderView }
 
@@ -34,6 +36,37 @@ pub fn report_edits(before: State, edit after: State, edit tx: Tx) {
     }
 
     report(edit after, edit tx, id, later.owner, now)
+  }
+}
+
+// Reports what time alone has changed, and whatever changed during a stop or without the setting.
+// It looks at every sender, since a time that was worked out ahead would miss a clock that's set
+// back.
+pub fn watch_forever() {
+  loop {
+    for batch in database.state().senders.all().keys().chunks(50) {
+      now = Clock.now()
+      changed = batch.filter(id => has_news(database.state(), id, now))
+      if not changed.is_empty() {
+        database.change(rules.no_caller(), (state, tx) => report_all(edit state, edit tx, changed))
+      }
+
+      if not tasks.yield_now() { return }
+    }
+
+    if tasks.sleep(20s) is not :woke { return }
+  }
+}
+
+fn has_news(state: State, id: Str, now: Moment) -> Bool {
+  state.senders.read(id, row => is_news(state, id, access.read_for_service(row), now)) == true
+}
+
+fn report_all(edit state: State, edit tx: Tx, ids: [Text]) {
+  tx.allow_when_full()  // A full disk may be why no backup comes.
+  for id in ids {
+    stored = state.senders.get(id) else panic("a sender is never removed")
+    report(edit state, edit tx, id, stored.owner, access.read_for_service(stored))
   }
 }
 

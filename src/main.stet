@@ -13,6 +13,7 @@ import server/private_rows
 import server/saved_state
 import ./access
 import ./accounts
+import ./alerts
 import ./delivery { Address }
 import ./privacy
 import ./senders
@@ -36,6 +37,7 @@ fn add_routes(edit router: http.Router<Text>) {
   add_other_routes(edit router)
   uploads.add_key_routes(edit router)
   if settings.Given<Address>.get().url is some(url) {
+    router.background(alerts.watch_forever)
     router.background(() => delivery.post_forever(url))
   }
 }

@@ -1366,3 +1366,72 @@ test "the server doesn't start with a malformed address" with scenarios {
     expect run_command("").exit_code == 2
   })
 }
+
+test "time alone makes an alert, and a restart makes no more" with scenarios {
+  with_alerts(() => {
+    salon = paris_salon_with_backup()
+    move_to(7, "11:58")
+    wait(119s)
+    alert = salon.expect_alert("overdue", () => {})
+    expect alert.text_at("text").contains(alert.text_at("sender.warnings.0.message"))
+    expect alert.text_at("text").contains("2027-03-05")
+
+    wait(day)
+    start([])
+    wait(day)
+    move_to(9, "22:00")
+    _ = salon.expect_alert("ok", () => _ = upload(salon.program, bookings(31)))
+    expect statuses_of(Peers.tries) == ["overdue", "ok"]
+  })
+}
+
+test "a sender that's overdue for only a moment makes both alerts" with scenarios {
+  with_alerts(() => {
+    salon = paris_salon_with_backup()
+    move_to(7, "12:00")
+    _ = expect_trusted(upload(salon.program, bookings(31)))
+    wait(1m)
+    expect statuses_of(Peers.tries) == ["overdue", "ok"]
+    expect Peers.tries[0].text_at("sender.last_believable.follows_day") == "2027-03-05"
+  })
+}
+
+test "a first backup makes no alert, even after one that said there was none" with scenarios {
+  with_alerts(() => {
+    salon = add_paris_salon(sign_up("ann"), log_in("tess"))
+    alert = salon.expect_alert("overdue", () => move_to(2, "12:00"))
+    expect alert.text_at("text").ends_with("There is no believable backup.")
+    _ = salon.expect_alert("no_backup_yet", () => move_to(2, "11:00"))
+
+    _ = expect_trusted(upload(salon.program, bookings(5)))
+    start([])
+    wait(1m)
+    expect Peers.tries.size == 2
+  })
+}
+
+test "after a time without the setting, each sender gets one alert if it's due any" with scenarios {
+  with_alerts(() => {
+    (ann, tess) = (sign_up("ann"), log_in("tess"))
+    [mended, relapsed, broken, recovered, _silent] =
+      List.filled_by(5, _ => add_paris_salon(ann, tess)) else panic("there are five")
+    for salon in [mended, relapsed] {
+      _ = salon.expect_alert("suspicious", () => _ = upload(salon.program, ""))
+    }
+
+    start(["ALERT_URL="])
+    for salon in [mended, relapsed, broken, recovered] {
+      for file in [[], bookings(5)] { _ = upload(salon.program, file) }
+    }
+
+    for salon in [relapsed, broken] { _ = upload(salon.program, "") }
+    wait(1m)
+    expect Peers.tries.size == 2
+
+    start([alert_url()])
+    wait(1m)
+    expect Peers.tries[2..].map(it => "/senders/{it.text_at("sender.id")}").sorted()
+      == [mended.path, broken.path]
+    expect statuses_of(Peers.tries[2..]).sorted() == ["ok", "suspicious"]
+  })
+}
