@@ -9,12 +9,12 @@ import server/access_test { Customer }
 import server/request_search
 import server/rules
 import server/scenarios {
-  FakeResponse, PeerRequest, Peers, Reply, TestClient, anonymous, as_user, becomes_true, checkpoint,
-  count_files_containing, day, kill, move_clock, peer_address, power_loss, run_command,
-  set_disk_fault, start, wait,
+  FakeResponse, PeerRequest, PeerResponse, Peers, Reply, TestClient, anonymous, as_user,
+  becomes_true, checkpoint, count_files_containing, day, kill, move_clock, peer_address, power_loss,
+  run_command, set_disk_fault, set_peer, set_peer_deadline, start, wait,
 }
 import server/two_worlds
-import ./calendar { Weekday }
+import ./calendar { AllowedNights, Weekday }
 import ./samples {
   Harm, Packing, Style, book, bookings, cut_short, dump, gzipped, noise, photo_zip, stamped,
   three_files, time_of, zip_by_bzip2, zip_with_password,
@@ -1433,5 +1433,224 @@ test "after a time without the setting, each sender gets one alert if it's due a
     expect Peers.tries[2..].map(it => "/senders/{it.text_at("sender.id")}").sorted()
       == [mended.path, broken.path]
     expect statuses_of(Peers.tries[2..]).sorted() == ["ok", "suspicious"]
+  })
+}
+
+test "an alert is tried until it gets a 2xx within 10 seconds, and no upload waits for it"
+    with scenarios {
+  trouble: PeerResponse = each(:down, :stall, :drop, :slow(11s), :status(404), :status(429))
+  with_alerts(() => {
+    salon = paris_salon_with_backup()
+    set_peer("pager", trouble)
+    since = checkpoint()
+    for file in [[], bookings(31), []] { expect upload(salon.program, file).status() == 201 }
+    expect checkpoint().at - since.at < 1_000
+
+    wait(5m)
+    expect statuses_of(Peers.tries).all(it => it == "suspicious")
+    set_peer("pager", :slow(9s))
+    wait(16m)
+    expect statuses_of(Peers.taken.last_items(3)) == ["suspicious", "ok", "suspicious"]
+
+    delivered = checkpoint()
+    wait(20m)
+    expect delivered.outgoing_calls("POST").is_empty()
+  })
+}
+
+type Upset = nothing | crash | clock_goes_back | weeks_pass
+
+test "a refused alert is tried again within a minute, and then at least every 15" with scenarios {
+  upset = each(Upset.all)
+  with_alerts(() => {
+    salon = paris_salon_with_backup()
+    Peers.refuses = ""
+    _ = upload(salon.program, "")
+    expect becomes_true(1m, () => Peers.tries.size >= 2)
+
+    wait(1h)
+    match upset {
+      :nothing => {}
+      :crash => {
+        power_loss()
+        start([])
+      }
+      :clock_goes_back => move_clock(-36h)
+      :weeks_pass => move_clock(day * 60)
+    }
+
+    for _ in 0..3 {
+      earlier = Peers.tries.size
+      expect becomes_true(15m, () => Peers.tries.size > earlier)
+    }
+  })
+}
+
+test "a new alert is posted within a minute of an address that has come back" with scenarios {
+  with_alerts(() => {
+    salon = paris_salon_with_backup()
+    Peers.refuses = ""
+    _ = upload(salon.program, "")
+    wait(1h)
+    earlier = Peers.tries.size
+    expect becomes_true(15m, () => Peers.tries.size > earlier)
+    wait(1s)
+
+    Peers.refuses = none
+    _ = upload(salon.program, bookings(31))
+    wait(1m)
+    expect statuses_of(Peers.taken) == ["suspicious", "ok"]
+  })
+}
+
+test "a sender's newest 20 alerts wait, and hold up no other sender's" with scenarios {
+  with_alerts(() => {
+    salon = paris_salon_with_backup()
+    Peers.refuses = salon.path.trim_prefix("/senders/")
+    var believed = List<Text>()
+    for days in 31..43 {
+      _ = upload(salon.program, "")
+      believed.push(expect_trusted(upload(salon.program, bookings(days))))
+    }
+
+    other = add_paris_salon(salon.ann, salon.tess)
+    _ = other.expect_alert("suspicious", () => _ = upload(other.program, ""))
+
+    Peers.refuses = none
+    wait(1m)
+    late = Peers.taken[1..]
+    expect statuses_of(late) == List<Text>.filled_by(20, at => ["suspicious", "ok"][at % 2])
+    expect late.chunks(2).map(pair => pair[1].text_at("sender.last_believable.id")) == believed[2..]
+  })
+}
+
+shared type Redirector {}
+
+Redirector is Peers {
+  fn respond(edit self, _request: PeerRequest) -> FakeResponse {
+    FakeResponse { status: 307, headers: [("location", "/elsewhere")] }
+  }
+}
+
+test "a redirect isn't followed, and doesn't deliver the alert"
+    with scenarios, Peers = Redirector {} {
+  with_alerts(() => {
+    since = checkpoint()
+    _ = upload(paris_salon_with_backup().program, "")
+    wait(1m)
+    calls = since.outgoing_calls("POST")
+    expect calls.size > 1 and not calls.any(it => it.contains("elsewhere"))
+  })
+}
+
+test "an alert holds no key, token or bytes of a backup" with scenarios {
+  with_alerts(() => {
+    since = checkpoint()
+    joined = anonymous().post("/join", "name=ann&password=ann+password", :form)
+    salon = add_paris_salon(as_user("ann").with_login(joined), log_in("tess"))
+    key = salon.tess.post("{salon.path}/key", "\{}").text_at("key")
+    program = as_user("program").with_header("authorization", "Bearer {key}")
+    _ = expect_trusted(upload(program, "Mrs Dupont at ten, Mr Martin at two"))
+    _ = salon.expect_alert("suspicious", () => _ = upload(program, "Mrs Dupont"))
+
+    expect since.places_reached("Appointments") == [:peer("pager")]
+    for secret in [key, joined.text_at("token"), "Mrs Dupont"] {
+      expect since.places_reached(secret).is_empty()
+    }
+  })
+}
+
+// The statuses that the address has been told of, once it has dropped repeats by their ids.
+fn statuses_told(salon: Salon) -> List<Text> {
+  var told = Peers.taken.filter(it => salon.path.ends_with(it.text_at("sender.id")))
+  told.dedup_by(it => it.text_at("id"))
+  statuses_of(told)
+}
+
+test "uploads, an acceptance and a calendar at the same time leave the last alert true"
+    with scenarios {
+  with_alerts(() => {
+    salon = paris_salon_with_backup()
+    suspect = upload(salon.program, bookings(2)).text_at("id")
+    move_to(9, "13:00")
+    simulate(only: [], () => {
+      _ = tasks.map_index(4, at => match at {
+        0 => upload(salon.program, "")
+        1 => upload(salon.program, bookings(31))
+        2 => salon.accept(salon.tess, suspect)
+        else => salon.ann.put("{salon.path}/calendar", paris_calendar(`,"max_missed_nights":2`))
+      })
+    })
+
+    wait(1m)
+    told = statuses_of(Peers.tries)
+    expect told.last() == salon.ann.get(salon.path).text_at("status")
+    for at in 1..told.size { expect told[at] != told[at - 1] }
+  })
+}
+
+test "whatever fails, each change of status that was saved is told, in order" with scenarios {
+  set_time_limit(5m)
+  with_alerts(() => {
+    set_peer_deadline("pager", 1s)
+    salon = paris_salon_with_backup()
+    move_to(7, "12:00")
+    simulate(() => {
+      _ = upload(salon.program, "")
+      wait(1s)
+    })
+
+    was_saved = salon.ann.get(salon.path).text_at("status") == "suspicious"
+    _ = expect_trusted(upload(salon.program, bookings(31)))
+    wait(2m)
+    expect statuses_told(salon)
+      == if was_saved { ["overdue", "suspicious", "ok"] } else { ["overdue", "ok"] }
+  })
+}
+
+type Hours = Int where -30 <= it <= 80
+
+type Happening =
+  | sends(Export)
+  | accepts_newest
+  | allows(AllowedNights)
+  | clock_moves(Hours)
+  | power_fails
+  | address_is_down(Bool)
+
+type Happenings = List<Happening> where it.size <= 10
+
+test "the address is told of each change of status, but for the first backup" (
+  happenings: Happenings,
+) with scenarios {
+  with_alerts(() => {
+    salon = open_salon()
+    var newest = "none", status = "no_backup_yet", changes = List<Text>()
+    for at, happening in happenings {
+      match happening {
+        :sends(export) => newest = upload(salon.program, export.contents(at + 1)).text_at("id")
+        :accepts_newest => _ = salon.accept(salon.tess, newest)
+        :allows(nights) => {
+          allowing = json.object().put("time_zone", "UTC").put("max_missed_nights", nights)
+          expect salon.ann.put("{salon.path}/calendar", allowing.finish()).status() == 200
+        }
+        :clock_moves(hours) => move_clock(1h * hours)
+        :power_fails => {
+          power_loss()
+          start([])
+        }
+        :address_is_down(is_down) => set_peer("pager", if is_down { :down } else { :ok })
+      }
+
+      wait(30s)
+      shown = salon.ann.get(salon.path).text_at("status")
+      if shown != status and (status, shown) != ("no_backup_yet", "ok") { changes.push(shown) }
+      status = shown
+    }
+
+    set_peer("pager", :ok)
+    _ = becomes_true(15m, () => statuses_told(salon).size >= changes.size)
+    wait(30s)
+    expect statuses_told(salon) == changes
   })
 }
