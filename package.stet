@@ -9,3 +9,4 @@ limits src/main.stet
   may edit ($DATA or data) including $MORE_DATA
   nobody may use saved_state.Tx.skip_proof
   only src/alerts, src/delivery, src/upgrade may use src/access.read_for_service
+  only src/delivery may use src/outbox.Outbox.remove_delivered

@@ -6,6 +6,7 @@ import server/members
 import server/private_rows { Private }
 import server/saved_state { Tx }
 import ./state { Sender, State, technician_role }
+import ./status { Filter }
 
 // Returns none if this user may not see this sender. It's private, so that nobody can make up a
 // user.
@@ -40,44 +41,41 @@ pub fn sender_to_change(state: State, tx: Tx, id: Str) -> Sender {
   error.found(read_sender(tx.user_id, tx.role, stored))
 }
 
-// The ids of the wanted senders that the caller may see, oldest first, beginning after `last_seen`.
-pub fn sender_ids(
-  state: State,
-  caller: SignedIn<Text>,
-  last_seen: Str,
-  limit: Size,
-  is_wanted: fn(Sender) -> Bool,
-) -> List<Text> {
-  if caller.role >= technician_role {
-    var ids = List<Text>()
-    for row in state.senders.all().after(last_seen) {
-      if ids.size == limit { break }
-      if passes(state, caller, row.key(), is_wanted) { ids.push(row.key()) }
-    }
-
-    return ids
+// The ids of the senders that the caller may see and the filter keeps, oldest first.
+pub fn sender_ids(state: State, caller: SignedIn<Text>, filter: Filter, limit: Size) -> List<Text> {
+  if caller.role < technician_role {
+    // A proof can't follow `after`. Only a technician adds senders, so an owner has few.
+    return own_sender_ids(state, caller, filter).first_items(limit)
   }
 
-  // A proof can't follow `after`. Only a technician adds senders, so an owner has few.
-  own_sender_ids(state, caller)
-    .filter(id => id > last_seen and passes(state, caller, id, is_wanted))
-    .first_items(limit)
+  var ids = List<Text>()
+  for row in state.senders.all().after(filter.after) {
+    if ids.size == limit { break }
+    if is_listed(state, caller, filter, row.key()) { ids.push(row.key()) }
+  }
+
+  ids
 }
 
-// This doesn't copy the sender, which may have 80 uploads.
-fn passes(state: State, caller: SignedIn<Text>, id: Str, test: fn(Sender) -> Bool) -> Bool {
-  state.senders.read(id, row => read_sender(caller.id, caller.role, row) is some(it) and test(it))
-    == true
-}
-
-pub fn own_sender_ids(state: State, caller: SignedIn<Text>) -> List<Text> {
+pub fn own_sender_ids(state: State, caller: SignedIn<Text>, filter: Filter) -> List<Text> {
   claim every id: Text {
-    result.has(id) == (state.senders.row(id)?.owner == caller.id)
+    result.has(id)
+      == (state.senders.row(id)?.owner == caller.id
+        and state.sender_at(id) is some(found)
+        and filter.keeps(id, found))
   }
 
   claim result.strictly_sorted((a, b) => a < b)
 
-  state.senders.all_with_key(it => it.owner, caller.id).keys()
+  ids = state.senders.all_with_key(it => it.owner, caller.id).keys()
+  ids.filter(id => is_listed(state, caller, filter, id))
+}
+
+// This doesn't copy the sender, which may have 80 uploads.
+fn is_listed(state: State, caller: SignedIn<Text>, filter: Filter, id: Str) -> Bool {
+  state.senders.read(id, row => {
+    read_sender(caller.id, caller.role, row) is some(found) and filter.keeps(id, found)
+  }) == true
 }
 
 // The sender that an upload key belongs to.

@@ -63,6 +63,11 @@ pub fn post_forever(url: Url) {
 type Outcome = delivered | pushed_out
 
 fn try_posting(url: Url, posting: Posting) -> Outcome {
+  claim before web.send(to, sending) { to == url and sending.max_redirects == 0 }
+  claim if succeeds and result is :delivered {
+    last web.send returned answer and answer.status() is some(code) and code / 100 == 2
+  }
+
   alert = oldest_waiting(database.state(), posting.sender_id) else return :pushed_out
   if alert.id != posting.alert_id { return :pushed_out }
 
@@ -78,6 +83,8 @@ fn try_posting(url: Url, posting: Posting) -> Outcome {
 fn is_success(sent: web.SendResult) -> Bool { sent.status() is some(code) and 200 <= code <= 299 }
 
 fn finish(edit state: State, edit tx: Tx, posting: Posting, outcome: Outcome) {
+  claim if outcome is not :delivered { identical(state, old state) }
+
   if outcome is :delivered {
     owner_id = state.outboxes.read(posting.sender_id, row => copy row.owner)
       else panic("an outbox is never removed")

@@ -31,6 +31,9 @@ claim never uses private_rows.read_as except [
   state.State.rules,
 ]
 
+// Only this background job calls out, so no upload waits for another server.
+claim never uses Http except [delivery.post_forever]
+
 fn add_routes(edit router: http.Router<Text>) {
   claim never uses http.Router.adds except [add_other_routes, uploads.add_key_routes]
 

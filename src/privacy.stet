@@ -49,9 +49,9 @@ pub fn page_keeps_secret(
   // The caller has the same senders both times, in the same order, and a page shows only those.
   if not secret.is_hidden_from(state, caller.id, caller.role) { return proof_only(true) }
   before = outcome(() => senders.page_for(state, caller, wanted, now))
-  own_before = access.own_sender_ids(state, caller)
+  own_before = access.own_sender_ids(state, caller, wanted.filter(now))
   state.senders.put(secret.id, secret.row)
-  own_after = access.own_sender_ids(state, caller)
+  own_after = access.own_sender_ids(state, caller, wanted.filter(now))
   proof same_members_sorted(own_before, own_after, (a, b) => a < b)
   after = outcome(() => senders.page_for(state, caller, wanted, now))
   prove if before is :replied(a) and after is :replied(b) {

@@ -11,7 +11,7 @@ import server/verbs { Verbs }
 import ./access
 import ./calendar { Calendar }
 import ./state { database, Sender, SenderName, State, technician_role }
-import ./status
+import ./status { Filter }
 import ./views { SenderView, sender_view }
 
 pub fn add_routes(edit router: http.Router<Text>) {
@@ -47,10 +47,8 @@ pub data Wanted is http.Query {
   needs_attention: TrueOrFalse = "false",
 }
 
-fn Wanted.includes(self, sender: Sender, now: Moment) -> Bool {
-  claim result == (@needs_attention == "false" or status.of(sender, now) is :overdue | :suspicious)
-
-  @needs_attention == "false" or status.of(sender, now).needs_attention()
+pub fn Wanted.filter(self, now: Moment) -> Filter {
+  Filter { after: @after, needs_attention: @needs_attention == "true", now }
 }
 
 // `next` is the `after` that gets the following page.
@@ -66,10 +64,7 @@ fn list(caller: SignedIn<Text>, request: Request, wanted: Wanted) -> SenderPage 
 
 pub fn page_for(state: State, caller: SignedIn<Text>, wanted: Wanted, now: Moment) -> SenderPage {
   // An owner gets the next of their own senders that they asked for, with none left out.
-  spec due = access.own_sender_ids(state, caller).filter(id => {
-    id > wanted.after and state.sender_at(id) is some(sender) and wanted.includes(sender, now)
-  })
-
+  spec due = access.own_sender_ids(state, caller, wanted.filter(now))
   claim if caller.role < technician_role {
     succeeds
       and result.senders.size == min(due.size, wanted.limit)
@@ -80,13 +75,7 @@ pub fn page_for(state: State, caller: SignedIn<Text>, wanted: Wanted, now: Momen
       }
   }
 
-  ids = access.sender_ids(
-    state,
-    caller,
-    wanted.after,
-    wanted.limit + 1,
-    it => wanted.includes(it, now),
-  )
+  ids = access.sender_ids(state, caller, wanted.filter(now), wanted.limit + 1)
   SenderPage {
     senders: ids.first_items(wanted.limit).map(id => view_for(state, caller, id, now)),
     next: if ids.size > wanted.limit { ids[wanted.limit - 1] } else { none },

@@ -62,3 +62,13 @@ fn counted_from(sender: Sender, now: Moment) -> Date {
   if sender.history.last_believable() is some(latest) { return latest.night() }
   sender.calendar.day_before(sender.added_at else now).date
 }
+
+// Which senders a list is to have.
+pub data Filter { after: Text, needs_attention: Bool, now: Moment }
+
+pub fn Filter.keeps(self, id: Str, sender: Sender) -> Bool {
+  claim result
+    == (id > @after and (not @needs_attention or of(sender, @now) is :overdue | :suspicious))
+
+  id > @after and (not @needs_attention or of(sender, @now).needs_attention())
+}
