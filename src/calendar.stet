@@ -35,7 +35,7 @@ pub fn Calendar.open_days_between(self, start: Date, end: Date) -> Int {
   claim result == start.through(end).count(day => start < day < end and not @is_closed(day))
 
   // A sender may be silent for years, and have 2,000 dates.
-  closed_dates = Set.of(@closed_dates)
+  closed_dates = Set.of(@closed_dates.filter(day => start < day < end))
   start.through(end).count(day => {
     start < day < end and not closed_dates.has(day) and not @closed_weekdays.has(weekday_of(day))
   })
