@@ -1594,7 +1594,7 @@ test "whatever fails, each change of status that was saved is told, in order" wi
   with_alerts(() => {
     set_peer_deadline("pager", 1s)
     salon = paris_salon_with_backup()
-    move_to(7, "12:00")
+    move_to(12, "12:00")  // It's overdue even if a fault sets the clock back.
     simulate(() => {
       _ = upload(salon.program, "")
       wait(1s)
@@ -1652,5 +1652,17 @@ test "the address is told of each change of status, but for the first backup" (
     _ = becomes_true(15m, () => statuses_told(salon).size >= changes.size)
     wait(30s)
     expect statuses_told(salon) == changes
+  })
+}
+
+test "an alert that falls due while the disk is full isn't lost" with scenarios {
+  with_alerts(() => {
+    salon = paris_salon_with_backup()
+    set_disk_fault(:full)
+    move_to(7, "12:00")
+    wait(5m)
+    set_disk_fault(:ok)
+    wait(1m)
+    expect statuses_told(salon) == ["overdue"]
   })
 }
