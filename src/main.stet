@@ -4,6 +4,7 @@
 import client
 import cores
 import settings
+import start as startup
 import system
 import server/auth
 import server/config
@@ -74,6 +75,7 @@ fn sign_in(request: http.SignInRequest) -> auth.SignIn<Text> {
 }
 
 fn main() {
+  startup.embed_helpers()      // so that there is no second file to ship for TLS
   system.private_file_modes()  // so that this machine's other users can't read the backups
   host = settings.host("HOST") else "127.0.0.1"
   port = settings.port("PORT") else 8080
