@@ -1600,6 +1600,7 @@ test "whatever fails, each change of status that was saved is told, in order" wi
       wait(1s)
     })
 
+    wait(10s)  // An upload whose connection was reset may still be being stored.
     was_saved = salon.ann.get(salon.path).text_at("status") == "suspicious"
     _ = expect_trusted(upload(salon.program, bookings(31)))
     wait(2m)
