@@ -9,7 +9,7 @@ import ./access
 import ./delivery { Address }
 import ./outbox { Alert, Outbox }
 import ./state { database, Sender, State }
-import ./status
+import ./status { Status }
 import ./views { SenderView }
 
 data Body is Json { id: Text, owner: Text, sender: SenderView, text: Text }
@@ -59,7 +59,9 @@ pub fn watch_forever() {
 }
 
 fn has_news(state: State, id: Str, now: Moment) -> Bool {
-  state.senders.read(id, row => is_news(state, id, access.read_for_service(row), now)) == true
+  current = state.senders.read(id, row => status.of(access.read_for_service(row), now))
+    else panic("a sender is never removed")
+  is_news(state, id, current)
 }
 
 fn report_all(edit state: State, edit tx: Tx, ids: [Text]) {
@@ -71,18 +73,29 @@ fn report_all(edit state: State, edit tx: Tx, ids: [Text]) {
 }
 
 fn report(edit state: State, edit tx: Tx, id: Str, owner_id: Str, sender: Sender) {
-  if not is_news(state, id, sender, tx.now) { return }
+  // A status is reported once, and one that has been reported changes nothing.
+  spec current = status.of(sender, (old tx).now)
+  claim not is_news(state, id, current)
+  claim if not is_news(old state, id, current) { identical(state, old state) }
+
+  if not is_news(state, id, status.of(sender, tx.now)) { return }
 
   owner = (tx.members.get(owner_id) else panic("an account is never removed")).name
   shown = views.sender_view(id, sender, tx.now)
+  prove shown.status == current
   body = Body { id: tx.new_id(), owner, sender: shown, text: describe(owner, shown) }
   alert = Alert { id: body.id, body: json.encode(body) }
-  delivery.edit_outbox(edit state, id, owner_id, outbox => outbox.add(shown.status, alert))
+  enqueue(edit state, id, owner_id, shown.status, alert)
   delivery.post_soon(state, edit tx, id)
 }
 
-fn is_news(state: State, id: Str, sender: Sender, now: Moment) -> Bool {
-  current = status.of(sender, now)
+fn enqueue(edit state: State, id: Str, owner_id: Str, current: Status, alert: Alert) {
+  claim not is_news(state, id, current)
+
+  delivery.edit_outbox(edit state, id, owner_id, outbox => outbox.add(current, alert))
+}
+
+fn is_news(state: State, id: Str, current: Status) -> Bool {
   state.outboxes.read(id, row => access.read_for_service(row).is_news(current))
     else Outbox.new().is_news(current)
 }

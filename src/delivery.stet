@@ -33,7 +33,12 @@ Postings is jobs.Queue {
   Value = Posting
 }
 
-pub fn edit_outbox(edit state: State, sender_id: Str, owner_id: Str, change: fn(edit Outbox)) {
+pub inline fn edit_outbox(
+  edit state: State,
+  sender_id: Str,
+  owner_id: Str,
+  change: fn(edit Outbox),
+) {
   var outbox =
     state.outboxes.read(sender_id, row => copy access.read_for_service(row)) else Outbox.new()
   change(edit outbox)

@@ -26,6 +26,7 @@ pub fn Outbox.is_news(self, status: Status) -> Bool {
 
 pub fn Outbox.add(edit self, status: Status, take alert: Alert) {
   claim @waiting == (old @waiting).last_items(19) + [old alert]
+  claim @last_status == status
 
   // What would hurt the owner: hearing the same again and again, or not hearing what comes next.
   claim every next: Status { @is_news(next) == (next != status) }

@@ -173,6 +173,7 @@ pub fn sender_view(id: Str, sender: Sender, now: Moment) -> SenderView {
   claim (result.status is :suspicious) == not sender.history.open_warnings().is_empty()
   spec is_late = result.missed_nights > sender.calendar.max_missed_nights
   claim (result.status is :overdue) == (is_late and sender.history.open_warnings().is_empty())
+  claim result.status == status.of(sender, now)
   claim result.missed_nights == status.missed_nights(sender, now)
   claim result.limits == normal.learn(sender.history.trusted)
   claim result.id == id and result.name == sender.name and result.calendar == sender.calendar
