@@ -82,7 +82,6 @@ fn report(edit state: State, edit tx: Tx, id: Str, owner_id: Str, sender: Sender
 
   owner = (tx.members.get(owner_id) else panic("an account is never removed")).name
   shown = views.sender_view(id, sender, tx.now)
-  prove shown.status == current
   body = Body { id: tx.new_id(), owner, sender: shown, text: describe(owner, shown) }
   alert = Alert { id: body.id, body: json.encode(body) }
   enqueue(edit state, id, owner_id, shown.status, alert)

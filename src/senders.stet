@@ -48,6 +48,9 @@ pub data Wanted is http.Query {
 }
 
 pub fn Wanted.filter(self, now: Moment) -> Filter {
+  claim result.needs_attention == (@needs_attention != "false")
+  claim result.after == @after and result.now == now
+
   Filter { after: @after, needs_attention: @needs_attention == "true", now }
 }
 

@@ -40,6 +40,9 @@ pub fn add_key_routes(edit router: http.Router<Text>) {
   claim never uses attachments.send
   claim never uses access.read_sender
 
+  // Nor does it wait for the address that alerts go to.
+  claim never uses Http
+
   for_senders = http.Options {
     caller_kinds: ["team_key"],
     max_body: max_upload_bytes,
