@@ -1,7 +1,8 @@
 # Backups That Look Wrong
 
 An HTTP drop box for nightly backups. It learns what each sender's uploads normally look like, and
-stops suspicious ones from pushing good copies out.
+stops suspicious ones from pushing good copies out. It notices a backup that doesn't come, and can
+send an alert.
 
 ## Running it
     stet build
@@ -37,12 +38,58 @@ measured 3893 bytes, below the limit of 34226." If the change was real, the tech
 | `POST /senders` | technician | Adds a sender for an owner |
 | `POST /senders/:id/key` | technician | Issues the sender's key, and ends the one before |
 | `POST /uploads` | sender's key | Stores the body, of up to 1 GiB, and replies 201 with its verdict |
-| `GET /senders?after=&limit=` | owner, technician | Lists senders, a page at a time |
-| `GET /senders/:id` | owner, technician | Status, warnings, last believable backup and learned limits |
-| `PUT /senders/:id/calendar` | owner, technician | Replaces the time zone and the closed days |
+| `GET /senders?after=&limit=&needs_attention=` | owner, technician | Lists senders, a page at a time. With `needs_attention=true`, just those that are `suspicious` or `overdue` |
+| `GET /senders/:id` | owner, technician | Status, warnings, missed nights, last believable backup and learned limits |
+| `PUT /senders/:id/calendar` | owner, technician | Replaces the time zone, the closed days and `max_missed_nights` |
 | `GET /senders/:id/uploads` | owner, technician | Lists the uploads that are kept, newest first |
 | `GET /senders/:id/uploads/:upload_id/file` | owner, technician | Downloads one |
 | `POST /senders/:id/uploads/:upload_id/accept` | technician | Makes a suspicious upload the new normal |
+
+## Missed nights
+A night ends at noon on the next day, in the sender's time zone. A sender's `missed_nights` counts the
+nights that have ended, follow an open day, and are later than its last believable backup's
+`follows_day`. With no such backup, it counts those after the night in which the sender was added.
+Suspicious and unchanged uploads don't lower it. It goes by the calendar as it is now, so a holiday can
+be closed afterward.
+
+A calendar's `max_missed_nights` is from 0 to 31, and is 0 if it's left out. While the count is above
+that, the sender's warnings end with one of kind `missed`, such as "Missed nights: measured 2, above
+the limit of 0." No upload has that warning. A sender's status is the first of these that fits:
+
+| Status | When |
+|-|-|
+| `suspicious` | Its newest suspicious upload hasn't been accepted, or followed by a trusted one |
+| `overdue` | It has missed more nights than its calendar allows |
+| `no_backup_yet` | It has no believable backup |
+| `ok` | Otherwise |
+
+## Alerts
+Set `ALERT_URL` to an http or https address, which may be on the same machine:
+
+    ALERT_URL=https://hooks.example.com/backups tmp/main
+
+The service won't start if it's malformed, or has a user name or a `#fragment`, so put any secret in
+its path or query. It calls no other address and follows no redirect. If the setting is empty or
+missing, it calls nothing. Every owner's alerts go to this one address.
+
+Each change of a sender's status is posted within a minute, except from `no_backup_yet` to `ok`. The
+cause may be an upload, an acceptance, a calendar or time alone. After a stop, or a time without the
+setting, a sender gets one alert if its status isn't that of its last. One that has had none gets one
+only if it's `suspicious` or `overdue`.
+
+    {"id":"06691bb1…","owner":"ann","sender":{"name":"Appointments","status":"overdue",…},"text":"…"}
+
+`sender` is what `GET /senders/:id` showed when the alert was made, and `text` is for a person:
+
+    The status of ann's sender "Appointments" is overdue.
+    Missed nights: measured 1, above the limit of 0.
+    The last believable backup is from the night of 2027-03-05.
+
+An alert is delivered when the address answers 2xx within 10 seconds. Until then it's tried again, even
+after a crash, with pauses that double from 5 seconds to 10 minutes. So it may arrive twice, with the
+same `id`. A sender's alerts go in order, only its newest 20 wait, and they hold up no other sender's.
+Each failed try is logged. If the disk is so full that an alert can't be saved, it's made once there's
+room.
 
 ## How an upload is judged
 An upload is judged by its contents. A gzip file's contents are its unpacked bytes, from all of its
@@ -132,8 +179,10 @@ a night is caught, and one of 1.9% isn't.
 
 ## Backups from an earlier release
 They stay listed and downloadable, and come under the rules above. But they aren't measured again, and
-those from before damage was looked for count as undamaged. The earlier release can't open the data
-once this one has stored an upload.
+those from before damage was looked for count as undamaged. The earlier release may not open the data
+once this one has run on it.
+- A sender's calendar allows 0 missed nights, so one that had stopped uploading is `overdue` at once. If
+  it has no believable backup, its nights are counted from the upgrade.
 - **A sender of archives that the earlier release didn't unpack, such as tars, may get warnings until a
   technician accepts one upload** that arrived after the upgrade, since its limits were learned from
   packed bytes. A sender whose archives are always damaged will.
@@ -181,11 +230,24 @@ later uploads get greater ids is only tested, with the clock set back and the po
   newest first, with its own verdict and warnings, and nothing else. A download looks up the upload with
   the id that was asked for, and finds it if it's kept.
 - The last believable backup that's shown is the newest trusted one. The status is `suspicious`, with
-  the newest suspicious upload's warnings, unless a newer upload is trusted. It's `ok` just if there's
-  a trusted backup and no such warnings. An `unchanged` upload clears none.
+  the newest suspicious upload's warnings, unless a newer upload is trusted. An `unchanged` upload
+  clears none. It's `ok` just if there's a trusted backup, no such warnings and not too many missed nights.
+- `missed_nights` is counted as above, from the time that it's given and the time when the sender is
+  recorded as added. While it's above the calendar's limit, the status is never `ok` or `no_backup_yet`,
+  and the last warning is `missed`, with both numbers. It's `overdue` just if that's so and it isn't
+  `suspicious`. No upload is given that warning, and a verdict depends only on the upload and the
+  trusted backups.
+- An owner's page has the next of their own senders, or of those that need attention, with none left
+  out. It's full unless it's the last, and only the last has no `next`.
 - A suspicious upload can be accepted unless it's empty or older than the last believable backup, and
-  no other can be. Accepting removes no backup. It clears the warnings if it's the newest suspicious
-  upload, and otherwise leaves them.
+  no other can be. Accepting removes no backup. It clears the uploads' warnings if it's the newest
+  suspicious upload, and otherwise leaves them.
+
+### Making and posting alerts
+- Once a status has been reported, looking at the sender again makes no alert until the status differs.
+- Adding an alert keeps it and the 19 before it, in order. Delivering one removes no other.
+- A try counts as delivered only if the address answered 2xx, and it follows no redirect. Only the
+  background job that posts alerts calls another server, so no upload waits for one.
 
 ### Every route
 These are proved for every route, and are also checked at every change to the data. They take the
@@ -214,3 +276,7 @@ well the groups of blocks estimate a change, how long a round of stale files or 
 caught, a technician's list of senders, issuing and ending keys, that the handlers pass on the right
 upload, damage and time, that an acceptance is saved, the limits on a key's open uploads, storing any
 archive, and getting files back byte for byte after races, crashes and a full disk.
+
+So are dating an earlier release's senders, and the rest of alerts: that each change of status makes
+one, what it holds, that it's posted on time and in order, and that it's tried until it's delivered,
+through crashes, a full disk and a clock that's set back.
