@@ -1,9 +1,17 @@
 # Notes
 
 ## Open questions about the spec
-- A sender's last alert says `no_backup_yet`, and then its first backup comes, which makes no alert.
-  Should the next restart make one, since `ok` isn't the status of its last alert? It doesn't, since
-  the status has stayed the same. If that backup came while `ALERT_URL` wasn't set, it does get one.
+- Should ignoring `shrinkage` or `sameness` also let in an empty file, a halved one or an exact repeat?
+  The ticket on ignored warnings would trust them, but rules 5, 8 and 12 forbid it, so they're kept.
+  Such an upload still draws the ignored warning, with the learned limit, if it would otherwise have
+  none. So a program that clears out half of its file still waits for a technician.
+- An upload has nothing new when no work was due, and also crosses a limit that its sender ignores.
+  Should it be `trusted`, since it has no warning? It's `unchanged`, or a frozen file would be believed
+  each Sunday, against rule 5. It's `trusted` only if `sameness` is ignored too, and it's no exact
+  repeat.
+- Is it all right that ignoring `sameness` leaves only exact repeats to count as frozen under rules 5
+  and 8? A date in the middle of a file, a date of another length or one in contents under 2,048 bytes
+  looks like a day with one booking, which the ticket wants trusted. So such a file is trusted too.
 
 ## Rules that must always hold
 1. A suspicious upload never causes a trusted backup to be removed.
@@ -34,6 +42,8 @@
     down or slow never delays or fails an upload.
 15. An alert holds no key, token or bytes of a backup. The service calls no address but `ALERT_URL`,
     follows no redirect, and calls nothing without that setting.
+16. Only a technician changes what a sender ignores.
+17. A kind of warning that a sender doesn't ignore is given exactly as if it ignored none.
 
 ## Other rules
 - An unchanged file after a closed day gets the verdict `unchanged`. It has no warning, but it isn't
@@ -51,6 +61,8 @@
 - The limits, and how many copies are kept, are those in README.md.
 - An upload's day is fixed by when it began and by the calendar at that time. Marking a day closed
   afterward doesn't lift that upload's warning, though it can lower `missed_nights`.
+- An upload is judged by the warnings that its sender ignores when it's stored, even if it began before
+  they were set.
 - A sender's status stays `suspicious` until a later upload is trusted, or the newest suspicious one
   is accepted. An `unchanged` upload doesn't clear it.
 - A sender that has missed more nights than its calendar allows is `overdue`, unless it's `suspicious`.
@@ -58,6 +70,8 @@
 - The night in which a sender was added is found by its time zone as it is now.
 - A last believable backup that's dated in the future, because the clock was wrong, leaves
   `missed_nights` at 0 until that night has passed or another upload is trusted.
+- A sender's first backup makes no alert, and nor does the next restart, even if its last alert said
+  `no_backup_yet`. If that backup came while `ALERT_URL` wasn't set, it does then get one.
 - Setting the clock back can end `overdue`, which makes an alert like any other change.
 - Alerts that are waiting when `ALERT_URL` is unset or changed are kept, and go to the next address.
 - An empty file can't be accepted, and nor can an archive whose contents are empty, or an upload
