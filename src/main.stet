@@ -51,6 +51,7 @@ const open_to_anyone: List<Text> = ["POST /join", "POST /login", "GET /healthz"]
 const for_technicians: List<Text> = [
   "POST /senders",
   "POST /senders/:id/key",
+  "PUT /senders/:id/ignored_warnings",
   "POST /senders/:id/uploads/:upload_id/accept",
 ]
 

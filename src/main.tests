@@ -16,8 +16,8 @@ import server/scenarios {
 import server/two_worlds
 import ./calendar { AllowedNights, Weekday }
 import ./samples {
-  Harm, Packing, Style, book, bookings, cut_short, dump, gzipped, noise, photo_zip, stamped,
-  three_files, time_of, zip_by_bzip2, zip_with_password,
+  Harm, Packing, Style, book, bookings, cut_short, dump, gzipped, noise, numbers, photo_zip,
+  stamped, three_files, time_of, zip_by_bzip2, zip_with_password,
 }
 import ./state { Sender }
 import ./tar_writer { TarLayout, tarred }
@@ -994,12 +994,14 @@ fn set_up_customer(name: Str) -> Customer {
   _ = upload(program, "{name}'s bookings")
   _ = tess.post("{path}/uploads/{upload(program, name).text_at("id")}/accept", "")
   _ = upload(program, "x")
+  _ = tess.put("{path}/ignored_warnings", `{"kinds":["few_shared"]}`)
   Customer {
     people: [owner, program],
     staff: [tess],
     staff_only: [
       "POST /senders",
       "POST /senders/:id/key",
+      "PUT /senders/:id/ignored_warnings",
       "POST /senders/:id/uploads/:upload_id/accept",
     ],
     refused: [(program, "/* except /uploads /join /login /healthz")],
@@ -1665,5 +1667,76 @@ test "an alert that falls due while the disk is full isn't lost" with scenarios 
     set_disk_fault(:ok)
     wait(1m)
     expect statuses_told(salon) == ["overdue"]
+  })
+}
+
+// The first bytes of `seq 30000`.
+fn ledger(size: Size) -> List<u8> { copy numbers(1, 30_000)[..size] }
+
+fn Salon.upload_on(self, day_of_march: Int, contents: [u8]) -> Reply {
+  move_to(day_of_march, "22:00")
+  upload(@program, contents)
+}
+
+// Its only backup is 100,000 bytes of the ledger, from Monday 1 March.
+fn salon_with_ledger() -> Salon {
+  salon = add_paris_salon(sign_up("ann"), log_in("tess"))
+  _ = expect_trusted(salon.upload_on(1, ledger(100_000)))
+  salon
+}
+
+fn Salon.put_ignored(self, client: TestClient, body: Str) -> Reply {
+  client.put("{@path}/ignored_warnings", body)
+}
+
+fn Salon.ignore(self, kinds: [Str]) {
+  reply = @put_ignored(@tess, json.object().put("kinds", kinds).finish())
+  expect reply.status() == 200 and reply.body == @ann.get(@path).body
+}
+
+fn Salon.ignored(self) -> Text { @ann.get(@path).json_at("ignored_warnings") }
+
+test "a sender's ignored warnings are in order, and outlast a new calendar and a restart"
+    with scenarios {
+  with_server(() => {
+    salon = salon_with_ledger()
+    other = add_paris_salon(salon.ann, salon.tess)
+    expect salon.ignored() == "[]"
+
+    salon.ignore(["sameness", "shrinkage", "sameness"])
+    both = `["shrinkage","sameness"]`
+    expect salon.ignored() == both
+    expect salon.ann.put("{salon.path}/calendar", paris_calendar()).json_at("ignored_warnings")
+      == both
+
+    power_loss()
+    start([])
+    expect salon.ignored() == both and other.ignored() == "[]"
+    expect salon.ann.get("/senders").json_at("senders.0.ignored_warnings") == both
+
+    salon.ignore(["sameness", "few_shared", "high_variety", "low_variety", "shrinkage"])
+    expect salon.ignored() == `["shrinkage","low_variety","high_variety","few_shared","sameness"]`
+    salon.ignore(["few_shared"])
+    expect salon.ignored() == `["few_shared"]`
+  })
+}
+
+test "only a technician sets the ignored warnings, and only to kinds that may be" with scenarios {
+  with_server(() => {
+    salon = salon_with_ledger()
+    salon.ignore(["sameness"])
+    good = `{"kinds":["shrinkage"]}`
+    expect salon.put_ignored(salon.ann, good).status() == 403
+    expect salon.put_ignored(sign_up("bo"), good).status() == 403
+    expect salon.put_ignored(salon.program, good).status() == 401
+    expect salon.put_ignored(anonymous(), good).status() == 401
+    expect salon.tess.put("/senders/nobody/ignored_warnings", good).status() == 404
+
+    for bad in [`["damaged"]`, `["missed"]`, `["shrinkage","size"]`, `"shrinkage"`, "[0]", "null"] {
+      expect salon.put_ignored(salon.tess, `{"kinds":` + bad + "}").status() == 400
+    }
+
+    for bad in [`{}`, ""] { expect salon.put_ignored(salon.tess, bad).status() == 400 }
+    expect salon.ignored() == `["sameness"]`
   })
 }

@@ -9,6 +9,7 @@ import ./calendar { Calendar }
 import ./senders { Wanted }
 import ./state { Sender, State, technician_role }
 import ./uploads
+import ./warning { Ignorable }
 
 // Any sender at all, with any backups, to be saved under this id.
 pub data Secret { id: Text, row: Private<Sender> }
@@ -112,5 +113,24 @@ pub fn calendar_change_keeps_secret(
   // allow(lost-edit): only the reply is wanted
   before = outcome(() => senders.change_calendar(edit without, tx, id, calendar))
   after = outcome(() => senders.change_calendar(edit state, tx, id, calendar))
+  proof_only(identical(before, after))
+}
+
+pub fn ignored_change_keeps_secret(
+  edit state: State,
+  tx: Tx,
+  secret: Secret,
+  id: Str,
+  kinds: [Ignorable],
+) -> ProofOnly<Bool> fails nothing {
+  claim result
+
+  if not secret.is_hidden_from(state, tx.user_id, tx.role) { return proof_only(true) }
+  var without = copy state
+  state.senders.put(secret.id, secret.row)
+
+  // allow(lost-edit): only the reply is wanted
+  before = outcome(() => senders.change_ignored(edit without, tx, id, kinds))
+  after = outcome(() => senders.change_ignored(edit state, tx, id, kinds))
   proof_only(identical(before, after))
 }

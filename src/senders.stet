@@ -13,12 +13,14 @@ import ./calendar { Calendar }
 import ./state { database, Sender, SenderName, State, technician_role }
 import ./status { Filter }
 import ./views { SenderView, sender_view }
+import ./warning { Ignorable }
 
 pub fn add_routes(edit router: http.Router<Text>) {
   router.write("POST /senders", create)
   router.read("GET /senders", list)
   router.read("GET /senders/:id", show)
   router.write("PUT /senders/:id/calendar", set_calendar)
+  router.write("PUT /senders/:id/ignored_warnings", set_ignored)
   router.with(members.slow, group => group.write("POST /senders/:id/key", replace_key))
 }
 
@@ -114,6 +116,36 @@ pub fn change_calendar(edit state: State, tx: Tx, id: Str, calendar: Calendar) -
   sender = Sender { ..access.sender_to_change(state, tx, id), calendar }
   state.replace_sender(id, sender)
   sender_view(id, sender, tx.now)
+}
+
+data Ignored is Json { kinds: List<Ignorable> }
+
+fn set_ignored(technician: Staff<Text>, request: Request, id: Str, ignored: Ignored) -> Response {
+  database.write(request, technician, (state, tx) => {
+    http.json_of(200, change_ignored(edit state, tx, id, ignored.kinds))
+  })
+}
+
+pub fn change_ignored(edit state: State, tx: Tx, id: Str, kinds: [Ignorable]) -> SenderView {
+  // Nothing but the list changes, so no earlier verdict or warning does.
+  claim succeeds == (tx.role >= technician_role and (old state).senders.row(id) is not none)
+  claim if succeeds {
+    (old state).sender_at(id) is some(was)
+      and state.sender_at(id) == Sender { ..was, ignored_warnings: in_order(kinds) }
+      and state.senders.differs_only_at((old state).senders, id)
+  }
+
+  access.permit_technician(tx)
+  sender = Sender { ..access.sender_to_change(state, tx, id), ignored_warnings: in_order(kinds) }
+  state.replace_sender(id, sender)
+  sender_view(id, sender, tx.now)
+}
+
+fn in_order(kinds: [Ignorable]) -> List<Ignorable> {
+  claim every kind: Ignorable { result.has(kind) == kinds.has(kind) }
+  claim result.strictly_sorted((a, b) => Int(a) < Int(b))
+
+  Ignorable.all.filter(kind => kinds.has(kind))
 }
 
 // A sender has one key, so this ends the one before. A key outlasts the session that made it, so

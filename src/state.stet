@@ -9,6 +9,7 @@ import ./history { History }
 import ./judge { judge }
 import ./outbox { Outbox }
 import ./retention
+import ./warning { Ignorable }
 
 pub const technician_role = 1
 
@@ -21,6 +22,7 @@ pub data Sender {
   calendar: Calendar,
   history: History = History.new(),
   added_at: Moment? = none,
+  ignored_warnings: List<Ignorable> = [],
 }
 
 pub data SenderIndexes { pub owner: store.Index<Text> }
@@ -93,6 +95,14 @@ pub State is saved_state.Stored {
     )
     proved require kept_settings_stay
 
+    ignored_stay = all_sender_changes(before, after, (_, was, now) => {
+      tx.role >= technician_role or now.ignored_warnings == ignored_by(was)
+    })
+
+    kept_ignored_stay =
+      tx.keeps_rule("only a technician changes what a sender ignores", ignored_stay)
+    proved require kept_ignored_stay
+
     // History's own claims say what its methods do. These also stop a route that replaces a whole
     // history, or that accepts an upload for the wrong caller.
     trusted_stay = all_sender_changes(before, after, (_, was, now) => {
@@ -133,6 +143,10 @@ inline fn all_sender_changes(
 
 fn trusted_of(sender: read Sender?) -> [Trusted] {
   if sender is some(it) { it.history.trusted } else { [] }
+}
+
+fn ignored_by(sender: read Sender?) -> [Ignorable] {
+  if sender is some(it) { it.ignored_warnings } else { [] }
 }
 
 // Whether one change, by someone in this role, may turn one list of trusted backups into the other.

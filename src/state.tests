@@ -59,6 +59,13 @@ test "a key or another owner can't change a sender's name or calendar" {
   expect not is_allowed(owner_role, row, changed, each("bo", "key:1"))
 }
 
+test "only a technician changes what a sender ignores" {
+  (heeding, ignoring) = (new_sender(), Sender { ..new_sender(), ignored_warnings: [:sameness] })
+  (was, now) = each((anns(heeding), anns(ignoring)), (anns(ignoring), anns(heeding)))
+  expect is_allowed(technician_role, was, now, "tess")
+  expect not is_allowed(owner_role, was, now, each("ann", "bo", "key:1"))
+}
+
 fn row_with(take history: History) -> Private<Sender> { anns(Sender { ..new_sender(), history }) }
 
 fn history_of(nights: Int) -> History {

@@ -9,7 +9,7 @@ import ./judge { Verdict }
 import ./normal { Limits }
 import ./state { Sender }
 import ./status { Status }
-import ./warning { Kind, Warning }
+import ./warning { Ignorable, Kind, Warning }
 
 pub data WarningView is Json { kind: Kind, measured: Int, limit: Int, message: Text }
 
@@ -158,6 +158,7 @@ pub data SenderView {
   last_believable: UploadView?,
   limits: Limits,
   calendar: Calendar,
+  ignored_warnings: List<Ignorable>,
 }
 
 pub SenderView is Json { writes_null = true }
@@ -177,6 +178,7 @@ pub fn sender_view(id: Str, sender: Sender, now: Moment) -> SenderView {
   claim result.missed_nights == status.missed_nights(sender, now)
   claim result.limits == normal.learn(sender.history.trusted)
   claim result.id == id and result.name == sender.name and result.calendar == sender.calendar
+  claim result.ignored_warnings == sender.ignored_warnings
 
   // What would hurt the owner: being told that all is well when the newest upload wasn't, when
   // there's no backup, or when too many nights have gone by without one.
@@ -197,5 +199,6 @@ pub fn sender_view(id: Str, sender: Sender, now: Moment) -> SenderView {
     last_believable: sender.history.last_believable().map(it => trusted_view(it)),
     limits: sender.history.limits(),
     calendar: sender.calendar,
+    ignored_warnings: sender.ignored_warnings,
   }
 }

@@ -14,6 +14,9 @@ pub table Kind | is_minimum: Bool | title: Str                    | unit: Str {
 
 pub Kind is Json
 
+// The kinds that a technician can switch off for a sender, in the order that they're shown.
+pub type Ignorable = shrinkage | low_variety | high_variety | few_shared | sameness
+
 pub type Warning { pub readonly kind: Kind, pub readonly measured: Int, pub readonly limit: Int }
   // There's no warning about a measurement that's within its limit, or just on it.
   claim if @kind is :high_variety | :damaged | :missed {
