@@ -5,7 +5,7 @@ import ./backup { Acceptance, Suspect, Trusted, Upload }
 import ./judge { judge, Verdict }
 import ./normal { Limits }
 import ./retention
-import ./warning { Warning }
+import ./warning { Ignorable, Warning }
 
 pub const suspects_kept = 14
 
@@ -23,8 +23,8 @@ pub History is Equal
 
 pub fn History.new() -> History { History {} }
 
-pub fn History.receive(edit self, upload: Upload) -> Verdict {
-  claim result == judge(old @trusted, upload)
+pub fn History.receive(edit self, upload: Upload, ignored: [Ignorable] = []) -> Verdict {
+  claim result == judge(old @trusted, upload, ignored)
 
   // A suspicious or unchanged upload removes no trusted backup, and teaches nothing.
   claim if result is not :believable(_) {
@@ -59,7 +59,7 @@ pub fn History.receive(edit self, upload: Upload) -> Verdict {
     }
   }
 
-  verdict = judge(@trusted, upload)
+  verdict = judge(@trusted, upload, ignored)
   match verdict {
     :believable(day_of_work) => @trusted = retention.after_adding(@trusted, upload, day_of_work)
     :suspicious(warnings) =>

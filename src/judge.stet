@@ -1,14 +1,14 @@
 // Decides whether an upload is believable, by comparing it with the trusted backups.
 import ./backup { Change, Trusted, Upload }
 import ./normal { Limits }
-import ./warning { Kind, Warning }
+import ./warning { Ignorable, Kind, Warning }
 
 // `unchanged` is a file with nothing new in it, on a night when nothing new was due. That isn't
 // suspicious, but a frozen program sends the same, so it isn't a reason for trust either.
 pub type Verdict = believable(day_of_work: Change?) | unchanged | suspicious(List<Warning>)
 
 // `trusted` is in order, oldest first.
-pub fn judge(trusted: [Trusted], upload: Upload) -> Verdict {
+pub fn judge(trusted: [Trusted], upload: Upload, ignored: [Ignorable] = []) -> Verdict {
   // An unchanged file after a closed day isn't suspicious, whatever the limits have become. One
   // that has become damaged has changed, even if that's only at its ends.
   claim if upload.day.is_closed and trusted.last() is some(last) and upload.repeats(last.upload) {
@@ -38,13 +38,10 @@ pub fn judge(trusted: [Trusted], upload: Upload) -> Verdict {
     }
   }
 
-  // What would hurt the owner: trust in an empty file, a fraction of one, or one they already have.
+  // What would hurt the owner, whatever is ignored: trust in an empty file, or one they already
+  // have.
   claim if result is :believable(_) {
     upload.profile.size > 0 and every it in trusted { not upload.repeats(it.upload) }
-  }
-
-  claim if result is :believable(_) and trusted.last() is some(last) {
-    upload.profile.size * 100 >= last.upload.profile.size * 70
   }
 
   // Or in one that has come down to half of any backup since the last acceptance, however slowly.
@@ -59,20 +56,38 @@ pub fn judge(trusted: [Trusted], upload: Upload) -> Verdict {
     trusted.last() is some(last) and last.upload.is_damaged
   }
 
+  // A steep drop is trusted only where shrinkage is ignored.
+  claim if result is :believable(_) and trusted.last() is some(last) {
+    upload.profile.size * 100 >= last.upload.profile.size * 70 or ignored.has(:shrinkage)
+  }
+
   spec limits = normal.learn(trusted)
   spec measured = compare(trusted, upload)
-
-  // A file is believed just if it's within every limit, so nothing else can keep a sound one out.
-  claim (result is :believable(_))
-    == every kind in Kind.all { not crosses(kind, limits, upload, measured) }
-
-  // Each limit that's crossed has its warning. Only sameness is excused, when no work was due.
   spec was_work_due =
     not upload.day.is_closed and trusted.last()?.upload.day.date != upload.day.date
+
+  // A file is believed just if it's within every limit that isn't waived, so nothing else can keep
+  // a sound one out. But one that only has nothing new, when none was due, is unchanged with any
+  // list.
+  spec is_idle = not was_work_due and every kind in Kind.all {
+    crosses(kind, limits, upload, measured) == (kind is :sameness)
+  }
+
+  claim if is_idle { result is :unchanged }
+  claim (result is :believable(_))
+    == (not is_idle and every kind in Kind.all {
+      not crosses(kind, limits, upload, measured) or is_waived(kind, ignored, trusted, upload)
+    })
+
+  // Each limit that's crossed has its warning. Sameness is excused when no work was due. An ignored
+  // kind is given only if it can't be waived, and the upload has no warning that isn't ignored.
   claim if result is :suspicious(found) {
     every kind in Kind.all {
       found.any(it => it.kind == kind)
-        == (crosses(kind, limits, upload, measured) and (was_work_due or kind is not :sameness))
+        == (crosses(kind, limits, upload, measured)
+          and (was_work_due or kind is not :sameness)
+          and not is_waived(kind, ignored, trusted, upload)
+          and (not kind.is_among(ignored) or found.all(it => it.kind.is_among(ignored))))
     }
   }
 
@@ -85,7 +100,9 @@ pub fn judge(trusted: [Trusted], upload: Upload) -> Verdict {
       and trusted.last() is some(last)
       and not upload.repeats(last.upload) {
     every kind in Kind.all {
-      kind is :sameness or not crosses(kind, limits, upload, measured)
+      kind is :sameness
+        or not crosses(kind, limits, upload, measured)
+        or is_waived(kind, ignored, trusted, upload)
     }
   }
 
@@ -101,17 +118,37 @@ pub fn judge(trusted: [Trusted], upload: Upload) -> Verdict {
     return :unchanged
   }
 
-  warnings = limits_crossed(normal.learn(trusted), upload, compare(trusted, upload))
-  if warnings.is_empty() {
-    // This goes into the limits, so nothing from before an acceptance may affect it.
-    current = normal.since_last_acceptance(trusted)
-    return :believable(if is_change_due { compare(current, upload) } else { none })
+  crossed = limits_crossed(normal.learn(trusted), upload, compare(trusted, upload))
+  warnings = crossed.filter(it => is_change_due or it.kind is not :sameness)
+  if warnings.is_empty() and not crossed.is_empty() { return :unchanged }
+
+  heeded = warnings.filter(it => not it.kind.is_among(ignored))
+  if not heeded.is_empty() { return :suspicious(heeded) }
+
+  // An ignored warning stays where nothing else would keep out an empty, halved or repeated file.
+  needed = warnings.filter(it => is_past_ignoring(it.kind, trusted, upload))
+  if not needed.is_empty() { return :suspicious(needed) }
+
+  // Nor does ignoring another kind get a frozen file believed on a night when no work was due.
+  if crossed.any(it => it.kind is :sameness)
+      and (not ignored.has(:sameness) or is_past_ignoring(:sameness, trusted, upload)) {
+    return :unchanged
   }
 
-  if is_change_due { return :suspicious(warnings) }
+  // This goes into the limits, so nothing from before an acceptance may affect it.
+  current = normal.since_last_acceptance(trusted)
+  :believable(if is_change_due { compare(current, upload) } else { none })
+}
 
-  others = warnings.filter(it => it.kind is not :sameness)
-  if others.is_empty() { :unchanged } else { :suspicious(others) }
+// Whether the upload is so far past this kind of limit that only an acceptance may get it trusted.
+fn is_past_ignoring(kind: Kind, trusted: [Trusted], upload: Upload) -> Bool {
+  size = upload.profile.size
+  match kind {
+    :shrinkage => size == 0
+      or normal.since_last_acceptance(trusted).any(it => size <= it.upload.profile.size / 2)
+    :sameness => trusted.any(it => upload.repeats(it.upload))
+    :low_variety | :high_variety | :few_shared | :damaged | :missed => false
+  }
 }
 
 // A second upload in one night, such as a retry, has no new day's work to show.
@@ -217,9 +254,25 @@ spec fn crosses(kind: Kind, limits: Limits, upload: Upload, change: Change?) -> 
   }
 }
 
+// Whether the upload may cross this kind of limit and still be trusted.
+spec fn is_waived(kind: Kind, ignored: [Ignorable], trusted: [Trusted], upload: Upload) -> Bool {
+  match kind {
+    :shrinkage => ignored.has(:shrinkage)
+      and upload.profile.size > 0
+      and every it in normal.since_last_acceptance(trusted) {
+        upload.profile.size * 2 > it.upload.profile.size
+      }
+    :low_variety => ignored.has(:low_variety)
+    :high_variety => ignored.has(:high_variety)
+    :few_shared => ignored.has(:few_shared)
+    :sameness => ignored.has(:sameness) and every it in trusted { not upload.repeats(it.upload) }
+    :damaged | :missed => false
+  }
+}
+
 // However the limits were learned, a file that's like the trusted backups but has new work in it
 // is believed.
-pub proof fn sound_upload_is_believed(trusted: [Trusted], upload: Upload) {
+pub proof fn sound_upload_is_believed(trusted: [Trusted], upload: Upload, ignored: [Ignorable]) {
   require not upload.is_damaged and upload.profile.size > 0
   require every it in trusted {
     upload.profile.size * 100 >= it.upload.profile.size * 70
@@ -231,7 +284,7 @@ pub proof fn sound_upload_is_believed(trusted: [Trusted], upload: Upload) {
     upload.profile.shared_blocks(last.upload.profile) >= 50
   }
 
-  claim judge(trusted, upload) is :believable(_)
+  claim judge(trusted, upload, ignored) is :believable(_)
 
   // The usual variety is that of one of these.
   spec recent = normal.since_last_acceptance(trusted).last_items(14)
@@ -244,10 +297,15 @@ pub proof fn sound_upload_is_believed(trusted: [Trusted], upload: Upload) {
 }
 
 // What's learned from an upload doesn't depend on anything from before the last acceptance.
-pub proof fn learning_starts_afresh(trusted: [Trusted], other: [Trusted], upload: Upload) {
+pub proof fn learning_starts_afresh(
+  trusted: [Trusted],
+  other: [Trusted],
+  upload: Upload,
+  ignored: [Ignorable],
+) {
   require normal.since_last_acceptance(trusted) == normal.since_last_acceptance(other)
-  claim if judge(trusted, upload) is :believable(learned)
-      and judge(other, upload) is :believable(other_learned) {
+  claim if judge(trusted, upload, ignored) is :believable(learned)
+      and judge(other, upload, ignored) is :believable(other_learned) {
     learned == other_learned
   }
 }

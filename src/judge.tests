@@ -1,5 +1,5 @@
 import ./samples { bookings, gzipped, noise, profile_of, stamped, upload_of }
-import ./warning { Kind }
+import ./warning { Ignorable, Kind }
 
 // Nights 1 to 4, Monday to Thursday, all of which have to be believable.
 fn week_of(contents: fn(Int) -> List<u8>) -> List<Trusted> {
@@ -18,8 +18,8 @@ fn export(night: Int) -> List<u8> { stamped(night, bookings(30 + night)) }
 const friday = 5
 const sunday = 7
 
-fn after_week(night: Int, contents: [u8]) -> Verdict {
-  judge(week_of(export), upload_of(night, contents))
+fn after_week(night: Int, contents: [u8], ignored: [Ignorable] = []) -> Verdict {
+  judge(week_of(export), upload_of(night, contents), ignored)
 }
 
 fn kinds(verdict: Verdict) -> List<Kind> {
@@ -112,4 +112,39 @@ test "a wasted file that an earlier release trusted is still unchanged after a c
   ]
   expect judge(trusted, upload_of(sunday, bookings(10))) is :unchanged
   expect kinds(judge(trusted, upload_of(friday, bookings(11)))) == [:shrinkage]
+}
+
+test "each kind of wholesale change is ignored by itself" {
+  (night, size) = (each(friday, sunday), export(friday).size)
+  (encrypted, zeros) = (noise(size), List.filled(size, u8(0)))
+  expect kinds(after_week(night, encrypted, [:high_variety])) == [:few_shared]
+  expect kinds(after_week(night, encrypted, [:low_variety, :few_shared])) == [:high_variety]
+  expect kinds(after_week(night, zeros, [:high_variety, :few_shared])) == [:low_variety]
+  expect after_week(night, zeros, [:low_variety, :few_shared]) is :believable(_)
+}
+
+test "a halved file draws an ignored shrinkage only if it has no other warning" {
+  expect kinds(after_week(friday, noise(5_000), [:shrinkage])) == [:high_variety, :few_shared]
+  expect kinds(after_week(friday, noise(5_000), Ignorable.all)) == [:shrinkage]
+}
+
+test "ignoring shrinkage doesn't get a frozen file believed after a closed day" {
+  // The usual size is still the old one, so the smaller files go on crossing its limit.
+  var trusted = week_of(export)
+  for (night, days) in [(5, 20), (6, 21)] {
+    upload = upload_of(night, stamped(night, bookings(days)))
+    :believable(day_of_work) = judge(trusted, upload, [:shrinkage]) else panic("it isn't believed")
+    trusted.push(Trusted { upload, day_of_work })
+  }
+
+  stale = upload_of(sunday, stamped(7, bookings(20)))
+  expect kinds(judge(trusted, stale)) == [:shrinkage]
+  expect judge(trusted, stale, [:shrinkage]) is :unchanged
+  expect judge(trusted, stale, Ignorable.all) is :unchanged
+
+  // A longer date isn't an exact repeat, so only the sameness limit catches this one.
+  restamped = upload_of(14, stamped(14, bookings(21)))
+  expect kinds(judge(trusted, restamped)) == [:shrinkage]
+  expect judge(trusted, restamped, [:shrinkage]) is :unchanged
+  expect judge(trusted, restamped, [:shrinkage, :sameness]) == :believable(none)
 }

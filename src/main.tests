@@ -775,11 +775,15 @@ fn Salon.waste_away(self) -> (Text, List<u8>) {
   (first, file)
 }
 
-fn expect_shrinkage(reply: Reply, measured: Int, limit: Int) {
+fn expect_warning(reply: Reply, kind: Str, measured: Int, limit: Int) {
   expect reply.text_at("verdict") == "suspicious" and reply.int_at("warnings.size") == 1
-  expect reply.text_at("warnings.0.kind") == "shrinkage"
+  expect reply.text_at("warnings.0.kind") == kind
   expect reply.int_at("warnings.0.measured") == measured
   expect reply.int_at("warnings.0.limit") == limit
+}
+
+fn expect_shrinkage(reply: Reply, measured: Int, limit: Int) {
+  expect_warning(reply, "shrinkage", measured, limit)
 }
 
 test "a file that wastes away is warned of while a full copy is still kept" with scenarios {
@@ -1738,5 +1742,99 @@ test "only a technician sets the ignored warnings, and only to kinds that may be
 
     for bad in [`{}`, ""] { expect salon.put_ignored(salon.tess, bad).status() == 400 }
     expect salon.ignored() == `["sameness"]`
+  })
+}
+
+test "an upload whose only warning is ignored is trusted, and makes no alert" with scenarios {
+  with_alerts(() => {
+    salon = salon_with_ledger()
+    salon.ignore(["shrinkage"])
+    reply = salon.upload_on(2, ledger(60_000))
+    expect reply.json_at("warnings") == "[]"
+
+    shown = salon.ann.get(salon.path)
+    expect shown.text_at("last_believable.id") == expect_trusted(reply)
+    expect shown.text_at("status") == "ok" and shown.int_at("limits.min_size") == 50_001
+    wait(1m)
+    expect Peers.tries.is_empty()
+  })
+}
+
+test "a warning that isn't ignored is still given" with scenarios {
+  with_server(() => {
+    salon = salon_with_ledger()
+    salon.ignore(["shrinkage"])
+    expect_warning(salon.upload_on(2, noise(60_000)), "high_variety", 100, 54)
+  })
+}
+
+test "ignoring a warning lifts none that was already given" with scenarios {
+  with_alerts(() => {
+    salon = salon_with_ledger()
+    shrunken = salon.upload_on(2, ledger(60_000))
+    expect_shrinkage(shrunken, 60_000, 70_000)
+    listed = salon.ann.get("{salon.path}/uploads").body
+
+    salon.ignore(["shrinkage"])
+    expect salon.ann.get("{salon.path}/uploads").body == listed
+    expect salon.ann.get(salon.path).json_at("warnings") == shrunken.json_at("warnings")
+    salon.expect_status("suspicious", 0)
+    wait(1m)
+
+    _ = salon.expect_alert("ok", () => _ = expect_trusted(salon.upload_on(3, ledger(61_000))))
+    expect statuses_of(Peers.tries) == ["suspicious", "ok"]
+  })
+}
+
+test "one booking is trusted while sameness is ignored, and is unchanged on Sunday with any list"
+    with scenarios {
+  (date, is_set_back) = (each(5, 7), each(false, true))
+  with_server(() => {
+    salon = add_paris_salon(sign_up("ann"), log_in("tess"))
+    for night in 1..=4 {
+      _ = expect_trusted(salon.upload_on(night, numbers(1, 20_000 + 1_000 * night)))
+    }
+
+    salon.ignore(["sameness"])
+    expect salon.ann.get(salon.path).int_at("limits.min_changed_groups") == 10
+    if is_set_back { salon.ignore([]) }
+
+    reply = salon.upload_on(date, numbers(1, 24_001))
+    if date == 7 {
+      expect reply.text_at("verdict") == "unchanged"
+    } else if is_set_back {
+      expect_warning(reply, "sameness", 2, 10)
+    } else {
+      _ = expect_trusted(reply)
+    }
+  })
+}
+
+const every_ignorable: [Str] = [
+  "shrinkage", "low_variety", "high_variety", "few_shared", "sameness",
+]
+
+test "with every kind ignored, an empty, halved, repeated or damaged file is still kept out"
+    with scenarios {
+  with_server(() => {
+    salon = add_paris_salon(sign_up("ann"), log_in("tess"))
+    salon.ignore(every_ignorable)
+    expect_shrinkage(salon.upload_on(1, ""), 0, 1)
+    _ = expect_trusted(upload(salon.program, ledger(100_000)))
+
+    expect_shrinkage(salon.upload_on(2, gzipped(2, "")), 0, 70_000)
+    expect_shrinkage(upload(salon.program, ledger(50_000)), 50_000, 70_000)
+    expect_exact_repeat(upload(salon.program, gzipped(2, ledger(100_000))))
+    expect_damaged(upload(salon.program, cut_short(gzipped(2, noise(60_000)))))
+    believed = expect_trusted(upload(salon.program, ledger(50_001)))
+
+    // The first backup still counts, though it's no longer the latest.
+    expect_exact_repeat(salon.upload_on(3, ledger(100_000)))
+    halved = upload(salon.program, ledger(45_000))
+    expect_shrinkage(halved, 45_000, 50_001)
+    expect salon.ann.get(salon.path).text_at("last_believable.id") == believed
+
+    expect salon.accept(salon.tess, halved.text_at("id")).status() == 200
+    _ = expect_trusted(salon.upload_on(4, ledger(25_000)))
   })
 }

@@ -116,7 +116,7 @@ pub State is saved_state.Stored {
     proved require kept_trusted_stay
 
     trust_is_earned = all_sender_changes(before, after, (_, was, now) => {
-      is_trust_earned(trusted_of(was), now.history.trusted)
+      is_trust_earned(trusted_of(was), now.history.trusted, ignored_by(was))
     })
 
     kept_trust_is_earned =
@@ -160,8 +160,9 @@ fn may_follow(before: [Trusted], after: [Trusted], role: Int) -> Bool {
   }
 }
 
-fn is_trust_earned(before: [Trusted], after: [Trusted]) -> Bool {
+fn is_trust_earned(before: [Trusted], after: [Trusted], ignored: [Ignorable]) -> Bool {
   if after == before { return true }
   added = after.last() else return true
-  added.acceptance is not none or judge(before, added.upload) == :believable(added.day_of_work)
+  added.acceptance is not none
+    or judge(before, added.upload, ignored) == :believable(added.day_of_work)
 }

@@ -106,8 +106,22 @@ test "a new sender can't come with a history" {
 
 test "a suspicious upload can't just be added to the trusted ones" {
   first = upload_of(1, bookings(11))
-  expect is_trust_earned([], [Trusted { upload: first }])
+  expect is_trust_earned([], [Trusted { upload: first }], [])
 
   halved = Trusted { upload: upload_of(2, bookings(5)) }
-  expect not is_trust_earned([Trusted { upload: first }], [Trusted { upload: first }, halved])
+  expect not is_trust_earned([Trusted { upload: first }], [Trusted { upload: first }, halved], [])
+}
+
+test "a shrunken upload can be trusted only if its sender already ignored that" {
+  var history = history_of(1)
+  heeding = Sender { ..new_sender(), history }
+  ignoring = Sender { ..heeding, ignored_warnings: [:shrinkage] }
+  expect history.receive(upload_of(2, bookings(7)), [:shrinkage]) is :believable(_)
+
+  expect is_allowed(owner_role, anns(ignoring), anns(Sender { ..ignoring, history }))
+  expect not is_allowed(
+    technician_role,
+    anns(heeding),
+    anns(Sender { ..each(heeding, ignoring), history }),
+  )
 }

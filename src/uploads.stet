@@ -12,7 +12,7 @@ import server/verbs { Verbs }
 import ./access
 import ./archive { Contents }
 import ./backup { Upload }
-import ./history { History, Refusal }
+import ./history { Refusal }
 import ./judge { judge }
 import ./profile { Meter, Profile }
 import ./state { database, Sender, State }
@@ -130,8 +130,11 @@ fn record(edit state: State, edit tx: Tx, key: SignedIn<Text>, arrival: Arrival)
         is_damaged: arrival.is_damaged,
       }
 
-      state.sender_at(own_id) == Sender { ..was, history: after_receiving(was.history, sent) }
-        and identical(result, views.receipt(sent, judge(was.history.trusted, sent)))
+      state.sender_at(own_id) == after_receiving(was, sent)
+        and identical(
+          result,
+          views.receipt(sent, judge(was.history.trusted, sent, was.ignored_warnings)),
+        )
     }
   }
 
@@ -139,16 +142,16 @@ fn record(edit state: State, edit tx: Tx, key: SignedIn<Text>, arrival: Arrival)
   Arrival { began_at, file, profile, is_damaged } = arrival
   day = sender.calendar.day_before(began_at)
   upload = Upload { id: tx.new_id(), received_at: tx.now, day, file, profile, is_damaged }
-  verdict = sender.history.receive(upload)
+  verdict = sender.history.receive(upload, sender.ignored_warnings)
   state.replace_sender(id, sender)
   views.receipt(upload, verdict)
 }
 
 // `History.receive`, in a form that a claim can call.
-fn after_receiving(history: History, upload: Upload) -> History {
-  var later = copy history
-  _ = later.receive(upload)
-  later
+fn after_receiving(sender: Sender, upload: Upload) -> Sender {
+  var history = copy sender.history
+  _ = history.receive(upload, sender.ignored_warnings)
+  Sender { ..sender, history }
 }
 
 data UploadList is Json { uploads: List<UploadView> }

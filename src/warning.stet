@@ -17,6 +17,17 @@ pub Kind is Json
 // The kinds that a technician can switch off for a sender, in the order that they're shown.
 pub type Ignorable = shrinkage | low_variety | high_variety | few_shared | sameness
 
+pub fn Kind.is_among(self, ignored: [Ignorable]) -> Bool {
+  match self {
+    :shrinkage => ignored.has(:shrinkage)
+    :low_variety => ignored.has(:low_variety)
+    :high_variety => ignored.has(:high_variety)
+    :few_shared => ignored.has(:few_shared)
+    :sameness => ignored.has(:sameness)
+    :damaged | :missed => false
+  }
+}
+
 pub type Warning { pub readonly kind: Kind, pub readonly measured: Int, pub readonly limit: Int }
   // There's no warning about a measurement that's within its limit, or just on it.
   claim if @kind is :high_variety | :damaged | :missed {
