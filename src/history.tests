@@ -1,4 +1,5 @@
 import ./samples { bookings, noise, stamped, upload_of }
+import ./warning { Ignorable }
 
 // A sound sender's file. Nothing is booked on Sundays.
 fn export(night: Int) -> List<u8> { stamped(night, bookings(30 + night - night / 7)) }
@@ -287,5 +288,56 @@ test "a file that loses under 2% a night is missed, as README.md says" {
     program.night += 1
     program.size = program.size * 981 / 1_000
     program.send()
+  }
+}
+
+type Days = Int where 0 <= it <= 12
+
+type File = book(Days) | book_and_a_line(Days) | random(Days) | zeros(Days)
+
+fn File.contents(self, night: Int) -> List<u8> {
+  match self {
+    :book(days) => stamped(night % 10, bookings(days))
+    :book_and_a_line(days) => stamped(night % 10, concat([bookings(days), "{night}\n"]))
+    :random(days) => noise(800 * days, u64(night))
+    :zeros(days) => List.filled(800 * days, u8(0))
+  }
+}
+
+data Evening { file: File, is_closed: Bool, is_damaged: Bool, heeded: List<Ignorable> }
+
+type Evenings = List<Evening> where it.size <= 12
+
+// Each upload is also judged with nothing ignored, and the rest is from the requirements alone.
+test "whatever is ignored, the other warnings stay, and no worthless file is believed" (
+  evenings: Evenings,
+) {
+  var history = History.new()
+  for days in 8..=10 {
+    _ = history.receive(upload_of(days, stamped(0, bookings(days))))
+  }
+
+  for at, Evening { file, is_closed, is_damaged, heeded } in evenings {
+    var upload = Upload { ..upload_of(11 + at, file.contents(11 + at)), is_damaged }
+    upload.day.is_closed = is_closed
+    ignored = Ignorable.all.filter(it => not heeded.has(it))
+    size = upload.profile.size
+    is_halved = history.trusted.any(it => size * 2 <= it.upload.profile.size)
+    is_repeat = history.trusted.any(it => upload.repeats(it.upload))
+
+    plain = judge(history.trusted, upload)
+    verdict = history.receive(upload, ignored)
+    if is_halved or is_repeat or is_damaged { expect verdict is not :believable(_) }
+
+    if plain is :suspicious(warnings) {
+      left = warnings.filter(it => not ignored.any(kind => kind.name == it.kind.name))
+      if not left.is_empty() {
+        expect verdict == :suspicious(left)
+      } else if not is_halved and not is_repeat and (not is_closed or ignored.has(:sameness)) {
+        expect verdict is :believable(day_of_work) and (day_of_work is none) == is_closed
+      }
+    } else {
+      expect verdict == plain
+    }
   }
 }

@@ -1838,3 +1838,43 @@ test "with every kind ignored, an empty, halved, repeated or damaged file is sti
     _ = expect_trusted(salon.upload_on(4, ledger(25_000)))
   })
 }
+
+test "an upload is judged by the list as it is when it's stored" with scenarios {
+  is_ignored_later = each(true, false)
+  with_server(() => {
+    salon = salon_with_ledger()
+    if not is_ignored_later { salon.ignore(["shrinkage"]) }
+    move_to(2, "22:00")
+    (reply, _) = tasks.all(
+      () => upload(salon.program.with_slow_body(10s), ledger(60_000)),
+      () => {
+        wait(5s)
+        salon.ignore(if is_ignored_later { ["shrinkage"] } else { [] })
+      },
+    )
+
+    expect reply.text_at("verdict") == if is_ignored_later { "trusted" } else { "suspicious" }
+  })
+}
+
+test "when a list, an upload and a calendar come at the same time, none is lost" with scenarios {
+  with_server(() => {
+    salon = salon_with_ledger()
+    move_to(2, "22:00")
+    [listed, uploaded, _] = simulate(only: [], () => {
+      tasks.map_index(3, at => match at {
+        0 => salon.put_ignored(salon.tess, `{"kinds":["shrinkage"]}`)
+        1 => upload(salon.program, ledger(60_000))
+        else => salon.ann.put("{salon.path}/calendar", paris_calendar(`,"max_missed_nights":2`))
+      })
+    }) else panic("three calls were made")
+
+    // The list's reply shows whether the upload was stored before it.
+    was_upload_first = listed.text_at("status") == "suspicious"
+    expect uploaded.text_at("verdict") == if was_upload_first { "suspicious" } else { "trusted" }
+
+    expect salon.ignored() == `["shrinkage"]`
+    expect salon.ann.get(salon.path).int_at("calendar.max_missed_nights") == 2
+    expect salon.file(uploaded.text_at("id")).bytes() == ledger(60_000)
+  })
+}
