@@ -309,3 +309,21 @@ pub proof fn learning_starts_afresh(
     learned == other_learned
   }
 }
+
+// A kind of warning that isn't ignored is given just as it is when none is. A list takes warnings
+// away and does nothing else, so it changes no verdict that wasn't suspicious.
+pub proof fn other_warnings_stay(trusted: [Trusted], upload: Upload, ignored: [Ignorable]) {
+  spec (plain, verdict) = (judge(trusted, upload, []), judge(trusted, upload, ignored))
+  claim if plain is :suspicious(warnings) {
+    others = warnings.filter(it => not it.kind.is_among(ignored))
+    if others.is_empty() {
+      if verdict is :suspicious(found) {
+        every it in found { it.kind.is_among(ignored) }
+      }
+    } else {
+      verdict is :suspicious(found) and found == others
+    }
+  } else {
+    verdict == plain
+  }
+}
