@@ -39,8 +39,9 @@ measured 3893 bytes, below the limit of 34226." If the change was real, the tech
 | `POST /senders/:id/key` | technician | Issues the sender's key, and ends the one before |
 | `POST /uploads` | sender's key | Stores the body, of up to 1 GiB, and replies 201 with its verdict |
 | `GET /senders?after=&limit=&needs_attention=` | owner, technician | Lists senders, a page at a time. With `needs_attention=true`, just those that are `suspicious` or `overdue` |
-| `GET /senders/:id` | owner, technician | Status, warnings, missed nights, last believable backup and learned limits |
+| `GET /senders/:id` | owner, technician | Status, warnings, missed nights, last believable backup, learned limits and ignored warnings |
 | `PUT /senders/:id/calendar` | owner, technician | Replaces the time zone, the closed days and `max_missed_nights` |
+| `PUT /senders/:id/ignored_warnings` | technician | Replaces the kinds of warning that the sender ignores |
 | `GET /senders/:id/uploads` | owner, technician | Lists the uploads that are kept, newest first |
 | `GET /senders/:id/uploads/:upload_id/file` | owner, technician | Downloads one |
 | `POST /senders/:id/uploads/:upload_id/accept` | technician | Makes a suspicious upload the new normal |
@@ -75,7 +76,7 @@ missing, it calls nothing. Every owner's alerts go to this one address.
 Each change of a sender's status is posted within a minute, except from `no_backup_yet` to `ok`. The
 cause may be an upload, an acceptance, a calendar or time alone. After a stop, or a time without the
 setting, a sender gets one alert if its status isn't that of its last. One that has had none gets one
-only if it's `suspicious` or `overdue`.
+only if it's `suspicious` or `overdue`. A first backup that made no alert gets none after a stop either.
 
     {"id":"06691bb1…","owner":"ann","sender":{"name":"Appointments","status":"overdue",…},"text":"…"}
 
@@ -148,7 +149,8 @@ That's a quarter of the groups that a day's work usually changes, rounded down, 
 changes 3 to 5 groups, so a frozen file with such a date is usually caught only if a day's work
 changes 24 or more. One with several such dates may never be.
 
-- **`trusted`**: it crossed no limit. The next section says which are kept.
+- **`trusted`**: it crossed no limit, or only ones that its sender ignores. A later section says which
+  are kept.
 - **`suspicious`**: it has a warning. The newest 14 are kept, apart from the trusted ones.
 - **`unchanged`**: it has nothing new, but it follows a closed day, or the same day as the latest
   trusted backup. It has no warning and pushes out no trusted backup. The newest one is kept.
@@ -159,6 +161,29 @@ that already look random. It may miss an archive that it doesn't unpack when tha
 frozen, since the dates inside then count. An archive whose mark is overwritten is just another file.
 A plain tar has no checksum of its files' bytes, so damage to those isn't seen. It guards against a
 program that goes wrong, and not against someone who has the key and shapes files to fit the limits.
+
+## Ignoring a warning
+A technician can switch off a warning that a sound sender keeps drawing:
+
+    curl -s $URL/senders/$SENDER/ignored_warnings --oauth2-bearer $TESS -X PUT --json '{"kinds":["shrinkage"]}'
+
+The kinds may be `shrinkage`, `low_variety`, `high_variety`, `few_shared` and `sameness`. The sender
+shows them as `ignored_warnings`, in that order. Uploads that are stored from then on get no such
+warning, and one that has no other is trusted, kept and learned from like any other. Earlier verdicts,
+the status and the way that limits are learned stay as they were, and an upload that would have been
+`unchanged` still is.
+
+**No list gets an empty file, a halved one or an exact repeat trusted.** If it would otherwise have no
+warning, it still draws the ignored one, with the learned limit:
+- `shrinkage`, if its contents are empty, or half or less of the largest
+- `sameness`, if it's an exact repeat of a trusted backup that's kept, and a day's work was due
+
+When no work was due, an upload that's below the `sameness` limit and is left with no warning is
+`unchanged`. It's trusted only if it also crossed an ignored limit, `sameness` is ignored too, and it
+isn't an exact repeat.
+
+**With `sameness` ignored, only exact repeats are caught.** A frozen file with a date elsewhere than at
+its ends, a date of another length or one in contents under 2,048 bytes is trusted like a day's work.
 
 ## Which trusted backups are kept
 A trusted backup is kept while either of these holds:
@@ -181,6 +206,7 @@ a night is caught, and one of 1.9% isn't.
 They stay listed and downloadable, and come under the rules above. But they aren't measured again, and
 those from before damage was looked for count as undamaged. The earlier release may not open the data
 once this one has run on it.
+- A sender ignores no warning.
 - A sender's calendar allows 0 missed nights, so one that had stopped uploading is `overdue` at once. If
   it has no believable backup, its nights are counted from the upgrade.
 - **A sender of archives that the earlier release didn't unpack, such as tars, may get warnings until a
@@ -201,9 +227,12 @@ hash of all but their ends.
 - Each learned limit is exactly as in the table above. Nothing from before an accepted backup has a say
   in them, or in how a day's work is measured. That's learned only from a trusted backup that follows an
   open day, on another day than the one before it.
-- An upload is trusted just if it's within every limit. So one is always trusted if it isn't empty or
-  damaged, shares half of its blocks with the latest trusted backup, and against each trusted one has
-  70% of the size, a variety within 12 points and 10 changed groups.
+- With nothing ignored, an upload is trusted just if it's within every limit. A list adds just the
+  uploads that "Ignoring a warning" says. So one is always trusted if it isn't empty or damaged, shares
+  half of its blocks with the latest trusted backup, and against each trusted one has 70% of the size, a
+  variety within 12 points and 10 changed groups.
+- A kind of warning that a sender doesn't ignore is given exactly as if it ignored none, and a list
+  changes no verdict that would have been `trusted` or `unchanged`.
 - Recording a suspicious or unchanged upload leaves the trusted backups and the learned limits
   exactly as they were. A believable one removes just those that are neither among the newest 30 nor
   the first of one of the 35 latest nights. However many come in one night, each of the 34 latest other
@@ -215,11 +244,13 @@ hash of all but their ends.
   isn't trusted unless it's accepted, and its first warning is `damaged`. Only the very same file as
   that backup is spared the warning, after a closed day.
 - A suspicious upload has a warning for each limit that it crossed, except for `sameness` when no work
-  was due. Each has the upload's measurement and the learned limit, and its message says which
-  number is which.
+  was due, and for the kinds that its sender ignores. It has one of those only if it's empty, halved or
+  a repeat, and has no warning of another kind. Each has the upload's measurement and the learned limit,
+  and its message says which number is which.
 - No trusted backup is empty. Unless it's accepted, an upload isn't trusted if it repeats one that's
-  kept, or its contents are under 70% of the size of the latest's, or they're half or less of those of
-  any that's kept, from the last accepted one on.
+  kept, or its contents are half or less of those of any that's kept, from the last accepted one on.
+  That holds whatever is ignored. Nor is it if they're under 70% of the size of the latest's, unless
+  `shrinkage` is ignored.
 - No number in a zip or a tar can make this program's own unpacking code overflow or read outside a list. That
   leaves out the gzip library, and assumes that no file is over 2^56 bytes.
 
@@ -235,8 +266,8 @@ later uploads get greater ids is only tested, with the clock set back and the po
 - `missed_nights` is counted as above, from the time that it's given and the time when the sender is
   recorded as added. While it's above the calendar's limit, the status is never `ok` or `no_backup_yet`,
   and the last warning is `missed`, with both numbers. It's `overdue` just if that's so and it isn't
-  `suspicious`. No upload is given that warning, and a verdict depends only on the upload and the
-  trusted backups.
+  `suspicious`. No upload is given that warning, and a verdict depends only on the upload, the
+  trusted backups and what the sender ignores.
 - An owner's page has the next of their own senders, or of those that need attention, with none left
   out. It's full unless it's the last, and only the last has no `next`.
 - A suspicious upload can be accepted unless it's empty or older than the last believable backup, and
@@ -255,7 +286,7 @@ store's word for what it saves, and the sign-in library's for who is calling.
 - A trusted backup leaves only to make room for a believable one. An upload becomes trusted only if it's
   believable or a technician accepts it.
 - Only a technician adds a sender, which is never removed or given to another owner. Only its owner or
-  a technician changes its name or its calendar.
+  a technician changes its name or its calendar. Only a technician changes what it ignores.
 
 ### Keys and customers
 - `POST /uploads` is the only route that asks for a key, and every other needs a login, apart from
@@ -264,18 +295,20 @@ store's word for what it saves, and the sign-in library's for who is calling.
   verdict depends on no other sender. A receipt's warnings do tell the key its own sender's limits.
 - A sender is opened for a logged-in person just if they're its owner or a technician. Either can
   replace its calendar, which changes nothing else in any sender.
+- A technician can replace what any sender ignores. It then has just the kinds that were given, in order
+  and once each, and nothing else changes in any sender.
 - Adding or changing another customer's sender or backups makes no difference to an owner's list of
   senders, a sender's status, its list of uploads, which upload a download finds, or the reply to a
-  change of calendar. That includes refusals, but not timing. It covers the functions in
-  src/privacy.stet, and trusts each handler to send what they return. The other routes, and any new
-  one, are only tested for such leaks.
+  change of calendar or of ignored warnings. That includes refusals, but not timing. It covers the
+  functions in src/privacy.stet, and trusts each handler to send what they return. The other routes, and
+  any new one, are only tested for such leaks.
 
 ### Only tested
 Unpacking archives and finding their damage, measuring their contents, leaving out just the ends, how
 well the groups of blocks estimate a change, how long a round of stale files or how slow a slide is
 caught, a technician's list of senders, issuing and ending keys, that the handlers pass on the right
-upload, damage and time, that an acceptance is saved, the limits on a key's open uploads, storing any
-archive, and getting files back byte for byte after races, crashes and a full disk.
+upload, damage, time and kinds to ignore, that an acceptance is saved, the limits on a key's open
+uploads, storing any archive, and getting files back byte for byte after races, crashes and a full disk.
 
 So are dating an earlier release's senders, and the rest of alerts: that each change of status makes
 one, what it holds, that it's posted on time and in order, and that it's tried until it's delivered,
