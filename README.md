@@ -219,60 +219,81 @@ once this one has run on it.
 
 ## What's proved and what's tested
 ### Judging an upload
-This is proved of the measurements that a file was given, and of whether it was found to be damaged.
-A repeat is the same file, or contents with the same measurements, or with the same size and the same
-hash of all but their ends.
+These rules are proved of a file's measurements, and of whether it was found to be damaged. Measuring
+it and finding the damage are only tested.
+
+**A "repeat" here is a file that measures the same as a trusted one,** or differs from it only at its
+ends. Different contents can measure the same, as when an appointment only moves from one slot to
+another. That real change is then taken for a repeat (see REVIEWS.md).
+
+**Days and limits**
 - An upload follows the day of the latest noon on the salon's clock. That day is closed just if the
   sender's calendar lists its date or its weekday. The time zone library is taken on trust.
-- Each learned limit is exactly as in the table above. Nothing from before an accepted backup has a say
-  in them, or in how a day's work is measured. That's learned only from a trusted backup that follows an
-  open day, on another day than the one before it.
-- With nothing ignored, an upload is trusted just if it's within every limit. A list adds just the
-  uploads that "Ignoring a warning" says. So one is always trusted if it isn't empty or damaged, shares
-  half of its blocks with the latest trusted backup, and against each trusted one has 70% of the size, a
-  variety within 12 points and 10 changed groups.
-- A kind of warning that a sender doesn't ignore is given exactly as if it ignored none, and a list
-  changes no verdict that would have been `trusted` or `unchanged`.
-- Recording a suspicious or unchanged upload leaves the trusted backups and the learned limits
-  exactly as they were. A believable one removes just those that are neither among the newest 30 nor
-  the first of one of the 35 latest nights. However many come in one night, each of the 34 latest other
-  nights that had a trusted backup still has one.
-- Removing an accepted backup, or any other, doesn't change which of the rest have a say in the limits.
-- After a closed day, a repeat of the last believable backup isn't suspicious, unless it's another
-  file and has become damaged. After another open day, a repeat of any that's kept is.
-- `max_damaged` is 1 just when the last believable backup is damaged. While it's 0, a damaged archive
-  isn't trusted unless it's accepted, and its first warning is `damaged`. Only the very same file as
-  that backup is spared the warning, after a closed day.
+- Each learned limit is exactly as "How an upload is judged" says. `max_damaged` is 1 just when the last
+  believable backup is damaged.
+- Work is due after an open day, unless the last believable backup is already from that night. A day's
+  work is learned only from a backup that was trusted when work was due.
+- Backups from before the last acceptance have no say in the limits, or in how a day's work is
+  measured. That stays so once the accepted backup is removed.
+
+**What's trusted without a technician's acceptance**
+- With nothing ignored, an upload is trusted just if it's within every limit. Ignoring warnings lets in
+  just the further uploads that "Ignoring a warning" describes.
+- Whatever is ignored, an upload isn't trusted if it repeats a trusted backup that's kept. Nor is it if
+  it's half the size, or less, of any such backup, from the last accepted one on.
+- An upload under 70% of the latest trusted backup's size isn't trusted, unless `shrinkage` is ignored.
+- A damaged archive isn't trusted, unless the last believable backup is damaged too.
+- An empty file is never trusted, and can't be accepted either.
+- An upload that isn't empty or damaged is always trusted if it's like the trusted backups and has new
+  work in it. That means that it shares half of its blocks with the latest. And against each of them, it
+  has at least 70% of the size, a variety within 12 points and at least 10 changed groups.
+
+**Warnings**
 - A suspicious upload has a warning for each limit that it crossed, except for `sameness` when no work
-  was due, and for the kinds that its sender ignores. It has one of those only if it's empty, halved or
-  a repeat, and has no warning of another kind. Each has the upload's measurement and the learned limit,
-  and its message says which number is which.
-- No trusted backup is empty. Unless it's accepted, an upload isn't trusted if it repeats one that's
-  kept, or its contents are half or less of those of any that's kept, from the last accepted one on.
-  That holds whatever is ignored. Nor is it if they're under 70% of the size of the latest's, unless
-  `shrinkage` is ignored.
-- No number in a zip or a tar can make this program's own unpacking code overflow or read outside a list. That
-  leaves out the gzip library, and assumes that no file is over 2^56 bytes.
+  was due, and for the kinds that its sender ignores. It gets an ignored kind only if it's empty, halved
+  or a repeat, and has no warning that isn't ignored.
+- Each warning has the upload's measurement and the learned limit, and its message says which is which.
+- After a closed day, a repeat of the last believable backup isn't suspicious, unless it's another
+  file and has become damaged.
+- When work is due, a repeat of any trusted backup that's kept is suspicious.
+- A damaged archive's first warning is `damaged`, unless the last believable backup is damaged too, or
+  is the very same file and the day was closed.
+- Against the same trusted backups, ignoring one kind of warning changes no other kind, and no verdict
+  that would have been `trusted` or `unchanged`. **But the uploads that it lets in are learned from.**
+  So it can change any later limit, even after the list is emptied.
+
+**What's kept**
+- A suspicious or unchanged upload leaves the trusted backups and the learned limits exactly as they
+  were.
+- A believable upload removes just those trusted backups that are neither among the newest 30 nor the
+  first of one of the 35 latest nights.
+- However many uploads come in one night, each of the 34 latest other nights that had a trusted backup
+  still has one.
+
+### Unpacking
+No number in a zip or a tar can make this program's own unpacking code overflow or read outside a list.
+That leaves out the gzip library, and assumes that no file is over 2^56 bytes.
 
 ### What the owner is told
-This is proved of the replies before they're written as JSON. "Newer" means with a greater id. That
-later uploads get greater ids is only tested, with the clock set back and the power cut.
+This is proved of the functions that find an upload, accept it or build a reply. That each route calls
+them with the right sender, upload and time, and sends what they return, is only tested. So is that
+later uploads get greater ids, which is what "newer" means here.
 - A receipt has the verdict and the warnings that were recorded. The list has each upload that's kept,
   newest first, with its own verdict and warnings, and nothing else. A download looks up the upload with
   the id that was asked for, and finds it if it's kept.
 - The last believable backup that's shown is the newest trusted one. The status is `suspicious`, with
   the newest suspicious upload's warnings, unless a newer upload is trusted. An `unchanged` upload
   clears none. It's `ok` just if there's a trusted backup, no such warnings and not too many missed nights.
-- `missed_nights` is counted as above, from the time that it's given and the time when the sender is
-  recorded as added. While it's above the calendar's limit, the status is never `ok` or `no_backup_yet`,
-  and the last warning is `missed`, with both numbers. It's `overdue` just if that's so and it isn't
-  `suspicious`. No upload is given that warning, and a verdict depends only on the upload, the
-  trusted backups and what the sender ignores.
+- `missed_nights` is counted as "Missed nights" says. While it's above the calendar's limit, the last
+  warning is `missed`, with both numbers, and the status is `overdue` unless it's `suspicious`. A sender
+  is `overdue` at no other time.
+- No upload is given the `missed` warning. A verdict depends only on the upload, the trusted backups and
+  what the sender ignores.
 - An owner's page has the next of their own senders, or of those that need attention, with none left
   out. It's full unless it's the last, and only the last has no `next`.
 - A suspicious upload can be accepted unless it's empty or older than the last believable backup, and
-  no other can be. Accepting removes no backup. It clears the uploads' warnings if it's the newest
-  suspicious upload, and otherwise leaves them.
+  no other can be. Accepting removes no backup. Accepting the newest suspicious upload ends the
+  `suspicious` status, and accepting an older one doesn't.
 
 ### Making and posting alerts
 - Once a status has been reported, looking at the sender again makes no alert until the status differs.
@@ -299,17 +320,18 @@ store's word for what it saves, and the sign-in library's for who is calling.
   and once each, and nothing else changes in any sender.
 - Adding or changing another customer's sender or backups makes no difference to an owner's list of
   senders, a sender's status, its list of uploads, which upload a download finds, or the reply to a
-  change of calendar or of ignored warnings. That includes refusals, but not timing. It covers the
-  functions in src/privacy.stet, and trusts each handler to send what they return. The other routes, and
-  any new one, are only tested for such leaks.
+  change of calendar or of ignored warnings. That includes refusals, but not timing. As above, it's
+  proved of the functions that build those replies, in src/privacy.stet. The other routes are only
+  tested for such leaks.
 
 ### Only tested
-Unpacking archives and finding their damage, measuring their contents, leaving out just the ends, how
-well the groups of blocks estimate a change, how long a round of stale files or how slow a slide is
-caught, a technician's list of senders, issuing and ending keys, that the handlers pass on the right
-upload, damage, time and kinds to ignore, that an acceptance is saved, the limits on a key's open
-uploads, storing any archive, and getting files back byte for byte after races, crashes and a full disk.
-
-So are dating an earlier release's senders, and the rest of alerts: that each change of status makes
-one, what it holds, that it's posted on time and in order, and that it's tried until it's delivered,
-through crashes, a full disk and a clock that's set back.
+- **Measuring:** unpacking archives and finding their damage, measuring their contents, leaving out just
+  the ends, and how well the groups of blocks estimate a change.
+- **Slow faults:** how long a round of stale files, or how slow a slide, is caught.
+- **Storing:** that any archive is stored, and that files come back byte for byte after races, crashes
+  and a full disk.
+- **Routes:** that they pass on the right upload, damage, time and kinds to ignore, that an acceptance is
+  saved, a technician's list of senders, issuing and ending keys, and the limits on a key's open uploads.
+- **Alerts:** that each change of status makes one, what it holds, that it's posted on time and in order,
+  and that it's tried until it's delivered, through crashes, a full disk and a clock that's set back.
+- **Upgrading:** the date from which an earlier release's senders have their missed nights counted.
