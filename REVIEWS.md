@@ -80,3 +80,69 @@ and the first question were also run on real dates, in a simulation that isn't c
   A second server on the same data refused to start.
 
 A full disk and data from an earlier release weren't tried.
+
+## 2027-01-09, a second review, of 6dc5b78
+One more bug was found. The program wasn't changed, so the bug above is still there too.
+
+### Bug 2: a frozen archive is trusted every night if its files come in another order
+**Input.** A program exports eight tables, with the night in their names, and the folder is packed:
+
+    night() {  # night N BOOK
+      rm -rf x; mkdir x
+      for t in 1 2 3 4 5 6 7 8; do seq ${t}00000 $((${t}01000 + 20 * $2)) > x/table$t-night$1.csv; done
+      tar czf backup x
+    }
+
+Upload `night 1 1` to `night 5 5` on five open nights, with nothing ignored. Then the program freezes, so
+upload `night 6 5` to `night 45 5`. Each of those has the same eight files as night 5, byte for byte, under
+new names. Nobody asked for another order: tar and zip take the files as the disk lists them, which here
+goes by a hash of their names. On a disk that lists them in one order, shuffle the names that tar is given.
+
+**Right answer.** Those 40 are `suspicious`, with `sameness`, and the five good copies stay. Rule 5 of
+NOTES.md says that a frozen file never becomes the last believable backup by itself, and README.md says
+that names and dates don't count. With `tar --sort=name`, that's just what happens.
+
+**What it did.** All 40 were `trusted`, the sender stayed `ok`, and no alert was made. All five good
+copies were deleted, and their downloads got 404. `min_changed_groups` fell from 10 to 2. `zip -r` did the
+same, and so did shuffled names. To see it in one night, upload `night 5 5` and then `night 6 5`: the
+second is `trusted`, and not `unchanged`. With other tables, 1 of 50 frozen uploads was trusted when there
+were three files, 35 when there were five, and all 50 when there were eight or twelve.
+
+The tickets and README.md do define the contents as the files' bytes "in the archive's order", so these
+aren't exact repeats. It's listed as a bug because it's the harm that those tickets were filed to stop, and
+neither README.md nor NOTES.md names it among the frozen files that are missed.
+
+### For the owner to decide
+Each of these was seen, and follows from what README.md says. The worst are first.
+1. **An archive whose main file is empty can be trusted night after night.** A zip held 230 KB of
+   appointments, 2 MB of photos and a growing log. With the appointments at 0 bytes, 40 of 40 uploads were
+   trusted. Every copy that had appointments was deleted, and the sender was `ok`.
+2. **A backup that's sent as a form, as by `curl -F`, is stored with the form around it.** It gets 201,
+   isn't unpacked, and doesn't download as the file that was meant. Five zips of photos that were cut short
+   were all trusted that way.
+3. **One wrong bit in a zip's directory can make damage pass for another method.** A zip of photos whose
+   last entry's method had gone from 8 to 12 was trusted.
+4. **A new salon's sound SQLite file was `suspicious` from its third night on,** with `high_variety`, as its
+   empty pages filled. It needs a technician. Its SQL dump drew no false warning.
+
+### What else was tried, and was right
+This was all on built programs. A wrapper that isn't committed moved the server's clock, and made its
+disk seem full.
+- **Data from six earlier releases,** back to the first, each built and run for six nights. Every upload
+  was still listed and came back whole. The only wrong verdicts afterward were those that README.md warns of.
+- **A full disk,** at each write of an upload and across a restart. The upload got 507 and left no file,
+  and downloads still worked. An alert that fell due came within a minute of there being room. While no
+  write at all succeeds, logging in gets 507 too, so only someone who's logged in can download.
+- **The clock:** missed nights on either side of noon, and a clock that's ten years ahead and then put
+  right, with a restart. Later uploads still counted as newer, and waiting alerts arrived in order.
+- **70 nights of a SQLite appointment book** that froze after 45, for a new, a quiet and a long-running
+  salon, each in seven forms. No frozen upload was trusted, and the only false warnings were those above.
+- **19,000 tars, gzips and zips with ruined fields.** Each was stored and got a verdict. A small zip, gzip
+  and gzipped tar were `damaged` wherever they were cut after their marks.
+- **Many at once:** 400 senders uploading, 64 uploads on one key, and a page of 200 senders with 2,000
+  closed dates each. 3,000 senders that fell overdue together were all posted within 19 s, and 300 within
+  24 s to an address that takes 5 s to answer.
+- Bodies that are cut off, resumed downloads, odd time zones and names, 130 keys in a row, and a data
+  folder that's a link. A proxy in the environment wasn't called, and `ALERT_URL`'s secret wasn't logged.
+
+An https `ALERT_URL` and `MORE_DATA` weren't tried.
