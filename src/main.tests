@@ -16,8 +16,8 @@ import server/scenarios {
 import server/two_worlds
 import ./calendar { AllowedNights, Weekday }
 import ./samples {
-  Harm, Packing, Style, book, bookings, cut_short, dump, gzipped, noise, numbers, photo_zip,
-  stamped, three_files, time_of, zip_by_bzip2, zip_with_password,
+  Harm, Packing, Style, book, bookings, cut_short, dump, gzipped, json_book, noise, numbers,
+  photo_zip, stamped, three_files, time_of, zip_by_bzip2, zip_with_password,
 }
 import ./state { Sender }
 import ./tar_writer { TarLayout, tarred }
@@ -1876,5 +1876,24 @@ test "when a list, an upload and a calendar come at the same time, none is lost"
     expect salon.ignored() == `["shrinkage"]`
     expect salon.ann.get(salon.path).int_at("calendar.max_missed_nights") == 2
     expect salon.file(uploaded.text_at("id")).bytes() == ledger(60_000)
+  })
+}
+
+test "a book in which an appointment has moved is trusted, until it moves back" with scenarios {
+  (slots, from, to, size) = each((1_000, 300, 700, 127_900), (15, 3, 7, 1_905))
+  variation = each("none", "ignored", "closed", "gzipped")
+  books = [from, to, from].map(slot => json_book(slots, slot))
+  expect books.all(it => it.size == size)
+
+  with_server(() => {
+    salon = open_daily_salon()
+    if variation == "ignored" { salon.ignore(["sameness"]) }
+    if variation == "closed" { salon.close_only(["2027-03-02"]) }
+    replies = [0, 1, 2].map(at => {
+      salon.night(if variation == "gzipped" { gzipped(at + 1, books[at]) } else { books[at] })
+    })
+
+    expect salon.trusted_ids() == replies[..2].map(it => expect_trusted(it))
+    expect_warning(replies[2], "sameness", 0, 1)
   })
 }

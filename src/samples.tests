@@ -44,6 +44,23 @@ pub fn numbers(first: Int, last: Int) -> List<u8> {
 // A plainer export than `bookings`, to which each day adds 100 lines.
 pub fn book(day: Int) -> List<u8> { numbers(1, 5_000 + 100 * day) }
 
+// A book in indented JSON, with a record for each slot. Mrs Smith has one, and the others are free.
+pub fn json_book(slots: Size, booked: Int) -> List<u8> {
+  records = List.filled_by(slots, slot => {
+    fields = [
+      "\"slot\": {slot}",
+      "\"minutes\": 60",
+      "\"notes\": \"\"",
+      "\"client\": {if slot == booked { `"Mrs Smith"` } else { "null" }}",
+      "\"paid\": false",
+      "\"reminder_sent\": false",
+    ]
+    "  \{\n    {fields.join(",\n    ")}\n  }"
+  })
+
+  concat(["[\n", records.join(",\n"), "\n]\n"])
+}
+
 // When a nightly job ran, which is never at quite the same second.
 pub fn time_of(night: Int) -> Moment {
   night_1 = time.parse("2027-03-01T23:00:00Z") else panic("not a time")
