@@ -78,7 +78,7 @@ spec fn is_in_both(a: Profile, b: Profile, at: Int) -> Bool {
 
 // A new time stamp in the middle mostly changes 3 to 5 groups, however large the file is.
 pub fn Profile.changed_groups(self, other: Profile) -> GroupCount {
-  claim if @repeats(other) { result == 0 }
+  claim (result == 0) == @repeats(other)
   claim if not @repeats(other) {
     result == range_list(0, group_count).count(at => @groups[at] != other.groups[at])
   }
