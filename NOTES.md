@@ -44,6 +44,7 @@
     follows no redirect, and calls nothing without that setting.
 16. Only a technician changes what a sender ignores.
 17. A kind of warning that a sender doesn't ignore is given exactly as if it ignored none.
+18. Contents that aren't an exact repeat have at least 1 changed group, whatever their size.
 
 ## Other rules
 - An unchanged file after a closed day gets the verdict `unchanged`. It has no warning, but it isn't

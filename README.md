@@ -143,6 +143,11 @@ draws no warning until a file that isn't damaged is trusted or accepted.
 **A new date at either end isn't a change.** Contents of the same length, 2,048 bytes or more, that
 differ only within their first 256 and last 256 bytes are an exact repeat, with 0 changed groups.
 
+**Contents that aren't an exact repeat have at least 1 changed group.** But the groups don't show where
+a block is, so many appointments that only move may measure as 1 between them. That's judged like any
+other small change. Below the `sameness` limit it draws that warning, or is `unchanged` if no work was
+due, and the next `unchanged` upload then takes its place.
+
 A date elsewhere, a date of another length or one in smaller contents is left to the `sameness` limit.
 That's a quarter of the groups that a day's work usually changes, rounded down, but from 1 to 10. It's
 1 until a sender has shown a day's work, at first or after an acceptance. One new time stamp mostly
@@ -222,9 +227,9 @@ once this one has run on it.
 These rules are proved of a file's measurements, and of whether it was found to be damaged. Measuring
 it and finding the damage are only tested.
 
-**A "repeat" here is a file that measures the same as a trusted one,** or differs from it only at its
-ends. Different contents can measure the same, as when an appointment only moves from one slot to
-another. That real change is then taken for a repeat (see REVIEWS.md).
+**A "repeat" here is the very same file as a trusted one, or has the same size and the same 64-bit hash**
+of its contents without their ends. Anything else has at least 1 changed group. That the hash covers
+just those bytes is only tested.
 
 **Days and limits**
 - An upload follows the day of the latest noon on the salon's clock. That day is closed just if the

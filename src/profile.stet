@@ -13,8 +13,8 @@ pub const group_count = 512
 // Programs write the date in this many bytes at either end of a file. What's between is its middle.
 const end_size = 256
 
-// In a smaller file, the ends are too much of it to leave out.
-const least_size_with_middle = 2_048
+// In a smaller file, the ends are too much of it to leave out, so all of it is its middle.
+const least_size_with_ends = 2_048
 
 pub type Percent = Int where 0 <= it <= 100
 pub type GroupCount = Int where 0 <= it <= group_count
@@ -24,8 +24,7 @@ pub type GroupCount = Int where 0 <= it <= group_count
 pub data Group { smallest: u32, sum: u32 }
 
 // `variety` is the entropy of the bytes: 0 if they're all alike, about 60 for text, and 100 for a
-// compressed or encrypted file. `middle_hash` is none for a small file, and for one that was
-// measured before there was such a field.
+// compressed or encrypted file. `middle_hash` is none only if an earlier release left it out.
 pub data Profile {
   size: Size,
   variety: Percent,
@@ -35,19 +34,17 @@ pub data Profile {
 
 const empty_group = Group { smallest: 0xFFFF_FFFF, sum: 0 }
 
-// Whether the two files are the same, but for what's at their ends.
+// Whether the two files are the same, but for what's at their ends. The groups have no say, since
+// they stay the same when blocks only change places.
 pub fn Profile.repeats(self, other: Profile) -> Bool {
-  claim if self == other { result }
   claim if @size == other.size and @middle_hash is some(it) and other.middle_hash == it { result }
 
   // Nothing else is a repeat, or sound backups would be taken for frozen ones.
   claim if result {
-    @size == other.size
-      and (@groups == other.groups or (@middle_hash is some(it) and other.middle_hash == it))
+    @size == other.size and @middle_hash is some(it) and other.middle_hash == it
   }
 
-  has_same_middle = @middle_hash is not none and @middle_hash == other.middle_hash
-  @size == other.size and (has_same_middle or @groups == other.groups)
+  @size == other.size and @middle_hash is not none and @middle_hash == other.middle_hash
 }
 
 // Estimates how many of the distinct blocks in either file are in both.
@@ -80,7 +77,7 @@ spec fn is_in_both(a: Profile, b: Profile, at: Int) -> Bool {
 pub fn Profile.changed_groups(self, other: Profile) -> GroupCount {
   claim (result == 0) == @repeats(other)
   claim if not @repeats(other) {
-    result == range_list(0, group_count).count(at => @groups[at] != other.groups[at])
+    result == max(range_list(0, group_count).count(at => @groups[at] != other.groups[at]), 1)
   }
 
   if @repeats(other) { return 0 }
@@ -90,7 +87,7 @@ pub fn Profile.changed_groups(self, other: Profile) -> GroupCount {
     if group != other.groups[at] { changed += 1 }
   }
 
-  changed
+  max(changed, 1)  // Blocks that have only moved are a change too, though no group shows it.
 }
 
 // SplitMix64's last step, which spreads each bit of its input over the whole result.
@@ -112,7 +109,8 @@ pub unique type Meter {
   block_hash: u64 = fnv_start,
   groups: [Group; group_count] = [empty_group; group_count],
   middle: Xxh64 = Xxh64.new(),
-  held_back: List<u8> = [],  // from `middle`, since the file may end with them
+  held_back: List<u8> = [],    // from `middle`, since the file may end with them
+  whole: Xxh64 = Xxh64.new(),  // while the file is too small to have ends
 }
 
 pub fn Meter.new() -> Meter { Meter {} }
@@ -130,6 +128,7 @@ pub fn Meter.add(edit self, chunk: [u8]) {
   @middle.add(@held_back[..ready])
   @held_back.remove_range(0, ready)
   @size += chunk.size
+  if @size < least_size_with_ends { @whole.add(chunk) }
 }
 
 fn Meter.end_block(edit self) {
@@ -146,7 +145,7 @@ pub fn Meter.finish(take self) -> Profile {
     size: @size,
     variety: variety(@byte_counts, @size),
     groups: @groups,
-    middle_hash: if @size >= least_size_with_middle { @middle.digest() } else { none },
+    middle_hash: if @size < least_size_with_ends { @whole.digest() } else { @middle.digest() },
   }
 }
 

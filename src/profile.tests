@@ -1,5 +1,5 @@
 import random
-import ./samples { bookings, noise, profile_of, stamped }
+import ./samples { bookings, json_book, noise, profile_of, stamped }
 
 test "a profile doesn't depend on how the file was split up" (chunks: List<List<u8>>) {
   var meter = Meter.new(), whole = List<u8>()
@@ -65,10 +65,11 @@ test "a date of another length is a change" {
   expect not profile_of(stamped(9, bookings(9))).repeats(profile_of(stamped(10, bookings(9))))
 }
 
-test "a file repeats one that was measured without its middle" {
-  today = profile_of(bookings(9))
-  earlier = Profile { ..today, middle_hash: none }
-  expect today.repeats(earlier) and not profile_of(bookings(9).reversed()).repeats(earlier)
+test "a move is a change from a book that was measured without its middle" {
+  earlier = Profile { ..profile_of(json_book(15, 3)), middle_hash: none }
+  moved = profile_of(json_book(15, 7))
+  expect moved.groups == earlier.groups and moved.changed_groups(earlier) == 1
+  expect not profile_of(json_book(15, 3).reversed()).repeats(earlier)
 }
 
 test "variety is the entropy of the bytes, out of 8 bits" {
