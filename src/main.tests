@@ -16,8 +16,8 @@ import server/scenarios {
 import server/two_worlds
 import ./calendar { AllowedNights, Weekday }
 import ./samples {
-  Harm, Packing, Style, book, bookings, cut_short, dump, gzipped, json_book, noise, numbers,
-  photo_zip, stamped, three_files, time_of, zip_by_bzip2, zip_with_password,
+  Bundle, Harm, Packing, Style, book, bookings, cut_short, dump, gzipped, json_book, noise, numbers,
+  photo_zip, shuffled, stamped, tables, three_files, time_of, zip_by_bzip2, zip_with_password,
 }
 import ./state { Sender }
 import ./tar_writer { TarLayout, tarred }
@@ -1895,5 +1895,51 @@ test "a book in which an appointment has moved is trusted, until it moves back" 
 
     expect salon.trusted_ids() == replies[..2].map(it => expect_trusted(it))
     expect_warning(replies[2], "sameness", 0, 1)
+  })
+}
+
+fn expect_too_little_change(reply: Reply) {
+  measured = reply.int_at("warnings.0.measured")
+  expect measured < 10
+  expect_warning(reply, "sameness", measured, 10)
+}
+
+test "a frozen archive whose files come in a new order pushes out no good copy" with scenarios {
+  (bundle, has_dated_file) = (each(Bundle.all), each(false, true))
+  days = List.filled_by(5, at => tables(at + 1))
+  files = List.filled_by(45, at => {
+    dated: List<List<u8>> = if has_dated_file {
+      [concat(["night {(at + 1).zero_pad(2)}\n"])]
+    } else {
+      []
+    }
+
+    bundle.of(at + 1, shuffled(days[min(at, 4)] + dated, u64(at)))
+  })
+
+  with_server(() => {
+    var salon = open_daily_salon()
+    good = files[..5].map(file => expect_trusted(salon.night(file)))
+    for file in files[5..] {
+      reply = salon.night(file)
+      expect_too_little_change(reply)
+      if not has_dated_file { expect_exact_repeat(reply) }
+    }
+
+    salon.ann = log_in("ann")
+    expect salon.trusted_ids() == good
+    for at, id in good { expect salon.file(id).bytes() == files[at] }
+  })
+}
+
+test "an archive whose files come in a new order is unchanged after a closed day" with scenarios {
+  bundle = each(Bundle.all)
+  with_server(() => {
+    salon = open_salon()
+    salon.close_only(["2027-03-06"])
+    for night in 1..=6 {
+      reply = salon.night(bundle.of(night, shuffled(tables(min(night, 5)), u64(night))))
+      expect reply.text_at("verdict") == if night == 6 { "unchanged" } else { "trusted" }
+    }
   })
 }

@@ -169,6 +169,30 @@ pub fn Style.file(self, night: Int, book: [u8]) -> List<u8> {
   }
 }
 
+// The kinds of archive that hold several files.
+pub type Bundle = tar | gzipped_tar | zip
+
+// The files have the night in their names, and come in the order given, after their folder.
+pub fn Bundle.of(self, night: Int, files: [List<u8>]) -> List<u8> {
+  named = List.filled_by(files.size, at => ("salon/{at}-night{night}.csv", copy files[at]))
+  if self is :zip { return zipped(time_of(night), [("salon/", [])] + named) }
+
+  entries = named.map(((name, contents)) => tar_writer.Entry.file(name, contents))
+  tar = tarred(time_of(night), [tar_writer.Entry.folder("salon")] + entries)
+  if self is :gzipped_tar { gzipped(night, tar, :fast) } else { tar }
+}
+
+pub fn shuffled<T: Copy>(take items: List<T>, seed: u64) -> List<T> {
+  var rng = random.new(seed)
+  rng.shuffle(edit items)
+  items
+}
+
+// Eight files, to each of which a day adds 100 lines.
+pub fn tables(day: Int) -> List<List<u8>> {
+  List.filled_by(8, at => numbers(100_000 * (at + 1), 100_000 * (at + 1) + 1_000 + 100 * day))
+}
+
 pub fn three_files(book: [u8]) -> List<(Text, List<u8>)> {
   [("bookings.csv", copy book)] + other_tables[..2]
 }
