@@ -1,7 +1,8 @@
 import file_changes
 import system { FakeDisk }
 import ./samples {
-  Harm, Packing, Tarring, cut_short, bookings, gzipped, noise, numbers, profile_of, time_of,
+  Bundle, Harm, Packing, Tarring, bookings, cut_short, gzipped, is_exact_repeat, noise, numbers,
+  profile_of, shuffled, time_of,
 }
 import ./tar_writer { TarLayout, tarred, zeros }
 import ./zip_writer { Layout, le, mark, zipped }
@@ -40,6 +41,53 @@ test "a tar measures as its files do, however few it has" (
   tar = tarred(time_of(1), written, layout)
   contents = entries.flat_map(entry => if entry is :file(bytes) { copy bytes } else { [] })
   expect measured(if is_gzipped { gzipped(1, tar) } else { tar }) == unpacked(contents)
+}
+
+fn Bundle.profile(self, night: Int, files: [List<u8>]) -> Profile {
+  :unpacked(profile) = measured(@of(night, files)) else panic("it's a sound archive")
+  profile
+}
+
+test "the order of an archive's files changes no measurement" (
+  files: List<List<u8>>,
+  bundles: (Bundle, Bundle),
+  seed: u64,
+) {
+  (was, now) = (bundles.0.profile(1, files), bundles.1.profile(2, shuffled(files, seed)))
+  expect now.size == was.size and now.variety == was.variety and now.groups == was.groups
+  expect now.repeats(was)
+}
+
+// With so few, two archives often hold the same files, or the same contents in other files.
+type Table = empty | staff | prices | staff_and_prices | bookings
+
+fn Table.bytes(self) -> List<u8> {
+  match self {
+    :empty => []
+    :staff => noise(100, 1)
+    :prices => noise(100, 2)
+    :staff_and_prices => noise(100, 1) + noise(100, 2)
+    :bookings => noise(2_048, 3)
+  }
+}
+
+test "two archives are repeats just if they hold the same files, or the same contents" {
+  bundle = each(Bundle.all)
+  var lists: List<List<Table>> = [[]]
+  for _ in 0..3 {
+    lists = [List<Table>()] + lists.flat_map(list => Table.all.map(it => list + [it]))
+  }
+
+  archives = lists.map(list => {
+    files = list.map(it => it.bytes())
+    (bundle.profile(1, files), files.filter(it => not it.is_empty()).sorted(), files.join([]))
+  })
+
+  for (a, a_files, a_contents) in archives {
+    for (b, b_files, b_contents) in archives {
+      expect a.repeats(b) == (a_files == b_files or is_exact_repeat(a_contents, b_contents))
+    }
+  }
 }
 
 test "other files of zeros aren't taken for a tar with no entries" {

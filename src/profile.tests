@@ -1,5 +1,4 @@
-import random
-import ./samples { bookings, json_book, noise, profile_of, stamped }
+import ./samples { bookings, is_exact_repeat, json_book, noise, profile_of, shuffled, stamped }
 
 test "a profile doesn't depend on how the file was split up" (chunks: List<List<u8>>) {
   var meter = Meter.new(), whole = List<u8>()
@@ -31,11 +30,6 @@ test "a change is overlooked only at the ends of a file of 2,048 bytes or more" 
   expect (profile_of(edited).changed_groups(profile_of(noise(size))) == 0) == is_overlooked
 }
 
-// From the requirements alone.
-fn is_exact_repeat(a: [u8], b: [u8]) -> Bool {
-  a == b or (a.size == b.size and a.size >= 2_048 and a[256..a.size - 256] == b[256..b.size - 256])
-}
-
 type Slot = free | ann | bo
 type Slots = List<Slot> where it.size <= 12
 
@@ -49,12 +43,10 @@ test "however its records are moved or changed, only an exact repeat has no chan
   changes: List<(Size, Slot)>,
   seed: u64,
 ) {
-  var moved = copy slots, rng = random.new(seed)
-  rng.shuffle(edit moved)
   var changed = copy slots
   for (at, slot) in changes.first_items(slots.size) { changed[at % slots.size] = slot }
 
-  for other in [moved, changed] {
+  for other in [shuffled(slots, seed), changed] {
     (was, now) = (book_of(slots), book_of(other))
     expect profile_of(now).repeats(profile_of(was)) == is_exact_repeat(now, was)
     expect (profile_of(now).changed_groups(profile_of(was)) == 0) == is_exact_repeat(now, was)

@@ -219,6 +219,11 @@ pub fn cut_short(file: [u8], lost: Size = 100) -> List<u8> { copy file[..file.si
 pub const zip_with_password: [u8] = embed "sample_zips/book_password.zip"
 pub const zip_by_bzip2: [u8] = embed "sample_zips/book_bzip2.zip"
 
+// Whether these contents are an exact repeat of those, from the requirements alone.
+pub fn is_exact_repeat(a: [u8], b: [u8]) -> Bool {
+  a == b or (a.size == b.size and a.size >= 2_048 and a[256..a.size - 256] == b[256..b.size - 256])
+}
+
 pub fn profile_of(contents: [u8]) -> Profile {
   var meter = Meter.new()
   meter.add(contents)
