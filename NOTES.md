@@ -45,12 +45,17 @@
 16. Only a technician changes what a sender ignores.
 17. A kind of warning that a sender doesn't ignore is given exactly as if it ignored none.
 18. Contents that aren't an exact repeat have at least 1 changed group, whatever their size.
+19. An archive that holds the same non-empty files as a trusted one that's kept, in any order and under
+    any names, never becomes my last believable backup by itself. This reaches as far as rule 8 does.
+    Apart from the rules on the same contents and a date at either end, the order of an archive's files
+    changes no measurement.
 
 ## Other rules
 - An unchanged file after a closed day gets the verdict `unchanged`. It has no warning, but it isn't
   trusted, since a frozen program would then push out one good copy a week and hide its warning.
 - "Unchanged" means from the trusted backups. A repeat of a file that's still suspicious, such as an
   empty one, stays suspicious after a closed day.
+- "The same files" means as many copies of each, too. An archive that gains a second copy has changed.
 - A file that has become damaged isn't unchanged, even if it differs only at its ends.
 - A damaged archive that an earlier release trusted counts as undamaged. While it's the last believable
   backup, the very same file is `unchanged` after a closed day, and draws `damaged` on any other.

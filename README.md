@@ -143,6 +143,11 @@ draws no warning until a file that isn't damaged is trusted or accepted.
 **A new date at either end isn't a change.** Contents of the same length, 2,048 bytes or more, that
 differ only within their first 256 and last 256 bytes are an exact repeat, with 0 changed groups.
 
+**Nor is a new order of an archive's files.** Two archives that hold the same non-empty files, in any
+order and under any names, are exact repeats too. A block ends where a file does, so the order changes
+no other measurement. It only decides what the contents' ends are, and whether other files make up the
+same contents.
+
 **Contents that aren't an exact repeat have at least 1 changed group.** But the groups don't show where
 a block is, so many appointments that only move may measure as 1 between them. That's judged like any
 other small change. Below the `sameness` limit it draws that warning, or is `unchanged` if no work was
@@ -227,9 +232,9 @@ once this one has run on it.
 These rules are proved of a file's measurements, and of whether it was found to be damaged. Measuring
 it and finding the damage are only tested.
 
-**A "repeat" here is the very same file as a trusted one, or has the same size and the same 64-bit hash**
-of its contents without their ends. Anything else has at least 1 changed group. That the hash covers
-just those bytes is only tested.
+**A "repeat" here is the very same file as a trusted one, or shares one of two 64-bit hashes with it.** One
+is of the contents without their ends, and needs the same size too. The other is of the non-empty files,
+in any order. Anything else has at least 1 changed group. What the hashes cover is only tested.
 
 **Days and limits**
 - An upload follows the day of the latest noon on the salon's clock. That day is closed just if the
@@ -331,7 +336,7 @@ store's word for what it saves, and the sign-in library's for who is calling.
 
 ### Only tested
 - **Measuring:** unpacking archives and finding their damage, measuring their contents, leaving out just
-  the ends, and how well the groups of blocks estimate a change.
+  the ends and the order of the files, and how well the groups of blocks estimate a change.
 - **Slow faults:** how long a round of stale files, or how slow a slide, is caught.
 - **Storing:** that any archive is stored, and that files come back byte for byte after races, crashes
   and a full disk.

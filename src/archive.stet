@@ -4,7 +4,7 @@ must only panic explicitly
 
 import crc
 import io
-import ./input { Input, Sink, Span, Unreadable, Unsupported, take_turns }
+import ./input { Input, Span, Unreadable, Unsupported, take_turns }
 import ./profile { Meter, Profile }
 import ./tar
 import ./zip
@@ -20,11 +20,8 @@ pub type Contents = unpacked(Profile) | opaque | damaged
 // A disk that fails says nothing about the file, so that's still a failure.
 pub fn measure_contents(file: io.File, max_bytes: Size = max_contents_bytes) -> Contents {
   start = file.read_exact(0, min(file.size(), tar.block_size)) else panic("the file is that long")
-  var meter = Meter.new(), room = max_bytes
-  unpack(file, start, max_bytes, chunk => {
-    room = Size.of(room - chunk.size) else fail Unsupported {}
-    meter.add(chunk)
-  }) catch e {
+  var output = Output { meter: Meter.new(), room: max_bytes }
+  unpack(file, start, max_bytes, edit output) catch e {
     match e {
       Unreadable(_) if is_archive(start) => return :damaged
       Unreadable(_) | Unsupported(_) => return :opaque
@@ -32,33 +29,45 @@ pub fn measure_contents(file: io.File, max_bytes: Size = max_contents_bytes) -> 
     }
   }
 
-  :unpacked(meter.finish())
+  :unpacked((take output.meter).finish())
+}
+
+// Where the unpacked bytes go, and how many more of them may.
+unique type Output { meter: Meter, room: Size }
+
+fn Output.add(edit self, chunk: [u8]) {
+  @room = Size.of(@room - chunk.size) else fail Unsupported {}
+  @meter.add(chunk)
 }
 
 fn is_archive(start: [u8]) -> Bool {
   start.starts_with(gzip_mark) or start.starts_with(zip_mark) or tar.is_start(start)
 }
 
-fn unpack(file: io.File, start: [u8], max_bytes: Size, add: Sink) {
+fn unpack(file: io.File, start: [u8], max_bytes: Size, edit output: Output) {
   whole = Span { at: 0, size: file.size() }
   var input = Input.plain(file, whole)
 
   // A tar begins with a name, which may look like the mark of another format.
   if tar.is_header(start) or tar.has_no_entries(edit input) {
-    tar.unpack(edit input, add)
+    untar(edit input, edit output)
   } else if start.starts_with(gzip_mark) {
-    gunzip(Input.inflated(file, whole, :gzip, max_bytes), add)
+    gunzip(Input.inflated(file, whole, :gzip, max_bytes), edit output)
   } else if start.starts_with("PK") {  // A zip with no entries doesn't have all of `zip_mark`.
-    unzip(file, max_bytes, add)
+    unzip(file, max_bytes, edit output)
   } else {
     fail Unreadable {}
   }
 }
 
-fn gunzip(take input: Input, add: Sink) {
+fn untar(edit input: Input, edit output: Output) {
+  while tar.pass_next_file(edit input, chunk => output.add(chunk)) { output.meter.end_file() }
+}
+
+fn gunzip(take input: Input, edit output: Output) {
   is_tar = tar.is_start(input.peek(tar.block_size)) or tar.has_no_entries(edit input)
-  if not is_tar { return input.pass_rest(add) }
-  tar.unpack(edit input, add) catch Unreadable(damage) {
+  if not is_tar { return input.pass_rest(chunk => output.add(chunk)) }
+  untar(edit input, edit output) catch Unreadable(damage) {
     input.pass_rest(_ => {})  // A gzip that holds too much is opaque, whatever is in it.
     fail damage
   }
@@ -66,13 +75,13 @@ fn gunzip(take input: Input, add: Sink) {
 
 // One unsupported entry makes a zip opaque, whatever the others are like, so long as all of its
 // directory can be read. Its size is what really comes out, since a damaged zip may claim any.
-fn unzip(file: io.File, max_bytes: Size, add: Sink) {
+fn unzip(file: io.File, max_bytes: Size, edit output: Output) {
   var is_supported = true, is_whole = true
   zip.each_entry(file, entry => {
     take_turns()
     if not entry.is_supported { is_supported = false }
     if not is_supported { return }
-    unpack_entry(file, entry, max_bytes, add) catch e {
+    unpack_entry(file, entry, max_bytes, edit output) catch e {
       match e {
         Unreadable(_) => is_whole = false
         Unsupported(_) => is_supported = false
@@ -85,7 +94,7 @@ fn unzip(file: io.File, max_bytes: Size, add: Sink) {
   if not is_whole { fail Unreadable {} }
 }
 
-fn unpack_entry(file: io.File, entry: zip.Entry, max_bytes: Size, add: Sink) {
+fn unpack_entry(file: io.File, entry: zip.Entry, max_bytes: Size, edit output: Output) {
   packed = zip.find_packed(file, entry)
   var input = if entry.is_deflated {
     Input.inflated(file, packed, :raw, max_bytes)
@@ -95,10 +104,11 @@ fn unpack_entry(file: io.File, entry: zip.Entry, max_bytes: Size, add: Sink) {
 
   var left = entry.size, checksum: u32 = 0
   input.pass_rest(chunk => {
-    add(chunk)  // This comes first, so that a damaged entry's bytes count toward the limit too.
+    output.add(chunk)  // This is first, so that a damaged entry's bytes count toward the limit too.
     left = Size.of(left - chunk.size) else fail Unreadable {}
     checksum = crc.crc32(checksum, chunk)
   })
 
   if left > 0 or checksum != entry.checksum { fail Unreadable {} }
+  output.meter.end_file()
 }

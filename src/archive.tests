@@ -2,7 +2,7 @@ import file_changes
 import system { FakeDisk }
 import ./samples {
   Bundle, Harm, Packing, Tarring, bookings, cut_short, gzipped, is_exact_repeat, noise, numbers,
-  profile_of, shuffled, time_of,
+  profile_of, profile_of_files, shuffled, time_of,
 }
 import ./tar_writer { TarLayout, tarred, zeros }
 import ./zip_writer { Layout, le, mark, zipped }
@@ -17,12 +17,18 @@ fn measured(bytes: [u8], max_bytes: Size = max_contents_bytes) -> Contents {
 
 fn unpacked(contents: [u8]) -> Contents { :unpacked(profile_of(contents)) }
 
+// Where each file ends counts only in the blocks and the hash of the files.
+fn unpacked_files(files: [List<u8>]) -> Contents {
+  Profile { groups, files_hash, .. } = profile_of_files(files)
+  :unpacked(Profile { ..profile_of(files.join([])), groups, files_hash })
+}
+
 fn zip_of(contents: [u8], layout: Layout = Layout {}) -> List<u8> {
   zipped(time_of(1), [("bookings.csv", copy contents)], layout)
 }
 
-test "an archive measures as its contents do" (packing: Packing, contents: List<u8>) {
-  expect measured(packing.pack(1, contents)) == unpacked(contents)
+test "an archive measures as its files do" (packing: Packing, contents: List<u8>) {
+  expect measured(packing.pack(1, contents)) == unpacked_files(packing.files(contents))
 }
 
 type TarEntry = file(List<u8>) | folder | link
@@ -39,8 +45,8 @@ test "a tar measures as its files do, however few it has" (
   })
 
   tar = tarred(time_of(1), written, layout)
-  contents = entries.flat_map(entry => if entry is :file(bytes) { copy bytes } else { [] })
-  expect measured(if is_gzipped { gzipped(1, tar) } else { tar }) == unpacked(contents)
+  files = entries.filter_map(entry => if entry is :file(bytes) { copy bytes } else { none })
+  expect measured(if is_gzipped { gzipped(1, tar) } else { tar }) == unpacked_files(files)
 }
 
 fn Bundle.profile(self, night: Int, files: [List<u8>]) -> Profile {
@@ -101,8 +107,9 @@ test "an archive inside an archive isn't unpacked, but for a gzip's tar" (
   inner: Packing,
 ) {
   packed = inner.pack(1, bookings(1))
-  contents = if outer is :gzip(_, _) and inner is :tar(_) { bookings(1) } else { copy packed }
-  expect measured(outer.pack(1, packed)) == unpacked(contents)
+  is_gzipped_tar = outer is :gzip(_, _) and inner is :tar(_)
+  files = if is_gzipped_tar { inner.files(bookings(1)) } else { outer.files(packed) }
+  expect measured(outer.pack(1, packed)) == unpacked_files(files)
 }
 
 test "other files aren't unpacked" {
@@ -136,7 +143,7 @@ test "the limit is on all of the contents together" (packing: Packing) {
     contents.size
   }
 
-  expect measured(file, size) == unpacked(contents)
+  expect measured(file, size) == unpacked_files(packing.files(contents))
   expect measured(file, size - 1) is :opaque
 }
 
@@ -171,7 +178,8 @@ test "damage never passes for other contents" (packing: Packing, damage: List<(S
   var file = packing.pack(1, "some bookings, and some more bookings")
   for (at, byte) in damage { file[at % file.size] = byte }
   if measured(file) is :unpacked(profile) {
-    expect profile == profile_of("some bookings, and some more bookings")
+    expect :unpacked(profile)
+      == unpacked_files(packing.files("some bookings, and some more bookings"))
   }
 }
 
@@ -183,7 +191,7 @@ test "a gzip that fails its checksum is damaged" {
 
 test "only zeros may follow an archive" (packing: Packing) {
   file = packing.pack(1, "bookings")
-  expect measured(file + List.filled(10_240, u8(0))) == unpacked("bookings")
+  expect measured(file + List.filled(10_240, u8(0))) == unpacked_files(packing.files("bookings"))
   expect measured(concat([file, "more bookings"])) is :damaged
 }
 
@@ -195,7 +203,9 @@ const with_password: [u8] = embed "sample_zips/password.zip"
 const with_bzip2_entry: [u8] = embed "sample_zips/bzip2.zip"
 
 test "other programs' zips are unpacked, unless they have a password or another method" {
-  expect measured(each(with_folder, forced_zip64, piped)) == unpacked(numbers(1, 200))
+  two_files = unpacked_files([numbers(1, 100), numbers(101, 200)])
+  expect measured(each(with_folder, forced_zip64)) == two_files
+  expect measured(piped) == unpacked(numbers(1, 200))
   expect measured(each(with_password, with_bzip2_entry)) is :opaque
 }
 

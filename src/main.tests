@@ -409,22 +409,38 @@ fn Export.contents(self, night: Int) -> List<u8> {
 
 type PackedNights = List<(Export, Packing)> where it.size <= 7
 
+// Just the kind of a warning about blocks, and all of any other.
+fn warnings_but_for_blocks(reply: Reply) -> List<Text> {
+  List.filled_by(reply.int_at("warnings.size"), at => {
+    kind = reply.text_at("warnings.{at}.kind")
+    if kind is "few_shared" | "sameness" { kind } else { reply.json_at("warnings.{at}") }
+  })
+}
+
+// A block ends where a file does, so blocks are compared with a sender that has the same files.
 test "a sender that packs its backups is told just what one that doesn't is" (nights: PackedNights)
     with scenarios {
   with_server(() => {
     salon = open_salon()
     plain_path = "/senders/{add_sender(salon.tess, "ann").text_at("id")}"
     plain_program = program_with_key(salon.tess, plain_path, "plain program")
+    twin_path = "/senders/{add_sender(salon.tess, "ann").text_at("id")}"
+    twin_program = program_with_key(salon.tess, twin_path, "twin program")
     for at, (export, packing) in nights {
       file = packing.pack(at + 1, export.contents(at + 1))
       plain = upload(plain_program, export.contents(at + 1))
+      files = packing.files(export.contents(at + 1))
+      twin = upload(twin_program, if files is [only] { copy only } else { Bundle.tar.of(1, files) })
       packed = salon.night(file)
-      for field in ["verdict", "warnings", "variety"] {
-        expect packed.json_at(field) == plain.json_at(field)
-      }
+      for field in ["verdict", "variety"] { expect packed.json_at(field) == plain.json_at(field) }
+      expect warnings_but_for_blocks(packed) == warnings_but_for_blocks(plain)
+      expect packed.json_at("warnings") == twin.json_at("warnings")
 
-      expect salon.ann.get(salon.path).json_at("limits")
-        == salon.ann.get(plain_path).json_at("limits")
+      (shown, plain_shown) = (salon.ann.get(salon.path), salon.ann.get(plain_path))
+      expect shown.json_at("limits") == salon.ann.get(twin_path).json_at("limits")
+      for limit in ["min_size", "min_variety", "max_variety", "max_damaged"] {
+        expect shown.int_at("limits.{limit}") == plain_shown.int_at("limits.{limit}")
+      }
 
       expect packed.int_at("size") == file.size
       expect packed.text_at("sha256") == codec.hex(sha256.sha256(file))

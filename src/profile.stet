@@ -1,9 +1,10 @@
-// Measures a file as it streams past: its size, its byte variety, a sketch of its blocks and a hash
-// of its middle.
+// Measures an upload's contents as they stream past: their size, their byte variety, a sketch of
+// their blocks, and hashes of their middle and their files.
 //
 // The contents decide where a block ends, about every 32 bytes, so an insertion changes only the
 // blocks around it. Each block's hash puts it in one of 512 groups, and the sketch keeps two
-// numbers for each group. So it takes 4 KB for a file of any size.
+// numbers for each group. So it takes 4 KB for a file of any size. Each file of an archive is cut
+// up by itself, so their order makes no difference to the sketch.
 //
 // Profiles are saved. If the cutting or the hashes change, no new file will match a saved one.
 import xxh { Xxh64 }
@@ -24,27 +25,33 @@ pub type GroupCount = Int where 0 <= it <= group_count
 pub data Group { smallest: u32, sum: u32 }
 
 // `variety` is the entropy of the bytes: 0 if they're all alike, about 60 for text, and 100 for a
-// compressed or encrypted file. `middle_hash` is none only if an earlier release left it out.
+// compressed or encrypted file. `files_hash` is of the non-empty files' bytes, in any order. A hash
+// is none only if an earlier release left it out.
 pub data Profile {
   size: Size,
   variety: Percent,
   groups: [Group; group_count],
   middle_hash: u64? = none,
+  files_hash: u64? = none,
 }
 
 const empty_group = Group { smallest: 0xFFFF_FFFF, sum: 0 }
 
-// Whether the two files are the same, but for what's at their ends. The groups have no say, since
-// they stay the same when blocks only change places.
+// Whether the two hold the same files, or the same contents but for what's at their ends. The
+// groups have no say, since they stay the same when blocks only change places.
 pub fn Profile.repeats(self, other: Profile) -> Bool {
   claim if @size == other.size and @middle_hash is some(it) and other.middle_hash == it { result }
+  claim if @files_hash is some(it) and other.files_hash == it { result }
 
   // Nothing else is a repeat, or sound backups would be taken for frozen ones.
   claim if result {
-    @size == other.size and @middle_hash is some(it) and other.middle_hash == it
+    (@size == other.size and @middle_hash is some(it) and other.middle_hash == it)
+      or (@files_hash is some(files) and other.files_hash == files)
   }
 
-  @size == other.size and @middle_hash is not none and @middle_hash == other.middle_hash
+  has_same_middle = @middle_hash is not none and @middle_hash == other.middle_hash
+  has_same_files = @files_hash is not none and @files_hash == other.files_hash
+  (@size == other.size and has_same_middle) or has_same_files
 }
 
 // Estimates how many of the distinct blocks in either file are in both.
@@ -105,12 +112,15 @@ const fnv_prime: u64 = 0x100_0000_01B3
 pub unique type Meter {
   size: Size = 0,
   byte_counts: [Int; 256] = [0; 256],
-  window_hash: u64 = 0,  // of the last 16 bytes
+  window_hash: u64 = 0,  // of the file's last 16 bytes
   block_hash: u64 = fnv_start,
   groups: [Group; group_count] = [empty_group; group_count],
   middle: Xxh64 = Xxh64.new(),
-  held_back: List<u8> = [],    // from `middle`, since the file may end with them
-  whole: Xxh64 = Xxh64.new(),  // while the file is too small to have ends
+  held_back: List<u8> = [],    // from `middle`, since the contents may end with them
+  whole: Xxh64 = Xxh64.new(),  // while the contents are too small to have ends
+  file: Xxh64 = Xxh64.new(),
+  file_size: Size = 0,
+  files_hash: u64 = 0,  // of the files that have ended
 }
 
 pub fn Meter.new() -> Meter { Meter {} }
@@ -129,6 +139,17 @@ pub fn Meter.add(edit self, chunk: [u8]) {
   @held_back.remove_range(0, ready)
   @size += chunk.size
   if @size < least_size_with_ends { @whole.add(chunk) }
+  @file.add(chunk)
+  @file_size += chunk.size
+}
+
+// Nothing of one file may carry over to the next, or their order would count.
+pub fn Meter.end_file(edit self) {
+  if @file_size > 0 { @files_hash = @files_hash +% @file.digest() }
+  if @block_hash != fnv_start { @end_block() }
+  @window_hash = 0
+  @file = Xxh64.new()
+  @file_size = 0
 }
 
 fn Meter.end_block(edit self) {
@@ -140,12 +161,13 @@ fn Meter.end_block(edit self) {
 }
 
 pub fn Meter.finish(take self) -> Profile {
-  if @block_hash != fnv_start { @end_block() }
+  @end_file()
   Profile {
     size: @size,
     variety: variety(@byte_counts, @size),
     groups: @groups,
     middle_hash: if @size < least_size_with_ends { @whole.digest() } else { @middle.digest() },
+    files_hash: @files_hash,
   }
 }
 

@@ -100,6 +100,15 @@ pub fn Packing.pack(self, night: Int, contents: [u8]) -> List<u8> {
   }
 }
 
+// The files that it makes of these contents. A gzip's members are all one file.
+pub fn Packing.files(self, contents: [u8]) -> List<List<u8>> {
+  match self {
+    :gzip(_, _) => [copy contents]
+    :zip(_, count) => parts(contents, count)
+    :tar(tarring) | :gzipped_tar(tarring, _) => parts(contents, tarring.files)
+  }
+}
+
 // With `has_others`, each file comes after a folder and two links.
 pub data Tarring { layout: TarLayout, files: PartCount, has_long_names: Bool, has_others: Bool }
 
@@ -227,6 +236,16 @@ pub fn is_exact_repeat(a: [u8], b: [u8]) -> Bool {
 pub fn profile_of(contents: [u8]) -> Profile {
   var meter = Meter.new()
   meter.add(contents)
+  meter.finish()
+}
+
+pub fn profile_of_files(files: [List<u8>]) -> Profile {
+  var meter = Meter.new()
+  for file in files {
+    meter.add(file)
+    meter.end_file()
+  }
+
   meter.finish()
 }
 

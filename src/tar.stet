@@ -30,9 +30,9 @@ pub fn has_no_entries(edit input: Input) -> Bool {
   (whole.size == 2 * block_size or whole.size == record_size) and is_zeros(whole)
 }
 
-// Gives `add` the regular files' bytes, in order. Fails unless the tar is whole, and is all of the
-// input but for a padding of zeros.
-pub fn unpack(edit input: Input, add: Sink) {
+// Gives `add` the next regular file's bytes, or returns false at the tar's end. Fails unless the
+// tar is whole, and is all of the input but for a padding of zeros.
+pub fn pass_next_file(edit input: Input, add: Sink) -> Bool {
   var extended = Extended {}
   loop {
     header = input.take_bytes(block_size)
@@ -49,8 +49,16 @@ pub fn unpack(edit input: Input, add: Sink) {
         match kind {
           '1'..='6' => {}  // Links, devices, folders and pipes have no data, whatever their size.
           'D' => input.skip(size)  // GNU's list of what's in a folder
-          'S' => pass_gnu_sparse(edit input, header, size, add)
-          else => pass_file(edit input, take extended, size, add)
+          else => {
+            if kind == 'S' {
+              pass_gnu_sparse(edit input, header, size, add)
+            } else {
+              pass_file(edit input, take extended, size, add)
+            }
+
+            skip_padding(edit input)
+            return true
+          }
         }
 
         extended = Extended {}
@@ -62,6 +70,7 @@ pub fn unpack(edit input: Input, add: Sink) {
 
   if not is_zeros(input.take_bytes(block_size)) { fail Unreadable {} }
   input.pass_rest(chunk => if not is_zeros(chunk) { fail Unreadable {} })
+  false
 }
 
 // What a pax header says of the next entry, in place of that entry's own header. Only a sparse file

@@ -11,8 +11,13 @@ fn unpacked(bytes: [u8]) -> List<u8>? {
   file = file_changes.create_unnamed(".")
   file.add(bytes)
   var input = Input.plain(file, Span { at: 0, size: bytes.size }), contents = List<u8>()
-  unpack(edit input, chunk => contents.extend(chunk)) catch Unreadable(_) { return none }
-  contents
+  loop {
+    has_more = pass_next_file(edit input, chunk => contents.extend(chunk)) catch Unreadable(_) {
+      return none
+    }
+
+    if not has_more { return contents }
+  }
 }
 
 fn tar_of(contents: [u8], layout: TarLayout = TarLayout { is_padded: false }) -> List<u8> {
