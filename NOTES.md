@@ -56,6 +56,7 @@
 - "Unchanged" means from the trusted backups. A repeat of a file that's still suspicious, such as an
   empty one, stays suspicious after a closed day.
 - "The same files" means as many copies of each, too. An archive that gains a second copy has changed.
+- A zip's link isn't one of its files, though the name that it points to is among the zip's contents.
 - A file that has become damaged isn't unchanged, even if it differs only at its ends.
 - A damaged archive that an earlier release trusted counts as undamaged. While it's the last believable
   backup, the very same file is `unchanged` after a closed day, and draws `damaged` on any other.

@@ -213,6 +213,26 @@ fn record_positions(zip: [u8]) -> List<Int> {
   List.filled_by(zip.size, at => at).filter(at => zip[at..].starts_with(mark(1)))
 }
 
+// A zip of the bookings and one more entry, which has these attributes.
+fn profile_with_entry(name: Str, contents: [u8], attributes: Int) -> Profile {
+  var zip = zipped(time_of(1), [("bookings.csv", bookings(1)), ("{name}", copy contents)])
+  at = record_positions(zip)[1] + 38
+  zip[at..at + 4].copy_from(le(4, [attributes]))
+  :unpacked(profile) = measured(zip) else panic("it's a sound zip")
+  profile
+}
+
+const unix_file = 0o100_644 << 16
+const unix_link = 0o120_777 << 16
+const unix_pipe = 0o010_600 << 16  // Info-ZIP gives this to a file that it reads from a pipe.
+
+test "a zip's link isn't one of its files, so a new name for it to point to is no change" {
+  attributes = each(unix_link, unix_file, unix_pipe, 0)
+  was = profile_with_entry("latest", "night9.csv", attributes)
+  now = profile_with_entry("latest", "night10.csv", attributes)
+  expect now.repeats(was) == (attributes == unix_link)
+}
+
 test "a zip that's opaque for one entry is damaged only if its directory can't be read" {
   (odd, other) = each((0, 1), (1, 0))
   entries = List.filled_by(2, at => ("{at}.csv", if at == odd { bookings(9) } else { bookings(1) }))

@@ -143,9 +143,14 @@ pub fn Meter.add(edit self, chunk: [u8]) {
   @file_size += chunk.size
 }
 
-// Nothing of one file may carry over to the next, or their order would count.
 pub fn Meter.end_file(edit self) {
   if @file_size > 0 { @files_hash = @files_hash +% @file.digest() }
+  @end_entry()
+}
+
+// Ends any entry of an archive, without counting it as a file. Nothing of it may carry over to the
+// next, or their order would count.
+pub fn Meter.end_entry(edit self) {
   if @block_hash != fnv_start { @end_block() }
   @window_hash = 0
   @file = Xxh64.new()

@@ -15,6 +15,7 @@ pub data Entry {
   is_deflated: Bool,
   size: Size,
   checksum: u32,
+  is_link: Bool,
 }
 
 const header_mark = 0x0403_4B50
@@ -35,6 +36,9 @@ const deflated = 8
 const encrypted_flag = 1
 const zip64_field = 1
 const see_zip64 = 0xFFFF_FFFF
+
+// The top four bits of an entry's attributes have its type on Unix.
+const unix_link = 0xA
 
 // Calls `visit` with each entry, in the directory's order.
 pub fn each_entry<E>(file: io.File, visit: fn(Entry) fails E | Unreadable | io.Error)
@@ -112,6 +116,7 @@ fn read_entry(file: io.File, edit at: Int) -> Entry {
     is_deflated: method == deflated and packed_size > 0,
     size,
     checksum: record.load_le32(16),
+    is_link: record.load_le32(38) >> 28 == unix_link,
   }
 }
 
