@@ -21,7 +21,7 @@ import ./samples {
 }
 import ./state { Sender }
 import ./tar_writer { TarLayout, tarred }
-import ./zip_writer { zipped }
+import ./zip_writer { Layout, zipped }
 
 const technician_login: [Str] = ["TECHNICIAN_NAME=tess", "TECHNICIAN_PASSWORD=tess password"]
 
@@ -1957,5 +1957,64 @@ test "an archive whose files come in a new order is unchanged after a closed day
       reply = salon.night(bundle.of(night, shuffled(tables(min(night, 5)), u64(night))))
       expect reply.text_at("verdict") == if night == 6 { "unchanged" } else { "trusted" }
     }
+  })
+}
+
+test "a zip whose appointments are empty, beside photos and a log, pushes out no good copy"
+    with scenarios {
+  set_time_limit(5m)
+  photos = List.filled_by(4, at => ("photo{at}.jpg", noise(500_000, u64(at))))
+  files = List.filled_by(46, at => {
+    appointments = if at < 5 { numbers(1, 40_000 + 100 * (at + 1)) } else { [] }
+    log = ("log.txt", numbers(1, 500 * (at + 1)))
+    entries = [("appointments.csv", appointments)] + photos + [log]
+    zipped(time_of(at + 1), entries, Layout { is_stored: true })
+  })
+
+  with_server(() => {
+    var salon = open_daily_salon()
+    good = files[..5].map(file => expect_trusted(salon.night(file)))
+    before = salon.ann.get(salon.path)
+    emptied = files[5..45].map(file => salon.night(file))
+    for reply in emptied {
+      expect_warning(reply, "empty_files", 1, 0)
+      expect reply.text_at("warnings.0.message") == "Empty files: measured 1, above the limit of 0."
+    }
+
+    (salon.ann, salon.tess) = (log_in("ann"), log_in("tess"))
+    expect before.int_at("limits.max_empty_files") == 0
+    for at, id in good { expect salon.file(id).bytes() == files[at] }
+
+    accepted = salon.accept(salon.tess, emptied[39].text_at("id"))
+    expect accepted.int_at("limits.max_empty_files") == 1
+    _ = expect_trusted(salon.night(files[45]))
+  })
+}
+
+// An archive of a folder, the numbers up to `last`, and some empty files.
+fn Bundle.with_empty_files(self, night: Int, last: Int, count: Size) -> List<u8> {
+  @of(night, [numbers(1, last)] + List.filled(count, List<u8>()))
+}
+
+fn Salon.max_empty_files(self) -> Text { @ann.get(@path).json_at("limits.max_empty_files") }
+
+test "an archive may have as many empty files as a trusted one, or more if that's ignored"
+    with scenarios {
+  bundle = each(Bundle.all)
+  with_server(() => {
+    salon = open_salon()
+    salon.close_only(["2027-03-03"])
+    expect salon.max_empty_files() == "null"
+    for (night, count) in [(1, 2), (2, 0)] {
+      _ = expect_trusted(salon.night(bundle.with_empty_files(night, 20_000 + 1_000 * night, count)))
+      expect salon.max_empty_files() == "2"
+    }
+
+    expect salon.night(bundle.with_empty_files(3, 22_000, 3)).text_at("verdict") == "unchanged"
+    expect_warning(salon.night(bundle.with_empty_files(4, 23_000, 3)), "empty_files", 3, 2)
+
+    salon.ignore(["empty_files"])
+    _ = expect_trusted(salon.night(bundle.with_empty_files(5, 24_000, 3)))
+    expect salon.max_empty_files() == "3"
   })
 }
