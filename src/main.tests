@@ -1098,13 +1098,15 @@ fn Salon.expect_status(self, status: Str, missed_nights: Int) {
   expect shown.text_at("status") == status and shown.int_at("missed_nights") == missed_nights
 }
 
-// The JSON of a `missed` warning.
-fn missed(count: Int, limit: Int = 0) -> Text {
+fn missed(count: Int, limit: Int = 0) -> Text { too_many("missed", "Missed nights", count, limit) }
+
+// The JSON of a warning about a count.
+fn too_many(kind: Str, title: Str, count: Int, limit: Int) -> Text {
   json.object()
-    .put("kind", "missed")
+    .put("kind", kind)
     .put("measured", count)
     .put("limit", limit)
-    .put("message", "Missed nights: measured {count}, above the limit of {limit}.")
+    .put("message", "{title}: measured {count}, above the limit of {limit}.")
     .finish()
 }
 
@@ -2016,5 +2018,58 @@ test "an archive may have as many empty files as a trusted one, or more if that'
     salon.ignore(["empty_files"])
     _ = expect_trusted(salon.night(bundle.with_empty_files(5, 24_000, 3)))
     expect salon.max_empty_files() == "3"
+  })
+}
+
+type EmptyFiles = Int where 0 <= it <= 3
+
+data Bundled {
+  bundle: Bundle,
+  empty_files: EmptyFiles,
+  is_frozen: Bool,
+  is_closed: Bool,
+  is_ignored: Bool,
+  is_accepted: Bool,
+}
+
+type BundledNights = List<Bundled> where it.size <= 9
+
+// The model is from the requirements alone.
+test "just the archives with more empty files than the trusted ones are warned of" (
+  nights: BundledNights,
+) with scenarios {
+  with_server(() => {
+    salon = open_salon()
+    var counts = List<Int>(), believed_lines = 5_000
+    for at, night in nights {
+      salon.close_only(if night.is_closed { ["2027-03-0{at + 1}"] } else { [] })
+      salon.ignore(if night.is_ignored { ["empty_files"] } else { [] })
+      is_repeat = night.is_frozen and not counts.is_empty()
+      lines = if is_repeat { believed_lines } else { 5_000 + 200 * at }
+      reply = salon.night(night.bundle.with_empty_files(at + 1, lines, night.empty_files))
+
+      var warnings: List<Text> = if is_repeat { ["sameness"] } else { [] }
+      if counts.max() is some(limit) and night.empty_files > limit and not night.is_ignored {
+        warnings.push(too_many("empty_files", "Empty files", night.empty_files, limit))
+      }
+
+      if is_repeat and night.is_closed {
+        expect reply.text_at("verdict") == "unchanged"
+      } else if warnings.is_empty() {
+        _ = expect_trusted(reply)
+        counts.push(night.empty_files)
+        believed_lines = lines
+      } else {
+        expect reply.text_at("verdict") == "suspicious"
+        expect warnings_but_for_blocks(reply) == warnings
+        if night.is_accepted {
+          expect salon.accept(salon.tess, reply.text_at("id")).status() == 200
+          counts = [night.empty_files]
+          believed_lines = lines
+        }
+      }
+
+      expect salon.max_empty_files() == (counts.max().map(it => "{it}") else "null")
+    }
   })
 }
