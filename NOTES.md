@@ -49,6 +49,8 @@
     any names, never becomes my last believable backup by itself. This reaches as far as rule 8 does.
     Apart from the rules on the same contents and a date at either end, the order of an archive's files
     changes no measurement.
+20. An archive with more empty files than `max_empty_files` never becomes my last believable backup by
+    itself, unless that warning is ignored.
 
 ## Other rules
 - An unchanged file after a closed day gets the verdict `unchanged`. It has no warning, but it isn't
@@ -57,6 +59,7 @@
   empty one, stays suspicious after a closed day.
 - "The same files" means as many copies of each, too. An archive that gains a second copy has changed.
 - A zip's link isn't one of its files, though the name that it points to is among the zip's contents.
+  An empty entry is a folder if its attributes say so, or its name ends with a slash or a backslash.
 - A file that has become damaged isn't unchanged, even if it differs only at its ends.
 - A damaged archive that an earlier release trusted counts as undamaged. While it's the last believable
   backup, the very same file is `unchanged` after a closed day, and draws `damaged` on any other.

@@ -135,10 +135,16 @@ last one that a technician accepted, even if that one is no longer kept.
 | `low_variety`, `high_variety` | Byte variety: entropy, from 0 to 100% | 12 points either side of the usual |
 | `few_shared` | Blocks shared with the latest trusted backup, estimated | Half the usual share, if that share is 20% or more |
 | `sameness` | How many of 512 groups of blocks differ from the closest trusted backup | A quarter of the usual number, but from 1 to 10 |
+| `empty_files` | How many regular files of 0 bytes a zip, tar or gzipped tar holds | `max_empty_files`, which is the most in any trusted backup that's kept, from the last accepted one on. With none to go by, it's `null`, and there's no limit |
 
 `damaged` comes first, and applies from a sender's first upload, and after a closed day too. If a
 program always writes archives that can't be unpacked here, a technician can accept one. Damage then
 draws no warning until a file that isn't damaged is trusted or accepted.
+
+`empty_files` doesn't count folders or links, and is 0 for any other upload, or one that isn't unpacked.
+**It doesn't notice a file that's missing from an archive, or only nearly empty,** such as one that has
+just its heading. Nor does it notice one file emptying as another empty one fills or goes. Those are left
+to the other limits, which large photos beside the file may keep them within.
 
 **A new date at either end isn't a change.** Contents of the same length, 2,048 bytes or more, that
 differ only within their first 256 and last 256 bytes are an exact repeat, with 0 changed groups.
@@ -177,8 +183,8 @@ A technician can switch off a warning that a sound sender keeps drawing:
 
     curl -s $URL/senders/$SENDER/ignored_warnings --oauth2-bearer $TESS -X PUT --json '{"kinds":["shrinkage"]}'
 
-The kinds may be `shrinkage`, `low_variety`, `high_variety`, `few_shared` and `sameness`. The sender
-shows them as `ignored_warnings`, in that order. Uploads that are stored from then on get no such
+The kinds may be `shrinkage`, `low_variety`, `high_variety`, `few_shared`, `sameness` and `empty_files`.
+The sender shows them as `ignored_warnings`, in that order. Uploads that are stored from then on get no such
 warning, and one that has no other is trusted, kept and learned from like any other. Earlier verdicts,
 the status and the way that limits are learned stay as they were, and an upload that would have been
 `unchanged` still is.
@@ -251,12 +257,14 @@ in any order. Anything else has at least 1 changed group. What the hashes cover 
   just the further uploads that "Ignoring a warning" describes.
 - Whatever is ignored, an upload isn't trusted if it repeats a trusted backup that's kept. Nor is it if
   it's half the size, or less, of any such backup, from the last accepted one on.
+- An upload with more empty files than `max_empty_files` isn't trusted, unless `empty_files` is ignored.
 - An upload under 70% of the latest trusted backup's size isn't trusted, unless `shrinkage` is ignored.
 - A damaged archive isn't trusted, unless the last believable backup is damaged too.
 - An empty file is never trusted, and can't be accepted either.
 - An upload that isn't empty or damaged is always trusted if it's like the trusted backups and has new
   work in it. That means that it shares half of its blocks with the latest. And against each of them, it
-  has at least 70% of the size, a variety within 12 points and at least 10 changed groups.
+  has at least 70% of the size, a variety within 12 points, at least 10 changed groups and no more empty
+  files.
 
 **Warnings**
 - A suspicious upload has a warning for each limit that it crossed, except for `sameness` when no work
@@ -335,8 +343,9 @@ store's word for what it saves, and the sign-in library's for who is calling.
   tested for such leaks.
 
 ### Only tested
-- **Measuring:** unpacking archives and finding their damage, measuring their contents, leaving out just
-  the ends and the order of the files, and how well the groups of blocks estimate a change.
+- **Measuring:** unpacking archives and finding their damage, measuring their contents, counting their
+  empty files, leaving out just the ends and the order of the files, and how well the groups of blocks
+  estimate a change.
 - **Slow faults:** how long a round of stale files, or how slow a slide, is caught.
 - **Storing:** that any archive is stored, and that files come back byte for byte after races, crashes
   and a full disk.

@@ -110,5 +110,5 @@ fn unpack_entry(file: io.File, entry: zip.Entry, max_bytes: Size, edit output: O
   })
 
   if left > 0 or checksum != entry.checksum { fail Unreadable {} }
-  if entry.is_link { output.meter.end_entry() } else { output.meter.end_file() }
+  if entry.is_file { output.meter.end_file() } else { output.meter.end_entry() }
 }

@@ -4,7 +4,7 @@ import ./samples {
   Bundle, Harm, Packing, Tarring, bookings, cut_short, gzipped, is_exact_repeat, noise, numbers,
   profile_of, profile_of_files, shuffled, time_of,
 }
-import ./tar_writer { TarLayout, tarred, zeros }
+import ./tar_writer { TarLayout, tarred, write_field, zeros }
 import ./zip_writer { Layout, le, mark, zipped }
 
 with Fs, Disk, FileInfo, FileControl = FakeDisk.new()
@@ -17,10 +17,11 @@ fn measured(bytes: [u8], max_bytes: Size = max_contents_bytes) -> Contents {
 
 fn unpacked(contents: [u8]) -> Contents { :unpacked(profile_of(contents)) }
 
-// Where each file ends counts only in the blocks and the hash of the files.
+// Where each file ends counts only in the blocks, the hash of the files and how many are empty.
 fn unpacked_files(files: [List<u8>]) -> Contents {
   Profile { groups, files_hash, .. } = profile_of_files(files)
-  :unpacked(Profile { ..profile_of(files.join([])), groups, files_hash })
+  empty_files = files.count(it => it.is_empty())
+  :unpacked(Profile { ..profile_of(files.join([])), groups, files_hash, empty_files })
 }
 
 fn zip_of(contents: [u8], layout: Layout = Layout {}) -> List<u8> {
@@ -231,6 +232,31 @@ test "a zip's link isn't one of its files, so a new name for it to point to is n
   was = profile_with_entry("latest", "night9.csv", attributes)
   now = profile_with_entry("latest", "night10.csv", attributes)
   expect now.repeats(was) == (attributes == unix_link)
+}
+
+test "a zip's folders and links aren't empty files, however they're marked" {
+  (name, attributes) = each(
+    ("salon/", 0),
+    ("salon\\", 0),
+    ("salon", 0x10),
+    ("salon", 0o040_755 << 16),
+    ("latest", unix_link),
+  )
+
+  expect profile_with_entry(name, "", attributes).empty_files == 0
+  expect profile_with_entry("notes", "", each(0, 0x20, unix_file, unix_pipe)).empty_files == 1
+}
+
+test "a zip's entry that has bytes is a file, even if it's marked as a folder" {
+  was = profile_with_entry("notes/", "Monday", 0x10)
+  expect not profile_with_entry("notes/", "Tuesday", 0x10).repeats(was)
+}
+
+test "an old tar's folder isn't an empty file" {
+  (name, count) = each(("salon/", 0), ("notes", 1))
+  var tar = tarred(time_of(1), [:file(name, []), :file("bookings.csv", bookings(1))])
+  write_field(edit tar, 156, [0])
+  expect measured(tar) is :unpacked(profile) and profile.empty_files == count
 }
 
 test "a zip that's opaque for one entry is damaged only if its directory can't be read" {

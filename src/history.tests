@@ -115,7 +115,8 @@ test "an accepted change is the new normal, and the old normal is then suspiciou
   var history = copy before
   history.accept(history.receive_suspect(37, noise(5_000, 37)), "tess", Moment.epoch())
   expect history.trusted[..31] == before.trusted and history.open_warnings().is_empty()
-  expect history.limits() == Limits { min_size: 3_500, min_variety: 87, max_variety: 100 }
+  expect history.limits()
+    == Limits { min_size: 3_500, min_variety: 87, max_variety: 100, max_empty_files: 0 }
 
   _ = history.receive_suspect(38, export(38))
   expect history.receive(upload_of(39, noise(5_000, 39))) is :believable(_)

@@ -56,6 +56,17 @@ pub fn judge(trusted: [Trusted], upload: Upload, ignored: [Ignorable] = []) -> V
     trusted.last() is some(last) and last.upload.is_damaged
   }
 
+  // Or, unless that's ignored, in one with more empty files than any of them that were counted.
+  claim if result is :believable(_) and not ignored.has(:empty_files) {
+    current = normal.since_last_acceptance(trusted)
+    current.all(it => it.upload.profile.empty_files is none)
+      or if upload.profile.empty_files is some(count) {
+        any it in current {
+          it.upload.profile.empty_files is some(allowed) and count <= allowed
+        }
+      }
+  }
+
   // A steep drop is trusted only where shrinkage is ignored.
   claim if result is :believable(_) and trusted.last() is some(last) {
     upload.profile.size * 100 >= last.upload.profile.size * 70 or ignored.has(:shrinkage)
@@ -147,7 +158,7 @@ fn is_past_ignoring(kind: Kind, trusted: [Trusted], upload: Upload) -> Bool {
     :shrinkage => size == 0
       or normal.since_last_acceptance(trusted).any(it => size <= it.upload.profile.size / 2)
     :sameness => trusted.any(it => upload.repeats(it.upload))
-    :low_variety | :high_variety | :few_shared | :damaged | :missed => false
+    :low_variety | :high_variety | :few_shared | :empty_files | :damaged | :missed => false
   }
 }
 
@@ -198,6 +209,7 @@ fn limits_crossed(limits: Limits, upload: Upload, change: Change?) -> List<Warni
     == (upload.damaged_count() <= limits.max_damaged
       and upload.profile.size >= limits.min_size
       and limits.min_variety <= upload.profile.variety <= limits.max_variety
+      and not crosses(:empty_files, limits, upload, change)
       and if change is some(it) {
         it.shared_blocks >= limits.min_shared_blocks
           and it.changed_groups >= limits.min_changed_groups
@@ -220,6 +232,10 @@ fn limits_crossed(limits: Limits, upload: Upload, change: Change?) -> List<Warni
     check(edit warnings, :sameness, it.changed_groups, limits.min_changed_groups)
   }
 
+  if upload.profile.empty_files is some(count) and limits.max_empty_files is some(most) {
+    check(edit warnings, :empty_files, count, most)
+  }
+
   warnings
 }
 
@@ -238,6 +254,7 @@ spec fn states(it: Warning, limits: Limits, upload: Upload, change: Change?) -> 
     :sameness => change is some(c)
       and it.measured == c.changed_groups
       and it.limit == limits.min_changed_groups
+    :empty_files => upload.profile.empty_files == it.measured and limits.max_empty_files == it.limit
     :missed => false  // Only a sender has this warning.
   }
 }
@@ -250,6 +267,9 @@ spec fn crosses(kind: Kind, limits: Limits, upload: Upload, change: Change?) -> 
     :high_variety => upload.profile.variety > limits.max_variety
     :few_shared => change is some(it) and it.shared_blocks < limits.min_shared_blocks
     :sameness => change is some(it) and it.changed_groups < limits.min_changed_groups
+    :empty_files => upload.profile.empty_files is some(count)
+      and limits.max_empty_files is some(most)
+      and count > most
     :missed => false
   }
 }
@@ -266,6 +286,7 @@ spec fn is_waived(kind: Kind, ignored: [Ignorable], trusted: [Trusted], upload: 
     :high_variety => ignored.has(:high_variety)
     :few_shared => ignored.has(:few_shared)
     :sameness => ignored.has(:sameness) and every it in trusted { not upload.repeats(it.upload) }
+    :empty_files => ignored.has(:empty_files)
     :damaged | :missed => false
   }
 }
@@ -278,6 +299,10 @@ pub proof fn sound_upload_is_believed(trusted: [Trusted], upload: Upload, ignore
     upload.profile.size * 100 >= it.upload.profile.size * 70
       and (upload.profile.variety - it.upload.profile.variety).abs() <= 12
       and upload.changed_groups(it.upload) >= 10
+      and if upload.profile.empty_files is some(count)
+          and it.upload.profile.empty_files is some(had) {
+            count <= had
+          }
   }
 
   require if trusted.last() is some(last) {

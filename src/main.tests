@@ -417,7 +417,8 @@ fn warnings_but_for_blocks(reply: Reply) -> List<Text> {
   })
 }
 
-// A block ends where a file does, so blocks are compared with a sender that has the same files.
+// Blocks and empty files depend on where each file ends, so those are compared with a twin that
+// sends the same files.
 test "a sender that packs its backups is told just what one that doesn't is" (nights: PackedNights)
     with scenarios {
   with_server(() => {
@@ -430,10 +431,12 @@ test "a sender that packs its backups is told just what one that doesn't is" (ni
       file = packing.pack(at + 1, export.contents(at + 1))
       plain = upload(plain_program, export.contents(at + 1))
       files = packing.files(export.contents(at + 1))
-      twin = upload(twin_program, if files is [only] { copy only } else { Bundle.tar.of(1, files) })
+      is_one_file = files is [only] and not only.is_empty()
+      twin = upload(twin_program, if is_one_file { files[0] } else { Bundle.tar.of(1, files) })
       packed = salon.night(file)
       for field in ["verdict", "variety"] { expect packed.json_at(field) == plain.json_at(field) }
-      expect warnings_but_for_blocks(packed) == warnings_but_for_blocks(plain)
+      expect warnings_but_for_blocks(packed).filter(it => not it.contains("empty_files"))
+        == warnings_but_for_blocks(plain)
       expect packed.json_at("warnings") == twin.json_at("warnings")
 
       (shown, plain_shown) = (salon.ann.get(salon.path), salon.ann.get(plain_path))
@@ -1736,8 +1739,9 @@ test "a sender's ignored warnings are in order, and outlast a new calendar and a
     expect salon.ignored() == both and other.ignored() == "[]"
     expect salon.ann.get("/senders").json_at("senders.0.ignored_warnings") == both
 
-    salon.ignore(["sameness", "few_shared", "high_variety", "low_variety", "shrinkage"])
-    expect salon.ignored() == `["shrinkage","low_variety","high_variety","few_shared","sameness"]`
+    salon.ignore(every_ignorable.reversed())
+    expect salon.ignored()
+      == `["shrinkage","low_variety","high_variety","few_shared","sameness","empty_files"]`
     salon.ignore(["few_shared"])
     expect salon.ignored() == `["few_shared"]`
   })
@@ -1829,7 +1833,7 @@ test "one booking is trusted while sameness is ignored, and is unchanged on Sund
 }
 
 const every_ignorable: [Str] = [
-  "shrinkage", "low_variety", "high_variety", "few_shared", "sameness",
+  "shrinkage", "low_variety", "high_variety", "few_shared", "sameness", "empty_files",
 ]
 
 test "with every kind ignored, an empty, halved, repeated or damaged file is still kept out"

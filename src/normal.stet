@@ -27,9 +27,10 @@ pub data Limits {
   min_shared_blocks: Int = 0,
   min_changed_groups: Int = 1,
   max_damaged: Int = 0,
+  max_empty_files: Int? = none,
 }
 
-pub Limits is Json
+pub Limits is Json { writes_null = true }
 
 // `trusted` is in order, oldest first.
 pub fn learn(trusted: [Trusted]) -> Limits {
@@ -42,6 +43,18 @@ pub fn learn(trusted: [Trusted]) -> Limits {
 
   // Damage is within bounds just while the last believable backup is itself damaged.
   claim result.max_damaged == if trusted.last()?.upload.is_damaged == true { 1 } else { 0 }
+
+  // Empty files are limited to the most in any backup that has a say. One that an earlier release
+  // stored has none, since they weren't counted.
+  claim every it in since_last_acceptance(trusted) {
+    if it.upload.profile.empty_files is some(count) {
+      result.max_empty_files is some(most) and count <= most
+    }
+  }
+
+  claim if result.max_empty_files is some(most) {
+    any it in since_last_acceptance(trusted) { it.upload.profile.empty_files == most }
+  }
 
   // The other limits are just those in README.md, so none is stricter or looser than it says.
   claim if trusted.is_empty() { result == Limits {} }
@@ -95,6 +108,7 @@ pub fn learn(trusted: [Trusted]) -> Limits {
     min_variety: max(usual_variety - variety_tolerance, 0),
     max_variety: min(usual_variety + variety_tolerance, 100),
     max_damaged: latest.upload.damaged_count(),
+    max_empty_files: current.filter_map(it => it.upload.profile.empty_files).max(),
   }
 
   // These may go further back, since a holiday's backups show no work.

@@ -16,7 +16,7 @@ fn worked(shared_blocks: Percent, changed_groups: GroupCount) -> Trusted {
 fn min_size(sizes: [Size]) -> Int { learn(sizes.map(size => trusted(size))).min_size }
 
 test "one backup gives limits on size and variety, and a day's work gives the others" {
-  first = Limits { min_size: 700, min_variety: 48, max_variety: 72 }
+  first = Limits { min_size: 700, min_variety: 48, max_variety: 72, max_empty_files: 0 }
   expect learn([]) == Limits {}
   expect learn([trusted()]) == first
   expect learn([trusted(), worked(96, 32)])

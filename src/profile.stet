@@ -1,5 +1,5 @@
 // Measures an upload's contents as they stream past: their size, their byte variety, a sketch of
-// their blocks, and hashes of their middle and their files.
+// their blocks, hashes of their middle and their files, and how many of those files are empty.
 //
 // The contents decide where a block ends, about every 32 bytes, so an insertion changes only the
 // blocks around it. Each block's hash puts it in one of 512 groups, and the sketch keeps two
@@ -25,14 +25,15 @@ pub type GroupCount = Int where 0 <= it <= group_count
 pub data Group { smallest: u32, sum: u32 }
 
 // `variety` is the entropy of the bytes: 0 if they're all alike, about 60 for text, and 100 for a
-// compressed or encrypted file. `files_hash` is of the non-empty files' bytes, in any order. A hash
-// is none only if an earlier release left it out.
+// compressed or encrypted file. `files_hash` is of the non-empty files' bytes, in any order. A
+// field is none only if an earlier release left it out.
 pub data Profile {
   size: Size,
   variety: Percent,
   groups: [Group; group_count],
   middle_hash: u64? = none,
   files_hash: u64? = none,
+  empty_files: Int? = none,
 }
 
 const empty_group = Group { smallest: 0xFFFF_FFFF, sum: 0 }
@@ -121,6 +122,7 @@ pub unique type Meter {
   file: Xxh64 = Xxh64.new(),
   file_size: Size = 0,
   files_hash: u64 = 0,  // of the files that have ended
+  empty_files: Int = 0,
 }
 
 pub fn Meter.new() -> Meter { Meter {} }
@@ -144,7 +146,7 @@ pub fn Meter.add(edit self, chunk: [u8]) {
 }
 
 pub fn Meter.end_file(edit self) {
-  if @file_size > 0 { @files_hash = @files_hash +% @file.digest() }
+  if @file_size == 0 { @empty_files += 1 } else { @files_hash = @files_hash +% @file.digest() }
   @end_entry()
 }
 
@@ -166,13 +168,15 @@ fn Meter.end_block(edit self) {
 }
 
 pub fn Meter.finish(take self) -> Profile {
-  @end_file()
+  // Plain contents are one file, but never count as an empty one.
+  if @file_size > 0 { @end_file() }
   Profile {
     size: @size,
     variety: variety(@byte_counts, @size),
     groups: @groups,
     middle_hash: if @size < least_size_with_ends { @whole.digest() } else { @middle.digest() },
     files_hash: @files_hash,
+    empty_files: @empty_files,
   }
 }
 

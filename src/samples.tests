@@ -100,10 +100,10 @@ pub fn Packing.pack(self, night: Int, contents: [u8]) -> List<u8> {
   }
 }
 
-// The files that it makes of these contents. A gzip's members are all one file.
+// The files that it makes of these contents. A gzip's members are all one file, or none if empty.
 pub fn Packing.files(self, contents: [u8]) -> List<List<u8>> {
   match self {
-    :gzip(_, _) => [copy contents]
+    :gzip(_, _) => if contents.is_empty() { [] } else { [copy contents] }
     :zip(_, count) => parts(contents, count)
     :tar(tarring) | :gzipped_tar(tarring, _) => parts(contents, tarring.files)
   }

@@ -49,6 +49,7 @@ pub fn pass_next_file(edit input: Input, add: Sink) -> Bool {
         match kind {
           '1'..='6' => {}  // Links, devices, folders and pipes have no data, whatever their size.
           'D' => input.skip(size)  // GNU's list of what's in a folder
+          0 if size == 0 and header[..100].cut(0).0.ends_with("/") => {}  // an old tar's folder
           else => {
             if kind == 'S' {
               pass_gnu_sparse(edit input, header, size, add)

@@ -8,6 +8,7 @@ pub table Kind | is_minimum: Bool | title: Str                    | unit: Str {
   high_variety | false            | "Wholesale change"            | "% byte variety"
   few_shared   | true             | "Wholesale change"            | "% shared blocks"
   sameness     | true             | "Unexpected sameness"         | " changed block groups"
+  empty_files  | false            | "Empty files"                 | ""
   damaged      | false            | "The archive can't be opened" | " damaged archive"
   missed       | false            | "Missed nights"               | ""
 }
@@ -15,7 +16,7 @@ pub table Kind | is_minimum: Bool | title: Str                    | unit: Str {
 pub Kind is Json
 
 // The kinds that a technician can switch off for a sender, in the order that they're shown.
-pub type Ignorable = shrinkage | low_variety | high_variety | few_shared | sameness
+pub type Ignorable = shrinkage | low_variety | high_variety | few_shared | sameness | empty_files
 
 pub fn Kind.is_among(self, ignored: [Ignorable]) -> Bool {
   match self {
@@ -24,13 +25,14 @@ pub fn Kind.is_among(self, ignored: [Ignorable]) -> Bool {
     :high_variety => ignored.has(:high_variety)
     :few_shared => ignored.has(:few_shared)
     :sameness => ignored.has(:sameness)
+    :empty_files => ignored.has(:empty_files)
     :damaged | :missed => false
   }
 }
 
 pub type Warning { pub readonly kind: Kind, pub readonly measured: Int, pub readonly limit: Int }
   // There's no warning about a measurement that's within its limit, or just on it.
-  claim if @kind is :high_variety | :damaged | :missed {
+  claim if @kind is :high_variety | :empty_files | :damaged | :missed {
     @measured > @limit
   } else {
     @measured < @limit
@@ -41,7 +43,12 @@ pub Warning is Equal
 
 pub fn Warning.if_crossed(kind: Kind, measured: Int, limit: Int) -> Warning? {
   claim (result is not none)
-    == if kind is :high_variety | :damaged | :missed { measured > limit } else { measured < limit }
+    == if kind is :high_variety | :empty_files | :damaged | :missed {
+      measured > limit
+    } else {
+      measured < limit
+    }
+
   claim if result is some(it) {
     it.kind == kind and it.measured == measured and it.limit == limit
   }

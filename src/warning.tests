@@ -14,6 +14,7 @@ test "each kind of warning states its measurement and its limit" {
     == "Unexpected sameness: measured 0 changed block groups, below the limit of 4."
   expect message(:damaged, 1, 0)
     == "The archive can't be opened: measured 1 damaged archive, above the limit of 0."
+  expect message(:empty_files, 3, 2) == "Empty files: measured 3, above the limit of 2."
   expect message(:missed, 2, 1) == "Missed nights: measured 2, above the limit of 1."
 }
 

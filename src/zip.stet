@@ -7,7 +7,8 @@ import io
 import ./input { Span, Unreadable, read }
 
 // What the directory says of an entry. `size` and `checksum` are those of the unpacked bytes. It
-// `is_supported` if it has no password, and is stored or deflated.
+// `is_supported` if it has no password, and is stored or deflated. It `is_file` unless it's a
+// folder or a link.
 pub data Entry {
   header_at: Size,
   packed_size: Size,
@@ -15,7 +16,7 @@ pub data Entry {
   is_deflated: Bool,
   size: Size,
   checksum: u32,
-  is_link: Bool,
+  is_file: Bool,
 }
 
 const header_mark = 0x0403_4B50
@@ -38,7 +39,9 @@ const zip64_field = 1
 const see_zip64 = 0xFFFF_FFFF
 
 // The top four bits of an entry's attributes have its type on Unix.
+const unix_folder = 0x4
 const unix_link = 0xA
+const dos_folder_flag = 0x10
 
 // Calls `visit` with each entry, in the directory's order.
 pub fn each_entry<E>(file: io.File, visit: fn(Entry) fails E | Unreadable | io.Error)
@@ -100,9 +103,10 @@ fn read_entry(file: io.File, edit at: Int) -> Entry {
   (flags, method) = (record.load_le16(8), record.load_le16(10))
   if record.load_le32(0) != record_mark { fail Unreadable {} }
 
-  extra_at = at + record_size + record.load_le16(28)
-  extra = read(file, extra_at, record.load_le16(30))
-  at = extra_at + extra.size + record.load_le16(32)
+  name_size = Int(record.load_le16(28))
+  name_and_extra = read(file, at + record_size, name_size + record.load_le16(30))
+  (name, extra) = (name_and_extra[..name_size], name_and_extra[name_size..])
+  at += record_size + name_and_extra.size + record.load_le16(32)
 
   (size, packed_size, header_at) = sizes_and_offset(record, extra) catch cursor.Error(_) {
     fail Unreadable {}
@@ -116,8 +120,18 @@ fn read_entry(file: io.File, edit at: Int) -> Entry {
     is_deflated: method == deflated and packed_size > 0,
     size,
     checksum: record.load_le32(16),
-    is_link: record.load_le32(38) >> 28 == unix_link,
+    is_file: is_file(name, record.load_le32(38), size),
   }
+}
+
+// Programs differ in how they mark a folder, and an entry that has bytes isn't one. Any other type
+// is a file, since Info-ZIP gives a pipe's type to what it reads from one.
+fn is_file(name: [u8], attributes: u32, size: Size) -> Bool {
+  is_marked_as_folder = name.ends_with("/")
+    or name.ends_with("\\")
+    or attributes >> 28 == unix_folder
+    or (attributes & dos_folder_flag) != 0
+  attributes >> 28 != unix_link and not (is_marked_as_folder and size == 0)
 }
 
 // An entry's packed bytes come after a header of its own.
