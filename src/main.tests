@@ -2077,3 +2077,27 @@ test "just the archives with more empty files than the trusted ones are warned o
     }
   })
 }
+
+// Work stops after night 4, but the date in the middle of the file goes on changing.
+fn dated_in_middle(night: Int) -> List<u8> {
+  lines = numbers(1, 20_000 + 1_000 * min(night, 4))
+  concat([lines[..50_000], "night {night.zero_pad(2)}\n", lines[50_000..]])
+}
+
+test "a frozen file that was trusted while sameness was ignored draws it again afterward"
+    with scenarios {
+  with_server(() => {
+    salon = open_daily_salon()
+    good = [1, 2, 3, 4].map(night => expect_trusted(salon.night(dated_in_middle(night))))
+    salon.ignore(["sameness"])
+    for night in 5..=11 { _ = expect_trusted(salon.night(dated_in_middle(night))) }
+    expect salon.ann.get(salon.path).int_at("limits.min_changed_groups") == 10
+
+    salon.ignore([])
+    for night in 12..=54 {
+      expect_too_little_change(salon.night(dated_in_middle(night)))
+    }
+
+    expect Salon { ..salon, ann: log_in("ann") }.trusted_ids()[..4] == good
+  })
+}
