@@ -117,6 +117,13 @@ pub fn judge(trusted: [Trusted], upload: Upload, ignored: [Ignorable] = []) -> V
     }
   }
 
+  // What would hurt the owner, whatever is ignored: a frozen file that teaches that next to no
+  // change is a day's work.
+  claim if result is :believable(some(work)) {
+    work.changed_groups >= limits.min_changed_groups
+      and every it in trusted { upload.changed_groups(it.upload) >= limits.min_changed_groups }
+  }
+
   // A day's work is learned just from an open day's first backup, and is what really changed from
   // the backups that have a say in the limits.
   claim if result is :believable(day_of_work) {
