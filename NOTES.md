@@ -51,6 +51,7 @@
     changes no measurement.
 20. An archive with more empty files than `max_empty_files` never becomes my last believable backup by
     itself, unless that warning is ignored.
+21. An upload that's below the `sameness` limit never counts as a day's work, even if it's trusted.
 
 ## Other rules
 - An unchanged file after a closed day gets the verdict `unchanged`. It has no warning, but it isn't
@@ -90,8 +91,8 @@
   normal. For days on which nothing changes, use the calendar.
 - Accepting can leave more trusted backups than README.md says are kept, until the next believable
   upload.
-- A backup from before the last accepted one has no say in any limit, but a repeat of it still draws
-  `sameness` while it's kept.
+- A backup from before the last accepted one has no say in any limit, but while it's kept, an upload
+  that's too like it is still below the `sameness` limit.
 - Until a sender has shown a day's work, at first or after an acceptance, its blocks are checked only
   for an exact repeat.
 - A night whose date is in the future, because the clock was wrong, counts among the 35 latest.

@@ -185,7 +185,7 @@ A technician can switch off a warning that a sound sender keeps drawing:
 
 The kinds may be `shrinkage`, `low_variety`, `high_variety`, `few_shared`, `sameness` and `empty_files`.
 The sender shows them as `ignored_warnings`, in that order. Uploads that are stored from then on get no such
-warning, and one that has no other is trusted, kept and learned from like any other. Earlier verdicts,
+warning, and one that has no other is trusted, kept and learned from, as below. Earlier verdicts,
 the status and the way that limits are learned stay as they were, and an upload that would have been
 `unchanged` still is.
 
@@ -199,7 +199,12 @@ When no work was due, an upload that's below the `sameness` limit and is left wi
 isn't an exact repeat.
 
 **With `sameness` ignored, only exact repeats are caught.** A frozen file with a date elsewhere than at
-its ends, a date of another length or one in contents under 2,048 bytes is trusted like a day's work.
+its ends, a date of another length or one in contents under 2,048 bytes is trusted. But an upload that's
+below the `sameness` limit never counts as a day's work, so it doesn't lower the limits on blocks.
+
+**If `sameness` is ignored until no day's work is kept, its limit is lost.** The frozen files still take
+up room, and 35 nights of them push out the last backup that showed work. The limit is then 1, so the
+frozen file passes for a day's work, and goes on being trusted even with the list empty again.
 
 ## Which trusted backups are kept
 A trusted backup is kept while either of these holds:
@@ -248,9 +253,11 @@ in any order. Anything else has at least 1 changed group. What the hashes cover 
 - Each learned limit is exactly as "How an upload is judged" says. `max_damaged` is 1 just when the last
   believable backup is damaged.
 - Work is due after an open day, unless the last believable backup is already from that night. A day's
-  work is learned only from a backup that was trusted when work was due.
+  work is learned just from a backup that was trusted when work was due, and wasn't below the `sameness`
+  limit, whatever is ignored.
 - Backups from before the last acceptance have no say in the limits, or in how a day's work is
-  measured. That stays so once the accepted backup is removed.
+  measured, though an upload that's too like one isn't a day's work. That stays so once the accepted
+  backup is removed.
 
 **What's trusted without a technician's acceptance**
 - With nothing ignored, an upload is trusted just if it's within every limit. Ignoring warnings lets in

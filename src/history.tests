@@ -1,4 +1,4 @@
-import ./samples { bookings, noise, stamped, upload_of }
+import ./samples { bookings, noise, numbers, stamped, upload_of }
 import ./warning { Ignorable }
 
 // A sound sender's file. Nothing is booked on Sundays.
@@ -292,6 +292,17 @@ test "a file that loses under 2% a night is missed, as README.md says" {
   }
 }
 
+test "ignoring sameness lowers its limit only once no day's work is kept, as README.md says" {
+  var history = History.new()
+  for night in 1..=39 {
+    contents = concat([numbers(1, 1_000 * (10 + min(night, 4))), "night {night}\n", noise(500)])
+    var upload = upload_of(night, contents)
+    upload.day.is_closed = false
+    expect history.receive(upload, [:sameness]) is :believable(_)
+    expect history.limits().min_changed_groups == if 2 <= night <= 38 { 10 } else { 1 }
+  }
+}
+
 type Days = Int where 0 <= it <= 12
 
 type File = book(Days) | book_and_a_line(Days) | random(Days) | zeros(Days)
@@ -335,7 +346,8 @@ test "whatever is ignored, the other warnings stay, and no worthless file is bel
       if not left.is_empty() {
         expect verdict == :suspicious(left)
       } else if not is_halved and not is_repeat and (not is_closed or ignored.has(:sameness)) {
-        expect verdict is :believable(day_of_work) and (day_of_work is none) == is_closed
+        shows_work = not is_closed and not warnings.any(it => it.kind is :sameness)
+        expect verdict is :believable(day_of_work) and (day_of_work is not none) == shows_work
       }
     } else {
       expect verdict == plain

@@ -120,15 +120,17 @@ pub fn judge(trusted: [Trusted], upload: Upload, ignored: [Ignorable] = []) -> V
   // What would hurt the owner, whatever is ignored: a frozen file that teaches that next to no
   // change is a day's work.
   claim if result is :believable(some(work)) {
-    work.changed_groups >= limits.min_changed_groups
-      and every it in trusted { upload.changed_groups(it.upload) >= limits.min_changed_groups }
+    work.changed_groups >= limits.min_changed_groups and every it in trusted {
+      upload.changed_groups(it.upload) >= limits.min_changed_groups
+    }
   }
 
-  // A day's work is learned just from an open day's first backup, and is what really changed from
-  // the backups that have a say in the limits.
+  // A day's work is learned just from an open day's first backup that has changed enough, and is
+  // what really changed from the backups that have a say in the limits.
+  spec shows_work = was_work_due and not crosses(:sameness, limits, upload, measured)
   claim if result is :believable(day_of_work) {
     day_of_work
-      == if was_work_due { compare(normal.since_last_acceptance(trusted), upload) } else { none }
+      == if shows_work { compare(normal.since_last_acceptance(trusted), upload) } else { none }
   }
 
   is_change_due = is_after_work(trusted, upload)
@@ -148,14 +150,16 @@ pub fn judge(trusted: [Trusted], upload: Upload, ignored: [Ignorable] = []) -> V
   if not needed.is_empty() { return :suspicious(needed) }
 
   // Nor does ignoring another kind get a frozen file believed on a night when no work was due.
-  if crossed.any(it => it.kind is :sameness)
-      and (not ignored.has(:sameness) or is_past_ignoring(:sameness, trusted, upload)) {
+  is_too_alike = crossed.any(it => it.kind is :sameness)
+  if is_too_alike and (not ignored.has(:sameness) or is_past_ignoring(:sameness, trusted, upload)) {
     return :unchanged
   }
 
-  // This goes into the limits, so nothing from before an acceptance may affect it.
-  current = normal.since_last_acceptance(trusted)
-  :believable(if is_change_due { compare(current, upload) } else { none })
+  // A frozen file that's let in would otherwise bring the sameness limit down to its own level.
+  if is_too_alike or not is_change_due { return :believable(none) }
+
+  // This goes into the limits, so it isn't measured against anything from before an acceptance.
+  :believable(compare(normal.since_last_acceptance(trusted), upload))
 }
 
 // Whether the upload is so far past this kind of limit that only an acceptance may get it trusted.
@@ -328,7 +332,8 @@ pub proof fn sound_upload_is_believed(trusted: [Trusted], upload: Upload, ignore
   prove limits.min_variety <= upload.profile.variety <= limits.max_variety
 }
 
-// What's learned from an upload doesn't depend on anything from before the last acceptance.
+// What's learned from an upload doesn't depend on anything from before the last acceptance. But one
+// that's too like such a backup is below the sameness limit, and so is never a day's work.
 pub proof fn learning_starts_afresh(
   trusted: [Trusted],
   other: [Trusted],
@@ -339,7 +344,14 @@ pub proof fn learning_starts_afresh(
   claim if judge(trusted, upload, ignored) is :believable(learned)
       and judge(other, upload, ignored) is :believable(other_learned) {
     learned == other_learned
+      or (learned is none and is_let_in_as_same(trusted, upload, ignored))
+      or (other_learned is none and is_let_in_as_same(other, upload, ignored))
   }
+}
+
+spec fn is_let_in_as_same(trusted: [Trusted], upload: Upload, ignored: [Ignorable]) -> Bool {
+  ignored.has(:sameness)
+    and crosses(:sameness, normal.learn(trusted), upload, compare(trusted, upload))
 }
 
 // A kind of warning that isn't ignored is given just as it is when none is. A list takes warnings
