@@ -2101,3 +2101,33 @@ test "a frozen file that was trusted while sameness was ignored draws it again a
     expect Salon { ..salon, ann: log_in("ann") }.trusted_ids()[..4] == good
   })
 }
+
+fn Salon.upload_as(self, content_type: Str, body: [u8]) -> Reply {
+  upload(@program.with_header("content-type", content_type), body)
+}
+
+fn expect_refused_as_form(reply: Reply) {
+  expect reply.status() == 415 and reply.text_at("error") == "form_upload"
+  expect reply.text_at("message").contains("bare file")
+}
+
+test "a backup that's sent as a form is refused, and the bare file is taken" with scenarios {
+  file = numbers(1, 1_000)
+  heading = "--x\r\nContent-Disposition: form-data; name=\"file\"; filename=\"backup\"\r\n\r\n"
+  form = concat([heading, file, "\r\n--x--\r\n"])
+  content_type = each("multipart/form-data; boundary=x", "Multipart/Form-Data; boundary=x")
+  with_server(() => {
+    salon = open_salon()
+    expect_refused_as_form(salon.upload_as(content_type, form))
+    expect salon.ann.get("{salon.path}/uploads").int_at("uploads.size") == 0
+    expect count_files_containing("form-data; name") == 0
+    salon.expect_status("no_backup_yet", 0)
+
+    // This is the type that `curl --data-binary` gives.
+    id = expect_trusted(salon.upload_as("application/x-www-form-urlencoded", file))
+    expect salon.file(id).bytes() == file
+
+    _ = program_with_key(salon.tess, salon.path, "next program")
+    expect salon.upload_as(content_type, form).status() == 401
+  })
+}
