@@ -2131,3 +2131,42 @@ test "a backup that's sent as a form is refused, and the bare file is taken" wit
     expect salon.upload_as(content_type, form).status() == 401
   })
 }
+
+table MediaType | text: Str {
+  form          | "multipart/form-data"
+  longer        | "multipart/form-data2"
+  shorter       | "multipart/form"
+  mixed         | "multipart/mixed"
+  urlencoded    | "application/x-www-form-urlencoded"
+  json          | "application/json"
+  zip           | "application/zip"
+  malformed     | "backup"
+}
+
+test "just a form's content type is refused, however it's written, and any other is stored whole" (
+  capitals: u32,
+  body: List<u8>,
+) with scenarios {
+  with_server(() => {
+    salon = open_salon()
+    for media_type in MediaType.all {
+      text = media_type.text
+      spelling = List.filled_by(text.size, at => {
+        if (capitals >> (at % 32)) & 1 == 1 {
+          text[at..at + 1].upper_ascii()
+        } else {
+          text[at..at + 1]
+        }
+      })
+
+      for parameters in ["", ";", "; boundary=x", " \t;charset=utf-8", "; a=multipart/form-data"] {
+        reply = salon.upload_as(spelling.join("") + parameters, body)
+        if media_type is :form {
+          expect_refused_as_form(reply)
+        } else {
+          expect reply.status() == 201 and salon.file(reply.text_at("id")).bytes() == body
+        }
+      }
+    }
+  })
+}
