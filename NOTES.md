@@ -96,6 +96,7 @@
 - Until a sender has shown a day's work, at first or after an acceptance, its blocks are checked only
   for an exact repeat.
 - A night whose date is in the future, because the clock was wrong, counts among the 35 latest.
+- An upload that states several content types is refused as a form if any of them is one.
 - Uploads ignore `idempotency-key`. A retry of a trusted upload in the same night is `unchanged`.
 - A key may have 64 uploads open at once, and a further one gets 429 and isn't stored. They're unpacked
   one at a time, so one may wait for the others.

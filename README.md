@@ -37,7 +37,7 @@ measured 3893 bytes, below the limit of 34226." If the change was real, the tech
 | `POST /join`, `/login`, `/logout` | anyone | Accounts and sessions |
 | `POST /senders` | technician | Adds a sender for an owner |
 | `POST /senders/:id/key` | technician | Issues the sender's key, and ends the one before |
-| `POST /uploads` | sender's key | Stores the body, of up to 1 GiB, and replies 201 with its verdict |
+| `POST /uploads` | sender's key | Stores the body, of up to 1 GiB, and replies 201 with its verdict. The body is the bare file: a `multipart/form-data` one, as from `curl -F`, gets 415 with the code `form_upload` |
 | `GET /senders?after=&limit=&needs_attention=` | owner, technician | Lists senders, a page at a time. With `needs_attention=true`, just those that are `suspicious` or `overdue` |
 | `GET /senders/:id` | owner, technician | Status, warnings, missed nights, last believable backup, learned limits and ignored warnings |
 | `PUT /senders/:id/calendar` | owner, technician | Replaces the time zone, the closed days and `max_missed_nights` |
@@ -357,7 +357,8 @@ store's word for what it saves, and the sign-in library's for who is calling.
 - **Storing:** that any archive is stored, and that files come back byte for byte after races, crashes
   and a full disk.
 - **Routes:** that they pass on the right upload, damage, time and kinds to ignore, that an acceptance is
-  saved, a technician's list of senders, issuing and ending keys, and the limits on a key's open uploads.
+  saved, a technician's list of senders, issuing and ending keys, the limits on a key's open uploads,
+  and refusing a form.
 - **Alerts:** that each change of status makes one, what it holds, that it's posted on time and in order,
   and that it's tried until it's delivered, through crashes, a full disk and a clock that's set back.
 - **Upgrading:** the date from which an earlier release's senders have their missed nights counted.

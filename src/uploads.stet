@@ -59,9 +59,26 @@ pub fn add_key_routes(edit router: http.Router<Text>) {
 
 // A suspicious upload is stored too, and gets 201 like any other, so the sender doesn't retry it.
 fn receive(key: SignedIn<Text>, edit out: http.Stream, request: Request) {
+  if is_form(request) {
+    fail error.new(415, "Send the bare file as the body, and not a form.", code: "form_upload")
+  }
+
   receipt = slots.try_run(open_uploads, key.id, () => store_body(key, edit out, request))
     else fail error.new(429, "This key has too many uploads open.", code: "too_many_uploads")
   out.send(http.json_of(201, receipt))
+}
+
+// `request.media_type` would turn a backup away if its header were repeated, or weren't UTF-8.
+fn is_form(request: Request) -> Bool {
+  content_type = request.header_bytes("content-type") catch error.Error { status: 400, .. } {
+    return request.headers_to_forward(["content-type"]).any(line => is_form_type(line.1))
+  }
+
+  content_type is some(it) and is_form_type(it)
+}
+
+fn is_form_type(content_type: [u8]) -> Bool {
+  content_type.cut(';').0.trim().equals_no_case_ascii("multipart/form-data")
 }
 
 fn store_body(key: SignedIn<Text>, edit out: http.Stream, request: Request) -> UploadView {
