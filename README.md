@@ -124,7 +124,7 @@ read. They aren't unpacked either, so they're judged by their own bytes:
 - an archive that really holds more than 1 GiB, which for a gzipped tar includes its headers
 - a zip inside a self-extracting program, or any other format, such as bzip2, xz, zstd or 7z
 
-"Usual" is the median of the last 14 trusted backups, and for blocks it counts only those that followed
+"Usual" is the median of the last 14 trusted backups, and for blocks it counts only those that showed
 a day's work. "Largest" is of all the trusted backups that are kept. Neither goes back further than the
 last one that a technician accepted, even if that one is no longer kept.
 
@@ -144,7 +144,7 @@ draws no warning until a file that isn't damaged is trusted or accepted.
 `empty_files` doesn't count folders or links, and is 0 for any other upload, or one that isn't unpacked.
 **It doesn't notice a file that's missing from an archive, or only nearly empty,** such as one that has
 just its heading. Nor does it notice one file emptying as another empty one fills or goes. Those are left
-to the other limits, which large photos beside the file may keep them within.
+to the other limits, which may miss them if the rest of the archive is large.
 
 **A new date at either end isn't a change.** Contents of the same length, 2,048 bytes or more, that
 differ only within their first 256 and last 256 bytes are an exact repeat, with 0 changed groups.
@@ -184,10 +184,10 @@ A technician can switch off a warning that a sound sender keeps drawing:
     curl -s $URL/senders/$SENDER/ignored_warnings --oauth2-bearer $TESS -X PUT --json '{"kinds":["shrinkage"]}'
 
 The kinds may be `shrinkage`, `low_variety`, `high_variety`, `few_shared`, `sameness` and `empty_files`.
-The sender shows them as `ignored_warnings`, in that order. Uploads that are stored from then on get no such
-warning, and one that has no other is trusted, kept and learned from, as below. Earlier verdicts,
-the status and the way that limits are learned stay as they were, and an upload that would have been
-`unchanged` still is.
+The sender shows them as `ignored_warnings`, in that order. Uploads that are stored from then on get no
+such warning, and one that has no other is trusted, kept and learned from. Earlier verdicts, the status
+and the way that limits are learned stay as they were, and an upload that would have been `unchanged`
+still is.
 
 **No list gets an empty file, a halved one or an exact repeat trusted.** If it would otherwise have no
 warning, it still draws the ignored one, with the learned limit:
@@ -235,8 +235,14 @@ once this one has run on it.
   packed bytes. A sender whose archives are always damaged will.
 - A file that had already wasted to half of a backup that's kept draws `shrinkage` from its next change
   on, until it's restored or a technician accepts it.
-- The very same file is still an exact repeat of such a backup. One that's dated or packed afresh is
-  left to the limits, so a program that's frozen during the upgrade may be trusted once more.
+- The very same file is still an exact repeat of such a backup. One that's dated, shuffled or packed
+  afresh may be left to the limits, so a program that's frozen during the upgrade may be trusted once more.
+- Their empty files weren't counted, so they have no say in `max_empty_files`.
+- **A sender whose archives are mostly files of under about 200 bytes may get `few_shared` until a
+  technician accepts one upload** that arrived after the upgrade. The earlier release's blocks ran on from
+  one file to the next, so few of them match.
+- What the earlier release took for a day's work still counts while it's kept. So a `sameness` limit that
+  frozen files had already brought down stays down, until the program is mended and shows real work.
 
 ## What's proved and what's tested
 ### Judging an upload

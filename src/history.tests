@@ -1,4 +1,5 @@
-import ./samples { bookings, noise, numbers, stamped, upload_of }
+import ./profile { Profile }
+import ./samples { bookings, noise, numbers, profile_of_files, stamped, upload_of }
 import ./warning { Ignorable }
 
 // A sound sender's file. Nothing is booked on Sundays.
@@ -300,6 +301,34 @@ test "ignoring sameness lowers its limit only once no day's work is kept, as REA
     upload.day.is_closed = false
     expect history.receive(upload, [:sameness]) is :believable(_)
     expect history.limits().min_changed_groups == if 2 <= night <= 38 { 10 } else { 1 }
+  }
+}
+
+// The joined files stand in for the zip that would be sent.
+fn zip_upload(night: Int, last: Int, empty_files: Size) -> Upload {
+  files = [numbers(1, last)] + List.filled(empty_files, List<u8>())
+  Upload { ..upload_of(night, files.join([])), profile: profile_of_files(files) }
+}
+
+test "an earlier release's backup has no say in the empty files, and is known if it comes again" {
+  var history = History.new(), earlier = zip_upload(1, 21_000, 2)
+  earlier.profile = Profile { ..earlier.profile, files_hash: none, empty_files: none }
+  expect history.receive(earlier) is :believable(_)
+  expect history.limits().max_empty_files is none
+
+  :suspicious([found]) = history.receive(zip_upload(2, 21_000, 2)) else panic("not one warning")
+  expect found.kind is :sameness and found.measured == 0 and found.limit == 1
+
+  expect history.receive(zip_upload(3, 22_000, 3)) is :believable(_)
+  expect history.limits().max_empty_files == 3
+}
+
+test "only a backup that's kept has a say in the empty files" {
+  var history = History.new()
+  for night in 1..=36 {
+    expect history.receive(zip_upload(night, 1_000 + 300 * night, if night == 1 { 2 } else { 1 }))
+      is :believable(_)
+    expect history.limits().max_empty_files == if night <= 35 { 2 } else { 1 }
   }
 }
 
