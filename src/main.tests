@@ -4,7 +4,6 @@ import codec
 import json
 import sha256
 import tasks
-import time
 import server/access_test { Customer }
 import server/request_search
 import server/rules
@@ -19,69 +18,14 @@ import ./samples {
   Bundle, Harm, Packing, Style, book, bookings, cut_short, dump, gzipped, json_book, noise, numbers,
   photo_zip, shuffled, stamped, tables, three_files, time_of, zip_by_bzip2, zip_with_password,
 }
+import ./scenes/salon {
+  Salon, Schedule, add_salon, closed_on_sundays, expect_trusted, in_paris, log_in, move_to,
+  open_daily, open_salon, paris, post_sender, program_with_key, sign_up, technician_login, upload,
+  utc, with_server,
+}
 import ./state { Sender }
 import ./tar_writer { TarLayout, tarred }
 import ./zip_writer { Layout, zipped }
-
-const technician_login: [Str] = ["TECHNICIAN_NAME=tess", "TECHNICIAN_PASSWORD=tess password"]
-
-fn with_server(scene: fn()) { scenarios.run(main, settings: technician_login, scene) }
-
-fn sign_up(name: Str) -> TestClient {
-  as_user(name).with_login(anonymous().post("/join", "name={name}&password={name}+password", :form))
-}
-
-fn log_in(name: Str) -> TestClient {
-  as_user(name)
-    .with_login(anonymous().post("/login", "name={name}&password={name}+password", :form))
-}
-
-fn add_sender(client: TestClient, owner: Str) -> Reply {
-  calendar = json.object().put("time_zone", "UTC").put("closed_weekdays", ["sunday"])
-  sender = json.object().put("owner", owner).put("name", "{owner}'s salon")
-  client.post("/senders", sender.object("calendar", calendar).finish())
-}
-
-// Gives the sender at this path a new key, and returns the program that has it.
-fn program_with_key(technician: TestClient, path: Str, name: Str = "program") -> TestClient {
-  key = technician.post("{path}/key", `{"password":"tess password"}`).text_at("key")
-  as_user(name).with_header("authorization", "Bearer {key}")
-}
-
-// Ann's salon, which is closed on Sundays.
-data Salon { ann: TestClient, tess: TestClient, program: TestClient, path: Text }
-
-// It's 23:00 on Monday when this returns.
-fn open_salon() -> Salon {
-  (ann, tess) = (sign_up("ann"), log_in("tess"))
-  path = "/senders/{add_sender(tess, "ann").text_at("id")}"
-  move_clock(14h)
-  Salon { ann, tess, program: program_with_key(tess, path), path }
-}
-
-fn upload(program: TestClient, contents: [u8]) -> Reply {
-  program.call_with_bytes("POST", "/uploads", contents)
-}
-
-// Uploads tonight's backup, and moves on to the next night.
-fn Salon.night(self, contents: [u8]) -> Reply {
-  reply = upload(@program, contents)
-  expect reply.status() == 201
-  move_clock(day)
-  reply
-}
-
-fn Salon.file(self, id: Str) -> Reply { @ann.get("{@path}/uploads/{id}/file") }
-
-fn Salon.accept(self, client: TestClient, id: Str) -> Reply {
-  client.post("{@path}/uploads/{id}/accept", "")
-}
-
-// Replaces the calendar with one that's closed on just these dates.
-fn Salon.close_only(self, dates: [Str]) {
-  calendar = json.object().put("time_zone", "UTC").put("closed_dates", dates).finish()
-  expect @ann.put("{@path}/calendar", calendar).status() == 200
-}
 
 fn expect_exact_repeat(reply: Reply) {
   expect reply.text_at("verdict") == "suspicious" and reply.int_at("warnings.size") == 1
@@ -96,18 +40,18 @@ fn expect_damaged(reply: Reply) {
 test "only a technician adds a sender, and only for a member" with scenarios {
   with_server(() => {
     (ann, tess) = (sign_up("ann"), log_in("tess"))
-    expect add_sender(anonymous(), "ann").status() == 401
-    expect add_sender(ann, "ann").status() == 403
-    expect add_sender(tess, "nobody").status() == 400
-    expect add_sender(tess, "ann").status() == 201
+    expect post_sender(anonymous(), "ann").status() == 401
+    expect post_sender(ann, "ann").status() == 403
+    expect post_sender(tess, "nobody").status() == 400
+    expect post_sender(tess, "ann").status() == 201
   })
 }
 
 test "an owner sees their own senders, and a technician sees everyone's" with scenarios {
   with_server(() => {
     (ann, bo, tess) = (sign_up("ann"), sign_up("bo"), log_in("tess"))
-    ids = ["ann", "bo", "ann"].map(owner => add_sender(tess, owner).text_at("id"))
-    expect ann.get("/senders/{ids[0]}").text_at("name") == "ann's salon"
+    ids = ["ann", "bo", "ann"].map(owner => post_sender(tess, owner).text_at("id"))
+    expect ann.get("/senders/{ids[0]}").text_at("name") == "ann's appointments"
     expect tess.get("/senders/{ids[0]}").status() == 200
     expect bo.get("/senders/{ids[0]}").status() == 404
     expect tess.get("/senders").int_at("senders.size") == 3
@@ -122,7 +66,7 @@ test "an owner sees their own senders, and a technician sees everyone's" with sc
 test "an owner says when their salon is closed" with scenarios {
   with_server(() => {
     (ann, bo) = (sign_up("ann"), sign_up("bo"))
-    path = "/senders/{add_sender(log_in("tess"), "ann").text_at("id")}"
+    path = "/senders/{post_sender(log_in("tess"), "ann").text_at("id")}"
     calendar =
       `{"time_zone":"Europe/Paris","closed_weekdays":["monday"],"closed_dates":["2027-12-25"]}`
     expect ann.put("{path}/calendar", calendar).status() == 200
@@ -142,12 +86,12 @@ test "a calendar allows from 0 to 31 missed nights" with scenarios {
       expect reply.json_at("calendar.max_missed_nights") == allowed
     }
 
-    before = salon.ann.get(salon.path).body
+    before = salon.shown().body
     for bad in ["32", "-1", "1.5", "null", `"1"`] {
       expect salon.ann.put("{salon.path}/calendar", calendar.replace("N", bad)).status() == 400
     }
 
-    expect salon.ann.get(salon.path).body == before
+    expect salon.shown().body == before
   })
 }
 
@@ -168,7 +112,7 @@ test "a calendar has at most 2,000 dates, and a name at most 200 characters" wit
 test "an unchanged file is suspicious after an open day, and not after a closed one"
     with scenarios {
   with_server(() => {
-    salon = open_salon()
+    salon = open_salon(closed_on_sundays)
     for days in 30..36 {
       expect salon.night(bookings(days)).text_at("verdict") == "trusted"
     }
@@ -182,7 +126,7 @@ test "an unchanged file is suspicious after an open day, and not after a closed 
     expect monday.text_at("warnings.0.kind") == "sameness"
       and monday.int_at("warnings.0.measured") == 0
 
-    _ = salon.ann.put("{salon.path}/calendar", `{"time_zone":"UTC","closed_dates":["2027-03-09"]}`)
+    salon.close_only(["2027-03-09"])
     expect salon.night(bookings(35)).text_at("verdict") == "unchanged"
   })
 }
@@ -191,7 +135,6 @@ test "a frozen backup with a fresh date pushes out no good copy" with scenarios 
   style = each(Style.all)
   with_server(() => {
     var salon = open_salon()
-    salon.close_only([])
     files = List.filled_by(5, at => style.file(at + 1, book(at + 1)))
     good = files.map(file => salon.night(file))
     expect good.all(reply => reply.text_at("verdict") == "trusted")
@@ -199,11 +142,9 @@ test "a frozen backup with a fresh date pushes out no good copy" with scenarios 
     frozen = book(5)
     for night in 6..=40 { expect_exact_repeat(salon.night(style.file(night, frozen))) }
 
-    salon.ann = log_in("ann")  // Her session has ended by now.
-    expect salon.ann.get(salon.path).text_at("last_believable.id") == good[4].text_at("id")
-    if style.is_tar() {
-      expect salon.ann.get(salon.path).int_at("limits.min_size") == 25_476
-    }
+    salon.log_in_again()
+    expect salon.shown().text_at("last_believable.id") == good[4].text_at("id")
+    if style.is_tar() { expect salon.shown().int_at("limits.min_size") == 25_476 }
 
     for at, reply in good { expect salon.file(reply.text_at("id")).bytes() == files[at] }
   })
@@ -242,7 +183,6 @@ test "sound backups are trusted every night, however they're written" with scena
   style = each(Style.all)
   with_server(() => {
     salon = open_salon()
-    salon.close_only([])
     for night in 1..=40 {
       expect salon.night(style.file(night, book(night))).text_at("verdict") == "trusted"
     }
@@ -302,9 +242,8 @@ test "an archive of nothing is an empty file" with scenarios {
 test "a gzip that's cut short is damaged, and has shrunk to its own size" with scenarios {
   with_server(() => {
     salon = open_salon()
-    salon.close_only([])
     for night in 1..=5 { _ = salon.night(gzipped(night, book(night))) }
-    expect salon.ann.get(salon.path).int_at("limits.min_size") == 18_476
+    expect salon.shown().int_at("limits.min_size") == 18_476
 
     whole = gzipped(6, book(6))
     cut = whole[..whole.size - 100]
@@ -320,15 +259,14 @@ test "a gzip that's cut short is damaged, and has shrunk to its own size" with s
 test "zips that are cut short push out no good copy" with scenarios {
   with_server(() => {
     var salon = open_salon()
-    salon.close_only([])
     files = List.filled_by(5, at => photo_zip(at + 1))
     good = files.map(file => salon.night(file))
     expect good.all(reply => reply.text_at("verdict") == "trusted")
 
     for night in 6..=40 { expect_damaged(salon.night(cut_short(photo_zip(night)))) }
 
-    salon.ann = log_in("ann")
-    shown = salon.ann.get(salon.path)
+    salon.log_in_again()
+    shown = salon.shown()
     expect shown.text_at("last_believable.id") == good[4].text_at("id")
     expect shown.int_at("limits.min_size") == 368_476
     for at, reply in good { expect salon.file(reply.text_at("id")).bytes() == files[at] }
@@ -382,15 +320,15 @@ test "once a technician accepts a damaged archive, damage is normal until a whol
     expect salon.night(photo_zip(1)).text_at("verdict") == "trusted"
     cut = salon.night(cut_short(photo_zip(2)))
     expect_damaged(cut)
-    expect salon.ann.get(salon.path).int_at("limits.max_damaged") == 0
+    expect salon.shown().int_at("limits.max_damaged") == 0
 
     accepted = salon.accept(salon.tess, cut.text_at("id"))
     expect accepted.status() == 200 and accepted.int_at("limits.max_damaged") == 1
     expect salon.night(cut_short(photo_zip(3))).text_at("verdict") == "trusted"
-    expect salon.ann.get(salon.path).int_at("limits.max_damaged") == 1
+    expect salon.shown().int_at("limits.max_damaged") == 1
 
     expect salon.night(photo_zip(4)).text_at("verdict") == "trusted"
-    expect salon.ann.get(salon.path).int_at("limits.max_damaged") == 0
+    expect salon.shown().int_at("limits.max_damaged") == 0
     expect_damaged(salon.night(cut_short(photo_zip(5))))
   })
 }
@@ -422,25 +360,24 @@ fn warnings_but_for_blocks(reply: Reply) -> List<Text> {
 test "a sender that packs its backups is told just what one that doesn't is" (nights: PackedNights)
     with scenarios {
   with_server(() => {
-    salon = open_salon()
-    plain_path = "/senders/{add_sender(salon.tess, "ann").text_at("id")}"
-    plain_program = program_with_key(salon.tess, plain_path, "plain program")
-    twin_path = "/senders/{add_sender(salon.tess, "ann").text_at("id")}"
-    twin_program = program_with_key(salon.tess, twin_path, "twin program")
+    salon = open_salon(closed_on_sundays)
+    plain_salon = add_salon(salon.ann, salon.tess, closed_on_sundays)
+    twin_salon = add_salon(salon.ann, salon.tess, closed_on_sundays)
     for at, (export, packing) in nights {
       file = packing.pack(at + 1, export.contents(at + 1))
-      plain = upload(plain_program, export.contents(at + 1))
+      plain = upload(plain_salon.program, export.contents(at + 1))
       files = packing.files(export.contents(at + 1))
       is_one_file = files is [only] and not only.is_empty()
-      twin = upload(twin_program, if is_one_file { files[0] } else { Bundle.tar.of(1, files) })
+      twin =
+        upload(twin_salon.program, if is_one_file { files[0] } else { Bundle.tar.of(1, files) })
       packed = salon.night(file)
       for field in ["verdict", "variety"] { expect packed.json_at(field) == plain.json_at(field) }
       expect warnings_but_for_blocks(packed).filter(it => not it.contains("empty_files"))
         == warnings_but_for_blocks(plain)
       expect packed.json_at("warnings") == twin.json_at("warnings")
 
-      (shown, plain_shown) = (salon.ann.get(salon.path), salon.ann.get(plain_path))
-      expect shown.json_at("limits") == salon.ann.get(twin_path).json_at("limits")
+      (shown, plain_shown) = (salon.shown(), plain_salon.shown())
+      expect shown.json_at("limits") == twin_salon.shown().json_at("limits")
       for limit in ["min_size", "min_variety", "max_variety", "max_damaged"] {
         expect shown.int_at("limits.{limit}") == plain_shown.int_at("limits.{limit}")
       }
@@ -479,8 +416,7 @@ test "just the damaged archives are warned of, unless the last believable backup
         is_believed_damaged = night.harm is not none
       }
 
-      expect salon.ann.get(salon.path).int_at("limits.max_damaged")
-        == if is_believed_damaged { 1 } else { 0 }
+      expect salon.shown().int_at("limits.max_damaged") == if is_believed_damaged { 1 } else { 0 }
       expect salon.file(id).bytes() == file
     }
   })
@@ -503,7 +439,7 @@ data Told { id: Text, verdict: Text, warnings: Text, is_empty: Bool, sent_at: In
 test "the status, the list and each acceptance follow from the receipts" (events: Events)
     with scenarios {
   with_server(() => {
-    salon = open_salon()
+    salon = open_salon(closed_on_sundays)
     var told = List<Told>(), closed_weekdays: List<Weekday> = [:sunday]
     for at, event in events {
       match event {
@@ -562,7 +498,7 @@ fn expect_shown(salon: Salon, told: [Told], closed_weekdays: [Weekday]) {
     if not closed_weekdays.has(Weekday.all[night.floor_mod(7)]) { count += 1 }
   }
 
-  shown = salon.ann.get(salon.path)
+  shown = salon.shown()
   decisive = told.last_where(it => it.verdict != "unchanged")
   warnings = decisive?.warnings else "[]"
   expect shown.int_at("missed_nights") == count
@@ -581,7 +517,7 @@ fn expect_shown(salon: Salon, told: [Told], closed_weekdays: [Weekday]) {
     expect shown.json_at("last_believable") == "null"
   }
 
-  listed = salon.ann.get("{salon.path}/uploads")
+  listed = salon.listed()
   expect listed.int_at("uploads.size") == told.size
   for at, it in told.reversed() {
     expect listed.text_at("uploads.{at}.id") == it.id
@@ -627,7 +563,7 @@ test "a key that's replaced during its upload stores nothing" with scenarios {
     )
 
     expect reply.status() == 401
-    expect salon.ann.get("{salon.path}/uploads").int_at("uploads.size") == 0
+    expect salon.listed().int_at("uploads.size") == 0
   })
 }
 
@@ -637,37 +573,37 @@ test "a slow upload follows the day on which it began, and a later calendar lift
     salon = open_salon()
     _ = salon.night(bookings(5))
 
-    move_clock(13h - 30s)  // to just before noon on Wednesday
+    move_to(utc(3, "12:00") - 30s)
     frozen = upload(salon.program.with_slow_body(50s), bookings(5))
     expect frozen.text_at("received_at") > "2027-03-03T12:00"
     expect frozen.text_at("follows_day") == "2027-03-02"
     expect_exact_repeat(frozen)
 
     salon.close_only(["2027-03-02"])
-    expect salon.ann.get(salon.path).json_at("warnings") == frozen.json_at("warnings")
+    expect salon.shown().json_at("warnings") == frozen.json_at("warnings")
   })
 }
 
 test "the owner sees the last believable backup, and can download any that's kept" with scenarios {
   with_server(() => {
     salon = open_salon()
-    expect salon.ann.get(salon.path).text_at("status") == "no_backup_yet"
+    expect salon.shown().text_at("status") == "no_backup_yet"
 
     files = [bookings(30), bookings(31), bookings(2)]
     older = salon.night(files[0]).text_at("id")
     good = upload(salon.program, files[1]).text_at("id")
     retried = salon.night(files[1]).text_at("id")
-    before = salon.ann.get(salon.path)
+    before = salon.shown()
     expect before.text_at("status") == "ok" and before.int_at("warnings.size") == 0
 
     bad = salon.night(files[2])
-    after = salon.ann.get(salon.path)
+    after = salon.shown()
     expect after.text_at("status") == "suspicious"
     expect after.json_at("warnings") == followed_by(bad.json_at("warnings"), missed(1))
     expect after.json_at("limits") == before.json_at("limits")
     expect after.text_at("last_believable.id") == good
 
-    listed = salon.ann.get("{salon.path}/uploads")
+    listed = salon.listed()
     kept = [
       (bad.text_at("id"), "suspicious", 2),
       (retried, "unchanged", 1),
@@ -701,7 +637,7 @@ test "a believable upload deletes the oldest file, and suspicious ones never do"
     }
 
     expect salon.file(oldest).bytes() == stamped(-1, bookings(10))
-    expect salon.ann.get("{salon.path}/uploads").int_at("uploads.size") == 1 + 30 + 14
+    expect salon.listed().int_at("uploads.size") == 1 + 30 + 14
     expect count_files_containing("night -1") == 1
 
     expect upload(salon.program, bookings(40)).text_at("verdict") == "trusted"
@@ -710,32 +646,9 @@ test "a believable upload deletes the oldest file, and suspicious ones never do"
   })
 }
 
-// Ann's salon, if it were open every day.
-fn open_daily_salon() -> Salon {
-  salon = open_salon()
-  salon.close_only([])
-  salon
-}
-
-// Returns the upload's id.
-fn expect_trusted(reply: Reply) -> Text {
-  expect reply.text_at("verdict") == "trusted"
-  reply.text_at("id")
-}
-
-// Oldest first.
-fn Salon.trusted_ids(self) -> List<Text> {
-  listed = @ann.get("{@path}/uploads")
-  List
-    .filled_by(listed.int_at("uploads.size"), at => "uploads.{at}")
-    .filter(it => listed.text_at("{it}.verdict") == "trusted")
-    .map(it => listed.text_at("{it}.id"))
-    .reversed()
-}
-
 test "one night's uploads don't push out the earlier nights" with scenarios {
   with_server(() => {
-    salon = open_daily_salon()
+    salon = open_salon()
     nightly = List.filled_by(5, at => expect_trusted(salon.night(book(at))))
     flood = List.filled_by(40, at => expect_trusted(upload(salon.program, book(5 + at))))
     kept = nightly + [flood[0]] + flood[10..]
@@ -753,9 +666,9 @@ test "one night's uploads don't push out the earlier nights" with scenarios {
 
 test "35 nights are kept, and nights without a trusted backup use up none of them" with scenarios {
   with_server(() => {
-    var salon = open_daily_salon()
+    var salon = open_salon()
     ids = List.filled_by(40, at => expect_trusted(salon.night(book(at))))
-    salon.ann = log_in("ann")
+    salon.log_in_again()
     expect salon.trusted_ids() == ids[5..]
 
     for _ in 0..30 {
@@ -763,7 +676,7 @@ test "35 nights are kept, and nights without a trusted backup use up none of the
       move_clock(day)
     }
 
-    salon.ann = log_in("ann")
+    salon.log_in_again()
     expect salon.trusted_ids() == ids[5..]
     next = expect_trusted(salon.night(book(40)))
     expect salon.trusted_ids() == ids[6..] + [next]
@@ -773,7 +686,7 @@ test "35 nights are kept, and nights without a trusted backup use up none of the
 test "a round of 31 stale files isn't trusted again" with scenarios {
   month = List.filled_by(31, at => bookings(100 + at))
   with_server(() => {
-    salon = open_daily_salon()
+    salon = open_salon()
     ids = month.map(file => expect_trusted(salon.night(file)))
     for file in month { expect_exact_repeat(salon.night(file)) }
     expect log_in("ann").get(salon.path).text_at("last_believable.id") == ids[30]
@@ -790,7 +703,7 @@ fn Salon.waste_away(self) -> (Text, List<u8>) {
     _ = expect_trusted(@night(file))
   }
 
-  expect file.size == 52_035 and @ann.get(@path).int_at("limits.min_size") == 50_001
+  expect file.size == 52_035 and @shown().int_at("limits.min_size") == 50_001
   (first, file)
 }
 
@@ -807,7 +720,7 @@ fn expect_shrinkage(reply: Reply, measured: Int, limit: Int) {
 
 test "a file that wastes away is warned of while a full copy is still kept" with scenarios {
   with_server(() => {
-    salon = open_daily_salon()
+    salon = open_salon()
     (first, file) = salon.waste_away()
     reply = salon.night(file[..file.size * 96 / 100])
     expect_shrinkage(reply, 49_953, 50_001)
@@ -820,7 +733,7 @@ test "a file that wastes away is warned of while a full copy is still kept" with
 
 test "half of the largest backup is too little, and one byte more is enough" with scenarios {
   with_server(() => {
-    salon = open_daily_salon()
+    salon = open_salon()
     (_, file) = salon.waste_away()
     expect_shrinkage(salon.night(file[..50_000]), 50_000, 50_001)
     _ = expect_trusted(salon.night(file[..50_001]))
@@ -830,7 +743,7 @@ test "half of the largest backup is too little, and one byte more is enough" wit
 test "an older backup has no say in the limits, even once the accepted one is removed"
     with scenarios {
   with_server(() => {
-    salon = open_daily_salon()
+    salon = open_salon()
     first = expect_trusted(upload(salon.program, bookings(200)[..100_000]))
     changed = upload(salon.program, bookings(40, seed: 2)[..20_000])
     expect changed.text_at("verdict") == "suspicious"
@@ -843,7 +756,7 @@ test "an older backup has no say in the limits, even once the accepted one is re
     power_loss()
     start([])
     expect salon.trusted_ids() == [first] + ids[2..]
-    expect salon.ann.get(salon.path).int_at("limits.min_size") == 14_000
+    expect salon.shown().int_at("limits.min_size") == 14_000
   })
 }
 
@@ -861,7 +774,7 @@ test "a technician accepts a real change as the new normal" with scenarios {
     expect salon.accept(salon.tess, id).status() == 200
     expect salon.accept(salon.tess, id).status() == 409
 
-    shown = salon.ann.get(salon.path)
+    shown = salon.shown()
     expect shown.text_at("status") == "ok" and shown.text_at("last_believable.id") == id
     expect shown.text_at("last_believable.accepted.by") == "tess"
     expect shown.json_at("last_believable.accepted.overruled") == changed.json_at("warnings")
@@ -901,8 +814,7 @@ test "a key has at most 64 uploads open, and takes no room from another key" (
   file = packing.pack(1, bookings(1))
   with_server(() => {
     salon = open_salon()
-    neighbor_path = "/senders/{add_sender(salon.tess, "ann").text_at("id")}"
-    neighbor = program_with_key(salon.tess, neighbor_path, "neighbor")
+    neighbor = add_salon(salon.ann, salon.tess).program
     (statuses, neighbors_reply) = tasks.all(
       () => tasks.map_index(flood, _ => upload(salon.program.with_slow_body(10s), file).status()),
       () => {
@@ -943,7 +855,7 @@ test "when a good upload races an acceptance, the later one decides what's norma
       tasks.all(() => salon.accept(salon.tess, suspect), () => upload(salon.program, bookings(11)))
     })
 
-    believed = salon.ann.get(salon.path).text_at("last_believable.id")
+    believed = salon.shown().text_at("last_believable.id")
     if accepted.status() == 200 {
       expect uploaded.text_at("verdict") == "suspicious" and believed == suspect
     } else {
@@ -969,9 +881,9 @@ test "whatever fails, an acknowledged upload is kept, and so is every good copy"
 
     // A sender that got no reply tries again, and ends up with one trusted copy of its file.
     expect upload(salon.program, files[0]).status() == 201
-    believed = salon.ann.get(salon.path).text_at("last_believable.id")
+    believed = salon.shown().text_at("last_believable.id")
     expect salon.file(believed).bytes() == files[0]
-    expect salon.ann.get("{salon.path}/uploads").body.count(`"trusted"`) == 2
+    expect salon.listed().body.count(`"trusted"`) == 2
   })
 }
 
@@ -984,7 +896,7 @@ test "a disk that fails while an archive is unpacked doesn't get a frozen one tr
     frozen = zipped(time_of(2), [("bookings.csv", bookings(5))])
     reply = simulate(() => upload(salon.program, frozen))
     if reply.end is :status(201) { expect_exact_repeat(reply) }
-    expect salon.ann.get(salon.path).text_at("last_believable.id") == first
+    expect salon.shown().text_at("last_believable.id") == first
   })
 }
 
@@ -992,7 +904,7 @@ test "an upload that's cut off, or meets a full disk, changes nothing" with scen
   with_server(() => {
     salon = open_salon()
     _ = salon.night(bookings(5))
-    before = salon.ann.get("{salon.path}/uploads").body
+    before = salon.listed().body
 
     set_disk_fault(:full)
     expect upload(salon.program, bookings(6)).status() == 507
@@ -1004,16 +916,15 @@ test "an upload that's cut off, or meets a full disk, changes nothing" with scen
 
     power_loss()
     start([])
-    expect salon.ann.get("{salon.path}/uploads").body == before
+    expect salon.listed().body == before
   })
 }
 
 // The next tests find each route by themselves.
 fn set_up_customer(name: Str) -> Customer {
   (owner, spare, tess) = (sign_up(name), log_in(name), log_in("tess"))
-  path = "/senders/{add_sender(tess, name).text_at("id")}"
+  Salon { program, path, .. } = add_salon(owner, tess, closed_on_sundays)
   _ = owner.put("{path}/calendar", `{"time_zone":"UTC","closed_dates":["2027-12-25"]}`)
-  program = program_with_key(tess, path, "{name}'s program")
   _ = upload(program, "{name}'s bookings")
   _ = tess.post("{path}/uploads/{upload(program, name).text_at("id")}/accept", "")
   _ = upload(program, "x")
@@ -1044,8 +955,7 @@ test "no reply to another customer or their key depends on Ann's backups" with s
   secret = each(Secret.all)
   two_worlds.run(with_server, worlds => {
     (salon, bo) = (open_salon(), sign_up("bo"))
-    bos_path = "/senders/{add_sender(salon.tess, "bo").text_at("id")}"
-    bos_program = program_with_key(salon.tess, bos_path, "bo's program")
+    bos_program = add_salon(bo, salon.tess).program
     _ = upload(bos_program, bookings(4))
     _ = salon.night(bookings(4))
     suspect = salon.night(bookings(1)).text_at("id")
@@ -1053,7 +963,7 @@ test "no reply to another customer or their key depends on Ann's backups" with s
       owner: salon.ann,
       outsiders: [bo, bos_program, anonymous()],
       () => match secret {
-        :another_sender => add_sender(salon.tess, "ann")
+        :another_sender => post_sender(salon.tess, "ann")
         :good_upload => upload(salon.program, bookings(5))
         :bad_upload => upload(salon.program, "broken")
         :acceptance => salon.accept(salon.tess, suspect)
@@ -1070,36 +980,7 @@ test "no sequence of requests breaks a rule" (seed: request_search.Seed) with sc
   request_search.run(with_server, seed, set_up_customer)
 }
 
-// Moves the clock to a time in March 2027, on the clock that Paris keeps until the 28th.
-fn move_to(day_of_march: Int, wall_clock: Str) {
-  moment =
-    time.parse("2027-03-{day_of_march.zero_pad(2)}T{wall_clock}:00+01:00") else panic("not a time")
-  move_clock(moment - Moment.from_ms(checkpoint().at))
-}
-
-// It's closed on Sundays, and has any other members that are given.
-fn paris_calendar(more: Str = "") -> Text {
-  `{"time_zone":"Europe/Paris","closed_weekdays":["sunday"]` + more + "}"
-}
-
-fn add_paris_salon(owner: TestClient, tess: TestClient, name: Str = "ann") -> Salon {
-  sender = `{"owner":"OWNER","name":"Appointments","calendar":` + paris_calendar() + "}"
-  path = "/senders/{tess.post("/senders", sender.replace("OWNER", name)).text_at("id")}"
-  Salon { ann: owner, tess, program: program_with_key(tess, path, "program of {path}"), path }
-}
-
-// Its only backup is from 22:00 on a Friday in March.
-fn paris_salon_with_backup(friday: Int = 5) -> Salon {
-  move_to(friday, "22:00")
-  salon = add_paris_salon(sign_up("ann"), log_in("tess"))
-  _ = expect_trusted(upload(salon.program, bookings(30)))
-  salon
-}
-
-fn Salon.expect_status(self, status: Str, missed_nights: Int) {
-  shown = @ann.get(@path)
-  expect shown.text_at("status") == status and shown.int_at("missed_nights") == missed_nights
-}
+const friday = 5
 
 fn missed(count: Int, limit: Int = 0) -> Text { too_many("missed", "Missed nights", count, limit) }
 
@@ -1120,22 +1001,22 @@ fn followed_by(warnings: Str, last: Str) -> Text {
 
 test "a night is missed at noon on the next day, unless it follows a closed day" with scenarios {
   with_server(() => {
-    salon = paris_salon_with_backup()
-    limits = salon.ann.get(salon.path).json_at("limits")
-    listed = salon.ann.get("{salon.path}/uploads").body
+    salon = open_salon(in_paris, friday, bookings(30))
+    limits = salon.shown().json_at("limits")
+    listed = salon.listed().body
 
-    move_to(7, "11:59")
+    move_to(paris(7, "11:59"))
     salon.expect_status("ok", 0)
     for (date, wall_clock, count) in [(7, "12:00", 1), (8, "12:00", 1), (9, "12:00", 2)] {
-      move_to(date, wall_clock)
+      move_to(paris(date, wall_clock))
       salon.expect_status("overdue", count)
-      expect salon.ann.get(salon.path).json_at("warnings") == "[{missed(count)}]"
+      expect salon.shown().json_at("warnings") == "[{missed(count)}]"
     }
 
-    expect salon.ann.get(salon.path).json_at("limits") == limits
-    expect salon.ann.get("{salon.path}/uploads").body == listed
+    expect salon.shown().json_at("limits") == limits
+    expect salon.listed().body == listed
 
-    move_to(9, "22:00")
+    move_to(paris(9, "22:00"))
     _ = expect_trusted(upload(salon.program, bookings(31)))
     salon.expect_status("ok", 0)
   })
@@ -1143,43 +1024,41 @@ test "a night is missed at noon on the next day, unless it follows a closed day"
 
 test "only a believable backup makes up for missed nights, and only up to its own" with scenarios {
   with_server(() => {
-    salon = paris_salon_with_backup()
-    move_to(7, "22:00")
+    salon = open_salon(in_paris, friday, bookings(30))
+    move_to(paris(7, "22:00"))
     expect upload(salon.program, bookings(30)).text_at("verdict") == "unchanged"
     salon.expect_status("overdue", 1)
 
-    move_to(8, "22:00")
+    move_to(paris(8, "22:00"))
     tenth = upload(salon.program, bookings(30)[..bookings(30).size / 10])
     expect tenth.text_at("warnings.0.kind") == "shrinkage" and not tenth.contains("missed")
     salon.expect_status("suspicious", 1)
-    expect salon.ann.get(salon.path).json_at("warnings")
-      == followed_by(tenth.json_at("warnings"), missed(1))
+    expect salon.shown().json_at("warnings") == followed_by(tenth.json_at("warnings"), missed(1))
 
-    move_to(10, "13:00")
+    move_to(paris(10, "13:00"))
     accepted = salon.accept(salon.tess, tenth.text_at("id"))
-    expect accepted.body == salon.ann.get(salon.path).body
+    expect accepted.body == salon.shown().body
     salon.expect_status("overdue", 1)
-    expect not salon.ann.get("{salon.path}/uploads").contains("missed")
+    expect not salon.listed().contains("missed")
   })
 }
 
 test "missed nights go by the calendar as it is now" with scenarios {
   with_server(() => {
-    salon = paris_salon_with_backup()
-    move_to(9, "13:00")
+    salon = open_salon(in_paris, friday, bookings(30))
+    move_to(paris(9, "13:00"))
     salon.expect_status("overdue", 2)
 
-    holiday = `,"closed_dates":["2027-03-06"]`
-    _ = salon.ann.put("{salon.path}/calendar", paris_calendar(holiday))
+    holiday = Schedule { ..in_paris, closed_dates: ["2027-03-06"] }
+    _ = salon.set_calendar(holiday)
     salon.expect_status("overdue", 1)
 
-    reply =
-      salon.ann.put("{salon.path}/calendar", paris_calendar(holiday + `,"max_missed_nights":1`))
-    expect reply.json_at("warnings") == "[]" and reply.body == salon.ann.get(salon.path).body
+    reply = salon.set_calendar(Schedule { ..holiday, max_missed_nights: 1 })
+    expect reply.json_at("warnings") == "[]" and reply.body == salon.shown().body
     salon.expect_status("ok", 1)
 
-    move_to(10, "12:00")
-    expect salon.ann.get(salon.path).json_at("warnings") == "[{missed(2, limit: 1)}]"
+    move_to(paris(10, "12:00"))
+    expect salon.shown().json_at("warnings") == "[{missed(2, limit: 1)}]"
   })
 }
 
@@ -1187,22 +1066,22 @@ test "a sender that never uploads misses the nights after the one when it was ad
     with scenarios {
   (date, wall_clock) = each((1, "15:00"), (2, "11:59"))
   with_server(() => {
-    move_to(date, wall_clock)
-    salon = add_paris_salon(sign_up("ann"), log_in("tess"))
-    move_to(3, "11:59")
+    move_to(paris(date, wall_clock))
+    salon = add_salon(sign_up("ann"), log_in("tess"), in_paris)
+    move_to(paris(3, "11:59"))
     salon.expect_status("no_backup_yet", 0)
-    move_to(3, "12:00")
+    move_to(paris(3, "12:00"))
     salon.expect_status("overdue", 1)
-    expect salon.ann.get(salon.path).json_at("last_believable") == "null"
+    expect salon.shown().json_at("last_believable") == "null"
   })
 }
 
 test "a night ends at the salon's noon, even when its clocks go forward" with scenarios {
   with_server(() => {
-    salon = paris_salon_with_backup(friday: 26)
-    move_to(28, "10:59")  // which is 09:59 UTC
+    salon = open_salon(in_paris, 26, bookings(30))
+    move_to(paris(28, "10:59"))  // which is 09:59 UTC
     salon.expect_status("ok", 0)
-    move_to(28, "11:00")
+    move_to(paris(28, "11:00"))
     salon.expect_status("overdue", 1)
   })
 }
@@ -1231,15 +1110,15 @@ fn forget_when_added() {
 test "an earlier release's sender counts from its backup, or else from the night of the upgrade"
     with scenarios {
   scenarios.run(main_on_earlier_data, settings: technician_login, () => {
-    salon = paris_salon_with_backup()
-    silent = add_paris_salon(salon.ann, salon.tess)
-    move_to(9, "13:00")
+    salon = open_salon(in_paris, friday, bookings(30))
+    silent = add_salon(salon.ann, salon.tess, in_paris)
+    move_to(paris(9, "13:00"))
     start(["FORGET=yes"])
     salon.expect_status("overdue", 2)
     silent.expect_status("no_backup_yet", 0)
 
     power_loss()
-    move_to(11, "12:00")
+    move_to(paris(11, "12:00"))
     start(["FORGET=no"])
     silent.expect_status("overdue", 1)
   })
@@ -1252,13 +1131,13 @@ fn listed_paths(page: Reply) -> List<Text> {
 test "the short list has just the senders that need attention, in full pages" with scenarios {
   with_server(() => {
     (ann, bob, tess) = (sign_up("ann"), sign_up("bob"), log_in("tess"))
-    var anns = List.filled_by(2, _ => add_paris_salon(ann, tess))
-    move_to(5, "22:00")
-    for _ in 0..3 { anns.push(add_paris_salon(ann, tess)) }
-    bobs = add_paris_salon(bob, tess, "bob")
-    _ = ann.put("{anns[2].path}/calendar", paris_calendar(`,"max_missed_nights":1`))
+    var anns = List.filled_by(2, _ => add_salon(ann, tess, in_paris))
+    move_to(paris(5, "22:00"))
+    for _ in 0..3 { anns.push(add_salon(ann, tess, in_paris)) }
+    bobs = add_salon(bob, tess, in_paris)
+    _ = anns[2].set_calendar(Schedule { ..in_paris, max_missed_nights: 1 })
 
-    move_to(7, "22:00")
+    move_to(paris(7, "22:00"))
     for at in [0, 4] { _ = upload(anns[at].program, bookings(5)) }
     _ = upload(anns[3].program, "")
     all = ann.get("/senders")
@@ -1332,23 +1211,23 @@ fn Salon.expect_alert(self, status: Str, cause: fn()) -> PeerRequest {
   expect statuses_of(Peers.taken[earlier..]) == [status]
 
   alert = Peers.taken[earlier]
-  expect json.parse(alert.body).at("sender").json() == @ann.get(@path).body
+  expect json.parse(alert.body).at("sender").json() == @shown().body
   alert
 }
 
 test "an upload, an acceptance or a calendar that changes the status makes one alert"
     with scenarios {
   with_alerts(() => {
-    salon = paris_salon_with_backup()
-    move_to(6, "22:00")
+    salon = open_salon(in_paris, friday, bookings(30))
+    move_to(paris(6, "22:00"))
     cut = cut_short(gzipped(6, bookings(2)))
     alert = salon.expect_alert("suspicious", () => _ = upload(salon.program, cut))
-    shown = salon.ann.get(salon.path)
+    shown = salon.shown()
     expect alert.text_at("owner") == "ann"
     messages =
       List.filled_by(shown.int_at("warnings.size"), at => shown.text_at("warnings.{at}.message"))
     expect messages.size > 1 and alert.text_at("text") == """
-      The status of ann's sender "Appointments" is suspicious.
+      The status of ann's sender "ann's appointments" is suspicious.
       {messages.join("\n")}
       The last believable backup is from the night of 2027-03-05.
       """
@@ -1356,21 +1235,18 @@ test "an upload, an acceptance or a calendar that changes the status makes one a
     second = upload(salon.program, bookings(2)).text_at("id")
     _ = salon.expect_alert("ok", () => _ = salon.accept(salon.tess, second))
 
-    _ = salon.ann.put("{salon.path}/calendar", paris_calendar(`,"max_missed_nights":1`))
-    move_to(9, "13:00")
-    _ = salon.expect_alert(
-      "overdue",
-      () => _ = salon.ann.put("{salon.path}/calendar", paris_calendar()),
-    )
+    _ = salon.set_calendar(Schedule { ..in_paris, max_missed_nights: 1 })
+    move_to(paris(9, "13:00"))
+    _ = salon.expect_alert("overdue", () => _ = salon.set_calendar(in_paris))
     expect statuses_of(Peers.tries) == ["suspicious", "ok", "overdue"]
   })
 }
 
 test "alerts that are refused outlast a kill, and then arrive in order" with scenarios {
   with_alerts(() => {
-    salon = paris_salon_with_backup()
+    salon = open_salon(in_paris, friday, bookings(30))
     Peers.refuses = ""
-    move_to(6, "22:00")
+    move_to(paris(6, "22:00"))
     empty = upload(salon.program, "")
     wait(5m)
     expect empty.status() == 201 and upload(salon.program, bookings(31)).status() == 201
@@ -1396,8 +1272,8 @@ test "the server doesn't start with a malformed address" with scenarios {
 
 test "time alone makes an alert, and a restart makes no more" with scenarios {
   with_alerts(() => {
-    salon = paris_salon_with_backup()
-    move_to(7, "11:58")
+    salon = open_salon(in_paris, friday, bookings(30))
+    move_to(paris(7, "11:58"))
     wait(119s)
     alert = salon.expect_alert("overdue", () => {})
     expect alert.text_at("text").contains(alert.text_at("sender.warnings.0.message"))
@@ -1406,7 +1282,7 @@ test "time alone makes an alert, and a restart makes no more" with scenarios {
     wait(day)
     start([])
     wait(day)
-    move_to(9, "22:00")
+    move_to(paris(9, "22:00"))
     _ = salon.expect_alert("ok", () => _ = upload(salon.program, bookings(31)))
     expect statuses_of(Peers.tries) == ["overdue", "ok"]
   })
@@ -1414,8 +1290,8 @@ test "time alone makes an alert, and a restart makes no more" with scenarios {
 
 test "a sender that's overdue for only a moment makes both alerts" with scenarios {
   with_alerts(() => {
-    salon = paris_salon_with_backup()
-    move_to(7, "12:00")
+    salon = open_salon(in_paris, friday, bookings(30))
+    move_to(paris(7, "12:00"))
     _ = expect_trusted(upload(salon.program, bookings(31)))
     wait(1m)
     expect statuses_of(Peers.tries) == ["overdue", "ok"]
@@ -1425,10 +1301,10 @@ test "a sender that's overdue for only a moment makes both alerts" with scenario
 
 test "a first backup makes no alert, even after one that said there was none" with scenarios {
   with_alerts(() => {
-    salon = add_paris_salon(sign_up("ann"), log_in("tess"))
-    alert = salon.expect_alert("overdue", () => move_to(2, "12:00"))
+    salon = open_salon(in_paris)
+    alert = salon.expect_alert("overdue", () => move_to(paris(2, "12:00")))
     expect alert.text_at("text").ends_with("There is no believable backup.")
-    _ = salon.expect_alert("no_backup_yet", () => move_to(2, "11:00"))
+    _ = salon.expect_alert("no_backup_yet", () => move_to(paris(2, "11:00")))
 
     _ = expect_trusted(upload(salon.program, bookings(5)))
     start([])
@@ -1441,7 +1317,7 @@ test "after a time without the setting, each sender gets one alert if it's due a
   with_alerts(() => {
     (ann, tess) = (sign_up("ann"), log_in("tess"))
     [mended, relapsed, broken, recovered, _silent] =
-      List.filled_by(5, _ => add_paris_salon(ann, tess)) else panic("there are five")
+      List.filled_by(5, _ => add_salon(ann, tess, in_paris)) else panic("there are five")
     for salon in [mended, relapsed] {
       _ = salon.expect_alert("suspicious", () => _ = upload(salon.program, ""))
     }
@@ -1467,7 +1343,7 @@ test "an alert is tried until it gets a 2xx within 10 seconds, and no upload wai
     with scenarios {
   trouble: PeerResponse = each(:down, :stall, :drop, :slow(11s), :status(404), :status(429))
   with_alerts(() => {
-    salon = paris_salon_with_backup()
+    salon = open_salon(in_paris, friday, bookings(30))
     set_peer("pager", trouble)
     since = checkpoint()
     for file in [[], bookings(31), []] { expect upload(salon.program, file).status() == 201 }
@@ -1490,7 +1366,7 @@ type Upset = nothing | crash | clock_goes_back | weeks_pass
 test "a refused alert is tried again within a minute, and then at least every 15" with scenarios {
   upset = each(Upset.all)
   with_alerts(() => {
-    salon = paris_salon_with_backup()
+    salon = open_salon(in_paris, friday, bookings(30))
     Peers.refuses = ""
     _ = upload(salon.program, "")
     expect becomes_true(1m, () => Peers.tries.size >= 2)
@@ -1515,7 +1391,7 @@ test "a refused alert is tried again within a minute, and then at least every 15
 
 test "a new alert is posted within a minute of an address that has come back" with scenarios {
   with_alerts(() => {
-    salon = paris_salon_with_backup()
+    salon = open_salon(in_paris, friday, bookings(30))
     Peers.refuses = ""
     _ = upload(salon.program, "")
     wait(1h)
@@ -1532,7 +1408,7 @@ test "a new alert is posted within a minute of an address that has come back" wi
 
 test "a sender's newest 20 alerts wait, and hold up no other sender's" with scenarios {
   with_alerts(() => {
-    salon = paris_salon_with_backup()
+    salon = open_salon(in_paris, friday, bookings(30))
     Peers.refuses = salon.path.trim_prefix("/senders/")
     var believed = List<Text>()
     for days in 31..43 {
@@ -1540,7 +1416,7 @@ test "a sender's newest 20 alerts wait, and hold up no other sender's" with scen
       believed.push(expect_trusted(upload(salon.program, bookings(days))))
     }
 
-    other = add_paris_salon(salon.ann, salon.tess)
+    other = add_salon(salon.ann, salon.tess, in_paris)
     _ = other.expect_alert("suspicious", () => _ = upload(other.program, ""))
 
     Peers.refuses = none
@@ -1563,7 +1439,7 @@ test "a redirect isn't followed, and doesn't deliver the alert"
     with scenarios, Peers = Redirector {} {
   with_alerts(() => {
     since = checkpoint()
-    _ = upload(paris_salon_with_backup().program, "")
+    _ = upload(open_salon(in_paris, friday, bookings(30)).program, "")
     wait(1m)
     calls = since.outgoing_calls("POST")
     expect calls.size > 1 and not calls.any(it => it.contains("elsewhere"))
@@ -1574,13 +1450,13 @@ test "an alert holds no key, token or bytes of a backup" with scenarios {
   with_alerts(() => {
     since = checkpoint()
     joined = anonymous().post("/join", "name=ann&password=ann+password", :form)
-    salon = add_paris_salon(as_user("ann").with_login(joined), log_in("tess"))
+    salon = add_salon(as_user("ann").with_login(joined), log_in("tess"), in_paris)
     key = salon.tess.post("{salon.path}/key", "\{}").text_at("key")
     program = as_user("program").with_header("authorization", "Bearer {key}")
     _ = expect_trusted(upload(program, "Mrs Dupont at ten, Mr Martin at two"))
     _ = salon.expect_alert("suspicious", () => _ = upload(program, "Mrs Dupont"))
 
-    expect since.places_reached("Appointments") == [:peer("pager")]
+    expect since.places_reached("appointments") == [:peer("pager")]
     for secret in [key, joined.text_at("token"), "Mrs Dupont"] {
       expect since.places_reached(secret).is_empty()
     }
@@ -1597,21 +1473,21 @@ fn statuses_told(salon: Salon) -> List<Text> {
 test "uploads, an acceptance and a calendar at the same time leave the last alert true"
     with scenarios {
   with_alerts(() => {
-    salon = paris_salon_with_backup()
+    salon = open_salon(in_paris, friday, bookings(30))
     suspect = upload(salon.program, bookings(2)).text_at("id")
-    move_to(9, "13:00")
+    move_to(paris(9, "13:00"))
     simulate(only: [], () => {
       _ = tasks.map_index(4, at => match at {
         0 => upload(salon.program, "")
         1 => upload(salon.program, bookings(31))
         2 => salon.accept(salon.tess, suspect)
-        else => salon.ann.put("{salon.path}/calendar", paris_calendar(`,"max_missed_nights":2`))
+        else => salon.set_calendar(Schedule { ..in_paris, max_missed_nights: 2 })
       })
     })
 
     wait(1m)
     told = statuses_of(Peers.tries)
-    expect told.last() == salon.ann.get(salon.path).text_at("status")
+    expect told.last() == salon.shown().text_at("status")
     for at in 1..told.size { expect told[at] != told[at - 1] }
   })
 }
@@ -1620,15 +1496,15 @@ test "whatever fails, each change of status that was saved is told, in order" wi
   set_time_limit(5m)
   with_alerts(() => {
     set_peer_deadline("pager", 1s)
-    salon = paris_salon_with_backup()
-    move_to(12, "12:00")  // It's overdue even if a fault sets the clock back.
+    salon = open_salon(in_paris, friday, bookings(30))
+    move_to(paris(12, "12:00"))  // It's overdue even if a fault sets the clock back.
     simulate(() => {
       _ = upload(salon.program, "")
       wait(1s)
     })
 
     wait(10s)  // An upload whose connection was reset may still be being stored.
-    was_saved = salon.ann.get(salon.path).text_at("status") == "suspicious"
+    was_saved = salon.shown().text_at("status") == "suspicious"
     _ = expect_trusted(upload(salon.program, bookings(31)))
     wait(2m)
     expect statuses_told(salon)
@@ -1652,7 +1528,7 @@ test "the address is told of each change of status, but for the first backup" (
   happenings: Happenings,
 ) with scenarios {
   with_alerts(() => {
-    salon = open_salon()
+    salon = open_salon(closed_on_sundays)
     var newest = "none", status = "no_backup_yet", changes = List<Text>()
     for at, happening in happenings {
       match happening {
@@ -1671,7 +1547,7 @@ test "the address is told of each change of status, but for the first backup" (
       }
 
       wait(30s)
-      shown = salon.ann.get(salon.path).text_at("status")
+      shown = salon.shown().text_at("status")
       if shown != status and (status, shown) != ("no_backup_yet", "ok") { changes.push(shown) }
       status = shown
     }
@@ -1685,9 +1561,9 @@ test "the address is told of each change of status, but for the first backup" (
 
 test "an alert that falls due while the disk is full isn't lost" with scenarios {
   with_alerts(() => {
-    salon = paris_salon_with_backup()
+    salon = open_salon(in_paris, friday, bookings(30))
     set_disk_fault(:full)
-    move_to(7, "12:00")
+    move_to(paris(7, "12:00"))
     wait(5m)
     set_disk_fault(:ok)
     wait(1m)
@@ -1698,41 +1574,19 @@ test "an alert that falls due while the disk is full isn't lost" with scenarios 
 // The first bytes of `seq 30000`.
 fn ledger(size: Size) -> List<u8> { copy numbers(1, 30_000)[..size] }
 
-fn Salon.upload_on(self, day_of_march: Int, contents: [u8]) -> Reply {
-  move_to(day_of_march, "22:00")
-  upload(@program, contents)
-}
-
-// Its only backup is 100,000 bytes of the ledger, from Monday 1 March.
-fn salon_with_ledger() -> Salon {
-  salon = add_paris_salon(sign_up("ann"), log_in("tess"))
-  _ = expect_trusted(salon.upload_on(1, ledger(100_000)))
-  salon
-}
-
-fn Salon.put_ignored(self, client: TestClient, body: Str) -> Reply {
-  client.put("{@path}/ignored_warnings", body)
-}
-
-fn Salon.ignore(self, kinds: [Str]) {
-  reply = @put_ignored(@tess, json.object().put("kinds", kinds).finish())
-  expect reply.status() == 200 and reply.body == @ann.get(@path).body
-}
-
-fn Salon.ignored(self) -> Text { @ann.get(@path).json_at("ignored_warnings") }
+fn Salon.ignored(self) -> Text { @shown().json_at("ignored_warnings") }
 
 test "a sender's ignored warnings are in order, and outlast a new calendar and a restart"
     with scenarios {
   with_server(() => {
-    salon = salon_with_ledger()
-    other = add_paris_salon(salon.ann, salon.tess)
+    salon = open_salon(in_paris, backup: ledger(100_000))
+    other = add_salon(salon.ann, salon.tess, in_paris)
     expect salon.ignored() == "[]"
 
     salon.ignore(["sameness", "shrinkage", "sameness"])
     both = `["shrinkage","sameness"]`
     expect salon.ignored() == both
-    expect salon.ann.put("{salon.path}/calendar", paris_calendar()).json_at("ignored_warnings")
-      == both
+    expect salon.set_calendar(in_paris).json_at("ignored_warnings") == both
 
     power_loss()
     start([])
@@ -1749,7 +1603,7 @@ test "a sender's ignored warnings are in order, and outlast a new calendar and a
 
 test "only a technician sets the ignored warnings, and only to kinds that may be" with scenarios {
   with_server(() => {
-    salon = salon_with_ledger()
+    salon = open_salon(in_paris, backup: ledger(100_000))
     salon.ignore(["sameness"])
     good = `{"kinds":["shrinkage"]}`
     expect salon.put_ignored(salon.ann, good).status() == 403
@@ -1769,12 +1623,12 @@ test "only a technician sets the ignored warnings, and only to kinds that may be
 
 test "an upload whose only warning is ignored is trusted, and makes no alert" with scenarios {
   with_alerts(() => {
-    salon = salon_with_ledger()
+    salon = open_salon(in_paris, backup: ledger(100_000))
     salon.ignore(["shrinkage"])
     reply = salon.upload_on(2, ledger(60_000))
     expect reply.json_at("warnings") == "[]"
 
-    shown = salon.ann.get(salon.path)
+    shown = salon.shown()
     expect shown.text_at("last_believable.id") == expect_trusted(reply)
     expect shown.text_at("status") == "ok" and shown.int_at("limits.min_size") == 50_001
     wait(1m)
@@ -1784,7 +1638,7 @@ test "an upload whose only warning is ignored is trusted, and makes no alert" wi
 
 test "a warning that isn't ignored is still given" with scenarios {
   with_server(() => {
-    salon = salon_with_ledger()
+    salon = open_salon(in_paris, backup: ledger(100_000))
     salon.ignore(["shrinkage"])
     expect_warning(salon.upload_on(2, noise(60_000)), "high_variety", 100, 54)
   })
@@ -1792,14 +1646,14 @@ test "a warning that isn't ignored is still given" with scenarios {
 
 test "ignoring a warning lifts none that was already given" with scenarios {
   with_alerts(() => {
-    salon = salon_with_ledger()
+    salon = open_salon(in_paris, backup: ledger(100_000))
     shrunken = salon.upload_on(2, ledger(60_000))
     expect_shrinkage(shrunken, 60_000, 70_000)
-    listed = salon.ann.get("{salon.path}/uploads").body
+    listed = salon.listed().body
 
     salon.ignore(["shrinkage"])
-    expect salon.ann.get("{salon.path}/uploads").body == listed
-    expect salon.ann.get(salon.path).json_at("warnings") == shrunken.json_at("warnings")
+    expect salon.listed().body == listed
+    expect salon.shown().json_at("warnings") == shrunken.json_at("warnings")
     salon.expect_status("suspicious", 0)
     wait(1m)
 
@@ -1812,13 +1666,13 @@ test "one booking is trusted while sameness is ignored, and is unchanged on Sund
     with scenarios {
   (date, is_set_back) = (each(5, 7), each(false, true))
   with_server(() => {
-    salon = add_paris_salon(sign_up("ann"), log_in("tess"))
+    salon = open_salon(in_paris)
     for night in 1..=4 {
       _ = expect_trusted(salon.upload_on(night, numbers(1, 20_000 + 1_000 * night)))
     }
 
     salon.ignore(["sameness"])
-    expect salon.ann.get(salon.path).int_at("limits.min_changed_groups") == 10
+    expect salon.shown().int_at("limits.min_changed_groups") == 10
     if is_set_back { salon.ignore([]) }
 
     reply = salon.upload_on(date, numbers(1, 24_001))
@@ -1839,7 +1693,7 @@ const every_ignorable: [Str] = [
 test "with every kind ignored, an empty, halved, repeated or damaged file is still kept out"
     with scenarios {
   with_server(() => {
-    salon = add_paris_salon(sign_up("ann"), log_in("tess"))
+    salon = open_salon(in_paris)
     salon.ignore(every_ignorable)
     expect_shrinkage(salon.upload_on(1, ""), 0, 1)
     _ = expect_trusted(upload(salon.program, ledger(100_000)))
@@ -1854,7 +1708,7 @@ test "with every kind ignored, an empty, halved, repeated or damaged file is sti
     expect_exact_repeat(salon.upload_on(3, ledger(100_000)))
     halved = upload(salon.program, ledger(45_000))
     expect_shrinkage(halved, 45_000, 50_001)
-    expect salon.ann.get(salon.path).text_at("last_believable.id") == believed
+    expect salon.shown().text_at("last_believable.id") == believed
 
     expect salon.accept(salon.tess, halved.text_at("id")).status() == 200
     _ = expect_trusted(salon.upload_on(4, ledger(25_000)))
@@ -1864,9 +1718,9 @@ test "with every kind ignored, an empty, halved, repeated or damaged file is sti
 test "an upload is judged by the list as it is when it's stored" with scenarios {
   is_ignored_later = each(true, false)
   with_server(() => {
-    salon = salon_with_ledger()
+    salon = open_salon(in_paris, backup: ledger(100_000))
     if not is_ignored_later { salon.ignore(["shrinkage"]) }
-    move_to(2, "22:00")
+    move_to(paris(2, "22:00"))
     (reply, _) = tasks.all(
       () => upload(salon.program.with_slow_body(10s), ledger(60_000)),
       () => {
@@ -1881,13 +1735,13 @@ test "an upload is judged by the list as it is when it's stored" with scenarios 
 
 test "when a list, an upload and a calendar come at the same time, none is lost" with scenarios {
   with_server(() => {
-    salon = salon_with_ledger()
-    move_to(2, "22:00")
+    salon = open_salon(in_paris, backup: ledger(100_000))
+    move_to(paris(2, "22:00"))
     [listed, uploaded, _] = simulate(only: [], () => {
       tasks.map_index(3, at => match at {
         0 => salon.put_ignored(salon.tess, `{"kinds":["shrinkage"]}`)
         1 => upload(salon.program, ledger(60_000))
-        else => salon.ann.put("{salon.path}/calendar", paris_calendar(`,"max_missed_nights":2`))
+        else => salon.set_calendar(Schedule { ..in_paris, max_missed_nights: 2 })
       })
     }) else panic("three calls were made")
 
@@ -1896,7 +1750,7 @@ test "when a list, an upload and a calendar come at the same time, none is lost"
     expect uploaded.text_at("verdict") == if was_upload_first { "suspicious" } else { "trusted" }
 
     expect salon.ignored() == `["shrinkage"]`
-    expect salon.ann.get(salon.path).int_at("calendar.max_missed_nights") == 2
+    expect salon.shown().int_at("calendar.max_missed_nights") == 2
     expect salon.file(uploaded.text_at("id")).bytes() == ledger(60_000)
   })
 }
@@ -1908,7 +1762,7 @@ test "a book in which an appointment has moved is trusted, until it moves back" 
   expect books.all(it => it.size == size)
 
   with_server(() => {
-    salon = open_daily_salon()
+    salon = open_salon()
     if variation == "ignored" { salon.ignore(["sameness"]) }
     if variation == "closed" { salon.close_only(["2027-03-02"]) }
     replies = [0, 1, 2].map(at => {
@@ -1940,7 +1794,7 @@ test "a frozen archive whose files come in a new order pushes out no good copy" 
   })
 
   with_server(() => {
-    var salon = open_daily_salon()
+    var salon = open_salon()
     good = files[..5].map(file => expect_trusted(salon.night(file)))
     for file in files[5..] {
       reply = salon.night(file)
@@ -1948,7 +1802,7 @@ test "a frozen archive whose files come in a new order pushes out no good copy" 
       if not has_dated_file { expect_exact_repeat(reply) }
     }
 
-    salon.ann = log_in("ann")
+    salon.log_in_again()
     expect salon.trusted_ids() == good
     for at, id in good { expect salon.file(id).bytes() == files[at] }
   })
@@ -1978,16 +1832,16 @@ test "a zip whose appointments are empty, beside photos and a log, pushes out no
   })
 
   with_server(() => {
-    var salon = open_daily_salon()
+    var salon = open_salon()
     good = files[..5].map(file => expect_trusted(salon.night(file)))
-    before = salon.ann.get(salon.path)
+    before = salon.shown()
     emptied = files[5..45].map(file => salon.night(file))
     for reply in emptied {
       expect_warning(reply, "empty_files", 1, 0)
       expect reply.text_at("warnings.0.message") == "Empty files: measured 1, above the limit of 0."
     }
 
-    (salon.ann, salon.tess) = (log_in("ann"), log_in("tess"))
+    salon.log_in_again()
     expect before.int_at("limits.max_empty_files") == 0
     for at, id in good { expect salon.file(id).bytes() == files[at] }
 
@@ -2002,7 +1856,7 @@ fn Bundle.with_empty_files(self, night: Int, last: Int, count: Size) -> List<u8>
   @of(night, [numbers(1, last)] + List.filled(count, List<u8>()))
 }
 
-fn Salon.max_empty_files(self) -> Text { @ann.get(@path).json_at("limits.max_empty_files") }
+fn Salon.max_empty_files(self) -> Text { @shown().json_at("limits.max_empty_files") }
 
 test "an archive may have as many empty files as a trusted one, or more if that's ignored"
     with scenarios {
@@ -2087,18 +1941,19 @@ fn dated_in_middle(night: Int) -> List<u8> {
 test "a frozen file that was trusted while sameness was ignored draws it again afterward"
     with scenarios {
   with_server(() => {
-    salon = open_daily_salon()
+    var salon = open_salon()
     good = [1, 2, 3, 4].map(night => expect_trusted(salon.night(dated_in_middle(night))))
     salon.ignore(["sameness"])
     for night in 5..=11 { _ = expect_trusted(salon.night(dated_in_middle(night))) }
-    expect salon.ann.get(salon.path).int_at("limits.min_changed_groups") == 10
+    expect salon.shown().int_at("limits.min_changed_groups") == 10
 
     salon.ignore([])
     for night in 12..=54 {
       expect_too_little_change(salon.night(dated_in_middle(night)))
     }
 
-    expect Salon { ..salon, ann: log_in("ann") }.trusted_ids()[..4] == good
+    salon.log_in_again()
+    expect salon.trusted_ids()[..4] == good
   })
 }
 
@@ -2119,7 +1974,7 @@ test "a backup that's sent as a form is refused, and the bare file is taken" wit
   with_server(() => {
     salon = open_salon()
     expect_refused_as_form(salon.upload_as(content_type, form))
-    expect salon.ann.get("{salon.path}/uploads").int_at("uploads.size") == 0
+    expect salon.listed().int_at("uploads.size") == 0
     expect count_files_containing("form-data; name") == 0
     salon.expect_status("no_backup_yet", 0)
 
