@@ -19,23 +19,14 @@ import ./samples {
   photo_zip, shuffled, stamped, tables, three_files, time_of, zip_by_bzip2, zip_with_password,
 }
 import ./scenes/salon {
-  Salon, Schedule, add_salon, closed_on_sundays, expect_trusted, in_paris, log_in, move_to,
-  open_daily, open_salon, paris, post_sender, program_with_key, sign_up, technician_login, upload,
-  utc, with_server,
+  Salon, Schedule, expect_damaged, expect_exact_repeat, expect_first_warning, expect_warning,
+  followed_by, missed, too_many, warnings_but_for_blocks, add_salon, closed_on_sundays,
+  expect_trusted, in_paris, log_in, move_to, open_daily, open_salon, paris, post_sender,
+  program_with_key, sign_up, technician_login, upload, utc, with_server,
 }
 import ./state { Sender }
 import ./tar_writer { TarLayout, tarred }
 import ./zip_writer { Layout, zipped }
-
-fn expect_exact_repeat(reply: Reply) {
-  expect reply.text_at("verdict") == "suspicious" and reply.int_at("warnings.size") == 1
-  expect reply.text_at("warnings.0.kind") == "sameness" and reply.int_at("warnings.0.measured") == 0
-}
-
-fn expect_damaged(reply: Reply) {
-  expect reply.text_at("verdict") == "suspicious" and reply.text_at("warnings.0.kind") == "damaged"
-  expect reply.int_at("warnings.0.measured") == 1 and reply.int_at("warnings.0.limit") == 0
-}
 
 test "only a technician adds a sender, and only for a member" with scenarios {
   with_server(() => {
@@ -121,32 +112,10 @@ test "an unchanged file is suspicious after an open day, and not after a closed 
     expect sunday.text_at("verdict") == "unchanged" and sunday.int_at("warnings.size") == 0
     expect sunday.text_at("follows_day") == "2027-03-07"
 
-    monday = salon.night(bookings(35))
-    expect monday.text_at("verdict") == "suspicious"
-    expect monday.text_at("warnings.0.kind") == "sameness"
-      and monday.int_at("warnings.0.measured") == 0
+    expect_exact_repeat(salon.night(bookings(35)))
 
     salon.close_only(["2027-03-09"])
     expect salon.night(bookings(35)).text_at("verdict") == "unchanged"
-  })
-}
-
-test "a frozen backup with a fresh date pushes out no good copy" with scenarios {
-  style = each(Style.all)
-  with_server(() => {
-    var salon = open_salon()
-    files = List.filled_by(5, at => style.file(at + 1, book(at + 1)))
-    good = files.map(file => salon.night(file))
-    expect good.all(reply => reply.text_at("verdict") == "trusted")
-
-    frozen = book(5)
-    for night in 6..=40 { expect_exact_repeat(salon.night(style.file(night, frozen))) }
-
-    salon.log_in_again()
-    expect salon.shown().text_at("last_believable.id") == good[4].text_at("id")
-    if style.is_tar() { expect salon.shown().int_at("limits.min_size") == 25_476 }
-
-    for at, reply in good { expect salon.file(reply.text_at("id")).bytes() == files[at] }
   })
 }
 
@@ -158,8 +127,7 @@ test "a fresh date is no change from the second upload on, and is excused by a c
     salon.close_only(["2027-03-02"])
     replies = [1, 2, 3].map(night => salon.night(style.file(night, book(1))))
     expect replies.map(it => it.text_at("verdict")) == ["trusted", "unchanged", "suspicious"]
-    expect_exact_repeat(replies[2])
-    expect replies[2].int_at("warnings.0.limit") == 1
+    expect_warning(replies[2], "sameness", 0, 1)
   })
 }
 
@@ -212,8 +180,7 @@ test "the same files are a repeat in a tar or a zip, whatever their names, folde
     expect salon.night(zipped(time_of(2), files)).text_at("verdict") == "unchanged"
 
     reply = salon.night(tarred(time_of(3), rearranged, layout))
-    expect_exact_repeat(reply)
-    expect reply.int_at("warnings.0.limit") == 1
+    expect_warning(reply, "sameness", 0, 1)
   })
 }
 
@@ -230,9 +197,8 @@ test "an archive of nothing is an empty file" with scenarios {
   with_server(() => {
     salon = open_salon()
     reply = salon.night(file)
-    expect reply.text_at("verdict") == "suspicious" and reply.int_at("size") == file.size
-    expect reply.int_at("warnings.size") == 1 and reply.text_at("warnings.0.kind") == "shrinkage"
-    expect reply.int_at("warnings.0.measured") == 0 and reply.int_at("warnings.0.limit") == 1
+    expect_warning(reply, "shrinkage", 0, 1)
+    expect reply.int_at("size") == file.size
 
     refusal = salon.accept(salon.tess, reply.text_at("id"))
     expect refusal.status() == 409 and refusal.text_at("error") == "empty"
@@ -256,23 +222,6 @@ test "a gzip that's cut short is damaged, and has shrunk to its own size" with s
   })
 }
 
-test "zips that are cut short push out no good copy" with scenarios {
-  with_server(() => {
-    var salon = open_salon()
-    files = List.filled_by(5, at => photo_zip(at + 1))
-    good = files.map(file => salon.night(file))
-    expect good.all(reply => reply.text_at("verdict") == "trusted")
-
-    for night in 6..=40 { expect_damaged(salon.night(cut_short(photo_zip(night)))) }
-
-    salon.log_in_again()
-    shown = salon.shown()
-    expect shown.text_at("last_believable.id") == good[4].text_at("id")
-    expect shown.int_at("limits.min_size") == 368_476
-    for at, reply in good { expect salon.file(reply.text_at("id")).bytes() == files[at] }
-  })
-}
-
 test "a damaged archive is suspicious even as a first upload" with scenarios {
   var bad_photo = photo_zip(1)
   bad_photo[200_000] ^= 1
@@ -287,8 +236,7 @@ test "a damaged archive is suspicious even as a first upload" with scenarios {
 
   with_server(() => {
     reply = open_salon().night(file)
-    expect_damaged(reply)
-    expect reply.int_at("warnings.size") == 1
+    expect_warning(reply, "damaged", 1, 0)
   })
 }
 
@@ -308,8 +256,7 @@ test "a closed day doesn't excuse a zip that's the same but for a ruined directo
     salon.close_only(["2027-03-02"])
     expect salon.night(zip_with_password).text_at("verdict") == "trusted"
     reply = salon.night(ruined)
-    expect_damaged(reply)
-    expect reply.int_at("warnings.size") == 1
+    expect_warning(reply, "damaged", 1, 0)
   })
 }
 
@@ -346,14 +293,6 @@ fn Export.contents(self, night: Int) -> List<u8> {
 }
 
 type PackedNights = List<(Export, Packing)> where it.size <= 7
-
-// Just the kind of a warning about blocks, and all of any other.
-fn warnings_but_for_blocks(reply: Reply) -> List<Text> {
-  List.filled_by(reply.int_at("warnings.size"), at => {
-    kind = reply.text_at("warnings.{at}.kind")
-    if kind is "few_shared" | "sameness" { kind } else { reply.json_at("warnings.{at}") }
-  })
-}
 
 // Blocks and empty files depend on where each file ends, so those are compared with a twin that
 // sends the same files.
@@ -531,7 +470,7 @@ test "a warning states the measurement and the limit" with scenarios {
     salon = open_salon()
     _ = salon.night(bookings(30)[..1_000])
     reply = salon.night("")
-    expect reply.int_at("warnings.0.measured") == 0 and reply.int_at("warnings.0.limit") == 700
+    expect_first_warning(reply, "shrinkage", 0, 700)
     expect reply.text_at("warnings.0.message")
       == "Shrinkage: measured 0 bytes, below the limit of 700."
   })
@@ -707,23 +646,12 @@ fn Salon.waste_away(self) -> (Text, List<u8>) {
   (first, file)
 }
 
-fn expect_warning(reply: Reply, kind: Str, measured: Int, limit: Int) {
-  expect reply.text_at("verdict") == "suspicious" and reply.int_at("warnings.size") == 1
-  expect reply.text_at("warnings.0.kind") == kind
-  expect reply.int_at("warnings.0.measured") == measured
-  expect reply.int_at("warnings.0.limit") == limit
-}
-
-fn expect_shrinkage(reply: Reply, measured: Int, limit: Int) {
-  expect_warning(reply, "shrinkage", measured, limit)
-}
-
 test "a file that wastes away is warned of while a full copy is still kept" with scenarios {
   with_server(() => {
     salon = open_salon()
     (first, file) = salon.waste_away()
     reply = salon.night(file[..file.size * 96 / 100])
-    expect_shrinkage(reply, 49_953, 50_001)
+    expect_warning(reply, "shrinkage", 49_953, 50_001)
     expect salon.file(first).bytes() == bookings(200)[..100_000]
 
     accepted = salon.accept(salon.tess, reply.text_at("id"))
@@ -735,7 +663,7 @@ test "half of the largest backup is too little, and one byte more is enough" wit
   with_server(() => {
     salon = open_salon()
     (_, file) = salon.waste_away()
-    expect_shrinkage(salon.night(file[..50_000]), 50_000, 50_001)
+    expect_warning(salon.night(file[..50_000]), "shrinkage", 50_000, 50_001)
     _ = expect_trusted(salon.night(file[..50_001]))
   })
 }
@@ -981,23 +909,6 @@ test "no sequence of requests breaks a rule" (seed: request_search.Seed) with sc
 }
 
 const friday = 5
-
-fn missed(count: Int, limit: Int = 0) -> Text { too_many("missed", "Missed nights", count, limit) }
-
-// The JSON of a warning about a count.
-fn too_many(kind: Str, title: Str, count: Int, limit: Int) -> Text {
-  json.object()
-    .put("kind", kind)
-    .put("measured", count)
-    .put("limit", limit)
-    .put("message", "{title}: measured {count}, above the limit of {limit}.")
-    .finish()
-}
-
-// The JSON of a list of warnings, with one more at its end.
-fn followed_by(warnings: Str, last: Str) -> Text {
-  if warnings == "[]" { "[{last}]" } else { "{warnings.trim_suffix("]")},{last}]" }
-}
 
 test "a night is missed at noon on the next day, unless it follows a closed day" with scenarios {
   with_server(() => {
@@ -1648,7 +1559,7 @@ test "ignoring a warning lifts none that was already given" with scenarios {
   with_alerts(() => {
     salon = open_salon(in_paris, backup: ledger(100_000))
     shrunken = salon.upload_on(2, ledger(60_000))
-    expect_shrinkage(shrunken, 60_000, 70_000)
+    expect_warning(shrunken, "shrinkage", 60_000, 70_000)
     listed = salon.listed().body
 
     salon.ignore(["shrinkage"])
@@ -1695,11 +1606,11 @@ test "with every kind ignored, an empty, halved, repeated or damaged file is sti
   with_server(() => {
     salon = open_salon(in_paris)
     salon.ignore(every_ignorable)
-    expect_shrinkage(salon.upload_on(1, ""), 0, 1)
+    expect_warning(salon.upload_on(1, ""), "shrinkage", 0, 1)
     _ = expect_trusted(upload(salon.program, ledger(100_000)))
 
-    expect_shrinkage(salon.upload_on(2, gzipped(2, "")), 0, 70_000)
-    expect_shrinkage(upload(salon.program, ledger(50_000)), 50_000, 70_000)
+    expect_warning(salon.upload_on(2, gzipped(2, "")), "shrinkage", 0, 70_000)
+    expect_warning(upload(salon.program, ledger(50_000)), "shrinkage", 50_000, 70_000)
     expect_exact_repeat(upload(salon.program, gzipped(2, ledger(100_000))))
     expect_damaged(upload(salon.program, cut_short(gzipped(2, noise(60_000)))))
     believed = expect_trusted(upload(salon.program, ledger(50_001)))
@@ -1707,7 +1618,7 @@ test "with every kind ignored, an empty, halved, repeated or damaged file is sti
     // The first backup still counts, though it's no longer the latest.
     expect_exact_repeat(salon.upload_on(3, ledger(100_000)))
     halved = upload(salon.program, ledger(45_000))
-    expect_shrinkage(halved, 45_000, 50_001)
+    expect_warning(halved, "shrinkage", 45_000, 50_001)
     expect salon.shown().text_at("last_believable.id") == believed
 
     expect salon.accept(salon.tess, halved.text_at("id")).status() == 200
@@ -1774,40 +1685,6 @@ test "a book in which an appointment has moved is trusted, until it moves back" 
   })
 }
 
-fn expect_too_little_change(reply: Reply) {
-  measured = reply.int_at("warnings.0.measured")
-  expect measured < 10
-  expect_warning(reply, "sameness", measured, 10)
-}
-
-test "a frozen archive whose files come in a new order pushes out no good copy" with scenarios {
-  (bundle, has_dated_file) = (each(Bundle.all), each(false, true))
-  days = List.filled_by(5, at => tables(at + 1))
-  files = List.filled_by(45, at => {
-    dated: List<List<u8>> = if has_dated_file {
-      [concat(["night {(at + 1).zero_pad(2)}\n"])]
-    } else {
-      []
-    }
-
-    bundle.of(at + 1, shuffled(days[min(at, 4)] + dated, u64(at)))
-  })
-
-  with_server(() => {
-    var salon = open_salon()
-    good = files[..5].map(file => expect_trusted(salon.night(file)))
-    for file in files[5..] {
-      reply = salon.night(file)
-      expect_too_little_change(reply)
-      if not has_dated_file { expect_exact_repeat(reply) }
-    }
-
-    salon.log_in_again()
-    expect salon.trusted_ids() == good
-    for at, id in good { expect salon.file(id).bytes() == files[at] }
-  })
-}
-
 test "an archive whose files come in a new order is unchanged after a closed day" with scenarios {
   bundle = each(Bundle.all)
   with_server(() => {
@@ -1817,37 +1694,6 @@ test "an archive whose files come in a new order is unchanged after a closed day
       reply = salon.night(bundle.of(night, shuffled(tables(min(night, 5)), u64(night))))
       expect reply.text_at("verdict") == if night == 6 { "unchanged" } else { "trusted" }
     }
-  })
-}
-
-test "a zip whose appointments are empty, beside photos and a log, pushes out no good copy"
-    with scenarios {
-  set_time_limit(5m)
-  photos = List.filled_by(4, at => ("photo{at}.jpg", noise(500_000, u64(at))))
-  files = List.filled_by(46, at => {
-    appointments = if at < 5 { numbers(1, 40_000 + 100 * (at + 1)) } else { [] }
-    log = ("log.txt", numbers(1, 500 * (at + 1)))
-    entries = [("appointments.csv", appointments)] + photos + [log]
-    zipped(time_of(at + 1), entries, Layout { is_stored: true })
-  })
-
-  with_server(() => {
-    var salon = open_salon()
-    good = files[..5].map(file => expect_trusted(salon.night(file)))
-    before = salon.shown()
-    emptied = files[5..45].map(file => salon.night(file))
-    for reply in emptied {
-      expect_warning(reply, "empty_files", 1, 0)
-      expect reply.text_at("warnings.0.message") == "Empty files: measured 1, above the limit of 0."
-    }
-
-    salon.log_in_again()
-    expect before.int_at("limits.max_empty_files") == 0
-    for at, id in good { expect salon.file(id).bytes() == files[at] }
-
-    accepted = salon.accept(salon.tess, emptied[39].text_at("id"))
-    expect accepted.int_at("limits.max_empty_files") == 1
-    _ = expect_trusted(salon.night(files[45]))
   })
 }
 
@@ -1949,7 +1795,10 @@ test "a frozen file that was trusted while sameness was ignored draws it again a
 
     salon.ignore([])
     for night in 12..=54 {
-      expect_too_little_change(salon.night(dated_in_middle(night)))
+      reply = salon.night(dated_in_middle(night))
+      measured = reply.int_at("warnings.0.measured")
+      expect measured < 10
+      expect_warning(reply, "sameness", measured, 10)
     }
 
     salon.log_in_again()

@@ -141,3 +141,48 @@ pub fn expect_trusted(reply: Reply) -> Text {
   expect reply.text_at("verdict") == "trusted"
   reply.text_at("id")
 }
+
+pub fn expect_first_warning(reply: Reply, kind: Str, measured: Int, limit: Int) {
+  expect reply.text_at("verdict") == "suspicious" and reply.text_at("warnings.0.kind") == kind
+  expect reply.int_at("warnings.0.measured") == measured
+  expect reply.int_at("warnings.0.limit") == limit
+}
+
+// The upload has this warning, and no other.
+pub fn expect_warning(reply: Reply, kind: Str, measured: Int, limit: Int) {
+  expect_first_warning(reply, kind, measured, limit)
+  expect reply.int_at("warnings.size") == 1
+}
+
+pub fn expect_exact_repeat(reply: Reply) {
+  expect_warning(reply, "sameness", 0, reply.int_at("warnings.0.limit"))
+}
+
+pub fn expect_damaged(reply: Reply) { expect_first_warning(reply, "damaged", 1, 0) }
+
+// Just the kind of a warning about blocks, and all of any other.
+pub fn warnings_but_for_blocks(reply: Reply) -> List<Text> {
+  List.filled_by(reply.int_at("warnings.size"), at => {
+    kind = reply.text_at("warnings.{at}.kind")
+    if kind is "few_shared" | "sameness" { kind } else { reply.json_at("warnings.{at}") }
+  })
+}
+
+// The JSON of a warning about a count.
+pub fn too_many(kind: Str, title: Str, count: Int, limit: Int) -> Text {
+  json.object()
+    .put("kind", kind)
+    .put("measured", count)
+    .put("limit", limit)
+    .put("message", "{title}: measured {count}, above the limit of {limit}.")
+    .finish()
+}
+
+pub fn missed(count: Int, limit: Int = 0) -> Text {
+  too_many("missed", "Missed nights", count, limit)
+}
+
+// The JSON of a list of warnings, with one more at its end.
+pub fn followed_by(warnings: Str, last: Str) -> Text {
+  if warnings == "[]" { "[{last}]" } else { "{warnings.trim_suffix("]")},{last}]" }
+}
