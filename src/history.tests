@@ -1,14 +1,13 @@
 import ./profile { Profile }
-import ./samples { bookings, noise, numbers, profile_of_files, stamped, upload_of }
+import ./samples {
+  Fault, bookings, days_booked, noise, numbers, profile_of_files, sound_backup, stamped, upload_of,
+}
 import ./warning { Ignorable }
-
-// A sound sender's file. Nothing is booked on Sundays.
-fn export(night: Int) -> List<u8> { stamped(night, bookings(30 + night - night / 7)) }
 
 fn sound_history(nights: Int) -> History {
   var history = History.new()
   for night in 1..=nights {
-    verdict = history.receive(upload_of(night, export(night)))
+    verdict = history.receive(upload_of(night, sound_backup(night)))
     expect if night % 7 == 0 { verdict is :unchanged } else { verdict is :believable(_) }
   }
 
@@ -18,34 +17,23 @@ fn sound_history(nights: Int) -> History {
 test "a sound sender is never warned about, and keeps a backup from each of 35 nights" {
   history = sound_history(49)
   kept = List.filled_by(40, at => at + 9).filter(night => night % 7 != 0)
-  expect history.trusted.map(it => it.upload) == kept.map(night => upload_of(night, export(night)))
+  expect history.trusted.map(it => it.upload)
+    == kept.map(night => upload_of(night, sound_backup(night)))
   expect history.suspects.is_empty() and history.open_warnings().is_empty()
-}
-
-type Fault = empty | frozen | restamped | encrypted
-
-fn faulty_export(fault: Fault, night: Int, last_good_night: Int) -> List<u8> {
-  good = export(last_good_night)
-  match fault {
-    :empty => []
-    :frozen => good
-    :restamped => stamped(night, good.cut('\n').1 else panic("it has a stamp"))
-    :encrypted => noise(good.size, u64(night))
-  }
 }
 
 test "months of bad uploads push out no good copy, and the warning lasts through each Sunday" {
   (fault, before) = (each(Fault.all), sound_history(36))
   var history = copy before
   for night in 37..100 {
-    _ = history.receive(upload_of(night, faulty_export(fault, night, 36)))
+    _ = history.receive(upload_of(night, fault.backup(night, 36, days_booked(36), stamped)))
     expect not history.open_warnings().is_empty()
   }
 
   expect history.trusted == before.trusted and history.trusted.size == 31
   expect history.suspects.size == 14
 
-  expect history.receive(upload_of(100, export(37))) is :believable(_)
+  expect history.receive(upload_of(100, sound_backup(37))) is :believable(_)
   expect history.open_warnings().is_empty()
 }
 
@@ -56,7 +44,7 @@ test "suspicious uploads make no difference to the ones that follow" (faults: [F
     night = at + 4
     good = upload_of(night, stamped(night, bookings(30 + night)), minutes_late: 5)
     if fault is some(it) {
-      _ = history.receive(upload_of(night, faulty_export(it, night, 3)))
+      _ = history.receive(upload_of(night, it.backup(night, 3, days_booked(3), stamped)))
     }
 
     expect history.receive(good) == undisturbed.receive(good)
@@ -119,7 +107,7 @@ test "an accepted change is the new normal, and the old normal is then suspiciou
   expect history.limits()
     == Limits { min_size: 3_500, min_variety: 87, max_variety: 100, max_empty_files: 0 }
 
-  _ = history.receive_suspect(38, export(38))
+  _ = history.receive_suspect(38, sound_backup(38))
   expect history.receive(upload_of(39, noise(5_000, 39))) is :believable(_)
   expect history.trusted.size == 33
 }
@@ -140,7 +128,7 @@ test "a day's work after an acceptance isn't measured against what came before i
 test "an empty, outdated or trusted upload can't be accepted" {
   var history = sound_history(2)
   outdated = history.receive_suspect(3, bookings(5))
-  good = upload_of(4, export(4))
+  good = upload_of(4, sound_backup(4))
   _ = history.receive(good)
   empty = history.receive_suspect(5, "")
   expect history.accept(outdated, "tess", Moment.epoch()) fails :superseded

@@ -1,4 +1,4 @@
-import ./samples { bookings, gzipped, noise, profile_of, stamped, upload_of }
+import ./samples { bookings, gzipped, noise, profile_of, sound_backup, stamped, upload_of }
 import ./warning { Ignorable, Kind }
 
 // Nights 1 to 4, Monday to Thursday, all of which have to be believable.
@@ -13,13 +13,11 @@ fn week_of(contents: fn(Int) -> List<u8>) -> List<Trusted> {
   trusted
 }
 
-fn export(night: Int) -> List<u8> { stamped(night, bookings(30 + night)) }
-
 const friday = 5
 const sunday = 7
 
 fn after_week(night: Int, contents: [u8], ignored: [Ignorable] = []) -> Verdict {
-  judge(week_of(export), upload_of(night, contents), ignored)
+  judge(week_of(sound_backup), upload_of(night, contents), ignored)
 }
 
 fn kinds(verdict: Verdict) -> List<Kind> {
@@ -27,8 +25,8 @@ fn kinds(verdict: Verdict) -> List<Kind> {
 }
 
 test "a day's work is believable, and is learned from only if the salon was open" {
-  expect after_week(friday, export(friday)) is :believable(some(_))
-  expect after_week(sunday, export(friday)) == :believable(none)
+  expect after_week(friday, sound_backup(friday)) is :believable(some(_))
+  expect after_week(sunday, sound_backup(friday)) == :believable(none)
 }
 
 test "a first upload is believable unless it's empty" {
@@ -37,7 +35,7 @@ test "a first upload is believable unless it's empty" {
 }
 
 test "sudden shrinkage is suspicious, even after a closed day" {
-  (night, whole) = (each(friday, sunday), export(4))
+  (night, whole) = (each(friday, sunday), sound_backup(4))
   least = (whole.size * 7).ceil_div(10)
   expect after_week(night, whole[..least]) is :believable(_)
   :suspicious([found]) = after_week(night, whole[..least - 1]) else panic("not one warning")
@@ -46,21 +44,23 @@ test "sudden shrinkage is suspicious, even after a closed day" {
 }
 
 test "wholesale change is suspicious, even after a closed day" {
-  (night, size) = (each(friday, sunday), export(friday).size)
+  (night, size) = (each(friday, sunday), sound_backup(friday).size)
   expect kinds(after_week(night, noise(size))) == [:high_variety, :few_shared]
   expect kinds(after_week(night, List.filled(size, u8(0)))) == [:low_variety, :few_shared]
   expect kinds(after_week(night, bookings(35, seed: 2))) == [:few_shared]
 }
 
 test "a frozen, restamped or stale file is suspicious only after an open day" {
-  contents = each(export(4), stamped(7, bookings(34)), stamped(9, bookings(34)), export(2))
+  contents =
+    each(sound_backup(4), stamped(7, bookings(34)), stamped(9, bookings(34)), sound_backup(2))
   expect kinds(after_week(friday, contents)) == [:sameness]
   expect after_week(sunday, contents) is :unchanged
 }
 
 test "a retry in the same night isn't suspicious, but a clock that's set back is no excuse" {
-  expect judge(week_of(export), upload_of(4, export(4), minutes_late: 180)) is :unchanged
-  expect kinds(after_week(2, export(4))) == [:sameness]
+  expect judge(week_of(sound_backup), upload_of(4, sound_backup(4), minutes_late: 180))
+    is :unchanged
+  expect kinds(after_week(2, sound_backup(4))) == [:sameness]
 }
 
 test "wholesale change is normal for a compressed backup, and freezing still isn't" {
@@ -70,7 +70,7 @@ test "wholesale change is normal for a compressed backup, and freezing still isn
 }
 
 test "an archive that was stored without being unpacked is known when it comes again" {
-  contents = each(export(1), noise(30_000))
+  contents = each(sound_backup(1), noise(30_000))
   file = gzipped(1, contents)
   trusted = [Trusted { upload: upload_of(1, file) }]
   [on_friday, on_sunday] = [friday, sunday].map(night => {
@@ -85,24 +85,24 @@ fn damaged(night: Int, file: [u8]) -> Upload {
 }
 
 test "damage is the first warning, on any day, and the others follow as they would have" {
-  (night, trusted) = (each(4, friday, sunday), week_of(export))
-  file = each(export(friday), export(2), noise(100), stamped(9, bookings(34)))
+  (night, trusted) = (each(4, friday, sunday), week_of(sound_backup))
+  file = each(sound_backup(friday), sound_backup(2), noise(100), stamped(9, bookings(34)))
   others = kinds(judge(trusted, upload_of(night, file)))
   expect kinds(judge(trusted, damaged(night, file))) == [Kind.damaged] + others
 }
 
 test "a damaged archive that's normal is still judged by its own bytes" {
-  trusted = [Trusted { upload: damaged(1, export(1)) }]
-  expect judge(trusted, damaged(friday, export(2))) is :believable(_)
+  trusted = [Trusted { upload: damaged(1, sound_backup(1)) }]
+  expect judge(trusted, damaged(friday, sound_backup(2))) is :believable(_)
   expect kinds(judge(trusted, damaged(friday, stamped(5, bookings(31))))) == [:sameness]
   expect judge(trusted, damaged(sunday, stamped(7, bookings(31)))) is :unchanged
 }
 
 test "only a closed day excuses a damaged archive that an earlier release trusted" {
-  trusted = [Trusted { upload: upload_of(1, export(1)) }]
-  expect judge(trusted, damaged(sunday, export(1))) is :unchanged
-  expect kinds(judge(trusted, damaged(friday, export(1)))) == [:damaged, :sameness]
-  expect kinds(judge(trusted, damaged(1, export(1)))) == [:damaged]
+  trusted = [Trusted { upload: upload_of(1, sound_backup(1)) }]
+  expect judge(trusted, damaged(sunday, sound_backup(1))) is :unchanged
+  expect kinds(judge(trusted, damaged(friday, sound_backup(1)))) == [:damaged, :sameness]
+  expect kinds(judge(trusted, damaged(1, sound_backup(1)))) == [:damaged]
 }
 
 test "a wasted file that an earlier release trusted is still unchanged after a closed day" {
@@ -115,7 +115,7 @@ test "a wasted file that an earlier release trusted is still unchanged after a c
 }
 
 test "each kind of wholesale change is ignored by itself" {
-  (night, size) = (each(friday, sunday), export(friday).size)
+  (night, size) = (each(friday, sunday), sound_backup(friday).size)
   (encrypted, zeros) = (noise(size), List.filled(size, u8(0)))
   expect kinds(after_week(night, encrypted, [:high_variety])) == [:few_shared]
   expect kinds(after_week(night, encrypted, [:low_variety, :few_shared])) == [:high_variety]
@@ -130,7 +130,7 @@ test "a halved file draws an ignored shrinkage only if it has no other warning" 
 
 test "ignoring shrinkage doesn't get a frozen file believed after a closed day" {
   // The usual size is still the old one, so the smaller files go on crossing its limit.
-  var trusted = week_of(export)
+  var trusted = week_of(sound_backup)
   for (night, days) in [(5, 20), (6, 21)] {
     upload = upload_of(night, stamped(night, bookings(days)))
     :believable(day_of_work) = judge(trusted, upload, [:shrinkage]) else panic("it isn't believed")

@@ -15,14 +15,15 @@ import server/scenarios {
 import server/two_worlds
 import ./calendar { AllowedNights, Weekday }
 import ./samples {
-  Bundle, Harm, Packing, Style, book, bookings, cut_short, dump, gzipped, json_book, noise, numbers,
-  photo_zip, shuffled, stamped, tables, three_files, time_of, zip_by_bzip2, zip_with_password,
+  Bundle, Fault, Harm, Packing, Style, book, bookings, cut_short, dump, gzipped, json_book, noise,
+  numbers, photo_zip, shuffled, small_backup, stamped, tables, three_files, time_of, zip_by_bzip2,
+  zip_with_password,
 }
 import ./scenes/salon {
-  Salon, Schedule, expect_damaged, expect_exact_repeat, expect_first_warning, expect_warning,
-  followed_by, missed, too_many, warnings_but_for_blocks, add_salon, closed_on_sundays,
-  expect_trusted, in_paris, log_in, move_to, open_daily, open_salon, paris, post_sender,
-  program_with_key, sign_up, technician_login, upload, utc, with_server,
+  Salon, Schedule, add_salon, closed_on_sundays, expect_damaged, expect_exact_repeat,
+  expect_first_warning, expect_trusted, expect_warning, followed_by, in_paris, log_in, missed,
+  move_to, open_daily, open_salon, paris, post_sender, program_with_key, sign_up, technician_login,
+  too_many, upload, utc, warnings_but_for_blocks, with_server,
 }
 import ./state { Sender }
 import ./tar_writer { TarLayout, tarred }
@@ -280,19 +281,7 @@ test "once a technician accepts a damaged archive, damage is normal until a whol
   })
 }
 
-type Export = worked | frozen | empty | halved | encrypted
-
-fn Export.contents(self, night: Int) -> List<u8> {
-  match self {
-    :worked => dump(night, bookings(10 + night))
-    :frozen => dump(night, bookings(10))
-    :empty => []
-    :halved => bookings(5)
-    :encrypted => noise(9_000, u64(night))
-  }
-}
-
-type PackedNights = List<(Export, Packing)> where it.size <= 7
+type PackedNights = List<(Fault?, Packing)> where it.size <= 7
 
 // Blocks and empty files depend on where each file ends, so those are compared with a twin that
 // sends the same files.
@@ -302,10 +291,10 @@ test "a sender that packs its backups is told just what one that doesn't is" (ni
     salon = open_salon(closed_on_sundays)
     plain_salon = add_salon(salon.ann, salon.tess, closed_on_sundays)
     twin_salon = add_salon(salon.ann, salon.tess, closed_on_sundays)
-    for at, (export, packing) in nights {
-      file = packing.pack(at + 1, export.contents(at + 1))
-      plain = upload(plain_salon.program, export.contents(at + 1))
-      files = packing.files(export.contents(at + 1))
+    for at, (fault, packing) in nights {
+      file = packing.pack(at + 1, small_backup(at + 1, fault))
+      plain = upload(plain_salon.program, small_backup(at + 1, fault))
+      files = packing.files(small_backup(at + 1, fault))
       is_one_file = files is [only] and not only.is_empty()
       twin =
         upload(twin_salon.program, if is_one_file { files[0] } else { Bundle.tar.of(1, files) })
@@ -328,7 +317,7 @@ test "a sender that packs its backups is told just what one that doesn't is" (ni
   })
 }
 
-data Night { export: Export, packing: Packing, harm: Harm?, is_closed: Bool, is_accepted: Bool }
+data Night { fault: Fault?, packing: Packing, harm: Harm?, is_closed: Bool, is_accepted: Bool }
 
 type Nights = List<Night> where it.size <= 7
 
@@ -340,7 +329,7 @@ test "just the damaged archives are warned of, unless the last believable backup
     var is_believed_damaged = false
     for at, night in nights {
       salon.close_only(if night.is_closed { ["2027-03-0{at + 1}"] } else { [] })
-      whole = night.packing.pack(at + 1, night.export.contents(at + 1))
+      whole = night.packing.pack(at + 1, small_backup(at + 1, night.fault))
       file = if night.harm is some(harm) { night.packing.harm(whole, harm) } else { whole }
       reply = salon.night(file)
       if night.harm is not none and not is_believed_damaged {
@@ -364,7 +353,7 @@ test "just the damaged archives are warned of, unless the last believable backup
 type Recent = Int where 1 <= it <= 3
 
 type Event =
-  | sends(Export, is_closed: Bool)
+  | sends(Fault?, is_closed: Bool)
   | accepts(nth_newest: Recent)
   | clock_goes_back
   | power_fails
@@ -382,20 +371,20 @@ test "the status, the list and each acceptance follow from the receipts" (events
     var told = List<Told>(), closed_weekdays: List<Weekday> = [:sunday]
     for at, event in events {
       match event {
-        :sends(export, is_closed) => {
+        :sends(fault, is_closed) => {
           closed_weekdays = Weekday.all.filter(_ => is_closed)
           closed = closed_weekdays.map(it => it.name)
           calendar = json.object().put("time_zone", "UTC").put("closed_weekdays", closed)
           expect salon.ann.put("{salon.path}/calendar", calendar.finish()).status() == 200
           sent_at = checkpoint().at
-          reply = salon.night(export.contents(at + 1))
+          reply = salon.night(small_backup(at + 1, fault))
           (id, verdict) = (reply.text_at("id"), reply.text_at("verdict"))
           if verdict == "unchanged" { told.retain(it => it.verdict != "unchanged") }
           told.push(Told {
             id,
             verdict,
             warnings: reply.json_at("warnings"),
-            is_empty: export is :empty,
+            is_empty: fault == :empty,
             sent_at,
           })
         }
@@ -1426,7 +1415,7 @@ test "whatever fails, each change of status that was saved is told, in order" wi
 type Hours = Int where -30 <= it <= 80
 
 type Happening =
-  | sends(Export)
+  | sends(Fault?)
   | accepts_newest
   | allows(AllowedNights)
   | clock_moves(Hours)
@@ -1443,7 +1432,7 @@ test "the address is told of each change of status, but for the first backup" (
     var newest = "none", status = "no_backup_yet", changes = List<Text>()
     for at, happening in happenings {
       match happening {
-        :sends(export) => newest = upload(salon.program, export.contents(at + 1)).text_at("id")
+        :sends(fault) => newest = upload(salon.program, small_backup(at + 1, fault)).text_at("id")
         :accepts_newest => _ = salon.accept(salon.tess, newest)
         :allows(nights) => {
           allowing = json.object().put("time_zone", "UTC").put("max_missed_nights", nights)

@@ -73,6 +73,37 @@ pub fn dump(night: Int, contents: [u8]) -> List<u8> {
   concat(["-- dumped {stamp}\n", contents, "-- done {stamp}\n"])
 }
 
+// How many days' bookings a salon has on a night, if it takes none on Sundays.
+pub fn days_booked(night: Int) -> Int { 30 + night - night / 7 }
+
+pub fn sound_backup(night: Int) -> List<u8> { stamped(night, bookings(days_booked(night))) }
+
+// The ways in which a program goes wrong. One that's `redated` is frozen but for its date.
+pub type Fault = empty | halved | frozen | redated | encrypted
+
+// What the program sends tonight, if it last worked on `good_night`, with this many days' bookings.
+// `dated` is how it writes the night into a file, such as `stamped` or `dump`.
+pub fn Fault.backup(
+  self,
+  night: Int,
+  good_night: Int,
+  days: Int,
+  dated: fn(Int, [u8]) -> List<u8>,
+) -> List<u8> {
+  match self {
+    :empty => []
+    :halved => bookings(days / 2)
+    :frozen => dated(good_night, bookings(days))
+    :redated => dated(night, bookings(days))
+    :encrypted => noise(dated(good_night, bookings(days)).size, u64(night))
+  }
+}
+
+// A small backup, for the scenes that draw each night's fault.
+pub fn small_backup(night: Int, fault: Fault?) -> List<u8> {
+  if fault is some(it) { it.backup(night, 0, 10, dump) } else { dump(night, bookings(10 + night)) }
+}
+
 // A gzip file, with the night's time in its header.
 pub fn gzipped(night: Int, contents: [u8], level: gzip.Level = :default) -> List<u8> {
   gzip.compress(contents, level: level, header: gzip.Header { modified: time_of(night) })
