@@ -1,8 +1,9 @@
 import file_changes
 import system { FakeDisk }
+import ./packings { FolderChoice, Harm, Packing, folder_packings }
 import ./samples {
-  Bundle, Harm, Packing, Tarring, bookings, cut_short, gzipped, is_exact_repeat, noise, numbers,
-  profile_of, profile_of_files, shuffled, time_of,
+  bookings, cut_short, gzipped, is_exact_repeat, noise, numbers, profile_of, profile_of_files,
+  shuffled, time_of, with_tables,
 }
 import ./tar_writer { TarLayout, tarred, write_field, zeros }
 import ./zip_writer { Layout, le, mark, zipped }
@@ -29,7 +30,7 @@ fn zip_of(contents: [u8], layout: Layout = Layout {}) -> List<u8> {
 }
 
 test "an archive measures as its files do" (packing: Packing, contents: List<u8>) {
-  expect measured(packing.pack(1, contents)) == unpacked_files(packing.files(contents))
+  expect measured(packing.pack(1, [contents])) == unpacked_files(packing.files_out([contents]))
 }
 
 type TarEntry = file(List<u8>) | folder | link
@@ -50,17 +51,18 @@ test "a tar measures as its files do, however few it has" (
   expect measured(if is_gzipped { gzipped(1, tar) } else { tar }) == unpacked_files(files)
 }
 
-fn Bundle.profile(self, night: Int, files: [List<u8>]) -> Profile {
-  :unpacked(profile) = measured(@of(night, files)) else panic("it's a sound archive")
+fn Packing.profile(self, night: Int, files: [List<u8>]) -> Profile {
+  :unpacked(profile) = measured(@pack(night, files)) else panic("it's a sound archive")
   profile
 }
 
 test "the order of an archive's files changes no measurement" (
   files: List<List<u8>>,
-  bundles: (Bundle, Bundle),
+  choices: (FolderChoice, FolderChoice),
   seed: u64,
 ) {
-  (was, now) = (bundles.0.profile(1, files), bundles.1.profile(2, shuffled(files, seed)))
+  was = folder_packings[choices.0].profile(1, files)
+  now = folder_packings[choices.1].profile(2, shuffled(files, seed))
   expect now.size == was.size and now.variety == was.variety and now.groups == was.groups
   expect now.repeats(was)
 }
@@ -79,7 +81,7 @@ fn Table.bytes(self) -> List<u8> {
 }
 
 test "two archives are repeats just if they hold the same files, or the same contents" {
-  bundle = each(Bundle.all)
+  packing = each(folder_packings)
   var lists: List<List<Table>> = [[]]
   for _ in 0..3 {
     lists = [List<Table>()] + lists.flat_map(list => Table.all.map(it => list + [it]))
@@ -87,7 +89,7 @@ test "two archives are repeats just if they hold the same files, or the same con
 
   archives = lists.map(list => {
     files = list.map(it => it.bytes())
-    (bundle.profile(1, files), files.filter(it => not it.is_empty()).sorted(), files.join([]))
+    (packing.profile(1, files), files.filter(it => not it.is_empty()).sorted(), files.join([]))
   })
 
   for (a, a_files, a_contents) in archives {
@@ -107,10 +109,10 @@ test "an archive inside an archive isn't unpacked, but for a gzip's tar" (
   outer: Packing,
   inner: Packing,
 ) {
-  packed = inner.pack(1, bookings(1))
-  is_gzipped_tar = outer is :gzip(_, _) and inner is :tar(_)
-  files = if is_gzipped_tar { inner.files(bookings(1)) } else { outer.files(packed) }
-  expect measured(outer.pack(1, packed)) == unpacked_files(files)
+  packed = inner.pack(1, [bookings(1)])
+  is_gzipped_tar = outer.format is :gzip(_) and inner.format is :tar(_)
+  files = if is_gzipped_tar { inner.files_out([bookings(1)]) } else { outer.files_out([packed]) }
+  expect measured(outer.pack(1, [packed])) == unpacked_files(files)
 }
 
 test "other files aren't unpacked" {
@@ -135,16 +137,16 @@ test "a tar's first name can't make it pass for a zip, nor a zip's for a tar" {
 }
 
 test "the limit is on all of the contents together" (packing: Packing) {
-  (contents, file) = (bookings(1), packing.pack(1, bookings(1)))
+  (contents, file) = (bookings(1), packing.pack(1, [bookings(1)]))
 
   // A gzip's limit is on all that it unpacks to, even if that's a tar.
-  size = if packing is :gzipped_tar(tarring, _) {
-    tarring.pack(1, contents).size
+  size = if packing.format is :gzipped_tar(layout, _, _) {
+    packing.as_tar(layout).pack(1, [contents]).size
   } else {
     contents.size
   }
 
-  expect measured(file, size) == unpacked_files(packing.files(contents))
+  expect measured(file, size) == unpacked_files(packing.files_out([contents]))
   expect measured(file, size - 1) is :opaque
 }
 
@@ -161,26 +163,30 @@ test "an archive that's cut short is damaged" {
 }
 
 test "a harmed archive is damaged" (packing: Packing, harm: Harm) {
-  expect measured(packing.harm(packing.pack(1, bookings(1)), harm)) is :damaged
+  expect measured(packing.harm(packing.pack(1, [bookings(1)]), harm)) is :damaged
 }
 
 test "a harmed tar is damaged inside a sound gzip, unless that holds too much" (
-  tarring: Tarring,
+  packing: Packing,
+  layout: TarLayout,
   harm: Harm,
 ) {
-  harmed = Packing.tar(tarring).harm(tarring.pack(1, bookings(1)), harm)
+  as_tar = packing.as_tar(layout)
+  harmed = as_tar.harm(as_tar.pack(1, [bookings(1)]), harm)
   expect measured(gzipped(1, harmed), harmed.size) is :damaged
   expect measured(gzipped(1, harmed), harmed.size - 1) is :opaque
 }
 
-test "damage never passes for other contents" (packing: Packing, damage: List<(Size, u8)>) {
-  if packing is :tar(_) { return }  // It has no checksum of its files' bytes.
+test "damage never passes for other contents" (drawn: Packing, damage: List<(Size, u8)>) {
+  if drawn.format is :tar(_) { return }  // It has no checksum of its files' bytes.
 
-  var file = packing.pack(1, "some bookings, and some more bookings")
+  // Nor has a zip of the name that tells a folder from an empty file.
+  packing = if drawn.format is :zip(_) { Packing { ..drawn, extras: :nothing } } else { copy drawn }
+  files = [copy "some bookings, and some more bookings".bytes]
+  var file = packing.pack(1, files)
   for (at, byte) in damage { file[at % file.size] = byte }
   if measured(file) is :unpacked(profile) {
-    expect :unpacked(profile)
-      == unpacked_files(packing.files("some bookings, and some more bookings"))
+    expect :unpacked(profile) == unpacked_files(packing.files_out(files))
   }
 }
 
@@ -191,8 +197,9 @@ test "a gzip that fails its checksum is damaged" {
 }
 
 test "only zeros may follow an archive" (packing: Packing) {
-  file = packing.pack(1, "bookings")
-  expect measured(file + List.filled(10_240, u8(0))) == unpacked_files(packing.files("bookings"))
+  file = packing.pack(1, [copy "bookings".bytes])
+  expect measured(file + List.filled(10_240, u8(0)))
+    == unpacked_files(packing.files_out([copy "bookings".bytes]))
   expect measured(concat([file, "more bookings"])) is :damaged
 }
 

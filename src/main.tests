@@ -14,10 +14,10 @@ import server/scenarios {
 }
 import server/two_worlds
 import ./calendar { AllowedNights, Weekday }
+import ./packings { Exporter, FolderChoice, Harm, Packing, folder_packings }
 import ./samples {
-  Bundle, Fault, Harm, Packing, Style, book, bookings, cut_short, dump, gzipped, json_book, noise,
-  numbers, photo_zip, shuffled, small_backup, stamped, tables, three_files, time_of, zip_by_bzip2,
-  zip_with_password,
+  Fault, book, bookings, cut_short, dump, gzipped, json_book, noise, numbers, photo_zip, shuffled,
+  small_backup, stamped, tables, time_of, with_tables, zip_by_bzip2, zip_with_password,
 }
 import ./scenes/salon {
   Salon, Schedule, add_salon, closed_on_sundays, expect_damaged, expect_exact_repeat,
@@ -122,11 +122,11 @@ test "an unchanged file is suspicious after an open day, and not after a closed 
 
 test "a fresh date is no change from the second upload on, and is excused by a closed day"
     with scenarios {
-  style = each(Style.all)
+  exporter = each(Exporter.all)
   with_server(() => {
     salon = open_salon()
     salon.close_only(["2027-03-02"])
-    replies = [1, 2, 3].map(night => salon.night(style.file(night, book(1))))
+    replies = [1, 2, 3].map(night => salon.night(exporter.backup(night, book(1))))
     expect replies.map(it => it.text_at("verdict")) == ["trusted", "unchanged", "suspicious"]
     expect_warning(replies[2], "sameness", 0, 1)
   })
@@ -149,14 +149,14 @@ test "a change counts from the 257th byte from either end" with scenarios {
 }
 
 test "sound backups are trusted every night, however they're written" with scenarios {
-  style = each(Style.all)
+  exporter = each(Exporter.all)
   with_server(() => {
     salon = open_salon()
     for night in 1..=40 {
-      expect salon.night(style.file(night, book(night))).text_at("verdict") == "trusted"
+      expect salon.night(exporter.backup(night, book(night))).text_at("verdict") == "trusted"
     }
 
-    if style.is_tar() {
+    if exporter.is_tar() {
       expect log_in("ann").get(salon.path).int_at("limits.min_size") == 37_726
     }
   })
@@ -165,20 +165,21 @@ test "sound backups are trusted every night, however they're written" with scena
 test "the same files are a repeat in a tar or a zip, whatever their names, folders and links"
     with scenarios {
   layout = TarLayout { format: each(tar_writer.Format.all) }
-  files = three_files(book(1))
+  files = with_tables(book(1), 2)
   rearranged: List<tar_writer.Entry> = [
     :folder("salon"),
     :symbolic_link("salon/latest"),
-    :file("bookings.csv", files[0].1),
-    :file("{"d".repeat(120)}/{"t".repeat(79)}", files[1].1),
-    :file("table2.csv", files[2].1),
+    :file("bookings.csv", files[0]),
+    :file("{"d".repeat(120)}/{"t".repeat(79)}", files[1]),
+    :file("table2.csv", files[2]),
   ]
 
   with_server(() => {
     salon = open_salon()
     salon.close_only(["2027-03-02"])
-    expect salon.night(Style.gzipped_tar.file(1, book(1))).text_at("verdict") == "trusted"
-    expect salon.night(zipped(time_of(2), files)).text_at("verdict") == "unchanged"
+    expect salon.night(Exporter.gzipped_tar.backup(1, book(1))).text_at("verdict") == "trusted"
+    expect salon.night(Packing { format: :zip(Layout {}) }.pack(2, files)).text_at("verdict")
+      == "unchanged"
 
     reply = salon.night(tarred(time_of(3), rearranged, layout))
     expect_warning(reply, "sameness", 0, 1)
@@ -226,7 +227,7 @@ test "a gzip that's cut short is damaged, and has shrunk to its own size" with s
 test "a damaged archive is suspicious even as a first upload" with scenarios {
   var bad_photo = photo_zip(1)
   bad_photo[200_000] ^= 1
-  first_entry = copy Style.gnu_tar.file(1, book(1))[..25_088]
+  first_entry = copy Exporter.gnu_tar.backup(1, book(1))[..25_088]
   file = each(
     cut_short(gzipped(1, book(1)), 1),
     bad_photo,
@@ -292,12 +293,14 @@ test "a sender that packs its backups is told just what one that doesn't is" (ni
     plain_salon = add_salon(salon.ann, salon.tess, closed_on_sundays)
     twin_salon = add_salon(salon.ann, salon.tess, closed_on_sundays)
     for at, (fault, packing) in nights {
-      file = packing.pack(at + 1, small_backup(at + 1, fault))
+      file = packing.pack(at + 1, [small_backup(at + 1, fault)])
       plain = upload(plain_salon.program, small_backup(at + 1, fault))
-      files = packing.files(small_backup(at + 1, fault))
+      files = packing.files_out([small_backup(at + 1, fault)])
       is_one_file = files is [only] and not only.is_empty()
-      twin =
-        upload(twin_salon.program, if is_one_file { files[0] } else { Bundle.tar.of(1, files) })
+      twin = upload(
+        twin_salon.program,
+        if is_one_file { files[0] } else { folder_packings[0].pack(1, files) },
+      )
       packed = salon.night(file)
       for field in ["verdict", "variety"] { expect packed.json_at(field) == plain.json_at(field) }
       expect warnings_but_for_blocks(packed).filter(it => not it.contains("empty_files"))
@@ -329,7 +332,7 @@ test "just the damaged archives are warned of, unless the last believable backup
     var is_believed_damaged = false
     for at, night in nights {
       salon.close_only(if night.is_closed { ["2027-03-0{at + 1}"] } else { [] })
-      whole = night.packing.pack(at + 1, small_backup(at + 1, night.fault))
+      whole = night.packing.pack(at + 1, [small_backup(at + 1, night.fault)])
       file = if night.harm is some(harm) { night.packing.harm(whole, harm) } else { whole }
       reply = salon.night(file)
       if night.harm is not none and not is_believed_damaged {
@@ -728,7 +731,7 @@ test "a key has at most 64 uploads open, and takes no room from another key" (
   flood: Flood,
   packing: Packing,
 ) with scenarios {
-  file = packing.pack(1, bookings(1))
+  file = packing.pack(1, [bookings(1)])
   with_server(() => {
     salon = open_salon()
     neighbor = add_salon(salon.ann, salon.tess).program
@@ -1675,49 +1678,52 @@ test "a book in which an appointment has moved is trusted, until it moves back" 
 }
 
 test "an archive whose files come in a new order is unchanged after a closed day" with scenarios {
-  bundle = each(Bundle.all)
+  packing = each(folder_packings)
   with_server(() => {
     salon = open_salon()
     salon.close_only(["2027-03-06"])
     for night in 1..=6 {
-      reply = salon.night(bundle.of(night, shuffled(tables(min(night, 5)), u64(night))))
+      reply = salon.night(packing.pack(night, shuffled(tables(min(night, 5)), u64(night))))
       expect reply.text_at("verdict") == if night == 6 { "unchanged" } else { "trusted" }
     }
   })
 }
 
-// An archive of a folder, the numbers up to `last`, and some empty files.
-fn Bundle.with_empty_files(self, night: Int, last: Int, count: Size) -> List<u8> {
-  @of(night, [numbers(1, last)] + List.filled(count, List<u8>()))
+// The numbers up to `last`, and some empty files.
+fn with_empty_files(last: Int, count: Size) -> List<List<u8>> {
+  [numbers(1, last)] + List.filled(count, List<u8>())
 }
 
 fn Salon.max_empty_files(self) -> Text { @shown().json_at("limits.max_empty_files") }
 
 test "an archive may have as many empty files as a trusted one, or more if that's ignored"
     with scenarios {
-  bundle = each(Bundle.all)
+  packing = each(folder_packings)
   with_server(() => {
     salon = open_salon()
     salon.close_only(["2027-03-03"])
     expect salon.max_empty_files() == "null"
     for (night, count) in [(1, 2), (2, 0)] {
-      _ = expect_trusted(salon.night(bundle.with_empty_files(night, 20_000 + 1_000 * night, count)))
+      files = with_empty_files(20_000 + 1_000 * night, count)
+      _ = expect_trusted(salon.night(packing.pack(night, files)))
       expect salon.max_empty_files() == "2"
     }
 
-    expect salon.night(bundle.with_empty_files(3, 22_000, 3)).text_at("verdict") == "unchanged"
-    expect_warning(salon.night(bundle.with_empty_files(4, 23_000, 3)), "empty_files", 3, 2)
+    with_three =
+      [3, 4, 5].map(night => packing.pack(night, with_empty_files(19_000 + 1_000 * night, 3)))
+    expect salon.night(with_three[0]).text_at("verdict") == "unchanged"
+    expect_warning(salon.night(with_three[1]), "empty_files", 3, 2)
 
     salon.ignore(["empty_files"])
-    _ = expect_trusted(salon.night(bundle.with_empty_files(5, 24_000, 3)))
+    _ = expect_trusted(salon.night(with_three[2]))
     expect salon.max_empty_files() == "3"
   })
 }
 
 type EmptyFiles = Int where 0 <= it <= 3
 
-data Bundled {
-  bundle: Bundle,
+data FolderNight {
+  packing: FolderChoice,
   empty_files: EmptyFiles,
   is_frozen: Bool,
   is_closed: Bool,
@@ -1725,11 +1731,11 @@ data Bundled {
   is_accepted: Bool,
 }
 
-type BundledNights = List<Bundled> where it.size <= 9
+type FolderNights = List<FolderNight> where it.size <= 9
 
 // The model is from the requirements alone.
 test "just the archives with more empty files than the trusted ones are warned of" (
-  nights: BundledNights,
+  nights: FolderNights,
 ) with scenarios {
   with_server(() => {
     salon = open_salon()
@@ -1739,7 +1745,8 @@ test "just the archives with more empty files than the trusted ones are warned o
       salon.ignore(if night.is_ignored { ["empty_files"] } else { [] })
       is_repeat = night.is_frozen and not counts.is_empty()
       lines = if is_repeat { believed_lines } else { 5_000 + 200 * at }
-      reply = salon.night(night.bundle.with_empty_files(at + 1, lines, night.empty_files))
+      files = with_empty_files(lines, night.empty_files)
+      reply = salon.night(folder_packings[night.packing].pack(at + 1, files))
 
       var warnings: List<Text> = if is_repeat { ["sameness"] } else { [] }
       if counts.max() is some(limit) and night.empty_files > limit and not night.is_ignored {

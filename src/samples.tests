@@ -7,8 +7,7 @@ import server/attachments
 import ./backup { Upload }
 import ./calendar { Calendar }
 import ./profile { Meter, Profile }
-import ./tar_writer { Format, TarLayout, tarred }
-import ./zip_writer { Layout, mark, zipped }
+import ./zip_writer { zipped }
 
 const services = ["cut", "color", "blow-dry", "perm", "beard trim"]
 
@@ -109,119 +108,6 @@ pub fn gzipped(night: Int, contents: [u8], level: gzip.Level = :default) -> List
   gzip.compress(contents, level: level, header: gzip.Header { modified: time_of(night) })
 }
 
-pub type PartCount = Int where 1 <= it <= 4
-
-// The ways to pack the same contents.
-pub type Packing =
-  | gzip(gzip.Level, members: PartCount)
-  | zip(Layout, entries: PartCount)
-  | tar(Tarring)
-  | gzipped_tar(Tarring, members: PartCount)
-
-pub fn Packing.pack(self, night: Int, contents: [u8]) -> List<u8> {
-  match self {
-    :gzip(level, members) => parts(contents, members).flat_map(it => gzipped(night, it, level))
-    :zip(layout, count) => {
-      entries = parts(contents, count).map(it => ("{night}-{it.size}.csv", copy it))
-      zipped(time_of(night), entries, layout)
-    }
-    :tar(tarring) => tarring.pack(night, contents)
-    :gzipped_tar(tarring, members) =>
-      Packing.gzip(:fast, members).pack(night, tarring.pack(night, contents))
-  }
-}
-
-// The files that it makes of these contents. A gzip's members are all one file, or none if empty.
-pub fn Packing.files(self, contents: [u8]) -> List<List<u8>> {
-  match self {
-    :gzip(_, _) => if contents.is_empty() { [] } else { [copy contents] }
-    :zip(_, count) => parts(contents, count)
-    :tar(tarring) | :gzipped_tar(tarring, _) => parts(contents, tarring.files)
-  }
-}
-
-// With `has_others`, each file comes after a folder and two links.
-pub data Tarring { layout: TarLayout, files: PartCount, has_long_names: Bool, has_others: Bool }
-
-pub fn Tarring.pack(self, night: Int, contents: [u8]) -> List<u8> {
-  var entries = List<tar_writer.Entry>()
-  for at, part in parts(contents, @files) {
-    name = "{"salon".repeat(if @has_long_names { 30 } else { 1 })}/{night}-{at}"
-    if @has_others {
-      entries += [:folder(name.first_bytes(5)), :symbolic_link(name), :hard_link(name)]
-    }
-
-    entries.push(:file("{name}.csv", part))
-  }
-
-  tarred(time_of(night), entries, @layout)
-}
-
-// What can happen to an archive. Each number says where.
-pub type Harm = cut(Size) | changed(Size) | followed_by_junk
-
-// Only harms what the format can notice: not a name, a padding or a gzip's whole last member.
-pub fn Packing.harm(self, take file: List<u8>, harm: Harm) -> List<u8> {
-  match harm {
-    :cut(n) => file.truncate(match self {
-      :gzip(_, _) | :gzipped_tar(_, _) => file.size - 1 - n % 18
-      :zip(_, _) => 4 + n % (file.size - 4)
-      :tar(_) => {
-        last_nonzero = file.find_last_where(byte => byte != 0) else panic("it has a header")
-        262 + n % ((last_nonzero + 1).round_up(512) + 1_024 - 262)
-      }
-    })
-    :changed(n) => {
-      at = match self {
-        :gzip(_, _) | :gzipped_tar(_, _) => file.size - 1 - n % 8
-        :zip(_, _) => (file.find_bytes(mark(1)) else panic("it has a directory")) + 16 + n % 4
-        :tar(_) => n % 148
-      }
-
-      file[at] ^= 1
-    }
-    :followed_by_junk => file.extend("junk")
-  }
-
-  file
-}
-
-fn parts(contents: [u8], count: PartCount) -> List<List<u8>> {
-  size = contents.size
-  List.filled_by(count, at => copy contents[size * at / count..size * (at + 1) / count])
-}
-
-// The ways in which appointment programs write a night's book.
-pub type Style = dump | gzipped_dump | gzip | zip | ustar | gnu_tar | pax_tar | gzipped_tar
-
-pub fn Style.is_tar(self) -> Bool { self is :ustar | :gnu_tar | :pax_tar | :gzipped_tar }
-
-pub fn Style.file(self, night: Int, book: [u8]) -> List<u8> {
-  match self {
-    :dump => dump(night, book)
-    :gzipped_dump => gzipped(night, dump(night, book))
-    :gzip => gzipped(night, book)
-    :zip => zipped(time_of(night), [("bookings.csv", copy book)] + other_tables)
-    :ustar => tar_of(night, book, :ustar)
-    :gnu_tar => tar_of(night, book, :gnu)
-    :pax_tar => tar_of(night, book, :pax)
-    :gzipped_tar => gzipped(night, tar_of(night, book, :gnu))
-  }
-}
-
-// The kinds of archive that hold several files.
-pub type Bundle = tar | gzipped_tar | zip
-
-// The files have the night in their names, and come in the order given, after their folder.
-pub fn Bundle.of(self, night: Int, files: [List<u8>]) -> List<u8> {
-  named = List.filled_by(files.size, at => ("salon/{at}-night{night}.csv", copy files[at]))
-  if self is :zip { return zipped(time_of(night), [("salon/", [])] + named) }
-
-  entries = named.map(((name, contents)) => tar_writer.Entry.file(name, contents))
-  tar = tarred(time_of(night), [tar_writer.Entry.folder("salon")] + entries)
-  if self is :gzipped_tar { gzipped(night, tar, :fast) } else { tar }
-}
-
 pub fn shuffled<T: Copy>(take items: List<T>, seed: u64) -> List<T> {
   var rng = random.new(seed)
   rng.shuffle(edit items)
@@ -233,18 +119,10 @@ pub fn tables(day: Int) -> List<List<u8>> {
   List.filled_by(8, at => numbers(100_000 * (at + 1), 100_000 * (at + 1) + 1_000 + 100 * day))
 }
 
-pub fn three_files(book: [u8]) -> List<(Text, List<u8>)> {
-  [("bookings.csv", copy book)] + other_tables[..2]
+// The book, and then this many tables that never change.
+pub fn with_tables(book: [u8], count: Size) -> List<List<u8>> {
+  [copy book] + List.filled_by(count, at => numbers(1_000 * (at + 1), 1_000 * (at + 1) + 999))
 }
-
-fn tar_of(night: Int, book: [u8], format: Format) -> List<u8> {
-  files = three_files(book).map(((name, contents)) => tar_writer.Entry.file(name, contents))
-  tarred(time_of(night), files, TarLayout { format })
-}
-
-const other_tables: List<(Text, List<u8>)> = List.filled_by(11, at => {
-  ("table{at + 1}.csv", numbers(1_000 * (at + 1), 1_000 * (at + 1) + 999))
-})
 
 // A zip that's mostly pictures, so that its own bytes look much like its contents.
 pub fn photo_zip(night: Int) -> List<u8> {
@@ -255,7 +133,7 @@ pub fn photo_zip(night: Int) -> List<u8> {
 // What a full disk leaves of a file.
 pub fn cut_short(file: [u8], lost: Size = 100) -> List<u8> { copy file[..file.size - lost] }
 
-// Info-ZIP and Python made these, from the three files of book 1.
+// Info-ZIP and Python made these, from `with_tables(book(1), 2)`.
 pub const zip_with_password: [u8] = embed "sample_zips/book_password.zip"
 pub const zip_by_bzip2: [u8] = embed "sample_zips/book_bzip2.zip"
 

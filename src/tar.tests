@@ -2,7 +2,8 @@ import file_changes
 import gzip
 import system { FakeDisk }
 import ./input { Span }
-import ./samples { Tarring, noise, numbers, time_of }
+import ./packings { Packing }
+import ./samples { noise, numbers, time_of }
 import ./tar_writer { TarLayout, pax_record, tarred, with_header, write_field, zeros }
 
 with Fs, Disk, FileInfo, FileControl = FakeDisk.new()
@@ -39,10 +40,12 @@ test "a file may end anywhere in a block or a chunk" {
 
 test "a file of zeros doesn't end the tar" { expect unpacked(tar_of(zeros(2_048))) == zeros(2_048) }
 
-test "a tar is whole only with both of its closing blocks" (tarring: Tarring, cut: Size) {
-  var unpadded = tarring
-  unpadded.layout.is_padded = false
-  tar = unpadded.pack(1, "bookings")
+test "a tar is whole only with both of its closing blocks" (
+  packing: Packing,
+  layout: TarLayout,
+  cut: Size,
+) {
+  tar = packing.as_tar(TarLayout { ..layout, is_padded: false }).pack(1, [copy "bookings".bytes])
   expect unpacked(tar[..cut % tar.size]) is none and unpacked(tar[..tar.size - 1]) is none
   for size in 0..tar.size by block_size { expect unpacked(tar[..size]) is none }
   expect unpacked(tar) == copy "bookings".bytes

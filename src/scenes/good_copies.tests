@@ -1,7 +1,8 @@
 // A program works for five nights, and then goes wrong for longer than any backup would be kept.
 import server/scenarios { Reply }
+import ../packings { Exporter, Harm, Packing, folder_packings }
 import ../samples {
-  Bundle, Style, book, cut_short, noise, numbers, photo_zip, shuffled, tables, time_of,
+  book, cut_short, noise, numbers, photo_zip, shuffled, tables, time_of, with_tables,
 }
 import ../zip_writer { Layout, zipped }
 import ./salon {
@@ -25,22 +26,22 @@ fn Salon.expect_good_copies_stay(edit self, files: [List<u8>], expect_bad: fn(Re
 }
 
 test "a frozen backup with a fresh date pushes out no good copy" with scenarios {
-  style = each(Style.all)
-  files = List.filled_by(40, at => style.file(at + 1, book(min(at + 1, good_nights))))
+  exporter = each(Exporter.all)
+  files = List.filled_by(40, at => exporter.backup(at + 1, book(min(at + 1, good_nights))))
   with_server(() => {
     var salon = open_salon()
     salon.expect_good_copies_stay(files, expect_exact_repeat)
-    if style.is_tar() { expect salon.shown().int_at("limits.min_size") == 25_476 }
+    if exporter.is_tar() { expect salon.shown().int_at("limits.min_size") == 25_476 }
   })
 }
 
 test "a frozen archive whose files come in a new order pushes out no good copy" with scenarios {
-  (bundle, has_dated_file) = (each(Bundle.all), each(false, true))
+  (packing, has_dated_file) = (each(folder_packings), each(false, true))
   days = List.filled_by(good_nights, at => tables(at + 1))
   files = List.filled_by(45, at => {
     var frozen = copy days[min(at, good_nights - 1)]
     if has_dated_file { frozen.push(concat(["night {(at + 1).zero_pad(2)}\n"])) }
-    bundle.of(at + 1, shuffled(frozen, u64(at)))
+    packing.pack(at + 1, shuffled(frozen, u64(at)))
   })
 
   with_server(() => {
