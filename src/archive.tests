@@ -16,7 +16,7 @@ fn measured(bytes: [u8], max_bytes: Size = max_contents_bytes) -> Contents {
   measure_contents(file, max_bytes)
 }
 
-fn unpacked(contents: [u8]) -> Contents { :unpacked(profile_of(contents)) }
+fn unpacked_file(contents: [u8]) -> Contents { :unpacked(profile_of(contents)) }
 
 // Where each file ends counts only in the blocks, the hash of the files and how many are empty.
 fn unpacked_files(files: [List<u8>]) -> Contents {
@@ -102,7 +102,7 @@ test "two archives are repeats just if they hold the same files, or the same con
 test "other files of zeros aren't taken for a tar with no entries" {
   size = each(1_024, 10_240)
   file = each(zeros(size - 1), zeros(size + 1), zeros(size + 512), zeros(size - 1) + [1])
-  expect measured(file) is :opaque and measured(gzipped(1, file)) == unpacked(file)
+  expect measured(file) is :opaque and measured(gzipped(1, file)) == unpacked_file(file)
 }
 
 test "an archive inside an archive isn't unpacked, but for a gzip's tar" (
@@ -130,10 +130,10 @@ test "it takes all of a mark to make a file an archive" {
 
 test "a tar's first name can't make it pass for a zip, nor a zip's for a tar" {
   name = each("PKG/bookings.csv", "PK\u{3}\u{4}")
-  expect measured(tarred(time_of(1), [:file(name, bookings(1))])) == unpacked(bookings(1))
+  expect measured(tarred(time_of(1), [:file(name, bookings(1))])) == unpacked_file(bookings(1))
 
   zip = zipped(time_of(1), [("{"x".repeat(226)}mustard.csv", bookings(1))])
-  expect tar.is_start(zip) and measured(zip) == unpacked(bookings(1))
+  expect tar.is_start(zip) and measured(zip) == unpacked_file(bookings(1))
 }
 
 test "the limit is on all of the contents together" (packing: Packing) {
@@ -213,7 +213,7 @@ const with_bzip2_entry: [u8] = embed "sample_zips/bzip2.zip"
 test "other programs' zips are unpacked, unless they have a password or another method" {
   two_files = unpacked_files([numbers(1, 100), numbers(101, 200)])
   expect measured(each(with_folder, forced_zip64)) == two_files
-  expect measured(piped) == unpacked(numbers(1, 200))
+  expect measured(piped) == unpacked_file(numbers(1, 200))
   expect measured(each(with_password, with_bzip2_entry)) is :opaque
 }
 
@@ -293,12 +293,13 @@ test "a zip that only claims to hold too much is damaged" {
 
 test "an entry may be many chunks long" {
   contents = noise(200_000)
-  expect measured(zip_of(contents, Layout { is_stored: each(true, false) })) == unpacked(contents)
+  expect measured(zip_of(contents, Layout { is_stored: each(true, false) }))
+    == unpacked_file(contents)
 }
 
 test "a zip's comment can't pass for its end" {
   comment = each(zipped(time_of(1), []), List.filled(65_535, u8('x')))
-  expect measured(zip_of("bookings", Layout { comment })) == unpacked("bookings")
+  expect measured(zip_of("bookings", Layout { comment })) == unpacked_file("bookings")
 }
 
 test "a file that only ends with a zip isn't one" {
@@ -333,5 +334,5 @@ test "entries that share their bytes are damage" {
   directory = List.filled(copies, copy record).flat_map(it => copy it)
   ending = mark(5) + le(2, [0, 0, copies, copies]) + le(4, [directory.size, record_at]) + le(2, [0])
   expect measured(concat([file[..record_at], directory, ending]))
-    == if copies == 2 { :damaged } else { unpacked(noise(100)) }
+    == if copies == 2 { :damaged } else { unpacked_file(noise(100)) }
 }

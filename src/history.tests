@@ -322,12 +322,12 @@ test "only a backup that's kept has a say in the empty files" {
 
 type Days = Int where 0 <= it <= 12
 
-type File = book(Days) | book_and_a_line(Days) | random(Days) | zeros(Days)
+type File = bookings(Days) | bookings_and_a_line(Days) | random(Days) | zeros(Days)
 
 fn File.contents(self, night: Int) -> List<u8> {
   match self {
-    :book(days) => stamped(night % 10, bookings(days))
-    :book_and_a_line(days) => stamped(night % 10, concat([bookings(days), "{night}\n"]))
+    :bookings(days) => stamped(night % 10, bookings(days))
+    :bookings_and_a_line(days) => stamped(night % 10, concat([bookings(days), "{night}\n"]))
     :random(days) => noise(800 * days, u64(night))
     :zeros(days) => List.filled(800 * days, u8(0))
   }

@@ -16,8 +16,9 @@ import server/two_worlds
 import ./calendar { AllowedNights, Weekday }
 import ./packings { Exporter, FolderChoice, Harm, Packing, folder_packings }
 import ./samples {
-  Fault, book, bookings, cut_short, dump, gzipped, json_book, noise, numbers, photo_zip, shuffled,
-  small_backup, stamped, tables, time_of, with_tables, zip_by_bzip2, zip_with_password,
+  Fault, bookings, cut_short, dump, gzipped, json_book, noise, numbers, numbers_of_size,
+  numbers_on_day, photo_zip, shuffled, small_backup, stamped, tables, time_of, with_tables,
+  zip_by_bzip2, zip_with_password,
 }
 import ./scenes/salon {
   Salon, Schedule, add_salon, closed_on_sundays, expect_damaged, expect_exact_repeat,
@@ -126,7 +127,7 @@ test "a fresh date is no change from the second upload on, and is excused by a c
   with_server(() => {
     salon = open_salon()
     salon.close_only(["2027-03-02"])
-    replies = [1, 2, 3].map(night => salon.night(exporter.backup(night, book(1))))
+    replies = [1, 2, 3].map(night => salon.night(exporter.backup(night, numbers_on_day(1))))
     expect replies.map(it => it.text_at("verdict")) == ["trusted", "unchanged", "suspicious"]
     expect_warning(replies[2], "sameness", 0, 1)
   })
@@ -136,7 +137,7 @@ test "a change counts from the 257th byte from either end" with scenarios {
   (nth, is_from_start) = (each(256, 257), each(true, false))
   with_server(() => {
     salon = open_salon()
-    var file = dump(1, book(1))
+    var file = dump(1, numbers_on_day(1))
     _ = salon.night(file)
     file[if is_from_start { nth - 1 } else { file.size - nth }] ^= 1
     reply = salon.night(file)
@@ -153,7 +154,8 @@ test "sound backups are trusted every night, however they're written" with scena
   with_server(() => {
     salon = open_salon()
     for night in 1..=40 {
-      expect salon.night(exporter.backup(night, book(night))).text_at("verdict") == "trusted"
+      expect salon.night(exporter.backup(night, numbers_on_day(night))).text_at("verdict")
+        == "trusted"
     }
 
     if exporter.is_tar() {
@@ -165,7 +167,7 @@ test "sound backups are trusted every night, however they're written" with scena
 test "the same files are a repeat in a tar or a zip, whatever their names, folders and links"
     with scenarios {
   layout = TarLayout { format: each(tar_writer.Format.all) }
-  files = with_tables(book(1), 2)
+  files = with_tables(numbers_on_day(1), 2)
   rearranged: List<tar_writer.Entry> = [
     :folder("salon"),
     :symbolic_link("salon/latest"),
@@ -177,7 +179,8 @@ test "the same files are a repeat in a tar or a zip, whatever their names, folde
   with_server(() => {
     salon = open_salon()
     salon.close_only(["2027-03-02"])
-    expect salon.night(Exporter.gzipped_tar.backup(1, book(1))).text_at("verdict") == "trusted"
+    expect salon.night(Exporter.gzipped_tar.backup(1, numbers_on_day(1))).text_at("verdict")
+      == "trusted"
     expect salon.night(Packing { format: :zip(Layout {}) }.pack(2, files)).text_at("verdict")
       == "unchanged"
 
@@ -210,10 +213,10 @@ test "an archive of nothing is an empty file" with scenarios {
 test "a gzip that's cut short is damaged, and has shrunk to its own size" with scenarios {
   with_server(() => {
     salon = open_salon()
-    for night in 1..=5 { _ = salon.night(gzipped(night, book(night))) }
+    for night in 1..=5 { _ = salon.night(gzipped(night, numbers_on_day(night))) }
     expect salon.shown().int_at("limits.min_size") == 18_476
 
-    whole = gzipped(6, book(6))
+    whole = gzipped(6, numbers_on_day(6))
     cut = whole[..whole.size - 100]
     reply = salon.night(cut)
     expect_damaged(reply)
@@ -227,9 +230,9 @@ test "a gzip that's cut short is damaged, and has shrunk to its own size" with s
 test "a damaged archive is suspicious even as a first upload" with scenarios {
   var bad_photo = photo_zip(1)
   bad_photo[200_000] ^= 1
-  first_entry = copy Exporter.gnu_tar.backup(1, book(1))[..25_088]
+  first_entry = copy Exporter.gnu_tar.backup(1, numbers_on_day(1))[..25_088]
   file = each(
-    cut_short(gzipped(1, book(1)), 1),
+    cut_short(gzipped(1, numbers_on_day(1)), 1),
     bad_photo,
     copy first_entry,
     gzipped(1, first_entry),
@@ -244,7 +247,7 @@ test "a damaged archive is suspicious even as a first upload" with scenarios {
 
 // test/archives.sh sends the gzip that holds more than 1 GiB.
 test "a password, another method or a likeness to a zip isn't damage" with scenarios {
-  file = each(copy zip_with_password, copy zip_by_bzip2, concat(["PK,name\n", book(1)]))
+  file = each(copy zip_with_password, copy zip_by_bzip2, concat(["PK,name\n", numbers_on_day(1)]))
   with_server(() => {
     expect open_salon().night(file).text_at("verdict") == "trusted"
   })
@@ -580,8 +583,8 @@ test "a believable upload deletes the oldest file, and suspicious ones never do"
 test "one night's uploads don't push out the earlier nights" with scenarios {
   with_server(() => {
     salon = open_salon()
-    nightly = List.filled_by(5, at => expect_trusted(salon.night(book(at))))
-    flood = List.filled_by(40, at => expect_trusted(upload(salon.program, book(5 + at))))
+    nightly = List.filled_by(5, at => expect_trusted(salon.night(numbers_on_day(at))))
+    flood = List.filled_by(40, at => expect_trusted(upload(salon.program, numbers_on_day(5 + at))))
     kept = nightly + [flood[0]] + flood[10..]
     expect salon.trusted_ids() == kept
     expect salon.file(flood[1]).status() == 404 and salon.file(flood[9]).status() == 404
@@ -590,7 +593,7 @@ test "one night's uploads don't push out the earlier nights" with scenarios {
     start([])
     expect salon.trusted_ids() == kept
     for at, id in nightly + flood {
-      if kept.has(id) { expect salon.file(id).bytes() == book(at) }
+      if kept.has(id) { expect salon.file(id).bytes() == numbers_on_day(at) }
     }
   })
 }
@@ -598,7 +601,7 @@ test "one night's uploads don't push out the earlier nights" with scenarios {
 test "35 nights are kept, and nights without a trusted backup use up none of them" with scenarios {
   with_server(() => {
     var salon = open_salon()
-    ids = List.filled_by(40, at => expect_trusted(salon.night(book(at))))
+    ids = List.filled_by(40, at => expect_trusted(salon.night(numbers_on_day(at))))
     salon.log_in_again()
     expect salon.trusted_ids() == ids[5..]
 
@@ -609,7 +612,7 @@ test "35 nights are kept, and nights without a trusted backup use up none of the
 
     salon.log_in_again()
     expect salon.trusted_ids() == ids[5..]
-    next = expect_trusted(salon.night(book(40)))
+    next = expect_trusted(salon.night(numbers_on_day(40)))
     expect salon.trusted_ids() == ids[6..] + [next]
   })
 }
@@ -1474,15 +1477,12 @@ test "an alert that falls due while the disk is full isn't lost" with scenarios 
   })
 }
 
-// The first bytes of `seq 30000`.
-fn ledger(size: Size) -> List<u8> { copy numbers(1, 30_000)[..size] }
-
 fn Salon.ignored(self) -> Text { @shown().json_at("ignored_warnings") }
 
 test "a sender's ignored warnings are in order, and outlast a new calendar and a restart"
     with scenarios {
   with_server(() => {
-    salon = open_salon(in_paris, backup: ledger(100_000))
+    salon = open_salon(in_paris, backup: numbers_of_size(100_000))
     other = add_salon(salon.ann, salon.tess, in_paris)
     expect salon.ignored() == "[]"
 
@@ -1506,7 +1506,7 @@ test "a sender's ignored warnings are in order, and outlast a new calendar and a
 
 test "only a technician sets the ignored warnings, and only to kinds that may be" with scenarios {
   with_server(() => {
-    salon = open_salon(in_paris, backup: ledger(100_000))
+    salon = open_salon(in_paris, backup: numbers_of_size(100_000))
     salon.ignore(["sameness"])
     good = `{"kinds":["shrinkage"]}`
     expect salon.put_ignored(salon.ann, good).status() == 403
@@ -1526,9 +1526,9 @@ test "only a technician sets the ignored warnings, and only to kinds that may be
 
 test "an upload whose only warning is ignored is trusted, and makes no alert" with scenarios {
   with_alerts(() => {
-    salon = open_salon(in_paris, backup: ledger(100_000))
+    salon = open_salon(in_paris, backup: numbers_of_size(100_000))
     salon.ignore(["shrinkage"])
-    reply = salon.upload_on(2, ledger(60_000))
+    reply = salon.upload_on(2, numbers_of_size(60_000))
     expect reply.json_at("warnings") == "[]"
 
     shown = salon.shown()
@@ -1541,7 +1541,7 @@ test "an upload whose only warning is ignored is trusted, and makes no alert" wi
 
 test "a warning that isn't ignored is still given" with scenarios {
   with_server(() => {
-    salon = open_salon(in_paris, backup: ledger(100_000))
+    salon = open_salon(in_paris, backup: numbers_of_size(100_000))
     salon.ignore(["shrinkage"])
     expect_warning(salon.upload_on(2, noise(60_000)), "high_variety", 100, 54)
   })
@@ -1549,8 +1549,8 @@ test "a warning that isn't ignored is still given" with scenarios {
 
 test "ignoring a warning lifts none that was already given" with scenarios {
   with_alerts(() => {
-    salon = open_salon(in_paris, backup: ledger(100_000))
-    shrunken = salon.upload_on(2, ledger(60_000))
+    salon = open_salon(in_paris, backup: numbers_of_size(100_000))
+    shrunken = salon.upload_on(2, numbers_of_size(60_000))
     expect_warning(shrunken, "shrinkage", 60_000, 70_000)
     listed = salon.listed().body
 
@@ -1560,7 +1560,10 @@ test "ignoring a warning lifts none that was already given" with scenarios {
     salon.expect_status("suspicious", 0)
     wait(1m)
 
-    _ = salon.expect_alert("ok", () => _ = expect_trusted(salon.upload_on(3, ledger(61_000))))
+    _ = salon.expect_alert(
+      "ok",
+      () => _ = expect_trusted(salon.upload_on(3, numbers_of_size(61_000))),
+    )
     expect statuses_of(Peers.tries) == ["suspicious", "ok"]
   })
 }
@@ -1599,33 +1602,33 @@ test "with every kind ignored, an empty, halved, repeated or damaged file is sti
     salon = open_salon(in_paris)
     salon.ignore(every_ignorable)
     expect_warning(salon.upload_on(1, ""), "shrinkage", 0, 1)
-    _ = expect_trusted(upload(salon.program, ledger(100_000)))
+    _ = expect_trusted(upload(salon.program, numbers_of_size(100_000)))
 
     expect_warning(salon.upload_on(2, gzipped(2, "")), "shrinkage", 0, 70_000)
-    expect_warning(upload(salon.program, ledger(50_000)), "shrinkage", 50_000, 70_000)
-    expect_exact_repeat(upload(salon.program, gzipped(2, ledger(100_000))))
+    expect_warning(upload(salon.program, numbers_of_size(50_000)), "shrinkage", 50_000, 70_000)
+    expect_exact_repeat(upload(salon.program, gzipped(2, numbers_of_size(100_000))))
     expect_damaged(upload(salon.program, cut_short(gzipped(2, noise(60_000)))))
-    believed = expect_trusted(upload(salon.program, ledger(50_001)))
+    believed = expect_trusted(upload(salon.program, numbers_of_size(50_001)))
 
     // The first backup still counts, though it's no longer the latest.
-    expect_exact_repeat(salon.upload_on(3, ledger(100_000)))
-    halved = upload(salon.program, ledger(45_000))
+    expect_exact_repeat(salon.upload_on(3, numbers_of_size(100_000)))
+    halved = upload(salon.program, numbers_of_size(45_000))
     expect_warning(halved, "shrinkage", 45_000, 50_001)
     expect salon.shown().text_at("last_believable.id") == believed
 
     expect salon.accept(salon.tess, halved.text_at("id")).status() == 200
-    _ = expect_trusted(salon.upload_on(4, ledger(25_000)))
+    _ = expect_trusted(salon.upload_on(4, numbers_of_size(25_000)))
   })
 }
 
 test "an upload is judged by the list as it is when it's stored" with scenarios {
   is_ignored_later = each(true, false)
   with_server(() => {
-    salon = open_salon(in_paris, backup: ledger(100_000))
+    salon = open_salon(in_paris, backup: numbers_of_size(100_000))
     if not is_ignored_later { salon.ignore(["shrinkage"]) }
     move_to(paris(2, "22:00"))
     (reply, _) = tasks.all(
-      () => upload(salon.program.with_slow_body(10s), ledger(60_000)),
+      () => upload(salon.program.with_slow_body(10s), numbers_of_size(60_000)),
       () => {
         wait(5s)
         salon.ignore(if is_ignored_later { ["shrinkage"] } else { [] })
@@ -1638,12 +1641,12 @@ test "an upload is judged by the list as it is when it's stored" with scenarios 
 
 test "when a list, an upload and a calendar come at the same time, none is lost" with scenarios {
   with_server(() => {
-    salon = open_salon(in_paris, backup: ledger(100_000))
+    salon = open_salon(in_paris, backup: numbers_of_size(100_000))
     move_to(paris(2, "22:00"))
     [listed, uploaded, _] = simulate(only: [], () => {
       tasks.map_index(3, at => match at {
         0 => salon.put_ignored(salon.tess, `{"kinds":["shrinkage"]}`)
-        1 => upload(salon.program, ledger(60_000))
+        1 => upload(salon.program, numbers_of_size(60_000))
         else => salon.set_calendar(Schedule { ..in_paris, max_missed_nights: 2 })
       })
     }) else panic("three calls were made")
@@ -1654,7 +1657,7 @@ test "when a list, an upload and a calendar come at the same time, none is lost"
 
     expect salon.ignored() == `["shrinkage"]`
     expect salon.shown().int_at("calendar.max_missed_nights") == 2
-    expect salon.file(uploaded.text_at("id")).bytes() == ledger(60_000)
+    expect salon.file(uploaded.text_at("id")).bytes() == numbers_of_size(60_000)
   })
 }
 

@@ -124,7 +124,7 @@ pub fn Packing.harm(self, take file: List<u8>, harm: Harm) -> List<u8> {
   file
 }
 
-// What real appointment programs do to a night's book: whether they write the time at its ends,
+// What real appointment programs do to a night's data: whether they write the time at its ends,
 // how many tables they add, and how they pack it all.
 pub table Exporter | is_dumped: Bool | tables: Size | format: Format? {
   dump             | true            | 0            | none
@@ -139,8 +139,8 @@ pub table Exporter | is_dumped: Bool | tables: Size | format: Format? {
 
 pub fn Exporter.is_tar(self) -> Bool { @format is some(:tar(_) | :gzipped_tar(_, _, _)) }
 
-pub fn Exporter.backup(self, night: Int, book: [u8]) -> List<u8> {
-  written = if @is_dumped { dump(night, book) } else { copy book }
+pub fn Exporter.backup(self, night: Int, contents: [u8]) -> List<u8> {
+  written = if @is_dumped { dump(night, contents) } else { copy contents }
   format = @format else return written
   Packing { format }.pack(night, with_tables(written, @tables))
 }

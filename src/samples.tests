@@ -11,7 +11,7 @@ import ./zip_writer { zipped }
 
 const services = ["cut", "color", "blow-dry", "perm", "beard trim"]
 
-// The salon's export after this many open days, each of which adds 20 bookings at the end.
+// A salon's bookings in CSV after this many open days, each of which adds 20 bookings at the end.
 pub fn bookings(days: Int, seed: u64 = 1) -> List<u8> {
   var rng = random.new(seed), text = "id,client,phone,service,cents\n"
   for id in 0..days * 20 {
@@ -40,8 +40,11 @@ pub fn numbers(first: Int, last: Int) -> List<u8> {
   text.into_bytes()
 }
 
-// A plainer export than `bookings`, to which each day adds 100 lines.
-pub fn book(day: Int) -> List<u8> { numbers(1, 5_000 + 100 * day) }
+// A file that's plainer than `bookings`, to which each day adds 100 numbers.
+pub fn numbers_on_day(day: Int) -> List<u8> { numbers(1, 5_000 + 100 * day) }
+
+// The first bytes of `seq 30000`.
+pub fn numbers_of_size(size: Size) -> List<u8> { copy numbers(1, 30_000)[..size] }
 
 // A book in indented JSON, with a record for each slot. Mrs Smith has one, and the others are free.
 pub fn json_book(slots: Size, booked: Int) -> List<u8> {
@@ -119,21 +122,21 @@ pub fn tables(day: Int) -> List<List<u8>> {
   List.filled_by(8, at => numbers(100_000 * (at + 1), 100_000 * (at + 1) + 1_000 + 100 * day))
 }
 
-// The book, and then this many tables that never change.
-pub fn with_tables(book: [u8], count: Size) -> List<List<u8>> {
-  [copy book] + List.filled_by(count, at => numbers(1_000 * (at + 1), 1_000 * (at + 1) + 999))
+// The main file, and then this many tables that never change.
+pub fn with_tables(main_file: [u8], count: Size) -> List<List<u8>> {
+  [copy main_file] + List.filled_by(count, at => numbers(1_000 * (at + 1), 1_000 * (at + 1) + 999))
 }
 
 // A zip that's mostly pictures, so that its own bytes look much like its contents.
 pub fn photo_zip(night: Int) -> List<u8> {
   photos = List.filled_by(10, at => ("photo{at}.jpg", noise(50_000, u64(at))))
-  zipped(time_of(night), [("bookings.csv", book(night))] + photos)
+  zipped(time_of(night), [("bookings.csv", numbers_on_day(night))] + photos)
 }
 
 // What a full disk leaves of a file.
 pub fn cut_short(file: [u8], lost: Size = 100) -> List<u8> { copy file[..file.size - lost] }
 
-// Info-ZIP and Python made these, from `with_tables(book(1), 2)`.
+// Info-ZIP and Python made these, from `with_tables(numbers_on_day(1), 2)`.
 pub const zip_with_password: [u8] = embed "sample_zips/book_password.zip"
 pub const zip_by_bzip2: [u8] = embed "sample_zips/book_bzip2.zip"
 

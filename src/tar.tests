@@ -8,7 +8,8 @@ import ./tar_writer { TarLayout, pax_record, tarred, with_header, write_field, z
 
 with Fs, Disk, FileInfo, FileControl = FakeDisk.new()
 
-fn unpacked(bytes: [u8]) -> List<u8>? {
+// The files' bytes, joined, or none if the tar is damaged.
+fn untarred(bytes: [u8]) -> List<u8>? {
   file = file_changes.create_unnamed(".")
   file.add(bytes)
   var input = Input.plain(file, Span { at: 0, size: bytes.size }), contents = List<u8>()
@@ -30,15 +31,15 @@ const gzipped_tars = embed "sample_tars/"
 
 test "another program's tars are unpacked" {
   tar = gzip.decompress(gzipped_tars[each(0..gzipped_tars.size)].1, max_output: 1 << 20)
-  expect is_header(tar[..block_size]) and unpacked(tar) == numbers(1, 200)
+  expect is_header(tar[..block_size]) and untarred(tar) == numbers(1, 200)
 }
 
 test "a file may end anywhere in a block or a chunk" {
   contents = noise(each(0, 1, 511, 512, 513, 65_023, 65_024, 65_025, 200_000))
-  expect unpacked(tar_of(contents)) == contents
+  expect untarred(tar_of(contents)) == contents
 }
 
-test "a file of zeros doesn't end the tar" { expect unpacked(tar_of(zeros(2_048))) == zeros(2_048) }
+test "a file of zeros doesn't end the tar" { expect untarred(tar_of(zeros(2_048))) == zeros(2_048) }
 
 test "a tar is whole only with both of its closing blocks" (
   packing: Packing,
@@ -46,15 +47,15 @@ test "a tar is whole only with both of its closing blocks" (
   cut: Size,
 ) {
   tar = packing.as_tar(TarLayout { ..layout, is_padded: false }).pack(1, [copy "bookings".bytes])
-  expect unpacked(tar[..cut % tar.size]) is none and unpacked(tar[..tar.size - 1]) is none
-  for size in 0..tar.size by block_size { expect unpacked(tar[..size]) is none }
-  expect unpacked(tar) == copy "bookings".bytes
+  expect untarred(tar[..cut % tar.size]) is none and untarred(tar[..tar.size - 1]) is none
+  for size in 0..tar.size by block_size { expect untarred(tar[..size]) is none }
+  expect untarred(tar) == copy "bookings".bytes
 }
 
 test "a header that has become zeros doesn't hide the entries after it" {
   var tar = tarred(time_of(1), [:file("a", [1]), :file("b", [2]), :file("c", [3])])
   for at in 1_024..each(1_536, 2_048) { tar[at] = 0 }
-  expect unpacked(tar) is none
+  expect untarred(tar) is none
 }
 
 test "a header's checksum covers all of it" {
@@ -64,7 +65,7 @@ test "a header's checksum covers all of it" {
     changed[at] ^= 1
 
     // The last byte of the checksum's own field is just a space.
-    if at != 155 { expect unpacked(changed) is none }
+    if at != 155 { expect untarred(changed) is none }
   }
 }
 
@@ -72,19 +73,19 @@ test "a checksum may be a sum of signed bytes" {
   var tar = tarred(time_of(1), [:file("é", [1])])
   unsigned = tar[148..154].parse_digits(8) else panic("it's in octal")
   tar[148..154].copy_from((unsigned - 2 * 256).to_radix(8, 6))
-  expect unpacked(tar) == [1]
+  expect untarred(tar) == [1]
 }
 
 test "old and unknown kinds of entry are regular files" {
   var tar = tar_of("bookings")
   write_field(edit tar, kind_at, [each(0, '7', 'Z')])
-  expect unpacked(tar) == copy "bookings".bytes
+  expect untarred(tar) == copy "bookings".bytes
 }
 
 test "a folder or a link has no data, even if it states a size" {
   var tar = tarred(time_of(1), [each(:folder("a"), :hard_link("a")), :file("b", [2])])
   write_field(edit tar, 124, "00000010000")
-  expect unpacked(tar) == [2]
+  expect untarred(tar) == [2]
 }
 
 test "a size that's wrong or makes no sense is damage" {
@@ -96,11 +97,11 @@ test "a size that's wrong or makes no sense is damage" {
     concat([[0x80], List.filled(11, u8(0xFF))]),
   )
   write_field(edit tar, 124, size)
-  expect unpacked(tar) is none
+  expect untarred(tar) is none
 }
 
 fn after_records(records: Str) -> List<u8>? {
-  unpacked(with_header(time_of(1), 'x', records, :pax) + tar_of("bookings"))
+  untarred(with_header(time_of(1), 'x', records, :pax) + tar_of("bookings"))
 }
 
 test "a pax record may be long, and its value can't pass for another record" {
@@ -131,7 +132,7 @@ fn sparse_database() -> List<u8> {
 test "a sparse file has its holes" {
   gzipped = gzipped_sparse_tars[each(0..gzipped_sparse_tars.size)].1
   tar = gzip.decompress(gzipped, max_output: 1 << 20)
-  expect tar.size < 200_000 and unpacked(tar) == sparse_database() + numbers(1, 200)
+  expect tar.size < 200_000 and untarred(tar) == sparse_database() + numbers(1, 200)
 }
 
 fn with_map(real_size: Size, map: Str) -> List<u8>? {

@@ -2,7 +2,7 @@
 import server/scenarios { Reply }
 import ../packings { Exporter, Harm, Packing, folder_packings }
 import ../samples {
-  book, cut_short, noise, numbers, photo_zip, shuffled, tables, time_of, with_tables,
+  cut_short, noise, numbers, numbers_on_day, photo_zip, shuffled, tables, time_of, with_tables,
 }
 import ../zip_writer { Layout, zipped }
 import ./salon {
@@ -27,7 +27,8 @@ fn Salon.expect_good_copies_stay(edit self, files: [List<u8>], expect_bad: fn(Re
 
 test "a frozen backup with a fresh date pushes out no good copy" with scenarios {
   exporter = each(Exporter.all)
-  files = List.filled_by(40, at => exporter.backup(at + 1, book(min(at + 1, good_nights))))
+  files =
+    List.filled_by(40, at => exporter.backup(at + 1, numbers_on_day(min(at + 1, good_nights))))
   with_server(() => {
     var salon = open_salon()
     salon.expect_good_copies_stay(files, expect_exact_repeat)
