@@ -13,13 +13,13 @@ import server/scenarios {
   run_command, set_disk_fault, set_peer, set_peer_deadline, start, wait,
 }
 import server/two_worlds
-import ./calendar { AllowedNights, Weekday }
 import ./packings { Exporter, FolderChoice, Harm, Packing, folder_packings }
 import ./samples {
   Fault, bookings, cut_short, dump, gzipped, json_book, noise, numbers, numbers_of_size,
   numbers_on_day, photo_zip, shuffled, small_backup, stamped, tables, time_of, with_tables,
   zip_by_bzip2, zip_with_password,
 }
+import ./scenes/pager { Pager, alert_url, expect_alert, statuses_of, statuses_told, with_alerts }
 import ./scenes/salon {
   Salon, Schedule, add_salon, closed_on_sundays, expect_damaged, expect_exact_repeat,
   expect_first_warning, expect_trusted, expect_warning, followed_by, in_paris, log_in, missed,
@@ -354,110 +354,6 @@ test "just the damaged archives are warned of, unless the last believable backup
       expect salon.file(id).bytes() == file
     }
   })
-}
-
-type Recent = Int where 1 <= it <= 3
-
-type Event =
-  | sends(Fault?, is_closed: Bool)
-  | accepts(nth_newest: Recent)
-  | clock_goes_back
-  | power_fails
-
-type Events = List<Event> where it.size <= 10
-
-// What its receipt said of an upload.
-data Told { id: Text, verdict: Text, warnings: Text, is_empty: Bool, sent_at: Int }
-
-// The proofs take a greater id to mean a later upload. This goes by the order of sending.
-test "the status, the list and each acceptance follow from the receipts" (events: Events)
-    with scenarios {
-  with_server(() => {
-    salon = open_salon(closed_on_sundays)
-    var told = List<Told>(), closed_weekdays: List<Weekday> = [:sunday]
-    for at, event in events {
-      match event {
-        :sends(fault, is_closed) => {
-          closed_weekdays = Weekday.all.filter(_ => is_closed)
-          closed = closed_weekdays.map(it => it.name)
-          calendar = json.object().put("time_zone", "UTC").put("closed_weekdays", closed)
-          expect salon.ann.put("{salon.path}/calendar", calendar.finish()).status() == 200
-          sent_at = checkpoint().at
-          reply = salon.night(small_backup(at + 1, fault))
-          (id, verdict) = (reply.text_at("id"), reply.text_at("verdict"))
-          if verdict == "unchanged" { told.retain(it => it.verdict != "unchanged") }
-          told.push(Told {
-            id,
-            verdict,
-            warnings: reply.json_at("warnings"),
-            is_empty: fault == :empty,
-            sent_at,
-          })
-        }
-        :accepts(nth_newest) => if Size.of(told.size - nth_newest) is some(chosen) {
-          reply = salon.accept(salon.tess, told[chosen].id)
-          if why_refused(told, chosen) is some(code) {
-            expect reply.status() == 409 and reply.text_at("error") == code
-          } else {
-            expect reply.status() == 200
-            told[chosen] = Told { ..told[chosen], verdict: "trusted", warnings: "[]" }
-          }
-        }
-        :clock_goes_back => move_clock(-36h)
-        :power_fails => {
-          power_loss()
-          start([])
-        }
-      }
-
-      expect_shown(salon, told, closed_weekdays)
-    }
-  })
-}
-
-fn why_refused(told: [Told], chosen: Size) -> Text? {
-  if told[chosen].verdict != "suspicious" { return "not_suspicious" }
-  if told[chosen].is_empty { return "empty" }
-  if told[chosen..].any(it => it.verdict == "trusted") { "superseded" } else { none }
-}
-
-// The night that a time in milliseconds is in, by UTC. Night 0 follows Monday 2027-03-01.
-fn night_at(ms: Int) -> Int { (ms - 1_803_902_400_000).floor_div(day.ms()) }
-
-fn expect_shown(salon: Salon, told: [Told], closed_weekdays: [Weekday]) {
-  // The sender was added on Monday morning, which is in night -1.
-  since = told.last_where(it => it.verdict == "trusted").map(it => night_at(it.sent_at)) else -1
-  var count = 0
-  for night in since + 1..night_at(checkpoint().at) {
-    if not closed_weekdays.has(Weekday.all[night.floor_mod(7)]) { count += 1 }
-  }
-
-  shown = salon.shown()
-  decisive = told.last_where(it => it.verdict != "unchanged")
-  warnings = decisive?.warnings else "[]"
-  expect shown.int_at("missed_nights") == count
-  expect shown.json_at("warnings")
-    == if count > 0 { followed_by(warnings, missed(count)) } else { warnings }
-  expect shown.text_at("status") == match decisive?.verdict {
-    some("suspicious") => "suspicious"
-    _ if count > 0 => "overdue"
-    none => "no_backup_yet"
-    some(_) => "ok"
-  }
-
-  if told.last_where(it => it.verdict == "trusted") is some(believed) {
-    expect shown.text_at("last_believable.id") == believed.id
-  } else {
-    expect shown.json_at("last_believable") == "null"
-  }
-
-  listed = salon.listed()
-  expect listed.int_at("uploads.size") == told.size
-  for at, it in told.reversed() {
-    expect listed.text_at("uploads.{at}.id") == it.id
-    expect listed.text_at("uploads.{at}.verdict") == it.verdict
-    expect listed.json_at("uploads.{at}.warnings") == it.warnings
-  }
 }
 
 test "a warning states the measurement and the limit" with scenarios {
@@ -1069,57 +965,7 @@ test "the short list has just the senders that need attention, in full pages" wi
   })
 }
 
-// The address that alerts go to. It refuses those that mention `refuses`.
-shared type Pager {
-  tries: List<PeerRequest> = [],
-  taken: List<PeerRequest> = [],
-  refuses: Text? = none,
-}
-
-Pager is Peers {
-  fn respond(edit self, request: PeerRequest) -> FakeResponse {
-    expect request.peer == "pager" and request.route == ["POST", "hooks", "backups"]
-    expect request.query.get("for") == "tess"
-    expect request.header("content-type") == "application/json"
-
-    // An id is one alert's alone.
-    expect @tries.all(
-      it => (it.text_at("id") == request.text_at("id")) == (it.body == request.body)
-    )
-    @tries.push(request)
-    if @refuses is some(word) and request.body.contains(word) {
-      return FakeResponse { status: 500 }
-    }
-
-    @taken.push(request)
-    FakeResponse { status: 204 }
-  }
-}
-
 with Peers = Pager {}
-
-fn alert_url() -> Text { "ALERT_URL={peer_address("pager")}/hooks/backups?for=tess" }
-
-fn with_alerts(scene: fn()) {
-  scenarios.run(main, settings: technician_login + [alert_url()[..]], scene)
-}
-
-fn statuses_of(alerts: [PeerRequest]) -> List<Text> {
-  alerts.map(it => it.text_at("sender.status"))
-}
-
-// The address gets one more alert within a minute, which shows the sender as it is now.
-fn Salon.expect_alert(self, status: Str, cause: fn()) -> PeerRequest {
-  earlier = Peers.taken.size
-  cause()
-  expect becomes_true(1m, () => Peers.taken.size > earlier)
-  wait(1s)
-  expect statuses_of(Peers.taken[earlier..]) == [status]
-
-  alert = Peers.taken[earlier]
-  expect json.parse(alert.body).at("sender").json() == @shown().body
-  alert
-}
 
 test "an upload, an acceptance or a calendar that changes the status makes one alert"
     with scenarios {
@@ -1127,7 +973,7 @@ test "an upload, an acceptance or a calendar that changes the status makes one a
     salon = open_salon(in_paris, friday, bookings(30))
     move_to(paris(6, "22:00"))
     cut = cut_short(gzipped(6, bookings(2)))
-    alert = salon.expect_alert("suspicious", () => _ = upload(salon.program, cut))
+    alert = expect_alert(salon, "suspicious", () => _ = upload(salon.program, cut))
     shown = salon.shown()
     expect alert.text_at("owner") == "ann"
     messages =
@@ -1139,11 +985,11 @@ test "an upload, an acceptance or a calendar that changes the status makes one a
       """
 
     second = upload(salon.program, bookings(2)).text_at("id")
-    _ = salon.expect_alert("ok", () => _ = salon.accept(salon.tess, second))
+    _ = expect_alert(salon, "ok", () => _ = salon.accept(salon.tess, second))
 
     _ = salon.set_calendar(Schedule { ..in_paris, max_missed_nights: 1 })
     move_to(paris(9, "13:00"))
-    _ = salon.expect_alert("overdue", () => _ = salon.set_calendar(in_paris))
+    _ = expect_alert(salon, "overdue", () => _ = salon.set_calendar(in_paris))
     expect statuses_of(Peers.tries) == ["suspicious", "ok", "overdue"]
   })
 }
@@ -1181,7 +1027,7 @@ test "time alone makes an alert, and a restart makes no more" with scenarios {
     salon = open_salon(in_paris, friday, bookings(30))
     move_to(paris(7, "11:58"))
     wait(119s)
-    alert = salon.expect_alert("overdue", () => {})
+    alert = expect_alert(salon, "overdue", () => {})
     expect alert.text_at("text").contains(alert.text_at("sender.warnings.0.message"))
     expect alert.text_at("text").contains("2027-03-05")
 
@@ -1189,7 +1035,7 @@ test "time alone makes an alert, and a restart makes no more" with scenarios {
     start([])
     wait(day)
     move_to(paris(9, "22:00"))
-    _ = salon.expect_alert("ok", () => _ = upload(salon.program, bookings(31)))
+    _ = expect_alert(salon, "ok", () => _ = upload(salon.program, bookings(31)))
     expect statuses_of(Peers.tries) == ["overdue", "ok"]
   })
 }
@@ -1208,9 +1054,9 @@ test "a sender that's overdue for only a moment makes both alerts" with scenario
 test "a first backup makes no alert, even after one that said there was none" with scenarios {
   with_alerts(() => {
     salon = open_salon(in_paris)
-    alert = salon.expect_alert("overdue", () => move_to(paris(2, "12:00")))
+    alert = expect_alert(salon, "overdue", () => move_to(paris(2, "12:00")))
     expect alert.text_at("text").ends_with("There is no believable backup.")
-    _ = salon.expect_alert("no_backup_yet", () => move_to(paris(2, "11:00")))
+    _ = expect_alert(salon, "no_backup_yet", () => move_to(paris(2, "11:00")))
 
     _ = expect_trusted(upload(salon.program, bookings(5)))
     start([])
@@ -1225,7 +1071,7 @@ test "after a time without the setting, each sender gets one alert if it's due a
     [mended, relapsed, broken, recovered, _silent] =
       List.filled_by(5, _ => add_salon(ann, tess, in_paris)) else panic("there are five")
     for salon in [mended, relapsed] {
-      _ = salon.expect_alert("suspicious", () => _ = upload(salon.program, ""))
+      _ = expect_alert(salon, "suspicious", () => _ = upload(salon.program, ""))
     }
 
     start(["ALERT_URL="])
@@ -1323,7 +1169,7 @@ test "a sender's newest 20 alerts wait, and hold up no other sender's" with scen
     }
 
     other = add_salon(salon.ann, salon.tess, in_paris)
-    _ = other.expect_alert("suspicious", () => _ = upload(other.program, ""))
+    _ = expect_alert(other, "suspicious", () => _ = upload(other.program, ""))
 
     Peers.refuses = none
     wait(1m)
@@ -1360,20 +1206,13 @@ test "an alert holds no key, token or bytes of a backup" with scenarios {
     key = salon.tess.post("{salon.path}/key", "\{}").text_at("key")
     program = as_user("program").with_header("authorization", "Bearer {key}")
     _ = expect_trusted(upload(program, "Mrs Dupont at ten, Mr Martin at two"))
-    _ = salon.expect_alert("suspicious", () => _ = upload(program, "Mrs Dupont"))
+    _ = expect_alert(salon, "suspicious", () => _ = upload(program, "Mrs Dupont"))
 
     expect since.places_reached("appointments") == [:peer("pager")]
     for secret in [key, joined.text_at("token"), "Mrs Dupont"] {
       expect since.places_reached(secret).is_empty()
     }
   })
-}
-
-// The statuses that the address has been told of, once it has dropped repeats by their ids.
-fn statuses_told(salon: Salon) -> List<Text> {
-  var told = Peers.taken.filter(it => salon.path.ends_with(it.text_at("sender.id")))
-  told.dedup_by(it => it.text_at("id"))
-  statuses_of(told)
 }
 
 test "uploads, an acceptance and a calendar at the same time leave the last alert true"
@@ -1415,53 +1254,6 @@ test "whatever fails, each change of status that was saved is told, in order" wi
     wait(2m)
     expect statuses_told(salon)
       == if was_saved { ["overdue", "suspicious", "ok"] } else { ["overdue", "ok"] }
-  })
-}
-
-type Hours = Int where -30 <= it <= 80
-
-type Happening =
-  | sends(Fault?)
-  | accepts_newest
-  | allows(AllowedNights)
-  | clock_moves(Hours)
-  | power_fails
-  | address_is_down(Bool)
-
-type Happenings = List<Happening> where it.size <= 10
-
-test "the address is told of each change of status, but for the first backup" (
-  happenings: Happenings,
-) with scenarios {
-  with_alerts(() => {
-    salon = open_salon(closed_on_sundays)
-    var newest = "none", status = "no_backup_yet", changes = List<Text>()
-    for at, happening in happenings {
-      match happening {
-        :sends(fault) => newest = upload(salon.program, small_backup(at + 1, fault)).text_at("id")
-        :accepts_newest => _ = salon.accept(salon.tess, newest)
-        :allows(nights) => {
-          allowing = json.object().put("time_zone", "UTC").put("max_missed_nights", nights)
-          expect salon.ann.put("{salon.path}/calendar", allowing.finish()).status() == 200
-        }
-        :clock_moves(hours) => move_clock(1h * hours)
-        :power_fails => {
-          power_loss()
-          start([])
-        }
-        :address_is_down(is_down) => set_peer("pager", if is_down { :down } else { :ok })
-      }
-
-      wait(30s)
-      shown = salon.shown().text_at("status")
-      if shown != status and (status, shown) != ("no_backup_yet", "ok") { changes.push(shown) }
-      status = shown
-    }
-
-    set_peer("pager", :ok)
-    _ = becomes_true(15m, () => statuses_told(salon).size >= changes.size)
-    wait(30s)
-    expect statuses_told(salon) == changes
   })
 }
 
@@ -1560,7 +1352,8 @@ test "ignoring a warning lifts none that was already given" with scenarios {
     salon.expect_status("suspicious", 0)
     wait(1m)
 
-    _ = salon.expect_alert(
+    _ = expect_alert(
+      salon,
       "ok",
       () => _ = expect_trusted(salon.upload_on(3, numbers_of_size(61_000))),
     )
