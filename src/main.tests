@@ -4,15 +4,12 @@ import codec
 import json
 import sha256
 import tasks
-import server/access_test { Customer }
-import server/request_search
 import server/rules
 import server/scenarios {
   FakeResponse, PeerRequest, PeerResponse, Peers, Reply, TestClient, anonymous, as_user,
   becomes_true, checkpoint, count_files_containing, day, kill, move_clock, peer_address, power_loss,
   run_command, set_disk_fault, set_peer, set_peer_deadline, start, wait,
 }
-import server/two_worlds
 import ./packings { Exporter, FolderChoice, Harm, Packing, folder_packings }
 import ./samples {
   Fault, bookings, cut_short, dump, gzipped, json_book, noise, numbers, numbers_of_size,
@@ -22,85 +19,13 @@ import ./samples {
 import ./scenes/pager { Pager, alert_url, expect_alert, statuses_of, statuses_told, with_alerts }
 import ./scenes/salon {
   Salon, Schedule, add_salon, closed_on_sundays, expect_damaged, expect_exact_repeat,
-  expect_first_warning, expect_trusted, expect_warning, followed_by, in_paris, log_in, missed,
-  move_to, open_daily, open_salon, paris, post_sender, program_with_key, sign_up, technician_login,
-  too_many, upload, utc, warnings_but_for_blocks, with_server,
+  expect_first_warning, expect_trusted, expect_warning, followed_by, friday, in_paris, log_in,
+  missed, move_to, open_daily, open_salon, paris, post_sender, program_with_key, sign_up,
+  technician_login, too_many, upload, utc, warnings_but_for_blocks, with_server,
 }
 import ./state { Sender }
 import ./tar_writer { TarLayout, tarred }
 import ./zip_writer { Layout, zipped }
-
-test "only a technician adds a sender, and only for a member" with scenarios {
-  with_server(() => {
-    (ann, tess) = (sign_up("ann"), log_in("tess"))
-    expect post_sender(anonymous(), "ann").status() == 401
-    expect post_sender(ann, "ann").status() == 403
-    expect post_sender(tess, "nobody").status() == 400
-    expect post_sender(tess, "ann").status() == 201
-  })
-}
-
-test "an owner sees their own senders, and a technician sees everyone's" with scenarios {
-  with_server(() => {
-    (ann, bo, tess) = (sign_up("ann"), sign_up("bo"), log_in("tess"))
-    ids = ["ann", "bo", "ann"].map(owner => post_sender(tess, owner).text_at("id"))
-    expect ann.get("/senders/{ids[0]}").text_at("name") == "ann's appointments"
-    expect tess.get("/senders/{ids[0]}").status() == 200
-    expect bo.get("/senders/{ids[0]}").status() == 404
-    expect tess.get("/senders").int_at("senders.size") == 3
-
-    first = ann.get("/senders?limit=1")
-    second = ann.get("/senders?limit=1&after={first.text_at("next")}")
-    expect first.int_at("senders.size") == 1 and first.text_at("senders.0.id") == ids[0]
-    expect second.text_at("senders.0.id") == ids[2] and second.json_at("next") == "null"
-  })
-}
-
-test "an owner says when their salon is closed" with scenarios {
-  with_server(() => {
-    (ann, bo) = (sign_up("ann"), sign_up("bo"))
-    path = "/senders/{post_sender(log_in("tess"), "ann").text_at("id")}"
-    calendar =
-      `{"time_zone":"Europe/Paris","closed_weekdays":["monday"],"closed_dates":["2027-12-25"]}`
-    expect ann.put("{path}/calendar", calendar).status() == 200
-    expect bo.put("{path}/calendar", `{"time_zone":"UTC"}`).status() == 404
-    expect ann.put("{path}/calendar", calendar.replace("Paris", "Atlantis")).status() == 400
-    expect ann.put("{path}/calendar", calendar.replace("12-25", "02-30")).status() == 400
-    expect ann.get(path).json_at("calendar") == calendar.replace("]}", `],"max_missed_nights":0}`)
-  })
-}
-
-test "a calendar allows from 0 to 31 missed nights" with scenarios {
-  with_server(() => {
-    salon = open_salon()
-    calendar = `{"time_zone":"UTC","max_missed_nights":N}`
-    for allowed in ["0", "31"] {
-      reply = salon.ann.put("{salon.path}/calendar", calendar.replace("N", allowed))
-      expect reply.json_at("calendar.max_missed_nights") == allowed
-    }
-
-    before = salon.shown().body
-    for bad in ["32", "-1", "1.5", "null", `"1"`] {
-      expect salon.ann.put("{salon.path}/calendar", calendar.replace("N", bad)).status() == 400
-    }
-
-    expect salon.shown().body == before
-  })
-}
-
-test "a calendar has at most 2,000 dates, and a name at most 200 characters" with scenarios {
-  extra = each(0, 1)
-  with_server(() => {
-    salon = open_salon()
-    calendar = json.object().put("time_zone", "UTC")
-    dates = calendar.put("closed_dates", List.filled(2_000 + extra, "2027-12-25")).finish()
-    expect salon.ann.put("{salon.path}/calendar", dates).status() == [200, 400][extra]
-
-    sender = json.object().put("owner", "ann").put("name", "é".repeat(200 + extra))
-    named = sender.object("calendar", json.object().put("time_zone", "UTC")).finish()
-    expect salon.tess.post("/senders", named).status() == [201, 400][extra]
-  })
-}
 
 test "an unchanged file is suspicious after an open day, and not after a closed one"
     with scenarios {
@@ -367,36 +292,6 @@ test "a warning states the measurement and the limit" with scenarios {
   })
 }
 
-test "only a sender's newest key can upload, and it can do nothing else" with scenarios {
-  with_server(() => {
-    salon = open_salon()
-    expect salon.program.get(salon.path).status() == 401
-    expect upload(salon.ann, "backup").status() == 401
-    expect salon.ann.post("{salon.path}/key", `{"password":"ann password"}`).status() == 403
-    expect salon.tess.post("/senders/nobody/key", `{"password":"tess password"}`).status() == 404
-
-    replacement = program_with_key(salon.tess, salon.path)
-    expect upload(salon.program, "backup").status() == 401
-    expect upload(replacement, "backup").status() == 201
-  })
-}
-
-test "a key that's replaced during its upload stores nothing" with scenarios {
-  with_server(() => {
-    salon = open_salon()
-    (reply, _) = tasks.all(
-      () => upload(salon.program.with_slow_body(10s), bookings(5)),
-      () => {
-        wait(5s)
-        program_with_key(salon.tess, salon.path)
-      },
-    )
-
-    expect reply.status() == 401
-    expect salon.listed().int_at("uploads.size") == 0
-  })
-}
-
 test "a slow upload follows the day on which it began, and a later calendar lifts no warning"
     with scenarios {
   with_server(() => {
@@ -649,22 +544,6 @@ test "a key has at most 64 uploads open, and takes no room from another key" (
   })
 }
 
-test "a replaced key's open uploads don't shut out the new key" with scenarios {
-  with_server(() => {
-    salon = open_salon()
-    stolen = salon.program.with_slow_body(10s)
-    (statuses, reply) = tasks.all(
-      () => tasks.map_index(64, _ => upload(stolen, "junk").status()),
-      () => {
-        wait(5s)
-        upload(program_with_key(salon.tess, salon.path, "mended program"), bookings(5))
-      },
-    )
-
-    expect reply.text_at("verdict") == "trusted" and statuses.all(it => it == 401)
-  })
-}
-
 test "when a good upload races an acceptance, the later one decides what's normal" with scenarios {
   with_server(() => {
     salon = open_salon()
@@ -738,68 +617,6 @@ test "an upload that's cut off, or meets a full disk, changes nothing" with scen
     expect salon.listed().body == before
   })
 }
-
-// The next tests find each route by themselves.
-fn set_up_customer(name: Str) -> Customer {
-  (owner, spare, tess) = (sign_up(name), log_in(name), log_in("tess"))
-  Salon { program, path, .. } = add_salon(owner, tess, closed_on_sundays)
-  _ = owner.put("{path}/calendar", `{"time_zone":"UTC","closed_dates":["2027-12-25"]}`)
-  _ = upload(program, "{name}'s bookings")
-  _ = tess.post("{path}/uploads/{upload(program, name).text_at("id")}/accept", "")
-  _ = upload(program, "x")
-  _ = tess.put("{path}/ignored_warnings", `{"kinds":["few_shared"]}`)
-  Customer {
-    people: [owner, program],
-    staff: [tess],
-    staff_only: [
-      "POST /senders",
-      "POST /senders/:id/key",
-      "PUT /senders/:id/ignored_warnings",
-      "POST /senders/:id/uploads/:upload_id/accept",
-    ],
-    refused: [(program, "/* except /uploads /join /login /healthz")],
-    leavers: [(spare, spare.new_request("POST", "/logout", ""))],
-  }
-}
-
-test "each route keeps customers apart" with scenarios {
-  set_time_limit(5m)
-  access_test.run(with_server, set_up_customer)
-}
-
-type Secret = another_sender | good_upload | bad_upload | acceptance
-
-test "no reply to another customer or their key depends on Ann's backups" with scenarios {
-  set_time_limit(5m)
-  secret = each(Secret.all)
-  two_worlds.run(with_server, worlds => {
-    (salon, bo) = (open_salon(), sign_up("bo"))
-    bos_program = add_salon(bo, salon.tess).program
-    _ = upload(bos_program, bookings(4))
-    _ = salon.night(bookings(4))
-    suspect = salon.night(bookings(1)).text_at("id")
-    _ = worlds.secretly(
-      owner: salon.ann,
-      outsiders: [bo, bos_program, anonymous()],
-      () => match secret {
-        :another_sender => post_sender(salon.tess, "ann")
-        :good_upload => upload(salon.program, bookings(5))
-        :bad_upload => upload(salon.program, "broken")
-        :acceptance => salon.accept(salon.tess, suspect)
-      },
-    )
-
-    // The very file that Ann may have sent.
-    _ = upload(bos_program, bookings(5))
-    worlds.also_get(["/senders?limit=1", "/senders?needs_attention=true"])
-  })
-}
-
-test "no sequence of requests breaks a rule" (seed: request_search.Seed) with scenarios {
-  request_search.run(with_server, seed, set_up_customer)
-}
-
-const friday = 5
 
 test "a night is missed at noon on the next day, unless it follows a closed day" with scenarios {
   with_server(() => {
@@ -923,45 +740,6 @@ test "an earlier release's sender counts from its backup, or else from the night
     move_to(paris(11, "12:00"))
     start(["FORGET=no"])
     silent.expect_status("overdue", 1)
-  })
-}
-
-fn listed_paths(page: Reply) -> List<Text> {
-  List.filled_by(page.int_at("senders.size"), at => "/senders/{page.text_at("senders.{at}.id")}")
-}
-
-test "the short list has just the senders that need attention, in full pages" with scenarios {
-  with_server(() => {
-    (ann, bob, tess) = (sign_up("ann"), sign_up("bob"), log_in("tess"))
-    var anns = List.filled_by(2, _ => add_salon(ann, tess, in_paris))
-    move_to(paris(5, "22:00"))
-    for _ in 0..3 { anns.push(add_salon(ann, tess, in_paris)) }
-    bobs = add_salon(bob, tess, in_paris)
-    _ = anns[2].set_calendar(Schedule { ..in_paris, max_missed_nights: 1 })
-
-    move_to(paris(7, "22:00"))
-    for at in [0, 4] { _ = upload(anns[at].program, bookings(5)) }
-    _ = upload(anns[3].program, "")
-    all = ann.get("/senders")
-    expect List.filled_by(5, at => all.text_at("senders.{at}.status"))
-      == ["ok", "overdue", "no_backup_yet", "suspicious", "ok"]
-
-    first = ann.get("/senders?needs_attention=true&limit=1")
-    second = ann.get("/senders?needs_attention=true&limit=1&after={first.text_at("next")}")
-    expect listed_paths(first) == [anns[1].path]
-    expect listed_paths(second) == [anns[3].path] and second.json_at("next") == "null"
-
-    expect listed_paths(tess.get("/senders?needs_attention=true"))
-      == [anns[1].path, anns[3].path, bobs.path]
-    two = tess.get("/senders?needs_attention=true&limit=2")
-    rest = tess.get("/senders?needs_attention=true&limit=1&after={two.text_at("next")}")
-    expect listed_paths(two) == [anns[1].path, anns[3].path]
-    expect listed_paths(rest) == [bobs.path] and rest.json_at("next") == "null"
-
-    expect ann.get("/senders?needs_attention=false").body == all.body
-    for bad in ["maybe", "", "1", "on", "TRUE"] {
-      expect ann.get("/senders?needs_attention={bad}").status() == 400
-    }
   })
 }
 

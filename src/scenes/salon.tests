@@ -18,6 +18,8 @@ pub fn log_in(name: Str) -> TestClient {
     .with_login(anonymous().post("/login", "name={name}&password={name}+password", :form))
 }
 
+pub const friday = 5  // of March
+
 // A time in March 2027.
 pub fn utc(day_of_march: Int, wall_clock: Str) -> Moment {
   time.parse("2027-03-{day_of_march.zero_pad(2)}T{wall_clock}:00Z") else panic("not a time")
