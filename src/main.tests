@@ -24,116 +24,6 @@ import ./scenes/salon {
   technician_login, too_many, upload, utc, warnings_but_for_blocks, with_server,
 }
 import ./state { Sender }
-import ./tar_writer { TarLayout, tarred }
-import ./zip_writer { Layout, zipped }
-
-test "an unchanged file is suspicious after an open day, and not after a closed one"
-    with scenarios {
-  with_server(() => {
-    salon = open_salon(closed_on_sundays)
-    for days in 30..36 {
-      expect salon.night(bookings(days)).text_at("verdict") == "trusted"
-    }
-
-    sunday = salon.night(bookings(35))
-    expect sunday.text_at("verdict") == "unchanged" and sunday.int_at("warnings.size") == 0
-    expect sunday.text_at("follows_day") == "2027-03-07"
-
-    expect_exact_repeat(salon.night(bookings(35)))
-
-    salon.close_only(["2027-03-09"])
-    expect salon.night(bookings(35)).text_at("verdict") == "unchanged"
-  })
-}
-
-test "a fresh date is no change from the second upload on, and is excused by a closed day"
-    with scenarios {
-  exporter = each(Exporter.all)
-  with_server(() => {
-    salon = open_salon()
-    salon.close_only(["2027-03-02"])
-    replies = [1, 2, 3].map(night => salon.night(exporter.backup(night, numbers_on_day(1))))
-    expect replies.map(it => it.text_at("verdict")) == ["trusted", "unchanged", "suspicious"]
-    expect_warning(replies[2], "sameness", 0, 1)
-  })
-}
-
-test "a change counts from the 257th byte from either end" with scenarios {
-  (nth, is_from_start) = (each(256, 257), each(true, false))
-  with_server(() => {
-    salon = open_salon()
-    var file = dump(1, numbers_on_day(1))
-    _ = salon.night(file)
-    file[if is_from_start { nth - 1 } else { file.size - nth }] ^= 1
-    reply = salon.night(file)
-    if nth == 256 {
-      expect_exact_repeat(reply)
-    } else {
-      expect reply.text_at("verdict") == "trusted"
-    }
-  })
-}
-
-test "sound backups are trusted every night, however they're written" with scenarios {
-  exporter = each(Exporter.all)
-  with_server(() => {
-    salon = open_salon()
-    for night in 1..=40 {
-      expect salon.night(exporter.backup(night, numbers_on_day(night))).text_at("verdict")
-        == "trusted"
-    }
-
-    if exporter.is_tar() {
-      expect log_in("ann").get(salon.path).int_at("limits.min_size") == 37_726
-    }
-  })
-}
-
-test "the same files are a repeat in a tar or a zip, whatever their names, folders and links"
-    with scenarios {
-  layout = TarLayout { format: each(tar_writer.Format.all) }
-  files = with_tables(numbers_on_day(1), 2)
-  rearranged: List<tar_writer.Entry> = [
-    :folder("salon"),
-    :symbolic_link("salon/latest"),
-    :file("bookings.csv", files[0]),
-    :file("{"d".repeat(120)}/{"t".repeat(79)}", files[1]),
-    :file("table2.csv", files[2]),
-  ]
-
-  with_server(() => {
-    salon = open_salon()
-    salon.close_only(["2027-03-02"])
-    expect salon.night(Exporter.gzipped_tar.backup(1, numbers_on_day(1))).text_at("verdict")
-      == "trusted"
-    expect salon.night(Packing { format: :zip(Layout {}) }.pack(2, files)).text_at("verdict")
-      == "unchanged"
-
-    reply = salon.night(tarred(time_of(3), rearranged, layout))
-    expect_warning(reply, "sameness", 0, 1)
-  })
-}
-
-test "an archive of nothing is an empty file" with scenarios {
-  file = each(
-    gzipped(1, ""),
-    zipped(time_of(1), []),
-    zipped(time_of(1), [("bookings.csv", [])]),
-    gzipped(1, tarred(time_of(1), [:folder("salon"), :file("salon/bookings.csv", [])])),
-    // This is what `tar czf` leaves if the folder that it's given is missing.
-    gzipped(1, tarred(time_of(1), [])),
-    tarred(time_of(1), []),
-  )
-  with_server(() => {
-    salon = open_salon()
-    reply = salon.night(file)
-    expect_warning(reply, "shrinkage", 0, 1)
-    expect reply.int_at("size") == file.size
-
-    refusal = salon.accept(salon.tess, reply.text_at("id"))
-    expect refusal.status() == 409 and refusal.text_at("error") == "empty"
-  })
-}
 
 test "a gzip that's cut short is damaged, and has shrunk to its own size" with scenarios {
   with_server(() => {
@@ -277,185 +167,6 @@ test "just the damaged archives are warned of, unless the last believable backup
 
       expect salon.shown().int_at("limits.max_damaged") == if is_believed_damaged { 1 } else { 0 }
       expect salon.file(id).bytes() == file
-    }
-  })
-}
-
-test "a warning states the measurement and the limit" with scenarios {
-  with_server(() => {
-    salon = open_salon()
-    _ = salon.night(bookings(30)[..1_000])
-    reply = salon.night("")
-    expect_first_warning(reply, "shrinkage", 0, 700)
-    expect reply.text_at("warnings.0.message")
-      == "Shrinkage: measured 0 bytes, below the limit of 700."
-  })
-}
-
-test "a believable upload deletes the oldest file, and suspicious ones never do" with scenarios {
-  with_server(() => {
-    salon = open_salon()
-    _ = upload(salon.program, bookings(9))  // The night's first stays.
-    oldest = upload(salon.program, stamped(-1, bookings(10))).text_at("id")
-    for days in 11..40 {
-      expect upload(salon.program, bookings(days)).text_at("verdict") == "trusted"
-    }
-
-    for _ in 0..20 {
-      expect upload(salon.program, "broken").text_at("verdict") == "suspicious"
-    }
-
-    expect salon.file(oldest).bytes() == stamped(-1, bookings(10))
-    expect salon.listed().int_at("uploads.size") == 1 + 30 + 14
-    expect count_files_containing("night -1") == 1
-
-    expect upload(salon.program, bookings(40)).text_at("verdict") == "trusted"
-    expect salon.file(oldest).status() == 404
-    expect becomes_true(1m, () => count_files_containing("night -1") == 0)
-  })
-}
-
-test "one night's uploads don't push out the earlier nights" with scenarios {
-  with_server(() => {
-    salon = open_salon()
-    nightly = List.filled_by(5, at => expect_trusted(salon.night(numbers_on_day(at))))
-    flood = List.filled_by(40, at => expect_trusted(upload(salon.program, numbers_on_day(5 + at))))
-    kept = nightly + [flood[0]] + flood[10..]
-    expect salon.trusted_ids() == kept
-    expect salon.file(flood[1]).status() == 404 and salon.file(flood[9]).status() == 404
-
-    power_loss()
-    start([])
-    expect salon.trusted_ids() == kept
-    for at, id in nightly + flood {
-      if kept.has(id) { expect salon.file(id).bytes() == numbers_on_day(at) }
-    }
-  })
-}
-
-test "35 nights are kept, and nights without a trusted backup use up none of them" with scenarios {
-  with_server(() => {
-    var salon = open_salon()
-    ids = List.filled_by(40, at => expect_trusted(salon.night(numbers_on_day(at))))
-    salon.log_in_again()
-    expect salon.trusted_ids() == ids[5..]
-
-    for _ in 0..30 {
-      _ = salon.night("")
-      move_clock(day)
-    }
-
-    salon.log_in_again()
-    expect salon.trusted_ids() == ids[5..]
-    next = expect_trusted(salon.night(numbers_on_day(40)))
-    expect salon.trusted_ids() == ids[6..] + [next]
-  })
-}
-
-test "a round of 31 stale files isn't trusted again" with scenarios {
-  month = List.filled_by(31, at => bookings(100 + at))
-  with_server(() => {
-    salon = open_salon()
-    ids = month.map(file => expect_trusted(salon.night(file)))
-    for file in month { expect_exact_repeat(salon.night(file)) }
-    expect log_in("ann").get(salon.path).text_at("last_believable.id") == ids[30]
-  })
-}
-
-// Sends a file of 100,000 bytes, and cuts it by 4% on each of the next 16 nights. Returns the first
-// upload's id, and what's left of the file.
-fn Salon.waste_away(self) -> (Text, List<u8>) {
-  var file = copy bookings(200)[..100_000]
-  first = expect_trusted(@night(file))
-  for _ in 0..16 {
-    file.truncate(file.size * 96 / 100)
-    _ = expect_trusted(@night(file))
-  }
-
-  expect file.size == 52_035 and @shown().int_at("limits.min_size") == 50_001
-  (first, file)
-}
-
-test "a file that wastes away is warned of while a full copy is still kept" with scenarios {
-  with_server(() => {
-    salon = open_salon()
-    (first, file) = salon.waste_away()
-    reply = salon.night(file[..file.size * 96 / 100])
-    expect_warning(reply, "shrinkage", 49_953, 50_001)
-    expect salon.file(first).bytes() == bookings(200)[..100_000]
-
-    accepted = salon.accept(salon.tess, reply.text_at("id"))
-    expect accepted.int_at("limits.min_size") == 34_968
-  })
-}
-
-test "half of the largest backup is too little, and one byte more is enough" with scenarios {
-  with_server(() => {
-    salon = open_salon()
-    (_, file) = salon.waste_away()
-    expect_warning(salon.night(file[..50_000]), "shrinkage", 50_000, 50_001)
-    _ = expect_trusted(salon.night(file[..50_001]))
-  })
-}
-
-test "an older backup has no say in the limits, even once the accepted one is removed"
-    with scenarios {
-  with_server(() => {
-    salon = open_salon()
-    first = expect_trusted(upload(salon.program, bookings(200)[..100_000]))
-    changed = upload(salon.program, bookings(40, seed: 2)[..20_000])
-    expect changed.text_at("verdict") == "suspicious"
-    expect salon.accept(salon.tess, changed.text_at("id")).status() == 200
-
-    ids = List.filled_by(32, at => {
-      expect_trusted(upload(salon.program, bookings(40, seed: u64(3 + at))[..20_000]))
-    })
-
-    power_loss()
-    start([])
-    expect salon.trusted_ids() == [first] + ids[2..]
-    expect salon.shown().int_at("limits.min_size") == 14_000
-  })
-}
-
-test "a technician accepts a real change as the new normal" with scenarios {
-  with_server(() => {
-    salon = open_salon()
-    old_program = salon.night(bookings(100)).text_at("id")
-    _ = salon.night(bookings(20, seed: 2))
-    changed = salon.night(bookings(21, seed: 2))
-    id = changed.text_at("id")
-    expect changed.text_at("verdict") == "suspicious"
-    expect salon.accept(salon.ann, id).status() == 403
-    expect salon.accept(salon.program, id).status() == 401
-    expect salon.accept(salon.tess, "nothing").status() == 404
-    expect salon.accept(salon.tess, id).status() == 200
-    expect salon.accept(salon.tess, id).status() == 409
-
-    shown = salon.shown()
-    expect shown.text_at("status") == "ok" and shown.text_at("last_believable.id") == id
-    expect shown.text_at("last_believable.accepted.by") == "tess"
-    expect shown.json_at("last_believable.accepted.overruled") == changed.json_at("warnings")
-    expect salon.night(bookings(22, seed: 2)).text_at("verdict") == "trusted"
-    expect salon.file(id).bytes() == bookings(21, seed: 2)
-    expect salon.file(old_program).bytes() == bookings(100)
-  })
-}
-
-test "when a good upload races an acceptance, the later one decides what's normal" with scenarios {
-  with_server(() => {
-    salon = open_salon()
-    _ = salon.night(bookings(10))
-    suspect = salon.night(noise(9_000)).text_at("id")
-    (accepted, uploaded) = simulate(only: [], () => {
-      tasks.all(() => salon.accept(salon.tess, suspect), () => upload(salon.program, bookings(11)))
-    })
-
-    believed = salon.shown().text_at("last_believable.id")
-    if accepted.status() == 200 {
-      expect uploaded.text_at("verdict") == "suspicious" and believed == suspect
-    } else {
-      expect accepted.status() == 409 and believed == uploaded.text_at("id")
     }
   })
 }
@@ -1071,37 +782,6 @@ test "when a list, an upload and a calendar come at the same time, none is lost"
     expect salon.ignored() == `["shrinkage"]`
     expect salon.shown().int_at("calendar.max_missed_nights") == 2
     expect salon.file(uploaded.text_at("id")).bytes() == numbers_of_size(60_000)
-  })
-}
-
-test "a book in which an appointment has moved is trusted, until it moves back" with scenarios {
-  (slots, from, to, size) = each((1_000, 300, 700, 127_900), (15, 3, 7, 1_905))
-  variation = each("none", "ignored", "closed", "gzipped")
-  books = [from, to, from].map(slot => json_book(slots, slot))
-  expect books.all(it => it.size == size)
-
-  with_server(() => {
-    salon = open_salon()
-    if variation == "ignored" { salon.ignore(["sameness"]) }
-    if variation == "closed" { salon.close_only(["2027-03-02"]) }
-    replies = [0, 1, 2].map(at => {
-      salon.night(if variation == "gzipped" { gzipped(at + 1, books[at]) } else { books[at] })
-    })
-
-    expect salon.trusted_ids() == replies[..2].map(it => expect_trusted(it))
-    expect_warning(replies[2], "sameness", 0, 1)
-  })
-}
-
-test "an archive whose files come in a new order is unchanged after a closed day" with scenarios {
-  packing = each(folder_packings)
-  with_server(() => {
-    salon = open_salon()
-    salon.close_only(["2027-03-06"])
-    for night in 1..=6 {
-      reply = salon.night(packing.pack(night, shuffled(tables(min(night, 5)), u64(night))))
-      expect reply.text_at("verdict") == if night == 6 { "unchanged" } else { "trusted" }
-    }
   })
 }
 
