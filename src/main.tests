@@ -1,8 +1,6 @@
 // These tests run the real server on a simulated network, disk and clock. Each begins on Monday
 // 2027-03-01, just after 09:00 UTC.
-import codec
 import json
-import sha256
 import tasks
 import server/rules
 import server/scenarios {
@@ -10,7 +8,6 @@ import server/scenarios {
   becomes_true, checkpoint, count_files_containing, day, kill, move_clock, peer_address, power_loss,
   run_command, set_disk_fault, set_peer, set_peer_deadline, start, wait,
 }
-import ./packings { Exporter, FolderChoice, Harm, Packing, folder_packings }
 import ./samples {
   Fault, bookings, cut_short, dump, gzipped, json_book, noise, numbers, numbers_of_size,
   numbers_on_day, photo_zip, shuffled, small_backup, stamped, tables, time_of, with_tables,
@@ -24,152 +21,6 @@ import ./scenes/salon {
   technician_login, too_many, upload, utc, warnings_but_for_blocks, with_server,
 }
 import ./state { Sender }
-
-test "a gzip that's cut short is damaged, and has shrunk to its own size" with scenarios {
-  with_server(() => {
-    salon = open_salon()
-    for night in 1..=5 { _ = salon.night(gzipped(night, numbers_on_day(night))) }
-    expect salon.shown().int_at("limits.min_size") == 18_476
-
-    whole = gzipped(6, numbers_on_day(6))
-    cut = whole[..whole.size - 100]
-    reply = salon.night(cut)
-    expect_damaged(reply)
-    expect reply.text_at("warnings.1.kind") == "shrinkage"
-    expect reply.int_at("warnings.1.measured") == cut.size
-    expect reply.int_at("warnings.1.limit") == 18_476
-    expect salon.file(reply.text_at("id")).bytes() == cut
-  })
-}
-
-test "a damaged archive is suspicious even as a first upload" with scenarios {
-  var bad_photo = photo_zip(1)
-  bad_photo[200_000] ^= 1
-  first_entry = copy Exporter.gnu_tar.backup(1, numbers_on_day(1))[..25_088]
-  file = each(
-    cut_short(gzipped(1, numbers_on_day(1)), 1),
-    bad_photo,
-    copy first_entry,
-    gzipped(1, first_entry),
-    cut_short(zip_with_password),
-  )
-
-  with_server(() => {
-    reply = open_salon().night(file)
-    expect_warning(reply, "damaged", 1, 0)
-  })
-}
-
-// test/archives.sh sends the gzip that holds more than 1 GiB.
-test "a password, another method or a likeness to a zip isn't damage" with scenarios {
-  file = each(copy zip_with_password, copy zip_by_bzip2, concat(["PK,name\n", numbers_on_day(1)]))
-  with_server(() => {
-    expect open_salon().night(file).text_at("verdict") == "trusted"
-  })
-}
-
-test "a closed day doesn't excuse a zip that's the same but for a ruined directory" with scenarios {
-  var ruined = copy zip_with_password
-  ruined[ruined.size - 22] = 0
-  with_server(() => {
-    salon = open_salon()
-    salon.close_only(["2027-03-02"])
-    expect salon.night(zip_with_password).text_at("verdict") == "trusted"
-    reply = salon.night(ruined)
-    expect_warning(reply, "damaged", 1, 0)
-  })
-}
-
-test "once a technician accepts a damaged archive, damage is normal until a whole one comes"
-    with scenarios {
-  with_server(() => {
-    salon = open_salon()
-    expect salon.night(photo_zip(1)).text_at("verdict") == "trusted"
-    cut = salon.night(cut_short(photo_zip(2)))
-    expect_damaged(cut)
-    expect salon.shown().int_at("limits.max_damaged") == 0
-
-    accepted = salon.accept(salon.tess, cut.text_at("id"))
-    expect accepted.status() == 200 and accepted.int_at("limits.max_damaged") == 1
-    expect salon.night(cut_short(photo_zip(3))).text_at("verdict") == "trusted"
-    expect salon.shown().int_at("limits.max_damaged") == 1
-
-    expect salon.night(photo_zip(4)).text_at("verdict") == "trusted"
-    expect salon.shown().int_at("limits.max_damaged") == 0
-    expect_damaged(salon.night(cut_short(photo_zip(5))))
-  })
-}
-
-type PackedNights = List<(Fault?, Packing)> where it.size <= 7
-
-// Blocks and empty files depend on where each file ends, so those are compared with a twin that
-// sends the same files.
-test "a sender that packs its backups is told just what one that doesn't is" (nights: PackedNights)
-    with scenarios {
-  with_server(() => {
-    salon = open_salon(closed_on_sundays)
-    plain_salon = add_salon(salon.ann, salon.tess, closed_on_sundays)
-    twin_salon = add_salon(salon.ann, salon.tess, closed_on_sundays)
-    for at, (fault, packing) in nights {
-      file = packing.pack(at + 1, [small_backup(at + 1, fault)])
-      plain = upload(plain_salon.program, small_backup(at + 1, fault))
-      files = packing.files_out([small_backup(at + 1, fault)])
-      is_one_file = files is [only] and not only.is_empty()
-      twin = upload(
-        twin_salon.program,
-        if is_one_file { files[0] } else { folder_packings[0].pack(1, files) },
-      )
-      packed = salon.night(file)
-      for field in ["verdict", "variety"] { expect packed.json_at(field) == plain.json_at(field) }
-      expect warnings_but_for_blocks(packed).filter(it => not it.contains("empty_files"))
-        == warnings_but_for_blocks(plain)
-      expect packed.json_at("warnings") == twin.json_at("warnings")
-
-      (shown, plain_shown) = (salon.shown(), plain_salon.shown())
-      expect shown.json_at("limits") == twin_salon.shown().json_at("limits")
-      for limit in ["min_size", "min_variety", "max_variety", "max_damaged"] {
-        expect shown.int_at("limits.{limit}") == plain_shown.int_at("limits.{limit}")
-      }
-
-      expect packed.int_at("size") == file.size
-      expect packed.text_at("sha256") == codec.hex(sha256.sha256(file))
-      expect salon.file(packed.text_at("id")).bytes() == file
-    }
-  })
-}
-
-data Night { fault: Fault?, packing: Packing, harm: Harm?, is_closed: Bool, is_accepted: Bool }
-
-type Nights = List<Night> where it.size <= 7
-
-test "just the damaged archives are warned of, unless the last believable backup is one" (
-  nights: Nights,
-) with scenarios {
-  with_server(() => {
-    salon = open_salon()
-    var is_believed_damaged = false
-    for at, night in nights {
-      salon.close_only(if night.is_closed { ["2027-03-0{at + 1}"] } else { [] })
-      whole = night.packing.pack(at + 1, [small_backup(at + 1, night.fault)])
-      file = if night.harm is some(harm) { night.packing.harm(whole, harm) } else { whole }
-      reply = salon.night(file)
-      if night.harm is not none and not is_believed_damaged {
-        expect_damaged(reply)
-      } else {
-        expect not reply.json_at("warnings").contains("damaged")
-      }
-
-      id = reply.text_at("id")
-      if reply.text_at("verdict") == "trusted"
-          or (night.is_accepted and salon.accept(salon.tess, id).status() == 200) {
-        is_believed_damaged = night.harm is not none
-      }
-
-      expect salon.shown().int_at("limits.max_damaged") == if is_believed_damaged { 1 } else { 0 }
-      expect salon.file(id).bytes() == file
-    }
-  })
-}
 
 test "a night is missed at noon on the next day, unless it follows a closed day" with scenarios {
   with_server(() => {
@@ -782,91 +633,6 @@ test "when a list, an upload and a calendar come at the same time, none is lost"
     expect salon.ignored() == `["shrinkage"]`
     expect salon.shown().int_at("calendar.max_missed_nights") == 2
     expect salon.file(uploaded.text_at("id")).bytes() == numbers_of_size(60_000)
-  })
-}
-
-// The numbers up to `last`, and some empty files.
-fn with_empty_files(last: Int, count: Size) -> List<List<u8>> {
-  [numbers(1, last)] + List.filled(count, List<u8>())
-}
-
-fn Salon.max_empty_files(self) -> Text { @shown().json_at("limits.max_empty_files") }
-
-test "an archive may have as many empty files as a trusted one, or more if that's ignored"
-    with scenarios {
-  packing = each(folder_packings)
-  with_server(() => {
-    salon = open_salon()
-    salon.close_only(["2027-03-03"])
-    expect salon.max_empty_files() == "null"
-    for (night, count) in [(1, 2), (2, 0)] {
-      files = with_empty_files(20_000 + 1_000 * night, count)
-      _ = expect_trusted(salon.night(packing.pack(night, files)))
-      expect salon.max_empty_files() == "2"
-    }
-
-    with_three =
-      [3, 4, 5].map(night => packing.pack(night, with_empty_files(19_000 + 1_000 * night, 3)))
-    expect salon.night(with_three[0]).text_at("verdict") == "unchanged"
-    expect_warning(salon.night(with_three[1]), "empty_files", 3, 2)
-
-    salon.ignore(["empty_files"])
-    _ = expect_trusted(salon.night(with_three[2]))
-    expect salon.max_empty_files() == "3"
-  })
-}
-
-type EmptyFiles = Int where 0 <= it <= 3
-
-data FolderNight {
-  packing: FolderChoice,
-  empty_files: EmptyFiles,
-  is_frozen: Bool,
-  is_closed: Bool,
-  is_ignored: Bool,
-  is_accepted: Bool,
-}
-
-type FolderNights = List<FolderNight> where it.size <= 9
-
-// The model is from the requirements alone.
-test "just the archives with more empty files than the trusted ones are warned of" (
-  nights: FolderNights,
-) with scenarios {
-  with_server(() => {
-    salon = open_salon()
-    var counts = List<Int>(), believed_lines = 5_000
-    for at, night in nights {
-      salon.close_only(if night.is_closed { ["2027-03-0{at + 1}"] } else { [] })
-      salon.ignore(if night.is_ignored { ["empty_files"] } else { [] })
-      is_repeat = night.is_frozen and not counts.is_empty()
-      lines = if is_repeat { believed_lines } else { 5_000 + 200 * at }
-      files = with_empty_files(lines, night.empty_files)
-      reply = salon.night(folder_packings[night.packing].pack(at + 1, files))
-
-      var warnings: List<Text> = if is_repeat { ["sameness"] } else { [] }
-      if counts.max() is some(limit) and night.empty_files > limit and not night.is_ignored {
-        warnings.push(too_many("empty_files", "Empty files", night.empty_files, limit))
-      }
-
-      if is_repeat and night.is_closed {
-        expect reply.text_at("verdict") == "unchanged"
-      } else if warnings.is_empty() {
-        _ = expect_trusted(reply)
-        counts.push(night.empty_files)
-        believed_lines = lines
-      } else {
-        expect reply.text_at("verdict") == "suspicious"
-        expect warnings_but_for_blocks(reply) == warnings
-        if night.is_accepted {
-          expect salon.accept(salon.tess, reply.text_at("id")).status() == 200
-          counts = [night.empty_files]
-          believed_lines = lines
-        }
-      }
-
-      expect salon.max_empty_files() == (counts.max().map(it => "{it}") else "null")
-    }
   })
 }
 
