@@ -6,8 +6,8 @@ import server/scenarios { anonymous, wait }
 import server/two_worlds
 import ../samples { bookings }
 import ./salon {
-  Salon, add_salon, closed_on_sundays, log_in, open_salon, post_sender, program_with_key, sign_up,
-  upload, with_server,
+  Salon, add_salon, closed_on_sundays, log_in, open_salon, post_sender, program_given,
+  program_with_key, sign_up, upload, with_server,
 }
 
 test "only a sender's newest key can upload, and it can do nothing else" with scenarios {
@@ -21,6 +21,26 @@ test "only a sender's newest key can upload, and it can do nothing else" with sc
     replacement = program_with_key(salon.tess, salon.path)
     expect upload(salon.program, "backup").status() == 401
     expect upload(replacement, "backup").status() == 201
+  })
+}
+
+test "ten minutes after logging in, a technician needs their password to issue a key"
+    with scenarios {
+  with_server(() => {
+    (_, tess) = (sign_up("ann"), log_in("tess"))
+    path = "/senders/{post_sender(tess, "ann").text_at("id")}/key"
+    first = tess.post(path, `{}`)
+    expect first.status() == 201
+
+    wait(11m)
+    refusal = tess.post(path, `{}`)
+    expect refusal.status() == 403 and refusal.text_at("error") == "bad_password"
+    expect upload(program_given(first), "backup").status() == 201
+
+    second = tess.post(path, `{"password":"tess password"}`)
+    expect second.status() == 201
+    expect upload(program_given(first), "backup").status() == 401
+    expect upload(program_given(second), "backup").status() == 201
   })
 }
 

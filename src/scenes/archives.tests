@@ -3,7 +3,8 @@ import codec
 import sha256
 import server/scenarios
 import ../packings { FolderChoice, Packing, folder_packings }
-import ../samples { Fault, numbers, small_backup }
+import ../samples { Fault, numbers, small_backup, time_of }
+import ../zip_writer { zipped }
 import ./salon {
   Salon, add_salon, closed_on_sundays, expect_trusted, expect_warning, open_salon, too_many, upload,
   warnings_but_for_blocks, with_server,
@@ -75,6 +76,22 @@ test "an archive may have as many empty files as a trusted one, or more if that'
     salon.ignore(["empty_files"])
     _ = expect_trusted(salon.night(with_three[2]))
     expect salon.max_empty_files() == "3"
+  })
+}
+
+test "empty files are only counted, so one may empty while another fills" with scenarios {
+  (empty, hundred) = (List<u8>(), numbers(1, 100))
+  zips = [(1, empty, hundred), (2, hundred, empty), (3, empty, empty)].map(
+    ((night, notes, staff)) => {
+      bookings = numbers(1, 20_000 + 1_000 * night)
+      zipped(time_of(night), [("bookings", bookings), ("notes", notes), ("staff", staff)])
+    }
+  )
+
+  with_server(() => {
+    salon = open_salon()
+    for zip in zips[..2] { _ = expect_trusted(salon.night(zip)) }
+    expect_warning(salon.night(zips[2]), "empty_files", 2, 1)
   })
 }
 

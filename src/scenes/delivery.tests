@@ -2,19 +2,31 @@
 import json
 import server/scenarios {
   FakeResponse, PeerRequest, PeerResponse, Peers, becomes_true, checkpoint, day, kill, move_clock,
-  power_loss, run_command, set_peer, set_peer_deadline, start, wait,
+  peer_address, power_loss, run_command, set_peer, set_peer_deadline, start, wait,
 }
 import ../main
 import ../samples { bookings }
 import ./pager { Pager, expect_alert, statuses_of, statuses_told, with_alerts }
-import ./salon { add_salon, expect_trusted, friday, in_paris, move_to, open_salon, paris, upload }
+import ./salon {
+  add_salon, expect_trusted, friday, in_paris, move_to, open_salon, paris, technician_login, upload,
+}
 
 with Peers = Pager {}
 
+// test/settings.sh checks that it makes no data folder either.
 test "the server doesn't start with a malformed address" with scenarios {
-  bad = each("pager", "http://", "ftp://pager.example", "ws://pager.example", "http://a b/")
+  bad = each(
+    "pager",
+    "http://",
+    "ftp://pager.example",
+    "ws://pager.example",
+    "http://a b/",
+    "http://tess@127.0.0.1:9/a",
+    "http://127.0.0.1:9/a#b",
+  )
   scenarios.run(main.main, autostart: false, settings: ["ALERT_URL={bad}"], () => {
-    expect run_command("").exit_code == 2
+    ended = run_command("")
+    expect ended.exit_code == 2 and ended.stderr.contains("ALERT_URL")
   })
 }
 
@@ -36,6 +48,38 @@ test "alerts that are refused outlast a kill, and then arrive in order" with sce
     expect Peers.taken[0].body == Peers.tries[0].body
     expect json.parse(Peers.taken[0].body).at("sender").at("warnings").json()
       == empty.json_at("warnings")
+  })
+}
+
+// Of two addresses, the first refuses every alert.
+shared type TwoAddresses { first: List<PeerRequest> = [], second: List<PeerRequest> = [] }
+
+TwoAddresses is Peers {
+  fn respond(edit self, request: PeerRequest) -> FakeResponse {
+    if request.peer == "first" { @first.push(request) } else { @second.push(request) }
+    FakeResponse { status: if request.peer == "first" { 500 } else { 204 } }
+  }
+}
+
+test "a waiting alert outlasts a time with no address, and goes to the next one"
+    with scenarios, Peers = TwoAddresses {} {
+  first_url = "ALERT_URL={peer_address("first")}"
+  scenarios.run(main.main, settings: technician_login + [first_url[..]], () => {
+    expect upload(open_salon().program, "").status() == 201
+    expect becomes_true(1m, () => not Peers.first.is_empty())
+
+    kill()
+    (tried, since) = (copy Peers.first, checkpoint())
+    start(["ALERT_URL="])
+    wait(20m)
+    expect since.outgoing_calls("POST").is_empty()
+
+    kill()
+    start(["ALERT_URL={peer_address("second")}"])
+    wait(15m)
+    expect Peers.second.map(it => it.body) == [tried[0].body]
+    expect Peers.second[0].text_at("id") == tried[0].text_at("id")
+    expect Peers.first.size == tried.size
   })
 }
 

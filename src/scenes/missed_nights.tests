@@ -10,7 +10,7 @@ import ../samples { bookings }
 import ../state { Sender, database }
 import ./salon {
   Schedule, add_salon, expect_trusted, followed_by, friday, in_paris, log_in, missed, move_to,
-  open_salon, paris, sign_up, technician_login, upload, with_server,
+  open_salon, paris, sign_up, technician_login, upload, utc, with_server,
 }
 
 test "a night is missed at noon on the next day, unless it follows a closed day" with scenarios {
@@ -87,6 +87,17 @@ test "a sender that never uploads misses the nights after the one when it was ad
     move_to(paris(3, "12:00"))
     salon.expect_status("overdue", 1)
     expect salon.shown().json_at("last_believable") == "null"
+  })
+}
+
+test "the night when a sender was added goes by its time zone as it is now" with scenarios {
+  with_server(() => {
+    move_to(utc(1, "11:00"))
+    salon = add_salon(sign_up("ann"), log_in("tess"))
+    move_to(utc(3, "13:00"))
+    salon.expect_status("overdue", 2)
+    _ = salon.set_calendar(Schedule { time_zone: "Europe/Athens" })
+    salon.expect_status("overdue", 1)
   })
 }
 

@@ -51,8 +51,12 @@ pub fn post_sender(client: TestClient, owner: Str, calendar: Schedule = open_dai
 
 // Gives the sender at this path a new key, and returns the program that has it.
 pub fn program_with_key(technician: TestClient, path: Str, name: Str = "program") -> TestClient {
-  key = technician.post("{path}/key", `{"password":"tess password"}`).text_at("key")
-  as_user(name).with_header("authorization", "Bearer {key}")
+  program_given(technician.post("{path}/key", `{"password":"tess password"}`), name)
+}
+
+// The program that has the key in this reply.
+pub fn program_given(issued: Reply, name: Str = "program") -> TestClient {
+  as_user(name).with_header("authorization", "Bearer {issued.text_at("key")}")
 }
 
 // A sender, with its owner, its technician and the program that has its key.

@@ -17,22 +17,6 @@ test "only a technician adds a sender, and only for a member" with scenarios {
   })
 }
 
-test "an owner sees their own senders, and a technician sees everyone's" with scenarios {
-  with_server(() => {
-    (ann, bo, tess) = (sign_up("ann"), sign_up("bo"), log_in("tess"))
-    ids = ["ann", "bo", "ann"].map(owner => post_sender(tess, owner).text_at("id"))
-    expect ann.get("/senders/{ids[0]}").text_at("name") == "ann's appointments"
-    expect tess.get("/senders/{ids[0]}").status() == 200
-    expect bo.get("/senders/{ids[0]}").status() == 404
-    expect tess.get("/senders").int_at("senders.size") == 3
-
-    first = ann.get("/senders?limit=1")
-    second = ann.get("/senders?limit=1&after={first.text_at("next")}")
-    expect first.int_at("senders.size") == 1 and first.text_at("senders.0.id") == ids[0]
-    expect second.text_at("senders.0.id") == ids[2] and second.json_at("next") == "null"
-  })
-}
-
 test "an owner says when their salon is closed" with scenarios {
   with_server(() => {
     (ann, bo) = (sign_up("ann"), sign_up("bo"))
@@ -79,8 +63,38 @@ test "a calendar has at most 2,000 dates, and a name at most 200 characters" wit
   })
 }
 
+test "an owner sees their own senders, and a technician sees everyone's" with scenarios {
+  with_server(() => {
+    (ann, bo, tess) = (sign_up("ann"), sign_up("bo"), log_in("tess"))
+    ids = ["ann", "bo", "ann"].map(owner => post_sender(tess, owner).text_at("id"))
+    expect ann.get("/senders/{ids[0]}").text_at("name") == "ann's appointments"
+    expect tess.get("/senders/{ids[0]}").status() == 200
+    expect bo.get("/senders/{ids[0]}").status() == 404
+    expect tess.get("/senders").int_at("senders.size") == 3
+
+    first = ann.get("/senders?limit=1")
+    second = ann.get("/senders?limit=1&after={first.text_at("next")}")
+    expect first.int_at("senders.size") == 1 and first.text_at("senders.0.id") == ids[0]
+    expect second.text_at("senders.0.id") == ids[2] and second.json_at("next") == "null"
+  })
+}
+
 fn listed_paths(page: Reply) -> List<Text> {
   List.filled_by(page.int_at("senders.size"), at => "/senders/{page.text_at("senders.{at}.id")}")
+}
+
+test "a page has 50 senders, unless it asks for from 1 to 200" with scenarios {
+  with_server(() => {
+    (ann, tess) = (sign_up("ann"), log_in("tess"))
+    paths = List.filled_by(51, _ => "/senders/{post_sender(tess, "ann").text_at("id")}")
+    first = ann.get("/senders")
+    second = ann.get("/senders?after={first.text_at("next")}")
+    expect listed_paths(first) == paths[..50]
+    expect listed_paths(second) == paths[50..] and second.json_at("next") == "null"
+
+    expect listed_paths(ann.get("/senders?limit=200")) == paths
+    for limit in [0, 201] { expect ann.get("/senders?limit={limit}").status() == 400 }
+  })
 }
 
 test "the short list has just the senders that need attention, in full pages" with scenarios {

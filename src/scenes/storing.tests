@@ -2,11 +2,11 @@
 import tasks
 import server/scenarios { power_loss, set_disk_fault, start, wait }
 import ../packings { Packing }
-import ../samples { bookings, time_of }
+import ../samples { bookings, numbers, time_of }
 import ../zip_writer { zipped }
 import ./salon {
-  add_salon, expect_exact_repeat, followed_by, missed, move_to, open_salon, sign_up, upload, utc,
-  with_server,
+  add_salon, expect_exact_repeat, expect_trusted, followed_by, missed, move_to, open_salon, sign_up,
+  upload, utc, with_server,
 }
 
 test "the owner sees the last believable backup, and can download any that's kept" with scenarios {
@@ -48,6 +48,17 @@ test "the owner sees the last believable backup, and can download any that's kep
   })
 }
 
+test "a download is named for the day that the backup follows" with scenarios {
+  with_server(() => {
+    salon = open_salon()
+    move_to(utc(2, "02:00"))
+    file = salon.file(expect_trusted(upload(salon.program, numbers(1, 1_000))))
+    expect file.bytes() == numbers(1, 1_000)
+    expect file.header("content-type") == "application/octet-stream"
+    expect file.header("content-disposition").contains(`filename="backup-2027-03-01"`)
+  })
+}
+
 test "a slow upload follows the day on which it began, and a later calendar lifts no warning"
     with scenarios {
   with_server(() => {
@@ -62,6 +73,26 @@ test "a slow upload follows the day on which it began, and a later calendar lift
 
     salon.close_only(["2027-03-02"])
     expect salon.shown().json_at("warnings") == frozen.json_at("warnings")
+  })
+}
+
+test "an upload that stalls and is stored last is the later one" with scenarios {
+  with_server(() => {
+    salon = open_salon(backup: numbers(1, 21_000))
+    move_to(utc(2, "21:00"))
+    (stalled, whole) = tasks.all(
+      () => upload(salon.program.with_slow_body(10s), numbers(1, 22_000)),
+      () => {
+        wait(5s)
+        upload(salon.program, numbers(1, 23_000))
+      },
+    )
+
+    expect salon.trusted_ids()[1..] == [expect_trusted(whole), expect_trusted(stalled)]
+    listed = salon.listed()
+    expect List.filled_by(listed.int_at("uploads.size"), at => listed.int_at("uploads.{at}.size"))
+      == [120_894, 126_894, 114_894]
+    expect salon.shown().int_at("last_believable.size") == 120_894
   })
 }
 
