@@ -5,7 +5,8 @@ must only panic explicitly
 import crc
 import io
 import ./input { Input, Span, Unreadable, Unsupported, take_turns }
-import ./profile { Meter, Profile }
+import ./meter { Meter }
+import ./profile { Profile }
 import ./tar
 import ./zip
 

@@ -6,7 +6,8 @@ import time
 import server/attachments
 import ./backup { Upload }
 import ./calendar { Calendar }
-import ./profile { Meter, Profile }
+import ./meter { Meter }
+import ./profile { Profile }
 import ./zip_writer { zipped }
 
 const services = ["cut", "color", "blow-dry", "perm", "beard trim"]

@@ -14,7 +14,8 @@ import ./archive { Contents }
 import ./backup { Upload }
 import ./history { Refusal }
 import ./judge { judge }
-import ./profile { Meter, Profile }
+import ./meter { Meter }
+import ./profile { Profile }
 import ./state { database, Sender, State }
 import ./views { UploadView }
 
