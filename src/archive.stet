@@ -4,7 +4,7 @@ must only panic explicitly
 
 import crc
 import io
-import ./input { Input, Span, Unreadable, Unsupported, take_turns }
+import ./input { Damaged, Input, Span, Unsupported, take_turns }
 import ./meter { Meter }
 import ./profile { Profile }
 import ./tar
@@ -20,17 +20,39 @@ pub type Contents = unpacked(Profile) | opaque | damaged
 
 // A disk that fails says nothing about the file, so that's still a failure.
 pub fn measure_contents(file: io.File, max_bytes: Size = max_contents_bytes) -> Contents {
-  start = file.read_exact(0, min(file.size(), tar.block_size)) else panic("the file is that long")
+  start = file.read_exact(0, min(file.size(), tar.telling_size)) else panic("the file is that long")
+  format = format_of(start) else return :opaque
+
   var output = Output { meter: Meter.new(), room: max_bytes }
-  unpack(file, start, max_bytes, edit output) catch e {
+  unpack(file, format, max_bytes, edit output) catch e {
     match e {
-      Unreadable(_) if is_archive(start) => return :damaged
-      Unreadable(_) | Unsupported(_) => return :opaque
+      Damaged(_) => return if format is :possible_zip { :opaque } else { :damaged }
+      Unsupported(_) => return :opaque
       else => fail e
     }
   }
 
   :unpacked((take output.meter).finish())
+}
+
+// A zip with no entries has just the "PK" of its mark. So may any text, so a `possible_zip` is an
+// archive only if it unpacks.
+type Format = tar | gzip | zip | possible_zip
+
+// Returns none if a file that begins like this isn't an archive.
+fn format_of(start: [u8]) -> Format? {
+  // A tar begins with a name, which may look like the mark of another format.
+  if tar.has_sound_header(start) or tar.has_no_entries(start) { return :tar }
+  if start.starts_with(gzip_mark) { return :gzip }
+  if start.starts_with(zip_mark) { return :zip }
+
+  // With a tar's mark it's an archive of some kind, even if it turns out to be a damaged one.
+  match (start.starts_with("PK"), tar.is_start(start)) {
+    (true, true) => :zip
+    (true, false) => :possible_zip
+    (false, true) => :tar
+    (false, false) => none
+  }
 }
 
 // Where the unpacked bytes go, and how many more of them may.
@@ -41,23 +63,15 @@ fn Output.add(edit self, chunk: [u8]) {
   @meter.add(chunk)
 }
 
-fn is_archive(start: [u8]) -> Bool {
-  start.starts_with(gzip_mark) or start.starts_with(zip_mark) or tar.is_start(start)
-}
-
-fn unpack(file: io.File, start: [u8], max_bytes: Size, edit output: Output) {
+fn unpack(file: io.File, format: Format, max_bytes: Size, edit output: Output) {
   whole = Span { at: 0, size: file.size() }
-  var input = Input.plain(file, whole)
-
-  // A tar begins with a name, which may look like the mark of another format.
-  if tar.is_header(start) or tar.has_no_entries(edit input) {
-    untar(edit input, edit output)
-  } else if start.starts_with(gzip_mark) {
-    gunzip(Input.inflated(file, whole, :gzip, max_bytes), edit output)
-  } else if start.starts_with("PK") {  // A zip with no entries doesn't have all of `zip_mark`.
-    unzip(file, max_bytes, edit output)
-  } else {
-    fail Unreadable {}
+  match format {
+    :tar => {
+      var input = Input.plain(file, whole)
+      untar(edit input, edit output)
+    }
+    :gzip => gunzip(Input.inflated(file, whole, :gzip, max_bytes), edit output)
+    :zip | :possible_zip => unzip(file, max_bytes, edit output)
   }
 }
 
@@ -66,9 +80,10 @@ fn untar(edit input: Input, edit output: Output) {
 }
 
 fn gunzip(take input: Input, edit output: Output) {
-  is_tar = tar.is_start(input.peek(tar.block_size)) or tar.has_no_entries(edit input)
+  is_tar =
+    tar.is_start(input.peek(tar.block_size)) or tar.has_no_entries(input.peek(tar.telling_size))
   if not is_tar { return input.pass_rest(chunk => output.add(chunk)) }
-  untar(edit input, edit output) catch Unreadable(damage) {
+  untar(edit input, edit output) catch Damaged(damage) {
     input.pass_rest(_ => {})  // A gzip that holds too much is opaque, whatever is in it.
     fail damage
   }
@@ -84,7 +99,7 @@ fn unzip(file: io.File, max_bytes: Size, edit output: Output) {
     if not is_supported { return }
     unpack_entry(file, entry, max_bytes, edit output) catch e {
       match e {
-        Unreadable(_) => is_whole = false
+        Damaged(_) => is_whole = false
         Unsupported(_) => is_supported = false
         else => fail e
       }
@@ -92,7 +107,7 @@ fn unzip(file: io.File, max_bytes: Size, edit output: Output) {
   })
 
   if not is_supported { fail Unsupported {} }
-  if not is_whole { fail Unreadable {} }
+  if not is_whole { fail Damaged {} }
 }
 
 fn unpack_entry(file: io.File, entry: zip.Entry, max_bytes: Size, edit output: Output) {
@@ -106,10 +121,10 @@ fn unpack_entry(file: io.File, entry: zip.Entry, max_bytes: Size, edit output: O
   var left = entry.size, checksum: u32 = 0
   input.pass_rest(chunk => {
     output.add(chunk)  // This is first, so that a damaged entry's bytes count toward the limit too.
-    left = Size.of(left - chunk.size) else fail Unreadable {}
+    left = Size.of(left - chunk.size) else fail Damaged {}
     checksum = crc.crc32(checksum, chunk)
   })
 
-  if left > 0 or checksum != entry.checksum { fail Unreadable {} }
+  if left > 0 or checksum != entry.checksum { fail Damaged {} }
   if entry.is_file { output.meter.end_file() } else { output.meter.end_entry() }
 }

@@ -136,6 +136,11 @@ test "a tar's first name can't make it pass for a zip, nor a zip's for a tar" {
   expect tar.is_start(zip) and measured(zip) == unpacked_file(bookings(1))
 }
 
+test "a file that begins with just PK is damaged only if it has a tar's mark too" {
+  (ending, contents) = each(("ustar", Contents.damaged), ("usual", :opaque))
+  expect measured(concat(["PK", "x".repeat(255), ending, bookings(1)])) == contents
+}
+
 test "the limit is on all of the contents together" (packing: Packing) {
   (contents, file) = (bookings(1), packing.pack(1, [bookings(1)]))
 

@@ -10,13 +10,13 @@ import tasks
 
 const chunk_size = 65_536
 
-// The file isn't an archive, or is a damaged one.
-pub data Unreadable {}
+// The archive can't be unpacked whole.
+pub data Damaged {}
 
 // The archive has a password, another method or too much in it, none of which is damage.
 pub data Unsupported {}
 
-pub type Sink = fn([u8]) fails Unreadable | Unsupported
+pub type Sink = fn([u8]) fails Damaged | Unsupported
 
 // A run of a file's bytes.
 pub data Span { at: Size, size: Size }
@@ -47,7 +47,7 @@ pub fn Input.pass(edit self, size: Size, add: Sink) {
   var left: Int = size
   while left > 0 {
     @fill(1)
-    if @buffer.is_empty() { fail Unreadable {} }
+    if @buffer.is_empty() { fail Damaged {} }
     chunk = @buffer.read(min(left, @buffer.size()))
     left -= chunk.size
     add(chunk)
@@ -63,13 +63,13 @@ pub fn Input.take_bytes(edit self, size: Size) -> List<u8> {
   claim if succeeds { result.size == size }
 
   @fill(size)
-  if @buffer.size() < size { fail Unreadable {} }
+  if @buffer.size() < size { fail Damaged {} }
   copy @buffer.read(size)
 }
 
 pub fn Input.peek_byte(edit self) -> u8 {
   @fill(1)
-  @buffer.buffered().first() else fail Unreadable {}
+  @buffer.buffered().first() else fail Damaged {}
 }
 
 pub fn Input.skip(edit self, size: Size) {
@@ -96,7 +96,7 @@ fn Input.fetch(edit self) -> List<u8>? {
   edit inflater = @inflater else return next_chunk(@file, edit @unread)
   inflater.next(() => next_chunk(@file, edit @unread)) catch gzip.Error(why) {
     if why is :too_big { fail Unsupported {} }
-    fail Unreadable {}
+    fail Damaged {}
   }
 }
 
@@ -112,7 +112,7 @@ fn next_chunk(file: io.File, edit unread: Span) -> List<u8>? {
 pub fn read(file: io.File, at: Int, size: Int) -> List<u8> {
   claim if succeeds { result.size == size }
 
-  file.read_exact(at, size) else fail Unreadable {}
+  file.read_exact(at, size) else fail Damaged {}
 }
 
 // Lets other requests run. Much input can give little output, or the reverse, so both call this.

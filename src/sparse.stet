@@ -2,7 +2,7 @@
 // stored runs go. GNU tar writes one if it's given `--sparse`, and bsdtar does by default.
 must only panic explicitly
 
-import ./input { Input, Sink, Unreadable, take_turns }
+import ./input { Damaged, Input, Sink, take_turns }
 
 // Holes come in whole blocks of 512 bytes, so no sound tar of 1 GiB has more runs than this. It
 // keeps a forged map from filling the memory.
@@ -16,7 +16,7 @@ pub type SparseMap { numbers: List<Size> = [] }
 pub fn SparseMap.new() -> SparseMap { SparseMap {} }
 
 pub fn SparseMap.push(edit self, number: Size) {
-  if @numbers.size >= 2 * max_runs { fail Unreadable {} }
+  if @numbers.size >= 2 * max_runs { fail Damaged {} }
   @numbers.push(number)
 }
 
@@ -24,15 +24,15 @@ pub fn SparseMap.push(edit self, number: Size) {
 pub fn SparseMap.expand(self, edit input: Input, stored_size: Size, file_size: Size, add: Sink) {
   var unread = stored_size, done: Size = 0
   for run in @numbers.chunks(2) {
-    [at, size] = run else fail Unreadable {}
-    if at < done or at + size > file_size or size > unread { fail Unreadable {} }
+    [at, size] = run else fail Damaged {}
+    if at < done or at + size > file_size or size > unread { fail Damaged {} }
     add_hole(at - done, add)
     input.pass(size, add)
     unread -= size
     done = at + size
   }
 
-  if unread > 0 { fail Unreadable {} }
+  if unread > 0 { fail Damaged {} }
   add_hole(file_size - done, add)
 }
 

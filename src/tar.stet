@@ -2,7 +2,7 @@
 // gives under `pax`. Every number comes from the sender, so none is trusted.
 must only panic explicitly
 
-import ./input { Input, Sink, Unreadable }
+import ./input { Damaged, Input, Sink }
 import ./sparse { SparseMap }
 
 pub const block_size = 512
@@ -12,22 +12,24 @@ const kind_at = 156
 // Most programs pad a tar to a multiple of this.
 const record_size = 20 * block_size
 
+// This much of a file's start is enough to tell whether it's a tar.
+pub const telling_size = record_size + 1
+
 // Whether a file that begins like this is meant to be a tar, sound or not.
-pub fn is_start(start: [u8]) -> Bool { has_mark(start) or is_header(start) }
+pub fn is_start(start: [u8]) -> Bool { has_mark(start) or has_sound_header(start) }
 
 fn has_mark(start: [u8]) -> Bool { start.slice(mark_at, mark_at + 5) == "ustar".bytes }
 
-// Whether a file's first block is a sound header. GNU's `--label` writes one that has no mark.
-pub fn is_header(start: [u8]) -> Bool {
-  start.size == block_size
-    and (has_mark(start) or start[kind_at] == 'V')
-    and has_right_checksum(start)
+// GNU's `--label` writes a header that has no mark.
+pub fn has_sound_header(start: [u8]) -> Bool {
+  header = start.slice(0, block_size) else return false
+  (has_mark(header) or header[kind_at] == 'V') and has_right_checksum(header)
 }
 
 // A tar with no entries has no header either. It's just its two closing blocks, padded or not.
-pub fn has_no_entries(edit input: Input) -> Bool {
-  whole = input.peek(record_size + 1)
-  (whole.size == 2 * block_size or whole.size == record_size) and is_zeros(whole)
+// `start` is the file's first `telling_size` bytes, or all of a shorter one.
+pub fn has_no_entries(start: [u8]) -> Bool {
+  (start.size == 2 * block_size or start.size == record_size) and is_zeros(start)
 }
 
 // Gives `add` the next regular file's bytes, or returns false at the tar's end. Fails unless the
@@ -37,9 +39,9 @@ pub fn pass_next_file(edit input: Input, add: Sink) -> Bool {
   loop {
     header = input.take_bytes(block_size)
     if is_zeros(header) { break }
-    if not has_right_checksum(header) { fail Unreadable {} }
+    if not has_right_checksum(header) { fail Damaged {} }
 
-    own_size = number(header[124..136]) else fail Unreadable {}
+    own_size = number(header[124..136]) else fail Damaged {}
     match header[kind_at] {
       // These describe the next entry or the whole archive, as with a long name or a label.
       'x' | 'X' => extended.read_records(edit input, own_size)
@@ -69,8 +71,8 @@ pub fn pass_next_file(edit input: Input, add: Sink) -> Bool {
     skip_padding(edit input)
   }
 
-  if not is_zeros(input.take_bytes(block_size)) { fail Unreadable {} }
-  input.pass_rest(chunk => if not is_zeros(chunk) { fail Unreadable {} })
+  if not is_zeros(input.take_bytes(block_size)) { fail Damaged {} }
+  input.pass_rest(chunk => if not is_zeros(chunk) { fail Damaged {} })
   false
 }
 
@@ -89,9 +91,9 @@ fn Extended.read_records(edit self, edit input: Input, size: Size) {
   end = input.position() + size
   while input.position() < end {
     record_at = input.position()
-    record_end = Size.of(record_at + decimal(edit input, ' ')) else fail Unreadable {}
+    record_end = Size.of(record_at + decimal(edit input, ' ')) else fail Damaged {}
     @read_value(edit input, record_end)
-    if input.position() != record_end or record_end > end { fail Unreadable {} }
+    if input.position() != record_end or record_end > end { fail Damaged {} }
   }
 }
 
@@ -110,13 +112,13 @@ fn Extended.read_value(edit self, edit input: Input, record_end: Size) {
       if not input.skip_prefix(",") { break }
     }
 
-    if not input.skip_prefix("\n") { fail Unreadable {} }
+    if not input.skip_prefix("\n") { fail Damaged {} }
   } else if input.skip_prefix("GNU.sparse.realsize=") {
     @real_size = decimal(edit input)
     @has_map_in_data = true
   } else {
-    input.skip(Size.of(record_end - 1 - input.position()) else fail Unreadable {})
-    if not input.skip_prefix("\n") { fail Unreadable {} }
+    input.skip(Size.of(record_end - 1 - input.position()) else fail Damaged {})
+    if not input.skip_prefix("\n") { fail Damaged {} }
   }
 }
 
@@ -128,7 +130,7 @@ fn pass_file(edit input: Input, take extended: Extended, size: Size, add: Sink) 
     skip_padding(edit input)
   }
 
-  stored_size = Size.of(end - input.position()) else fail Unreadable {}
+  stored_size = Size.of(end - input.position()) else fail Damaged {}
   extended.map.expand(edit input, stored_size, real_size, add)
 }
 
@@ -141,27 +143,27 @@ fn pass_gnu_sparse(edit input: Input, header: [u8], size: Size, add: Sink) {
   loop {
     for field in runs.chunks(12) {
       if field.size < 12 or field[0] == 0 { break }
-      map.push(number(field) else fail Unreadable {})
+      map.push(number(field) else fail Damaged {})
     }
 
     if runs.last() == 0 { break }
     runs = copy input.take_bytes(block_size)[..505]
   }
 
-  map.expand(edit input, size, number(header[483..495]) else fail Unreadable {}, add)
+  map.expand(edit input, size, number(header[483..495]) else fail Damaged {}, add)
 }
 
 // Reads a number, and the byte that ends it.
 fn decimal(edit input: Input, ending: u8 = '\n') -> Size {
   value = digits(edit input)
-  if not input.skip_prefix([ending]) { fail Unreadable {} }
+  if not input.skip_prefix([ending]) { fail Damaged {} }
   value
 }
 
 fn digits(edit input: Input) -> Size {
   var value: Size = 0
   while input.peek_byte().to_digit(10) is some(digit) {
-    value = Size.of(value * 10 + digit) else fail Unreadable {}
+    value = Size.of(value * 10 + digit) else fail Damaged {}
     input.skip(1)
   }
 

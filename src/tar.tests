@@ -14,7 +14,7 @@ fn untarred(bytes: [u8]) -> List<u8>? {
   file.add(bytes)
   var input = Input.plain(file, Span { at: 0, size: bytes.size }), contents = List<u8>()
   loop {
-    has_more = pass_next_file(edit input, chunk => contents.extend(chunk)) catch Unreadable(_) {
+    has_more = pass_next_file(edit input, chunk => contents.extend(chunk)) catch Damaged(_) {
       return none
     }
 
@@ -31,7 +31,7 @@ const gzipped_tars = embed "sample_tars/"
 
 test "another program's tars are unpacked" {
   tar = gzip.decompress(gzipped_tars[each(0..gzipped_tars.size)].1, max_output: 1 << 20)
-  expect is_header(tar[..block_size]) and untarred(tar) == numbers(1, 200)
+  expect has_sound_header(tar[..block_size]) and untarred(tar) == numbers(1, 200)
 }
 
 test "a file may end anywhere in a block or a chunk" {

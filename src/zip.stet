@@ -4,7 +4,7 @@ must only panic explicitly
 
 import cursor
 import io
-import ./input { Span, Unreadable, read }
+import ./input { Damaged, Span, read }
 
 // What the directory says of an entry. `size` and `checksum` are those of the unpacked bytes. It
 // `is_supported` if it has no password, and is stored or deflated. It `is_file` unless it's a
@@ -44,8 +44,8 @@ const unix_link = 0xA
 const dos_folder_flag = 0x10
 
 // Calls `visit` with each entry, in the directory's order.
-pub fn each_entry<E>(file: io.File, visit: fn(Entry) fails E | Unreadable | io.Error)
-    fails E | Unreadable | io.Error {
+pub fn each_entry<E>(file: io.File, visit: fn(Entry) fails E | Damaged | io.Error)
+    fails E | Damaged | io.Error {
   directory = find_directory(file)
   var at: Int = directory.span.at, count = 0, packed_bytes = 0
   while at < directory.span.end() {
@@ -53,14 +53,14 @@ pub fn each_entry<E>(file: io.File, visit: fn(Entry) fails E | Unreadable | io.E
 
     // Entries that share their bytes could have a small file read millions of times over.
     packed_bytes += header_size + entry.packed_size
-    if packed_bytes > directory.span.at { fail Unreadable {} }
+    if packed_bytes > directory.span.at { fail Damaged {} }
 
     visit(entry)
     count += 1
   }
 
   // Some programs let the count wrap around.
-  if at != directory.span.end() or u16.wrap(count) != directory.count { fail Unreadable {} }
+  if at != directory.span.end() or u16.wrap(count) != directory.count { fail Damaged {} }
 }
 
 data Directory { span: Span, count: u16 }
@@ -69,7 +69,7 @@ data Directory { span: Span, count: u16 }
 fn find_directory(file: io.File) -> Directory {
   tail_at = max(file.size() - end_size - max_comment_size, 0)
   tail = read(file, tail_at, file.size() - tail_at)
-  last_nonzero = tail.find_last_where(byte => byte != 0) else fail Unreadable {}
+  last_nonzero = tail.find_last_where(byte => byte != 0) else fail Damaged {}
   for at in reverse 0..tail.size - end_size + 1 {
     end = tail[at..at + end_size]
     if end.load_le32(0) != end_mark { continue }
@@ -80,7 +80,7 @@ fn find_directory(file: io.File) -> Directory {
     if zip64_directory(file, tail_at + at) is some(directory) { return directory }
   }
 
-  fail Unreadable {}
+  fail Damaged {}
 }
 
 fn zip64_directory(file: io.File, end_at: Size) -> Directory? {
@@ -101,7 +101,7 @@ fn zip64_directory(file: io.File, end_at: Size) -> Directory? {
 fn read_entry(file: io.File, edit at: Int) -> Entry {
   record = read(file, at, record_size)
   (flags, method) = (record.load_le16(8), record.load_le16(10))
-  if record.load_le32(0) != record_mark { fail Unreadable {} }
+  if record.load_le32(0) != record_mark { fail Damaged {} }
 
   name_size = Int(record.load_le16(28))
   name_and_extra = read(file, at + record_size, name_size + record.load_le16(30))
@@ -109,7 +109,7 @@ fn read_entry(file: io.File, edit at: Int) -> Entry {
   at += record_size + name_and_extra.size + record.load_le16(32)
 
   (size, packed_size, header_at) = sizes_and_offset(record, extra) catch cursor.Error(_) {
-    fail Unreadable {}
+    fail Damaged {}
   }
 
   Entry {
@@ -137,9 +137,9 @@ fn is_file(name: [u8], attributes: u32, size: Size) -> Bool {
 // An entry's packed bytes come after a header of its own.
 pub fn find_packed(file: io.File, entry: Entry) -> Span {
   header = read(file, entry.header_at, header_size)
-  if header.load_le32(0) != header_mark { fail Unreadable {} }
+  if header.load_le32(0) != header_mark { fail Damaged {} }
   at = Size.of(entry.header_at + header_size + header.load_le16(26) + header.load_le16(28))
-    else fail Unreadable {}
+    else fail Damaged {}
   Span { at, size: entry.packed_size }
 }
 
@@ -155,7 +155,7 @@ fn sizes_and_offset(record: [u8], extra: [u8]) -> (Size, Size, Size) {
 
 fn widened(number: u32, edit wide: cursor.Cursor) -> Size {
   if number != see_zip64 { return number }
-  Size.of(wide.le64()) else fail Unreadable {}
+  Size.of(wide.le64()) else fail Damaged {}
 }
 
 // Returns nothing if there's no such field. Some programs pad the fields with a few bytes.
