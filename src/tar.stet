@@ -6,8 +6,22 @@ import ./input { Damaged, Input, Sink }
 import ./sparse { SparseMap }
 
 pub const block_size = 512
-const mark_at = 257
+
+// Where a header has each of its fields.
+const name_field = Field { at: 0, size: 100 }
+const size_field = Field { at: 124, size: number_size }
+const checksum_field = Field { at: 148, size: 8 }
 const kind_at = 156
+const mark_field = Field { at: 257, size: 5 }
+
+// GNU's header for a sparse file has room for four runs of its map, and each block that follows it
+// for 21. A run is two numbers, and the byte after the runs says whether there's another block.
+const first_runs_field = Field { at: 386, size: 4 * run_size + 1 }
+const real_size_field = Field { at: 483, size: number_size }
+const more_runs_field = Field { at: 0, size: 21 * run_size + 1 }
+
+const number_size = 12
+const run_size = 2 * number_size
 
 // Most programs pad a tar to a multiple of this.
 const record_size = 20 * block_size
@@ -15,10 +29,22 @@ const record_size = 20 * block_size
 // This much of a file's start is enough to tell whether it's a tar.
 pub const telling_size = record_size + 1
 
+data Field { at: Size, size: Size } where at + size <= block_size
+
+fn Field.end(self) -> Int { @at + @size }
+
+fn Field.of(self, block: [u8]) -> [u8] {
+  require block.size == block_size
+
+  block[@at..@end()]
+}
+
 // Whether a file that begins like this is meant to be a tar, sound or not.
 pub fn is_start(start: [u8]) -> Bool { has_mark(start) or has_sound_header(start) }
 
-fn has_mark(start: [u8]) -> Bool { start.slice(mark_at, mark_at + 5) == "ustar".bytes }
+fn has_mark(start: [u8]) -> Bool {
+  start.slice(mark_field.at, mark_field.end()) == "ustar".bytes
+}
 
 // GNU's `--label` writes a header that has no mark.
 pub fn has_sound_header(start: [u8]) -> Bool {
@@ -35,45 +61,84 @@ pub fn has_no_entries(start: [u8]) -> Bool {
 // Gives `add` the next regular file's bytes, or returns false at the tar's end. Fails unless the
 // tar is whole, and is all of the input but for a padding of zeros.
 pub fn pass_next_file(edit input: Input, add: Sink) -> Bool {
-  var extended = Extended {}
-  loop {
-    header = input.take_bytes(block_size)
-    if is_zeros(header) { break }
-    if not has_right_checksum(header) { fail Damaged {} }
+  Entry { header, size, extended } = next_file(edit input) else {
+    pass_ending(edit input)
+    return false
+  }
 
-    own_size = number(header[124..136]) else fail Damaged {}
-    match header[kind_at] {
-      // These describe the next entry or the whole archive, as with a long name or a label.
-      'x' | 'X' => extended.read_records(edit input, own_size)
-      'g' | 'K' | 'L' | 'V' => input.skip(own_size)
-      kind => {
-        size = extended.size else own_size
-        match kind {
-          '1'..='6' => {}  // Links, devices, folders and pipes have no data, whatever their size.
-          'D' => input.skip(size)  // GNU's list of what's in a folder
-          0 if size == 0 and header[..100].cut(0).0.ends_with("/") => {}  // an old tar's folder
-          else => {
-            if kind == 'S' {
-              pass_gnu_sparse(edit input, header, size, add)
-            } else {
-              pass_file(edit input, take extended, size, add)
-            }
+  if header.kind() == 'S' {
+    pass_gnu_sparse(edit input, header.block, size, add)
+  } else {
+    pass_file(edit input, extended, size, add)
+  }
 
-            skip_padding(edit input)
-            return true
-          }
-        }
+  skip_padding(edit input)
+  true
+}
 
-        extended = Extended {}
-      }
+// Each of the next three returns none at the first of the tar's two closing blocks.
+fn next_file(edit input: Input) -> Entry? {
+  var entry = try next_entry(edit input)
+  while not entry.is_file() {
+    // Only GNU's list of what's in a folder has data. The others have none, whatever their size.
+    if entry.header.kind() == 'D' { input.skip(entry.size) }
+    skip_padding(edit input)
+    entry = try next_entry(edit input)
+  }
+
+  entry
+}
+
+fn next_entry(edit input: Input) -> Entry? {
+  var extended = Extended {}, header = try next_header(edit input)
+  while header.is_pax_records() or header.is_note() {
+    if header.is_pax_records() {
+      extended.read_records(edit input, header.size)
+    } else {
+      input.skip(header.size)
     }
 
     skip_padding(edit input)
+    header = try next_header(edit input)
   }
 
+  size = extended.size else header.size
+  Entry { header, size, extended }
+}
+
+fn next_header(edit input: Input) -> Header? {
+  block = input.take_bytes(block_size)
+  if is_zeros(block) { return none }
+  if not has_right_checksum(block) { fail Damaged {} }
+  size = number(size_field.of(block)) else fail Damaged {}
+  Header { block, size }
+}
+
+// All that may follow the first closing block is the second, and a padding of zeros.
+fn pass_ending(edit input: Input) {
   if not is_zeros(input.take_bytes(block_size)) { fail Damaged {} }
   input.pass_rest(chunk => if not is_zeros(chunk) { fail Damaged {} })
-  false
+}
+
+data Header { block: List<u8>, size: Size } where block.size == block_size
+
+fn Header.kind(self) -> u8 { @block[kind_at] }
+
+fn Header.is_pax_records(self) -> Bool { @kind() is 'x' | 'X' }
+
+// It describes the next entry or the whole archive, as with a long name or a label.
+fn Header.is_note(self) -> Bool { @kind() is 'g' | 'K' | 'L' | 'V' }
+
+// A file, a folder, a link or the like. Its `size` may come from pax records, and not its header.
+data Entry { header: Header, size: Size, extended: Extended }
+
+fn Entry.is_file(self) -> Bool {
+  match @header.kind() {
+    '1'..='6' | 'D' => false  // links, devices, folders and pipes
+    // An old tar has one kind for files and folders, and tells a folder by its name.
+    0 => @size > 0 or not name_field.of(@header.block).cut(0).0.ends_with("/")
+    else => true
+  }
 }
 
 // What a pax header says of the next entry, in place of that entry's own header. Only a sparse file
@@ -134,23 +199,21 @@ fn pass_file(edit input: Input, take extended: Extended, size: Size, add: Sink) 
   extended.map.expand(edit input, stored_size, real_size, add)
 }
 
-// The header has room for four runs of the map, and each block that follows it for 21. The byte
-// after them says whether there's another block.
 fn pass_gnu_sparse(edit input: Input, header: [u8], size: Size, add: Sink) {
   require header.size == block_size
 
-  var map = SparseMap.new(), runs = copy header[386..483]
+  var map = SparseMap.new(), runs = copy first_runs_field.of(header)
   loop {
-    for field in runs.chunks(12) {
-      if field.size < 12 or field[0] == 0 { break }
+    for field in runs.chunks(number_size) {
+      if field.size < number_size or field[0] == 0 { break }
       map.push(number(field) else fail Damaged {})
     }
 
     if runs.last() == 0 { break }
-    runs = copy input.take_bytes(block_size)[..505]
+    runs = copy more_runs_field.of(input.take_bytes(block_size))
   }
 
-  map.expand(edit input, size, number(header[483..495]) else fail Damaged {}, add)
+  map.expand(edit input, size, number(real_size_field.of(header)) else fail Damaged {}, add)
 }
 
 // Reads a number, and the byte that ends it.
@@ -191,12 +254,12 @@ fn has_right_checksum(header: [u8]) -> Bool {
 
   var unsigned = 0, signed = 0
   for at, byte in header {
-    value = if 148 <= at < 156 { u8(' ') } else { byte }
+    value = if checksum_field.at <= at < checksum_field.end() { u8(' ') } else { byte }
     unsigned += value
     signed += i8.wrap(value)
   }
 
-  number(header[148..156]) is some(stated) and (stated == unsigned or stated == signed)
+  number(checksum_field.of(header)) is some(stated) and (stated == unsigned or stated == signed)
 }
 
 fn skip_padding(edit input: Input) { input.skip((-input.position()).floor_mod(block_size)) }
