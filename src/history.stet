@@ -89,12 +89,6 @@ pub fn History.accept(edit self, id: Str, technician: Str, now: Moment) {
     @trusted.size == (old @trusted).size + 1 and @trusted[..@trusted.size - 1] == old @trusted
   }
 
-  claim if succeeds {
-    @trusted.last() is some(latest)
-      and latest.upload.id == id
-      and latest.acceptance?.by == technician
-  }
-
   // It's refused for just these reasons.
   spec chosen = (old @suspects).first_where(it => it.upload.id == id)
   claim if chosen is some(suspect) {

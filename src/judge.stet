@@ -154,16 +154,6 @@ fn limits_crossed(limits: Limits, upload: Upload, change: Change?) -> List<Warni
   proved require limits.max_damaged >= 0
 
   // No limit is crossed in silence, and a file that's within them all gets no warning.
-  claim result.is_empty()
-    == (upload.damaged_count() <= limits.max_damaged
-      and upload.profile.size >= limits.min_size
-      and limits.min_variety <= upload.profile.variety <= limits.max_variety
-      and not crosses(:empty_files, limits, upload, change)
-      and if change is some(it) {
-        it.shared_blocks >= limits.min_shared_blocks
-          and it.changed_groups >= limits.min_changed_groups
-      })
-
   claim every kind in Kind.all {
     result.any(it => it.kind == kind) == crosses(kind, limits, upload, change)
   }

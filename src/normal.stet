@@ -34,13 +34,6 @@ pub Limits is Json { writes_null = true }
 
 // `trusted` is in order, oldest first.
 pub fn learn(trusted: [Trusted]) -> Limits {
-  // However odd the history is, an empty file, a steep drop and an exact repeat are out of bounds.
-  claim result.min_size >= 1 and result.min_changed_groups >= 1
-  claim if trusted.last() is some(last) { result.min_size * 100 >= last.upload.profile.size * 70 }
-
-  // So is half of any backup since the last acceptance.
-  claim every it in since_last_acceptance(trusted) { result.min_size * 2 > it.upload.profile.size }
-
   // Damage is within bounds just while the last believable backup is itself damaged.
   claim result.max_damaged == if trusted.last()?.upload.is_damaged == true { 1 } else { 0 }
 

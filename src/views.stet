@@ -165,9 +165,10 @@ pub SenderView is Json { writes_null = true }
 
 pub fn sender_view(id: Str, sender: Sender, now: Moment) -> SenderView {
   // The owner is shown the newest trusted backup, and never any other upload in its place.
-  claim result.last_believable?.id == sender.history.trusted.last()?.upload.id
   claim if sender.history.trusted.last() is some(newest) {
     result.last_believable is some(shown) and shown.shows_trusted(newest)
+  } else {
+    result.last_believable is none
   }
 
   claim state_all(result.warnings, status.warnings(sender, now))

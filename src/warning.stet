@@ -58,9 +58,7 @@ pub fn Warning.if_crossed(kind: Kind, measured: Int, limit: Int) -> Warning? {
 }
 
 pub fn Warning.message(self) -> Text {
-  claim result.contains("{@measured}") and result.contains("{@limit}")
-
-  // Neither number can be taken for the other.
+  // It has both numbers, and neither can be taken for the other.
   claim result.contains("measured {@measured}") and result.contains("the limit of {@limit}")
 
   side = if @kind.is_minimum { "below" } else { "above" }
