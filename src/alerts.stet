@@ -18,25 +18,34 @@ data Body is Json { id: Text, owner: Text, sender: SenderView, text: Text }
 pub fn report_edits(before: State, edit after: State, edit tx: Tx) {
   if settings.Given<Address>.get().url is none { return }
 
-  var edited = List<Text>()
-  _ = after.senders.all_changes(before.senders, (id, _, _) => {
-    edited.push(id)
-    true
-  })
-
-  for id in edited {
+  for id in edited_senders(before, after) {
     // A new sender has nothing to report.
     (some(earlier), some(later)) = (before.senders.get(id), after.senders.get(id)) else continue
     (was, now) = (access.read_for_service(earlier), access.read_for_service(later))
 
     // Time may have changed the status before this edit did.
     report(edit after, edit tx, id, later.owner, was)
+
+    // A first backup makes no alert. If the last alert said `no_backup_yet`, `ok` would be news,
+    // now or after a restart, so that's forgotten.
     if status.of(was, tx.now) is :no_backup_yet and status.of(now, tx.now) is :ok {
       delivery.edit_outbox(edit after, id, later.owner, outbox => outbox.forget_status())
     }
 
     report(edit after, edit tx, id, later.owner, now)
   }
+}
+
+// The table keeps no log of its edits, but `all_changes` visits this change's without reading every
+// row. It stops at the first false, so this always answers true.
+fn edited_senders(before: State, after: State) -> List<Text> {
+  var ids = List<Text>()
+  _ = after.senders.all_changes(before.senders, (id, _, _) => {
+    ids.push(id)
+    true
+  })
+
+  ids
 }
 
 // Reports what time alone has changed, and whatever changed during a stop or without the setting.

@@ -62,20 +62,14 @@ pub fn History.receive(edit self, upload: Upload, ignored: [Ignorable] = []) -> 
   verdict = judge(@trusted, upload, ignored)
   match verdict {
     :believable(day_of_work) => @trusted = retention.after_adding(@trusted, upload, day_of_work)
-    :suspicious(warnings) =>
-      push_within(edit @suspects, Suspect { upload, warnings }, suspects_kept)
+    :suspicious(warnings) => {
+      @suspects.remove_range(0, max(@suspects.size + 1 - suspects_kept, 0))  // to make room
+      @suspects.push(Suspect { upload, warnings })
+    }
     :unchanged => @last_unchanged = upload
   }
 
   verdict
-}
-
-// Drops the oldest items to make room.
-fn push_within<T>(edit items: List<T>, take item: T, room: Size) {
-  require room >= 1
-
-  if items.size >= room { items.remove_range(0, items.size - room + 1) }
-  items.push(item)
 }
 
 pub type Refusal = not_suspicious | empty | superseded

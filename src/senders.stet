@@ -60,8 +60,8 @@ pub fn Wanted.filter(self, now: Moment) -> Filter {
 pub data SenderPage { senders: List<SenderView>, next: Text? }
 SenderPage is Json { writes_null = true }
 
-// privacy.stet proves that the next three replies give nothing away, so keep logic out of their
-// handlers.
+// privacy.stet proves that `page_for`, `view_for`, `change_calendar` and `change_ignored` give
+// nothing away, so keep logic out of their handlers.
 fn list(caller: SignedIn<Text>, request: Request, wanted: Wanted) -> SenderPage {
   now = Clock.now()
   database.read(request, state => page_for(state, caller, wanted, now))

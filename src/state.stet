@@ -31,7 +31,8 @@ SenderIndexes is store.Indexes<Text, Private<Sender>> {
   fn add_keys(edit self, _id: Text, stored: Private<Sender>) { @owner.add(stored.owner) }
 }
 
-// A row's owner is the member whose backups these are. Only access.stet can look inside one.
+// A row's owner is the member whose backups these are. Other modules look inside a row only through
+// access.stet. In this one, `rules` does so for itself, and `sender_at` for the claims.
 pub type State {
   pub senders: store.Table<Text, Private<Sender>, store.InMemory, SenderIndexes> = store.Table(),
   pub outboxes: store.Table<Text, Private<Outbox>> = store.Table(),  // by the sender's id
