@@ -78,7 +78,5 @@ These are the ones that neither SPEC.md nor README.md gives.
 - Alerts that are waiting when `ALERT_URL` is unset or changed are kept, and go to the next address.
 
 **Accounts and senders**
-- Anyone may join, but can store nothing until a technician gives them a sender.
-- Technicians run the service, and look after every sender on it.
 - No route deletes a backup, a sender or an account, resets a password or removes a technician.
 - A calendar has at most 2,000 closed dates, and a sender's name at most 200 characters.
