@@ -61,7 +61,11 @@ pub fn History.receive(edit self, upload: Upload, ignored: [Ignorable] = []) -> 
 
   verdict = judge(@trusted, upload, ignored)
   match verdict {
-    :believable(day_of_work) => @trusted = retention.after_adding(@trusted, upload, day_of_work)
+    :believable(day_of_work) => {
+      // This step only speeds up the proof that no trusted backup is empty.
+      prove every it in @trusted + [Trusted { upload, day_of_work }] { it.upload.profile.size > 0 }
+      @trusted = retention.after_adding(@trusted, upload, day_of_work)
+    }
     :suspicious(warnings) => {
       @suspects.remove_range(0, max(@suspects.size + 1 - suspects_kept, 0))  // to make room
       @suspects.push(Suspect { upload, warnings })
