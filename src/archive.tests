@@ -182,17 +182,41 @@ test "a harmed tar is damaged inside a sound gzip, unless that holds too much" (
   expect measured(gzipped(1, harmed), harmed.size - 1) is :opaque
 }
 
-test "damage never passes for other contents" (drawn: Packing, damage: List<(Size, u8)>) {
-  if drawn.format is :tar(_) { return }  // It has no checksum of its files' bytes.
+const some_bookings = "some bookings, and some more bookings"
 
-  // Nor has a zip of the name that tells a folder from an empty file.
-  packing = if drawn.format is :zip(_) { Packing { ..drawn, extras: :nothing } } else { copy drawn }
-  files = [copy "some bookings, and some more bookings".bytes]
-  var file = packing.pack(1, files)
+// Whatever still unpacks after this damage has the contents that were packed.
+fn expect_own_contents_or_none(packing: Packing, damage: [(Size, u8)]) {
+  sent = [copy some_bookings.bytes]
+  (sound, files) = (packing.pack(1, sent), packing.files_out(sent))
+  var file = copy sound
   for (at, byte) in damage { file[at % file.size] = byte }
-  if measured(file) is :unpacked(profile) {
-    expect :unpacked(profile) == unpacked_files(packing.files_out(files))
+  :unpacked(profile) = measured(file) else return
+
+  // A zip's attributes have no checksum, and a file that they now call a link is left out of the
+  // hash of its files.
+  var still_files = List<List<u8>>()
+  for at, contents in files {
+    is_link = packing.format is :zip(_) and file[record_positions(sound)[at] + 41] >> 4 == 0xA
+    if not is_link { still_files.push(contents) }
   }
+
+  :unpacked(expected) = unpacked_files(files) else panic("it's always unpacked")
+  expect profile == Profile { ..expected, files_hash: profile_of_files(still_files).files_hash }
+}
+
+test "damage never passes for other contents" (drawn: Packing, damage: List<(Size, u8)>) {
+  match drawn.format {
+    :tar(_) => {}  // It has no checksum of its files' bytes.
+    // Nor has a zip of the name that tells a folder from an empty file.
+    :zip(_) => expect_own_contents_or_none(Packing { ..drawn, extras: :nothing }, damage)
+    :gzip(_) | :gzipped_tar(_, _, _) => expect_own_contents_or_none(drawn, damage)
+  }
+}
+
+test "a zip's file that damage has marked as a link is still among its contents" {
+  packing = Packing { format: :zip(Layout {}) }
+  zip = packing.pack(1, [copy some_bookings.bytes])
+  expect_own_contents_or_none(packing, [(record_positions(zip)[0] + 41, 0xA0)])
 }
 
 test "a gzip that fails its checksum is damaged" {
