@@ -61,14 +61,15 @@ test "a change counts from the 257th byte from either end" with scenarios {
 test "sound backups are trusted every night, however they're written" with scenarios {
   exporter = each(Exporter.all)
   with_server(() => {
-    salon = open_salon()
+    var salon = open_salon()
     for night in 1..=40 {
       expect salon.night(exporter.backup(night, numbers_on_day(night))).text_at("verdict")
         == "trusted"
     }
 
     if exporter.is_tar() {
-      expect log_in("ann").get(salon.path).int_at("limits.min_size") == 37_726
+      salon.log_in_again()
+      expect salon.shown().int_at("limits.min_size") == 37_726
     }
   })
 }
@@ -132,9 +133,10 @@ test "a book in which an appointment has moved is trusted, until it moves back" 
 test "a round of 31 stale files isn't trusted again" with scenarios {
   month = List.filled_by(31, at => bookings(100 + at))
   with_server(() => {
-    salon = open_salon()
+    var salon = open_salon()
     ids = month.map(file => expect_trusted(salon.night(file)))
     for file in month { expect_exact_repeat(salon.night(file)) }
-    expect log_in("ann").get(salon.path).text_at("last_believable.id") == ids[30]
+    salon.log_in_again()
+    expect salon.shown().text_at("last_believable.id") == ids[30]
   })
 }
